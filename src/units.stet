@@ -1,0 +1,80 @@
+// The numbers and units that a plan is written in. All are exact decimals.
+
+// A mass is a whole number of micrograms.
+pub type SignedGrams = Decimal(6)
+pub type Grams = SignedGrams where it >= 0, "can't be negative"
+
+pub type SignedMoney = Decimal(2)
+pub type Money = SignedMoney where it >= 0, "can't be negative"
+
+pub type Number = Decimal(6)
+pub type NonNegative = Number where it >= 0, "can't be negative"
+pub type Positive = Number where it > 0, "must be above 0"
+
+// A percentage by mass.
+pub type Purity = Number where 0 < it <= 100, "must be a percentage above 0 and at most 100"
+
+// 1 and 100%, in a Number's units.
+pub const one = 1_000_000
+pub const hundred_percent = 100_000_000
+
+pub type Measure = mass | volume | moles
+
+// `millionths` is the unit's size in millionths of a gram, a milliliter or a mole.
+pub table Unit | symbol: Str | measure: Measure | millionths: Int {
+  milligram    | "mg"        | :mass            | 1_000
+  gram         | "g"         | :mass            | 1_000_000
+  kilogram     | "kg"        | :mass            | 1_000_000_000
+  microliter   | "uL"        | :volume          | 1_000
+  milliliter   | "mL"        | :volume          | 1_000_000
+  liter        | "L"         | :volume          | 1_000_000_000
+  millimole    | "mmol"      | :moles           | 1_000
+  mole         | "mol"       | :moles           | 1_000_000
+}
+
+// An amount of something, written as "25 g" or "0.5 L".
+pub data Amount { value: NonNegative, unit: Unit }
+
+pub Amount is Shown, FromText {
+  misfit = "must be a number, a space and one of mg, g, kg, uL, mL, L, mmol and mol"
+
+  fn text(self) -> Text { "{brief(@value)} {@unit.symbol}" }
+
+  fn read(text: Str) -> Amount? {
+    (value, symbol) = try number_and_symbol(text)
+    unit = try Unit.all.first_where(each => each.symbol == symbol)
+    Amount { value: try NonNegative.of(value), unit }
+  }
+}
+
+// Molality is per kilogram of the solvent blend. The others are of the finished mix. There's no "m"
+// for molality, since a slip of the shift key would make it molarity.
+pub table Scale  | symbol: Str {
+  molar          | "M"
+  molal          | "mol/kg"
+  mass_percent   | "wt%"
+  volume_percent | "vol%"
+}
+
+// How much of a salt or an additive a mix has, written as "1.2 M" or "2 wt%".
+pub data Concentration { value: Positive, scale: Scale }
+
+pub Concentration is Shown, FromText {
+  misfit = "must be a number above 0, a space and one of M, mol/kg, wt% and vol%"
+
+  fn text(self) -> Text { "{brief(@value)} {@scale.symbol}" }
+
+  fn read(text: Str) -> Concentration? {
+    (value, symbol) = try number_and_symbol(text)
+    scale = try Scale.all.first_where(each => each.symbol == symbol)
+    Concentration { value: try Positive.of(value), scale }
+  }
+}
+
+fn number_and_symbol(text: Str) -> (Number, Str)? {
+  (digits, symbol) = text.cut(' ')
+  (try Number.read(digits), try symbol)
+}
+
+// Writes a number without trailing zeros.
+pub fn brief(number: Number) -> Text { number.text().without_trailing_zeros() }
