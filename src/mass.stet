@@ -1,0 +1,62 @@
+// Converts volumes and moles to mass.
+import json { Json }
+import ./refusal { Refusal }
+import ./units { Amount, Grams, Measure, Positive, SignedGrams, one }
+
+// A chemical, or a mix of them. A property is only needed if a conversion uses it.
+pub data Substance {
+  name: Text,
+  density: Positive? = none,     // g/mL
+  molar_mass: Positive? = none,  // g/mol
+}
+
+pub Substance is Json
+
+// Returns the grams in one gram, milliliter or mole of a substance. Every conversion asks here.
+pub fn grams_per(measure: Measure, substance: Substance) -> Positive {
+  claim match measure {
+    :mass => succeeds and result == 1
+    :volume => if substance.density is some(density) {
+      succeeds and result == density
+    } else {
+      fails Refusal.no_density(name) and name == substance.name
+    }
+    :moles => if substance.molar_mass is some(molar_mass) {
+      succeeds and result == molar_mass
+    } else {
+      fails Refusal.no_molar_mass(name) and name == substance.name
+    }
+  }
+
+  match measure {
+    :mass => 1
+    :volume => substance.density else fail Refusal.no_density(substance.name)
+    :moles => substance.molar_mass else fail Refusal.no_molar_mass(substance.name)
+  }
+}
+
+// Returns the mass of an amount, rounded down so that a bottle never counts for more than it holds.
+pub fn mass_of(amount: Amount, substance: Substance) -> Grams {
+  claim if amount.unit.measure is :volume and substance.density is none {
+    fails Refusal.no_density(name) and name == substance.name
+  }
+
+  claim if amount.unit.measure is :moles and substance.molar_mass is none {
+    fails Refusal.no_molar_mass(name) and name == substance.name
+  }
+
+  factor = grams_per(amount.unit.measure, substance)
+  size = i128(amount.value.units) * amount.unit.millionths
+  micrograms =
+    size.mul_div(factor.units, one * one, :floor) else fail Refusal.too_large(substance.name)
+  grams(micrograms, substance.name)
+}
+
+// Narrows the result of wide arithmetic. `name` is what to blame if it doesn't fit.
+pub fn grams(micrograms: i128, name: Str) -> Grams {
+  require micrograms >= 0
+  claim succeeds == (micrograms <= Int.max_value())
+  claim if succeeds { result.units == micrograms }
+
+  SignedGrams.units(Int.of(micrograms) else fail Refusal.too_large(name))
+}

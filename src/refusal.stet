@@ -1,0 +1,16 @@
+// The reasons that a batch can't be costed. Each names what the plan's author has to look at.
+
+pub type Refusal =
+  | no_density(Text)
+  | no_molar_mass(Text)
+  | too_large(Text)  // A mass or a cost doesn't fit in 64 bits.
+
+pub Refusal is Shown {
+  fn text(self) -> Text {
+    match self {
+      :no_density(name) => "{name} has no density, so its volume can't be converted to mass"
+      :no_molar_mass(name) => "{name} has no molar mass, so its moles can't be converted to mass"
+      :too_large(name) => "the numbers for {name} are too large to work with"
+    }
+  }
+}
