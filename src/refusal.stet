@@ -3,6 +3,9 @@
 pub type Refusal =
   | no_density(Text)
   | no_molar_mass(Text)
+  | unknown_ingredient(recipe: Text, ingredient: Text)
+  | no_room_for_solvent(Text)
+  | too_small(Text)  // A mass comes to less than a microgram.
   | too_large(Text)  // A mass or a cost doesn't fit in 64 bits.
 
 pub Refusal is Shown {
@@ -10,6 +13,11 @@ pub Refusal is Shown {
     match self {
       :no_density(name) => "{name} has no density, so its volume can't be converted to mass"
       :no_molar_mass(name) => "{name} has no molar mass, so its moles can't be converted to mass"
+      :unknown_ingredient(recipe, ingredient) =>
+        "{recipe} calls for {ingredient}, which isn't a material or a recipe"
+      :no_room_for_solvent(recipe) =>
+        "the salts and additives of {recipe} leave no room for solvent"
+      :too_small(name) => "an amount of {name} comes to less than a microgram"
       :too_large(name) => "the numbers for {name} are too large to work with"
     }
   }

@@ -1,10 +1,30 @@
 // Values and helpers that several modules' tests share.
 import ./mass { Substance }
-import ./units { Amount }
+import ./recipes { Recipe, Solute, Solvent }
+import ./units { Amount, Concentration }
 
 pub fn amount(text: Str) -> Amount { Amount.read(text) else panic("not an amount") }
+
+pub fn solute(name: Str, concentration: Str) -> Solute {
+  Solute {
+    name,
+    concentration: Concentration.read(concentration) else panic("not a concentration"),
+  }
+}
 
 pub const lipf6 = Substance { name: "LiPF6", molar_mass: 151.905 }
 pub const ec = Substance { name: "EC", density: 1.32, molar_mass: 88.06 }
 pub const emc = Substance { name: "EMC", density: 1.006, molar_mass: 104.1 }
 pub const vc = Substance { name: "VC", density: 1.355 }
+
+// 1 M LiPF6 in EC:EMC at 3:7 by mass.
+pub fn lp57() -> Recipe {
+  Recipe {
+    name: "LP57",
+    min_purity: 99,
+    density: 1.2,
+    salts: [solute("LiPF6", "1 M")],
+    solvents: [Solvent { name: "EC", parts: 3 }, Solvent { name: "EMC", parts: 7 }],
+    blend_by: :mass,
+  }
+}

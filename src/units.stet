@@ -47,13 +47,14 @@ pub Amount is Shown, FromText {
   }
 }
 
-// Molality is per kilogram of the solvent blend. The others are of the finished mix. There's no "m"
-// for molality, since a slip of the shift key would make it molarity.
-pub table Scale  | symbol: Str {
-  molar          | "M"
-  molal          | "mol/kg"
-  mass_percent   | "wt%"
-  volume_percent | "vol%"
+// A concentration is so many units of `solute` in `per` units of `basis`, where a unit is a gram, a
+// milliliter or a mole. Molality's basis is the solvent blend, and the others' is the finished mix.
+// There's no "m" for molality, since a slip of the shift key would make it molarity.
+pub table Scale  | symbol: Str | solute: Measure | per: Int | basis: Measure {
+  molar          | "M"         | :moles          | 1000     | :volume
+  molal          | "mol/kg"    | :moles          | 1000     | :mass
+  mass_percent   | "wt%"       | :mass           | 100      | :mass
+  volume_percent | "vol%"      | :volume         | 100      | :volume
 }
 
 // How much of a salt or an additive a mix has, written as "1.2 M" or "2 wt%".

@@ -1,0 +1,128 @@
+// Recipes, and the mass of each ingredient in a given mass of one.
+import json { Json }
+import ./mass { Substance, grams, grams_per }
+import ./refusal { Refusal }
+import ./units { Concentration, Grams, Measure, Positive, Purity, one }
+
+// An electrolyte or a stock solution.
+pub data Recipe {
+  name: Text,
+  min_purity: Purity,
+  density: Positive? = none,  // of the finished mix, in g/mL
+  salts: List<Solute> = [],
+  solvents: Blend,
+  blend_by: Measure,  // what the solvents' parts count
+  additives: List<Solute> = [],
+}
+
+// An ingredient's own `min_purity` can raise its recipe's, but never lowers it.
+pub data Solute { name: Text, concentration: Concentration, min_purity: Purity? = none }
+pub data Solvent { name: Text, parts: Positive, min_purity: Purity? = none }
+pub type Blend = List<Solvent> where it.size > 0, "must have a solvent"
+
+pub Recipe is Json
+
+// How much of one ingredient a mix has, before any allowance for purity.
+pub data Portion { name: Text, mass: Grams, min_purity: Purity }
+
+pub fn Recipe.substance(self) -> Substance { Substance { name: @name, density: @density } }
+
+// Divides `total` among the salts, the additives and the solvents, in that order.
+pub fn Recipe.portions(self, total: Grams, substances: Map<Text, Substance>) -> List<Portion> {
+  claim if succeeds { result.sum(portion => portion.mass.units) == total.units }
+  claim if succeeds {
+    every portion in result { portion.min_purity >= @min_purity }
+  }
+
+  if total == 0 { fail Refusal.too_small(@name) }
+  solutes = @solute_portions(total, substances)
+  portions = solutes + @solvent_portions(@left_over(total, solutes), substances)
+
+  // An ingredient that rounds to nothing would be silently missing from the mix.
+  if portions.first_where(portion => portion.mass == 0) is some(empty) {
+    fail Refusal.too_small(empty.name)
+  }
+
+  portions
+}
+
+fn Recipe.solute_portions(self, total: Grams, substances: Map<Text, Substance>) -> List<Portion> {
+  blend = @blend_mass(total, substances)
+  (@salts + @additives).map(solute => {
+    @solute_portion(solute, if solute.is_molal() { blend } else { total }, substances)
+  })
+}
+
+fn Solute.is_molal(self) -> Bool { @concentration.scale is :molal }
+
+// Returns the mass of the solvents, which molal solutes are measured against.
+fn Recipe.blend_mass(self, total: Grams, substances: Map<Text, Substance>) -> Grams {
+  solutes = @salts + @additives
+  others = solutes.filter(solute => not solute.is_molal())
+  room = @left_over(total, others.map(solute => @solute_portion(solute, total, substances)))
+
+  // The blend and its molal solutes share that room. If the blend took it all, the two would come
+  // to `overfilled`, so both shrink by that ratio.
+  var overfilled = i128(room.units)
+  for solute in solutes {
+    if solute.is_molal() {
+      overfilled += @solute_portion(solute, room, substances).mass.units
+    }
+  }
+
+  grams(i128(room.units) * room.units / overfilled, @name)
+}
+
+// `base` is the mass that the solute's concentration is measured against.
+fn Recipe.solute_portion(
+  self,
+  solute: Solute,
+  base: Grams,
+  substances: Map<Text, Substance>,
+) -> Portion {
+  Concentration { value, scale } = solute.concentration
+  solute_grams = grams_per(scale.solute, @ingredient(solute.name, substances))
+  basis_grams = grams_per(scale.basis, @substance())
+  micrograms = i128(base.units).mul_div(
+    i128(value.units) * solute_grams.units,
+    i128(scale.per) * one * basis_grams.units,
+    :half_even,
+  ) else fail Refusal.too_large(solute.name)
+
+  @portion(solute.name, grams(micrograms, solute.name), solute.min_purity)
+}
+
+fn Recipe.solvent_portions(self, blend: Grams, substances: Map<Text, Substance>) -> List<Portion> {
+  weights = @solvents.map(solvent => {
+    factor = grams_per(@blend_by, @ingredient(solvent.name, substances))
+    solvent.parts.units.checked_mul(factor.units) else fail Refusal.too_large(solvent.name)
+  })
+
+  shares =
+    blend.split_by_weights(weights) else panic("a blend has a solvent with a positive weight")
+  var portions = List<Portion>()
+  for at, solvent in @solvents {
+    portions.push(@portion(solvent.name, shares[at], solvent.min_purity))
+  }
+
+  portions
+}
+
+// Returns what's left of `total` after these solutes, which has to be something.
+fn Recipe.left_over(self, total: Grams, solutes: [Portion]) -> Grams {
+  var left = total
+  for solute in solutes {
+    if solute.mass >= left { fail Refusal.no_room_for_solvent(@name) }
+    left -= solute.mass
+  }
+
+  left
+}
+
+fn Recipe.portion(self, name: Str, mass: Grams, own_purity: Purity?) -> Portion {
+  Portion { name, mass, min_purity: max(@min_purity, own_purity else @min_purity) }
+}
+
+fn Recipe.ingredient(self, name: Str, substances: Map<Text, Substance>) -> read Substance {
+  substances.get(name) else fail Refusal.unknown_ingredient(@name, name)
+}
