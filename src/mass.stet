@@ -60,3 +60,5 @@ pub fn grams(micrograms: i128, name: Str) -> Grams {
 
   SignedGrams.units(Int.of(micrograms) else fail Refusal.too_large(name))
 }
+
+pub fn add_grams(a: Grams, b: Grams, name: Str) -> Grams { grams(i128(a.units) + b.units, name) }

@@ -4,7 +4,7 @@ import ./mass { Substance, grams, grams_per }
 import ./refusal { Refusal }
 import ./units { Concentration, Grams, Measure, Positive, Purity, one }
 
-// An electrolyte or a stock solution.
+// An electrolyte or a stock solution. Each ingredient names a material or another recipe.
 pub data Recipe {
   name: Text,
   min_purity: Purity,
@@ -26,6 +26,10 @@ pub Recipe is Json
 pub data Portion { name: Text, mass: Grams, min_purity: Purity }
 
 pub fn Recipe.substance(self) -> Substance { Substance { name: @name, density: @density } }
+
+pub fn Recipe.ingredient_names(self) -> List<Text> {
+  (@salts + @additives).map(solute => solute.name) + @solvents.map(solvent => solvent.name)
+}
 
 // Divides `total` among the salts, the additives and the solvents, in that order.
 pub fn Recipe.portions(self, total: Grams, substances: Map<Text, Substance>) -> List<Portion> {

@@ -3,6 +3,9 @@
 pub type Refusal =
   | no_density(Text)
   | no_molar_mass(Text)
+  | duplicate_name(Text)
+  | unknown_recipe(Text)
+  | contains_itself(Text)
   | unknown_ingredient(recipe: Text, ingredient: Text)
   | no_room_for_solvent(Text)
   | too_small(Text)  // A mass comes to less than a microgram.
@@ -13,6 +16,9 @@ pub Refusal is Shown {
     match self {
       :no_density(name) => "{name} has no density, so its volume can't be converted to mass"
       :no_molar_mass(name) => "{name} has no molar mass, so its moles can't be converted to mass"
+      :duplicate_name(name) => "more than one material or recipe is named {name}"
+      :unknown_recipe(name) => "the batch calls for {name}, which isn't a recipe"
+      :contains_itself(recipe) => "{recipe} is made from itself"
       :unknown_ingredient(recipe, ingredient) =>
         "{recipe} calls for {ingredient}, which isn't a material or a recipe"
       :no_room_for_solvent(recipe) =>

@@ -1,0 +1,101 @@
+// Works out what to mix for a batch, including the stock solutions that its recipes are made from.
+import ./losses { TransferLoss }
+import ./mass { Substance, add_grams, mass_of }
+import ./recipes { Portion, Recipe }
+import ./refusal { Refusal }
+import ./units { Amount, Grams, Purity }
+
+// A lab's materials and recipes, by name. Each recipe is also a substance.
+pub type Cookbook { recipes: Map<Text, Recipe>, substances: Map<Text, Substance> }
+
+pub fn Cookbook.new(materials: [Substance], recipes: [Recipe]) -> Cookbook {
+  var substances = Map<Text, Substance>()
+  for substance in materials + recipes.map(recipe => recipe.substance()) {
+    if substances.has(substance.name) { fail Refusal.duplicate_name(substance.name) }
+    substances[substance.name] = substance
+  }
+
+  Cookbook { recipes: Map.of(recipes, recipe => (recipe.name, recipe)), substances }
+}
+
+pub fn Cookbook.is_recipe(self, name: Str) -> Bool { @recipes.has(name) }
+
+// An amount of a recipe that has to be left after every loss.
+pub data Target { recipe: Text, amount: Amount }
+
+// All that a batch takes of one recipe.
+pub data Demand {
+  wanted: Grams = 0,
+  mass: Grams = 0,     // what to mix, which is `wanted` and the transfer losses
+  min_purity: Purity,  // the strictest of the recipe's own and those of the mixes that it goes into
+}
+
+// Each recipe is mixed once, however many targets and other mixes draw on it.
+pub data Mix { name: Text, demand: Demand, portions: List<Portion> }
+
+// Returns the mixes in an order to make them in, with each stock solution ahead of its uses.
+pub fn Cookbook.mixes(self, targets: [Target], loss: TransferLoss) -> List<Mix> {
+  var demands = Map<Text, Demand>()
+  for target in targets {
+    recipe = @recipes.get(target.recipe) else fail Refusal.unknown_recipe(target.recipe)
+    wanted = mass_of(target.amount, recipe.substance())
+    if wanted == 0 { fail Refusal.too_small(recipe.name) }
+    add_transfer(edit demands, recipe, wanted, recipe.min_purity, loss)
+  }
+
+  // Going backward, a mix is sized only after everything that draws on it.
+  order = @mixing_order(targets)
+  var mixes = List<Mix>()
+  for _, name in reverse order {
+    demand = demands[name]
+    recipe = Recipe { ..@recipes[name], min_purity: demand.min_purity }
+    portions = recipe.portions(demand.mass, @substances)
+    for portion in portions {
+      stock = @recipes.get(portion.name) else continue
+      add_transfer(edit demands, stock, portion.mass, portion.min_purity, loss)
+    }
+
+    mixes.push(Mix { name, demand, portions })
+  }
+
+  mixes.reversed()
+}
+
+fn add_transfer(
+  edit demands: Map<Text, Demand>,
+  from: Recipe,
+  wanted: Grams,
+  min_purity: Purity,
+  loss: TransferLoss,
+) {
+  so_far = demands.get(from.name) else Demand { min_purity: from.min_purity }
+  demands[from.name] = Demand {
+    wanted: add_grams(so_far.wanted, wanted, from.name),
+    mass: add_grams(so_far.mass, loss.mass_to_draw(wanted, from.name), from.name),
+    min_purity: max(so_far.min_purity, min_purity),
+  }
+}
+
+type Step = enter(Text) | finish(Text)
+
+// Lists the recipes that the targets need, each after its stock solutions. This is a depth-first
+// search with its own stack, since the plan decides how deep it goes.
+fn Cookbook.mixing_order(self, targets: [Target]) -> List<Text> {
+  var steps = targets.reversed().map(target => Step.enter(target.recipe))
+  var entered = Set<Text>(), finished = Set<Text>()
+  while steps.pop() is some(step) {
+    match step {
+      :finish(name) => finished.add(name)
+      :enter(name) => {
+        recipe = @recipes.get(name) else continue
+        if finished.has(name) { continue }
+        if entered.has(name) { fail Refusal.contains_itself(name) }
+        entered.add(name)
+        steps.push(:finish(name))
+        steps.append(recipe.ingredient_names().reversed().map(each => Step.enter(each)))
+      }
+    }
+  }
+
+  finished.keys()
+}
