@@ -1,7 +1,8 @@
 // Values and helpers that several modules' tests share.
 import ./mass { Substance }
 import ./recipes { Recipe, Solute, Solvent }
-import ./units { Amount, Concentration }
+import ./supplies { Product }
+import ./units { Amount, Concentration, Money, Purity }
 
 pub fn amount(text: Str) -> Amount { Amount.read(text) else panic("not an amount") }
 
@@ -10,6 +11,17 @@ pub fn solute(name: Str, concentration: Str) -> Solute {
     name,
     concentration: Concentration.read(concentration) else panic("not a concentration"),
   }
+}
+
+// A product of EC.
+pub fn product(
+  sku: Str,
+  purity: Purity,
+  bottle: Str,
+  price: Money,
+  on_hand: Str = "0 g",
+) -> Product {
+  Product { sku, material: "EC", purity, bottle: amount(bottle), price, on_hand: amount(on_hand) }
 }
 
 pub const lipf6 = Substance { name: "LiPF6", molar_mass: 151.905 }

@@ -1,0 +1,99 @@
+// One product of the catalog: what a batch uses of it, what that costs, and what has to be ordered.
+import json { Json }
+import ./mass { Substance, grams, mass_of }
+import ./money { money, pro_rata }
+import ./refusal { Refusal }
+import ./units { Amount, Grams, Money, Purity }
+
+// One grade of a material, in one size of bottle.
+pub data Product {
+  sku: Text,
+  material: Text,
+  purity: Purity,
+  bottle: Amount,
+  price: Money,  // of one bottle
+  on_hand: Amount = Amount { value: 0, unit: :gram },
+}
+
+pub Product is Json
+
+pub type BottleMass = Grams where it > 0
+
+// A product with its amounts as masses, and how much of it the batch has used so far.
+pub data Supply { product: Product, bottle: BottleMass, on_hand: Grams, used: Grams = 0 }
+
+pub fn Supply.new(product: Product, material: Substance) -> Supply {
+  bottle = BottleMass.of(mass_of(product.bottle, material)) else fail Refusal.too_small(product.sku)
+  Supply { product, bottle, on_hand: mass_of(product.on_hand, material) }
+}
+
+spec fn is_covered(supply: Supply, bottles: Int) -> Bool {
+  supply.on_hand.units + bottles * supply.bottle.units >= supply.used.units
+}
+
+pub fn Supply.bottles_to_order(self) -> Int {
+  claim result >= 0 and is_covered(self, result)
+  claim result == 0 or not is_covered(self, result - 1)
+
+  if @used <= @on_hand { 0 } else { (@used - @on_hand).units.ceil_div(@bottle.units) }
+}
+
+// Returns what's left on the shelf and in the bottles that already have to be ordered.
+pub fn Supply.spare(self) -> Grams {
+  in_bottles = i128(@bottles_to_order()) * @bottle.units
+  grams(in_bottles + @on_hand.units - @used.units, @product.sku)
+}
+
+// What a batch uses and orders of one product.
+pub data Usage {
+  sku: Text,
+  material: Text,
+  purity: Purity,
+  bottle: Grams,
+  price: Money,
+  on_hand: Grams,
+  used: Grams,
+  consumed_cost: Money,
+  bottles_to_order: Int,
+  order_cost: Money,
+}
+
+// The order covers the shortfall, and one bottle fewer wouldn't.
+pub spec fn is_ordered_right(usage: Usage) -> Bool {
+  stocked = usage.on_hand.units + usage.bottles_to_order * usage.bottle.units
+  usage.bottles_to_order >= 0
+    and stocked >= usage.used.units
+    and (usage.bottles_to_order == 0 or stocked - usage.bottle.units < usage.used.units)
+    and usage.order_cost.units == usage.bottles_to_order * usage.price.units
+}
+
+// The project pays for the part of a bottle that it uses, to within half a cent.
+pub spec fn is_charged_right(usage: Usage) -> Bool {
+  error = usage.consumed_cost.units * usage.bottle.units - usage.price.units * usage.used.units
+  0 - usage.bottle.units < 2 * error <= usage.bottle.units
+}
+
+pub fn Supply.usage(self) -> Usage {
+  claim if succeeds { is_ordered_right(result) and is_charged_right(result) }
+  claim if succeeds {
+    result.used == @used
+      and result.on_hand == @on_hand
+      and result.bottle == @bottle
+      and result.price == @product.price
+  }
+
+  Product { sku, material, purity, price, .. } = @product
+  bottles_to_order = @bottles_to_order()
+  Usage {
+    sku,
+    material,
+    purity,
+    bottle: @bottle,
+    price,
+    on_hand: @on_hand,
+    used: @used,
+    consumed_cost: pro_rata(price, @used.units, @bottle.units, sku),
+    bottles_to_order,
+    order_cost: money(i128(price.units) * bottles_to_order, sku),
+  }
+}
