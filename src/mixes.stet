@@ -48,7 +48,7 @@ pub fn Cookbook.mixes(self, targets: [Target], loss: TransferLoss) -> List<Mix> 
   var mixes = List<Mix>()
   for _, name in reverse order {
     demand = demands[name]
-    recipe = Recipe { ..@recipes[name], min_purity: demand.min_purity }
+    recipe = Recipe { ..copy @recipes[name], min_purity: demand.min_purity }
     portions = recipe.portions(demand.mass, @substances)
     for portion in portions {
       stock = @recipes.get(portion.name) else continue

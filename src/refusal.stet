@@ -1,8 +1,10 @@
 // The reasons that a batch can't be costed. Each names what the plan's author has to look at.
+import ./units { Purity, brief }
 
 pub type Refusal =
   | no_density(Text)
   | no_molar_mass(Text)
+  | not_pure_enough(material: Text, required: Purity)
   | duplicate_name(Text)
   | unknown_recipe(Text)
   | contains_itself(Text)
@@ -16,6 +18,8 @@ pub Refusal is Shown {
     match self {
       :no_density(name) => "{name} has no density, so its volume can't be converted to mass"
       :no_molar_mass(name) => "{name} has no molar mass, so its moles can't be converted to mass"
+      :not_pure_enough(material, required) =>
+        "the catalog has no {material} that is at least {brief(required)}% pure"
       :duplicate_name(name) => "more than one material or recipe is named {name}"
       :unknown_recipe(name) => "the batch calls for {name}, which isn't a recipe"
       :contains_itself(recipe) => "{recipe} is made from itself"
