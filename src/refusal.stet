@@ -6,6 +6,8 @@ pub type Refusal =
   | no_molar_mass(Text)
   | not_pure_enough(material: Text, required: Purity)
   | duplicate_name(Text)
+  | duplicate_sku(Text)
+  | unknown_material(sku: Text, material: Text)
   | unknown_recipe(Text)
   | contains_itself(Text)
   | unknown_ingredient(recipe: Text, ingredient: Text)
@@ -21,6 +23,8 @@ pub Refusal is Shown {
       :not_pure_enough(material, required) =>
         "the catalog has no {material} that is at least {brief(required)}% pure"
       :duplicate_name(name) => "more than one material or recipe is named {name}"
+      :duplicate_sku(sku) => "more than one product has the SKU {sku}"
+      :unknown_material(sku, material) => "product {sku} is of {material}, which isn't a material"
       :unknown_recipe(name) => "the batch calls for {name}, which isn't a recipe"
       :contains_itself(recipe) => "{recipe} is made from itself"
       :unknown_ingredient(recipe, ingredient) =>

@@ -1,0 +1,94 @@
+// Shares the shelf and the catalog among all the portions of a batch.
+import ./mass { Substance, add_grams }
+import ./picking { pick }
+import ./recipes { Portion }
+import ./refusal { Refusal }
+import ./supplies { Product, Supply, Usage }
+import ./units { Grams, Purity }
+
+pub type Catalog { by_material: Map<Text, Listing> }
+type Listing { material: Substance, products: List<Product> }
+
+pub fn Catalog.new(materials: [Substance], products: [Product]) -> Catalog {
+  var by_material =
+    Map.of(materials, material => (material.name, Listing { material, products: [] }))
+  var skus = Set<Text>()
+  for product in products {
+    if skus.has(product.sku) { fail Refusal.duplicate_sku(product.sku) }
+    skus.add(product.sku)
+
+    // Skipping a misspelled material would hide its stock, and order more of it.
+    edit listing = by_material.get(product.material)
+      else fail Refusal.unknown_material(product.sku, product.material)
+    listing.products.push(product)
+  }
+
+  Catalog { by_material }
+}
+
+// A portion of a material, and the mix that it's for.
+pub data Need { mix: Text, portion: Portion }
+
+// A mass to put on the balance. It's heavier than its pure part.
+pub data Draw { sku: Text, purity: Purity, mass: Grams }
+
+// How a need is met. It has several draws if one product runs out.
+pub data Weighing { mix: Text, portion: Portion, draws: List<Draw> }
+
+// The weighings are in the order of their needs, and each product that's used has a usage.
+pub data Sourcing { weighings: List<Weighing>, usages: List<Usage> }
+
+pub fn Catalog.source(self, needs: [Need]) -> Sourcing {
+  var positions = Map<Text, List<Int>>()
+  for at, need in needs { positions.get_or_insert(need.portion.name, []).push(at) }
+
+  var weighings = needs.map(need => Weighing { mix: need.mix, portion: need.portion, draws: [] })
+  var usages = List<Usage>()
+  for material, of_material in positions {
+    // The strictest needs go first, so that a lax one can't take the only stock that suits them.
+    in_turn = of_material.sorted_by(at => -needs[at].portion.min_purity)
+    var supplies = @supplies(material, needs[in_turn[in_turn.size - 1]].portion.min_purity)
+    for alike in in_turn.chunks_by(at => needs[at].portion.min_purity) {
+      var later: Grams = 0
+      for at in alike { later = add_grams(later, needs[at].portion.mass, material) }
+      for at in alike {
+        later -= needs[at].portion.mass
+        weighings[at].draws = draw(edit supplies, needs[at].portion, later)
+      }
+    }
+
+    for supply in supplies {
+      if supply.used > 0 { usages.push(supply.usage()) }
+    }
+  }
+
+  Sourcing { weighings, usages }
+}
+
+// Returns a material's products of at least this purity, cheapest first. The others are left out
+// before they're converted, so that one that can't be used can't have the batch refused either.
+fn Catalog.supplies(self, material: Str, min_purity: Purity) -> List<Supply> {
+  listing = @by_material.get(material) else return []
+  listing.products
+    .filter(product => product.purity >= min_purity)
+    .map(product => Supply(product, listing.material))
+    .sorted_by(price_of_pure_mass)
+}
+
+// This is only for ranking, so it needn't be exact.
+fn price_of_pure_mass(supply: Supply) -> F64 {
+  F64(supply.product.price) / (F64(supply.bottle) * F64(supply.product.purity))
+}
+
+// Takes a portion out of the supplies.
+fn draw(edit supplies: List<Supply>, portion: Portion, later: Grams) -> List<Draw> {
+  var draws = List<Draw>()
+  for at, mass in pick(supplies, portion, later) {
+    if mass == 0 { continue }
+    edit supply = supplies[at]
+    supply.used = add_grams(supply.used, mass, portion.name)
+    draws.push(Draw { sku: supply.product.sku, purity: supply.product.purity, mass })
+  }
+
+  draws
+}
