@@ -20,3 +20,11 @@ pub fn pro_rata(price: Money, quantity: Int, per: Int, name: Str) -> Money {
 
   money((i128(price.units) * quantity).div_round(per, :half_up) else never, name)
 }
+
+pub fn total(amounts: [Money], name: Str) -> Money {
+  claim if succeeds { result.units == amounts.sum(amount => amount.units) }
+
+  var sum: Money = 0
+  for amount in amounts { sum = money(i128(sum.units) + amount.units, name) }
+  sum
+}

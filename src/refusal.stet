@@ -9,6 +9,8 @@ pub type Refusal =
   | duplicate_sku(Text)
   | unknown_material(sku: Text, material: Text)
   | unknown_recipe(Text)
+  | unknown_test(Text)
+  | no_dry_box_rate
   | contains_itself(Text)
   | unknown_ingredient(recipe: Text, ingredient: Text)
   | no_room_for_solvent(Text)
@@ -26,6 +28,8 @@ pub Refusal is Shown {
       :duplicate_sku(sku) => "more than one product has the SKU {sku}"
       :unknown_material(sku, material) => "product {sku} is of {material}, which isn't a material"
       :unknown_recipe(name) => "the batch calls for {name}, which isn't a recipe"
+      :unknown_test(name) => "there's no fee for the test {name}"
+      :no_dry_box_rate => "the batch takes time in the dry box, which has no hourly rate"
       :contains_itself(recipe) => "{recipe} is made from itself"
       :unknown_ingredient(recipe, ingredient) =>
         "{recipe} calls for {ingredient}, which isn't a material or a recipe"

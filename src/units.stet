@@ -11,6 +11,8 @@ pub type Number = Decimal(6)
 pub type NonNegative = Number where it >= 0, "can't be negative"
 pub type Positive = Number where it > 0, "must be above 0"
 
+pub type Count = Int where it >= 0, "can't be negative"
+
 // A percentage by mass.
 pub type Purity = Number where 0 < it <= 100, "must be a percentage above 0 and at most 100"
 

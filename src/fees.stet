@@ -1,0 +1,47 @@
+// What a batch is charged for the dry box and for testing.
+import json { Json }
+import ./money { money, pro_rata }
+import ./refusal { Refusal }
+import ./units { Count, Money }
+
+// Setup is the time that a batch takes once, such as for cycling the antechamber.
+pub data DryBox { hourly_rate: Money, setup_minutes: Count = 0 }
+
+pub DryBox is Json
+
+pub data DryBoxCharge { minutes: Count, cost: Money }
+
+// Charges by the minute, for the setup and for each mix.
+pub fn charge_dry_box(dry_box: DryBox?, mixing_minutes: [Count]) -> DryBoxCharge {
+  claim if succeeds and dry_box is some(rates) {
+    result.minutes == rates.setup_minutes + mixing_minutes.sum()
+      and -60 < 2 * (result.cost.units * 60 - rates.hourly_rate.units * result.minutes) <= 60
+  }
+
+  // Time is never given away for lack of a rate.
+  claim if dry_box is none { succeeds == mixing_minutes.all(minutes => minutes == 0) }
+
+  rates = dry_box else {
+    if mixing_minutes.any(minutes => minutes > 0) { fail Refusal.no_dry_box_rate }
+    return DryBoxCharge { minutes: 0, cost: 0 }
+  }
+
+  var minutes = rates.setup_minutes
+  for more in mixing_minutes {
+    minutes = minutes.checked_add(more) else fail Refusal.too_large("the dry box")
+  }
+
+  DryBoxCharge { minutes, cost: pro_rata(rates.hourly_rate, minutes, 60, "the dry box") }
+}
+
+pub data TestCharge { recipe: Text, test: Text, samples: Count, cost: Money }
+
+// `fees` has each test's fee for one sample.
+pub fn charge_test(fees: Map<Text, Money>, recipe: Str, name: Str, samples: Count) -> TestCharge {
+  claim if succeeds {
+    fees.get(name) is some(fee) and result.cost.units == fee.units * samples
+  }
+
+  fee = fees.get(name) else fail Refusal.unknown_test(name)
+  TestCharge { recipe, test: name, samples, cost: money(i128(fee.units) * samples, name) }
+}
