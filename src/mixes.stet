@@ -3,7 +3,7 @@ import ./losses { TransferLoss }
 import ./mass { Substance, add_grams, mass_of }
 import ./recipes { Portion, Recipe }
 import ./refusal { Refusal }
-import ./units { Amount, Grams, Purity }
+import ./units { Amount, Count, Grams, Purity }
 
 // A lab's materials and recipes, by name. Each recipe is also a substance.
 pub type Cookbook { recipes: Map<Text, Recipe>, substances: Map<Text, Substance> }
@@ -31,7 +31,7 @@ pub data Demand {
 }
 
 // Each recipe is mixed once, however many targets and other mixes draw on it.
-pub data Mix { name: Text, demand: Demand, portions: List<Portion> }
+pub data Mix { name: Text, demand: Demand, portions: List<Portion>, dry_box_minutes: Count }
 
 // Returns the mixes in an order to make them in, with each stock solution ahead of its uses.
 pub fn Cookbook.mixes(self, targets: [Target], loss: TransferLoss) -> List<Mix> {
@@ -55,7 +55,7 @@ pub fn Cookbook.mixes(self, targets: [Target], loss: TransferLoss) -> List<Mix> 
       add_transfer(edit demands, stock, portion.mass, portion.min_purity, loss)
     }
 
-    mixes.push(Mix { name, demand, portions })
+    mixes.push(Mix { name, demand, portions, dry_box_minutes: recipe.dry_box_minutes })
   }
 
   mixes.reversed()

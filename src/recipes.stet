@@ -2,7 +2,7 @@
 import json { Json }
 import ./mass { Substance, grams, grams_per }
 import ./refusal { Refusal }
-import ./units { Concentration, Grams, Measure, Positive, Purity, one }
+import ./units { Concentration, Count, Grams, Measure, Positive, Purity, one }
 
 // An electrolyte or a stock solution. Each ingredient names a material or another recipe.
 pub data Recipe {
@@ -13,6 +13,7 @@ pub data Recipe {
   solvents: Blend,
   blend_by: Measure,  // what the solvents' parts count
   additives: List<Solute> = [],
+  dry_box_minutes: Count = 0,  // how long it takes to mix
 }
 
 // An ingredient's own `min_purity` can raise its recipe's, but never lowers it.

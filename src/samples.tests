@@ -40,3 +40,5 @@ pub fn lp57() -> Recipe {
     blend_by: :mass,
   }
 }
+
+pub const example_plan: [u8] = embed "../examples/plan.json"

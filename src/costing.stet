@@ -1,0 +1,99 @@
+// The library's entry point, which turns a plan into weighed ingredients, charges and an order.
+import json { Json }
+import ./catalog { Catalog, Need, Weighing }
+import ./fees { DryBox, DryBoxCharge, TestCharge, charge_dry_box, charge_test }
+import ./losses { TransferLoss }
+import ./mass { Substance }
+import ./mixes { Cookbook, Mix, Target }
+import ./money { total }
+import ./recipes { Recipe }
+import ./supplies { Product, Usage }
+import ./units { Amount, Count, Money }
+
+// Everything that a batch is costed from.
+pub data Plan {
+  project: Text,
+  materials: List<Substance>,
+  catalog: List<Product>,
+  recipes: List<Recipe>,
+  batch: List<Job>,
+  transfer_loss: TransferLoss = TransferLoss {},
+  dry_box: DryBox? = none,
+  test_fees: Map<Text, Money> = Map(),  // for one sample
+}
+
+// An amount of a recipe to end up with, and how many samples of it go to each test.
+pub data Job { recipe: Text, amount: Amount, tests: Map<Text, Count> = Map() }
+
+pub Plan is Json
+
+pub data Costing {
+  project: Text,
+  mixes: List<Mix>,           // in an order to make them in
+  weighings: List<Weighing>,  // one for each portion of a mix that isn't a stock solution
+  usages: List<Usage>,
+  dry_box: DryBoxCharge,
+  tests: List<TestCharge>,
+  materials_cost: Money,
+  tests_cost: Money,
+  consumed_cost: Money,  // the project's charge for materials, the dry box and tests
+  order_cost: Money,     // the price of the new bottles, which isn't a further charge
+}
+
+pub Costing is Json
+
+// Costs a batch, or fails with a Refusal.
+pub fn cost_batch(plan: Plan) -> Costing {
+  claim if succeeds {
+    result.materials_cost.units == result.usages.sum(usage => usage.consumed_cost.units)
+      and result.tests_cost.units == result.tests.sum(charge => charge.cost.units)
+      and result.consumed_cost == result.materials_cost + result.dry_box.cost + result.tests_cost
+      and result.order_cost.units == result.usages.sum(usage => usage.order_cost.units)
+  }
+
+  cookbook = Cookbook(plan.materials, plan.recipes)
+  catalog = Catalog(plan.materials, plan.catalog)
+  targets = plan.batch.map(job => Target { recipe: job.recipe, amount: job.amount })
+  mixes = cookbook.mixes(targets, plan.transfer_loss)
+  sourcing = catalog.source(material_needs(mixes, cookbook))
+  dry_box = charge_dry_box(plan.dry_box, mixes.map(mix => mix.dry_box_minutes))
+  tests = test_charges(plan)
+
+  materials_cost = total(sourcing.usages.map(usage => usage.consumed_cost), plan.project)
+  tests_cost = total(tests.map(charge => charge.cost), plan.project)
+  Costing {
+    project: plan.project,
+    mixes,
+    weighings: sourcing.weighings,
+    usages: sourcing.usages,
+    dry_box,
+    tests,
+    materials_cost,
+    tests_cost,
+    consumed_cost: total([materials_cost, dry_box.cost, tests_cost], plan.project),
+    order_cost: total(sourcing.usages.map(usage => usage.order_cost), plan.project),
+  }
+}
+
+// A portion of a stock solution isn't a need, since that solution's own portions are.
+fn material_needs(mixes: [Mix], cookbook: Cookbook) -> List<Need> {
+  var needs = List<Need>()
+  for mix in mixes {
+    for portion in mix.portions {
+      if not cookbook.is_recipe(portion.name) { needs.push(Need { mix: mix.name, portion }) }
+    }
+  }
+
+  needs
+}
+
+fn test_charges(plan: Plan) -> List<TestCharge> {
+  var charges = List<TestCharge>()
+  for job in plan.batch {
+    for name, samples in job.tests {
+      charges.push(charge_test(plan.test_fees, job.recipe, name, samples))
+    }
+  }
+
+  charges
+}

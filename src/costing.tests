@@ -1,0 +1,33 @@
+import ./samples { example_plan }
+
+fn example() -> Plan { json.decode_strict<Plan>(example_plan) }
+
+test "the example's figures match a calculation by hand" {
+  costing = cost_batch(example())
+  expect costing.mixes.map(mix => mix.demand.mass) == [123.214286, 61.479592]
+  expect costing.usages.map(usage => usage.sku) == ["PF-4N", "EC-500", "EMC-100", "VC-25"]
+  expect costing.usages.map(usage => usage.consumed_cost) == [131.03, 11.63, 56.22, 6.92]
+  expect costing.usages.map(usage => usage.bottles_to_order) == [1, 0, 1, 1]
+  expect costing.dry_box == DryBoxCharge { minutes: 90, cost: 60 }
+  expect costing.tests_cost == 84.50
+  expect costing.consumed_cost == 350.30
+  expect costing.order_cost == 425
+}
+
+test "a recipe's purity reaches the materials of its stock solution" {
+  var plan = example()
+  plan.recipes[1].min_purity = 99.92
+  expect cost_batch(plan) fails :not_pure_enough("EMC", 99.92)
+}
+
+test "a property that's missing inside a stock solution is refused by name" {
+  var plan = example()
+  _ = plan.batch.remove(0)
+  plan.materials[0].molar_mass = none
+  expect cost_batch(plan) fails :no_molar_mass("LiPF6")
+}
+
+test "an empty batch costs only the dry box's setup" {
+  expect cost_batch(Plan { ..example(), batch: [] })
+    is Costing { consumed_cost: 20, order_cost: 0, .. }
+}
