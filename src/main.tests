@@ -3,6 +3,8 @@ import server/scenarios { CommandResult, run_command, start_command }
 import ./costing { Costing }
 import ./samples { example_plan }
 
+const example_report: [u8] = embed "../examples/report.txt"
+
 fn example() -> Str { example_plan.utf8() else panic("the example is text") }
 
 fn with_tool(scene: fn()) {
@@ -21,9 +23,31 @@ fn stopped(exit_code: u8, message: Str) -> CommandResult {
 
 test "a plan is read from a file or from standard input" with scenarios {
   with_tool(() => {
-    from_file = run_command("plan.json")
+    from_file = run_command("--json plan.json")
     expect json.decode<Costing>(from_file.stdout) == cost_batch(json.decode<Plan>(example_plan))
-    expect run_command("-", input: example()) == from_file
+    expect run_command("--json -", input: example()) == from_file
+  })
+}
+
+test "the example's report" with scenarios {
+  with_tool(() => {
+    expect run_command("plan.json") == CommandResult { stdout: example_report.utf8_lossy() }
+  })
+}
+
+test "a full shelf leaves nothing to order" with scenarios {
+  with_tool(() => {
+    var plan = json.decode<Plan>(example_plan)
+    for edit product in plan.catalog { product.on_hand = product.bottle }
+    printed = run_command("-", input: json.encode(plan)).stdout
+    expect printed.ends_with("\n\nNothing to order\n")
+  })
+}
+
+test "a name can't send control characters to the terminal" with scenarios {
+  with_tool(() => {
+    printed = run_edited(each("NMC811", "LP57", "EMC", "Karl"), `\u001b[2J`).stdout
+    expect printed.contains("[2J") and not printed.has(0x1b)
   })
 }
 

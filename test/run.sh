@@ -20,6 +20,9 @@ expect_text() {
 
 example="$(dirname "$0")/../examples/plan.json"
 expect_exit 0 "$PROGRAM" "$example"
+diff "$(dirname "$example")/report.txt" out
+
+expect_exit 0 "$PROGRAM" --json "$example"
 expect_text out '"consumed_cost": 350.30'
 
 sed 's/, "density": 1.006//' "$example" > no-density.json

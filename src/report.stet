@@ -1,0 +1,79 @@
+// Writes a costing as text for the bench. Its names come from the plan, so each goes through
+// format_table or replace_control_chars.
+import printf { replace_control_chars }
+import unicode { format_table }
+import ./catalog { Weighing }
+import ./costing { Costing }
+import ./mixes { Mix }
+import ./units { brief }
+
+pub fn report(costing: Costing) -> Text {
+  weighings = costing.weighings.group_by(weighing => weighing.mix)
+  var sections: List<Text> = ["Project: {replace_control_chars(costing.project)}\n"]
+  for mix in costing.mixes {
+    sections.push(weigh_sheet(mix, weighings.get(mix.name) else []))
+  }
+
+  sections.push(charges(costing))
+  sections.push(order(costing))
+  sections.join("\n")
+}
+
+// `weighings` are those of this mix. They follow its portions, apart from the stock solutions.
+fn weigh_sheet(mix: Mix, weighings: [Weighing]) -> Text {
+  var rows: List<List<Text>> = [["Ingredient", "From", "Purity %", "Weigh g"]]
+  var next = 0
+  for portion in mix.portions {
+    if weighings.get(next) is some(weighing) and weighing.portion == portion {
+      next += 1
+      for draw in weighing.draws {
+        rows.push([portion.name, draw.sku, brief(draw.purity), "{draw.mass}"])
+      }
+    } else {
+      rows.push([portion.name, "stock solution", "", "{portion.mass}"])
+    }
+  }
+
+  name = replace_control_chars(mix.name)
+  "Mix {name}: {mix.demand.mass} g, for {mix.demand.wanted} g after transfer losses\n"
+    + format_table(rows, [:left, :left, :right, :right])
+}
+
+fn charges(costing: Costing) -> Text {
+  var rows: List<List<Text>> = [["Item", "Quantity", "Cost"]]
+  for usage in costing.usages {
+    rows.push(["{usage.material} ({usage.sku})", "{usage.used} g", "{usage.consumed_cost}"])
+  }
+
+  if costing.dry_box.minutes > 0 {
+    rows.push(["Dry box", "{costing.dry_box.minutes} min", "{costing.dry_box.cost}"])
+  }
+
+  for charge in costing.tests {
+    samples = charge.samples.with_noun("sample", "samples")
+    rows.push(["{charge.test} on {charge.recipe}", samples, "{charge.cost}"])
+  }
+
+  rows.push(["Total consumed", "", "{costing.consumed_cost}"])
+  "Consumed by the project\n" + format_table(rows, [:left, :right, :right])
+}
+
+fn order(costing: Costing) -> Text {
+  to_order = costing.usages.filter(usage => usage.bottles_to_order > 0)
+  if to_order.is_empty() { return "Nothing to order\n" }
+
+  var rows: List<List<Text>> = [["Product", "Needed g", "On hand g", "Bottles", "Each", "Cost"]]
+  for usage in to_order {
+    rows.push([
+      "{usage.material} ({usage.sku})",
+      "{usage.used}",
+      "{usage.on_hand}",
+      "{usage.bottles_to_order}",
+      "{usage.price}",
+      "{usage.order_cost}",
+    ])
+  }
+
+  rows.push(["Total to order", "", "", "", "", "{costing.order_cost}"])
+  "New bottles to order\n" + format_table(rows, [:left, :right, :right, :right, :right, :right])
+}
