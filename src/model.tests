@@ -1,0 +1,269 @@
+// Compares whole batches with a slow model in floats, which calls none of the library's code.
+import ./costing { Costing, Job, Plan, cost_batch }
+import ./losses { TransferLoss }
+import ./mass { Substance }
+import ./recipes { Blend, Recipe, Solute, Solvent }
+import ./samples { amount, solute }
+import ./supplies { Product }
+import ./units { Amount, Number, Positive, Purity, SignedMoney }
+
+// A small world, so that recipes often share materials, stock solutions and bottles.
+table Chemical | density: Number | molar_mass: Number {
+  salt         | 1.5             | 151.905
+  heavy        | 1.32            | 88.06
+  light        | 0.867           | 90.12
+}
+
+table Grade | purity: Purity {
+  crude     | 90
+  good      | 99
+  battery   | 99.99
+}
+
+table Dose  | text: Str {
+  molar     | "1.2 M"
+  molal     | "0.8 mol/kg"
+  by_mass   | "2 wt%"
+  by_volume | "5 vol%"
+}
+
+table Quantity | text: Str {
+  vial         | "5 g"
+  flask        | "40 mL"
+  jar          | "0.25 kg"
+}
+
+type Few = Int where 1 <= it <= 9
+data Offer { chemical: Chemical, grade: Grade, bottle: Quantity, price: u8, on_hand: Quantity? }
+
+data Design {
+  grade: Grade,
+  salt: (Chemical, Dose, Grade?),
+  additive: (Chemical, Dose, Grade?)?,
+  solvents: [(Chemical, Few); 2],
+  by_volume: Bool,
+  stocks: [Few?; 2],  // parts of the two recipes before this one
+}
+
+data World {
+  designs: [Design; 4],
+  offers: List<Offer>,
+  fallback: Grade,  // Every chemical is sold at this grade, so that most batches can be costed.
+  jobs: [(u8, Quantity); 3],
+  loss_percent: Few?,
+  has_residue: Bool,
+}
+
+fn Design.recipe(self, number: Int) -> Recipe {
+  var solvents: Blend =
+    @solvents.map(((chemical, parts)) => Solvent { name: chemical.name, parts: Number(parts) })
+  for back, stock in @stocks {
+    if stock is some(parts) and back < number {
+      solvents.push(Solvent { name: "R{number - 1 - back}", parts: Number(parts) })
+    }
+  }
+
+  Recipe {
+    name: "R{number}",
+    min_purity: @grade.purity,
+    density: 1.25,
+    salts: [dosed(@salt)],
+    additives: if @additive is some(additive) { [dosed(additive)] } else { [] },
+    solvents,
+    blend_by: if @by_volume { :volume } else { :mass },
+  }
+}
+
+fn dosed(choice: (Chemical, Dose, Grade?)) -> Solute {
+  (chemical, dose, grade) = choice
+  Solute { ..solute(chemical.name, dose.text), min_purity: grade?.purity }
+}
+
+fn World.plan(self) -> Plan {
+  offers = @offers + Chemical.all.map(chemical => {
+    Offer { chemical, grade: @fallback, bottle: :vial, price: 50, on_hand: none }
+  })
+
+  Plan {
+    project: "model",
+    materials: Chemical.all.map(each => {
+      Substance { name: each.name, density: each.density, molar_mass: each.molar_mass }
+    }),
+    catalog: List.filled_by(offers.size, at => Product {
+      sku: "P{at}",
+      material: offers[at].chemical.name,
+      purity: offers[at].grade.purity,
+      bottle: amount(offers[at].bottle.text),
+      price: SignedMoney(offers[at].price),
+      on_hand: amount(offers[at].on_hand?.text else "0 g"),
+    }),
+    recipes: List.filled_by(4, number => @designs[number].recipe(number)),
+    batch: @jobs.map(((number, size)) => Job {
+      recipe: "R{number % 4}",
+      amount: amount(size.text),
+    }),
+    transfer_loss: TransferLoss {
+      percent: Number(@loss_percent else 0),
+      residue_grams: if @has_residue { 0.3 } else { 0 },
+    },
+  }
+}
+
+fn density(name: Str) -> F64 { F64(Chemical.from_name(name)?.density else 1.25) }
+
+fn in_grams(size: Amount, name: Str) -> F64 {
+  F64(size.value) * match size.unit {
+    :gram => 1.0
+    :kilogram => 1000.0
+    :milliliter => density(name)
+    else => panic("no Quantity has that unit")
+  }
+}
+
+// Returns the grams of a solute in a gram of mix, or for molality, in a gram of solvent.
+fn fraction(each: Solute) -> F64 {
+  value = F64(each.concentration.value)
+  chemical = Chemical.from_name(each.name) else panic("a solute is a chemical")
+  match each.concentration.scale {
+    :molar => value * F64(chemical.molar_mass) / 1250.0
+    :molal => value * F64(chemical.molar_mass) / 1000.0
+    :mass_percent => value / 100.0
+    :volume_percent => value / 100.0 / 1.25 * F64(chemical.density)
+  }
+}
+
+data Line { mix: Text, name: Text, grams: F64, purity: Purity }
+
+// Returns every ingredient of every mix. A job is a line too, with no mix.
+fn expand(plan: Plan) -> List<Line> {
+  var lines = plan.batch.map(job => {
+    Line { mix: "", name: job.recipe, grams: in_grams(job.amount, job.recipe), purity: 1 }
+  })
+
+  for _, recipe in reverse plan.recipes {
+    draws = lines.filter(line => line.name == recipe.name)
+    purity = max(recipe.min_purity, draws.map(line => line.purity).max() else continue)
+    loss = plan.transfer_loss
+    total =
+      draws.sum(line => line.grams + F64(loss.residue_grams)) / (1.0 - F64(loss.percent) / 100.0)
+
+    solutes = recipe.salts + recipe.additives
+    molal = solutes.filter(each => each.concentration.scale is :molal).sum(fraction)
+    blend = total * (1.0 - (solutes.sum(fraction) - molal)) / (1.0 + molal)
+    for each in solutes {
+      grams = fraction(each) * if each.concentration.scale is :molal { blend } else { total }
+      lines.push(Line {
+        mix: recipe.name,
+        name: each.name,
+        grams,
+        purity: max(purity, each.min_purity else 1),
+      })
+    }
+
+    weights = recipe.solvents.map(each => {
+      F64(each.parts) * if recipe.blend_by is :volume { density(each.name) } else { 1.0 }
+    })
+
+    for at, each in recipe.solvents {
+      lines.push(Line {
+        mix: recipe.name,
+        name: each.name,
+        grams: blend * weights[at] / weights.sum(),
+        purity,
+      })
+    }
+  }
+
+  lines.filter(line => Chemical.from_name(line.name) is not none)
+}
+
+// The library rounds to a microgram at each step, and a stock solution passes that on.
+fn is_close(a: F64, b: F64) -> Bool { (a - b).abs() < 0.00002 }
+
+fn Plan.product(self, sku: Str) -> Product {
+  @catalog.first_where(product => product.sku == sku) else panic("not in the catalog")
+}
+
+fn Plan.suiting(self, line: Line) -> List<Product> {
+  @catalog.filter(product => product.material == line.name and product.purity >= line.purity)
+}
+
+fn check_weighings(plan: Plan, lines: [Line], costing: Costing) {
+  weighings = costing.weighings.sorted_by(weighing => weighing.mix)
+  expect weighings.size == lines.size
+  for at, line in lines.sorted_by(line => line.mix) {
+    draws = weighings[at].draws
+    expect weighings[at].mix == line.mix
+    expect draws.all(draw => plan.suiting(line).has(plan.product(draw.sku)))
+    pure = draws.sum(draw => F64(draw.mass) * F64(plan.product(draw.sku).purity) / 100.0)
+    expect is_close(pure, line.grams)
+  }
+}
+
+fn check_costs(plan: Plan, costing: Costing) {
+  draws = costing.weighings.flat_map(weighing => weighing.draws)
+  var order_cost = 0.0
+  for product in plan.catalog {
+    used = F64(draws.filter(draw => draw.sku == product.sku).sum(draw => draw.mass.units)) / 1e6
+    usages = costing.usages.filter(usage => usage.sku == product.sku)
+    expect usages.size == if used > 0.0 { 1 } else { 0 }
+    usage = usages.first() else continue
+
+    bottle = in_grams(product.bottle, product.material)
+    shortfall = used - in_grams(product.on_hand, product.material)
+    var bottles = 0
+    while F64(bottles) * bottle < shortfall - 1e-9 { bottles += 1 }
+    expect usage.bottles_to_order == bottles
+    expect (F64(usage.consumed_cost) - F64(product.price) * used / bottle).abs() < 0.005000001
+    order_cost += F64(bottles) * F64(product.price)
+  }
+
+  expect F64(costing.order_cost) == order_cost
+}
+
+// A material is only ordered if, at some purity, the batch needs more of it than the shelf has.
+fn check_shelf_comes_first(plan: Plan, lines: [Line], costing: Costing) {
+  for usage in costing.usages.filter(usage => usage.bottles_to_order > 0) {
+    own = lines.filter(line => line.name == usage.material)
+    expect own.any(line => {
+      needed = own.filter(other => other.purity >= line.purity).sum(other => other.grams)
+      on_hand = plan.suiting(line).sum(product => {
+        in_grams(product.on_hand, line.name) * F64(product.purity) / 100.0
+      })
+
+      needed > on_hand or is_close(needed, on_hand)
+    })
+  }
+}
+
+test "a batch agrees with the model" (world: World) {
+  plan = world.plan()
+  lines = expand(plan)
+  costing = cost_batch(plan) catch refusal {
+    :not_pure_enough(name, purity) = refusal else panic("refused: {refusal}")
+    expect lines.any(
+      line => line.name == name and line.purity == purity and plan.suiting(line).is_empty()
+    )
+    return
+  }
+
+  check_weighings(plan, lines, costing)
+  check_costs(plan, costing)
+  check_shelf_comes_first(plan, lines, costing)
+}
+
+test "no plan's numbers make the library panic" (
+  world: World,
+  loss: TransferLoss,
+  size: Amount,
+  product: Product,
+  added: Solute,
+  density: Positive,
+) {
+  var plan = Plan { ..world.plan(), transfer_loss: loss }
+  plan.batch[0].amount = size
+  plan.catalog.push(Product { ..product, material: "salt" })
+  plan.recipes[0].additives.push(Solute { ..added, name: "salt" })
+  plan.materials[0].density = density
+  _ = cost_batch(plan) catch _ {}
+}
