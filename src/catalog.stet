@@ -3,7 +3,7 @@ import ./mass { Substance, add_grams }
 import ./picking { pick }
 import ./recipes { Portion }
 import ./refusal { Refusal }
-import ./supplies { Product, Supply, Usage }
+import ./supplies { Product, Supply, Usage, is_charged_right, is_ordered_right }
 import ./units { Grams, Purity }
 
 pub type Catalog { by_material: Map<Text, Listing> }
@@ -35,10 +35,22 @@ pub data Draw { sku: Text, purity: Purity, mass: Grams }
 // How a need is met. It has several draws if one product runs out.
 pub data Weighing { mix: Text, portion: Portion, draws: List<Draw> }
 
+pub spec fn is_pure_enough(weighing: Weighing) -> Bool {
+  every each in weighing.draws { each.purity >= weighing.portion.min_purity }
+}
+
 // The weighings are in the order of their needs, and each product that's used has a usage.
 pub data Sourcing { weighings: List<Weighing>, usages: List<Usage> }
 
 pub fn Catalog.source(self, needs: [Need]) -> Sourcing {
+  claim if succeeds {
+    every weighing in result.weighings { is_pure_enough(weighing) }
+  }
+
+  claim if succeeds {
+    every usage in result.usages { is_ordered_right(usage) and is_charged_right(usage) }
+  }
+
   var positions = Map<Text, List<Int>>()
   for at, need in needs { positions.get_or_insert(need.portion.name, []).push(at) }
 
@@ -82,6 +94,16 @@ fn price_of_pure_mass(supply: Supply) -> F64 {
 
 // Takes a portion out of the supplies.
 fn draw(edit supplies: List<Supply>, portion: Portion, later: Grams) -> List<Draw> {
+  claim if succeeds {
+    every each in result { each.purity >= portion.min_purity }
+  }
+
+  // A product that's less pure than the portion requires isn't charged for it.
+  claim supplies.size == (old supplies).size
+  claim every at in 0..supplies.size {
+    if supplies[at].product.purity < portion.min_purity { supplies[at] == (old supplies)[at] }
+  }
+
   var draws = List<Draw>()
   for at, mass in pick(supplies, portion, later) {
     if mass == 0 { continue }

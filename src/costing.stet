@@ -1,13 +1,13 @@
 // The library's entry point, which turns a plan into weighed ingredients, charges and an order.
 import json { Json }
-import ./catalog { Catalog, Need, Weighing }
+import ./catalog { Catalog, Need, Weighing, is_pure_enough }
 import ./fees { DryBox, DryBoxCharge, TestCharge, charge_dry_box, charge_test }
 import ./losses { TransferLoss }
 import ./mass { Substance }
 import ./mixes { Cookbook, Mix, Target }
 import ./money { total }
 import ./recipes { Recipe }
-import ./supplies { Product, Usage }
+import ./supplies { Product, Usage, is_charged_right, is_ordered_right }
 import ./units { Amount, Count, Money }
 
 // Everything that a batch is costed from.
@@ -44,6 +44,14 @@ pub Costing is Json
 
 // Costs a batch, or fails with a Refusal.
 pub fn cost_batch(plan: Plan) -> Costing {
+  claim if succeeds {
+    every weighing in result.weighings { is_pure_enough(weighing) }
+  }
+
+  claim if succeeds {
+    every usage in result.usages { is_ordered_right(usage) and is_charged_right(usage) }
+  }
+
   claim if succeeds {
     result.materials_cost.units == result.usages.sum(usage => usage.consumed_cost.units)
       and result.tests_cost.units == result.tests.sum(charge => charge.cost.units)

@@ -45,6 +45,12 @@ pub fn mass_of(amount: Amount, substance: Substance) -> Grams {
     fails Refusal.no_molar_mass(name) and name == substance.name
   }
 
+  claim if succeeds {
+    result.units
+      == amount.value.units * amount.unit.millionths
+        * grams_per(amount.unit.measure, substance).units / (one * one)
+  }
+
   factor = grams_per(amount.unit.measure, substance)
   size = i128(amount.value.units) * amount.unit.millionths
   micrograms =

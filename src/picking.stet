@@ -5,6 +5,11 @@ import ./refusal { Refusal }
 import ./supplies { Supply }
 import ./units { Grams, Purity, hundred_percent }
 
+spec fn pure_part(supplies: [Supply], masses: [Grams]) -> Int {
+  range_list(0, min(masses.size, supplies.size))
+    .sum(at => masses[at].units * supplies[at].product.purity.units)
+}
+
 // Returns the mass to take from each supply, so that the pure parts add up to the portion.
 //
 // What's spare is used first, in the order of `supplies`. The rest comes from the product that's
@@ -17,10 +22,23 @@ pub fn pick(supplies: [Supply], portion: Portion, later: Grams) -> List<Grams> {
     }
   }
 
+  // A batch is only refused for its purity if nothing is pure enough.
+  claim if fails Refusal.not_pure_enough(_, _) {
+    every supply in supplies { supply.product.purity < portion.min_purity }
+  }
+
+  // The pure parts come to the portion, with less than a microgram over.
+  claim if succeeds {
+    0 <= pure_part(supplies, result) - portion.mass.units * hundred_percent < hundred_percent
+  }
+
   // A pure mass is counted in micrograms times a Purity's units, so that it's never rounded.
   var missing = i128(portion.mass.units) * hundred_percent
   var masses = List<Grams>()
-  for supply in supplies {
+  for at, supply in supplies {
+    invariant masses.size == at and missing > -hundred_percent
+    invariant missing == portion.mass.units * hundred_percent - pure_part(supplies, masses)
+
     purity = supply.product.purity
     is_wanted = missing > 0 and purity >= portion.min_purity
     mass: Grams = if is_wanted {
@@ -36,7 +54,17 @@ pub fn pick(supplies: [Supply], portion: Portion, later: Grams) -> List<Grams> {
   if missing > 0 {
     at = cheapest_to_order(supplies, portion, missing + i128(later.units) * hundred_percent)
     rest = mass_holding(missing, supplies[at].product.purity, portion.name)
+    spec before = masses
     masses[at] = add_grams(masses[at], rest, portion.name)
+    proof sum_differs_at(
+      range_list(0, supplies.size),
+      at,
+      i => masses[i].units * supplies[i].product.purity.units,
+      i => before[i].units * supplies[i].product.purity.units,
+    )
+
+    prove pure_part(supplies, masses)
+      == pure_part(supplies, before) + rest.units * supplies[at].product.purity.units
   }
 
   masses
@@ -53,6 +81,13 @@ fn mass_holding(pure: i128, purity: Purity, name: Str) -> Grams {
 // one wins a tie.
 fn cheapest_to_order(supplies: [Supply], portion: Portion, pure: i128) -> Int {
   require pure > 0
+  claim if succeeds {
+    0 <= result < supplies.size and supplies[result].product.purity >= portion.min_purity
+  }
+
+  claim if fails Refusal.not_pure_enough(_, _) {
+    every supply in supplies { supply.product.purity < portion.min_purity }
+  }
 
   var best: (Int, i128)? = none
   for at, supply in supplies {
