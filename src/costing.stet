@@ -4,7 +4,7 @@ import ./catalog { Catalog, Need, Weighing, is_pure_enough }
 import ./fees { DryBox, DryBoxCharge, TestCharge, charge_dry_box, charge_test }
 import ./losses { TransferLoss }
 import ./mass { Substance }
-import ./mixes { Cookbook, Mix, Target }
+import ./mixes { Cookbook, Mix, Target, is_divided_right }
 import ./money { total }
 import ./recipes { Recipe }
 import ./supplies { Product, Usage, is_charged_right, is_ordered_right }
@@ -44,6 +44,10 @@ pub Costing is Json
 
 // Costs a batch, or fails with a Refusal.
 pub fn cost_batch(plan: Plan) -> Costing {
+  claim if succeeds {
+    every mix in result.mixes { is_divided_right(mix) }
+  }
+
   claim if succeeds {
     every weighing in result.weighings { is_pure_enough(weighing) }
   }

@@ -33,26 +33,43 @@ pub data Demand {
 // Each recipe is mixed once, however many targets and other mixes draw on it.
 pub data Mix { name: Text, demand: Demand, portions: List<Portion>, dry_box_minutes: Count }
 
+// The portions add up to the mix, and each is held to the mix's purity.
+pub spec fn is_divided_right(mix: Mix) -> Bool {
+  mix.portions.sum(portion => portion.mass.units) == mix.demand.mass.units
+    and every portion in mix.portions { portion.min_purity >= mix.demand.min_purity }
+}
+
+spec fn Cookbook.keeps_own_purity(self, mix: Mix) -> Bool {
+  @recipes.get(mix.name) is some(recipe) and mix.demand.min_purity >= recipe.min_purity
+}
+
 // Returns the mixes in an order to make them in, with each stock solution ahead of its uses.
 pub fn Cookbook.mixes(self, targets: [Target], loss: TransferLoss) -> List<Mix> {
+  claim if succeeds {
+    every mix in result { is_divided_right(mix) and @keeps_own_purity(mix) }
+  }
+
   var demands = Map<Text, Demand>()
   for target in targets {
     recipe = @recipes.get(target.recipe) else fail Refusal.unknown_recipe(target.recipe)
     wanted = mass_of(target.amount, recipe.substance())
     if wanted == 0 { fail Refusal.too_small(recipe.name) }
-    add_transfer(edit demands, recipe, wanted, recipe.min_purity, loss)
+    add_transfer(edit demands, recipe.name, wanted, recipe.min_purity, loss)
   }
 
   // Going backward, a mix is sized only after everything that draws on it.
   order = @mixing_order(targets)
   var mixes = List<Mix>()
   for _, name in reverse order {
-    demand = demands[name]
-    recipe = Recipe { ..copy @recipes[name], min_purity: demand.min_purity }
+    invariant every mix in mixes { is_divided_right(mix) and @keeps_own_purity(mix) }
+
+    min_purity = max(@recipes[name].min_purity, demands[name].min_purity)
+    demand = Demand { ..demands[name], min_purity }
+    recipe = Recipe { ..copy @recipes[name], min_purity }
     portions = recipe.portions(demand.mass, @substances)
     for portion in portions {
-      stock = @recipes.get(portion.name) else continue
-      add_transfer(edit demands, stock, portion.mass, portion.min_purity, loss)
+      if not @is_recipe(portion.name) { continue }
+      add_transfer(edit demands, portion.name, portion.mass, portion.min_purity, loss)
     }
 
     mixes.push(Mix { name, demand, portions, dry_box_minutes: recipe.dry_box_minutes })
@@ -63,15 +80,15 @@ pub fn Cookbook.mixes(self, targets: [Target], loss: TransferLoss) -> List<Mix> 
 
 fn add_transfer(
   edit demands: Map<Text, Demand>,
-  from: Recipe,
+  from: Str,
   wanted: Grams,
   min_purity: Purity,
   loss: TransferLoss,
 ) {
-  so_far = demands.get(from.name) else Demand { min_purity: from.min_purity }
-  demands[from.name] = Demand {
-    wanted: add_grams(so_far.wanted, wanted, from.name),
-    mass: add_grams(so_far.mass, loss.mass_to_draw(wanted, from.name), from.name),
+  so_far = demands.get(from) else Demand { min_purity }
+  demands[from] = Demand {
+    wanted: add_grams(so_far.wanted, wanted, from),
+    mass: add_grams(so_far.mass, loss.mass_to_draw(wanted, from), from),
     min_purity: max(so_far.min_purity, min_purity),
   }
 }
