@@ -1,0 +1,40 @@
+#!/bin/sh
+# Runs plans that are far larger than a lab's through the built program, $PROGRAM.
+set -eu
+
+# Prints a plan with this many recipes and products, and a job of 10 g for each recipe. If the third
+# argument is 1, each recipe is made from the one before it.
+plan() {
+  awk -v recipes="$1" -v products="$2" -v is_chain="$3" 'BEGIN {
+    printf "{\"project\": \"large\", \"materials\": [{\"name\": \"EC\"}], \"catalog\": ["
+    for (i = 0; i < products; i++) {
+      printf "%s{\"sku\": \"P%d\", \"material\": \"EC\", \"purity\": 100,", i ? "," : "", i
+      printf "\"bottle\": \"100 g\", \"price\": %d, \"on_hand\": \"5 g\"}", 10 + i
+    }
+    printf "], \"recipes\": ["
+    for (i = 0; i < recipes; i++) {
+      base = is_chain && i ? "R" (i - 1) : "EC"
+      printf "%s{\"name\": \"R%d\", \"min_purity\": 99, \"blend_by\": \"mass\",", i ? "," : "", i
+      printf "\"solvents\": [{\"name\": \"%s\", \"parts\": 1}]}", base
+    }
+    printf "], \"batch\": ["
+    for (i = recipes - 1; i >= 0; i--) {
+      printf "{\"recipe\": \"R%d\", \"amount\": \"10 g\"}%s", i, i ? "," : ""
+    }
+    print "]}"
+  }'
+}
+
+expect_order() {
+  grep -q "^Total to order  *$1\$" out || { echo "expected an order of $1: $(tail -3 out)"; exit 1; }
+}
+
+# Stock solutions 100,000 deep need 1,000,000 g. The shelf has 100 g, so that's 9,999 bottles.
+plan 100000 20 1 > deep.json
+"$PROGRAM" deep.json > out
+expect_order 99990.00
+
+# 20,000 recipes need 200,000 g. The shelf has 5,000 g in 1,000 products, so that's 1,950 bottles.
+plan 20000 1000 0 > wide.json
+"$PROGRAM" wide.json > out
+expect_order 19500.00
