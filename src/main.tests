@@ -73,7 +73,7 @@ test "a plan that can't be read says where it's wrong" with scenarios {
     expect run_edited("210", "-210") == stopped(2, `"catalog[1].price": can't be negative`)
     expect run_edited("1 M", "1 m") == stopped(
       2,
-      `"recipes[0].salts[0].concentration": must be a number above 0, a space and one of `
+      `"recipes[0].salts[0].concentration": must be a number above 0 followed by one of `
         + "M, mol/kg, wt% and vol%",
     )
   })

@@ -38,13 +38,13 @@ pub table Unit | symbol: Str | measure: Measure | millionths: Int {
 pub data Amount { value: NonNegative, unit: Unit }
 
 pub Amount is Shown, FromText {
-  misfit = "must be a number, a space and one of mg, g, kg, uL, mL, L, mmol and mol"
+  misfit = "must be a number followed by one of mg, g, kg, uL, mL, L, mmol and mol"
 
   fn text(self) -> Text { "{brief(@value)} {@unit.symbol}" }
 
   fn read(text: Str) -> Amount? {
     (value, symbol) = try number_and_symbol(text)
-    unit = try Unit.all.first_where(each => each.symbol == symbol)
+    unit = try Unit.all.first_where(each => each.symbol == usual_spelling(symbol))
     Amount { value: try NonNegative.of(value), unit }
   }
 }
@@ -63,7 +63,7 @@ pub table Scale  | symbol: Str | solute: Measure | per: Int | basis: Measure {
 pub data Concentration { value: Positive, scale: Scale }
 
 pub Concentration is Shown, FromText {
-  misfit = "must be a number above 0, a space and one of M, mol/kg, wt% and vol%"
+  misfit = "must be a number above 0 followed by one of M, mol/kg, wt% and vol%"
 
   fn text(self) -> Text { "{brief(@value)} {@scale.symbol}" }
 
@@ -74,9 +74,17 @@ pub Concentration is Shown, FromText {
   }
 }
 
+// No symbol has a digit, so the number ends at the last one.
 fn number_and_symbol(text: Str) -> (Number, Str)? {
-  (digits, symbol) = text.cut(' ')
-  (try Number.read(digits), try symbol)
+  end = (try text.bytes.find_last_where(byte => byte.is_digit())) + 1
+  (try Number.read(text[..end]), text[end..].trim())
+}
+
+table usual_spelling(symbol: Str) -> Str {
+  "ul" or "µL" or "µl" or "μL" or "μl" => "uL"  // The micro sign and the Greek mu look alike.
+  "ml"                                 => "mL"
+  "l"                                  => "L"
+  else                                 => symbol
 }
 
 // Writes a number without trailing zeros.
