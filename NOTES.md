@@ -17,3 +17,25 @@
 5. After the transfer losses, I still have as much as I asked for.
 6. My project pays for what it uses and not for whole bottles, and its charge is the sum of its
    materials, dry-box time and tests.
+
+## Other rules
+- A stock solution is held to the strictest purity among its own recipe and all that draw on it.
+- Each batch entry, and each use of a stock solution, is one transfer. The percentage comes off
+  what's drawn, and then the residue. The mix is scaled up to cover both, so its makeup is unchanged.
+- Weighing from a bottle loses nothing, and test samples come out of the amount that was asked for.
+- A material's strictest portions are served first. Each uses what's pure enough on the shelf or
+  left in bottles that are already on the order, cheapest per pure gram first. So one portion may be
+  weighed from several products.
+- A shortfall is ordered from the product whose whole bottles cost least for all that's still needed
+  at that purity. This isn't a search of every combination, so a cheaper order may exist.
+- Stock on hand is charged at its catalog price. All prices are in one currency.
+- Each product's charge, and the dry box's, is rounded once to the cent, with half a cent going up.
+- A recipe's dry-box minutes are charged once, whatever its amount, and the setup once for a batch.
+  Minutes without an hourly rate are refused, and so is a test without a fee.
+- A product that's sold or stocked by volume needs its material's density if it's pure enough for the
+  batch, even if another product would have been chosen.
+- A recipe that the batch doesn't use isn't converted, so it can't be refused for its ingredients.
+- These are also refused: a repeated name or SKU, a name that isn't defined, a recipe that's made
+  from itself, solutes that leave no room for solvent, and a job, a portion or a bottle that comes to
+  nothing at the microgram. Names are compared exactly, and only the first problem is reported.
+- An unknown field in a plan is an error.
