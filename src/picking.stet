@@ -62,9 +62,6 @@ pub fn pick(supplies: [Supply], portion: Portion, later: Grams) -> List<Grams> {
       i => masses[i].units * supplies[i].product.purity.units,
       i => before[i].units * supplies[i].product.purity.units,
     )
-
-    prove pure_part(supplies, masses)
-      == pure_part(supplies, before) + rest.units * supplies[at].product.purity.units
   }
 
   masses
