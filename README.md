@@ -62,14 +62,16 @@ NOTES.md says how products are chosen and costs are rounded.
 ## What's proved, and what's tested
 
 Proved, for every batch that gets a costing:
-- Nothing is weighed from a product below the purity that its portion of a mix requires, and a
-  mix's portions require at least its recipe's purity.
+- No weighing lists a purity below the one that its portion requires, and a mix's portions require
+  at least the mix's purity.
 - Each product's order is the fewest whole bottles that cover what's used beyond the stock on hand.
 - Each product's charge is its price for the mass used, to the nearest cent, and the totals are the
   sums of their lines.
 - A mix's portions add up to its mass exactly.
 
 Proved of single steps:
+- A mix requires at least its recipe's purity.
+- A weighing lists each product's real purity, and adds nothing to the use of one that's too impure.
 - Converting an amount is refused, by the substance's name, if it lacks the density or the molar
   mass. So is the lookup that concentrations and blends use.
 - The masses picked for a portion hold its pure mass, with less than a microgram over. Picking
@@ -78,8 +80,9 @@ Proved of single steps:
 - The dry box and each test are charged at their rates.
 
 How those steps are joined is only tested. That includes the formulas for concentrations and blends,
-the size of a stock solution and the purity that it inherits, finding a material's products, adding
-up what's used of each, and using the shelf before ordering. Generated batches are compared with a
-slow model for those. Reading a plan, the other refusals and the report are tested by examples.
+the size of a stock solution and the purity that it inherits, giving every portion its weighing,
+finding a material's products and their masses, adding up what's used of each, and using the shelf
+before ordering. Generated batches are compared with a slow model for those. Blends by moles, the
+choice of what to order, reading a plan, the other refusals and the report are tested by examples.
 
 Overflow is checked at run time: a mass or a cost that doesn't fit in 64 bits is refused.

@@ -98,6 +98,14 @@ fn draw(edit supplies: List<Supply>, portion: Portion, later: Grams) -> List<Dra
     every each in result { each.purity >= portion.min_purity }
   }
 
+  claim if succeeds {
+    every each in result {
+      any supply in old supplies {
+        supply.product.sku == each.sku and supply.product.purity == each.purity
+      }
+    }
+  }
+
   // A product that's less pure than the portion requires isn't charged for it.
   claim supplies.size == (old supplies).size
   claim every at in 0..supplies.size {
