@@ -1,15 +1,17 @@
 Project: NMC811 additive screen
 
 Mix LP57: 123.214286 g, for 120.250000 g after transfer losses
-Ingredient  From     Purity %    Weigh g
-LiPF6       PF-4N       99.99  15.598948
-EC          EC-500      99.95  32.301220
-EMC         EMC-100      99.9  75.407237
+Ingredient  From     Purity %     Weigh g
+LiPF6       PF-4N       99.99   15.598948
+EC          EC-500      99.95   32.301220
+EMC         EMC-100      99.9   75.407237
+Total                          123.307405
 
 Mix LP57 + 2% VC: 61.479592 g, for 60.000000 g after transfer losses
 Ingredient  From            Purity %    Weigh g
 VC          VC-25               99.5   1.235771
 LP57        stock solution            60.250000
+Total                                 61.485771
 
 Consumed by the project
 Item                             Quantity    Cost
