@@ -3,6 +3,7 @@ import ./costing { Costing, Job, Plan, cost_batch }
 import ./losses { TransferLoss }
 import ./mass { Substance }
 import ./recipes { Blend, Recipe, Solute, Solvent }
+import ./report { report }
 import ./samples { amount, solute }
 import ./supplies { Product }
 import ./units { Amount, Number, Positive, Purity, SignedMoney }
@@ -250,6 +251,24 @@ test "a batch agrees with the model" (world: World) {
   check_weighings(plan, lines, costing)
   check_costs(plan, costing)
   check_shelf_comes_first(plan, lines, costing)
+}
+
+// Reads the last column of a printed row.
+fn weight_in(row: Str) -> Number {
+  Number.read(row.words().last() else "") else panic("no weight in: {row}")
+}
+
+test "every printed sheet ends with the exact sum of its weights" (world: World) {
+  costing = cost_batch(world.plan()) catch :not_pure_enough(_, _) { return }
+  printed = report(costing)
+  sheets = printed.split_text("\n\n").filter(section => section.starts_with("Mix "))
+  expect sheets.size == costing.mixes.size
+  for sheet in sheets {
+    var rows = copy sheet.lines()[2..]  // The heading and the columns' names come first.
+    last = rows.pop() else panic("an empty sheet: {sheet}")
+    expect last.words().first() == "Total"
+    expect weight_in(last).units == rows.sum(row => weight_in(row).units)
+  }
 }
 
 test "no plan's numbers make the library panic" (
