@@ -17,6 +17,8 @@
 5. After the transfer losses, I still have as much as I asked for.
 6. My project pays for what it uses and not for whole bottles, and its charge is the sum of its
    materials, dry-box time and tests.
+7. A weigh sheet ends with a total, which is exactly the sum of its weights, stock solutions
+   included.
 
 ## Other rules
 - A stock solution is held to the strictest purity among its own recipe and all that draw on it.

@@ -14,6 +14,9 @@ dry-box time and tests, and what the new bottles cost to order.
 It exits with 1 if the batch is refused, 2 if the arguments or the plan can't be read, and 3 if the
 output couldn't be written.
 
+Check a filled vessel against the Total row of its weigh sheet. The mass in the sheet's heading
+leaves out the impurities that are weighed in with each ingredient, so it can be a little less.
+
 ## The library
 
 `cost_batch` in src/costing.stet takes a `Plan`, which you can build in code or read from JSON. It
@@ -84,5 +87,6 @@ the size of a stock solution and the purity that it inherits, giving every porti
 finding a material's products and their masses, adding up what's used of each, and using the shelf
 before ordering. Generated batches are compared with a slow model for those. Blends by moles, the
 choice of what to order, reading a plan, the other refusals and the report are tested by examples.
+A sheet's total is tested by adding up the printed sheets of generated batches.
 
 Overflow is checked at run time: a mass or a cost that doesn't fit in 64 bits is refused.

@@ -5,7 +5,7 @@ import unicode { format_table }
 import ./catalog { Weighing }
 import ./costing { Costing }
 import ./mixes { Mix }
-import ./units { brief }
+import ./units { brief, one }
 
 pub fn report(costing: Costing) -> Text {
   weighings = costing.weighings.group_by(weighing => weighing.mix)
@@ -23,16 +23,21 @@ pub fn report(costing: Costing) -> Text {
 fn weigh_sheet(mix: Mix, weighings: [Weighing]) -> Text {
   var rows: List<List<Text>> = [["Ingredient", "From", "Purity %", "Weigh g"]]
   var next = 0
+  var total: i128 = 0  // in micrograms, since weights that each fit in Grams may not together
   for portion in mix.portions {
     if weighings.get(next) is some(weighing) and weighing.portion == portion {
       next += 1
       for draw in weighing.draws {
         rows.push([portion.name, draw.sku, brief(draw.purity), "{draw.mass}"])
+        total += draw.mass.units
       }
     } else {
       rows.push([portion.name, "stock solution", "", "{portion.mass}"])
+      total += portion.mass.units
     }
   }
+
+  rows.push(["Total", "", "", "{total / one}.{Int(total % one).zero_pad(6)}"])
 
   name = replace_control_chars(mix.name)
   "Mix {name}: {mix.demand.mass} g, for {mix.demand.wanted} g after transfer losses\n"
