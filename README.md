@@ -58,6 +58,9 @@ Start from [examples/plan.json](examples/plan.json). A field marked ? can be lef
 - Any ingredient can have its own `min_purity`, which can raise the recipe's but not lower it.
 - A **stock solution** is a recipe that another one names as an ingredient, by mass or by volume.
   It's mixed once for the batch. A premix that you buy is just a material.
+  **A recipe lists what is poured in,** so what a stock solution brings isn't counted toward the
+  recipe's other concentrations. If you add 2 wt% of VC to a stock that already has some, you get
+  the full 2 wt% on top, and adding it to a 1 M stock leaves a little under 1 M of salt.
 - Numbers have up to six decimal places, and prices two. Masses are kept to the microgram.
 
 NOTES.md says how products are chosen and costs are rounded.
@@ -70,7 +73,7 @@ Proved, for every batch that gets a costing:
 - Each product's order is the fewest whole bottles that cover what's used beyond the stock on hand.
 - Each product's charge is its price for the mass used, to the nearest cent, and the totals are the
   sums of their lines.
-- A mix's portions add up to its mass exactly.
+- A mix's portions, before they're weighed up for purity, add up exactly to the mass in its heading.
 
 Proved of single steps:
 - A mix requires at least its recipe's purity.

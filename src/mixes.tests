@@ -32,6 +32,11 @@ test "a stock solution is mixed once, ahead of all its uses" {
   expect mixes[0].portions[0] == Portion { name: "LiPF6", mass: 15.1905, min_purity: 99 }
 }
 
+test "what a stock solution brings isn't counted toward a recipe's concentrations" {
+  mixes = mix([with_vc("A", "EC"), with_vc("B", "A")], [("B", "100 g")])
+  expect mixes[1].portions.map(portion => (portion.name, portion.mass)) == [("VC", 10), ("A", 90)]
+}
+
 test "each transfer has its own loss, and a stock solution covers those after it" {
   loss = TransferLoss { percent: 20, residue_grams: 1 }
   mixes = mix([lp57(), with_vc("A", "LP57")], [("A", "39 g"), ("A", "39 g")], loss)

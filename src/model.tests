@@ -6,7 +6,7 @@ import ./recipes { Blend, Recipe, Solute, Solvent }
 import ./report { report }
 import ./samples { amount, solute }
 import ./supplies { Product }
-import ./units { Amount, Number, Positive, Purity, SignedMoney }
+import ./units { Amount, Number, Positive, Purity, SignedMoney, hundred_percent }
 
 // A small world, so that recipes often share materials, stock solutions and bottles.
 table Chemical | density: Number | molar_mass: Number {
@@ -201,6 +201,18 @@ fn check_weighings(plan: Plan, lines: [Line], costing: Costing) {
   }
 }
 
+// The pure parts and the stock solutions make up each mix, with under a microgram over for each.
+fn check_pure_parts(plan: Plan, costing: Costing) {
+  for mix in costing.mixes {
+    weighings = costing.weighings.filter(weighing => weighing.mix == mix.name)
+    draws = weighings.flat_map(weighing => weighing.draws)
+    stocks = mix.portions.filter(portion => Chemical.from_name(portion.name) is none)
+    pure = draws.sum(draw => draw.mass.units * plan.product(draw.sku).purity.units)
+    poured = pure / hundred_percent + stocks.sum(portion => portion.mass.units)
+    expect 0 <= poured - mix.demand.mass.units < weighings.size
+  }
+}
+
 fn check_costs(plan: Plan, costing: Costing) {
   draws = costing.weighings.flat_map(weighing => weighing.draws)
   var order_cost = 0.0
@@ -249,6 +261,7 @@ test "a batch agrees with the model" (world: World) {
   }
 
   check_weighings(plan, lines, costing)
+  check_pure_parts(plan, costing)
   check_costs(plan, costing)
   check_shelf_comes_first(plan, lines, costing)
 }
