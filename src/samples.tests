@@ -1,8 +1,9 @@
 // Values and helpers that several modules' tests share.
+import ./costing { Job, Plan }
 import ./mass { Substance }
 import ./recipes { Recipe, Solute, Solvent }
 import ./supplies { Product }
-import ./units { Amount, Concentration, Money, Purity }
+import ./units { Amount, Concentration, Grams, Money, Purity }
 
 pub fn amount(text: Str) -> Amount { Amount.read(text) else panic("not an amount") }
 
@@ -39,6 +40,18 @@ pub fn lp57() -> Recipe {
     solvents: [Solvent { name: "EC", parts: 3 }, Solvent { name: "EMC", parts: 7 }],
     blend_by: :mass,
   }
+}
+
+// A plan with a mix of EC alone for each mass and purity.
+pub fn solvent_plan(products: [Product], portions: [(Grams, Purity)]) -> Plan {
+  var plan = Plan { project: "EC", materials: [ec], catalog: products, recipes: [], batch: [] }
+  for at, (mass, min_purity) in portions {
+    solvents = [Solvent { name: "EC", parts: 1 }]
+    plan.recipes.push(Recipe { name: "R{at}", min_purity, solvents, blend_by: :mass })
+    plan.batch.push(Job { recipe: "R{at}", amount: amount("{mass} g") })
+  }
+
+  plan
 }
 
 pub const example_plan: [u8] = embed "../examples/plan.json"

@@ -1,0 +1,109 @@
+// Examples of what a batch orders, and of how it's then weighed and charged.
+import ./costing { Costing, Job, Plan, cost_batch }
+import ./recipes { Recipe, Solvent }
+import ./samples { amount, ec, emc, lipf6, lp57, product, solvent_plan }
+import ./supplies { Product }
+import ./units { Grams, Purity }
+
+fn cost(products: [Product], portions: [(Grams, Purity)]) -> Costing {
+  cost_batch(solvent_plan(products, portions))
+}
+
+fn Costing.weighed(self) -> List<Text> {
+  @weighings.map(weighing => {
+    weighing.draws.map(draw => "{draw.mass.text().without_trailing_zeros()} {draw.sku}").join(" + ")
+  })
+}
+
+fn Costing.charged(self) -> Text {
+  @usages.map(usage => "{usage.consumed_cost} {usage.sku}").join(" + ") + " = {@consumed_cost}"
+}
+
+fn Costing.ordered(self) -> Text {
+  to_order = @usages.filter(usage => usage.bottles_to_order > 0)
+  to_order.map(usage => "{usage.bottles_to_order} {usage.sku}").join(" + ") + " = {@order_cost}"
+}
+
+fn small(on_hand: Str = "0 g") -> Product { product("S", 100, "100 g", 50, on_hand) }
+fn large(purity: Purity = 100) -> Product { product("L", purity, "1 kg", 400) }
+
+test "a small strict mix is weighed from the bottles that a large lax one needs" {
+  costing = cost_batch(Plan {
+    project: "Reference and pouch cells",
+    materials: [lipf6, ec, emc],
+    catalog: [
+      Product { ..product("PF-25", 99.99, "25 g", 210), material: "LiPF6" },
+      Product { ..product("PF-250", 99.99, "250 g", 1100), material: "LiPF6" },
+      product("EC-500", 99.95, "500 g", 180),
+      Product { ..product("EMC-100", 99.9, "100 mL", 75), material: "EMC" },
+      Product { ..product("EMC-1L", 99.9, "1 L", 390), material: "EMC" },
+    ],
+    recipes: [
+      Recipe { ..lp57(), name: "reference", min_purity: 99.9 },
+      Recipe { ..lp57(), name: "pouch", min_purity: 99.5 },
+    ],
+    batch: [
+      Job { recipe: "reference", amount: amount("50 mL") },
+      Job { recipe: "pouch", amount: amount("1 L") },
+    ],
+  })
+
+  expect costing.ordered() == "1 PF-250 + 1 EC-500 + 1 EMC-1L = 1670.00"
+  expect costing.charged() == "701.87 PF-250 + 118.91 EC-500 + 298.94 EMC-1L = 1119.72"
+  expect costing.weighed() == [
+    "7.59601 PF-250",
+    "15.72929 EC-500",
+    "36.720046 EMC-1L",
+    "151.920193 PF-250",
+    "314.585793 EC-500",
+    "734.400901 EMC-1L",
+  ]
+}
+
+test "no bottle is spare at a single purity" {
+  costing = cost([small(), large()], [(200, 99), (850, 99)])
+  expect costing.ordered() == "1 L + 1 S = 450.00"
+  expect costing.charged() == "400.00 L + 25.00 S = 425.00"
+  expect costing.weighed() == ["200 L", "800 L + 50 S"]
+}
+
+test "a large bottle that just covers the batch is the whole order" {
+  costing = cost([small(), large()], [(50, 99.9), (950, 99)])
+  expect costing.ordered() == "1 L = 400.00"
+  expect costing.charged() == "400.00 L = 400.00"
+  expect costing.weighed() == ["50 L", "950 L"]
+}
+
+test "a bottle that's needed for a microgram stays, and so do the weighings" {
+  costing = cost([small(), large()], [(50, 99.9), (950.000001, 99)])
+  expect costing.ordered() == "1 L + 1 S = 450.00"
+  expect costing.charged() == "360.00 L + 50.00 S = 410.00"
+  expect costing.weighed() == ["50 S", "900.000001 L + 50 S"]
+}
+
+test "a bottle stays if the rest is too impure to replace it" {
+  costing = cost([small(), large(99.5)], [(50, 99.9), (900, 99)])
+  expect costing.ordered() == "1 L + 1 S = 450.00"
+  expect costing.charged() == "341.71 L + 50.00 S = 391.71"
+  expect costing.weighed() == ["50 S", "854.271357 L + 50 S"]
+}
+
+test "the shelf is used before the bottles that remain, even if it's dearer" {
+  costing = cost([small(on_hand: "30 g"), large()], [(50, 99.9), (930, 99)])
+  expect costing.ordered() == "1 L = 400.00"
+  expect costing.charged() == "380.00 L + 15.00 S = 395.00"
+  expect costing.weighed() == ["20 L + 30 S", "930 L"]
+}
+
+test "if either of two bottles could go, the dearer one does" {
+  products = [
+    product("S", 100, "10 g", 15),
+    product("M", 100, "20 g", 25),
+    product("L", 100, "100 g", 60),
+  ]
+
+  costing = cost(products, [(5, 99.9), (20, 99.5), (85, 99)])
+  expect costing.ordered() == "1 L + 1 S = 75.00"
+  expect costing.charged() == "60.00 L + 15.00 S = 75.00"
+  expect costing.weighed() == ["5 L", "20 L", "75 L + 10 S"]
+}
