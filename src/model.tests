@@ -1,12 +1,13 @@
 // Compares whole batches with a slow model in floats, which calls none of the library's code.
+import random
 import ./costing { Costing, Job, Plan, cost_batch }
 import ./losses { TransferLoss }
 import ./mass { Substance }
 import ./recipes { Blend, Recipe, Solute, Solvent }
 import ./report { report }
-import ./samples { amount, solute }
+import ./samples { amount, solute, solvent_plan }
 import ./supplies { Product }
-import ./units { Amount, Number, Positive, Purity, SignedMoney, hundred_percent }
+import ./units { Amount, Number, Positive, Purity, SignedGrams, SignedMoney, hundred_percent }
 
 // A small world, so that recipes often share materials, stock solutions and bottles.
 table Chemical | density: Number | molar_mass: Number {
@@ -249,6 +250,42 @@ fn check_shelf_comes_first(plan: Plan, lines: [Line], costing: Costing) {
   }
 }
 
+// A product's stock, with this many new bottles, in micrograms.
+fn stock_of(product: Product, bottles: Int) -> Int {
+  grams = in_grams(product.on_hand, product.material)
+    + F64(bottles) * in_grams(product.bottle, product.material)
+  (grams * 1e6).round().to_int() else panic("a stock is small")
+}
+
+// Says whether there's some way to supply every weighing from the shelf and this order, with
+// `slack` micrograms over for each. That's so if, at each purity, the products that meet it hold
+// enough for all the portions that require as much or more.
+fn covers(plan: Plan, costing: Costing, order: Map<Text, Int>, material: Str, slack: Int) -> Bool {
+  portions = costing.weighings.map(each => each.portion).filter(each => each.name == material)
+  portions.all(portion => {
+    needed = portions
+      .filter(other => other.min_purity >= portion.min_purity)
+      .sum(other => (other.mass.units + slack) * hundred_percent)
+    held = plan.catalog
+      .filter(product => product.material == material and product.purity >= portion.min_purity)
+      .sum(product => stock_of(product, order.get(product.sku) else 0) * product.purity.units)
+    held >= needed
+  })
+}
+
+// The order covers the batch, and without any one bottle it doesn't, however the rest is shared.
+fn check_no_bottle_is_spare(plan: Plan, costing: Costing) {
+  // Weighing up for purity rounds to the next microgram, which a bottle may be needed for.
+  rounding = if plan.catalog.all(product => product.purity == 100) { 0 } else { 1 }
+  order = Map.of(costing.usages, usage => (usage.sku, usage.bottles_to_order))
+  for material in plan.materials { expect covers(plan, costing, order, material.name, 0) }
+  for usage in costing.usages.filter(usage => usage.bottles_to_order > 0) {
+    var struck = copy order
+    struck[usage.sku] = usage.bottles_to_order - 1
+    expect not covers(plan, costing, struck, usage.material, rounding)
+  }
+}
+
 test "a batch agrees with the model" (world: World) {
   plan = world.plan()
   lines = expand(plan)
@@ -264,6 +301,42 @@ test "a batch agrees with the model" (world: World) {
   check_pure_parts(plan, costing)
   check_costs(plan, costing)
   check_shelf_comes_first(plan, lines, costing)
+  check_no_bottle_is_spare(plan, costing)
+}
+
+// One material in bottles of many sizes, where the larger ones tend to be cheaper by the gram.
+// Its numbers are few and round, so that prices often tie and bottles are often just emptied.
+fn crowded_plan(seed: u64) -> Plan {
+  var rng = random.new(seed)
+  grades: [Purity] = if rng.below(2) == 0 { [100] } else { [100, 99.9, 99, 80] }
+  required: [Purity] = [99.9, 99.5, 99, 50]
+  products = List.filled_by(2 + rng.below(5), at => {
+    size = rng.below(5)
+    samples.product(
+      "P{at}",
+      if at == 0 { 100 } else { grades[rng.below(grades.size)] },
+      "{[10, 20, 50, 100, 250][size]} g",
+      SignedMoney([10, 15, 25, 50, 75][size] + 5 * rng.below(3)),
+      on_hand: "{[0, 0, 0, 5, 30][rng.below(5)]} g",
+    )
+  })
+
+  solvent_plan(products, List.filled_by(1 + rng.below(6), _ => {
+    (SignedGrams(5 * (1 + rng.below([4, 40][rng.below(2)]))), required[rng.below(4)])
+  }))
+}
+
+test "no order has a spare bottle, or saves one by using what's too impure" (seeds: [u64; 8]) {
+  for seed in seeds {
+    plan = crowded_plan(seed)
+    costing = cost_batch(plan)
+    check_no_bottle_is_spare(plan, costing)
+    check_costs(plan, costing)
+    for weighing in costing.weighings {
+      required = weighing.portion.min_purity
+      expect weighing.draws.all(draw => plan.product(draw.sku).purity >= required)
+    }
+  }
 }
 
 // Reads the last column of a printed row.
