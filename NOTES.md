@@ -1,13 +1,18 @@
 # Notes
 
 ## Open questions
-None.
+- Is a bottle spare if the rest only covers the batch by rounding differently? It's taken not to be.
+  A bottle goes if the weighing rule below can do without it, and each weighing rounds up to a
+  microgram. If the rest has several purities, and less than a microgram for each weighing to spare,
+  another sharing might still just fit, which rule 2 would count. For 150 g and 945 g, the order is
+  1 kg at 99.5% and two 100 g at 100%, though one small bottle would make exactly 1095 g. Finding
+  such a sharing means searching, and it wouldn't follow the weighing rule, so the bottle stays.
 
 ## Rules that must always hold
 1. An ingredient that's less pure than my recipe requires is never weighed out or priced, even
-   inside a stock solution.
-2. My order is whole bottles. With what's on the shelf it covers the batch, and with one bottle
-   fewer it wouldn't.
+   inside a stock solution, or to save a bottle.
+2. My order is whole bottles. It and my shelf cover the batch, and if I strike any one bottle off
+   the order they don't, however the rest is shared out.
 3. If a conversion needs a density or a molar mass that I didn't give, nothing is guessed. The batch
    is refused, and I'm told which ingredient lacks it.
 4. No mass appears or vanishes: the pure parts of a mix's ingredients add up to the mass in its
@@ -29,6 +34,15 @@ None.
   weighed from several products.
 - A shortfall is ordered from the product whose whole bottles cost least for all that's still needed
   at that purity. This isn't a search of every combination, so a cheaper order may exist.
+- Spare bottles are then taken out one at a time until none is left: the highest price first, and at
+  equal prices the product that's later in the catalog. A bottle is spare if the shelf and the rest
+  of the order can still supply every weighing at its required purity.
+- A material that loses a bottle is weighed and charged again, from what remains. Its strictest
+  portions go first, and otherwise they follow the sheets. Each takes what's pure enough from the
+  shelf, and only then from the new bottles. Within each of those it takes the cheapest per pure
+  gram first, and at a tie the product that's earlier in the catalog.
+- A portion has one row for each product, whether it comes from the shelf or a new bottle. A
+  material's rows are listed cheapest per pure gram first, whichever was used first.
 - Stock on hand is charged at its catalog price. All prices are in one currency.
 - Each product's charge, and the dry box's, is rounded once to the cent, with half a cent going up.
 - A recipe's dry-box minutes are charged once, whatever its amount, and the setup once for a batch.

@@ -3,6 +3,7 @@ import ./mass { Substance, add_grams }
 import ./picking { pick }
 import ./recipes { Portion }
 import ./refusal { Refusal }
+import ./spares { masses_of, share_without_spares }
 import ./supplies { Product, Supply, Usage, is_charged_right, is_ordered_right }
 import ./units { Grams, Purity }
 
@@ -64,8 +65,19 @@ pub fn Catalog.source(self, needs: [Need]) -> Sourcing {
       var later: Grams = 0
       for at in alike { later = add_grams(later, needs[at].portion.mass, material) }
       for at in alike {
-        later -= needs[at].portion.mass
-        weighings[at].draws = draw(edit supplies, needs[at].portion, later)
+        portion = needs[at].portion
+        later -= portion.mass
+        weighings[at].draws = draw(edit supplies, portion, pick(supplies, portion, later))
+      }
+    }
+
+    // A bottle that a later need ordered can leave an earlier one spare.
+    portions = in_turn.map(at => needs[at].portion)
+    if share_without_spares(supplies, portions) is some(shares) {
+      for edit supply in supplies { supply.used = 0 }
+      for turn, at in in_turn {
+        masses = masses_of(shares[turn], supplies, material)
+        weighings[at].draws = draw(edit supplies, portions[turn], masses)
       }
     }
 
@@ -81,19 +93,20 @@ pub fn Catalog.source(self, needs: [Need]) -> Sourcing {
 // before they're converted, so that one that can't be used can't have the batch refused either.
 fn Catalog.supplies(self, material: Str, min_purity: Purity) -> List<Supply> {
   listing = @by_material.get(material) else return []
-  listing.products
-    .filter(product => product.purity >= min_purity)
-    .map(product => Supply(product, listing.material))
+  products = listing.products.filter(product => product.purity >= min_purity)
+  List
+    .filled_by(products.size, at => Supply(products[at], listing.material, position: at))
     .sorted_by(price_of_pure_mass)
 }
 
-// This is only for ranking, so it needn't be exact.
+// This ranks the rows and the first choice of products. It can split a tie that's exact in
+// `Supply.is_cheaper_than`, so swapping one for the other would change some orders.
 fn price_of_pure_mass(supply: Supply) -> F64 {
   F64(supply.product.price) / (F64(supply.bottle) * F64(supply.product.purity))
 }
 
-// Takes a portion out of the supplies.
-fn draw(edit supplies: List<Supply>, portion: Portion, later: Grams) -> List<Draw> {
+// Takes a portion out of the supplies, with a mass from each.
+fn draw(edit supplies: List<Supply>, portion: Portion, masses: [Grams]) -> List<Draw> {
   claim if succeeds {
     every each in result { each.purity >= portion.min_purity }
   }
@@ -113,7 +126,7 @@ fn draw(edit supplies: List<Supply>, portion: Portion, later: Grams) -> List<Dra
   }
 
   var draws = List<Draw>()
-  for at, mass in pick(supplies, portion, later) {
+  for at, mass in masses {
     if mass == 0 { continue }
     edit supply = supplies[at]
     supply.used = add_grams(supply.used, mass, portion.name)

@@ -107,3 +107,45 @@ test "if either of two bottles could go, the dearer one does" {
   expect costing.charged() == "60.00 L + 15.00 S = 75.00"
   expect costing.weighed() == ["5 L", "20 L", "75 L + 10 S"]
 }
+
+test "of two spare bottles at one price, the one that's later in the catalog goes" {
+  a = product("A", 100, "10 g", 15)
+  b = product("B", 99.5, "20 g", 15)
+  drum = product("L", 100, "100 g", 60)
+  portions: [(Grams, Purity)] = [(5, 99.9), (20, 99.5), (85, 99)]
+  expect cost([a, b, drum], portions).ordered() == "1 L + 1 A = 75.00"
+  expect cost([b, a, drum], portions).ordered() == "1 L + 1 B = 75.00"
+}
+
+test "a bottle stays if it's needed for what the weighings round up" {
+  products = [product("S", 99.9, "100 g", 50), large(99.9)]
+  expect cost(products, [(49.95, 99.9), (949.05, 99)]).ordered() == "1 L = 400.00"
+  expect cost(products, [(50, 99.9), (949, 99)]).ordered() == "1 L + 1 S = 450.00"
+}
+
+// This is the open question in NOTES.md. One L and one S hold exactly 1095 g when pure, but the
+// first mix's 150.753769 g of L is rounded up.
+test "a bottle stays if only the rounding of the prescribed weighings needs it" {
+  products = [small(), large(99.5)]
+  expect cost(products, [(150, 99), (945, 99)]).ordered() == "1 L + 2 S = 500.00"
+  expect cost(products, [(150, 99), (944.999999, 99)]).ordered() == "1 L + 1 S = 450.00"
+}
+
+// As floats, B's price for a pure gram is the lower one, so its rows come first.
+test "at equal prices for a pure gram, what remains is used in the catalog's order" {
+  products = [
+    product("A", 99.99, "10 g", 3, on_hand: "10 g"),
+    product("B", 99.99, "50 g", 15, on_hand: "10 g"),
+    product("L", 99.99, "1 kg", 100),
+  ]
+
+  costing = cost(products, [(14.9985, 99.9), (9.999, 99.9), (899.91, 99)])
+  expect costing.ordered() == "1 L = 100.00"
+  expect costing.weighed() == ["5 B + 10 A", "5 L + 5 B", "900 L"]
+}
+
+test "billions of spare bottles are taken out" {
+  products = [product("S", 100, "0.001 mg", 0.01), product("L", 100, "100000 kg", 100_000_000)]
+  costing = cost(products, [(5000, 99.9), (99_995_001, 99)])
+  expect costing.ordered() == "1 L + 1000000 S = 100010000.00"
+}

@@ -20,11 +20,27 @@ pub Product is Json
 pub type BottleMass = Grams where it > 0
 
 // A product with its amounts as masses, and how much of it the batch has used so far.
-pub data Supply { product: Product, bottle: BottleMass, on_hand: Grams, used: Grams = 0 }
+pub data Supply {
+  product: Product,
+  position: Int,  // This is higher for a product that's later in the catalog.
+  bottle: BottleMass,
+  on_hand: Grams,
+  used: Grams = 0,
+}
 
-pub fn Supply.new(product: Product, material: Substance) -> Supply {
+pub fn Supply.new(product: Product, material: Substance, position: Int = 0) -> Supply {
   bottle = BottleMass.of(mass_of(product.bottle, material)) else fail Refusal.too_small(product.sku)
-  Supply { product, bottle, on_hand: mass_of(product.on_hand, material) }
+  Supply { product, position, bottle, on_hand: mass_of(product.on_hand, material) }
+}
+
+// Compares the prices of a pure gram exactly, so that equal ones tie.
+pub fn Supply.is_cheaper_than(self, other: Supply) -> Bool {
+  own = (i128(@product.price.units) * other.bottle.units).mul_div(
+    other.product.purity.units, @product.purity.units, :floor,
+  )
+
+  // A result that's too large for an i128 is larger than the other side.
+  own is some(scaled) and scaled < i128(other.product.price.units) * @bottle.units
 }
 
 spec fn is_covered(supply: Supply, bottles: Int) -> Bool {

@@ -1,0 +1,126 @@
+// Takes the spare bottles out of a material's order, and weighs its portions from what remains.
+import ./mass { grams }
+import ./recipes { Portion }
+import ./supplies { Supply }
+import ./units { Grams, hundred_percent }
+
+// A mass that a portion takes from the supply at this position.
+pub data Share { supply: Int, micrograms: i128 }
+
+// Returns each portion's shares, or none if no bottle is spare in the order that `supplies` need so
+// far. The strictest portions have to come first.
+pub fn share_without_spares(supplies: [Supply], portions: [Portion]) -> List<List<Share>>? {
+  first_order = supplies.map(supply => supply.bottles_to_order())
+  lots = lots_of(supplies)
+  dearest_first =
+    supplies.sorted_indexes((a, b) => (a.product.price, a.position) > (b.product.price, b.position))
+  var order = copy first_order
+  loop {
+    before = copy order
+    for at in dearest_first {
+      strike_spares(edit order, at, fewer => share_out(supplies, lots, fewer, portions) is not none)
+    }
+
+    // Striking a bottle changes how the weighings round, which can leave an earlier one spare.
+    if order == before { break }
+  }
+
+  if order == first_order { return none }
+  share_out(supplies, lots, order, portions) else panic("the order that was kept is enough")
+}
+
+// Takes out the bottles of one product that the order is enough without. There may be billions, so
+// once one is found to be spare, the rest are counted by bisection.
+fn strike_spares(edit order: List<Int>, at: Int, is_enough: fn([Int]) -> Bool) {
+  var least = 0, enough = order[at], guess = order[at] - 1
+  while least < enough {
+    order[at] = guess
+    if is_enough(order) { enough = guess } else { least = guess + 1 }
+    guess = least + (enough - least) / 2
+  }
+
+  order[at] = enough
+}
+
+// What the shelf has of a supply, or its new bottles. A lot with a lower rank is used first.
+data Lot { supply: Int, is_new: Bool, rank: Int = 0 }
+
+// Returns the lots that have anything in them, purest first.
+fn lots_of(supplies: [Supply]) -> List<Lot> {
+  var lots = List<Lot>()
+  for at, supply in supplies {
+    if supply.on_hand > 0 { lots.push(Lot { supply: at, is_new: false }) }
+    if supply.bottles_to_order() > 0 { lots.push(Lot { supply: at, is_new: true }) }
+  }
+
+  // The sorts are stable, so each one breaks the ties of the next.
+  lots.sort_by(lot => supplies[lot.supply].position)
+  lots.sort_with((a, b) => supplies[a.supply].is_cheaper_than(supplies[b.supply]))
+  lots.sort_by(lot => lot.is_new)
+  for rank, edit lot in lots { lot.rank = rank }
+
+  lots.sorted_by(lot => -supplies[lot.supply].product.purity)
+}
+
+// What's left of a lot.
+data Stock { rank: Int, supply: Int, micrograms: i128 }
+
+fn is_used_before(a: Stock, b: Stock) -> Bool { a.rank < b.rank }
+
+// Returns each portion's shares of the shelf and of `order`, or none if those run out. Whatever
+// suits a portion suits all the later ones, so it doesn't matter to them which lots it takes.
+fn share_out(
+  supplies: [Supply],
+  lots: [Lot],
+  order: [Int],
+  portions: [Portion],
+) -> List<List<Share>>? {
+  var usable = Heap<Stock>(), next = 0
+  var shares = List<List<Share>>()
+  for portion in portions {
+    while lots.get(next) is some(lot)
+        and supplies[lot.supply].product.purity >= portion.min_purity {
+      Supply { bottle, on_hand, .. } = supplies[lot.supply]
+      micrograms: i128 = if lot.is_new {
+        i128(bottle.units) * order[lot.supply]
+      } else {
+        on_hand.units
+      }
+
+      usable.push(Stock { rank: lot.rank, supply: lot.supply, micrograms }, is_used_before)
+      next += 1
+    }
+
+    shares.push(try take_portion(edit usable, supplies, portion))
+  }
+
+  shares
+}
+
+fn take_portion(edit usable: Heap<Stock>, supplies: [Supply], portion: Portion) -> List<Share>? {
+  // A pure mass is counted in micrograms times a Purity's units, so that it's never rounded.
+  var missing = i128(portion.mass.units) * hundred_percent
+  var shares = List<Share>()
+  while missing > 0 {
+    stock = try usable.pop(is_used_before)
+    purity = supplies[stock.supply].product.purity.units
+    micrograms = min(stock.micrograms, missing.div_round(purity, :ceiling) else never)
+    shares.push(Share { supply: stock.supply, micrograms })
+    missing -= micrograms * purity
+    if micrograms < stock.micrograms {
+      usable.push(Stock { ..stock, micrograms: stock.micrograms - micrograms }, is_used_before)
+    }
+  }
+
+  shares
+}
+
+// Returns the mass that a portion's shares take from each supply.
+pub fn masses_of(shares: [Share], supplies: [Supply], name: Str) -> List<Grams> {
+  var masses = List<Grams>.filled(supplies.size, 0)
+  for share in shares {
+    masses[share.supply] = grams(share.micrograms + masses[share.supply].units, name)
+  }
+
+  masses
+}
