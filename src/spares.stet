@@ -14,29 +14,30 @@ pub fn share_without_spares(supplies: [Supply], portions: [Portion]) -> List<Lis
   lots = lots_of(supplies)
   dearest_first =
     supplies.sorted_indexes((a, b) => (a.product.price, a.position) > (b.product.price, b.position))
-  var order = copy first_order
-  loop {
-    before = copy order
-    for at in dearest_first {
-      strike_spares(edit order, at, fewer => share_out(supplies, lots, fewer, portions) is not none)
-    }
 
-    // Striking a bottle changes how the weighings round, which can leave an earlier one spare.
-    if order == before { break }
+  // Fewer bottles never leave more of anything, so one that's needed now can't become spare later.
+  var order = copy first_order
+  for at in dearest_first {
+    strike_spares(edit order, at, fewer => share_out(supplies, lots, fewer, portions) is not none)
   }
 
   if order == first_order { return none }
   share_out(supplies, lots, order, portions) else panic("the order that was kept is enough")
 }
 
-// Takes out the bottles of one product that the order is enough without. There may be billions, so
-// once one is found to be spare, the rest are counted by bisection.
+// Takes out the bottles of one product that the order is enough without. Usually that's none or all
+// of them, so those are tried first. Otherwise it bisects, since there may be billions.
 fn strike_spares(edit order: List<Int>, at: Int, is_enough: fn([Int]) -> Bool) {
-  var least = 0, enough = order[at], guess = order[at] - 1
+  var least = 0, enough = order[at], tries = 0
   while least < enough {
-    order[at] = guess
-    if is_enough(order) { enough = guess } else { least = guess + 1 }
-    guess = least + (enough - least) / 2
+    order[at] = match tries {
+      0 => enough - 1
+      1 => least
+      else => least + (enough - least) / 2
+    }
+
+    if is_enough(order) { enough = order[at] } else { least = order[at] + 1 }
+    tries += 1
   }
 
   order[at] = enough

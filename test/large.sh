@@ -38,3 +38,24 @@ expect_order 99990.00
 plan 20000 1000 0 > wide.json
 "$PROGRAM" wide.json > out
 expect_order 19500.00
+
+# 20,000 recipes at 1,000 purities first order 200 or so bottles of each of 1,000 products. The last
+# recipe needs a drum, which leaves all of those spare.
+awk 'BEGIN {
+  printf "{\"project\": \"spares\", \"materials\": [{\"name\": \"EC\"}], \"catalog\": ["
+  for (i = 0; i < 1000; i++) {
+    printf "{\"sku\": \"P%d\", \"material\": \"EC\", \"purity\": %.3f,", i, 100 - i / 1000
+    printf "\"bottle\": \"1 g\", \"price\": %d},", 2000 - i
+  }
+  printf "{\"sku\": \"drum\", \"material\": \"EC\", \"purity\": 100,"
+  printf "\"bottle\": \"1000 kg\", \"price\": 500000}], \"recipes\": ["
+  for (i = 0; i <= 20000; i++) {
+    printf "%s{\"name\": \"R%d\", \"min_purity\": %.3f,", i ? "," : "", i, 100 - int(i / 20) / 1000
+    printf "\"blend_by\": \"mass\", \"solvents\": [{\"name\": \"EC\", \"parts\": 1}]}"
+  }
+  printf "], \"batch\": ["
+  for (i = 0; i < 20000; i++) printf "{\"recipe\": \"R%d\", \"amount\": \"10 g\"},", i
+  print "{\"recipe\": \"R20000\", \"amount\": \"800 kg\"}]}"
+}' > spares.json
+"$PROGRAM" spares.json > out
+expect_order 500000.00
