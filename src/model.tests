@@ -3,7 +3,7 @@ import random
 import ./costing { Costing, Job, Plan, cost_batch }
 import ./losses { TransferLoss }
 import ./mass { Substance }
-import ./recipes { Blend, Recipe, Solute, Solvent }
+import ./recipes { Blend, Portion, Recipe, Solute, Solvent }
 import ./report { report }
 import ./samples { amount, solute, solvent_plan }
 import ./supplies { Product }
@@ -324,6 +324,108 @@ fn crowded_plan(seed: u64) -> Plan {
   solvent_plan(products, List.filled_by(1 + rng.below(6), _ => {
     (SignedGrams(5 * (1 + rng.below([4, 40][rng.below(2)]))), required[rng.below(4)])
   }))
+}
+
+// The micrograms that each portion takes of each product, both in the plan's order.
+type Masses = List<List<Int>>
+
+fn used_of(masses: Masses, at: Int) -> Int { masses.sum(row => row[at]) }
+
+fn order_for(catalog: [Product], masses: Masses) -> List<Int> {
+  List.filled_by(catalog.size, at => bottles_for(catalog[at], used_of(masses, at)))
+}
+
+fn bottles_for(product: Product, used: Int) -> Int {
+  var bottles = 0
+  while stock_of(product, bottles) < used { bottles += 1 }
+  bottles
+}
+
+fn pure_bottle(product: Product) -> Int {
+  (stock_of(product, 1) - stock_of(product, 0)) * product.purity.units
+}
+
+fn cheapest_first(catalog: [Product]) -> List<Int> {
+  catalog.sorted_indexes((a, b) => {
+    i128(a.price.units) * pure_bottle(b) < i128(b.price.units) * pure_bottle(a)
+  })
+}
+
+fn strictest_first(portions: [Portion]) -> List<Int> {
+  portions.sorted_indexes((a, b) => a.min_purity > b.min_purity)
+}
+
+// Weighs from the shelf and then from `order`, or returns none if they run out.
+fn weigh_from(catalog: [Product], portions: [Portion], order: [Int]) -> Masses? {
+  var masses: Masses = portions.map(_ => List.filled(catalog.size, 0))
+  for turn in strictest_first(portions) {
+    var missing = portions[turn].mass.units * hundred_percent
+    for is_new in [false, true] {
+      for at in cheapest_first(catalog) {
+        purity = catalog[at].purity
+        left = stock_of(catalog[at], if is_new { order[at] } else { 0 }) - used_of(masses, at)
+        if purity < portions[turn].min_purity or missing <= 0 or left <= 0 { continue }
+        mass = min(left, missing.ceil_div(purity.units))
+        masses[turn][at] += mass
+        missing -= mass * purity.units
+      }
+    }
+
+    if missing > 0 { return none }
+  }
+
+  masses
+}
+
+// Weighs before any bottle is struck, with each shortfall ordered as it comes.
+fn weigh_at_first(catalog: [Product], portions: [Portion]) -> Masses {
+  var masses: Masses = portions.map(_ => List.filled(catalog.size, 0))
+  for turn in strictest_first(portions) {
+    required = portions[turn].min_purity
+    suiting = cheapest_first(catalog).filter(at => catalog[at].purity >= required)
+    var missing = portions[turn].mass.units * hundred_percent
+    for at in suiting {
+      left = stock_of(catalog[at], order_for(catalog, masses)[at]) - used_of(masses, at)
+      masses[turn][at] = min(left, max(missing, 0).ceil_div(catalog[at].purity.units))
+      missing -= masses[turn][at] * catalog[at].purity.units
+    }
+
+    if missing <= 0 { continue }
+    later = portions[turn + 1..].filter(other => other.min_purity == required)
+    wanted = missing + later.sum(other => other.mass.units) * hundred_percent
+    best = suiting.min_by(at => wanted.ceil_div(pure_bottle(catalog[at])) * catalog[at].price.units)
+      else panic("the first product is pure")
+    masses[turn][best] += missing.ceil_div(catalog[best].purity.units)
+  }
+
+  masses
+}
+
+// Strikes one spare bottle at a time, and looks at the whole order again after each.
+fn weigh_without_spares(catalog: [Product], portions: [Portion]) -> Masses {
+  var masses = weigh_at_first(catalog, portions)
+  var order = order_for(catalog, masses)
+  loop {
+    spare = List.filled_by(catalog.size, at => at).filter(at => {
+      var struck = copy order
+      struck[at] -= 1
+      struck[at] >= 0 and weigh_from(catalog, portions, struck) is not none
+    })
+
+    dearest = spare.max_by(at => (catalog[at].price, at)) else return masses
+    order[dearest] -= 1
+    masses = weigh_from(catalog, portions, order) else panic("that bottle was spare")
+  }
+}
+
+test "what's ordered and weighed agrees with striking one bottle at a time" (seeds: [u64; 8]) {
+  for seed in seeds {
+    plan = crowded_plan(seed)
+    weighings = cost_batch(plan).weighings
+    expect weighings.map(weighing => plan.catalog.map(product => {
+      weighing.draws.filter(draw => draw.sku == product.sku).sum(draw => draw.mass.units)
+    })) == weigh_without_spares(plan.catalog, weighings.map(weighing => weighing.portion))
+  }
 }
 
 test "no order has a spare bottle, or saves one by using what's too impure" (seeds: [u64; 8]) {
