@@ -63,14 +63,15 @@ Start from [examples/plan.json](examples/plan.json). A field marked ? can be lef
   the full 2 wt% on top, and adding it to a 1 M stock leaves a little under 1 M of salt.
 - Numbers have up to six decimal places, and prices two. Masses are kept to the microgram.
 
-NOTES.md says how products are chosen and costs are rounded.
+NOTES.md says how products are chosen, spare bottles are taken out and costs are rounded.
 
 ## What's proved, and what's tested
 
 Proved, for every batch that gets a costing:
-- No weighing lists a purity below the one that its portion requires, and a mix's portions require
-  at least the mix's purity.
-- Each product's order is the fewest whole bottles that cover what's used beyond the stock on hand.
+- No weighing lists a purity below the one that its portion requires, even after a spare bottle is
+  taken out, and a mix's portions require at least the mix's purity.
+- Each product's order is the fewest whole bottles that cover what's weighed from that product
+  beyond its stock on hand. That other products couldn't replace one of them is only tested.
 - Each product's charge is its price for the mass used, to the nearest cent, and the totals are the
   sums of their lines.
 - A mix's portions, before they're weighed up for purity, add up exactly to the mass in its heading.
@@ -80,16 +81,23 @@ Proved of single steps:
 - A weighing lists each product's real purity, and adds nothing to the use of one that's too impure.
 - Converting an amount is refused, by the substance's name, if it lacks the density or the molar
   mass. So is the lookup that concentrations and blends use.
-- The masses picked for a portion hold its pure mass, with less than a microgram over. Picking
-  refuses for purity only when none of the products that it's given is pure enough.
+- The masses picked for a portion hold its pure mass, with less than a microgram over. So do those
+  that it's given after a spare bottle is taken out. Picking refuses for purity only when none of
+  the products that it's given is pure enough.
 - What's drawn for a transfer is the least that delivers the amount wanted after its losses.
 - The dry box and each test are charged at their rates.
 
 How those steps are joined is only tested. That includes the formulas for concentrations and blends,
 the size of a stock solution and the purity that it inherits, giving every portion its weighing,
 finding a material's products and their masses, adding up what's used of each, and using the shelf
-before ordering. Generated batches are compared with a slow model for those. Blends by moles, the
-choice of what to order, reading a plan, the other refusals and the report are tested by examples.
-A sheet's total is tested by adding up the printed sheets of generated batches.
+before ordering. Generated batches are compared with a slow model for those. Blends by moles, reading
+a plan, the other refusals and the report are tested by examples.
+
+These are also tested on generated batches, and not proved:
+- No order has a spare bottle. Each bottle is struck off in turn, and what's left must fall short at
+  some purity, allowing a microgram of rounding for each weighing (see the question in NOTES.md).
+- What's ordered, which spare bottles go and how the rest is weighed agree with a slow model.
+- The pure parts of a mix add up to its heading, and a printed sheet's total is the exact sum of its
+  weights.
 
 Overflow is checked at run time: a mass or a cost that doesn't fit in 64 bits is refused.

@@ -1,6 +1,6 @@
 // Shares the shelf and the catalog among all the portions of a batch.
 import ./mass { Substance, add_grams }
-import ./picking { pick }
+import ./picking { is_taken_purely, pick }
 import ./recipes { Portion }
 import ./refusal { Refusal }
 import ./spares { masses_of, share_without_spares }
@@ -76,7 +76,7 @@ pub fn Catalog.source(self, needs: [Need]) -> Sourcing {
     if share_without_spares(supplies, portions) is some(shares) {
       for edit supply in supplies { supply.used = 0 }
       for turn, at in in_turn {
-        masses = masses_of(shares[turn], supplies, material)
+        masses = masses_of(shares[turn], supplies, portions[turn])
         weighings[at].draws = draw(edit supplies, portions[turn], masses)
       }
     }
@@ -107,6 +107,8 @@ fn price_of_pure_mass(supply: Supply) -> F64 {
 
 // Takes a portion out of the supplies, with a mass from each.
 fn draw(edit supplies: List<Supply>, portion: Portion, masses: [Grams]) -> List<Draw> {
+  proved require is_taken_purely(supplies, portion, masses)
+
   claim if succeeds {
     every each in result { each.purity >= portion.min_purity }
   }
@@ -124,6 +126,8 @@ fn draw(edit supplies: List<Supply>, portion: Portion, masses: [Grams]) -> List<
   claim every at in 0..supplies.size {
     if supplies[at].product.purity < portion.min_purity { supplies[at] == (old supplies)[at] }
   }
+
+  claim every at in 0..supplies.size { supplies[at].product == (old supplies)[at].product }
 
   var draws = List<Draw>()
   for at, mass in masses {

@@ -5,7 +5,14 @@ import ./refusal { Refusal }
 import ./supplies { Supply }
 import ./units { Grams, Purity, hundred_percent }
 
-spec fn pure_part(supplies: [Supply], masses: [Grams]) -> Int {
+// There's a mass for each supply, and none is taken from one that's too impure for the portion.
+pub spec fn is_taken_purely(supplies: [Supply], portion: Portion, masses: [Grams]) -> Bool {
+  masses.size == supplies.size and every at in 0..supplies.size {
+    if masses[at] > 0 { supplies[at].product.purity >= portion.min_purity }
+  }
+}
+
+pub spec fn pure_part(supplies: [Supply], masses: [Grams]) -> Int {
   range_list(0, min(masses.size, supplies.size))
     .sum(at => masses[at].units * supplies[at].product.purity.units)
 }

@@ -1,15 +1,46 @@
 // Takes the spare bottles out of a material's order, and weighs its portions from what remains.
 import ./mass { grams }
+import ./picking { is_taken_purely, pure_part }
 import ./recipes { Portion }
 import ./supplies { Supply }
-import ./units { Grams, hundred_percent }
+import ./units { Grams, Purity, hundred_percent }
 
 // A mass that a portion takes from the supply at this position.
 pub data Share { supply: Int, micrograms: i128 }
 
+spec fn meets(supplies: [Supply], at: Int, min_purity: Purity) -> Bool {
+  0 <= at < supplies.size and supplies[at].product.purity >= min_purity
+}
+
+spec fn pure_sum(supplies: [Supply], shares: [Share]) -> Int {
+  shares.sum(share => share.micrograms * (supplies.get(share.supply)?.product.purity.units else 0))
+}
+
+spec fn are_pure_enough(supplies: [Supply], portion: Portion, shares: [Share]) -> Bool {
+  every share in shares { meets(supplies, share.supply, portion.min_purity) }
+}
+
+// The shares are pure enough, and their pure parts come to the portion with under a microgram over.
+spec fn make_up(supplies: [Supply], portion: Portion, shares: [Share]) -> Bool {
+  are_pure_enough(supplies, portion, shares)
+    and 0 <= pure_sum(supplies, shares) - portion.mass.units * hundred_percent < hundred_percent
+}
+
+spec fn make_up_all(supplies: [Supply], portions: [Portion], shares: [List<Share>]) -> Bool {
+  shares.size == portions.size
+    and every at in 0..portions.size { make_up(supplies, portions[at], shares[at]) }
+}
+
+spec fn are_strictest_first(portions: [Portion]) -> Bool {
+  every at in 1..portions.size { portions[at - 1].min_purity >= portions[at].min_purity }
+}
+
 // Returns each portion's shares, or none if no bottle is spare in the order that `supplies` need so
-// far. The strictest portions have to come first.
+// far.
 pub fn share_without_spares(supplies: [Supply], portions: [Portion]) -> List<List<Share>>? {
+  proved require are_strictest_first(portions)
+  claim if result is some(shares) { make_up_all(supplies, portions, shares) }
+
   first_order = supplies.map(supply => supply.bottles_to_order())
   lots = lots_of(supplies)
   dearest_first =
@@ -76,11 +107,21 @@ fn share_out(
   order: [Int],
   portions: [Portion],
 ) -> List<List<Share>>? {
+  proved require are_strictest_first(portions)
+  claim if result is some(shares) { make_up_all(supplies, portions, shares) }
+
   var usable = Heap<Stock>(), next = 0
   var shares = List<List<Share>>()
-  for portion in portions {
+  for turn, portion in portions {
+    invariant make_up_all(supplies, portions[..turn], shares)
+    invariant every stock in usable.items() {
+      turn > 0 and meets(supplies, stock.supply, portions[turn - 1].min_purity)
+    }
+
     while lots.get(next) is some(lot)
         and supplies[lot.supply].product.purity >= portion.min_purity {
+      invariant every stock in usable.items() { meets(supplies, stock.supply, portion.min_purity) }
+
       Supply { bottle, on_hand, .. } = supplies[lot.supply]
       micrograms: i128 = if lot.is_new {
         i128(bottle.units) * order[lot.supply]
@@ -99,10 +140,18 @@ fn share_out(
 }
 
 fn take_portion(edit usable: Heap<Stock>, supplies: [Supply], portion: Portion) -> List<Share>? {
+  proved require every stock in usable.items() { meets(supplies, stock.supply, portion.min_purity) }
+  claim every stock in usable.items() { meets(supplies, stock.supply, portion.min_purity) }
+  claim if result is some(shares) { make_up(supplies, portion, shares) }
+
   // A pure mass is counted in micrograms times a Purity's units, so that it's never rounded.
   var missing = i128(portion.mass.units) * hundred_percent
   var shares = List<Share>()
   while missing > 0 {
+    invariant every stock in usable.items() { meets(supplies, stock.supply, portion.min_purity) }
+    invariant are_pure_enough(supplies, portion, shares) and missing > -hundred_percent
+    invariant missing == portion.mass.units * hundred_percent - pure_sum(supplies, shares)
+
     stock = try usable.pop(is_used_before)
     purity = supplies[stock.supply].product.purity.units
     micrograms = min(stock.micrograms, missing.div_round(purity, :ceiling) else never)
@@ -117,10 +166,24 @@ fn take_portion(edit usable: Heap<Stock>, supplies: [Supply], portion: Portion) 
 }
 
 // Returns the mass that a portion's shares take from each supply.
-pub fn masses_of(shares: [Share], supplies: [Supply], name: Str) -> List<Grams> {
+pub fn masses_of(shares: [Share], supplies: [Supply], portion: Portion) -> List<Grams> {
+  proved require are_pure_enough(supplies, portion, shares)
+  claim if succeeds { is_taken_purely(supplies, portion, result) }
+  claim if succeeds { pure_part(supplies, result) == pure_sum(supplies, shares) }
+
   var masses = List<Grams>.filled(supplies.size, 0)
-  for share in shares {
-    masses[share.supply] = grams(share.micrograms + masses[share.supply].units, name)
+  for done, share in shares {
+    invariant is_taken_purely(supplies, portion, masses)
+    invariant pure_part(supplies, masses) == pure_sum(supplies, shares[..done])
+
+    spec before = masses
+    masses[share.supply] = grams(share.micrograms + masses[share.supply].units, portion.name)
+    proof sum_differs_at(
+      range_list(0, supplies.size),
+      share.supply,
+      i => masses[i].units * supplies[i].product.purity.units,
+      i => before[i].units * supplies[i].product.purity.units,
+    )
   }
 
   masses
