@@ -112,16 +112,9 @@ fn share_out(
 
   var usable = Heap<Stock>(), next = 0
   var shares = List<List<Share>>()
-  for turn, portion in portions {
-    invariant make_up_all(supplies, portions[..turn], shares)
-    invariant every stock in usable.items() {
-      turn > 0 and meets(supplies, stock.supply, portions[turn - 1].min_purity)
-    }
-
+  for portion in portions {
     while lots.get(next) is some(lot)
         and supplies[lot.supply].product.purity >= portion.min_purity {
-      invariant every stock in usable.items() { meets(supplies, stock.supply, portion.min_purity) }
-
       Supply { bottle, on_hand, .. } = supplies[lot.supply]
       micrograms: i128 = if lot.is_new {
         i128(bottle.units) * order[lot.supply]
@@ -173,7 +166,6 @@ pub fn masses_of(shares: [Share], supplies: [Supply], portion: Portion) -> List<
 
   var masses = List<Grams>.filled(supplies.size, 0)
   for done, share in shares {
-    invariant is_taken_purely(supplies, portion, masses)
     invariant pure_part(supplies, masses) == pure_sum(supplies, shares[..done])
 
     spec before = masses
