@@ -19,8 +19,8 @@ pub spec fn pure_part(supplies: [Supply], masses: [Grams]) -> Int {
 
 // Returns the mass to take from each supply, so that the pure parts add up to the portion.
 //
-// What's spare is used first, in the order of `supplies`. The rest comes from the product that's
-// cheapest to order for both it and `later`, the pure mass that other portions will go on to need.
+// What's left over is used first, in the order of `supplies`. The rest comes from the product
+// that's cheapest to order for both it and `later`, the pure mass that other portions will need.
 pub fn pick(supplies: [Supply], portion: Portion, later: Grams) -> List<Grams> {
   claim if succeeds { result.size == supplies.size }
   claim if succeeds {
@@ -49,7 +49,7 @@ pub fn pick(supplies: [Supply], portion: Portion, later: Grams) -> List<Grams> {
     purity = supply.product.purity
     is_wanted = missing > 0 and purity >= portion.min_purity
     mass: Grams = if is_wanted {
-      min(supply.spare(), mass_holding(missing, purity, portion.name))
+      min(supply.left_over(), mass_holding(missing, purity, portion.name))
     } else {
       0
     }

@@ -55,7 +55,7 @@ pub fn Supply.bottles_to_order(self) -> Int {
 }
 
 // Returns what's left on the shelf and in the bottles that already have to be ordered.
-pub fn Supply.spare(self) -> Grams {
+pub fn Supply.left_over(self) -> Grams {
   in_bottles = i128(@bottles_to_order()) * @bottle.units
   grams(in_bottles + @on_hand.units - @used.units, @product.sku)
 }

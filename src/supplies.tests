@@ -21,10 +21,10 @@ test "half a cent is rounded up" {
   expect after_using(0.003125).usage().consumed_cost == 0.01
 }
 
-test "what's spare includes the rest of an ordered bottle" {
-  expect after_using(4).spare() == 6
-  expect after_using(11).spare() == 24
-  expect after_using(35).spare() == 0
+test "what's left over includes the rest of an ordered bottle" {
+  expect after_using(4).left_over() == 6
+  expect after_using(11).left_over() == 24
+  expect after_using(35).left_over() == 0
 }
 
 test "a product that's sold or stocked by volume needs a density" {
