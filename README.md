@@ -70,11 +70,11 @@ NOTES.md says how products are chosen, spare bottles are taken out and costs are
 Proved, for every batch that gets a costing:
 - No weighing lists a purity below the one that its portion requires, even after a spare bottle is
   taken out, and a mix's portions require at least the mix's purity.
-- Each product's order is the fewest whole bottles that cover what's weighed from that product
-  beyond its stock on hand. That other products couldn't replace one of them is only tested.
+- Each product's order is the fewest whole bottles that cover what's used of that product beyond
+  its stock on hand. That other products couldn't replace one of them is only tested.
 - Each product's charge is its price for the mass used, to the nearest cent, and the totals are the
   sums of their lines.
-- A mix's portions, before they're weighed up for purity, add up exactly to the mass in its heading.
+- A mix's portions, before they're weighed up for purity, add up to its mass exactly.
 
 Proved of single steps:
 - A mix requires at least its recipe's purity.
@@ -90,8 +90,8 @@ Proved of single steps:
 How those steps are joined is only tested. That includes the formulas for concentrations and blends,
 the size of a stock solution and the purity that it inherits, giving every portion its weighing,
 finding a material's products and their masses, adding up what's used of each, and using the shelf
-before ordering. Generated batches are compared with a slow model for those. Blends by moles, reading
-a plan, the other refusals and the report are tested by examples.
+before ordering. Generated batches are compared with a slow model for those. Blends by moles,
+reading a plan, the other refusals and the report are tested by examples.
 
 These are also tested on generated batches, and not proved:
 - No order has a spare bottle. Each bottle is struck off in turn, and what's left must fall short at
@@ -100,4 +100,5 @@ These are also tested on generated batches, and not proved:
 - The pure parts of a mix add up to its heading, and a printed sheet's total is the exact sum of its
   weights.
 
-Overflow is checked at run time: a mass or a cost that doesn't fit in 64 bits is refused.
+Overflow is checked at run time: a mass or a cost that doesn't fit in 64 bits is refused. A
+sheet's total is printed exactly, however large it is.

@@ -50,7 +50,8 @@ awk 'BEGIN {
   printf "{\"sku\": \"drum\", \"material\": \"EC\", \"purity\": 100,"
   printf "\"bottle\": \"1000 kg\", \"price\": 500000}], \"recipes\": ["
   for (i = 0; i <= 20000; i++) {
-    printf "%s{\"name\": \"R%d\", \"min_purity\": %.3f,", i ? "," : "", i, 100 - int(i / 20) / 1000
+    purity = 100 - int(i / 20) / 1000
+    printf "%s{\"name\": \"R%d\", \"min_purity\": %.3f,", i ? "," : "", i, purity
     printf "\"blend_by\": \"mass\", \"solvents\": [{\"name\": \"EC\", \"parts\": 1}]}"
   }
   printf "], \"batch\": ["
