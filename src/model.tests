@@ -7,7 +7,9 @@ import ./recipes { Blend, Portion, Recipe, Solute, Solvent }
 import ./report { report }
 import ./samples { amount, solute, solvent_plan }
 import ./supplies { Product }
-import ./units { Amount, Number, Positive, Purity, SignedGrams, SignedMoney, hundred_percent }
+import ./units {
+  Amount, Measure, Number, Positive, Purity, SignedGrams, SignedMoney, hundred_percent,
+}
 
 // A small world, so that recipes often share materials, stock solutions and bottles.
 table Chemical | density: Number | molar_mass: Number {
@@ -33,35 +35,46 @@ table Quantity | text: Str {
   vial         | "5 g"
   flask        | "40 mL"
   jar          | "0.25 kg"
+  ampoule      | "0.1 mol"
 }
+
+// A mix has no molar mass, so it's never measured in moles here.
+type StockDose = Dose where it is :by_mass | :by_volume
+type JobSize = Quantity where it is not :ampoule
 
 type Few = Int where 1 <= it <= 9
 data Offer { chemical: Chemical, grade: Grade, bottle: Quantity, price: u8, on_hand: Quantity? }
 
+// An ingredient's grade is its own required purity.
 data Design {
   grade: Grade,
   salt: (Chemical, Dose, Grade?),
   additive: (Chemical, Dose, Grade?)?,
-  solvents: [(Chemical, Few); 2],
-  by_volume: Bool,
-  stocks: [Few?; 2],  // parts of the two recipes before this one
+  solvents: [(Chemical, Few, Grade?); 2],
+  blend_by: Measure,
+  stocks: [(Few, Grade?)?; 2],           // parts of the two recipes before this one
+  stock_salt: (u8, StockDose, Grade?)?,  // The number picks an earlier recipe.
+  stock_additive: (u8, StockDose, Grade?)?,
 }
 
 data World {
   designs: [Design; 4],
   offers: List<Offer>,
   fallback: Grade,  // Every chemical is sold at this grade, so that most batches can be costed.
-  jobs: [(u8, Quantity); 3],
+  jobs: [(u8, JobSize); 3],
   loss_percent: Few?,
   has_residue: Bool,
 }
 
 fn Design.recipe(self, number: Int) -> Recipe {
-  var solvents: Blend =
-    @solvents.map(((chemical, parts)) => Solvent { name: chemical.name, parts: Number(parts) })
+  var solvents: Blend = @solvents.map(((chemical, parts, grade)) => {
+    Solvent { name: chemical.name, parts: Number(parts), min_purity: grade?.purity }
+  })
+
   for back, stock in @stocks {
-    if stock is some(parts) and back < number {
-      solvents.push(Solvent { name: "R{number - 1 - back}", parts: Number(parts) })
+    if stock is some((parts, grade)) and back < number and @blend_by is not :moles {
+      name = "R{number - 1 - back}"
+      solvents.push(Solvent { name, parts: Number(parts), min_purity: grade?.purity })
     }
   }
 
@@ -69,16 +82,22 @@ fn Design.recipe(self, number: Int) -> Recipe {
     name: "R{number}",
     min_purity: @grade.purity,
     density: 1.25,
-    salts: [dosed(@salt)],
-    additives: if @additive is some(additive) { [dosed(additive)] } else { [] },
+    salts: dosed(@salt) + dosed_stock(@stock_salt, number),
+    additives: dosed(@additive) + dosed_stock(@stock_additive, number),
     solvents,
-    blend_by: if @by_volume { :volume } else { :mass },
+    blend_by: @blend_by,
   }
 }
 
-fn dosed(choice: (Chemical, Dose, Grade?)) -> Solute {
-  (chemical, dose, grade) = choice
-  Solute { ..solute(chemical.name, dose.text), min_purity: grade?.purity }
+fn dosed(choice: (Chemical, Dose, Grade?)?) -> List<Solute> {
+  (chemical, dose, grade) = choice else return []
+  [Solute { ..solute(chemical.name, dose.text), min_purity: grade?.purity }]
+}
+
+fn dosed_stock(choice: (u8, StockDose, Grade?)?, earlier_recipes: Int) -> List<Solute> {
+  (number, dose, grade) = choice else return []
+  if earlier_recipes == 0 { return [] }
+  [Solute { ..solute("R{Int(number) % earlier_recipes}", dose.text), min_purity: grade?.purity }]
 }
 
 fn World.plan(self) -> Plan {
@@ -113,11 +132,16 @@ fn World.plan(self) -> Plan {
 
 fn density(name: Str) -> F64 { F64(Chemical.from_name(name)?.density else 1.25) }
 
+fn molar_mass(name: Str) -> F64 {
+  F64(Chemical.from_name(name)?.molar_mass else panic("only a chemical is measured in moles"))
+}
+
 fn in_grams(size: Amount, name: Str) -> F64 {
   F64(size.value) * match size.unit {
     :gram => 1.0
     :kilogram => 1000.0
     :milliliter => density(name)
+    :mole => molar_mass(name)
     else => panic("no Quantity has that unit")
   }
 }
@@ -125,12 +149,11 @@ fn in_grams(size: Amount, name: Str) -> F64 {
 // Returns the grams of a solute in a gram of mix, or for molality, in a gram of solvent.
 fn fraction(each: Solute) -> F64 {
   value = F64(each.concentration.value)
-  chemical = Chemical.from_name(each.name) else panic("a solute is a chemical")
   match each.concentration.scale {
-    :molar => value * F64(chemical.molar_mass) / 1250.0
-    :molal => value * F64(chemical.molar_mass) / 1000.0
+    :molar => value * molar_mass(each.name) / 1250.0
+    :molal => value * molar_mass(each.name) / 1000.0
     :mass_percent => value / 100.0
-    :volume_percent => value / 100.0 / 1.25 * F64(chemical.density)
+    :volume_percent => value / 100.0 / 1.25 * density(each.name)
   }
 }
 
@@ -163,7 +186,11 @@ fn expand(plan: Plan) -> List<Line> {
     }
 
     weights = recipe.solvents.map(each => {
-      F64(each.parts) * if recipe.blend_by is :volume { density(each.name) } else { 1.0 }
+      F64(each.parts) * match recipe.blend_by {
+        :mass => 1.0
+        :volume => density(each.name)
+        :moles => molar_mass(each.name)
+      }
     })
 
     for at, each in recipe.solvents {
@@ -171,13 +198,15 @@ fn expand(plan: Plan) -> List<Line> {
         mix: recipe.name,
         name: each.name,
         grams: blend * weights[at] / weights.sum(),
-        purity,
+        purity: max(purity, each.min_purity else 1),
       })
     }
   }
 
-  lines.filter(line => Chemical.from_name(line.name) is not none)
+  lines
 }
+
+fn Line.is_weighed(self) -> Bool { Chemical.from_name(@name) is not none }
 
 // The library rounds to a microgram at each step, and a stock solution passes that on.
 fn is_close(a: F64, b: F64) -> Bool { (a - b).abs() < 0.00002 }
@@ -190,12 +219,28 @@ fn Plan.suiting(self, line: Line) -> List<Product> {
   @catalog.filter(product => product.material == line.name and product.purity >= line.purity)
 }
 
+// Each recipe that's drawn on is mixed once, after its stock solutions, and covers every transfer.
+fn check_mixes(plan: Plan, transfers: [Line], costing: Costing) {
+  names = costing.mixes.map(mix => mix.name)
+  expect names.sorted() == Set.of(transfers.map(line => line.name)).keys().sorted()
+  for at, mix in costing.mixes {
+    draws = transfers.filter(line => line.name == mix.name)
+    expect draws.all(line => line.mix == "" or names[at + 1..].has(line.mix))
+
+    wanted = draws.sum(line => line.grams)
+    residues = F64(draws.size) * F64(plan.transfer_loss.residue_grams)
+    arrives = F64(mix.demand.mass) * (1.0 - F64(plan.transfer_loss.percent) / 100.0) - residues
+    expect is_close(F64(mix.demand.wanted), wanted) and is_close(arrives, wanted)
+  }
+}
+
 fn check_weighings(plan: Plan, lines: [Line], costing: Costing) {
   weighings = costing.weighings.sorted_by(weighing => weighing.mix)
   expect weighings.size == lines.size
   for at, line in lines.sorted_by(line => line.mix) {
     draws = weighings[at].draws
     expect weighings[at].mix == line.mix
+    expect weighings[at].portion.min_purity == line.purity
     expect draws.all(draw => plan.suiting(line).has(plan.product(draw.sku)))
     pure = draws.sum(draw => F64(draw.mass) * F64(plan.product(draw.sku).purity) / 100.0)
     expect is_close(pure, line.grams)
@@ -288,7 +333,8 @@ fn check_no_bottle_is_spare(plan: Plan, costing: Costing) {
 
 test "a batch agrees with the model" (world: World) {
   plan = world.plan()
-  lines = expand(plan)
+  ingredients = expand(plan)
+  lines = ingredients.filter(line => line.is_weighed())
   costing = cost_batch(plan) catch refusal {
     :not_pure_enough(name, purity) = refusal else panic("refused: {refusal}")
     expect lines.any(
@@ -297,6 +343,7 @@ test "a batch agrees with the model" (world: World) {
     return
   }
 
+  check_mixes(plan, ingredients.filter(line => not line.is_weighed()), costing)
   check_weighings(plan, lines, costing)
   check_pure_parts(plan, costing)
   check_costs(plan, costing)
