@@ -1,6 +1,7 @@
 // Compares whole batches with a slow model in floats, which calls none of the library's code.
 import random
 import ./costing { Costing, Job, Plan, cost_batch }
+import ./fees { DryBox }
 import ./losses { TransferLoss }
 import ./mass { Substance }
 import ./recipes { Blend, Portion, Recipe, Solute, Solvent }
@@ -8,7 +9,8 @@ import ./report { report }
 import ./samples { amount, solute, solvent_plan }
 import ./supplies { Product }
 import ./units {
-  Amount, Measure, Number, Positive, Purity, SignedGrams, SignedMoney, hundred_percent,
+  Amount, Count, Measure, Money, Number, Positive, Purity, SignedGrams, SignedMoney,
+  hundred_percent,
 }
 
 // A small world, so that recipes often share materials, stock solutions and bottles.
@@ -38,6 +40,12 @@ table Quantity | text: Str {
   ampoule      | "0.1 mol"
 }
 
+table Assay | fee: Money {
+  water     | 18
+  impedance | 12.55
+  color     | 0
+}
+
 // A mix has no molar mass, so it's never measured in moles here.
 type StockDose = Dose where it is :by_mass | :by_volume
 type JobSize = Quantity where it is not :ampoule
@@ -55,18 +63,20 @@ data Design {
   stocks: [(Few, Grade?)?; 2],           // parts of the two recipes before this one
   stock_salt: (u8, StockDose, Grade?)?,  // The number picks an earlier recipe.
   stock_additive: (u8, StockDose, Grade?)?,
+  minutes: u8,
 }
 
 data World {
   designs: [Design; 4],
   offers: List<Offer>,
   fallback: Grade,  // Every chemical is sold at this grade, so that most batches can be costed.
-  jobs: [(u8, JobSize); 3],
+  jobs: [(u8, JobSize, Map<Assay, u8>); 3],
   loss_percent: Few?,
   has_residue: Bool,
+  dry_box: (u16, u8)?,  // cents for an hour, and minutes of setup
 }
 
-fn Design.recipe(self, number: Int) -> Recipe {
+fn Design.recipe(self, number: Int, has_dry_box: Bool) -> Recipe {
   var solvents: Blend = @solvents.map(((chemical, parts, grade)) => {
     Solvent { name: chemical.name, parts: Number(parts), min_purity: grade?.purity }
   })
@@ -86,6 +96,7 @@ fn Design.recipe(self, number: Int) -> Recipe {
     additives: dosed(@additive) + dosed_stock(@stock_additive, number),
     solvents,
     blend_by: @blend_by,
+    dry_box_minutes: if has_dry_box { @minutes } else { 0 },
   }
 }
 
@@ -118,15 +129,20 @@ fn World.plan(self) -> Plan {
       price: SignedMoney(offers[at].price),
       on_hand: amount(offers[at].on_hand?.text else "0 g"),
     }),
-    recipes: List.filled_by(4, number => @designs[number].recipe(number)),
-    batch: @jobs.map(((number, size)) => Job {
+    recipes: List.filled_by(4, number => @designs[number].recipe(number, @dry_box is not none)),
+    batch: @jobs.map(((number, size, tests)) => Job {
       recipe: "R{number % 4}",
       amount: amount(size.text),
+      tests: Map.of_pairs(tests.map((assay, samples) => (assay.name, Count(samples)))),
     }),
     transfer_loss: TransferLoss {
       percent: Number(@loss_percent else 0),
       residue_grams: if @has_residue { 0.3 } else { 0 },
     },
+    dry_box: @dry_box.map(((cents, setup_minutes)) => {
+      DryBox { hourly_rate: SignedMoney.units(cents), setup_minutes }
+    }),
+    test_fees: Map.of(Assay.all, assay => (assay.name, assay.fee)),
   }
 }
 
@@ -280,6 +296,33 @@ fn check_costs(plan: Plan, costing: Costing) {
   expect F64(costing.order_cost) == order_cost
 }
 
+// The dry box is charged once for each recipe that's drawn on, and a test for each sample.
+fn check_fees(world: World, transfers: [Line], costing: Costing) {
+  var minutes = 0, dry_box_cents = 0
+  if world.dry_box is some((hourly_cents, setup)) {
+    minutes = setup
+    for number, design in world.designs {
+      if transfers.any(line => line.name == "R{number}") { minutes += design.minutes }
+    }
+
+    dry_box_cents = (Int(hourly_cents) * minutes + 30) / 60
+  }
+
+  expect costing.dry_box.minutes == minutes and costing.dry_box.cost.units == dry_box_cents
+
+  var tests = List<(Text, Text, Int, Int)>()
+  for (number, _, assays) in world.jobs {
+    for assay, samples in assays {
+      tests.push(("R{number % 4}", assay.name, samples, assay.fee.units * samples))
+    }
+  }
+
+  expect costing.tests.map(each => (each.recipe, each.test, Int(each.samples), each.cost.units))
+    == tests
+  materials_cents = costing.usages.sum(usage => usage.consumed_cost.units)
+  expect costing.consumed_cost.units == materials_cents + dry_box_cents + tests.sum(each => each.3)
+}
+
 // A material is only ordered if, at some purity, the batch needs more of it than the shelf has.
 fn check_shelf_comes_first(plan: Plan, lines: [Line], costing: Costing) {
   for usage in costing.usages.filter(usage => usage.bottles_to_order > 0) {
@@ -343,10 +386,12 @@ test "a batch agrees with the model" (world: World) {
     return
   }
 
-  check_mixes(plan, ingredients.filter(line => not line.is_weighed()), costing)
+  transfers = ingredients.filter(line => not line.is_weighed())
+  check_mixes(plan, transfers, costing)
   check_weighings(plan, lines, costing)
   check_pure_parts(plan, costing)
   check_costs(plan, costing)
+  check_fees(world, transfers, costing)
   check_shelf_comes_first(plan, lines, costing)
   check_no_bottle_is_spare(plan, costing)
 }
