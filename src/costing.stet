@@ -4,7 +4,7 @@ import ./catalog { Catalog, Need, Weighing, is_pure_enough }
 import ./fees { DryBox, DryBoxCharge, TestCharge, charge_dry_box, charge_test }
 import ./losses { TransferLoss }
 import ./mass { Substance }
-import ./mixes { Cookbook, Mix, Target, is_divided_right }
+import ./mixes { Cookbook, Mix, Target, follows, is_divided_right }
 import ./money { total }
 import ./recipes { Recipe }
 import ./supplies { Product, Usage, is_charged_right, is_ordered_right }
@@ -46,6 +46,12 @@ pub Costing is Json
 pub fn cost_batch(plan: Plan) -> Costing {
   claim if succeeds {
     every mix in result.mixes { is_divided_right(mix) }
+  }
+
+  claim if succeeds {
+    every mix in result.mixes {
+      any recipe in plan.recipes { follows(mix, recipe) }
+    }
   }
 
   claim if succeeds {

@@ -1,20 +1,36 @@
 // Works out what to mix for a batch, including the stock solutions that its recipes are made from.
 import ./losses { TransferLoss }
 import ./mass { Substance, add_grams, mass_of }
-import ./recipes { Portion, Recipe }
+import ./recipes { Portion, Recipe, are_portions_of }
 import ./refusal { Refusal }
 import ./units { Amount, Count, Grams, Purity }
 
 // A lab's materials and recipes, by name. Each recipe is also a substance.
 pub type Cookbook { recipes: Map<Text, Recipe>, substances: Map<Text, Substance> }
+  claim every name, recipe in @recipes { recipe.name == name }
+
+pub spec fn Cookbook.recipe(self, name: Str) -> Recipe? { @recipes.get(name) }
+
+pub spec fn Cookbook.has_just(self, recipes: [Recipe]) -> Bool {
+  every recipe in recipes { @recipes.get(recipe.name) == recipe }
+    and every _, recipe in @recipes { recipes.has(recipe) }
+}
 
 pub fn Cookbook.new(materials: [Substance], recipes: [Recipe]) -> Cookbook {
+  claim if succeeds { result.has_just(recipes) }
+
   var substances = Map<Text, Substance>()
-  for substance in materials + recipes.map(recipe => recipe.substance()) {
+  listed = materials + recipes.map(recipe => recipe.substance())
+  for done, substance in listed {
+    invariant every at in 0..done { substances.get(listed[at].name) == listed[at] }
+    invariant listed[..done].all_distinct(each => each.name)
+
     if substances.has(substance.name) { fail Refusal.duplicate_name(substance.name) }
     substances[substance.name] = substance
   }
 
+  prove every at, recipe in recipes { listed[materials.size + at].name == recipe.name }
+  prove recipes.all_distinct(recipe => recipe.name)
   Cookbook { recipes: Map.of(recipes, recipe => (recipe.name, recipe)), substances }
 }
 
@@ -39,14 +55,21 @@ pub spec fn is_divided_right(mix: Mix) -> Bool {
     and every portion in mix.portions { portion.min_purity >= mix.demand.min_purity }
 }
 
-spec fn Cookbook.keeps_own_purity(self, mix: Mix) -> Bool {
-  @recipes.get(mix.name) is some(recipe) and mix.demand.min_purity >= recipe.min_purity
+pub spec fn follows(mix: Mix, recipe: Recipe) -> Bool {
+  mix.name == recipe.name
+    and mix.demand.min_purity >= recipe.min_purity
+    and mix.dry_box_minutes == recipe.dry_box_minutes
+    and are_portions_of(recipe.ingredients(), mix.portions)
+}
+
+pub spec fn Cookbook.is_followed_by(self, mix: Mix) -> Bool {
+  @recipes.get(mix.name) is some(recipe) and follows(mix, recipe)
 }
 
 // Returns the mixes in an order to make them in, with each stock solution ahead of its uses.
 pub fn Cookbook.mixes(self, targets: [Target], loss: TransferLoss) -> List<Mix> {
   claim if succeeds {
-    every mix in result { is_divided_right(mix) and @keeps_own_purity(mix) }
+    every mix in result { is_divided_right(mix) and @is_followed_by(mix) }
   }
 
   var demands = Map<Text, Demand>()
@@ -61,7 +84,7 @@ pub fn Cookbook.mixes(self, targets: [Target], loss: TransferLoss) -> List<Mix> 
   order = @mixing_order(targets)
   var mixes = List<Mix>()
   for _, name in reverse order {
-    invariant every mix in mixes { is_divided_right(mix) and @keeps_own_purity(mix) }
+    invariant every mix in mixes { is_divided_right(mix) and @is_followed_by(mix) }
 
     min_purity = max(@recipes[name].min_purity, demands[name].min_purity)
     demand = Demand { ..demands[name], min_purity }

@@ -32,8 +32,28 @@ pub fn Recipe.ingredient_names(self) -> List<Text> {
   (@salts + @additives).map(solute => solute.name) + @solvents.map(solvent => solvent.name)
 }
 
+// A salt, an additive or a solvent, as its recipe lists it.
+pub spec data Ingredient { name: Text, min_purity: Purity? }
+
+pub spec fn Recipe.ingredients(self) -> [Ingredient] {
+  (@salts + @additives).map(each => Ingredient { name: each.name, min_purity: each.min_purity })
+    + @solvents.map(each => Ingredient { name: each.name, min_purity: each.min_purity })
+}
+
+spec fn is_portion_of(name: Str, own_purity: Purity?, portion: Portion) -> Bool {
+  portion.name == name and if own_purity is some(own) { portion.min_purity >= own }
+}
+
+// There's a portion for each ingredient, which is held to that ingredient's own purity.
+pub spec fn are_portions_of(ingredients: [Ingredient], portions: [Portion]) -> Bool {
+  portions.size == ingredients.size and every at, portion in portions {
+    is_portion_of(ingredients[at].name, ingredients[at].min_purity, portion) and portion.mass > 0
+  }
+}
+
 // Divides `total` among the salts, the additives and the solvents, in that order.
 pub fn Recipe.portions(self, total: Grams, substances: Map<Text, Substance>) -> List<Portion> {
+  claim if succeeds { are_portions_of(@ingredients(), result) }
   claim if succeeds { result.sum(portion => portion.mass.units) == total.units }
   claim if succeeds {
     every portion in result { portion.min_purity >= @min_purity }
@@ -52,6 +72,14 @@ pub fn Recipe.portions(self, total: Grams, substances: Map<Text, Substance>) -> 
 }
 
 fn Recipe.solute_portions(self, total: Grams, substances: Map<Text, Substance>) -> List<Portion> {
+  spec listed = @salts + @additives
+  claim if succeeds {
+    result.size == listed.size and every at, portion in result {
+      is_portion_of(listed[at].name, listed[at].min_purity, portion)
+        and portion.min_purity >= @min_purity
+    }
+  }
+
   blend = @blend_mass(total, substances)
   (@salts + @additives).map(solute => {
     @solute_portion(solute, if solute.is_molal() { blend } else { total }, substances)
@@ -98,6 +126,14 @@ fn Recipe.solute_portion(
 }
 
 fn Recipe.solvent_portions(self, blend: Grams, substances: Map<Text, Substance>) -> List<Portion> {
+  claim if succeeds { result.sum(portion => portion.mass.units) == blend.units }
+  claim if succeeds {
+    result.size == @solvents.size and every at, portion in result {
+      is_portion_of(@solvents[at].name, @solvents[at].min_purity, portion)
+        and portion.min_purity >= @min_purity
+    }
+  }
+
   weights = @solvents.map(solvent => {
     factor = grams_per(@blend_by, @ingredient(solvent.name, substances))
     solvent.parts.units.checked_mul(factor.units) else fail Refusal.too_large(solvent.name)
