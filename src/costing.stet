@@ -4,7 +4,7 @@ import ./catalog { Catalog, Need, Weighing, is_pure_enough }
 import ./fees { DryBox, DryBoxCharge, TestCharge, charge_dry_box, charge_test }
 import ./losses { TransferLoss }
 import ./mass { Substance }
-import ./mixes { Cookbook, Mix, Target, follows, is_divided_right }
+import ./mixes { Cookbook, Mix, Target, follows, has_stock_for, is_divided_right }
 import ./money { total }
 import ./recipes { Recipe }
 import ./supplies { Product, Usage, is_charged_right, is_ordered_right }
@@ -42,6 +42,10 @@ pub data Costing {
 
 pub Costing is Json
 
+spec fn Plan.is_recipe(self, name: Str) -> Bool {
+  any recipe in @recipes { recipe.name == name }
+}
+
 // Costs a batch, or fails with a Refusal.
 pub fn cost_batch(plan: Plan) -> Costing {
   claim if succeeds {
@@ -51,6 +55,16 @@ pub fn cost_batch(plan: Plan) -> Costing {
   claim if succeeds {
     every mix in result.mixes {
       any recipe in plan.recipes { follows(mix, recipe) }
+    }
+  }
+
+  // A stock solution is mixed once, ahead of its uses, and as purely as each of them requires.
+  claim if succeeds { result.mixes.all_distinct(mix => mix.name) }
+  claim if succeeds {
+    every at, mix in result.mixes {
+      every portion in mix.portions {
+        if plan.is_recipe(portion.name) { has_stock_for(result.mixes[..at], portion) }
+      }
     }
   }
 

@@ -9,8 +9,6 @@ import ./units { Amount, Count, Grams, Purity }
 pub type Cookbook { recipes: Map<Text, Recipe>, substances: Map<Text, Substance> }
   claim every name, recipe in @recipes { recipe.name == name }
 
-pub spec fn Cookbook.recipe(self, name: Str) -> Recipe? { @recipes.get(name) }
-
 pub spec fn Cookbook.has_just(self, recipes: [Recipe]) -> Bool {
   every recipe in recipes { @recipes.get(recipe.name) == recipe }
     and every _, recipe in @recipes { recipes.has(recipe) }
@@ -66,14 +64,42 @@ pub spec fn Cookbook.is_followed_by(self, mix: Mix) -> Bool {
   @recipes.get(mix.name) is some(recipe) and follows(mix, recipe)
 }
 
+// One of these mixes is the portion's stock solution, and it's held to the portion's purity.
+pub spec fn has_stock_for(mixes: [Mix], portion: Portion) -> Bool {
+  any stock in mixes {
+    stock.name == portion.name and stock.demand.min_purity >= portion.min_purity
+  }
+}
+
+spec fn purity_asked(demands: Map<Text, Demand>, name: Str) -> Int {
+  demands.get(name)?.min_purity.units else 0
+}
+
 // Returns the mixes in an order to make them in, with each stock solution ahead of its uses.
 pub fn Cookbook.mixes(self, targets: [Target], loss: TransferLoss) -> List<Mix> {
   claim if succeeds {
     every mix in result { is_divided_right(mix) and @is_followed_by(mix) }
   }
 
+  claim if succeeds { result.all_distinct(mix => mix.name) }
+  claim if succeeds {
+    every target in targets {
+      any mix in result { mix.name == target.recipe }
+    }
+  }
+
+  claim if succeeds {
+    every at, mix in result {
+      every portion in mix.portions {
+        if @is_recipe(portion.name) { has_stock_for(result[..at], portion) }
+      }
+    }
+  }
+
   var demands = Map<Text, Demand>()
-  for target in targets {
+  for done, target in targets {
+    invariant every each in targets[..done] { @is_recipe(each.recipe) }
+
     recipe = @recipes.get(target.recipe) else fail Refusal.unknown_recipe(target.recipe)
     wanted = mass_of(target.amount, recipe.substance())
     if wanted == 0 { fail Refusal.too_small(recipe.name) }
@@ -83,22 +109,78 @@ pub fn Cookbook.mixes(self, targets: [Target], loss: TransferLoss) -> List<Mix> 
   // Going backward, a mix is sized only after everything that draws on it.
   order = @mixing_order(targets)
   var mixes = List<Mix>()
-  for _, name in reverse order {
+  for at, name in reverse order {
+    invariant mixes.size == order.size - at
+    invariant every i, mix in mixes { mix.name == order[order.size - 1 - i] }
+    invariant every mix in mixes {
+      mix.demand.min_purity.units >= purity_asked(demands, mix.name)
+    }
+
+    invariant every mix in mixes {
+      every portion in mix.portions {
+        if @is_recipe(portion.name) {
+          purity_asked(demands, portion.name) >= portion.min_purity.units
+        }
+      }
+    }
+
+    invariant every i, mix in mixes {
+      every portion in mix.portions {
+        if @is_recipe(portion.name) { order[..order.size - 1 - i].has(portion.name) }
+      }
+    }
+
     invariant every mix in mixes { is_divided_right(mix) and @is_followed_by(mix) }
 
     min_purity = max(@recipes[name].min_purity, demands[name].min_purity)
     demand = Demand { ..demands[name], min_purity }
     recipe = Recipe { ..copy @recipes[name], min_purity }
     portions = recipe.portions(demand.mass, @substances)
-    for portion in portions {
-      if not @is_recipe(portion.name) { continue }
-      add_transfer(edit demands, portion.name, portion.mass, portion.min_purity, loss)
+    prove every portion in portions {
+      if @is_recipe(portion.name) { @draws_on(name, portion.name) }
     }
 
+    prove every portion in portions {
+      if @is_recipe(portion.name) { order[..at].has(portion.name) }
+    }
+
+    @draw_on_stocks(edit demands, portions, loss)
     mixes.push(Mix { name, demand, portions, dry_box_minutes: recipe.dry_box_minutes })
   }
 
-  mixes.reversed()
+  in_order = mixes.reversed()
+  prove every at, name in order { in_order[at].name == name }
+  in_order
+}
+
+// Adds a transfer for each portion that's a stock solution.
+fn Cookbook.draw_on_stocks(
+  self,
+  edit demands: Map<Text, Demand>,
+  portions: [Portion],
+  loss: TransferLoss,
+) {
+  claim every name: Text {
+    purity_asked(demands, name) >= purity_asked(old demands, name)
+  }
+
+  claim every name: Text {
+    demands.get(name) == (old demands).get(name)
+      or @is_recipe(name) and any portion in portions { portion.name == name }
+  }
+
+  claim if succeeds {
+    every portion in portions {
+      if @is_recipe(portion.name) {
+        purity_asked(demands, portion.name) >= portion.min_purity.units
+      }
+    }
+  }
+
+  for portion in portions {
+    if not @is_recipe(portion.name) { continue }
+    add_transfer(edit demands, portion.name, portion.mass, portion.min_purity, loss)
+  }
 }
 
 fn add_transfer(
@@ -118,12 +200,58 @@ fn add_transfer(
 
 type Step = enter(Text) | finish(Text)
 
+spec fn Cookbook.draws_on(self, name: Text, stock: Text) -> Bool {
+  @recipes.has(stock)
+    and @recipes.get(name) is some(recipe)
+    and any ingredient in recipe.ingredients() { ingredient.name == stock }
+}
+
+spec fn Cookbook.has_stocks_first(self, order: [Text]) -> Bool {
+  every at, name in order {
+    every stock: Text {
+      if @draws_on(name, stock) { order[..at].has(stock) }
+    }
+  }
+}
+
+// One of the steps from this position on will finish the recipe.
+spec fn is_pending(steps: [Step], from: Int, name: Text) -> Bool {
+  any at, step in steps {
+    at >= from and (step == :enter(name) or step == :finish(name))
+  }
+}
+
 // Lists the recipes that the targets need, each after its stock solutions. This is a depth-first
 // search with its own stack, since the plan decides how deep it goes.
 fn Cookbook.mixing_order(self, targets: [Target]) -> List<Text> {
+  claim if succeeds {
+    result.all_distinct(name => name) and @has_stocks_first(result)
+  }
+
+  claim if succeeds {
+    every target in targets {
+      if @recipes.has(target.recipe) { result.has(target.recipe) }
+    }
+  }
+
   var steps = targets.reversed().map(target => Step.enter(target.recipe))
   var entered = Set<Text>(), finished = Set<Text>()
   while steps.pop() is some(step) {
+    invariant @has_stocks_first(finished.keys())
+    invariant every target in targets {
+      if @recipes.has(target.recipe) {
+        finished.has(target.recipe) or is_pending(steps, 0, target.recipe)
+      }
+    }
+
+    invariant every at, waiting in steps {
+      every stock: Text {
+        if waiting is :finish(name) and @draws_on(name, stock) {
+          finished.has(stock) or is_pending(steps, at + 1, stock)
+        }
+      }
+    }
+
     match step {
       :finish(name) => finished.add(name)
       :enter(name) => {

@@ -29,6 +29,9 @@ pub data Portion { name: Text, mass: Grams, min_purity: Purity }
 pub fn Recipe.substance(self) -> Substance { Substance { name: @name, density: @density } }
 
 pub fn Recipe.ingredient_names(self) -> List<Text> {
+  claim result.size == @ingredients().size
+  claim every at, name in result { name == @ingredients()[at].name }
+
   (@salts + @additives).map(solute => solute.name) + @solvents.map(solvent => solvent.name)
 }
 
