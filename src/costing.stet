@@ -4,7 +4,7 @@ import ./catalog { Catalog, Need, Weighing, is_pure_enough }
 import ./fees { DryBox, DryBoxCharge, TestCharge, charge_dry_box, charge_test }
 import ./losses { TransferLoss }
 import ./mass { Substance }
-import ./mixes { Cookbook, Mix, Target, follows, has_stock_for, is_divided_right }
+import ./mixes { Cookbook, Mix, Target, covers_transfers, follows, has_stock_for, is_divided_right }
 import ./money { total }
 import ./recipes { Recipe }
 import ./supplies { Product, Usage, is_charged_right, is_ordered_right }
@@ -46,6 +46,10 @@ spec fn Plan.is_recipe(self, name: Str) -> Bool {
   any recipe in @recipes { recipe.name == name }
 }
 
+spec fn Plan.targets(self) -> [Target] {
+  @batch.map(job => Target { recipe: job.recipe, amount: job.amount })
+}
+
 // Costs a batch, or fails with a Refusal.
 pub fn cost_batch(plan: Plan) -> Costing {
   claim if succeeds {
@@ -55,6 +59,23 @@ pub fn cost_batch(plan: Plan) -> Costing {
   claim if succeeds {
     every mix in result.mixes {
       any recipe in plan.recipes { follows(mix, recipe) }
+    }
+  }
+
+  // Every job's recipe is mixed, and a mix has enough for all that draws on it, after the losses.
+  claim if succeeds {
+    every job in plan.batch {
+      any mix in result.mixes { mix.name == job.recipe }
+    }
+  }
+
+  claim if succeeds {
+    every mix in result.mixes {
+      every recipe in plan.recipes {
+        if recipe.name == mix.name {
+          covers_transfers(mix.demand, recipe, plan.targets(), result.mixes, plan.transfer_loss)
+        }
+      }
     }
   }
 

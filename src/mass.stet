@@ -35,6 +35,19 @@ pub fn grams_per(measure: Measure, substance: Substance) -> Positive {
   }
 }
 
+// This is 0 if the substance lacks the property that it takes.
+pub spec fn micrograms_in(amount: Amount, substance: Substance) -> Int {
+  opaque
+
+  micrograms_per_unit = match amount.unit.measure {
+    :mass => one
+    :volume => substance.density?.units else 0
+    :moles => substance.molar_mass?.units else 0
+  }
+
+  amount.value.units * amount.unit.millionths * micrograms_per_unit / (one * one)
+}
+
 // Returns the mass of an amount, rounded down so that a bottle never counts for more than it holds.
 pub fn mass_of(amount: Amount, substance: Substance) -> Grams {
   claim if amount.unit.measure is :volume and substance.density is none {
@@ -45,11 +58,7 @@ pub fn mass_of(amount: Amount, substance: Substance) -> Grams {
     fails Refusal.no_molar_mass(name) and name == substance.name
   }
 
-  claim if succeeds {
-    result.units
-      == amount.value.units * amount.unit.millionths
-        * grams_per(amount.unit.measure, substance).units / (one * one)
-  }
+  claim if succeeds { result.units == micrograms_in(amount, substance) }
 
   factor = grams_per(amount.unit.measure, substance)
   size = i128(amount.value.units) * amount.unit.millionths

@@ -1,6 +1,6 @@
 // Works out what to mix for a batch, including the stock solutions that its recipes are made from.
 import ./losses { TransferLoss }
-import ./mass { Substance, add_grams, mass_of }
+import ./mass { Substance, add_grams, mass_of, micrograms_in }
 import ./recipes { Portion, Recipe, are_portions_of }
 import ./refusal { Refusal }
 import ./units { Amount, Count, Grams, Purity }
@@ -71,8 +71,50 @@ pub spec fn has_stock_for(mixes: [Mix], portion: Portion) -> Bool {
   }
 }
 
-spec fn purity_asked(demands: Map<Text, Demand>, name: Str) -> Int {
-  demands.get(name)?.min_purity.units else 0
+spec fn Target.micrograms(self, recipe: Recipe) -> Int {
+  micrograms_in(@amount, recipe.substance())
+}
+
+spec fn wanted_by_targets(targets: [Target], recipe: Recipe) -> Int {
+  targets.sum(target => if target.recipe == recipe.name { target.micrograms(recipe) } else { 0 })
+}
+
+spec fn drawn_by_targets(targets: [Target], recipe: Recipe, loss: TransferLoss) -> Int {
+  targets.sum(target => {
+    if target.recipe == recipe.name { loss.least_draw(target.micrograms(recipe)) } else { 0 }
+  })
+}
+
+spec fn wanted_by(portions: [Portion], stock: Str) -> Int {
+  portions.sum(portion => if portion.name == stock { portion.mass.units } else { 0 })
+}
+
+spec fn drawn_by(portions: [Portion], stock: Str, loss: TransferLoss) -> Int {
+  portions.sum(portion => if portion.name == stock {
+    loss.least_draw(portion.mass.units)
+  } else {
+    0
+  })
+}
+
+// The demand is just enough for a separate transfer to each target, and to each use in a mix.
+pub spec fn covers_transfers(
+  demand: Demand,
+  recipe: Recipe,
+  targets: [Target],
+  mixes: [Mix],
+  loss: TransferLoss,
+) -> Bool {
+  demand.wanted.units
+      == wanted_by_targets(targets, recipe) + mixes.sum(mix => wanted_by(mix.portions, recipe.name))
+    and demand.mass.units
+      == drawn_by_targets(targets, recipe, loss)
+        + mixes.sum(mix => drawn_by(mix.portions, recipe.name, loss))
+}
+
+// What has been asked of a recipe so far, which at first is nothing, at the lowest purity.
+spec fn asked(demands: Map<Text, Demand>, name: Str) -> Demand {
+  demands.get(name) else Demand { min_purity: 0.000001 }
 }
 
 // Returns the mixes in an order to make them in, with each stock solution ahead of its uses.
@@ -96,15 +138,14 @@ pub fn Cookbook.mixes(self, targets: [Target], loss: TransferLoss) -> List<Mix> 
     }
   }
 
-  var demands = Map<Text, Demand>()
-  for done, target in targets {
-    invariant every each in targets[..done] { @is_recipe(each.recipe) }
-
-    recipe = @recipes.get(target.recipe) else fail Refusal.unknown_recipe(target.recipe)
-    wanted = mass_of(target.amount, recipe.substance())
-    if wanted == 0 { fail Refusal.too_small(recipe.name) }
-    add_transfer(edit demands, recipe.name, wanted, recipe.min_purity, loss)
+  claim if succeeds {
+    every mix in result {
+      @recipes.get(mix.name) is some(recipe)
+        and covers_transfers(mix.demand, recipe, targets, result, loss)
+    }
   }
+
+  var demands = @demands_of(targets, loss)
 
   // Going backward, a mix is sized only after everything that draws on it.
   order = @mixing_order(targets)
@@ -112,14 +153,20 @@ pub fn Cookbook.mixes(self, targets: [Target], loss: TransferLoss) -> List<Mix> 
   for at, name in reverse order {
     invariant mixes.size == order.size - at
     invariant every i, mix in mixes { mix.name == order[order.size - 1 - i] }
+    invariant every each, recipe in @recipes {
+      covers_transfers(asked(demands, each), recipe, targets, mixes, loss)
+    }
+
     invariant every mix in mixes {
-      mix.demand.min_purity.units >= purity_asked(demands, mix.name)
+      mix.demand.min_purity >= asked(demands, mix.name).min_purity
+        and mix.demand.mass == asked(demands, mix.name).mass
+        and mix.demand.wanted == asked(demands, mix.name).wanted
     }
 
     invariant every mix in mixes {
       every portion in mix.portions {
         if @is_recipe(portion.name) {
-          purity_asked(demands, portion.name) >= portion.min_purity.units
+          asked(demands, portion.name).min_purity >= portion.min_purity
         }
       }
     }
@@ -153,6 +200,36 @@ pub fn Cookbook.mixes(self, targets: [Target], loss: TransferLoss) -> List<Mix> 
   in_order
 }
 
+// Returns what the targets themselves draw from each recipe.
+fn Cookbook.demands_of(self, targets: [Target], loss: TransferLoss) -> Map<Text, Demand> {
+  claim if succeeds {
+    every target in targets { @is_recipe(target.recipe) }
+  }
+
+  claim if succeeds {
+    every name, recipe in @recipes {
+      asked(result, name).wanted.units == wanted_by_targets(targets, recipe)
+        and asked(result, name).mass.units == drawn_by_targets(targets, recipe, loss)
+    }
+  }
+
+  var demands = Map<Text, Demand>()
+  for done, target in targets {
+    invariant every each in targets[..done] { @is_recipe(each.recipe) }
+    invariant every name, recipe in @recipes {
+      asked(demands, name).wanted.units == wanted_by_targets(targets[..done], recipe)
+        and asked(demands, name).mass.units == drawn_by_targets(targets[..done], recipe, loss)
+    }
+
+    recipe = @recipes.get(target.recipe) else fail Refusal.unknown_recipe(target.recipe)
+    wanted = mass_of(target.amount, recipe.substance())
+    if wanted == 0 { fail Refusal.too_small(recipe.name) }
+    add_transfer(edit demands, recipe.name, wanted, recipe.min_purity, loss)
+  }
+
+  demands
+}
+
 // Adds a transfer for each portion that's a stock solution.
 fn Cookbook.draw_on_stocks(
   self,
@@ -161,7 +238,7 @@ fn Cookbook.draw_on_stocks(
   loss: TransferLoss,
 ) {
   claim every name: Text {
-    purity_asked(demands, name) >= purity_asked(old demands, name)
+    asked(demands, name).min_purity >= asked(old demands, name).min_purity
   }
 
   claim every name: Text {
@@ -172,12 +249,28 @@ fn Cookbook.draw_on_stocks(
   claim if succeeds {
     every portion in portions {
       if @is_recipe(portion.name) {
-        purity_asked(demands, portion.name) >= portion.min_purity.units
+        asked(demands, portion.name).min_purity >= portion.min_purity
       }
     }
   }
 
-  for portion in portions {
+  claim if succeeds {
+    every name, _ in @recipes {
+      asked(demands, name).wanted.units
+          == asked(old demands, name).wanted.units + wanted_by(portions, name)
+        and asked(demands, name).mass.units
+          == asked(old demands, name).mass.units + drawn_by(portions, name, loss)
+    }
+  }
+
+  for done, portion in portions {
+    invariant every name, _ in @recipes {
+      asked(demands, name).wanted.units
+          == asked(old demands, name).wanted.units + wanted_by(portions[..done], name)
+        and asked(demands, name).mass.units
+          == asked(old demands, name).mass.units + drawn_by(portions[..done], name, loss)
+    }
+
     if not @is_recipe(portion.name) { continue }
     add_transfer(edit demands, portion.name, portion.mass, portion.min_purity, loss)
   }
