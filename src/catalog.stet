@@ -1,11 +1,11 @@
 // Shares the shelf and the catalog among all the portions of a batch.
 import ./mass { Substance, add_grams }
-import ./picking { is_taken_purely, pick }
+import ./picking { is_taken_purely, pick, pure_part }
 import ./recipes { Portion }
 import ./refusal { Refusal }
-import ./spares { masses_of, share_without_spares }
+import ./spares { are_strictest_first, masses_of, share_without_spares }
 import ./supplies { Product, Supply, Usage, is_charged_right, is_ordered_right }
-import ./units { Grams, Purity }
+import ./units { Grams, Purity, hundred_percent }
 
 pub type Catalog { by_material: Map<Text, Listing> }
 type Listing { material: Substance, products: List<Product> }
@@ -40,10 +40,25 @@ pub spec fn is_pure_enough(weighing: Weighing) -> Bool {
   every each in weighing.draws { each.purity >= weighing.portion.min_purity }
 }
 
+spec fn pure_mass(draws: [Draw]) -> Int { draws.sum(each => each.mass.units * each.purity.units) }
+
+// The pure parts of the draws come to the portion, with less than a microgram over.
+pub spec fn hold(draws: [Draw], portion: Portion) -> Bool {
+  0 <= pure_mass(draws) - portion.mass.units * hundred_percent < hundred_percent
+}
+
 // The weighings are in the order of their needs, and each product that's used has a usage.
 pub data Sourcing { weighings: List<Weighing>, usages: List<Usage> }
 
 pub fn Catalog.source(self, needs: [Need]) -> Sourcing {
+  claim if succeeds {
+    result.weighings.size == needs.size and every at, weighing in result.weighings {
+      weighing.mix == needs[at].mix
+        and weighing.portion == needs[at].portion
+        and hold(weighing.draws, weighing.portion)
+    }
+  }
+
   claim if succeeds {
     every weighing in result.weighings { is_pure_enough(weighing) }
   }
@@ -52,41 +67,112 @@ pub fn Catalog.source(self, needs: [Need]) -> Sourcing {
     every usage in result.usages { is_ordered_right(usage) and is_charged_right(usage) }
   }
 
-  var positions = Map<Text, List<Int>>()
-  for at, need in needs { positions.get_or_insert(need.portion.name, []).push(at) }
-
   var weighings = needs.map(need => Weighing { mix: need.mix, portion: need.portion, draws: [] })
   var usages = List<Usage>()
+  positions = positions_by_material(needs)
   for material, of_material in positions {
+    invariant weighings.size == needs.size and every at, weighing in weighings {
+      weighing.mix == needs[at].mix
+        and weighing.portion == needs[at].portion
+        and is_pure_enough(weighing)
+        and (_rest.has(weighing.portion.name) or hold(weighing.draws, weighing.portion))
+    }
+
     // The strictest needs go first, so that a lax one can't take the only stock that suits them.
     in_turn = of_material.sorted_by(at => -needs[at].portion.min_purity)
-    var supplies = @supplies(material, needs[in_turn[in_turn.size - 1]].portion.min_purity)
-    for alike in in_turn.chunks_by(at => needs[at].portion.min_purity) {
-      var later: Grams = 0
-      for at in alike { later = add_grams(later, needs[at].portion.mass, material) }
-      for at in alike {
-        portion = needs[at].portion
-        later -= portion.mass
-        weighings[at].draws = draw(edit supplies, portion, pick(supplies, portion, later))
-      }
-    }
-
-    // A bottle that a later need ordered can leave an earlier one spare.
     portions = in_turn.map(at => needs[at].portion)
-    if share_without_spares(supplies, portions) is some(shares) {
-      for edit supply in supplies { supply.used = 0 }
-      for turn, at in in_turn {
-        masses = masses_of(shares[turn], supplies, portions[turn])
-        weighings[at].draws = draw(edit supplies, portions[turn], masses)
-      }
-    }
-
+    var supplies = @supplies(material, portions[portions.size - 1].min_purity)
+    hand_out(edit weighings, in_turn, weigh(edit supplies, portions))
     for supply in supplies {
       if supply.used > 0 { usages.push(supply.usage()) }
     }
   }
 
   Sourcing { weighings, usages }
+}
+
+fn positions_by_material(needs: [Need]) -> Map<Text, List<Int>> {
+  claim every need in needs { result.has(need.portion.name) }
+  claim every material, positions in result {
+    positions == range_list(0, needs.size).filter(at => needs[at].portion.name == material)
+  }
+
+  positions = List.filled_by(needs.size, at => at)
+  prove positions == range_list(0, needs.size)
+  positions.group_by(at => needs[at].portion.name)
+}
+
+// Gives the weighing at each of the positions its draws.
+fn hand_out(edit weighings: List<Weighing>, positions: [Int], draws: [List<Draw>]) {
+  proved require draws.size == positions.size and positions.all_distinct(at => at)
+  proved require every at in positions { 0 <= at < weighings.size }
+  claim weighings.size == (old weighings).size
+  claim every turn, at in positions {
+    weighings[at] == Weighing { ..(old weighings)[at], draws: draws[turn] }
+  }
+
+  claim every at, weighing in weighings { positions.has(at) or weighing == (old weighings)[at] }
+
+  for turn, at in positions { weighings[at].draws = draws[turn] }
+}
+
+spec fn are_weighed(portions: [Portion], draws: [List<Draw>]) -> Bool {
+  draws.size == portions.size and every at, portion in portions {
+    hold(draws[at], portion) and every each in draws[at] { each.purity >= portion.min_purity }
+  }
+}
+
+// Takes all of a material's portions out of its supplies, and returns each one's draws.
+fn weigh(edit supplies: List<Supply>, portions: [Portion]) -> List<List<Draw>> {
+  proved require are_strictest_first(portions)
+  claim if succeeds { are_weighed(portions, result) }
+
+  first_draws = weigh_ordering_as_needed(edit supplies, portions)
+
+  // A bottle that a later portion ordered can leave an earlier one spare.
+  shares = share_without_spares(supplies, portions) else return first_draws
+  spec ordered = supplies
+  for edit supply in supplies { supply.used = 0 }
+  var draws = List<List<Draw>>()
+  for turn, portion in portions {
+    invariant are_weighed(portions[..turn], draws)
+    invariant supplies.size == ordered.size
+      and every at, supply in supplies { supply.product == ordered[at].product }
+
+    draws.push(draw(edit supplies, portion, masses_of(shares[turn], supplies, portion)))
+  }
+
+  draws
+}
+
+fn weigh_ordering_as_needed(edit supplies: List<Supply>, portions: [Portion]) -> List<List<Draw>> {
+  claim if succeeds { are_weighed(portions, result) }
+
+  var draws = List<List<Draw>>()
+  var later: Grams = 0  // what's still to be weighed at this portion's purity
+  for turn, portion in portions {
+    invariant are_weighed(portions[..turn], draws)
+
+    if turn == 0 or portions[turn - 1].min_purity != portion.min_purity {
+      later = mass_of_first_purity(portions[turn..])
+    }
+
+    later -= portion.mass
+    draws.push(draw(edit supplies, portion, pick(supplies, portion, later)))
+  }
+
+  draws
+}
+
+// Adds up the leading portions that require the same purity.
+fn mass_of_first_purity(portions: [Portion]) -> Grams {
+  var total: Grams = 0
+  for portion in portions {
+    if portion.min_purity != portions[0].min_purity { break }
+    total = add_grams(total, portion.mass, portion.name)
+  }
+
+  total
 }
 
 // Returns a material's products of at least this purity, cheapest first. The others are left out
@@ -121,6 +207,8 @@ fn draw(edit supplies: List<Supply>, portion: Portion, masses: [Grams]) -> List<
     }
   }
 
+  claim if succeeds { pure_mass(result) == pure_part(old supplies, masses) }
+
   // A product that's less pure than the portion requires isn't charged for it.
   claim supplies.size == (old supplies).size
   claim every at in 0..supplies.size {
@@ -131,6 +219,8 @@ fn draw(edit supplies: List<Supply>, portion: Portion, masses: [Grams]) -> List<
 
   var draws = List<Draw>()
   for at, mass in masses {
+    invariant pure_mass(draws) == pure_part(old supplies, masses[..at])
+
     if mass == 0 { continue }
     edit supply = supplies[at]
     supply.used = add_grams(supply.used, mass, portion.name)

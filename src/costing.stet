@@ -1,6 +1,6 @@
 // The library's entry point, which turns a plan into weighed ingredients, charges and an order.
 import json { Json }
-import ./catalog { Catalog, Need, Weighing, is_pure_enough }
+import ./catalog { Catalog, Need, Weighing, hold, is_pure_enough }
 import ./fees { DryBox, DryBoxCharge, TestCharge, charge_dry_box, charge_test }
 import ./losses { TransferLoss }
 import ./mass { Substance }
@@ -50,6 +50,16 @@ spec fn Plan.targets(self) -> [Target] {
   @batch.map(job => Target { recipe: job.recipe, amount: job.amount })
 }
 
+spec fn Plan.needs(self, mixes: [Mix]) -> [Need] {
+  opaque
+
+  mixes.flat_map(mix => {
+    mix.portions
+      .filter(portion => not @is_recipe(portion.name))
+      .map(portion => Need { mix: mix.name, portion })
+  })
+}
+
 // Costs a batch, or fails with a Refusal.
 pub fn cost_batch(plan: Plan) -> Costing {
   claim if succeeds {
@@ -89,8 +99,16 @@ pub fn cost_batch(plan: Plan) -> Costing {
     }
   }
 
+  // Each portion that isn't a stock solution has one weighing, which holds its pure mass.
   claim if succeeds {
-    every weighing in result.weighings { is_pure_enough(weighing) }
+    result.weighings.map(each => Need { mix: each.mix, portion: each.portion })
+      == plan.needs(result.mixes)
+  }
+
+  claim if succeeds {
+    every weighing in result.weighings {
+      is_pure_enough(weighing) and hold(weighing.draws, weighing.portion)
+    }
   }
 
   claim if succeeds {
@@ -108,7 +126,10 @@ pub fn cost_batch(plan: Plan) -> Costing {
   catalog = Catalog(plan.materials, plan.catalog)
   targets = plan.batch.map(job => Target { recipe: job.recipe, amount: job.amount })
   mixes = cookbook.mixes(targets, plan.transfer_loss)
-  sourcing = catalog.source(material_needs(mixes, cookbook))
+  needs = material_needs(mixes, cookbook)
+  prove needs == plan.needs(mixes)
+  sourcing = catalog.source(needs)
+  prove sourcing.weighings.map(each => Need { mix: each.mix, portion: each.portion }) == needs
   dry_box = charge_dry_box(plan.dry_box, mixes.map(mix => mix.dry_box_minutes))
   tests = test_charges(plan)
 
@@ -130,6 +151,10 @@ pub fn cost_batch(plan: Plan) -> Costing {
 
 // A portion of a stock solution isn't a need, since that solution's own portions are.
 fn material_needs(mixes: [Mix], cookbook: Cookbook) -> List<Need> {
+  claim every plan: Plan {
+    if cookbook.has_just(plan.recipes) { result == plan.needs(mixes) }
+  }
+
   var needs = List<Need>()
   for mix in mixes {
     for portion in mix.portions {

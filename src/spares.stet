@@ -31,7 +31,7 @@ spec fn make_up_all(supplies: [Supply], portions: [Portion], shares: [List<Share
     and every at in 0..portions.size { make_up(supplies, portions[at], shares[at]) }
 }
 
-spec fn are_strictest_first(portions: [Portion]) -> Bool {
+pub spec fn are_strictest_first(portions: [Portion]) -> Bool {
   every at in 1..portions.size { portions[at - 1].min_purity >= portions[at].min_purity }
 }
 
