@@ -7,14 +7,41 @@ import ./spares { are_strictest_first, masses_of, share_without_spares }
 import ./supplies { Product, Supply, Usage, is_charged_right, is_ordered_right }
 import ./units { Grams, Purity, hundred_percent }
 
-pub type Catalog { by_material: Map<Text, Listing> }
+pub type Catalog {
+  by_material: Map<Text, Listing>,
+  pub readonly materials: ProofOnly<List<Substance>>,
+  pub readonly products: ProofOnly<List<Product>>,
+}
+  claim @products.all_distinct(product => product.sku)
+  claim every product in @products { @by_material.has(product.material) }
+  claim every name, listing in @by_material {
+    listing.material.name == name
+      and @materials.has(listing.material)
+      and listing.products == @products.filter(product => product.material == name)
+  }
+
 type Listing { material: Substance, products: List<Product> }
 
 pub fn Catalog.new(materials: [Substance], products: [Product]) -> Catalog {
+  claim if succeeds {
+    result.materials == materials and result.products == products
+  }
+
   var by_material =
     Map.of(materials, material => (material.name, Listing { material, products: [] }))
   var skus = Set<Text>()
-  for product in products {
+  for done, product in products {
+    invariant products[..done].all_distinct(each => each.sku)
+    invariant every each in products[..done] {
+      skus.has(each.sku) and by_material.has(each.material)
+    }
+
+    invariant every name, listing in by_material {
+      listing.material.name == name
+        and materials.has(listing.material)
+        and listing.products == products[..done].filter(each => each.material == name)
+    }
+
     if skus.has(product.sku) { fail Refusal.duplicate_sku(product.sku) }
     skus.add(product.sku)
 
@@ -24,7 +51,7 @@ pub fn Catalog.new(materials: [Substance], products: [Product]) -> Catalog {
     listing.products.push(product)
   }
 
-  Catalog { by_material }
+  Catalog { by_material, materials: proof_only(materials), products: proof_only(products) }
 }
 
 // A portion of a material, and the mix that it's for.
@@ -47,6 +74,35 @@ pub spec fn hold(draws: [Draw], portion: Portion) -> Bool {
   0 <= pure_mass(draws) - portion.mass.units * hundred_percent < hundred_percent
 }
 
+// The draw is of a product of this material, and lists its real purity.
+pub spec fn Draw.is_among(self, products: [Product], material: Str) -> Bool {
+  any product in products {
+    product.sku == @sku and product.material == material and product.purity == @purity
+  }
+}
+
+pub spec fn is_listed(usage: Usage, products: [Product], materials: [Substance]) -> Bool {
+  any product in products {
+    any material in materials { usage.is_of(product, material) }
+  }
+}
+
+spec fn mass_drawn(draws: [Draw], sku: Str) -> Int {
+  draws.sum(each => if each.sku == sku { each.mass.units } else { 0 })
+}
+
+pub spec fn mass_weighed(weighings: [Weighing], sku: Str) -> Int {
+  weighings.sum(weighing => mass_drawn(weighing.draws, sku))
+}
+
+pub spec fn mass_charged(usages: [Usage], sku: Str) -> Int {
+  usages.sum(usage => if usage.sku == sku { usage.used.units } else { 0 })
+}
+
+spec fn mass_used(supplies: [Supply], sku: Str) -> Int {
+  supplies.sum(supply => if supply.product.sku == sku { supply.used.units } else { 0 })
+}
+
 // The weighings are in the order of their needs, and each product that's used has a usage.
 pub data Sourcing { weighings: List<Weighing>, usages: List<Usage> }
 
@@ -67,6 +123,23 @@ pub fn Catalog.source(self, needs: [Need]) -> Sourcing {
     every usage in result.usages { is_ordered_right(usage) and is_charged_right(usage) }
   }
 
+  claim if succeeds {
+    every weighing in result.weighings {
+      every each in weighing.draws { each.is_among(@products, weighing.portion.name) }
+    }
+  }
+
+  claim if succeeds {
+    every usage in result.usages { is_listed(usage, @products, @materials) }
+  }
+
+  claim if succeeds { result.usages.all_distinct(usage => usage.sku) }
+  claim if succeeds {
+    every sku: Text {
+      mass_charged(result.usages, sku) == mass_weighed(result.weighings, sku)
+    }
+  }
+
   var weighings = needs.map(need => Weighing { mix: need.mix, portion: need.portion, draws: [] })
   var usages = List<Usage>()
   positions = positions_by_material(needs)
@@ -78,21 +151,109 @@ pub fn Catalog.source(self, needs: [Need]) -> Sourcing {
         and (_rest.has(weighing.portion.name) or hold(weighing.draws, weighing.portion))
     }
 
+    invariant every weighing in weighings {
+      if _rest.has(weighing.portion.name) { weighing.draws.is_empty() }
+    }
+
+    invariant every weighing in weighings {
+      every each in weighing.draws { each.is_among(@products, weighing.portion.name) }
+    }
+
+    invariant every usage in usages {
+      is_listed(usage, @products, @materials) and not _rest.has(usage.material)
+    }
+
+    invariant usages.all_distinct(usage => usage.sku)
+    invariant every sku: Text { mass_charged(usages, sku) == mass_weighed(weighings, sku) }
+
     // The strictest needs go first, so that a lax one can't take the only stock that suits them.
     in_turn = of_material.sorted_by(at => -needs[at].portion.min_purity)
-    portions = in_turn.map(at => needs[at].portion)
-    var supplies = @supplies(material, portions[portions.size - 1].min_purity)
-    hand_out(edit weighings, in_turn, weigh(edit supplies, portions))
-    for supply in supplies {
-      if supply.used > 0 { usages.push(supply.usage()) }
-    }
+    proof permutation_distinct(in_turn, of_material, at => at)
+    (draws, of_this) = @source_material(material, in_turn.map(at => needs[at].portion))
+    hand_out(edit weighings, in_turn, draws)
+    usages.append(of_this)
   }
 
   Sourcing { weighings, usages }
 }
 
+// Returns the draws for each of one material's portions, and its usages.
+fn Catalog.source_material(
+  self,
+  material: Str,
+  portions: [Portion],
+) -> (List<List<Draw>>, List<Usage>) {
+  proved require are_strictest_first(portions)
+  claim if succeeds { are_weighed(portions, result.0) }
+  claim if succeeds {
+    every draws in result.0 {
+      every each in draws { each.is_among(@products, material) }
+    }
+  }
+
+  claim if succeeds {
+    every usage in result.1 {
+      usage.material == material
+        and is_listed(usage, @products, @materials)
+        and is_ordered_right(usage)
+        and is_charged_right(usage)
+    }
+  }
+
+  claim if succeeds { result.1.all_distinct(usage => usage.sku) }
+  claim if succeeds {
+    every sku: Text {
+      mass_charged(result.1, sku) == result.0.sum(draws => mass_drawn(draws, sku))
+    }
+  }
+
+  var supplies = @supplies(material, portions[portions.size - 1].min_purity)
+  spec unused = supplies
+  draws = weigh(edit supplies, portions)
+  prove every at, supply in supplies {
+    supply.product == unused[at].product
+      and @products.has(supply.product)
+      and supply.product.material == material
+      and @by_material.get(material) is some(listing)
+      and supply.is_of(listing.material)
+  }
+
+  (draws, usages_of(supplies))
+}
+
+fn usages_of(supplies: [Supply]) -> List<Usage> {
+  proved require supplies.all_distinct(supply => supply.product.sku)
+  claim if succeeds { result.all_distinct(usage => usage.sku) }
+  claim if succeeds {
+    every usage in result {
+      any supply in supplies { supply.usage() returns own and own == usage }
+    }
+  }
+
+  claim if succeeds {
+    every sku: Text { mass_charged(result, sku) == mass_used(supplies, sku) }
+  }
+
+  var usages = List<Usage>()
+  for done, supply in supplies {
+    invariant usages.all_distinct(usage => usage.sku)
+    invariant every usage in usages {
+      any each in supplies[..done] { each.usage() returns own and own == usage }
+    }
+
+    invariant every sku: Text {
+      mass_charged(usages, sku) == mass_used(supplies[..done], sku)
+    }
+
+    if supply.used > 0 { usages.push(supply.usage()) }
+  }
+
+  usages
+}
+
 fn positions_by_material(needs: [Need]) -> Map<Text, List<Int>> {
   claim every need in needs { result.has(need.portion.name) }
+  claim every _, positions in result { positions.all_distinct(at => at) }
   claim every material, positions in result {
     positions == range_list(0, needs.size).filter(at => needs[at].portion.name == material)
   }
@@ -113,7 +274,29 @@ fn hand_out(edit weighings: List<Weighing>, positions: [Int], draws: [List<Draw>
 
   claim every at, weighing in weighings { positions.has(at) or weighing == (old weighings)[at] }
 
-  for turn, at in positions { weighings[at].draws = draws[turn] }
+  proved require every at in positions { weighings[at].draws.is_empty() }
+  claim every sku: Text {
+    mass_weighed(weighings, sku)
+      == mass_weighed(old weighings, sku) + draws.sum(each => mass_drawn(each, sku))
+  }
+
+  for turn, at in positions {
+    invariant weighings.size == (old weighings).size
+    invariant every done, each in positions[..turn] {
+      weighings[each] == Weighing { ..(old weighings)[each], draws: draws[done] }
+    }
+
+    invariant every each, weighing in weighings {
+      positions[..turn].has(each) or weighing == (old weighings)[each]
+    }
+
+    invariant every sku: Text {
+      mass_weighed(weighings, sku)
+        == mass_weighed(old weighings, sku) + draws[..turn].sum(each => mass_drawn(each, sku))
+    }
+
+    weighings[at].draws = draws[turn]
+  }
 }
 
 spec fn are_weighed(portions: [Portion], draws: [List<Draw>]) -> Bool {
@@ -122,10 +305,40 @@ spec fn are_weighed(portions: [Portion], draws: [List<Draw>]) -> Bool {
   }
 }
 
+// They differ only in how much is used.
+spec fn are_same_stock(a: [Supply], b: [Supply]) -> Bool {
+  a.size == b.size and every at, supply in a { supply == Supply { ..b[at], used: supply.used } }
+}
+
+spec fn are_unused(supplies: [Supply]) -> Bool {
+  every supply in supplies { supply.used == 0 }
+}
+
+spec fn Draw.is_from(self, supplies: [Supply]) -> Bool {
+  any supply in supplies {
+    supply.product.sku == @sku and supply.product.purity == @purity
+  }
+}
+
+// The draws are from these supplies, and are all that's used of them.
+spec fn account_for(draws: [List<Draw>], supplies: [Supply]) -> Bool {
+  every weighed in draws {
+    every each in weighed { each.is_from(supplies) }
+  }
+    and every sku: Text {
+      mass_used(supplies, sku) == draws.sum(each => mass_drawn(each, sku))
+    }
+}
+
 // Takes all of a material's portions out of its supplies, and returns each one's draws.
 fn weigh(edit supplies: List<Supply>, portions: [Portion]) -> List<List<Draw>> {
   proved require are_strictest_first(portions)
-  claim if succeeds { are_weighed(portions, result) }
+  proved require are_unused(supplies)
+  claim if succeeds {
+    are_weighed(portions, result) and account_for(result, supplies)
+  }
+
+  claim if succeeds { are_same_stock(supplies, old supplies) }
 
   first_draws = weigh_ordering_as_needed(edit supplies, portions)
 
@@ -136,8 +349,7 @@ fn weigh(edit supplies: List<Supply>, portions: [Portion]) -> List<List<Draw>> {
   var draws = List<List<Draw>>()
   for turn, portion in portions {
     invariant are_weighed(portions[..turn], draws)
-    invariant supplies.size == ordered.size
-      and every at, supply in supplies { supply.product == ordered[at].product }
+    invariant are_same_stock(supplies, ordered) and account_for(draws, supplies)
 
     draws.push(draw(edit supplies, portion, masses_of(shares[turn], supplies, portion)))
   }
@@ -146,12 +358,19 @@ fn weigh(edit supplies: List<Supply>, portions: [Portion]) -> List<List<Draw>> {
 }
 
 fn weigh_ordering_as_needed(edit supplies: List<Supply>, portions: [Portion]) -> List<List<Draw>> {
-  claim if succeeds { are_weighed(portions, result) }
+  proved require are_unused(supplies)
+  claim if succeeds {
+    are_weighed(portions, result) and account_for(result, supplies)
+  }
+
+  claim if succeeds { are_same_stock(supplies, old supplies) }
 
   var draws = List<List<Draw>>()
   var later: Grams = 0  // what's still to be weighed at this portion's purity
   for turn, portion in portions {
     invariant are_weighed(portions[..turn], draws)
+
+    invariant are_same_stock(supplies, old supplies) and account_for(draws, supplies)
 
     if turn == 0 or portions[turn - 1].min_purity != portion.min_purity {
       later = mass_of_first_purity(portions[turn..])
@@ -178,11 +397,34 @@ fn mass_of_first_purity(portions: [Portion]) -> Grams {
 // Returns a material's products of at least this purity, cheapest first. The others are left out
 // before they're converted, so that one that can't be used can't have the batch refused either.
 fn Catalog.supplies(self, material: Str, min_purity: Purity) -> List<Supply> {
+  claim if succeeds {
+    are_unused(result) and result.all_distinct(supply => supply.product.sku)
+  }
+
+  claim if succeeds {
+    every supply in result {
+      @products.has(supply.product)
+        and supply.product.material == material
+        and @by_material.get(material) is some(listing)
+        and supply.is_of(listing.material)
+    }
+  }
+
   listing = @by_material.get(material) else return []
   products = listing.products.filter(product => product.purity >= min_purity)
-  List
-    .filled_by(products.size, at => Supply(products[at], listing.material, position: at))
-    .sorted_by(price_of_pure_mass)
+  var supplies = List<Supply>()
+  for position, product in products {
+    invariant supplies.size == position
+    invariant every at, supply in supplies {
+      supply.product == products[at] and supply.is_of(listing.material) and supply.used == 0
+    }
+
+    supplies.push(Supply(product, listing.material, position))
+  }
+
+  prove products.all_distinct(product => product.sku)
+  prove supplies.all_distinct(supply => supply.product.sku)
+  supplies.sorted_by(price_of_pure_mass)
 }
 
 // This ranks the rows and the first choice of products. It can split a tie that's exact in
@@ -200,10 +442,12 @@ fn draw(edit supplies: List<Supply>, portion: Portion, masses: [Grams]) -> List<
   }
 
   claim if succeeds {
-    every each in result {
-      any supply in old supplies {
-        supply.product.sku == each.sku and supply.product.purity == each.purity
-      }
+    every each in result { each.is_from(supplies) }
+  }
+
+  claim if succeeds {
+    every sku: Text {
+      mass_used(supplies, sku) == mass_used(old supplies, sku) + mass_drawn(result, sku)
     }
   }
 
@@ -215,11 +459,16 @@ fn draw(edit supplies: List<Supply>, portion: Portion, masses: [Grams]) -> List<
     if supplies[at].product.purity < portion.min_purity { supplies[at] == (old supplies)[at] }
   }
 
-  claim every at in 0..supplies.size { supplies[at].product == (old supplies)[at].product }
+  claim are_same_stock(supplies, old supplies)
 
   var draws = List<Draw>()
   for at, mass in masses {
     invariant pure_mass(draws) == pure_part(old supplies, masses[..at])
+    invariant are_same_stock(supplies, old supplies)
+    invariant every each in draws { each.is_from(old supplies) }
+    invariant every sku: Text {
+      mass_used(supplies, sku) == mass_used(old supplies, sku) + mass_drawn(draws, sku)
+    }
 
     if mass == 0 { continue }
     edit supply = supplies[at]

@@ -1,6 +1,8 @@
 // The library's entry point, which turns a plan into weighed ingredients, charges and an order.
 import json { Json }
-import ./catalog { Catalog, Need, Weighing, hold, is_pure_enough }
+import ./catalog {
+  Catalog, Need, Weighing, hold, is_listed, is_pure_enough, mass_charged, mass_weighed,
+}
 import ./fees { DryBox, DryBoxCharge, TestCharge, charge_dry_box, charge_test }
 import ./losses { TransferLoss }
 import ./mass { Substance }
@@ -109,6 +111,28 @@ pub fn cost_batch(plan: Plan) -> Costing {
     every weighing in result.weighings {
       is_pure_enough(weighing) and hold(weighing.draws, weighing.portion)
     }
+  }
+
+  claim if succeeds {
+    every weighing in result.weighings {
+      every draw in weighing.draws { draw.is_among(plan.catalog, weighing.portion.name) }
+    }
+  }
+
+  // What's weighed of a product is what's charged and ordered for, once, at the catalog's figures.
+  claim if succeeds {
+    every sku: Text {
+      mass_charged(result.usages, sku) == mass_weighed(result.weighings, sku)
+    }
+  }
+
+  claim if succeeds {
+    plan.catalog.all_distinct(product => product.sku)
+      and result.usages.all_distinct(usage => usage.sku)
+  }
+
+  claim if succeeds {
+    every usage in result.usages { is_listed(usage, plan.catalog, plan.materials) }
   }
 
   claim if succeeds {

@@ -1,6 +1,6 @@
 // One product of the catalog: what a batch uses of it, what that costs, and what has to be ordered.
 import json { Json }
-import ./mass { Substance, grams, mass_of }
+import ./mass { Substance, grams, mass_of, micrograms_in }
 import ./money { money, pro_rata }
 import ./refusal { Refusal }
 import ./units { Amount, Grams, Money, Purity }
@@ -28,7 +28,17 @@ pub data Supply {
   used: Grams = 0,
 }
 
+// The supply's masses are its product's amounts of this material.
+pub spec fn Supply.is_of(self, material: Substance) -> Bool {
+  @bottle.units == micrograms_in(@product.bottle, material)
+    and @on_hand.units == micrograms_in(@product.on_hand, material)
+}
+
 pub fn Supply.new(product: Product, material: Substance, position: Int = 0) -> Supply {
+  claim if succeeds {
+    result.product == product and result.is_of(material) and result.used == 0
+  }
+
   bottle = BottleMass.of(mass_of(product.bottle, material)) else fail Refusal.too_small(product.sku)
   Supply { product, position, bottle, on_hand: mass_of(product.on_hand, material) }
 }
@@ -89,6 +99,17 @@ pub spec fn is_charged_right(usage: Usage) -> Bool {
   0 - usage.bottle.units < 2 * error <= usage.bottle.units
 }
 
+// The usage has the catalog's figures for this product.
+pub spec fn Usage.is_of(self, product: Product, material: Substance) -> Bool {
+  @sku == product.sku
+    and @material == product.material
+    and @material == material.name
+    and @purity == product.purity
+    and @price == product.price
+    and @bottle.units == micrograms_in(product.bottle, material)
+    and @on_hand.units == micrograms_in(product.on_hand, material)
+}
+
 pub fn Supply.usage(self) -> Usage {
   claim if succeeds { is_ordered_right(result) and is_charged_right(result) }
   claim if succeeds {
@@ -96,6 +117,9 @@ pub fn Supply.usage(self) -> Usage {
       and result.on_hand == @on_hand
       and result.bottle == @bottle
       and result.price == @product.price
+      and result.sku == @product.sku
+      and result.material == @product.material
+      and result.purity == @product.purity
   }
 
   Product { sku, material, purity, price, .. } = @product
