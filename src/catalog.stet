@@ -1,5 +1,5 @@
 // Shares the shelf and the catalog among all the portions of a batch.
-import ./mass { Substance, add_grams }
+import ./mass { Conversion, Substance, add_grams, blamed_by }
 import ./picking { is_taken_purely, pick, pure_part }
 import ./recipes { Portion }
 import ./refusal { Refusal }
@@ -13,6 +13,7 @@ pub type Catalog {
   pub readonly products: ProofOnly<List<Product>>,
 }
   claim @products.all_distinct(product => product.sku)
+  claim every material in @materials { @by_material.get(material.name)?.material == material }
   claim every product in @products { @by_material.has(product.material) }
   claim every name, listing in @by_material {
     listing.material.name == name
@@ -23,6 +24,8 @@ pub type Catalog {
 type Listing { material: Substance, products: List<Product> }
 
 pub fn Catalog.new(materials: [Substance], products: [Product]) -> Catalog {
+  proved require materials.all_distinct(material => material.name)
+  claim if fails refusal { blamed_by(refusal) is none }
   claim if succeeds {
     result.materials == materials and result.products == products
   }
@@ -31,6 +34,7 @@ pub fn Catalog.new(materials: [Substance], products: [Product]) -> Catalog {
     Map.of(materials, material => (material.name, Listing { material, products: [] }))
   var skus = Set<Text>()
   for done, product in products {
+    invariant every material in materials { by_material.get(material.name)?.material == material }
     invariant products[..done].all_distinct(each => each.sku)
     invariant every each in products[..done] {
       skus.has(each.sku) and by_material.has(each.material)
@@ -103,6 +107,31 @@ spec fn mass_used(supplies: [Supply], sku: Str) -> Int {
   supplies.sum(supply => if supply.product.sku == sku { supply.used.units } else { 0 })
 }
 
+// No product that's pure enough needs a property that the material lacks.
+pub spec fn can_convert(
+  products: [Product],
+  materials: [Substance],
+  name: Str,
+  min_purity: Purity,
+) -> Bool {
+  every product in products {
+    every material in materials {
+      every gap: Conversion {
+        if product.material == name and product.purity >= min_purity and material.lacks(gap) {
+          not product.converts(gap)
+        }
+      }
+    }
+  }
+}
+
+spec fn Catalog.is_blamed_rightly(self, refusal: Refusal) -> Bool {
+  if blamed_by(refusal) is some(gap) {
+    any material in @materials { material.lacks(gap) }
+      and any product in @products { product.converts(gap) }
+  }
+}
+
 // The weighings are in the order of their needs, and each product that's used has a usage.
 pub data Sourcing { weighings: List<Weighing>, usages: List<Usage> }
 
@@ -140,6 +169,13 @@ pub fn Catalog.source(self, needs: [Need]) -> Sourcing {
     }
   }
 
+  claim if fails refusal { @is_blamed_rightly(refusal) }
+  claim if succeeds {
+    every need in needs {
+      can_convert(@products, @materials, need.portion.name, need.portion.min_purity)
+    }
+  }
+
   var weighings = needs.map(need => Weighing { mix: need.mix, portion: need.portion, draws: [] })
   var usages = List<Usage>()
   positions = positions_by_material(needs)
@@ -165,6 +201,11 @@ pub fn Catalog.source(self, needs: [Need]) -> Sourcing {
 
     invariant usages.all_distinct(usage => usage.sku)
     invariant every sku: Text { mass_charged(usages, sku) == mass_weighed(weighings, sku) }
+
+    invariant every need in needs {
+      _rest.has(need.portion.name)
+        or can_convert(@products, @materials, need.portion.name, need.portion.min_purity)
+    }
 
     // The strictest needs go first, so that a lax one can't take the only stock that suits them.
     in_turn = of_material.sorted_by(at => -needs[at].portion.min_purity)
@@ -207,6 +248,13 @@ fn Catalog.source_material(
     }
   }
 
+  claim if fails refusal { @is_blamed_rightly(refusal) }
+  claim if succeeds {
+    every portion in portions {
+      can_convert(@products, @materials, material, portion.min_purity)
+    }
+  }
+
   var supplies = @supplies(material, portions[portions.size - 1].min_purity)
   spec unused = supplies
   draws = weigh(edit supplies, portions)
@@ -223,6 +271,7 @@ fn Catalog.source_material(
 
 fn usages_of(supplies: [Supply]) -> List<Usage> {
   proved require supplies.all_distinct(supply => supply.product.sku)
+  claim if fails refusal { blamed_by(refusal) is none }
   claim if succeeds { result.all_distinct(usage => usage.sku) }
   claim if succeeds {
     every usage in result {
@@ -334,6 +383,7 @@ spec fn account_for(draws: [List<Draw>], supplies: [Supply]) -> Bool {
 fn weigh(edit supplies: List<Supply>, portions: [Portion]) -> List<List<Draw>> {
   proved require are_strictest_first(portions)
   proved require are_unused(supplies)
+  claim if fails refusal { blamed_by(refusal) is none }
   claim if succeeds {
     are_weighed(portions, result) and account_for(result, supplies)
   }
@@ -359,6 +409,7 @@ fn weigh(edit supplies: List<Supply>, portions: [Portion]) -> List<List<Draw>> {
 
 fn weigh_ordering_as_needed(edit supplies: List<Supply>, portions: [Portion]) -> List<List<Draw>> {
   proved require are_unused(supplies)
+  claim if fails refusal { blamed_by(refusal) is none }
   claim if succeeds {
     are_weighed(portions, result) and account_for(result, supplies)
   }
@@ -410,11 +461,20 @@ fn Catalog.supplies(self, material: Str, min_purity: Purity) -> List<Supply> {
     }
   }
 
+  claim if fails refusal { @is_blamed_rightly(refusal) }
+  claim if succeeds { can_convert(@products, @materials, material, min_purity) }
+
   listing = @by_material.get(material) else return []
   products = listing.products.filter(product => product.purity >= min_purity)
   var supplies = List<Supply>()
   for position, product in products {
     invariant supplies.size == position
+    invariant every each in products[..position] {
+      every gap: Conversion {
+        if listing.material.lacks(gap) { not each.converts(gap) }
+      }
+    }
+
     invariant every at, supply in supplies {
       supply.product == products[at] and supply.is_of(listing.material) and supply.used == 0
     }
@@ -437,6 +497,7 @@ fn price_of_pure_mass(supply: Supply) -> F64 {
 fn draw(edit supplies: List<Supply>, portion: Portion, masses: [Grams]) -> List<Draw> {
   proved require is_taken_purely(supplies, portion, masses)
 
+  claim if fails { fails Refusal.too_large(_) }
   claim if succeeds {
     every each in result { each.purity >= portion.min_purity }
   }

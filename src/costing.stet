@@ -1,12 +1,14 @@
 // The library's entry point, which turns a plan into weighed ingredients, charges and an order.
 import json { Json }
 import ./catalog {
-  Catalog, Need, Weighing, hold, is_listed, is_pure_enough, mass_charged, mass_weighed,
+  Catalog, Need, Weighing, can_convert, hold, is_listed, is_pure_enough, mass_charged, mass_weighed,
 }
 import ./fees { DryBox, DryBoxCharge, TestCharge, charge_dry_box, charge_test }
 import ./losses { TransferLoss }
-import ./mass { Substance }
-import ./mixes { Cookbook, Mix, Target, covers_transfers, follows, has_stock_for, is_divided_right }
+import ./mass { Conversion, Substance, blamed_by }
+import ./mixes {
+  Cookbook, Mix, Target, covers_transfers, follows, has_stock_for, is_divided_right, is_lacking_in,
+}
 import ./money { total }
 import ./recipes { Recipe }
 import ./supplies { Product, Usage, is_charged_right, is_ordered_right }
@@ -60,6 +62,10 @@ spec fn Plan.needs(self, mixes: [Mix]) -> [Need] {
       .filter(portion => not @is_recipe(portion.name))
       .map(portion => Need { mix: mix.name, portion })
   })
+}
+
+spec fn Plan.lacks(self, conversion: Conversion) -> Bool {
+  is_lacking_in(@materials, @recipes, conversion)
 }
 
 // Costs a batch, or fails with a Refusal.
@@ -146,6 +152,33 @@ pub fn cost_batch(plan: Plan) -> Costing {
       and result.order_cost.units == result.usages.sum(usage => usage.order_cost.units)
   }
 
+  // Nothing is guessed: no job, recipe or product of a costed batch needs a property that's
+  // missing.
+  claim if succeeds {
+    every gap: Conversion {
+      if plan.lacks(gap) {
+        every target in plan.targets() { not target.converts(gap) }
+          and every recipe in plan.recipes {
+            if any mix in result.mixes { mix.name == recipe.name } { not recipe.converts(gap) }
+          }
+      }
+    }
+  }
+
+  claim if succeeds {
+    every weighing in result.weighings {
+      can_convert(plan.catalog, plan.materials, weighing.portion.name, weighing.portion.min_purity)
+    }
+  }
+
+  // What a refusal names does lack that property, and the plan has a conversion that needs it.
+  claim if fails refusal and blamed_by(refusal) is some(gap) {
+    plan.lacks(gap)
+      and (any target in plan.targets() { target.converts(gap) }
+        or any recipe in plan.recipes { recipe.converts(gap) }
+        or any product in plan.catalog { product.converts(gap) })
+  }
+
   cookbook = Cookbook(plan.materials, plan.recipes)
   catalog = Catalog(plan.materials, plan.catalog)
   targets = plan.batch.map(job => Target { recipe: job.recipe, amount: job.amount })
@@ -190,6 +223,8 @@ fn material_needs(mixes: [Mix], cookbook: Cookbook) -> List<Need> {
 }
 
 fn test_charges(plan: Plan) -> List<TestCharge> {
+  claim if fails refusal { blamed_by(refusal) is none }
+
   var charges = List<TestCharge>()
   for job in plan.batch {
     for name, samples in job.tests {

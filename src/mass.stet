@@ -12,6 +12,26 @@ pub data Substance {
 
 pub Substance is Json
 
+// An amount of something, in this measure, has to be turned into a mass.
+pub spec data Conversion { name: Text, measure: Measure }
+
+pub spec fn Substance.lacks(self, conversion: Conversion) -> Bool {
+  @name == conversion.name and match conversion.measure {
+    :mass => false
+    :volume => @density is none
+    :moles => @molar_mass is none
+  }
+}
+
+// The conversion that a refusal says there's no property for, if that's what it's about.
+pub spec fn blamed_by(refusal: Refusal) -> Conversion? {
+  match refusal {
+    :no_density(name) => Conversion { name, measure: :volume }
+    :no_molar_mass(name) => Conversion { name, measure: :moles }
+    else => none
+  }
+}
+
 // Returns the grams in one gram, milliliter or mole of a substance. Every conversion asks here.
 pub fn grams_per(measure: Measure, substance: Substance) -> Positive {
   claim match measure {

@@ -1,13 +1,29 @@
 // Works out what to mix for a batch, including the stock solutions that its recipes are made from.
 import ./losses { TransferLoss }
-import ./mass { Substance, add_grams, mass_of, micrograms_in }
-import ./recipes { Portion, Recipe, are_portions_of }
+import ./mass { Conversion, Substance, add_grams, blamed_by, mass_of, micrograms_in }
+import ./recipes { Portion, Recipe, are_portions_of, is_lacking }
 import ./refusal { Refusal }
 import ./units { Amount, Count, Grams, Purity }
 
 // A lab's materials and recipes, by name. Each recipe is also a substance.
 pub type Cookbook { recipes: Map<Text, Recipe>, substances: Map<Text, Substance> }
-  claim every name, recipe in @recipes { recipe.name == name }
+  claim every name, recipe in @recipes {
+    recipe.name == name and @substances.get(name) == recipe.substance()
+  }
+  claim every name, substance in @substances { substance.name == name }
+
+pub spec fn Cookbook.lacks(self, conversion: Conversion) -> Bool {
+  is_lacking(@substances, conversion)
+}
+
+pub spec fn is_lacking_in(
+  materials: [Substance],
+  recipes: [Recipe],
+  conversion: Conversion,
+) -> Bool {
+  any material in materials { material.lacks(conversion) }
+    or any recipe in recipes { recipe.substance().lacks(conversion) }
+}
 
 pub spec fn Cookbook.has_just(self, recipes: [Recipe]) -> Bool {
   every recipe in recipes { @recipes.get(recipe.name) == recipe }
@@ -15,12 +31,19 @@ pub spec fn Cookbook.has_just(self, recipes: [Recipe]) -> Bool {
 }
 
 pub fn Cookbook.new(materials: [Substance], recipes: [Recipe]) -> Cookbook {
-  claim if succeeds { result.has_just(recipes) }
+  claim if succeeds {
+    result.has_just(recipes) and materials.all_distinct(material => material.name)
+  }
+
+  claim if succeeds {
+    every gap: Conversion { result.lacks(gap) == is_lacking_in(materials, recipes, gap) }
+  }
 
   var substances = Map<Text, Substance>()
   listed = materials + recipes.map(recipe => recipe.substance())
   for done, substance in listed {
     invariant every at in 0..done { substances.get(listed[at].name) == listed[at] }
+    invariant every name, each in substances { each.name == name and listed[..done].has(each) }
     invariant listed[..done].all_distinct(each => each.name)
 
     if substances.has(substance.name) { fail Refusal.duplicate_name(substance.name) }
@@ -36,6 +59,10 @@ pub fn Cookbook.is_recipe(self, name: Str) -> Bool { @recipes.has(name) }
 
 // An amount of a recipe that has to be left after every loss.
 pub data Target { recipe: Text, amount: Amount }
+
+pub spec fn Target.converts(self, conversion: Conversion) -> Bool {
+  conversion == Conversion { name: @recipe, measure: @amount.unit.measure }
+}
 
 // All that a batch takes of one recipe.
 pub data Demand {
@@ -117,6 +144,10 @@ spec fn asked(demands: Map<Text, Demand>, name: Str) -> Demand {
   demands.get(name) else Demand { min_purity: 0.000001 }
 }
 
+pub spec fn Cookbook.converts(self, name: Str, conversion: Conversion) -> Bool {
+  @recipes.get(name) is some(recipe) and recipe.converts(conversion)
+}
+
 // Returns the mixes in an order to make them in, with each stock solution ahead of its uses.
 pub fn Cookbook.mixes(self, targets: [Target], loss: TransferLoss) -> List<Mix> {
   claim if succeeds {
@@ -145,6 +176,21 @@ pub fn Cookbook.mixes(self, targets: [Target], loss: TransferLoss) -> List<Mix> 
     }
   }
 
+  claim if succeeds {
+    every gap: Conversion {
+      if @lacks(gap) {
+        every target in targets { not target.converts(gap) }
+          and every mix in result { not @converts(mix.name, gap) }
+      }
+    }
+  }
+
+  claim if fails refusal and blamed_by(refusal) is some(gap) {
+    @lacks(gap)
+      and (any target in targets { target.converts(gap) }
+        or any name: Text { @converts(name, gap) })
+  }
+
   var demands = @demands_of(targets, loss)
 
   // Going backward, a mix is sized only after everything that draws on it.
@@ -152,6 +198,12 @@ pub fn Cookbook.mixes(self, targets: [Target], loss: TransferLoss) -> List<Mix> 
   var mixes = List<Mix>()
   for at, name in reverse order {
     invariant mixes.size == order.size - at
+    invariant every mix in mixes {
+      every gap: Conversion {
+        if @lacks(gap) { not @converts(mix.name, gap) }
+      }
+    }
+
     invariant every i, mix in mixes { mix.name == order[order.size - 1 - i] }
     invariant every each, recipe in @recipes {
       covers_transfers(asked(demands, each), recipe, targets, mixes, loss)
@@ -213,6 +265,18 @@ fn Cookbook.demands_of(self, targets: [Target], loss: TransferLoss) -> Map<Text,
     }
   }
 
+  claim if succeeds {
+    every target in targets {
+      every gap: Conversion {
+        if @lacks(gap) { not target.converts(gap) }
+      }
+    }
+  }
+
+  claim if fails refusal and blamed_by(refusal) is some(gap) {
+    @lacks(gap) and any target in targets { target.converts(gap) }
+  }
+
   var demands = Map<Text, Demand>()
   for done, target in targets {
     invariant every each in targets[..done] { @is_recipe(each.recipe) }
@@ -237,6 +301,7 @@ fn Cookbook.draw_on_stocks(
   portions: [Portion],
   loss: TransferLoss,
 ) {
+  claim if fails { fails Refusal.too_large(_) }
   claim every name: Text {
     asked(demands, name).min_purity >= asked(old demands, name).min_purity
   }
@@ -317,6 +382,7 @@ spec fn is_pending(steps: [Step], from: Int, name: Text) -> Bool {
 // Lists the recipes that the targets need, each after its stock solutions. This is a depth-first
 // search with its own stack, since the plan decides how deep it goes.
 fn Cookbook.mixing_order(self, targets: [Target]) -> List<Text> {
+  claim if fails { fails Refusal.contains_itself(_) }
   claim if succeeds {
     result.all_distinct(name => name) and @has_stocks_first(result)
   }

@@ -23,6 +23,7 @@ pub fn pro_rata(price: Money, quantity: Int, per: Int, name: Str) -> Money {
 
 pub fn total(amounts: [Money], name: Str) -> Money {
   claim if succeeds { result.units == amounts.sum(amount => amount.units) }
+  claim if fails { fails Refusal.too_large(_) }
 
   var sum: Money = 0
   for amount in amounts { sum = money(i128(sum.units) + amount.units, name) }

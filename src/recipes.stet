@@ -1,6 +1,6 @@
 // Recipes, and the mass of each ingredient in a given mass of one.
 import json { Json }
-import ./mass { Substance, grams, grams_per }
+import ./mass { Conversion, Substance, blamed_by, grams, grams_per }
 import ./refusal { Refusal }
 import ./units { Concentration, Count, Grams, Measure, Positive, Purity, one }
 
@@ -54,12 +54,53 @@ pub spec fn are_portions_of(ingredients: [Ingredient], portions: [Portion]) -> B
   }
 }
 
+// A concentration converts its solute, and also the mix that it's measured against.
+spec fn Solute.converts(self, mix: Str, conversion: Conversion) -> Bool {
+  conversion == Conversion { name: @name, measure: @concentration.scale.solute }
+    or conversion == Conversion { name: mix, measure: @concentration.scale.basis }
+}
+
+spec fn Recipe.solutes_convert(self, conversion: Conversion) -> Bool {
+  any solute in @salts + @additives { solute.converts(@name, conversion) }
+}
+
+spec fn Recipe.solvents_convert(self, conversion: Conversion) -> Bool {
+  any solvent in @solvents {
+    conversion == Conversion { name: solvent.name, measure: @blend_by }
+  }
+}
+
+pub spec fn Recipe.converts(self, conversion: Conversion) -> Bool {
+  @solutes_convert(conversion) or @solvents_convert(conversion)
+}
+
+pub spec fn is_lacking(substances: Map<Text, Substance>, conversion: Conversion) -> Bool {
+  substances.get(conversion.name) is some(substance) and substance.lacks(conversion)
+}
+
+// Each substance is under its own name, and this recipe is one of them.
+spec fn Recipe.is_among(self, substances: Map<Text, Substance>) -> Bool {
+  substances.get(@name) == @substance()
+    and every name, substance in substances { substance.name == name }
+}
+
 // Divides `total` among the salts, the additives and the solvents, in that order.
 pub fn Recipe.portions(self, total: Grams, substances: Map<Text, Substance>) -> List<Portion> {
+  proved require @is_among(substances)
   claim if succeeds { are_portions_of(@ingredients(), result) }
   claim if succeeds { result.sum(portion => portion.mass.units) == total.units }
   claim if succeeds {
     every portion in result { portion.min_purity >= @min_purity }
+  }
+
+  claim if succeeds {
+    every gap: Conversion {
+      if is_lacking(substances, gap) { not @converts(gap) }
+    }
+  }
+
+  claim if fails refusal and blamed_by(refusal) is some(gap) {
+    is_lacking(substances, gap) and @converts(gap)
   }
 
   if total == 0 { fail Refusal.too_small(@name) }
@@ -75,12 +116,23 @@ pub fn Recipe.portions(self, total: Grams, substances: Map<Text, Substance>) -> 
 }
 
 fn Recipe.solute_portions(self, total: Grams, substances: Map<Text, Substance>) -> List<Portion> {
+  proved require @is_among(substances)
   spec listed = @salts + @additives
   claim if succeeds {
     result.size == listed.size and every at, portion in result {
       is_portion_of(listed[at].name, listed[at].min_purity, portion)
         and portion.min_purity >= @min_purity
     }
+  }
+
+  claim if succeeds {
+    every gap: Conversion {
+      if is_lacking(substances, gap) { not @solutes_convert(gap) }
+    }
+  }
+
+  claim if fails refusal and blamed_by(refusal) is some(gap) {
+    is_lacking(substances, gap) and @solutes_convert(gap)
   }
 
   blend = @blend_mass(total, substances)
@@ -93,6 +145,11 @@ fn Solute.is_molal(self) -> Bool { @concentration.scale is :molal }
 
 // Returns the mass of the solvents, which molal solutes are measured against.
 fn Recipe.blend_mass(self, total: Grams, substances: Map<Text, Substance>) -> Grams {
+  proved require @is_among(substances)
+  claim if fails refusal and blamed_by(refusal) is some(gap) {
+    is_lacking(substances, gap) and @solutes_convert(gap)
+  }
+
   solutes = @salts + @additives
   others = solutes.filter(solute => not solute.is_molal())
   room = @left_over(total, others.map(solute => @solute_portion(solute, total, substances)))
@@ -116,6 +173,17 @@ fn Recipe.solute_portion(
   base: Grams,
   substances: Map<Text, Substance>,
 ) -> Portion {
+  proved require @is_among(substances)
+  claim if succeeds {
+    every gap: Conversion {
+      if is_lacking(substances, gap) { not solute.converts(@name, gap) }
+    }
+  }
+
+  claim if fails refusal and blamed_by(refusal) is some(gap) {
+    is_lacking(substances, gap) and solute.converts(@name, gap)
+  }
+
   Concentration { value, scale } = solute.concentration
   solute_grams = grams_per(scale.solute, @ingredient(solute.name, substances))
   basis_grams = grams_per(scale.basis, @substance())
@@ -129,12 +197,23 @@ fn Recipe.solute_portion(
 }
 
 fn Recipe.solvent_portions(self, blend: Grams, substances: Map<Text, Substance>) -> List<Portion> {
+  proved require @is_among(substances)
   claim if succeeds { result.sum(portion => portion.mass.units) == blend.units }
   claim if succeeds {
     result.size == @solvents.size and every at, portion in result {
       is_portion_of(@solvents[at].name, @solvents[at].min_purity, portion)
         and portion.min_purity >= @min_purity
     }
+  }
+
+  claim if succeeds {
+    every gap: Conversion {
+      if is_lacking(substances, gap) { not @solvents_convert(gap) }
+    }
+  }
+
+  claim if fails refusal and blamed_by(refusal) is some(gap) {
+    is_lacking(substances, gap) and @solvents_convert(gap)
   }
 
   weights = @solvents.map(solvent => {

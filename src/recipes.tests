@@ -1,7 +1,7 @@
 import ./samples { ec, emc, lipf6, lp57, solute, vc }
 
 fn Recipe.split(self, total: Grams) -> List<Portion> {
-  @portions(total, Map.of([lipf6, ec, emc, vc], each => (each.name, each)))
+  @portions(total, Map.of([lipf6, ec, emc, vc, @substance()], each => (each.name, each)))
 }
 
 fn Recipe.masses(self, total: Grams) -> Text {

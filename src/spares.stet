@@ -2,6 +2,7 @@
 import ./mass { grams }
 import ./picking { is_taken_purely, pure_part }
 import ./recipes { Portion }
+import ./refusal { Refusal }
 import ./supplies { Supply }
 import ./units { Grams, Purity, hundred_percent }
 
@@ -161,6 +162,7 @@ fn take_portion(edit usable: Heap<Stock>, supplies: [Supply], portion: Portion) 
 // Returns the mass that a portion's shares take from each supply.
 pub fn masses_of(shares: [Share], supplies: [Supply], portion: Portion) -> List<Grams> {
   proved require are_pure_enough(supplies, portion, shares)
+  claim if fails { fails Refusal.too_large(_) }
   claim if succeeds { is_taken_purely(supplies, portion, result) }
   claim if succeeds { pure_part(supplies, result) == pure_sum(supplies, shares) }
 

@@ -1,6 +1,6 @@
 // One product of the catalog: what a batch uses of it, what that costs, and what has to be ordered.
 import json { Json }
-import ./mass { Substance, grams, mass_of, micrograms_in }
+import ./mass { Conversion, Substance, blamed_by, grams, mass_of, micrograms_in }
 import ./money { money, pro_rata }
 import ./refusal { Refusal }
 import ./units { Amount, Grams, Money, Purity }
@@ -16,6 +16,11 @@ pub data Product {
 }
 
 pub Product is Json
+
+pub spec fn Product.converts(self, conversion: Conversion) -> Bool {
+  conversion.name == @material
+    and (conversion.measure == @bottle.unit.measure or conversion.measure == @on_hand.unit.measure)
+}
 
 pub type BottleMass = Grams where it > 0
 
@@ -37,6 +42,16 @@ pub spec fn Supply.is_of(self, material: Substance) -> Bool {
 pub fn Supply.new(product: Product, material: Substance, position: Int = 0) -> Supply {
   claim if succeeds {
     result.product == product and result.is_of(material) and result.used == 0
+  }
+
+  claim if succeeds {
+    every gap: Conversion {
+      if material.lacks(gap) { not product.converts(gap) }
+    }
+  }
+
+  claim if fails refusal and blamed_by(refusal) is some(gap) and material.name == product.material {
+    material.lacks(gap) and product.converts(gap)
   }
 
   bottle = BottleMass.of(mass_of(product.bottle, material)) else fail Refusal.too_small(product.sku)
