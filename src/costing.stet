@@ -68,6 +68,20 @@ spec fn Plan.lacks(self, conversion: Conversion) -> Bool {
   is_lacking_in(@materials, @recipes, conversion)
 }
 
+spec fn Job.tests_asked(self) -> [(Text, Text, Count)] {
+  @tests.entry_list().map(entry => (@recipe, entry.key, entry.value))
+}
+
+// There's a charge for each test of each job, at its fee.
+spec fn are_tests_charged(jobs: [Job], fees: Map<Text, Money>, charges: [TestCharge]) -> Bool {
+  tests_charged(charges) == jobs.flat_map(job => job.tests_asked())
+    and every charge in charges { charge.is_at(fees) }
+}
+
+spec fn tests_charged(charges: [TestCharge]) -> [(Text, Text, Count)] {
+  charges.map(charge => (charge.recipe, charge.test, charge.samples))
+}
+
 // Costs a batch, or fails with a Refusal.
 pub fn cost_batch(plan: Plan) -> Costing {
   claim if succeeds {
@@ -143,6 +157,11 @@ pub fn cost_batch(plan: Plan) -> Costing {
 
   claim if succeeds {
     every usage in result.usages { is_ordered_right(usage) and is_charged_right(usage) }
+  }
+
+  claim if succeeds {
+    result.dry_box.is_for(plan.dry_box, result.mixes.sum(mix => mix.dry_box_minutes))
+      and are_tests_charged(plan.batch, plan.test_fees, result.tests)
   }
 
   claim if succeeds {
@@ -223,14 +242,25 @@ fn material_needs(mixes: [Mix], cookbook: Cookbook) -> List<Need> {
 }
 
 fn test_charges(plan: Plan) -> List<TestCharge> {
+  claim if succeeds { are_tests_charged(plan.batch, plan.test_fees, result) }
   claim if fails refusal { blamed_by(refusal) is none }
 
   var charges = List<TestCharge>()
-  for job in plan.batch {
-    for name, samples in job.tests {
-      charges.push(charge_test(plan.test_fees, job.recipe, name, samples))
-    }
+  for done, job in plan.batch {
+    invariant are_tests_charged(plan.batch[..done], plan.test_fees, charges)
+
+    charges.append(job.test_charges(plan.test_fees))
   }
 
   charges
+}
+
+fn Job.test_charges(self, fees: Map<Text, Money>) -> List<TestCharge> {
+  claim if succeeds {
+    tests_charged(result) == @tests_asked() and every charge in result { charge.is_at(fees) }
+  }
+
+  claim if fails refusal { blamed_by(refusal) is none }
+
+  @tests.entry_list().map(entry => charge_test(fees, @recipe, entry.key, entry.value))
 }

@@ -11,12 +11,17 @@ pub DryBox is Json
 
 pub data DryBoxCharge { minutes: Count, cost: Money }
 
+// The charge is for the setup and the mixing, at the hourly rate, to the nearest cent.
+pub spec fn DryBoxCharge.is_for(self, dry_box: DryBox?, mixing_minutes: Int) -> Bool {
+  rates = dry_box else return mixing_minutes == 0 and @minutes == 0 and @cost == 0
+  @minutes == rates.setup_minutes + mixing_minutes
+    and -60 < 2 * (@cost.units * 60 - rates.hourly_rate.units * @minutes) <= 60
+}
+
 // Charges by the minute, for the setup and for each mix.
 pub fn charge_dry_box(dry_box: DryBox?, mixing_minutes: [Count]) -> DryBoxCharge {
-  claim if succeeds and dry_box is some(rates) {
-    result.minutes == rates.setup_minutes + mixing_minutes.sum()
-      and -60 < 2 * (result.cost.units * 60 - rates.hourly_rate.units * result.minutes) <= 60
-  }
+  claim if succeeds { result.is_for(dry_box, mixing_minutes.sum()) }
+  claim if fails { fails Refusal.no_dry_box_rate or fails Refusal.too_large(_) }
 
   // Time is never given away for lack of a rate.
   claim if dry_box is none { succeeds == mixing_minutes.all(minutes => minutes == 0) }
@@ -36,10 +41,17 @@ pub fn charge_dry_box(dry_box: DryBox?, mixing_minutes: [Count]) -> DryBoxCharge
 
 pub data TestCharge { recipe: Text, test: Text, samples: Count, cost: Money }
 
+pub spec fn TestCharge.is_at(self, fees: Map<Text, Money>) -> Bool {
+  fees.get(@test) is some(fee) and @cost.units == fee.units * @samples
+}
+
 // `fees` has each test's fee for one sample.
 pub fn charge_test(fees: Map<Text, Money>, recipe: Str, name: Str, samples: Count) -> TestCharge {
   claim if succeeds {
-    fees.get(name) is some(fee) and result.cost.units == fee.units * samples
+    result.is_at(fees)
+      and result.recipe == recipe
+      and result.test == name
+      and result.samples == samples
   }
 
   fee = fees.get(name) else fail Refusal.unknown_test(name)
