@@ -1,4 +1,6 @@
 // Takes the spare bottles out of a material's order, and weighs its portions from what remains.
+part spares_proofs
+
 import ./mass { grams }
 import ./picking { is_taken_purely, pure_part }
 import ./recipes { Portion }
@@ -36,6 +38,56 @@ pub spec fn are_strictest_first(portions: [Portion]) -> Bool {
   every at in 1..portions.size { portions[at - 1].min_purity >= portions[at].min_purity }
 }
 
+// The pure mass on the shelf and in the order, in products of at least this purity.
+pub spec fn pure_stock(supplies: [Supply], order: [Int], min_purity: Purity) -> Int {
+  range_list(0, supplies.size).sum(
+    at => pure_within(
+      supplies[at].stock_with(order.get(at) else 0),
+      supplies[at].product.purity,
+      min_purity,
+    )
+  )
+}
+
+// The pure part of a mass, which counts for nothing if it's below `min_purity`.
+pub spec fn pure_within(micrograms: Int, purity: Purity, min_purity: Purity) -> Int {
+  if purity >= min_purity { micrograms * purity.units } else { 0 }
+}
+
+// The pure mass of the portions that require this purity or more, and a microgram for each to be
+// rounded up by.
+pub spec fn pure_needed(portions: [Portion], min_purity: Purity) -> Int {
+  portions.sum(portion => if portion.min_purity >= min_purity {
+    (portion.mass.units + 1) * hundred_percent
+  } else {
+    0
+  })
+}
+
+// At some purity there's too little, however it's shared out.
+spec fn falls_short(supplies: [Supply], order: [Int], portions: [Portion]) -> Bool {
+  any portion in portions {
+    pure_stock(supplies, order, portion.min_purity) < pure_needed(portions, portion.min_purity)
+  }
+}
+
+pub spec fn mass_in(shares: [Share], at: Int) -> Int {
+  shares.sum(share => if share.supply == at { share.micrograms } else { 0 })
+}
+
+pub spec fn mass_taken(shares: [List<Share>], at: Int) -> Int {
+  shares.sum(each => mass_in(each, at))
+}
+
+// The supplies' own order, which covers what's used of each.
+pub spec fn order_of(supplies: [Supply]) -> [Int] {
+  supplies.map(supply => supply.bottles_for(supply.used.units))
+}
+
+spec fn is_within(order: [Int], larger: [Int]) -> Bool {
+  order.size == larger.size and every at, bottles in order { 0 <= bottles <= larger[at] }
+}
+
 // Returns each portion's shares, or none if no bottle is spare in the order that `supplies` need so
 // far.
 pub fn share_without_spares(supplies: [Supply], portions: [Portion]) -> List<List<Share>>? {
@@ -50,7 +102,9 @@ pub fn share_without_spares(supplies: [Supply], portions: [Portion]) -> List<Lis
   // Fewer bottles never leave more of anything, so one that's needed now can't become spare later.
   var order = copy first_order
   for at in dearest_first {
-    strike_spares(edit order, at, fewer => share_out(supplies, lots, fewer, portions) is not none)
+    invariant is_within(order, first_order)
+
+    strike_spares(edit order, at, supplies, lots, portions)
   }
 
   if order == first_order { return none }
@@ -59,16 +113,31 @@ pub fn share_without_spares(supplies: [Supply], portions: [Portion]) -> List<Lis
 
 // Takes out the bottles of one product that the order is enough without. Usually that's none or all
 // of them, so those are tried first. Otherwise it bisects, since there may be billions.
-fn strike_spares(edit order: List<Int>, at: Int, is_enough: fn([Int]) -> Bool) {
+fn strike_spares(
+  edit order: List<Int>,
+  at: Int,
+  supplies: [Supply],
+  lots: [Lot],
+  portions: [Portion],
+) {
+  proved require are_strictest_first(portions) and 0 <= at < order.size
+  proved require are_lots_of(supplies, lots) and are_purest_first(supplies, lots)
+  proved require is_within(order, order_of(supplies))
+  claim is_within(order, old order)
+
   var least = 0, enough = order[at], tries = 0
   while least < enough {
+    invariant 0 <= least <= enough <= (old order)[at]
+      and order == (old order).with_item_at(at, order[at])
+
     order[at] = match tries {
       0 => enough - 1
       1 => least
       else => least + (enough - least) / 2
     }
 
-    if is_enough(order) { enough = order[at] } else { least = order[at] + 1 }
+    is_enough = share_out(supplies, lots, order, portions) is not none
+    if is_enough { enough = order[at] } else { least = order[at] + 1 }
     tries += 1
   }
 
@@ -80,8 +149,15 @@ data Lot { supply: Int, is_new: Bool, rank: Int = 0 }
 
 // Returns the lots that have anything in them, purest first.
 fn lots_of(supplies: [Supply]) -> List<Lot> {
+  claim are_lots_of(supplies, result) and are_purest_first(supplies, result)
+
   var lots = List<Lot>()
   for at, supply in supplies {
+    invariant are_lots_of(supplies[..at], lots)
+    invariant every later in at..supplies.size {
+      lot_count(lots, later, false) == 0 and lot_count(lots, later, true) == 0
+    }
+
     if supply.on_hand > 0 { lots.push(Lot { supply: at, is_new: false }) }
     if supply.bottles_to_order() > 0 { lots.push(Lot { supply: at, is_new: true }) }
   }
@@ -90,7 +166,11 @@ fn lots_of(supplies: [Supply]) -> List<Lot> {
   lots.sort_by(lot => supplies[lot.supply].position)
   lots.sort_with((a, b) => supplies[a.supply].is_cheaper_than(supplies[b.supply]))
   lots.sort_by(lot => lot.is_new)
-  for rank, edit lot in lots { lot.rank = rank }
+  for rank in 0..lots.size {
+    invariant are_lots_of(supplies, lots)
+
+    lots[rank].rank = rank
+  }
 
   lots.sorted_by(lot => -supplies[lot.supply].product.purity)
 }
@@ -109,13 +189,48 @@ fn share_out(
   portions: [Portion],
 ) -> List<List<Share>>? {
   proved require are_strictest_first(portions)
+  proved require are_lots_of(supplies, lots) and are_purest_first(supplies, lots)
+  proved require is_within(order, order_of(supplies))
   claim if result is some(shares) { make_up_all(supplies, portions, shares) }
+  claim if result is some(shares) {
+    every at, supply in supplies { mass_taken(shares, at) <= supply.stock_with(order[at]) }
+  }
+
+  claim if result is none { falls_short(supplies, order, portions) }
 
   var usable = Heap<Stock>(), next = 0
   var shares = List<List<Share>>()
-  for portion in portions {
+  for turn, portion in portions {
+    invariant make_up_all(supplies, portions[..turn], shares) and 0 <= next <= lots.size
+    invariant every stock in usable.items() {
+      stock.micrograms >= 0
+        and turn > 0
+        and meets(supplies, stock.supply, portions[turn - 1].min_purity)
+    }
+
+    invariant every at in 0..supplies.size {
+      mass_left(usable.items(), at) + mass_taken(shares, at)
+        == mass_in_lots(supplies, order, lots[..next], at)
+    }
+
+    invariant pure_in_lots(supplies, order, lots[..next])
+      <= pure_left(supplies, usable.items()) + rounded_up(portions[..turn])
+
     while lots.get(next) is some(lot)
         and supplies[lot.supply].product.purity >= portion.min_purity {
+      invariant 0 <= next <= lots.size
+      invariant every stock in usable.items() {
+        stock.micrograms >= 0 and meets(supplies, stock.supply, portion.min_purity)
+      }
+
+      invariant every at in 0..supplies.size {
+        mass_left(usable.items(), at) + mass_taken(shares, at)
+          == mass_in_lots(supplies, order, lots[..next], at)
+      }
+
+      invariant pure_in_lots(supplies, order, lots[..next])
+        <= pure_left(supplies, usable.items()) + rounded_up(portions[..turn])
+
       Supply { bottle, on_hand, .. } = supplies[lot.supply]
       micrograms: i128 = if lot.is_new {
         i128(bottle.units) * order[lot.supply]
@@ -123,11 +238,18 @@ fn share_out(
         on_hand.units
       }
 
+      prove micrograms == lot_mass(supplies, order, lot) and micrograms >= 0
       usable.push(Stock { rank: lot.rank, supply: lot.supply, micrograms }, is_used_before)
       next += 1
     }
 
+    proof running_out_is_short(supplies, order, lots, next, portions, turn)
     shares.push(try take_portion(edit usable, supplies, portion))
+  }
+
+  prove every at, supply in supplies { mass_taken(shares, at) <= supply.stock_with(order[at]) } by {
+    lots_hold_no_more(supplies, order, lots, next, at)
+    prove mass_left(usable.items(), at) >= 0
   }
 
   shares
@@ -136,7 +258,16 @@ fn share_out(
 fn take_portion(edit usable: Heap<Stock>, supplies: [Supply], portion: Portion) -> List<Share>? {
   proved require every stock in usable.items() { meets(supplies, stock.supply, portion.min_purity) }
   claim every stock in usable.items() { meets(supplies, stock.supply, portion.min_purity) }
+  proved require every stock in usable.items() { stock.micrograms >= 0 }
+  claim every stock in usable.items() { stock.micrograms >= 0 }
   claim if result is some(shares) { make_up(supplies, portion, shares) }
+  claim if result is some(shares) {
+    are_taken_from(supplies, (old usable).items(), shares, usable.items())
+  }
+
+  claim if result is none {
+    pure_left(supplies, (old usable).items()) < portion.mass.units * hundred_percent
+  }
 
   // A pure mass is counted in micrograms times a Purity's units, so that it's never rounded.
   var missing = i128(portion.mass.units) * hundred_percent
@@ -146,13 +277,28 @@ fn take_portion(edit usable: Heap<Stock>, supplies: [Supply], portion: Portion) 
     invariant are_pure_enough(supplies, portion, shares) and missing > -hundred_percent
     invariant missing == portion.mass.units * hundred_percent - pure_sum(supplies, shares)
 
+    invariant every stock in usable.items() { stock.micrograms >= 0 }
+    invariant are_taken_from(supplies, (old usable).items(), shares, usable.items())
+
+    spec before = usable.items()
     stock = try usable.pop(is_used_before)
+    prove every at in 0..supplies.size {
+      mass_left(before, at) == mass_left(usable.items(), at) + mass_left([stock], at)
+    }
+
+    spec popped = usable.items()
     purity = supplies[stock.supply].product.purity.units
     micrograms = min(stock.micrograms, missing.div_round(purity, :ceiling) else never)
     shares.push(Share { supply: stock.supply, micrograms })
     missing -= micrograms * purity
     if micrograms < stock.micrograms {
       usable.push(Stock { ..stock, micrograms: stock.micrograms - micrograms }, is_used_before)
+    }
+
+    prove every at in 0..supplies.size {
+      mass_left(usable.items(), at)
+        == mass_left(popped, at)
+          + if at == stock.supply { stock.micrograms - micrograms } else { 0 }
     }
   }
 

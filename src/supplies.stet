@@ -72,7 +72,22 @@ spec fn is_covered(supply: Supply, bottles: Int) -> Bool {
   supply.on_hand.units + bottles * supply.bottle.units >= supply.used.units
 }
 
+// The micrograms on the shelf and in this many new bottles.
+pub spec fn Supply.stock_with(self, bottles: Int) -> Int {
+  @on_hand.units + bottles * @bottle.units
+}
+
+pub spec fn Supply.bottles_for(self, used: Int) -> Int {
+  opaque
+
+  claim result >= 0 and @stock_with(result) >= used
+  claim result == 0 or @stock_with(result - 1) < used
+
+  if used <= @on_hand.units { 0 } else { (used - @on_hand.units).ceil_div(@bottle.units) }
+}
+
 pub fn Supply.bottles_to_order(self) -> Int {
+  claim result == @bottles_for(@used.units)
   claim result >= 0 and is_covered(self, result)
   claim result == 0 or not is_covered(self, result - 1)
 
