@@ -3,8 +3,11 @@ import ./mass { Conversion, Substance, add_grams, blamed_by }
 import ./picking { is_taken_purely, pick, pure_part }
 import ./recipes { Portion }
 import ./refusal { Refusal }
-import ./spares { are_strictest_first, masses_of, share_without_spares }
-import ./supplies { Product, Supply, Usage, is_charged_right, is_ordered_right }
+import ./spares {
+  are_strictest_first, has_no_spare, mass_taken, masses_of, order_for, order_of,
+  share_without_spares, spares_ignore_use,
+}
+import ./supplies { Product, Supply, Usage, are_same_stock, is_charged_right, is_ordered_right }
 import ./units { Grams, Purity, hundred_percent }
 
 pub type Catalog {
@@ -354,11 +357,6 @@ spec fn are_weighed(portions: [Portion], draws: [List<Draw>]) -> Bool {
   }
 }
 
-// They differ only in how much is used.
-spec fn are_same_stock(a: [Supply], b: [Supply]) -> Bool {
-  a.size == b.size and every at, supply in a { supply == Supply { ..b[at], used: supply.used } }
-}
-
 spec fn are_unused(supplies: [Supply]) -> Bool {
   every supply in supplies { supply.used == 0 }
 }
@@ -390,6 +388,8 @@ fn weigh(edit supplies: List<Supply>, portions: [Portion]) -> List<List<Draw>> {
 
   claim if succeeds { are_same_stock(supplies, old supplies) }
 
+  claim if succeeds { has_no_spare(supplies, order_of(supplies), portions) }
+
   first_draws = weigh_ordering_as_needed(edit supplies, portions)
 
   // A bottle that a later portion ordered can leave an earlier one spare.
@@ -401,8 +401,13 @@ fn weigh(edit supplies: List<Supply>, portions: [Portion]) -> List<List<Draw>> {
     invariant are_weighed(portions[..turn], draws)
     invariant are_same_stock(supplies, ordered) and account_for(draws, supplies)
 
+    invariant every at, supply in supplies { supply.used.units == mass_taken(shares[..turn], at) }
+
     draws.push(draw(edit supplies, portion, masses_of(shares[turn], supplies, portion)))
   }
+
+  proof spares_ignore_use(supplies, ordered, order_of(supplies), portions)
+  prove order_of(supplies) == order_for(ordered, shares)
 
   draws
 }
@@ -510,6 +515,10 @@ fn draw(edit supplies: List<Supply>, portion: Portion, masses: [Grams]) -> List<
     every sku: Text {
       mass_used(supplies, sku) == mass_used(old supplies, sku) + mass_drawn(result, sku)
     }
+  }
+
+  claim if succeeds {
+    every at, supply in supplies { supply.used == (old supplies)[at].used + masses[at] }
   }
 
   claim if succeeds { pure_mass(result) == pure_part(old supplies, masses) }

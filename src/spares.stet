@@ -5,7 +5,7 @@ import ./mass { grams }
 import ./picking { is_taken_purely, pure_part }
 import ./recipes { Portion }
 import ./refusal { Refusal }
-import ./supplies { Supply }
+import ./supplies { Supply, are_same_stock }
 import ./units { Grams, Purity, hundred_percent }
 
 // A mass that a portion takes from the supply at this position.
@@ -84,6 +84,21 @@ pub spec fn order_of(supplies: [Supply]) -> [Int] {
   supplies.map(supply => supply.bottles_for(supply.used.units))
 }
 
+// The order that covers these shares.
+pub spec fn order_for(supplies: [Supply], shares: [List<Share>]) -> [Int] {
+  range_list(0, supplies.size).map(at => supplies[at].bottles_for(mass_taken(shares, at)))
+}
+
+// None of this supply's bottles is spare, since the order would fall short with one fewer.
+spec fn is_needed(supplies: [Supply], order: [Int], portions: [Portion], at: Int) -> Bool {
+  bottles = order.get(at) else return true
+  bottles == 0 or falls_short(supplies, order.with_item_at(at, bottles - 1), portions)
+}
+
+pub spec fn has_no_spare(supplies: [Supply], order: [Int], portions: [Portion]) -> Bool {
+  every at in 0..order.size { is_needed(supplies, order, portions, at) }
+}
+
 spec fn is_within(order: [Int], larger: [Int]) -> Bool {
   order.size == larger.size and every at, bottles in order { 0 <= bottles <= larger[at] }
 }
@@ -93,6 +108,10 @@ spec fn is_within(order: [Int], larger: [Int]) -> Bool {
 pub fn share_without_spares(supplies: [Supply], portions: [Portion]) -> List<List<Share>>? {
   proved require are_strictest_first(portions)
   claim if result is some(shares) { make_up_all(supplies, portions, shares) }
+  claim match result {
+    none => has_no_spare(supplies, order_of(supplies), portions)
+    some(shares) => has_no_spare(supplies, order_for(supplies, shares), portions)
+  }
 
   first_order = supplies.map(supply => supply.bottles_to_order())
   lots = lots_of(supplies)
@@ -101,14 +120,22 @@ pub fn share_without_spares(supplies: [Supply], portions: [Portion]) -> List<Lis
 
   // Fewer bottles never leave more of anything, so one that's needed now can't become spare later.
   var order = copy first_order
-  for at in dearest_first {
+  for done, at in dearest_first {
     invariant is_within(order, first_order)
+    invariant every each in dearest_first[..done] { is_needed(supplies, order, portions, each) }
 
+    spec before = order
     strike_spares(edit order, at, supplies, lots, portions)
+    proof needed_bottles_stay_needed(supplies, order, before, portions)
   }
 
+  prove first_order == order_of(supplies) and has_no_spare(supplies, order, portions)
   if order == first_order { return none }
-  share_out(supplies, lots, order, portions) else panic("the order that was kept is enough")
+  shares =
+    share_out(supplies, lots, order, portions) else panic("the order that was kept is enough")
+  prove is_within(order_for(supplies, shares), order)
+  proof needed_bottles_stay_needed(supplies, order_for(supplies, shares), order, portions)
+  shares
 }
 
 // Takes out the bottles of one product that the order is enough without. Usually that's none or all
@@ -123,12 +150,14 @@ fn strike_spares(
   proved require are_strictest_first(portions) and 0 <= at < order.size
   proved require are_lots_of(supplies, lots) and are_purest_first(supplies, lots)
   proved require is_within(order, order_of(supplies))
-  claim is_within(order, old order)
+  claim is_within(order, old order) and is_needed(supplies, order, portions, at)
 
   var least = 0, enough = order[at], tries = 0
   while least < enough {
     invariant 0 <= least <= enough <= (old order)[at]
       and order == (old order).with_item_at(at, order[at])
+
+    invariant least == 0 or falls_short(supplies, (old order).with_item_at(at, least - 1), portions)
 
     order[at] = match tries {
       0 => enough - 1
@@ -311,10 +340,15 @@ pub fn masses_of(shares: [Share], supplies: [Supply], portion: Portion) -> List<
   claim if fails { fails Refusal.too_large(_) }
   claim if succeeds { is_taken_purely(supplies, portion, result) }
   claim if succeeds { pure_part(supplies, result) == pure_sum(supplies, shares) }
+  claim if succeeds {
+    every at, mass in result { mass.units == mass_in(shares, at) }
+  }
 
   var masses = List<Grams>.filled(supplies.size, 0)
   for done, share in shares {
     invariant pure_part(supplies, masses) == pure_sum(supplies, shares[..done])
+
+    invariant every at, mass in masses { mass.units == mass_in(shares[..done], at) }
 
     spec before = masses
     masses[share.supply] = grams(share.micrograms + masses[share.supply].units, portion.name)

@@ -208,3 +208,51 @@ proof fn running_out_is_short(
   prove pure_enough_in_lots(supplies, order, lots[..count], required)
     <= pure_in_lots(supplies, order, lots[..count])
 }
+
+proof fn fewer_bottles_fall_short(
+  supplies: [Supply],
+  fewer: [Int],
+  order: [Int],
+  portions: [Portion],
+) {
+  require is_within(fewer, order), falls_short(supplies, order, portions)
+  claim falls_short(supplies, fewer, portions)
+
+  prove every portion in portions {
+    pure_stock(supplies, fewer, portion.min_purity)
+      <= pure_stock(supplies, order, portion.min_purity)
+  }
+}
+
+proof fn needed_bottles_stay_needed(
+  supplies: [Supply],
+  fewer: [Int],
+  order: [Int],
+  portions: [Portion],
+) {
+  require is_within(fewer, order)
+  claim every at in 0..order.size {
+    if is_needed(supplies, order, portions, at) { is_needed(supplies, fewer, portions, at) }
+  } by {
+    if fewer[at] > 0 and is_needed(supplies, order, portions, at) {
+      fewer_bottles_fall_short(
+        supplies,
+        fewer.with_item_at(at, fewer[at] - 1),
+        order.with_item_at(at, order[at] - 1),
+        portions,
+      )
+    }
+  }
+}
+
+pub proof fn spares_ignore_use(a: [Supply], b: [Supply], order: [Int], portions: [Portion]) {
+  require are_same_stock(a, b)
+  claim has_no_spare(a, order, portions) == has_no_spare(b, order, portions)
+
+  prove every at in 0..order.size {
+    every portion in portions {
+      pure_stock(a, order.with_item_at(at, order[at] - 1), portion.min_purity)
+        == pure_stock(b, order.with_item_at(at, order[at] - 1), portion.min_purity)
+    }
+  }
+}

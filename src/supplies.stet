@@ -58,6 +58,11 @@ pub fn Supply.new(product: Product, material: Substance, position: Int = 0) -> S
   Supply { product, position, bottle, on_hand: mass_of(product.on_hand, material) }
 }
 
+// They differ only in how much is used.
+pub spec fn are_same_stock(a: [Supply], b: [Supply]) -> Bool {
+  a.size == b.size and every at, supply in a { supply == Supply { ..b[at], used: supply.used } }
+}
+
 // Compares the prices of a pure gram exactly, so that equal ones tie.
 pub fn Supply.is_cheaper_than(self, other: Supply) -> Bool {
   own = (i128(@product.price.units) * other.bottle.units).mul_div(
