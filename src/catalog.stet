@@ -1,11 +1,14 @@
 // Shares the shelf and the catalog among all the portions of a batch.
-import ./mass { Conversion, Substance, add_grams, blamed_by }
+part catalog_proofs
+
+import ./mass { Conversion, Substance, add_grams, blamed_by, micrograms_in }
 import ./picking { is_taken_purely, pick, pure_part }
 import ./recipes { Portion }
 import ./refusal { Refusal }
 import ./spares {
-  are_strictest_first, has_no_spare, mass_taken, masses_of, order_for, order_of,
-  share_without_spares, spares_ignore_use,
+  are_strictest_first, each_bottle_is_needed, has_no_spare, mass_taken, masses_of, order_for,
+  order_of, pure_needed, pure_order, pure_shelf, pure_within, share_without_spares,
+  spares_ignore_use,
 }
 import ./supplies { Product, Supply, Usage, are_same_stock, is_charged_right, is_ordered_right }
 import ./units { Grams, Purity, hundred_percent }
@@ -135,6 +138,64 @@ spec fn Catalog.is_blamed_rightly(self, refusal: Refusal) -> Bool {
   }
 }
 
+spec fn pure_on_shelf(products: [Product], material: Substance, min_purity: Purity) -> Int {
+  products
+    .filter(product => product.material == material.name)
+    .sum(
+      product => pure_within(micrograms_in(product.on_hand, material), product.purity, min_purity)
+    )
+}
+
+spec fn pure_on_order(usages: [Usage], min_purity: Purity) -> Int {
+  usages.sum(
+    usage => pure_within(usage.bottles_to_order * usage.bottle.units, usage.purity, min_purity)
+  )
+}
+
+// Without one of this usage's bottles, the shelf and the order have too little at some purity for
+// the portions that require it. The usages and the portions are those of one material.
+spec fn is_bottle_needed(
+  usage: Usage,
+  products: [Product],
+  material: Substance,
+  usages: [Usage],
+  portions: [Portion],
+) -> Bool {
+  opaque
+
+  any portion in portions {
+    pure_on_shelf(products, material, portion.min_purity)
+        + pure_on_order(usages, portion.min_purity)
+        - pure_within(usage.bottle.units, usage.purity, portion.min_purity)
+      < pure_needed(portions, portion.min_purity)
+  }
+}
+
+spec fn portions_of(needs: [Need], material: Str) -> [Portion] {
+  needs.map(need => need.portion).filter(portion => portion.name == material)
+}
+
+pub spec fn has_no_spare_bottle(
+  usages: [Usage],
+  needs: [Need],
+  products: [Product],
+  materials: [Substance],
+) -> Bool {
+  every usage in usages {
+    every material in materials {
+      if usage.material == material.name and usage.bottles_to_order > 0 {
+        is_bottle_needed(
+          usage,
+          products,
+          material,
+          usages.filter(each => each.material == material.name),
+          portions_of(needs, material.name),
+        )
+      }
+    }
+  }
+}
+
 // The weighings are in the order of their needs, and each product that's used has a usage.
 pub data Sourcing { weighings: List<Weighing>, usages: List<Usage> }
 
@@ -179,6 +240,10 @@ pub fn Catalog.source(self, needs: [Need]) -> Sourcing {
     }
   }
 
+  claim if succeeds {
+    has_no_spare_bottle(result.usages, needs, @products, @materials)
+  }
+
   var weighings = needs.map(need => Weighing { mix: need.mix, portion: need.portion, draws: [] })
   var usages = List<Usage>()
   positions = positions_by_material(needs)
@@ -210,10 +275,22 @@ pub fn Catalog.source(self, needs: [Need]) -> Sourcing {
         or can_convert(@products, @materials, need.portion.name, need.portion.min_purity)
     }
 
+    invariant has_no_spare_bottle(usages, needs, @products, @materials)
+
     // The strictest needs go first, so that a lax one can't take the only stock that suits them.
     in_turn = of_material.sorted_by(at => -needs[at].portion.min_purity)
     proof permutation_distinct(in_turn, of_material, at => at)
-    (draws, of_this) = @source_material(material, in_turn.map(at => needs[at].portion))
+    portions = in_turn.map(at => needs[at].portion)
+    (draws, of_this) = @source_material(material, portions)
+    proof {
+      prove of_material == positions_of(needs, needs.size, material)
+      turns_give_portions(needs, material, in_turn)
+      prove portions == portions_at(needs, in_turn)
+      another_material_has_no_spare(
+        usages, of_this, needs, material, portions, @products, @materials,
+      )
+    }
+
     hand_out(edit weighings, in_turn, draws)
     usages.append(of_this)
   }
@@ -258,6 +335,10 @@ fn Catalog.source_material(
     }
   }
 
+  claim if succeeds {
+    are_bottles_needed(result.1, material, portions, @products, @materials)
+  }
+
   var supplies = @supplies(material, portions[portions.size - 1].min_purity)
   spec unused = supplies
   draws = weigh(edit supplies, portions)
@@ -269,7 +350,14 @@ fn Catalog.source_material(
       and supply.is_of(listing.material)
   }
 
-  (draws, usages_of(supplies))
+  usages = usages_of(supplies)
+  proof each_bottle_is_needed(supplies, portions)
+  prove every portion in portions { portion.min_purity >= portions[portions.size - 1].min_purity }
+  prove every portion in portions {
+    pure_shelf(supplies, portion.min_purity) == pure_shelf(unused, portion.min_purity)
+  }
+
+  (draws, usages)
 }
 
 fn usages_of(supplies: [Supply]) -> List<Usage> {
@@ -286,8 +374,18 @@ fn usages_of(supplies: [Supply]) -> List<Usage> {
     every sku: Text { mass_charged(result, sku) == mass_used(supplies, sku) }
   }
 
+  claim if succeeds {
+    every purity: Purity {
+      pure_on_order(result, purity) == pure_order(supplies, purity)
+    }
+  }
+
   var usages = List<Usage>()
   for done, supply in supplies {
+    invariant every purity: Purity {
+      pure_on_order(usages, purity) == pure_order(supplies[..done], purity)
+    }
+
     invariant usages.all_distinct(usage => usage.sku)
     invariant every usage in usages {
       any each in supplies[..done] { each.usage() returns own and own == usage }
@@ -469,6 +567,14 @@ fn Catalog.supplies(self, material: Str, min_purity: Purity) -> List<Supply> {
   claim if fails refusal { @is_blamed_rightly(refusal) }
   claim if succeeds { can_convert(@products, @materials, material, min_purity) }
 
+  claim if succeeds and @by_material.get(material) is some(listing) {
+    every purity: Purity {
+      if purity >= min_purity {
+        pure_shelf(result, purity) == pure_on_shelf(@products, listing.material, purity)
+      }
+    }
+  }
+
   listing = @by_material.get(material) else return []
   products = listing.products.filter(product => product.purity >= min_purity)
   var supplies = List<Supply>()
@@ -487,8 +593,17 @@ fn Catalog.supplies(self, material: Str, min_purity: Purity) -> List<Supply> {
     supplies.push(Supply(product, listing.material, position))
   }
 
+  prove supplies.map(supply => supply.product) == products
   prove products.all_distinct(product => product.sku)
   prove supplies.all_distinct(supply => supply.product.sku)
+  prove every purity: Purity {
+    if purity >= min_purity {
+      pure_shelf(supplies, purity) == pure_on_shelf(@products, listing.material, purity)
+    }
+  } by {
+    shelf_is_listed(supplies, @products, listing.material, min_purity, purity)
+  }
+
   supplies.sorted_by(price_of_pure_mass)
 }
 

@@ -1,7 +1,8 @@
 // The library's entry point, which turns a plan into weighed ingredients, charges and an order.
 import json { Json }
 import ./catalog {
-  Catalog, Need, Weighing, can_convert, hold, is_listed, is_pure_enough, mass_charged, mass_weighed,
+  Catalog, Need, Weighing, can_convert, has_no_spare_bottle, hold, is_listed, is_pure_enough,
+  mass_charged, mass_weighed,
 }
 import ./fees { DryBox, DryBoxCharge, TestCharge, charge_dry_box, charge_test }
 import ./losses { TransferLoss }
@@ -157,6 +158,10 @@ pub fn cost_batch(plan: Plan) -> Costing {
 
   claim if succeeds {
     every usage in result.usages { is_ordered_right(usage) and is_charged_right(usage) }
+  }
+
+  claim if succeeds {
+    has_no_spare_bottle(result.usages, plan.needs(result.mixes), plan.catalog, plan.materials)
   }
 
   claim if succeeds {

@@ -64,6 +64,20 @@ pub spec fn pure_needed(portions: [Portion], min_purity: Purity) -> Int {
   })
 }
 
+pub spec fn pure_shelf(supplies: [Supply], min_purity: Purity) -> Int {
+  supplies.sum(supply => pure_within(supply.on_hand.units, supply.product.purity, min_purity))
+}
+
+pub spec fn pure_order(supplies: [Supply], min_purity: Purity) -> Int {
+  supplies.sum(
+    supply => pure_within(
+      supply.bottles_for(supply.used.units) * supply.bottle.units,
+      supply.product.purity,
+      min_purity,
+    )
+  )
+}
+
 // At some purity there's too little, however it's shared out.
 spec fn falls_short(supplies: [Supply], order: [Int], portions: [Portion]) -> Bool {
   any portion in portions {

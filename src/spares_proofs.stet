@@ -256,3 +256,58 @@ pub proof fn spares_ignore_use(a: [Supply], b: [Supply], order: [Int], portions:
     }
   }
 }
+
+proof fn stock_is_shelf_and_order(supplies: [Supply], min_purity: Purity) {
+  claim pure_stock(supplies, order_of(supplies), min_purity)
+    == pure_shelf(supplies, min_purity) + pure_order(supplies, min_purity)
+}
+
+proof fn striking_takes_one_bottle(supplies: [Supply], order: [Int], at: Int, min_purity: Purity) {
+  require order.size == supplies.size, 0 <= at < order.size
+  claim pure_stock(supplies, order.with_item_at(at, order[at] - 1), min_purity)
+    == pure_stock(supplies, order, min_purity)
+      - pure_within(supplies[at].bottle.units, supplies[at].product.purity, min_purity)
+
+  struck = order.with_item_at(at, order[at] - 1)
+  sum_differs_at(
+    range_list(0, supplies.size),
+    at,
+    i => pure_within(
+      supplies[i].stock_with(struck.get(i) else 0),
+      supplies[i].product.purity,
+      min_purity,
+    ),
+    i => pure_within(
+      supplies[i].stock_with(order.get(i) else 0),
+      supplies[i].product.purity,
+      min_purity,
+    ),
+  )
+}
+
+// This restates `has_no_spare` with no positions in it.
+pub proof fn each_bottle_is_needed(supplies: [Supply], portions: [Portion]) {
+  require has_no_spare(supplies, order_of(supplies), portions)
+  claim every at, supply in supplies {
+    if supply.bottles_for(supply.used.units) > 0 {
+      any portion in portions {
+        pure_shelf(supplies, portion.min_purity)
+            + pure_order(supplies, portion.min_purity)
+            - pure_within(supply.bottle.units, supply.product.purity, portion.min_purity)
+          < pure_needed(portions, portion.min_purity)
+      }
+    }
+  } by {
+    order = order_of(supplies)
+    prove is_needed(supplies, order, portions, at)
+    prove every portion in portions {
+      pure_stock(supplies, order.with_item_at(at, order[at] - 1), portion.min_purity)
+        == pure_shelf(supplies, portion.min_purity)
+          + pure_order(supplies, portion.min_purity)
+          - pure_within(supply.bottle.units, supply.product.purity, portion.min_purity)
+    } by {
+      stock_is_shelf_and_order(supplies, portion.min_purity)
+      striking_takes_one_bottle(supplies, order, at, portion.min_purity)
+    }
+  }
+}

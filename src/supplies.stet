@@ -152,6 +152,7 @@ pub fn Supply.usage(self) -> Usage {
       and result.on_hand == @on_hand
       and result.bottle == @bottle
       and result.price == @product.price
+      and result.bottles_to_order == @bottles_for(@used.units)
       and result.sku == @product.sku
       and result.material == @product.material
       and result.purity == @product.purity
