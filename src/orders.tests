@@ -131,6 +131,16 @@ test "a bottle stays if only the rounding of the prescribed weighings needs it" 
   expect cost(products, [(150, 99), (944.999999, 99)]).ordered() == "1 L + 1 S = 450.00"
 }
 
+// This is the second open question. The first two mixes just empty L and S as they were first
+// weighed, but the rule for weighing again can't fit them, so it can't do without any bottle.
+test "a cruder bottle stays if only the rounding of stricter weighings keeps it" {
+  products = [small(), large(99.5), product("vial", 95, "10 g", 5), product("drum", 95, "1 kg", 60)]
+  expect cost(products, [(50, 99.5), (1045, 99), (5, 90), (500, 80)]).ordered()
+    == "1 drum + 1 L + 1 S + 1 vial = 515.00"
+  expect cost(products, [(50, 99.5), (1044.999999, 99), (5, 90), (500, 80)]).ordered()
+    == "1 drum + 1 L + 1 S = 510.00"
+}
+
 // As floats, B's price for a pure gram is the lower one, so its rows come first.
 test "at equal prices for a pure gram, what remains is used in the catalog's order" {
   products = [
