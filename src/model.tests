@@ -1,9 +1,10 @@
 // Compares whole batches with a slow model in floats, which calls none of the library's code.
 import random
 import ./costing { Costing, Job, Plan, cost_batch }
-import ./fees { DryBox }
+import ./fees { DryBox, DryBoxCharge }
 import ./losses { TransferLoss }
 import ./mass { Substance }
+import ./mixes { Mix }
 import ./recipes { Blend, Portion, Recipe, Solute, Solvent }
 import ./refusal { Refusal }
 import ./report { report }
@@ -648,6 +649,65 @@ test "every printed sheet ends with the exact sum of its weights" (world: World)
     last = rows.pop() else panic("an empty sheet: {sheet}")
     expect last.words().first() == "Total"
     expect weight_in(last).units == rows.sum(row => weight_in(row).units)
+  }
+}
+
+// Returns the words of each row, after a table's heading and the names of its columns.
+fn rows_of(section: Str) -> List<Text> {
+  section.lines()[2..].map(row => row.words().list().join(" "))
+}
+
+fn weights_for(mix: Mix, costing: Costing) -> List<Text> {
+  var rows = List<Text>()
+  var weighings = costing.weighings.filter(weighing => weighing.mix == mix.name)
+  for portion in mix.portions {
+    if Chemical.from_name(portion.name) is none {
+      rows.push("{portion.name} stock solution {portion.mass}")
+      continue
+    }
+
+    for draw in weighings.remove(0).draws {
+      purity = draw.purity.text().without_trailing_zeros()
+      rows.push("{portion.name} {draw.sku} {purity} {draw.mass}")
+    }
+  }
+
+  rows
+}
+
+test "the report prints every weight, charge and bottle of the costing" (world: World) {
+  costing = cost_batch(world.plan()) catch :not_pure_enough(_, _) { return }
+  printed = report(costing)
+  sections = printed.split_text("\n\n")
+  expect sections.size == costing.mixes.size + 3
+  for at, mix in costing.mixes {
+    sheet = sections[at + 1]
+    expect sheet.starts_with("Mix {mix.name}: {mix.demand.mass} g, for {mix.demand.wanted} g ")
+    rows = rows_of(sheet)
+    expect rows[..rows.size - 1] == weights_for(mix, costing)
+  }
+
+  var charges =
+    costing.usages.map(each => "{each.material} ({each.sku}) {each.used} g {each.consumed_cost}")
+  DryBoxCharge { minutes, cost } = costing.dry_box
+  if minutes > 0 { charges.push("Dry box {minutes} min {cost}") }
+  for each in costing.tests {
+    noun = if each.samples == 1 { "sample" } else { "samples" }
+    charges.push("{each.test} on {each.recipe} {each.samples} {noun} {each.cost}")
+  }
+
+  charges.push("Total consumed {costing.consumed_cost}")
+  expect rows_of(sections[sections.size - 2]) == charges
+
+  order = sections[sections.size - 1]
+  bottles = costing.usages.filter(each => each.bottles_to_order > 0).map(each => {
+    "{each.material} ({each.sku}) {each.used} {each.on_hand} {each.bottles_to_order} {each.price} {each.order_cost}"
+  })
+
+  if bottles.is_empty() {
+    expect order == "Nothing to order\n"
+  } else {
+    expect rows_of(order) == bottles + ["Total to order {costing.order_cost}"]
   }
 }
 
