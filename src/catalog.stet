@@ -382,11 +382,6 @@ fn usages_of(supplies: [Supply]) -> List<Usage> {
 
   var usages = List<Usage>()
   for done, supply in supplies {
-    invariant every purity: Purity {
-      pure_on_order(usages, purity) == pure_order(supplies[..done], purity)
-    }
-
-    invariant usages.all_distinct(usage => usage.sku)
     invariant every usage in usages {
       any each in supplies[..done] { each.usage() returns own and own == usage }
     }
@@ -431,18 +426,8 @@ fn hand_out(edit weighings: List<Weighing>, positions: [Int], draws: [List<Draw>
   }
 
   for turn, at in positions {
-    invariant weighings.size == (old weighings).size
-    invariant every done, each in positions[..turn] {
-      weighings[each] == Weighing { ..(old weighings)[each], draws: draws[done] }
-    }
-
     invariant every each, weighing in weighings {
       positions[..turn].has(each) or weighing == (old weighings)[each]
-    }
-
-    invariant every sku: Text {
-      mass_weighed(weighings, sku)
-        == mass_weighed(old weighings, sku) + draws[..turn].sum(each => mass_drawn(each, sku))
     }
 
     weighings[at].draws = draws[turn]
@@ -497,7 +482,6 @@ fn weigh(edit supplies: List<Supply>, portions: [Portion]) -> List<List<Draw>> {
   var draws = List<List<Draw>>()
   for turn, portion in portions {
     invariant are_weighed(portions[..turn], draws)
-    invariant are_same_stock(supplies, ordered) and account_for(draws, supplies)
 
     invariant every at, supply in supplies { supply.used.units == mass_taken(shares[..turn], at) }
 
@@ -522,10 +506,6 @@ fn weigh_ordering_as_needed(edit supplies: List<Supply>, portions: [Portion]) ->
   var draws = List<List<Draw>>()
   var later: Grams = 0  // what's still to be weighed at this portion's purity
   for turn, portion in portions {
-    invariant are_weighed(portions[..turn], draws)
-
-    invariant are_same_stock(supplies, old supplies) and account_for(draws, supplies)
-
     if turn == 0 or portions[turn - 1].min_purity != portion.min_purity {
       later = mass_of_first_purity(portions[turn..])
     }

@@ -64,12 +64,6 @@ proof fn shelf_is_listed(
     .sum(
       product => pure_within(micrograms_in(product.on_hand, material), product.purity, min_purity)
     )
-
-  filter_sum(
-    products.filter(product => product.material == material.name),
-    product => product.purity >= lowest,
-    product => pure_within(micrograms_in(product.on_hand, material), product.purity, min_purity),
-  )
 }
 
 proof fn another_material_has_no_spare(
@@ -87,10 +81,6 @@ proof fn another_material_has_no_spare(
   require is_permutation(portions, portions_of(needs, name))
   require are_bottles_needed(more, name, portions, products, materials)
   claim has_no_spare_bottle(usages + more, needs, products, materials)
-
-  prove every purity: Purity {
-    pure_needed(portions, purity) == pure_needed(portions_of(needs, name), purity)
-  }
 
   prove are_bottles_needed(more, name, portions_of(needs, name), products, materials)
   prove every material in materials {

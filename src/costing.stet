@@ -251,11 +251,7 @@ fn test_charges(plan: Plan) -> List<TestCharge> {
   claim if fails refusal { blamed_by(refusal) is none }
 
   var charges = List<TestCharge>()
-  for done, job in plan.batch {
-    invariant are_tests_charged(plan.batch[..done], plan.test_fees, charges)
-
-    charges.append(job.test_charges(plan.test_fees))
-  }
+  for job in plan.batch { charges.append(job.test_charges(plan.test_fees)) }
 
   charges
 }

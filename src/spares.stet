@@ -135,7 +135,6 @@ pub fn share_without_spares(supplies: [Supply], portions: [Portion]) -> List<Lis
   // Fewer bottles never leave more of anything, so one that's needed now can't become spare later.
   var order = copy first_order
   for done, at in dearest_first {
-    invariant is_within(order, first_order)
     invariant every each in dearest_first[..done] { is_needed(supplies, order, portions, each) }
 
     spec before = order
@@ -147,7 +146,6 @@ pub fn share_without_spares(supplies: [Supply], portions: [Portion]) -> List<Lis
   if order == first_order { return none }
   shares =
     share_out(supplies, lots, order, portions) else panic("the order that was kept is enough")
-  prove is_within(order_for(supplies, shares), order)
   proof needed_bottles_stay_needed(supplies, order_for(supplies, shares), order, portions)
   shares
 }
@@ -171,6 +169,7 @@ fn strike_spares(
     invariant 0 <= least <= enough <= (old order)[at]
       and order == (old order).with_item_at(at, order[at])
 
+    // Anything below `least` is known to fall short.
     invariant least == 0 or falls_short(supplies, (old order).with_item_at(at, least - 1), portions)
 
     order[at] = match tries {
@@ -197,9 +196,6 @@ fn lots_of(supplies: [Supply]) -> List<Lot> {
   var lots = List<Lot>()
   for at, supply in supplies {
     invariant are_lots_of(supplies[..at], lots)
-    invariant every later in at..supplies.size {
-      lot_count(lots, later, false) == 0 and lot_count(lots, later, true) == 0
-    }
 
     if supply.on_hand > 0 { lots.push(Lot { supply: at, is_new: false }) }
     if supply.bottles_to_order() > 0 { lots.push(Lot { supply: at, is_new: true }) }
@@ -251,21 +247,17 @@ fn share_out(
         and meets(supplies, stock.supply, portions[turn - 1].min_purity)
     }
 
+    invariant pure_in_lots(supplies, order, lots[..next])
+      <= pure_left(supplies, usable.items()) + rounded_up(portions[..turn])
+
+    // What has come out of the lots is either taken or still usable.
     invariant every at in 0..supplies.size {
       mass_left(usable.items(), at) + mass_taken(shares, at)
         == mass_in_lots(supplies, order, lots[..next], at)
     }
 
-    invariant pure_in_lots(supplies, order, lots[..next])
-      <= pure_left(supplies, usable.items()) + rounded_up(portions[..turn])
-
     while lots.get(next) is some(lot)
         and supplies[lot.supply].product.purity >= portion.min_purity {
-      invariant 0 <= next <= lots.size
-      invariant every stock in usable.items() {
-        stock.micrograms >= 0 and meets(supplies, stock.supply, portion.min_purity)
-      }
-
       invariant every at in 0..supplies.size {
         mass_left(usable.items(), at) + mass_taken(shares, at)
           == mass_in_lots(supplies, order, lots[..next], at)
@@ -361,8 +353,6 @@ pub fn masses_of(shares: [Share], supplies: [Supply], portion: Portion) -> List<
   var masses = List<Grams>.filled(supplies.size, 0)
   for done, share in shares {
     invariant pure_part(supplies, masses) == pure_sum(supplies, shares[..done])
-
-    invariant every at, mass in masses { mass.units == mass_in(shares[..done], at) }
 
     spec before = masses
     masses[share.supply] = grams(share.micrograms + masses[share.supply].units, portion.name)

@@ -105,8 +105,6 @@ proof fn lots_hold_no_more(supplies: [Supply], order: [Int], lots: [Lot], count:
   claim mass_in_lots(supplies, order, lots[..count], at) <= supplies[at].stock_with(order[at])
 
   lots_hold_the_stock(supplies, order, lots, at)
-  prove every lot in lots { lot_mass(supplies, order, lot) >= 0 }
-  prove mass_in_lots(supplies, order, lots[count..], at) >= 0
 }
 
 spec fn pure_by_supply(supplies: [Supply], order: [Int], lots: [Lot], min_purity: Purity) -> Int {
@@ -129,11 +127,6 @@ proof fn pure_by_lot_or_supply(supplies: [Supply], order: [Int], lots: [Lot], mi
   if lots.last() is some(last) {
     rest = lots[..lots.size - 1]
     pure_by_lot_or_supply(supplies, order, rest, min_purity)
-    prove every at in 0..supplies.size {
-      mass_in_lots(supplies, order, lots, at)
-        == mass_in_lots(supplies, order, rest, at)
-          + if at == last.supply { lot_mass(supplies, order, last) } else { 0 }
-    }
 
     sum_differs_at(
       range_list(0, supplies.size),
@@ -173,10 +166,6 @@ proof fn lots_hold_the_pure_stock(
 proof fn earlier_portions_are_needed(portions: [Portion], turn: Int) {
   require are_strictest_first(portions), 0 <= turn < portions.size
   claim rounded_up(portions[..=turn]) <= pure_needed(portions, portions[turn].min_purity)
-
-  prove every at in 0..=turn { portions[at].min_purity >= portions[turn].min_purity }
-  prove rounded_up(portions[..=turn]) == pure_needed(portions[..=turn], portions[turn].min_purity)
-  prove pure_needed(portions[turn + 1..], portions[turn].min_purity) >= 0
 }
 
 // The first `count` lots are all that this turn's portion may use. If they hold less than the
@@ -203,10 +192,7 @@ proof fn running_out_is_short(
   lots_hold_the_pure_stock(supplies, order, lots, required)
   earlier_portions_are_needed(portions, turn)
   prove every lot in lots { pure_in_lot(supplies, order, lot) >= 0 }
-  prove every lot in lots[count..] { purity_of(supplies, lot.supply) < required.units }
   prove pure_enough_in_lots(supplies, order, lots[count..], required) == 0
-  prove pure_enough_in_lots(supplies, order, lots[..count], required)
-    <= pure_in_lots(supplies, order, lots[..count])
 }
 
 proof fn fewer_bottles_fall_short(
@@ -299,7 +285,6 @@ pub proof fn each_bottle_is_needed(supplies: [Supply], portions: [Portion]) {
     }
   } by {
     order = order_of(supplies)
-    prove is_needed(supplies, order, portions, at)
     prove every portion in portions {
       pure_stock(supplies, order.with_item_at(at, order[at] - 1), portion.min_purity)
         == pure_shelf(supplies, portion.min_purity)
