@@ -1,17 +1,15 @@
 // Shares the shelf and the catalog among all the portions of a batch.
 part catalog_proofs
 
-import ./mass { Conversion, Substance, add_grams, blamed_by, micrograms_in }
-import ./picking { is_taken_purely, pick, pure_part }
+import ./draws { Draw, are_unused, are_weighed, hold, mass_drawn, mass_used, weigh }
+import ./mass { Conversion, Substance, blamed_by, micrograms_in }
 import ./recipes { Portion }
 import ./refusal { Refusal }
 import ./spares {
-  are_strictest_first, each_bottle_is_needed, has_no_spare, mass_taken, masses_of, order_for,
-  order_of, pure_needed, pure_order, pure_shelf, pure_within, share_without_spares,
-  spares_ignore_use,
+  are_strictest_first, each_bottle_is_needed, pure_needed, pure_order, pure_shelf, pure_within,
 }
-import ./supplies { Product, Supply, Usage, are_same_stock, is_charged_right, is_ordered_right }
-import ./units { Grams, Purity, hundred_percent }
+import ./supplies { Product, Supply, Usage, is_charged_right, is_ordered_right }
+import ./units { Purity }
 
 pub type Catalog {
   by_material: Map<Text, Listing>,
@@ -67,28 +65,11 @@ pub fn Catalog.new(materials: [Substance], products: [Product]) -> Catalog {
 // A portion of a material, and the mix that it's for.
 pub data Need { mix: Text, portion: Portion }
 
-// A mass to put on the balance. It's heavier than its pure part.
-pub data Draw { sku: Text, purity: Purity, mass: Grams }
-
 // How a need is met. It has several draws if one product runs out.
 pub data Weighing { mix: Text, portion: Portion, draws: List<Draw> }
 
 pub spec fn is_pure_enough(weighing: Weighing) -> Bool {
   every each in weighing.draws { each.purity >= weighing.portion.min_purity }
-}
-
-spec fn pure_mass(draws: [Draw]) -> Int { draws.sum(each => each.mass.units * each.purity.units) }
-
-// The pure parts of the draws come to the portion, with less than a microgram over.
-pub spec fn hold(draws: [Draw], portion: Portion) -> Bool {
-  0 <= pure_mass(draws) - portion.mass.units * hundred_percent < hundred_percent
-}
-
-// The draw is of a product of this material, and lists its real purity.
-pub spec fn Draw.is_among(self, products: [Product], material: Str) -> Bool {
-  any product in products {
-    product.sku == @sku and product.material == material and product.purity == @purity
-  }
 }
 
 pub spec fn is_listed(usage: Usage, products: [Product], materials: [Substance]) -> Bool {
@@ -97,20 +78,12 @@ pub spec fn is_listed(usage: Usage, products: [Product], materials: [Substance])
   }
 }
 
-spec fn mass_drawn(draws: [Draw], sku: Str) -> Int {
-  draws.sum(each => if each.sku == sku { each.mass.units } else { 0 })
-}
-
 pub spec fn mass_weighed(weighings: [Weighing], sku: Str) -> Int {
   weighings.sum(weighing => mass_drawn(weighing.draws, sku))
 }
 
 pub spec fn mass_charged(usages: [Usage], sku: Str) -> Int {
   usages.sum(usage => if usage.sku == sku { usage.used.units } else { 0 })
-}
-
-spec fn mass_used(supplies: [Supply], sku: Str) -> Int {
-  supplies.sum(supply => if supply.product.sku == sku { supply.used.units } else { 0 })
 }
 
 // No product that's pure enough needs a property that the material lacks.
@@ -411,7 +384,10 @@ fn positions_by_material(needs: [Need]) -> Map<Text, List<Int>> {
 // Gives the weighing at each of the positions its draws.
 fn hand_out(edit weighings: List<Weighing>, positions: [Int], draws: [List<Draw>]) {
   proved require draws.size == positions.size and positions.all_distinct(at => at)
-  proved require every at in positions { 0 <= at < weighings.size }
+  proved require every at in positions {
+    0 <= at < weighings.size and weighings[at].draws.is_empty()
+  }
+
   claim weighings.size == (old weighings).size
   claim every turn, at in positions {
     weighings[at] == Weighing { ..(old weighings)[at], draws: draws[turn] }
@@ -419,7 +395,6 @@ fn hand_out(edit weighings: List<Weighing>, positions: [Int], draws: [List<Draw>
 
   claim every at, weighing in weighings { positions.has(at) or weighing == (old weighings)[at] }
 
-  proved require every at in positions { weighings[at].draws.is_empty() }
   claim every sku: Text {
     mass_weighed(weighings, sku)
       == mass_weighed(old weighings, sku) + draws.sum(each => mass_drawn(each, sku))
@@ -432,100 +407,6 @@ fn hand_out(edit weighings: List<Weighing>, positions: [Int], draws: [List<Draw>
 
     weighings[at].draws = draws[turn]
   }
-}
-
-spec fn are_weighed(portions: [Portion], draws: [List<Draw>]) -> Bool {
-  draws.size == portions.size and every at, portion in portions {
-    hold(draws[at], portion) and every each in draws[at] { each.purity >= portion.min_purity }
-  }
-}
-
-spec fn are_unused(supplies: [Supply]) -> Bool {
-  every supply in supplies { supply.used == 0 }
-}
-
-spec fn Draw.is_from(self, supplies: [Supply]) -> Bool {
-  any supply in supplies {
-    supply.product.sku == @sku and supply.product.purity == @purity
-  }
-}
-
-// The draws are from these supplies, and are all that's used of them.
-spec fn account_for(draws: [List<Draw>], supplies: [Supply]) -> Bool {
-  every weighed in draws {
-    every each in weighed { each.is_from(supplies) }
-  }
-    and every sku: Text {
-      mass_used(supplies, sku) == draws.sum(each => mass_drawn(each, sku))
-    }
-}
-
-// Takes all of a material's portions out of its supplies, and returns each one's draws.
-fn weigh(edit supplies: List<Supply>, portions: [Portion]) -> List<List<Draw>> {
-  proved require are_strictest_first(portions)
-  proved require are_unused(supplies)
-  claim if fails refusal { blamed_by(refusal) is none }
-  claim if succeeds {
-    are_weighed(portions, result) and account_for(result, supplies)
-  }
-
-  claim if succeeds { are_same_stock(supplies, old supplies) }
-
-  claim if succeeds { has_no_spare(supplies, order_of(supplies), portions) }
-
-  first_draws = weigh_ordering_as_needed(edit supplies, portions)
-
-  // A bottle that a later portion ordered can leave an earlier one spare.
-  shares = share_without_spares(supplies, portions) else return first_draws
-  spec ordered = supplies
-  for edit supply in supplies { supply.used = 0 }
-  var draws = List<List<Draw>>()
-  for turn, portion in portions {
-    invariant are_weighed(portions[..turn], draws)
-
-    invariant every at, supply in supplies { supply.used.units == mass_taken(shares[..turn], at) }
-
-    draws.push(draw(edit supplies, portion, masses_of(shares[turn], supplies, portion)))
-  }
-
-  proof spares_ignore_use(supplies, ordered, order_of(supplies), portions)
-  prove order_of(supplies) == order_for(ordered, shares)
-
-  draws
-}
-
-fn weigh_ordering_as_needed(edit supplies: List<Supply>, portions: [Portion]) -> List<List<Draw>> {
-  proved require are_unused(supplies)
-  claim if fails refusal { blamed_by(refusal) is none }
-  claim if succeeds {
-    are_weighed(portions, result) and account_for(result, supplies)
-  }
-
-  claim if succeeds { are_same_stock(supplies, old supplies) }
-
-  var draws = List<List<Draw>>()
-  var later: Grams = 0  // what's still to be weighed at this portion's purity
-  for turn, portion in portions {
-    if turn == 0 or portions[turn - 1].min_purity != portion.min_purity {
-      later = mass_of_first_purity(portions[turn..])
-    }
-
-    later -= portion.mass
-    draws.push(draw(edit supplies, portion, pick(supplies, portion, later)))
-  }
-
-  draws
-}
-
-// Adds up the leading portions that require the same purity.
-fn mass_of_first_purity(portions: [Portion]) -> Grams {
-  var total: Grams = 0
-  for portion in portions {
-    if portion.min_purity != portions[0].min_purity { break }
-    total = add_grams(total, portion.mass, portion.name)
-  }
-
-  total
 }
 
 // Returns a material's products of at least this purity, cheapest first. The others are left out
@@ -591,55 +472,4 @@ fn Catalog.supplies(self, material: Str, min_purity: Purity) -> List<Supply> {
 // `Supply.is_cheaper_than`, so swapping one for the other would change some orders.
 fn price_of_pure_mass(supply: Supply) -> F64 {
   F64(supply.product.price) / (F64(supply.bottle) * F64(supply.product.purity))
-}
-
-// Takes a portion out of the supplies, with a mass from each.
-fn draw(edit supplies: List<Supply>, portion: Portion, masses: [Grams]) -> List<Draw> {
-  proved require is_taken_purely(supplies, portion, masses)
-
-  claim if fails { fails Refusal.too_large(_) }
-  claim if succeeds {
-    every each in result { each.purity >= portion.min_purity }
-  }
-
-  claim if succeeds {
-    every each in result { each.is_from(supplies) }
-  }
-
-  claim if succeeds {
-    every sku: Text {
-      mass_used(supplies, sku) == mass_used(old supplies, sku) + mass_drawn(result, sku)
-    }
-  }
-
-  claim if succeeds {
-    every at, supply in supplies { supply.used == (old supplies)[at].used + masses[at] }
-  }
-
-  claim if succeeds { pure_mass(result) == pure_part(old supplies, masses) }
-
-  // A product that's less pure than the portion requires isn't charged for it.
-  claim supplies.size == (old supplies).size
-  claim every at in 0..supplies.size {
-    if supplies[at].product.purity < portion.min_purity { supplies[at] == (old supplies)[at] }
-  }
-
-  claim are_same_stock(supplies, old supplies)
-
-  var draws = List<Draw>()
-  for at, mass in masses {
-    invariant pure_mass(draws) == pure_part(old supplies, masses[..at])
-    invariant are_same_stock(supplies, old supplies)
-    invariant every each in draws { each.is_from(old supplies) }
-    invariant every sku: Text {
-      mass_used(supplies, sku) == mass_used(old supplies, sku) + mass_drawn(draws, sku)
-    }
-
-    if mass == 0 { continue }
-    edit supply = supplies[at]
-    supply.used = add_grams(supply.used, mass, portion.name)
-    draws.push(Draw { sku: supply.product.sku, purity: supply.product.purity, mass })
-  }
-
-  draws
 }

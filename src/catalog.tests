@@ -1,4 +1,5 @@
 import ./samples { ec, product }
+import ./units { Grams }
 
 // Sources portions of EC, each of a mass and a purity.
 fn source(products: [Product], portions: [(Grams, Purity)], material: Substance = ec) -> Sourcing {

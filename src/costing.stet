@@ -1,9 +1,10 @@
 // The library's entry point, which turns a plan into weighed ingredients, charges and an order.
 import json { Json }
 import ./catalog {
-  Catalog, Need, Weighing, can_convert, has_no_spare_bottle, hold, is_listed, is_pure_enough,
+  Catalog, Need, Weighing, can_convert, has_no_spare_bottle, is_listed, is_pure_enough,
   mass_charged, mass_weighed,
 }
+import ./draws { hold }
 import ./fees { DryBox, DryBoxCharge, TestCharge, charge_dry_box, charge_test }
 import ./losses { TransferLoss }
 import ./mass { Conversion, Substance, blamed_by }

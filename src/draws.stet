@@ -1,0 +1,181 @@
+// Weighs all of one material's portions from its supplies, and keeps count of what's used of each.
+import ./mass { add_grams, blamed_by }
+import ./picking { is_taken_purely, pick, pure_part }
+import ./recipes { Portion }
+import ./refusal { Refusal }
+import ./spares {
+  are_strictest_first, has_no_spare, mass_taken, masses_of, order_for, order_of,
+  share_without_spares, spares_ignore_use,
+}
+import ./supplies { Product, Supply, are_same_stock }
+import ./units { Grams, Purity, hundred_percent }
+
+// A mass to put on the balance. It's heavier than its pure part.
+pub data Draw { sku: Text, purity: Purity, mass: Grams }
+
+spec fn pure_mass(draws: [Draw]) -> Int { draws.sum(each => each.mass.units * each.purity.units) }
+
+// The pure parts of the draws come to the portion, with less than a microgram over.
+pub spec fn hold(draws: [Draw], portion: Portion) -> Bool {
+  0 <= pure_mass(draws) - portion.mass.units * hundred_percent < hundred_percent
+}
+
+// The draw is of a product of this material, and lists its real purity.
+pub spec fn Draw.is_among(self, products: [Product], material: Str) -> Bool {
+  any product in products {
+    product.sku == @sku and product.material == material and product.purity == @purity
+  }
+}
+
+spec fn Draw.is_from(self, supplies: [Supply]) -> Bool {
+  any supply in supplies {
+    supply.product.sku == @sku and supply.product.purity == @purity
+  }
+}
+
+pub spec fn mass_drawn(draws: [Draw], sku: Str) -> Int {
+  draws.sum(each => if each.sku == sku { each.mass.units } else { 0 })
+}
+
+pub spec fn mass_used(supplies: [Supply], sku: Str) -> Int {
+  supplies.sum(supply => if supply.product.sku == sku { supply.used.units } else { 0 })
+}
+
+pub spec fn are_weighed(portions: [Portion], draws: [List<Draw>]) -> Bool {
+  draws.size == portions.size and every at, portion in portions {
+    hold(draws[at], portion) and every each in draws[at] { each.purity >= portion.min_purity }
+  }
+}
+
+pub spec fn are_unused(supplies: [Supply]) -> Bool {
+  every supply in supplies { supply.used == 0 }
+}
+
+// The draws are from these supplies, and are all that's used of them.
+spec fn account_for(draws: [List<Draw>], supplies: [Supply]) -> Bool {
+  every weighed in draws {
+    every each in weighed { each.is_from(supplies) }
+  }
+    and every sku: Text {
+      mass_used(supplies, sku) == draws.sum(each => mass_drawn(each, sku))
+    }
+}
+
+// Takes all of a material's portions out of its supplies, and returns each one's draws.
+pub fn weigh(edit supplies: List<Supply>, portions: [Portion]) -> List<List<Draw>> {
+  proved require are_strictest_first(portions)
+  proved require are_unused(supplies)
+  claim if fails refusal { blamed_by(refusal) is none }
+  claim if succeeds {
+    are_weighed(portions, result) and account_for(result, supplies)
+  }
+
+  claim if succeeds { are_same_stock(supplies, old supplies) }
+
+  claim if succeeds { has_no_spare(supplies, order_of(supplies), portions) }
+
+  first_draws = weigh_ordering_as_needed(edit supplies, portions)
+
+  // A bottle that a later portion ordered can leave an earlier one spare.
+  shares = share_without_spares(supplies, portions) else return first_draws
+  spec ordered = supplies
+  for edit supply in supplies { supply.used = 0 }
+  var draws = List<List<Draw>>()
+  for turn, portion in portions {
+    invariant are_weighed(portions[..turn], draws)
+
+    invariant every at, supply in supplies { supply.used.units == mass_taken(shares[..turn], at) }
+
+    draws.push(draw(edit supplies, portion, masses_of(shares[turn], supplies, portion)))
+  }
+
+  proof spares_ignore_use(supplies, ordered, order_of(supplies), portions)
+  prove order_of(supplies) == order_for(ordered, shares)
+
+  draws
+}
+
+fn weigh_ordering_as_needed(edit supplies: List<Supply>, portions: [Portion]) -> List<List<Draw>> {
+  proved require are_unused(supplies)
+  claim if fails refusal { blamed_by(refusal) is none }
+  claim if succeeds {
+    are_weighed(portions, result) and account_for(result, supplies)
+  }
+
+  claim if succeeds { are_same_stock(supplies, old supplies) }
+
+  var draws = List<List<Draw>>()
+  var later: Grams = 0  // what's still to be weighed at this portion's purity
+  for turn, portion in portions {
+    if turn == 0 or portions[turn - 1].min_purity != portion.min_purity {
+      later = mass_of_first_purity(portions[turn..])
+    }
+
+    later -= portion.mass
+    draws.push(draw(edit supplies, portion, pick(supplies, portion, later)))
+  }
+
+  draws
+}
+
+// Adds up the leading portions that require the same purity.
+fn mass_of_first_purity(portions: [Portion]) -> Grams {
+  var total: Grams = 0
+  for portion in portions {
+    if portion.min_purity != portions[0].min_purity { break }
+    total = add_grams(total, portion.mass, portion.name)
+  }
+
+  total
+}
+
+// Takes a portion out of the supplies, with a mass from each.
+fn draw(edit supplies: List<Supply>, portion: Portion, masses: [Grams]) -> List<Draw> {
+  proved require is_taken_purely(supplies, portion, masses)
+
+  claim if fails { fails Refusal.too_large(_) }
+  claim if succeeds {
+    every each in result { each.purity >= portion.min_purity }
+  }
+
+  claim if succeeds {
+    every each in result { each.is_from(supplies) }
+  }
+
+  claim if succeeds {
+    every sku: Text {
+      mass_used(supplies, sku) == mass_used(old supplies, sku) + mass_drawn(result, sku)
+    }
+  }
+
+  claim if succeeds {
+    every at, supply in supplies { supply.used == (old supplies)[at].used + masses[at] }
+  }
+
+  claim if succeeds { pure_mass(result) == pure_part(old supplies, masses) }
+
+  // A product that's less pure than the portion requires isn't charged for it.
+  claim supplies.size == (old supplies).size
+  claim every at in 0..supplies.size {
+    if supplies[at].product.purity < portion.min_purity { supplies[at] == (old supplies)[at] }
+  }
+
+  claim are_same_stock(supplies, old supplies)
+
+  var draws = List<Draw>()
+  for at, mass in masses {
+    invariant pure_mass(draws) == pure_part(old supplies, masses[..at])
+    invariant are_same_stock(supplies, old supplies)
+    invariant every each in draws { each.is_from(old supplies) }
+    invariant every sku: Text {
+      mass_used(supplies, sku) == mass_used(old supplies, sku) + mass_drawn(draws, sku)
+    }
+
+    if mass == 0 { continue }
+    edit supply = supplies[at]
+    supply.used = add_grams(supply.used, mass, portion.name)
+    draws.push(Draw { sku: supply.product.sku, purity: supply.product.purity, mass })
+  }
+
+  draws
+}
