@@ -9,7 +9,8 @@ import ./fees { DryBox, DryBoxCharge, TestCharge, charge_dry_box, charge_test }
 import ./losses { TransferLoss }
 import ./mass { Conversion, Substance, blamed_by }
 import ./mixes {
-  Cookbook, Mix, Target, covers_transfers, follows, has_stock_for, is_divided_right, is_lacking_in,
+  Cookbook, Mix, Target, are_named_apart, covers_transfers, follows, has_stock_for,
+  is_divided_right, is_lacking_in,
 }
 import ./money { total }
 import ./recipes { Recipe }
@@ -86,6 +87,10 @@ spec fn tests_charged(charges: [TestCharge]) -> [(Text, Text, Count)] {
 
 // Costs a batch, or fails with a Refusal.
 pub fn cost_batch(plan: Plan) -> Costing {
+  // A name means one thing, so the claims below can't be met by some other recipe or material.
+  claim if succeeds { are_named_apart(plan.materials, plan.recipes) }
+
+  // Each mix has its recipe's ingredients, at their required purities, and they add up to it.
   claim if succeeds {
     every mix in result.mixes { is_divided_right(mix) }
   }
@@ -161,10 +166,12 @@ pub fn cost_batch(plan: Plan) -> Costing {
     every usage in result.usages { is_ordered_right(usage) and is_charged_right(usage) }
   }
 
+  // No bottle could go, if each weighing is allowed a microgram for rounding. See NOTES.md.
   claim if succeeds {
     has_no_spare_bottle(result.usages, plan.needs(result.mixes), plan.catalog, plan.materials)
   }
 
+  // The fees are at the plan's rates, and the totals are the sums of their lines.
   claim if succeeds {
     result.dry_box.is_for(plan.dry_box, result.mixes.sum(mix => mix.dry_box_minutes))
       and are_tests_charged(plan.batch, plan.test_fees, result.tests)
@@ -177,8 +184,7 @@ pub fn cost_batch(plan: Plan) -> Costing {
       and result.order_cost.units == result.usages.sum(usage => usage.order_cost.units)
   }
 
-  // Nothing is guessed: no job, recipe or product of a costed batch needs a property that's
-  // missing.
+  // Nothing is guessed: no job, recipe or product of a costed batch needs a missing property.
   claim if succeeds {
     every gap: Conversion {
       if plan.lacks(gap) {

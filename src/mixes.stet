@@ -30,9 +30,17 @@ pub spec fn Cookbook.has_just(self, recipes: [Recipe]) -> Bool {
     and every _, recipe in @recipes { recipes.has(recipe) }
 }
 
+pub spec fn are_named_apart(materials: [Substance], recipes: [Recipe]) -> Bool {
+  materials.all_distinct(material => material.name)
+    and recipes.all_distinct(recipe => recipe.name)
+    and every material in materials {
+      every recipe in recipes { material.name != recipe.name }
+    }
+}
+
 pub fn Cookbook.new(materials: [Substance], recipes: [Recipe]) -> Cookbook {
   claim if succeeds {
-    result.has_just(recipes) and materials.all_distinct(material => material.name)
+    result.has_just(recipes) and are_named_apart(materials, recipes)
   }
 
   claim if succeeds {

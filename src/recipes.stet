@@ -26,7 +26,12 @@ pub Recipe is Json
 // How much of one ingredient a mix has, before any allowance for purity.
 pub data Portion { name: Text, mass: Grams, min_purity: Purity }
 
-pub fn Recipe.substance(self) -> Substance { Substance { name: @name, density: @density } }
+pub fn Recipe.substance(self) -> Substance {
+  // Other claims call this too, so they wouldn't notice if it made up a property.
+  claim result.name == @name and result.density == @density and result.molar_mass is none
+
+  Substance { name: @name, density: @density }
+}
 
 pub fn Recipe.ingredient_names(self) -> List<Text> {
   claim result.size == @ingredients().size
