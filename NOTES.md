@@ -34,6 +34,8 @@
 - A stock solution is held to the strictest purity among its own recipe and all that draw on it.
 - Each batch entry, and each use of a stock solution, is one transfer. The percentage comes off
   what's drawn, and then the residue. The mix is scaled up to cover both, so its makeup is unchanged.
+- A job's amount, a bottle and the stock on hand are each rounded down to a microgram, so rule 5
+  holds to the microgram.
 - Weighing from a bottle loses nothing, and test samples come out of the amount that was asked for.
 - A material's strictest portions are served first. Each uses what's pure enough on the shelf or
   left in bottles that are already on the order, cheapest per pure gram first. So one portion may be

@@ -67,38 +67,47 @@ NOTES.md says how products are chosen, spare bottles are taken out and costs are
 
 ## What's proved, and what's tested
 
-Proved, for every batch that gets a costing:
-- No weighing lists a purity below the one that its portion requires, even after a spare bottle is
-  taken out, and a mix's portions require at least the mix's purity.
-- Each product's order is the fewest whole bottles that cover what's used of that product beyond
-  its stock on hand. That other products couldn't replace one of them is only tested.
-- Each product's charge is its price for the mass used, to the nearest cent, and the totals are the
-  sums of their lines.
-- A mix's portions, before they're weighed up for purity, add up to its mass exactly.
+These are proved of `cost_batch`, for every plan that gets a costing:
+- **Mixes.** Each job's recipe is mixed, once, and each stock solution is mixed ahead of its uses. A
+  mix has a portion for each ingredient of its recipe, and those add up to its mass exactly.
+- **Losses.** A mix is just large enough for a separate transfer to each job and each recipe that
+  draws on it, so that each still gets its amount after the losses. A job's amount is first rounded
+  down to a microgram.
+- **Purity.** Nothing is weighed or charged from a product that's less pure than its recipe or the
+  ingredient itself requires. A stock solution passes on what each of its uses requires, to any
+  depth.
+- **Weighing.** Each portion that isn't a stock solution has one weighing, from the catalog's
+  products of that material. At their real purities it holds the portion's pure mass, with less than
+  a microgram over.
+- **Charges.** Each product is charged once, for just the mass that's weighed of it, at its catalog
+  price, to the nearest cent. The dry box is charged for its setup and each mix, and each job's
+  tests at their fees. The totals are the sums of their lines.
+- **The order.** Each product's order is the fewest whole bottles that cover what's weighed of it
+  beyond its stock on hand.
+- **Spare bottles.** Without any one bottle, the shelf and the rest of the order have too little of
+  that material at some purity, if each weighing is counted a microgram heavier. So a spare bottle
+  can only stay if striking it would leave some purity with less than that to spare. That purity may
+  be above the bottle's own (see the questions in NOTES.md).
+- **Missing properties.** No job, no recipe that's mixed and no product that's pure enough to use
+  needs a density or a molar mass that the plan lacks. Such a plan is refused.
 
-Proved of single steps:
-- A mix requires at least its recipe's purity.
-- A weighing lists each product's real purity, and adds nothing to the use of one that's too impure.
-- Converting an amount is refused, by the substance's name, if it lacks the density or the molar
-  mass. So is the lookup that concentrations and blends use.
-- The masses picked for a portion hold its pure mass, with less than a microgram over. So do those
-  that it's given after a spare bottle is taken out. Picking refuses for purity only when none of
-  the products that it's given is pure enough.
-- What's drawn for a transfer is the least that delivers the amount wanted after its losses.
-- The dry box and each test are charged at their rates.
+If a plan is refused for a density or a molar mass, it's proved that what's named does lack it, and
+that one of the plan's jobs, recipes or products would need it.
 
-How those steps are joined is only tested. That includes the formulas for concentrations and blends,
-the size of a stock solution and the purity that it inherits, giving every portion its weighing,
-finding a material's products and their masses, adding up what's used of each, and using the shelf
-before ordering. Generated batches are compared with a slow model for those. Blends by moles,
-reading a plan, the other refusals and the report are tested by examples.
+The proofs stop there. They'd all hold if every plan were refused for some other reason. These are
+only tested, on generated batches, most of them against a slow model:
+- A sound plan gets its costing. It's only refused for a purity that no product meets, or for a
+  property that the batch itself needs, and no portion is held to more purity than was asked for.
+- How a mix is divided among its ingredients, by their concentrations and parts. That includes
+  blends by mass, volume and moles, and stock solutions as solvents, salts and additives.
+- Which products are chosen, that the shelf is used before ordering, which spare bottles go, and how
+  the rest is then weighed.
+- The printed report has every weight, charge and bottle of the costing, and a sheet's total is the
+  exact sum of its weights.
+- No plan's numbers cause a panic.
 
-These are also tested on generated batches, and not proved:
-- No order has a spare bottle. Each bottle is struck off in turn, and what's left must fall short at
-  some purity, allowing a microgram of rounding for each weighing (see the question in NOTES.md).
-- What's ordered, which spare bottles go and how the rest is weighed agree with a slow model.
-- The pure parts of a mix add up to its heading, and a printed sheet's total is the exact sum of its
-  weights.
+The claims and the code read the same tables of units and concentrations (src/units.stet), so only
+tests check those. Reading a plan, the JSON output and the other refusals are tested by examples.
 
 Overflow is checked at run time: a mass or a cost that doesn't fit in 64 bits is refused. A
 sheet's total is printed exactly, however large it is.
