@@ -95,7 +95,7 @@ If a plan is refused for a density or a molar mass, it's proved that what's name
 that one of the plan's jobs, recipes or products would need it.
 
 The proofs stop there. They'd all hold if every plan were refused for some other reason. These are
-only tested, on generated batches, most of them against a slow model:
+only tested, on generated batches, with a slow model for the masses, the choices and the refusals:
 - A sound plan gets its costing. It's only refused for a purity that no product meets, or for a
   property that the batch itself needs, and no portion is held to more purity than was asked for.
 - How a mix is divided among its ingredients, by their concentrations and parts. That includes
