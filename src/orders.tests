@@ -131,14 +131,24 @@ test "a bottle stays if only the rounding of the prescribed weighings needs it" 
   expect cost(products, [(150, 99), (944.999999, 99)]).ordered() == "1 L + 1 S = 450.00"
 }
 
-// This is the second open question. The first two mixes just empty L and S as they were first
-// weighed, but the rule for weighing again can't fit them, so it can't do without any bottle.
-test "a cruder bottle stays if only the rounding of stricter weighings keeps it" {
+// The first two mixes just empty L and S as they're first weighed. The rule for weighing again
+// starts with L, whose weights round up, so it can't fit them.
+test "a cruder bottle goes even if the stricter mixes can't be weighed again" {
   products = [small(), large(99.5), product("vial", 95, "10 g", 5), product("drum", 95, "1 kg", 60)]
-  expect cost(products, [(50, 99.5), (1045, 99), (5, 90), (500, 80)]).ordered()
-    == "1 drum + 1 L + 1 S + 1 vial = 515.00"
-  expect cost(products, [(50, 99.5), (1044.999999, 99), (5, 90), (500, 80)]).ordered()
-    == "1 drum + 1 L + 1 S = 510.00"
+  costing = cost(products, [(50, 99.5), (1045, 99), (5, 90), (500, 80)])
+  expect costing.ordered() == "1 drum + 1 L + 1 S = 510.00"
+  expect costing.weighed() == ["50 S", "1000 L + 50 S", "5.263158 drum", "526.31579 drum"]
+
+  // With a microgram less it can, so they're weighed again too.
+  roomier = cost(products, [(50, 99.5), (1044.999999, 99), (5, 90), (500, 80)])
+  expect roomier.ordered() == "1 drum + 1 L + 1 S = 510.00"
+  expect roomier.weighed()[0] == "50.251257 L"
+}
+
+test "any number of cruder bottles go in that case" {
+  crude = [product("jar", 95, "1 kg", 300), product("drum", 95, "25 kg", 2000)]
+  costing = cost([small(), large(99.5)] + crude, [(50, 99.5), (1045, 99), (5000, 90), (15_000, 80)])
+  expect costing.ordered() == "1 drum + 1 L + 1 S = 2450.00"
 }
 
 // As floats, B's price for a pure gram is the lower one, so its rows come first.
