@@ -125,8 +125,8 @@ spec fn pure_on_order(usages: [Usage], min_purity: Purity) -> Int {
   )
 }
 
-// Without one of this usage's bottles, the shelf and the order have too little at some purity for
-// the portions that require it. The usages and the portions are those of one material.
+// Without one of this usage's bottles, the shelf and the order have too little at some purity that
+// the bottle meets. The usages and the portions are those of one material.
 spec fn is_bottle_needed(
   usage: Usage,
   products: [Product],
@@ -137,10 +137,11 @@ spec fn is_bottle_needed(
   opaque
 
   any portion in portions {
-    pure_on_shelf(products, material, portion.min_purity)
-        + pure_on_order(usages, portion.min_purity)
-        - pure_within(usage.bottle.units, usage.purity, portion.min_purity)
-      < pure_needed(portions, portion.min_purity)
+    portion.min_purity <= usage.purity
+      and pure_on_shelf(products, material, portion.min_purity)
+          + pure_on_order(usages, portion.min_purity)
+          - pure_within(usage.bottle.units, usage.purity, portion.min_purity)
+        < pure_needed(portions, portion.min_purity)
   }
 }
 

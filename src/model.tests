@@ -11,7 +11,7 @@ import ./report { report }
 import ./samples { amount, solute, solvent_plan }
 import ./supplies { Product }
 import ./units {
-  Amount, Count, Measure, Money, Number, Positive, Purity, SignedGrams, SignedMoney,
+  Amount, Count, Grams, Measure, Money, Number, Positive, Purity, SignedGrams, SignedMoney,
   hundred_percent,
 }
 
@@ -347,32 +347,43 @@ fn stock_of(product: Product, bottles: Int) -> Int {
   (grams * 1e6).round().to_int() else panic("a stock is small")
 }
 
-// Says whether there's some way to supply every weighing from the shelf and this order, with
-// `slack` micrograms over for each. That's so if, at each purity, the products that meet it hold
-// enough for all the portions that require as much or more.
-fn covers(plan: Plan, costing: Costing, order: Map<Text, Int>, material: Str, slack: Int) -> Bool {
+// Returns the purities at which the shelf and this order can't supply every weighing, with `slack`
+// micrograms over for each. Those are the ones at which the products that meet it hold too little
+// for all the portions that require as much or more.
+fn shortages(
+  plan: Plan,
+  costing: Costing,
+  order: Map<Text, Int>,
+  material: Str,
+  slack: Int,
+) -> List<Purity> {
   portions = costing.weighings.map(each => each.portion).filter(each => each.name == material)
-  portions.all(portion => {
+  portions.filter_map(portion => {
     needed = portions
       .filter(other => other.min_purity >= portion.min_purity)
       .sum(other => (other.mass.units + slack) * hundred_percent)
     held = plan.catalog
       .filter(product => product.material == material and product.purity >= portion.min_purity)
       .sum(product => stock_of(product, order.get(product.sku) else 0) * product.purity.units)
-    held >= needed
+    if held < needed { portion.min_purity } else { none }
   })
 }
 
 // The order covers the batch, and without any one bottle it doesn't, however the rest is shared.
+// What runs short has to be something that the bottle could have gone to.
 fn check_no_bottle_is_spare(plan: Plan, costing: Costing) {
   // Weighing up for purity rounds to the next microgram, which a bottle may be needed for.
   rounding = if plan.catalog.all(product => product.purity == 100) { 0 } else { 1 }
   order = Map.of(costing.usages, usage => (usage.sku, usage.bottles_to_order))
-  for material in plan.materials { expect covers(plan, costing, order, material.name, 0) }
+  for material in plan.materials {
+    expect shortages(plan, costing, order, material.name, 0).is_empty()
+  }
+
   for usage in costing.usages.filter(usage => usage.bottles_to_order > 0) {
     var struck = copy order
     struck[usage.sku] = usage.bottles_to_order - 1
-    expect not covers(plan, costing, struck, usage.material, rounding)
+    expect shortages(plan, costing, struck, usage.material, rounding)
+      .any(purity => purity <= usage.purity)
   }
 }
 
@@ -519,6 +530,33 @@ fn crowded_plan(seed: u64) -> Plan {
   }))
 }
 
+// A crowded plan at lower purities, and ahead of it one or two pairs of stricter mixes. Each pair
+// needs all that's in a small and a large bottle of different purities, or a microgram less.
+fn brimful_plan(seed: u64) -> Plan {
+  var rng = random.new(seed)
+  crowded = crowded_plan(seed)
+  var products = crowded.catalog.map(each => Product { ..each, purity: each.purity - 10 })
+  var portions = List<(Grams, Purity)>()
+  for at, job in crowded.batch {
+    portions.push((SignedGrams.units(job.amount.value.units), crowded.recipes[at].min_purity - 10))
+  }
+
+  for pair in 0..1 + rng.below(2) {
+    small: Purity = if pair == 0 { 100 } else { 96 }
+    large: Purity = small - Number.units([100_000, 500_000, 1_000_000][rng.below(3)])
+    products.push(samples.product("S{pair}", small, "100 g", SignedMoney(200 - 50 * pair)))
+    products.push(samples.product("L{pair}", large, "1 kg", SignedMoney(1600 - 400 * pair)))
+
+    // A purity is also the pure grams in 100 g.
+    first = small.units * (1 + rng.below(19)) / 20
+    second = small.units + 10 * large.units - first - rng.below(2)
+    portions.push((SignedGrams.units(first), large))
+    portions.push((SignedGrams.units(second), small - 2))
+  }
+
+  solvent_plan(products, portions)
+}
+
 // The micrograms that each portion takes of each product, both in the plan's order.
 type Masses = List<List<Int>>
 
@@ -622,8 +660,7 @@ test "what's ordered and weighed agrees with striking one bottle at a time" (see
 }
 
 test "no order has a spare bottle, or saves one by using what's too impure" (seeds: [u64; 8]) {
-  for seed in seeds {
-    plan = crowded_plan(seed)
+  for plan in seeds.flat_map(seed => [crowded_plan(seed), brimful_plan(seed)]) {
     costing = cost_batch(plan)
     check_no_bottle_is_spare(plan, costing)
     check_costs(plan, costing)

@@ -78,10 +78,12 @@ pub spec fn pure_order(supplies: [Supply], min_purity: Purity) -> Int {
   )
 }
 
-// At some purity there's too little, however it's shared out.
-spec fn falls_short(supplies: [Supply], order: [Int], portions: [Portion]) -> Bool {
+// At some purity up to `purest` there's too little, however it's shared out.
+spec fn falls_short(supplies: [Supply], order: [Int], portions: [Portion], purest: Purity) -> Bool {
   any portion in portions {
-    pure_stock(supplies, order, portion.min_purity) < pure_needed(portions, portion.min_purity)
+    portion.min_purity <= purest
+      and pure_stock(supplies, order, portion.min_purity)
+        < pure_needed(portions, portion.min_purity)
   }
 }
 
@@ -103,10 +105,13 @@ pub spec fn order_for(supplies: [Supply], shares: [List<Share>]) -> [Int] {
   range_list(0, supplies.size).map(at => supplies[at].bottles_for(mass_taken(shares, at)))
 }
 
-// None of this supply's bottles is spare, since the order would fall short with one fewer.
+// None of this supply's bottles is spare, since with one fewer the order would fall short at a
+// purity that the supply meets.
 spec fn is_needed(supplies: [Supply], order: [Int], portions: [Portion], at: Int) -> Bool {
   bottles = order.get(at) else return true
-  bottles == 0 or falls_short(supplies, order.with_item_at(at, bottles - 1), portions)
+  supply = supplies.get(at) else return true
+  bottles == 0
+    or falls_short(supplies, order.with_item_at(at, bottles - 1), portions, supply.product.purity)
 }
 
 pub spec fn has_no_spare(supplies: [Supply], order: [Int], portions: [Portion]) -> Bool {
@@ -170,7 +175,13 @@ fn strike_spares(
       and order == (old order).with_item_at(at, order[at])
 
     // Anything below `least` is known to fall short.
-    invariant least == 0 or falls_short(supplies, (old order).with_item_at(at, least - 1), portions)
+    invariant least == 0
+      or falls_short(
+        supplies,
+        (old order).with_item_at(at, least - 1),
+        portions,
+        supplies[at].product.purity,
+      )
 
     order[at] = match tries {
       0 => enough - 1
@@ -235,7 +246,7 @@ fn share_out(
     every at, supply in supplies { mass_taken(shares, at) <= supply.stock_with(order[at]) }
   }
 
-  claim if result is none { falls_short(supplies, order, portions) }
+  claim if result is none { falls_short(supplies, order, portions, 100) }
 
   var usable = Heap<Stock>(), next = 0
   var shares = List<List<Share>>()

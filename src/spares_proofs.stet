@@ -185,7 +185,7 @@ proof fn running_out_is_short(
   require count == lots.size
     or purity_of(supplies, lots[count].supply) < portions[turn].min_purity.units
   claim if pure_in_lots(supplies, order, lots[..count]) < rounded_up(portions[..=turn]) {
-    falls_short(supplies, order, portions)
+    falls_short(supplies, order, portions, portions[turn].min_purity)
   }
 
   required = portions[turn].min_purity
@@ -200,9 +200,10 @@ proof fn fewer_bottles_fall_short(
   fewer: [Int],
   order: [Int],
   portions: [Portion],
+  purest: Purity,
 ) {
-  require is_within(fewer, order), falls_short(supplies, order, portions)
-  claim falls_short(supplies, fewer, portions)
+  require is_within(fewer, order), falls_short(supplies, order, portions, purest)
+  claim falls_short(supplies, fewer, portions, purest)
 
   prove every portion in portions {
     pure_stock(supplies, fewer, portion.min_purity)
@@ -220,12 +221,13 @@ proof fn needed_bottles_stay_needed(
   claim every at in 0..order.size {
     if is_needed(supplies, order, portions, at) { is_needed(supplies, fewer, portions, at) }
   } by {
-    if fewer[at] > 0 and is_needed(supplies, order, portions, at) {
+    if at < supplies.size and fewer[at] > 0 and is_needed(supplies, order, portions, at) {
       fewer_bottles_fall_short(
         supplies,
         fewer.with_item_at(at, fewer[at] - 1),
         order.with_item_at(at, order[at] - 1),
         portions,
+        supplies[at].product.purity,
       )
     }
   }
@@ -277,10 +279,11 @@ pub proof fn each_bottle_is_needed(supplies: [Supply], portions: [Portion]) {
   claim every at, supply in supplies {
     if supply.bottles_for(supply.used.units) > 0 {
       any portion in portions {
-        pure_shelf(supplies, portion.min_purity)
-            + pure_order(supplies, portion.min_purity)
-            - pure_within(supply.bottle.units, supply.product.purity, portion.min_purity)
-          < pure_needed(portions, portion.min_purity)
+        portion.min_purity <= supply.product.purity
+          and pure_shelf(supplies, portion.min_purity)
+              + pure_order(supplies, portion.min_purity)
+              - pure_within(supply.bottle.units, supply.product.purity, portion.min_purity)
+            < pure_needed(portions, portion.min_purity)
       }
     }
   } by {
