@@ -7,12 +7,6 @@
   another sharing might still just fit, which rule 2 would count. For 150 g and 945 g, the order is
   1 kg at 99.5% and two 100 g at 100%, though one small bottle would make exactly 1095 g. Finding
   such a sharing means searching, and it wouldn't follow the weighing rule, so the bottle stays.
-- When that rounding stops the weighing rule for a material's strict portions, may they keep their
-  first weighings, so that a cruder bottle can go? It's taken that they may not, since a material
-  that loses a bottle is to be weighed again by that rule. So here rule 2 and the weighing rule
-  conflict, and a bottle stays that's plainly spare. Say that 50 g at 99.5% and 1045 g at 99% just
-  empty 1 kg at 99.5% and 100 g at 100%. If 5 g at 90% and 500 g at 80% then order 10 g and 1 kg at
-  95%, the 10 g stays, with 478 g of the kilogram left over. With a microgram less, it goes.
 
 ## Rules that must always hold
 1. An ingredient that's less pure than my recipe requires is never weighed out or priced, even
@@ -49,6 +43,10 @@
   portions go first, and otherwise they follow the sheets. Each takes what's pure enough from the
   shelf, and only then from the new bottles. Within each of those it takes the cheapest per pure
   gram first, and at a tie the product that's earlier in the catalog.
+- If a portion can't be weighed by that rule even from the whole order, as rounding can cause when
+  bottles are just emptied, then all that require its purity or more keep their first weighings and
+  their bottles. The other portions are weighed again from the cruder products alone, so that those
+  can still lose their spare bottles.
 - A portion has one row for each product, whether it comes from the shelf or a new bottle. A
   material's rows are listed cheapest per pure gram first, whichever was used first.
 - Stock on hand is charged at its catalog price. All prices are in one currency.

@@ -85,9 +85,10 @@ These are proved of `cost_batch`, for every plan that gets a costing:
 - **The order.** Each product's order is the fewest whole bottles that cover what's weighed of it
   beyond its stock on hand.
 - **Spare bottles.** Without any one bottle, the shelf and the rest of the order have too little of
-  that material at some purity, if each weighing is counted a microgram heavier. So a spare bottle
-  can only stay if striking it would leave some purity with less than that to spare. That purity may
-  be above the bottle's own (see the questions in NOTES.md).
+  that material at some purity that the bottle meets, if each weighing is counted a microgram
+  heavier. So a spare bottle can only stay if the batch would have less than that left over without
+  it (see NOTES.md). One step of this is checked on every call, and not proved: that the order which
+  is kept doesn't run out of a product that lost a bottle.
 - **Missing properties.** No job, no recipe that's mixed and no product that's pure enough to use
   needs a density or a molar mass that the plan lacks. Such a plan is refused.
 

@@ -1,11 +1,13 @@
 // Weighs all of one material's portions from its supplies, and keeps count of what's used of each.
+part draws_proofs
+
 import ./mass { add_grams, blamed_by }
 import ./picking { is_taken_purely, pick, pure_part }
 import ./recipes { Portion }
 import ./refusal { Refusal }
 import ./spares {
-  are_strictest_first, has_no_spare, mass_taken, masses_of, order_for, order_of,
-  share_without_spares, spares_ignore_use,
+  Share, are_strictest_first, has_no_spare, make_up_all, mass_taken, masses_of,
+  needed_bottles_stay_needed, order_for, order_of, share_without_spares, spares_ignore_use,
 }
 import ./supplies { Product, Supply, are_same_stock }
 import ./units { Grams, Purity, hundred_percent }
@@ -51,20 +53,23 @@ pub spec fn are_unused(supplies: [Supply]) -> Bool {
   every supply in supplies { supply.used == 0 }
 }
 
-// The draws are from these supplies, and are all that's used of them.
-spec fn account_for(draws: [List<Draw>], supplies: [Supply]) -> Bool {
+spec fn are_from(draws: [List<Draw>], supplies: [Supply]) -> Bool {
   every weighed in draws {
     every each in weighed { each.is_from(supplies) }
   }
-    and every sku: Text {
-      mass_used(supplies, sku) == draws.sum(each => mass_drawn(each, sku))
-    }
+}
+
+// The draws are from these supplies, and are all that's used of them.
+spec fn account_for(draws: [List<Draw>], supplies: [Supply]) -> Bool {
+  are_from(draws, supplies) and every sku: Text {
+    mass_used(supplies, sku) == draws.sum(each => mass_drawn(each, sku))
+  }
 }
 
 // Takes all of a material's portions out of its supplies, and returns each one's draws.
 pub fn weigh(edit supplies: List<Supply>, portions: [Portion]) -> List<List<Draw>> {
   proved require are_strictest_first(portions)
-  proved require are_unused(supplies)
+  proved require are_unused(supplies) and supplies.all_distinct(supply => supply.product.sku)
   claim if fails refusal { blamed_by(refusal) is none }
   claim if succeeds {
     are_weighed(portions, result) and account_for(result, supplies)
@@ -77,20 +82,88 @@ pub fn weigh(edit supplies: List<Supply>, portions: [Portion]) -> List<List<Draw
   first_draws = weigh_ordering_as_needed(edit supplies, portions)
 
   // A bottle that a later portion ordered can leave an earlier one spare.
-  shares = share_without_spares(supplies, portions) else return first_draws
+  sharing = share_without_spares(supplies, portions) else return first_draws
   spec ordered = supplies
-  for edit supply in supplies { supply.used = 0 }
+  kept = first_draws[..sharing.start]
+  recount_use(edit supplies, kept)
+  prove every at, supply in supplies {
+    supply.used
+      <= if sharing.ran_out_of(supply.product.purity, portions) { ordered[at].used } else { 0 }
+  } by {
+    keeping_uses_no_more(ordered, portions, first_draws, sharing.start, at)
+  }
+
+  again = draw_shares(edit supplies, portions[sharing.start..], sharing.shares)
+  proof {
+    spec enough = order_for(ordered, portions, sharing)
+    prove every at, supply in supplies { supply.bottles_for(supply.used.units) <= enough[at] }
+    needed_bottles_stay_needed(ordered, order_of(supplies), enough, portions)
+    spares_ignore_use(supplies, ordered, order_of(supplies), portions)
+  }
+
+  kept + again
+}
+
+// Counts these draws as all that's used of the supplies.
+fn recount_use(edit supplies: List<Supply>, draws: [List<Draw>]) {
+  proved require supplies.all_distinct(supply => supply.product.sku)
+  proved require are_from(draws, supplies)
+  claim are_same_stock(supplies, old supplies) and account_for(draws, supplies)
+  claim every supply in supplies {
+    supply.used.units == draws.sum(each => mass_drawn(each, supply.product.sku))
+  }
+
+  for done, edit supply in supplies {
+    invariant are_same_stock(supplies, old supplies)
+    invariant every counted in supplies[..done] {
+      counted.used.units == draws.sum(each => mass_drawn(each, counted.product.sku))
+    }
+
+    sku = supply.product.sku
+    supply.used =
+      draws.sum(weighed => weighed.filter(each => each.sku == sku).sum(each => each.mass))
+  }
+
+  prove are_from(draws, supplies) and supplies.all_distinct(supply => supply.product.sku)
+  prove every sku: Text {
+    mass_used(supplies, sku) == draws.sum(each => mass_drawn(each, sku))
+  } by {
+    each_sku_is_counted(supplies, draws, sku)
+  }
+}
+
+// Takes each portion's shares out of the supplies.
+fn draw_shares(
+  edit supplies: List<Supply>,
+  portions: [Portion],
+  shares: [List<Share>],
+) -> List<List<Draw>> {
+  proved require make_up_all(supplies, portions, shares)
+  claim if fails { fails Refusal.too_large(_) }
+  claim if succeeds { are_weighed(portions, result) and are_from(result, supplies) }
+  claim if succeeds { are_same_stock(supplies, old supplies) }
+  claim if succeeds {
+    every at, supply in supplies {
+      supply.used.units == (old supplies)[at].used.units + mass_taken(shares, at)
+    }
+  }
+
+  claim if succeeds {
+    every sku: Text {
+      mass_used(supplies, sku)
+        == mass_used(old supplies, sku) + result.sum(each => mass_drawn(each, sku))
+    }
+  }
+
   var draws = List<List<Draw>>()
   for turn, portion in portions {
     invariant are_weighed(portions[..turn], draws)
-
-    invariant every at, supply in supplies { supply.used.units == mass_taken(shares[..turn], at) }
+    invariant every at, supply in supplies {
+      supply.used.units == (old supplies)[at].used.units + mass_taken(shares[..turn], at)
+    }
 
     draws.push(draw(edit supplies, portion, masses_of(shares[turn], supplies, portion)))
   }
-
-  proof spares_ignore_use(supplies, ordered, order_of(supplies), portions)
-  prove order_of(supplies) == order_for(ordered, shares)
 
   draws
 }

@@ -586,13 +586,16 @@ fn strictest_first(portions: [Portion]) -> List<Int> {
   portions.sorted_indexes((a, b) => a.min_purity > b.min_purity)
 }
 
-// Weighs from the shelf and then from `order`, or returns none if they run out.
-fn weigh_from(catalog: [Product], portions: [Portion], order: [Int]) -> Masses? {
+type Outcome = weighed(Masses) | ran_out(Purity)
+
+// Weighs from the shelf and then from `order`, leaving out the portions and the products whose
+// purity isn't below `limit`.
+fn weigh_from(catalog: [Product], portions: [Portion], order: [Int], limit: Number) -> Outcome {
   var masses: Masses = portions.map(_ => List.filled(catalog.size, 0))
-  for turn in strictest_first(portions) {
+  for turn in strictest_first(portions).filter(turn => portions[turn].min_purity < limit) {
     var missing = portions[turn].mass.units * hundred_percent
     for is_new in [false, true] {
-      for at in cheapest_first(catalog) {
+      for at in cheapest_first(catalog).filter(at => catalog[at].purity < limit) {
         purity = catalog[at].purity
         left = stock_of(catalog[at], if is_new { order[at] } else { 0 }) - used_of(masses, at)
         if purity < portions[turn].min_purity or missing <= 0 or left <= 0 { continue }
@@ -602,10 +605,10 @@ fn weigh_from(catalog: [Product], portions: [Portion], order: [Int]) -> Masses? 
       }
     }
 
-    if missing > 0 { return none }
+    if missing > 0 { return :ran_out(portions[turn].min_purity) }
   }
 
-  masses
+  :weighed(masses)
 }
 
 // Weighs before any bottle is struck, with each shortfall ordered as it comes.
@@ -636,22 +639,32 @@ fn weigh_at_first(catalog: [Product], portions: [Portion]) -> Masses {
 fn weigh_without_spares(catalog: [Product], portions: [Portion]) -> Masses {
   var masses = weigh_at_first(catalog, portions)
   var order = order_for(catalog, masses)
+
+  // What can't be weighed again even from the whole order is left as it is.
+  var limit: Number = 101
+  while weigh_from(catalog, portions, order, limit) is :ran_out(purity) { limit = purity }
+
   loop {
     spare = List.filled_by(catalog.size, at => at).filter(at => {
       var struck = copy order
       struck[at] -= 1
-      struck[at] >= 0 and weigh_from(catalog, portions, struck) is not none
+      struck[at] >= 0
+        and catalog[at].purity < limit
+        and weigh_from(catalog, portions, struck, limit) is :weighed(_)
     })
 
     dearest = spare.max_by(at => (catalog[at].price, at)) else return masses
     order[dearest] -= 1
-    masses = weigh_from(catalog, portions, order) else panic("that bottle was spare")
+    :weighed(again) =
+      weigh_from(catalog, portions, order, limit) else panic("that bottle was spare")
+    for turn, portion in portions {
+      if portion.min_purity < limit { masses[turn] = again[turn] }
+    }
   }
 }
 
 test "what's ordered and weighed agrees with striking one bottle at a time" (seeds: [u64; 8]) {
-  for seed in seeds {
-    plan = crowded_plan(seed)
+  for plan in seeds.flat_map(seed => [crowded_plan(seed), brimful_plan(seed)]) {
     weighings = cost_batch(plan).weighings
     expect weighings.map(weighing => plan.catalog.map(product => {
       weighing.draws.filter(draw => draw.sku == product.sku).sum(draw => draw.mass.units)

@@ -29,7 +29,7 @@ spec fn make_up(supplies: [Supply], portion: Portion, shares: [Share]) -> Bool {
     and 0 <= pure_sum(supplies, shares) - portion.mass.units * hundred_percent < hundred_percent
 }
 
-spec fn make_up_all(supplies: [Supply], portions: [Portion], shares: [List<Share>]) -> Bool {
+pub spec fn make_up_all(supplies: [Supply], portions: [Portion], shares: [List<Share>]) -> Bool {
   shares.size == portions.size
     and every at in 0..portions.size { make_up(supplies, portions[at], shares[at]) }
 }
@@ -100,9 +100,36 @@ pub spec fn order_of(supplies: [Supply]) -> [Int] {
   supplies.map(supply => supply.bottles_for(supply.used.units))
 }
 
-// The order that covers these shares.
-pub spec fn order_for(supplies: [Supply], shares: [List<Share>]) -> [Int] {
-  range_list(0, supplies.size).map(at => supplies[at].bottles_for(mass_taken(shares, at)))
+// The shares of the portions from `start` on. If that isn't 0, the stock ran out for the portion
+// just before it.
+pub data Sharing { start: Size, shares: List<List<Share>> }
+
+// The stock ran out for a portion that could use a product of this purity.
+pub fn Sharing.ran_out_of(self, purity: Purity, portions: [Portion]) -> Bool {
+  portions.get(@start - 1) is some(last) and last.min_purity <= purity
+}
+
+// The shares make up their portions, and take nothing that an earlier portion could use.
+pub spec fn Sharing.is_of(self, supplies: [Supply], portions: [Portion]) -> Bool {
+  @start <= portions.size
+    and make_up_all(supplies, portions[@start..], @shares)
+    and every at, supply in supplies {
+      if @ran_out_of(supply.product.purity, portions) { mass_taken(@shares, at) <= 0 }
+    }
+}
+
+// The order that covers the shares, and what's already used of the supplies that ran out.
+pub spec fn order_for(supplies: [Supply], portions: [Portion], sharing: Sharing) -> [Int] {
+  range_list(0, supplies.size).map(at => {
+    supply = supplies[at]
+    supply.bottles_for(
+      if sharing.ran_out_of(supply.product.purity, portions) {
+        supply.used.units
+      } else {
+        mass_taken(sharing.shares, at)
+      }
+    )
+  })
 }
 
 // None of this supply's bottles is spare, since with one fewer the order would fall short at a
@@ -122,14 +149,15 @@ spec fn is_within(order: [Int], larger: [Int]) -> Bool {
   order.size == larger.size and every at, bottles in order { 0 <= bottles <= larger[at] }
 }
 
-// Returns each portion's shares, or none if no bottle is spare in the order that `supplies` need so
-// far.
-pub fn share_without_spares(supplies: [Supply], portions: [Portion]) -> List<List<Share>>? {
+// Returns how to weigh the portions again, or none if no bottle is spare in the order that
+// `supplies` need so far. If the strictest portions all but empty their bottles, rounding can make
+// even that order run out. Those portions then get no shares, and are to keep their weighings.
+pub fn share_without_spares(supplies: [Supply], portions: [Portion]) -> Sharing? {
   proved require are_strictest_first(portions)
-  claim if result is some(shares) { make_up_all(supplies, portions, shares) }
+  claim if result is some(sharing) { sharing.is_of(supplies, portions) }
   claim match result {
     none => has_no_spare(supplies, order_of(supplies), portions)
-    some(shares) => has_no_spare(supplies, order_for(supplies, shares), portions)
+    some(sharing) => has_no_spare(supplies, order_for(supplies, portions, sharing), portions)
   }
 
   first_order = supplies.map(supply => supply.bottles_to_order())
@@ -149,10 +177,20 @@ pub fn share_without_spares(supplies: [Supply], portions: [Portion]) -> List<Lis
 
   prove first_order == order_of(supplies) and has_no_spare(supplies, order, portions)
   if order == first_order { return none }
-  shares =
-    share_out(supplies, lots, order, portions) else panic("the order that was kept is enough")
-  proof needed_bottles_stay_needed(supplies, order_for(supplies, shares), order, portions)
-  shares
+  sharing = share_out(supplies, lots, order, portions)
+  for at, supply in supplies {
+    if sharing.ran_out_of(supply.product.purity, portions) and order[at] < first_order[at] {
+      panic("a product only loses a bottle if it doesn't then run out")
+    }
+  }
+
+  proof needed_bottles_stay_needed(
+    supplies,
+    order_for(supplies, portions, sharing),
+    order,
+    portions,
+  )
+  sharing
 }
 
 // Takes out the bottles of one product that the order is enough without. Usually that's none or all
@@ -189,8 +227,9 @@ fn strike_spares(
       else => least + (enough - least) / 2
     }
 
-    is_enough = share_out(supplies, lots, order, portions) is not none
-    if is_enough { enough = order[at] } else { least = order[at] + 1 }
+    is_short =
+      share_out(supplies, lots, order, portions).ran_out_of(supplies[at].product.purity, portions)
+    if is_short { least = order[at] + 1 } else { enough = order[at] }
     tries += 1
   }
 
@@ -230,28 +269,33 @@ data Stock { rank: Int, supply: Int, micrograms: i128 }
 
 fn is_used_before(a: Stock, b: Stock) -> Bool { a.rank < b.rank }
 
-// Returns each portion's shares of the shelf and of `order`, or none if those run out. Whatever
-// suits a portion suits all the later ones, so it doesn't matter to them which lots it takes.
-fn share_out(
-  supplies: [Supply],
-  lots: [Lot],
-  order: [Int],
-  portions: [Portion],
-) -> List<List<Share>>? {
+// Shares out the shelf and `order`. Whatever suits a portion suits all the later ones, so it
+// doesn't matter to them which lots it takes. If they run out, it starts afresh with the cruder
+// lots.
+fn share_out(supplies: [Supply], lots: [Lot], order: [Int], portions: [Portion]) -> Sharing {
   proved require are_strictest_first(portions)
   proved require are_lots_of(supplies, lots) and are_purest_first(supplies, lots)
   proved require is_within(order, order_of(supplies))
-  claim if result is some(shares) { make_up_all(supplies, portions, shares) }
-  claim if result is some(shares) {
-    every at, supply in supplies { mass_taken(shares, at) <= supply.stock_with(order[at]) }
+  claim result.is_of(supplies, portions)
+  claim every at, supply in supplies {
+    mass_taken(result.shares, at) <= supply.stock_with(order[at])
   }
 
-  claim if result is none { falls_short(supplies, order, portions, 100) }
+  claim if result.start > 0 {
+    falls_short(supplies, order, portions, portions[result.start - 1].min_purity)
+  }
 
   var usable = Heap<Stock>(), next = 0
-  var shares = List<List<Share>>()
+  var start = 0, shares = List<List<Share>>()
+  spec var first_lot = 0
   for turn, portion in portions {
-    invariant make_up_all(supplies, portions[..turn], shares) and 0 <= next <= lots.size
+    invariant 0 <= start <= turn and 0 <= first_lot <= next <= lots.size
+    invariant make_up_all(supplies, portions[start..turn], shares)
+    invariant if start > 0 {
+      falls_short(supplies, order, portions, portions[start - 1].min_purity)
+        and are_cruder(supplies, lots[first_lot..], portions[start - 1].min_purity)
+    }
+
     invariant every stock in usable.items() {
       stock.micrograms >= 0
         and turn > 0
@@ -264,14 +308,14 @@ fn share_out(
     // What has come out of the lots is either taken or still usable.
     invariant every at in 0..supplies.size {
       mass_left(usable.items(), at) + mass_taken(shares, at)
-        == mass_in_lots(supplies, order, lots[..next], at)
+        == mass_in_lots(supplies, order, lots[first_lot..next], at)
     }
 
     while lots.get(next) is some(lot)
         and supplies[lot.supply].product.purity >= portion.min_purity {
       invariant every at in 0..supplies.size {
         mass_left(usable.items(), at) + mass_taken(shares, at)
-          == mass_in_lots(supplies, order, lots[..next], at)
+          == mass_in_lots(supplies, order, lots[first_lot..next], at)
       }
 
       invariant pure_in_lots(supplies, order, lots[..next])
@@ -290,15 +334,21 @@ fn share_out(
     }
 
     proof running_out_is_short(supplies, order, lots, next, portions, turn)
-    shares.push(try take_portion(edit usable, supplies, portion))
+    if take_portion(edit usable, supplies, portion) is some(taken) {
+      shares.push(taken)
+    } else {
+      start = turn + 1
+      shares.clear()
+      spec first_lot = next
+    }
   }
 
   prove every at, supply in supplies { mass_taken(shares, at) <= supply.stock_with(order[at]) } by {
-    lots_hold_no_more(supplies, order, lots, next, at)
+    lots_hold_no_more(supplies, order, lots, first_lot, next, at)
     prove mass_left(usable.items(), at) >= 0
   }
 
-  shares
+  Sharing { start, shares }
 }
 
 fn take_portion(edit usable: Heap<Stock>, supplies: [Supply], portion: Portion) -> List<Share>? {
@@ -312,7 +362,8 @@ fn take_portion(edit usable: Heap<Stock>, supplies: [Supply], portion: Portion) 
   }
 
   claim if result is none {
-    pure_left(supplies, (old usable).items()) < portion.mass.units * hundred_percent
+    usable.items().is_empty()
+      and pure_left(supplies, (old usable).items()) < portion.mass.units * hundred_percent
   }
 
   // A pure mass is counted in micrograms times a Purity's units, so that it's never rounded.

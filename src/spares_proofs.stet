@@ -26,6 +26,10 @@ spec fn are_purest_first(supplies: [Supply], lots: [Lot]) -> Bool {
   }
 }
 
+spec fn are_cruder(supplies: [Supply], lots: [Lot], purity: Purity) -> Bool {
+  every lot in lots { purity_of(supplies, lot.supply) < purity.units }
+}
+
 spec fn lot_mass(supplies: [Supply], order: [Int], lot: Lot) -> Int {
   supply = supplies.get(lot.supply) else return 0
   if lot.is_new {
@@ -99,10 +103,17 @@ proof fn lots_hold_the_stock(supplies: [Supply], order: [Int], lots: [Lot], at: 
   mass_by_counts(supplies, order, lots, at)
 }
 
-proof fn lots_hold_no_more(supplies: [Supply], order: [Int], lots: [Lot], count: Int, at: Int) {
+proof fn lots_hold_no_more(
+  supplies: [Supply],
+  order: [Int],
+  lots: [Lot],
+  from: Int,
+  to: Int,
+  at: Int,
+) {
   require are_lots_of(supplies, lots), is_within(order, order_of(supplies))
-  require 0 <= at < supplies.size, 0 <= count <= lots.size
-  claim mass_in_lots(supplies, order, lots[..count], at) <= supplies[at].stock_with(order[at])
+  require 0 <= at < supplies.size, 0 <= from <= to <= lots.size
+  claim mass_in_lots(supplies, order, lots[from..to], at) <= supplies[at].stock_with(order[at])
 
   lots_hold_the_stock(supplies, order, lots, at)
 }
@@ -211,7 +222,7 @@ proof fn fewer_bottles_fall_short(
   }
 }
 
-proof fn needed_bottles_stay_needed(
+pub proof fn needed_bottles_stay_needed(
   supplies: [Supply],
   fewer: [Int],
   order: [Int],
