@@ -27,6 +27,23 @@ test "a blend can be by volume or by moles" {
     == "EC 264.180000, EMC 728.700000"
 }
 
+test "only the ratio of a blend's parts matters, however large they are" {
+  solvents: Blend = [
+    Solvent { name: "EC", parts: 30_000_000 },
+    Solvent { name: "EMC", parts: 70_000_000 },
+  ]
+  recipe = Recipe { ..lp57(), blend_by: each(Measure.all) }
+  expect Recipe { ..recipe, solvents }.masses(120) == recipe.masses(120)
+}
+
+test "a polymer can be blended by moles" {
+  peo = Substance { name: "PEO", molar_mass: 5_000_000 }
+  solvents: Blend = [Solvent { name: "PEO", parts: 2 }, Solvent { name: "EC", parts: 99_998 }]
+  recipe = Recipe { ..lp57(), salts: [], solvents, blend_by: :moles }
+  substances = Map.of([peo, ec, recipe.substance()], each => (each.name, each))
+  expect recipe.portions(18.805824, substances).map(portion => portion.mass) == [10, 8.805824]
+}
+
 test "molality is per kilogram of the blend, and needs no density" {
   recipe = Recipe { ..lp57(), density: none, salts: [solute("LiPF6", "2 mol/kg")] }
   expect recipe.masses(1303.81) == "LiPF6 303.810000, EC 300.000000, EMC 700.000000"
