@@ -53,6 +53,7 @@ type StockDose = Dose where it is :by_mass | :by_volume
 type JobSize = Quantity where it is not :ampoule
 
 type Few = Int where 1 <= it <= 9
+type Magnitude = Int where 0 <= it <= 12
 data Offer { chemical: Chemical, grade: Grade, bottle: Quantity, price: u8, on_hand: Quantity? }
 
 // An ingredient's grade is its own required purity.
@@ -62,6 +63,7 @@ data Design {
   additive: (Chemical, Dose, Grade?)?,
   solvents: [(Chemical, Few, Grade?); 2],
   blend_by: Measure,
+  magnitude: Magnitude,                  // Parts are counted in this power of ten.
   stocks: [(Few, Grade?)?; 2],           // parts of the two recipes before this one
   stock_salt: (u8, StockDose, Grade?)?,  // The number picks an earlier recipe.
   stock_additive: (u8, StockDose, Grade?)?,
@@ -79,14 +81,15 @@ data World {
 }
 
 fn Design.recipe(self, number: Int, has_dry_box: Bool) -> Recipe {
+  unit = Int(10).pow(@magnitude)
   var solvents: Blend = @solvents.map(((chemical, parts, grade)) => {
-    Solvent { name: chemical.name, parts: Number(parts), min_purity: grade?.purity }
+    Solvent { name: chemical.name, parts: Number(parts * unit), min_purity: grade?.purity }
   })
 
   for back, stock in @stocks {
     if stock is some((parts, grade)) and back < number and @blend_by is not :moles {
       name = "R{number - 1 - back}"
-      solvents.push(Solvent { name, parts: Number(parts), min_purity: grade?.purity })
+      solvents.push(Solvent { name, parts: Number(parts * unit), min_purity: grade?.purity })
     }
   }
 

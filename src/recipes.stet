@@ -221,6 +221,11 @@ fn Recipe.solvent_portions(self, blend: Grams, substances: Map<Text, Substance>)
     is_lacking(substances, gap) and @solvents_convert(gap)
   }
 
+  // No share is more than the blend, so no parts or properties are too large.
+  claim if fails refusal {
+    blamed_by(refusal) is not none or refusal is :unknown_ingredient(_, _)
+  }
+
   weights = @solvents.map(solvent => {
     factor = grams_per(@blend_by, @ingredient(solvent.name, substances))
     solvent.parts.units.checked_mul(factor.units) else fail Refusal.too_large(solvent.name)
