@@ -228,17 +228,25 @@ fn Recipe.solvent_portions(self, blend: Grams, substances: Map<Text, Substance>)
 
   weights = @solvents.map(solvent => {
     factor = grams_per(@blend_by, @ingredient(solvent.name, substances))
-    solvent.parts.units.checked_mul(factor.units) else fail Refusal.too_large(solvent.name)
+    i128(solvent.parts.units) * factor.units
   })
 
-  shares =
-    blend.split_by_weights(weights) else panic("a blend has a solvent with a positive weight")
+  shares = blend.split_by_weights(scaled_to_fit(weights))
+    else panic("a blend has a solvent with a positive weight")
   var portions = List<Portion>()
   for at, solvent in @solvents {
     portions.push(@portion(solvent.name, shares[at], solvent.min_purity))
   }
 
   portions
+}
+
+// Shrinks positive weights alike until each fits in an Int. If it has to, the largest keeps 62
+// bits, so their ratios hold far more closely than a microgram in a tonne.
+fn scaled_to_fit(weights: [i128]) -> List<Int> {
+  largest = weights.max() else return []
+  divisor = largest.div_round(Int.max_value(), :ceiling) else never
+  weights.map(weight => Int(weight.div_round(divisor, :ceiling) else never))
 }
 
 // Returns what's left of `total` after these solutes, which has to be something.
