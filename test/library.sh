@@ -1,0 +1,34 @@
+#!/bin/sh
+# Adds the library to another project, which costs the example. It runs in an empty folder.
+set -eu
+
+library=$(cd "$(dirname "$0")/.." && pwd)
+stet new caller tool empty > /dev/null
+cd caller
+stet add "$library" lab/electrolyte
+cp "$library/examples/plan.json" src/
+
+cat > src/main.stet <<'END'
+import json
+import lab/electrolyte { Amount, Job, Plan, cost_batch }
+
+const example: [u8] = embed "plan.json"
+
+fn summary(plan: Plan) -> Text {
+  costing = cost_batch(plan) catch refusal { return "refused: {refusal}" }
+  "{costing.consumed_cost} consumed, {costing.order_cost} to order"
+}
+
+fn main() {
+  var plan = json.decode_strict<Plan>(example)
+  Console.print(summary(plan))
+  plan.batch.push(Job { recipe: "LP57 + 2% VC", amount: Amount { value: 5, unit: :milliliter } })
+  Console.print(summary(plan))
+}
+END
+
+stet run src/main.stet > out
+diff - out <<'END'
+350.30 consumed, 425.00 to order
+refused: LP57 + 2% VC has no density, so its volume can't be converted to mass
+END
