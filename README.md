@@ -19,13 +19,13 @@ leaves out the impurities that are weighed in with each ingredient, so it can be
 
 ## The library
 
-`cost_batch` in src/costing.stet takes a `Plan`, which you can build in code or read from JSON. It
-returns a `Costing`, or fails with a `Refusal` (src/refusal.stet). It does no input or output. From
-a module in src/:
+`cost_batch` takes a `Plan`, which you can build in code or read from JSON. It returns a `Costing`,
+or fails with a `Refusal`. It does no input or output. electrolyte.stet lists the types. In your own
+project, run `stet add THIS_FOLDER lab/electrolyte`, and then write:
 
 ```stet
 import json
-import ./costing { Plan, cost_batch }
+import lab/electrolyte { Plan, cost_batch }
 
 pub fn summary(plan_json: Str) -> Text {
   plan = json.decode_strict<Plan>(plan_json)

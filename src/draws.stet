@@ -23,7 +23,7 @@ pub spec fn hold(draws: [Draw], portion: Portion) -> Bool {
 }
 
 // The draw is of a product of this material, and lists its real purity.
-pub spec fn Draw.is_among(self, products: [Product], material: Str) -> Bool {
+internal spec fn Draw.is_among(self, products: [Product], material: Str) -> Bool {
   any product in products {
     product.sku == @sku and product.material == material and product.purity == @purity
   }

@@ -12,7 +12,7 @@ pub DryBox is Json
 pub data DryBoxCharge { minutes: Count, cost: Money }
 
 // The charge is for the setup and the mixing, at the hourly rate, to the nearest cent.
-pub spec fn DryBoxCharge.is_for(self, dry_box: DryBox?, mixing_minutes: Int) -> Bool {
+internal spec fn DryBoxCharge.is_for(self, dry_box: DryBox?, mixing_minutes: Int) -> Bool {
   rates = dry_box else return mixing_minutes == 0 and @minutes == 0 and @cost == 0
   @minutes == rates.setup_minutes + mixing_minutes
     and -60 < 2 * (@cost.units * 60 - rates.hourly_rate.units * @minutes) <= 60
@@ -41,7 +41,7 @@ pub fn charge_dry_box(dry_box: DryBox?, mixing_minutes: [Count]) -> DryBoxCharge
 
 pub data TestCharge { recipe: Text, test: Text, samples: Count, cost: Money }
 
-pub spec fn TestCharge.is_at(self, fees: Map<Text, Money>) -> Bool {
+internal spec fn TestCharge.is_at(self, fees: Map<Text, Money>) -> Bool {
   fees.get(@test) is some(fee) and @cost.units == fee.units * @samples
 }
 

@@ -16,7 +16,7 @@ spec fn delivers(loss: TransferLoss, drawn: Int, wanted: Int) -> Bool {
 }
 
 // The fewest micrograms to draw in one transfer, so that `wanted` micrograms arrive.
-pub spec fn TransferLoss.least_draw(self, wanted: Int) -> Int {
+internal spec fn TransferLoss.least_draw(self, wanted: Int) -> Int {
   opaque
 
   claim delivers(self, result, wanted) and not delivers(self, result - 1, wanted)
@@ -25,7 +25,7 @@ pub spec fn TransferLoss.least_draw(self, wanted: Int) -> Int {
 }
 
 // Returns the least mass of the mix `name` to draw so that `wanted` arrives.
-pub fn TransferLoss.mass_to_draw(self, wanted: Grams, name: Str) -> Grams {
+internal fn TransferLoss.mass_to_draw(self, wanted: Grams, name: Str) -> Grams {
   claim if succeeds { delivers(self, result.units, wanted.units) }
   claim if succeeds { not delivers(self, result.units - 1, wanted.units) }
   claim if succeeds { result.units == @least_draw(wanted.units) }

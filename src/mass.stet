@@ -15,7 +15,7 @@ pub Substance is Json
 // An amount of something, in this measure, has to be turned into a mass.
 pub spec data Conversion { name: Text, measure: Measure }
 
-pub spec fn Substance.lacks(self, conversion: Conversion) -> Bool {
+internal spec fn Substance.lacks(self, conversion: Conversion) -> Bool {
   @name == conversion.name and match conversion.measure {
     :mass => false
     :volume => @density is none

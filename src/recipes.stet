@@ -26,14 +26,14 @@ pub Recipe is Json
 // How much of one ingredient a mix has, before any allowance for purity.
 pub data Portion { name: Text, mass: Grams, min_purity: Purity }
 
-pub fn Recipe.substance(self) -> Substance {
+internal fn Recipe.substance(self) -> Substance {
   // Other claims call this too, so they wouldn't notice if it made up a property.
   claim result.name == @name and result.density == @density and result.molar_mass is none
 
   Substance { name: @name, density: @density }
 }
 
-pub fn Recipe.ingredient_names(self) -> List<Text> {
+internal fn Recipe.ingredient_names(self) -> List<Text> {
   claim result.size == @ingredients().size
   claim every at, name in result { name == @ingredients()[at].name }
 
@@ -43,7 +43,7 @@ pub fn Recipe.ingredient_names(self) -> List<Text> {
 // A salt, an additive or a solvent, as its recipe lists it.
 pub spec data Ingredient { name: Text, min_purity: Purity? }
 
-pub spec fn Recipe.ingredients(self) -> [Ingredient] {
+internal spec fn Recipe.ingredients(self) -> [Ingredient] {
   (@salts + @additives).map(each => Ingredient { name: each.name, min_purity: each.min_purity })
     + @solvents.map(each => Ingredient { name: each.name, min_purity: each.min_purity })
 }
@@ -75,7 +75,7 @@ spec fn Recipe.solvents_convert(self, conversion: Conversion) -> Bool {
   }
 }
 
-pub spec fn Recipe.converts(self, conversion: Conversion) -> Bool {
+internal spec fn Recipe.converts(self, conversion: Conversion) -> Bool {
   @solutes_convert(conversion) or @solvents_convert(conversion)
 }
 
@@ -90,7 +90,7 @@ spec fn Recipe.is_among(self, substances: Map<Text, Substance>) -> Bool {
 }
 
 // Divides `total` among the salts, the additives and the solvents, in that order.
-pub fn Recipe.portions(self, total: Grams, substances: Map<Text, Substance>) -> List<Portion> {
+internal fn Recipe.portions(self, total: Grams, substances: Map<Text, Substance>) -> List<Portion> {
   proved require @is_among(substances)
   claim if succeeds { are_portions_of(@ingredients(), result) }
   claim if succeeds { result.sum(portion => portion.mass.units) == total.units }

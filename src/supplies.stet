@@ -17,7 +17,7 @@ pub data Product {
 
 pub Product is Json
 
-pub spec fn Product.converts(self, conversion: Conversion) -> Bool {
+internal spec fn Product.converts(self, conversion: Conversion) -> Bool {
   conversion.name == @material
     and (conversion.measure == @bottle.unit.measure or conversion.measure == @on_hand.unit.measure)
 }
@@ -135,7 +135,7 @@ pub spec fn is_charged_right(usage: Usage) -> Bool {
 }
 
 // The usage has the catalog's figures for this product.
-pub spec fn Usage.is_of(self, product: Product, material: Substance) -> Bool {
+internal spec fn Usage.is_of(self, product: Product, material: Substance) -> Bool {
   @sku == product.sku
     and @material == product.material
     and @material == material.name
