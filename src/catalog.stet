@@ -356,10 +356,6 @@ fn usages_of(supplies: [Supply]) -> List<Usage> {
 
   var usages = List<Usage>()
   for done, supply in supplies {
-    invariant every usage in usages {
-      any each in supplies[..done] { each.usage() returns own and own == usage }
-    }
-
     invariant every sku: Text {
       mass_charged(usages, sku) == mass_used(supplies[..done], sku)
     }

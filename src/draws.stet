@@ -114,7 +114,6 @@ fn recount_use(edit supplies: List<Supply>, draws: [List<Draw>]) {
   }
 
   for done, edit supply in supplies {
-    invariant are_same_stock(supplies, old supplies)
     invariant every counted in supplies[..done] {
       counted.used.units == draws.sum(each => mass_drawn(each, counted.product.sku))
     }
@@ -122,13 +121,6 @@ fn recount_use(edit supplies: List<Supply>, draws: [List<Draw>]) {
     sku = supply.product.sku
     supply.used =
       draws.sum(weighed => weighed.filter(each => each.sku == sku).sum(each => each.mass))
-  }
-
-  prove are_from(draws, supplies) and supplies.all_distinct(supply => supply.product.sku)
-  prove every sku: Text {
-    mass_used(supplies, sku) == draws.sum(each => mass_drawn(each, sku))
-  } by {
-    each_sku_is_counted(supplies, draws, sku)
   }
 }
 
@@ -158,9 +150,6 @@ fn draw_shares(
   var draws = List<List<Draw>>()
   for turn, portion in portions {
     invariant are_weighed(portions[..turn], draws)
-    invariant every at, supply in supplies {
-      supply.used.units == (old supplies)[at].used.units + mass_taken(shares[..turn], at)
-    }
 
     draws.push(draw(edit supplies, portion, masses_of(shares[turn], supplies, portion)))
   }

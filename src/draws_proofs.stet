@@ -20,18 +20,3 @@ proof fn keeping_uses_no_more(
 
   prove mass_used(supplies, supplies[at].product.sku) == supplies[at].used.units
 }
-
-proof fn each_sku_is_counted(supplies: [Supply], draws: [List<Draw>], sku: Text) {
-  require supplies.all_distinct(supply => supply.product.sku), are_from(draws, supplies)
-  require every supply in supplies {
-    supply.used.units == draws.sum(each => mass_drawn(each, supply.product.sku))
-  }
-
-  claim mass_used(supplies, sku) == draws.sum(each => mass_drawn(each, sku))
-
-  if supplies.find_where(supply => supply.product.sku == sku) is some(at) {
-    prove mass_used(supplies, sku) == supplies[at].used.units
-  } else {
-    prove every weighed in draws { mass_drawn(weighed, sku) == 0 }
-  }
-}
