@@ -6,7 +6,12 @@
   microgram. If the rest has several purities, and less than a microgram for each weighing to spare,
   another sharing might still just fit, which rule 2 would count. For 150 g and 945 g, the order is
   1 kg at 99.5% and two 100 g at 100%, though one small bottle would make exactly 1095 g. Finding
-  such a sharing means searching, and it wouldn't follow the weighing rule, so the bottle stays.
+  such a sharing means searching, and it wouldn't follow the weighing rule, so the bottle stays. If
+  the shelf has just those 1095 g, a whole bottle is likewise ordered for one microgram.
+- Should a purity below 1 be refused? It's taken as a percentage like any other. So if 99.9% is
+  written as 0.999 in a recipe, a 98% salt is weighed out with no warning.
+- Is the dry box's setup charged if no recipe in the batch takes any time there? It's taken to be,
+  whenever the plan has a `dry_box`, even if the batch is empty.
 
 ## Rules that must always hold
 1. An ingredient that's less pure than my recipe requires is never weighed out or priced, even

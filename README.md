@@ -86,9 +86,8 @@ These are proved of `cost_batch`, for every plan that gets a costing:
   beyond its stock on hand.
 - **Spare bottles.** Without any one bottle, the shelf and the rest of the order have too little of
   that material at some purity that the bottle meets, if each weighing is counted a microgram
-  heavier. So a spare bottle can only stay if the batch would have less than that left over without
-  it (see NOTES.md). One step of this is checked on every call, and not proved: that the order which
-  is kept doesn't run out of a product that lost a bottle.
+  heavier. So a spare bottle can only stay if the rest would just barely do (see NOTES.md). One part
+  is checked on every call instead: that a product which loses a bottle doesn't then run out.
 - **Missing properties.** No job, no recipe that's mixed and no product that's pure enough to use
   needs a density or a molar mass that the plan lacks. Such a plan is refused.
 
