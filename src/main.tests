@@ -79,6 +79,54 @@ test "a plan that can't be read says where it's wrong" with scenarios {
   })
 }
 
+fn bad_purity(field: Str) -> CommandResult {
+  stopped(2, "\"{field}\": must be a percentage above 1 and at most 100, such as 99.9 for 99.9%")
+}
+
+test "a purity that's written as a fraction isn't read" with scenarios {
+  with_tool(() => {
+    fractions = example()
+      .replace(`"min_purity": 99.5`, `"min_purity": 0.995`)
+      .replace(`"min_purity": 99.9`, `"min_purity": 0.999`)
+    expect run_command("-", input: fractions) == bad_purity("recipes[0].min_purity")
+    expect run_edited(`99.9, "bottle": "100 mL"`, `0.999, "bottle": "100 mL"`)
+      == bad_purity("catalog[3].purity")
+  })
+}
+
+// Runs the example with a third recipe, which the batch doesn't use.
+fn run_with_rinse(purity: Str, solvent_purity: Str) -> CommandResult {
+  rinse = `{"name": "rinse", "min_purity": `
+    + purity
+    + `, "blend_by": "mass", `
+    + `"solvents": [{"name": "EMC", "parts": 1, "min_purity": `
+    + solvent_purity
+    + "}]}"
+  run_edited("\n  ],\n  \"batch\"", ", {rinse}], \"batch\"")
+}
+
+test "every purity has to be above 1 and at most 100, even if it isn't used" with scenarios {
+  with_tool(() => {
+    purity = each("0", "0.000001", "0.999", "1", "100.000001")
+    expect run_edited(`"purity": 98`, `"purity": ` + purity) == bad_purity("catalog[0].purity")
+    expect run_edited(`"1 M", "min_purity": 99.9`, `"1 M", "min_purity": ` + purity)
+      == bad_purity("recipes[0].salts[0].min_purity")
+    expect run_edited(`"2 wt%"`, `"2 wt%", "min_purity": ` + purity)
+      == bad_purity("recipes[1].additives[0].min_purity")
+    expect run_with_rinse(purity, "99") == bad_purity("recipes[2].min_purity")
+    expect run_with_rinse("99", purity) == bad_purity("recipes[2].solvents[0].min_purity")
+  })
+}
+
+test "a purity just above 1 is read, and so is a small concentration or loss" with scenarios {
+  with_tool(() => {
+    expect run_edited(`"purity": 98`, `"purity": 1.000001`) == run_command("plan.json")
+    expect run_with_rinse("1.000001", "1.000001") == run_command("plan.json")
+    expect run_edited("2 wt%", "0.5 wt%").stdout.contains(" 0.308943\n")
+    expect run_edited(`"percent": 2`, `"percent": 0.5`).stdout.contains("VC: 60.552764 g,")
+  })
+}
+
 test "a reader that goes away ends the tool with 141" with scenarios {
   with_tool(() => {
     process = start_command("plan.json")
