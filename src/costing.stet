@@ -71,6 +71,15 @@ spec fn Plan.lacks(self, conversion: Conversion) -> Bool {
   is_lacking_in(@materials, @recipes, conversion)
 }
 
+// This covers the products and recipes that the batch doesn't use, too.
+spec fn Plan.has_purities_above_one(self) -> Bool {
+  every product in @catalog { product.purity > 1 } and every recipe in @recipes {
+    recipe.min_purity > 1 and every ingredient in recipe.ingredients() {
+      if ingredient.min_purity is some(own) { own > 1 }
+    }
+  }
+}
+
 spec fn Job.tests_asked(self) -> [(Text, Text, Count)] {
   @tests.entry_list().map(entry => (@recipe, entry.key, entry.value))
 }
@@ -89,6 +98,9 @@ spec fn tests_charged(charges: [TestCharge]) -> [(Text, Text, Count)] {
 pub fn cost_batch(plan: Plan) -> Costing {
   // A name means one thing, so the claims below can't be met by some other recipe or material.
   claim if succeeds { are_named_apart(plan.materials, plan.recipes) }
+
+  // A purity that's written as a fraction is never taken for a percentage.
+  claim if succeeds { plan.has_purities_above_one() }
 
   // Each mix has its recipe's ingredients, at their required purities, and they add up to it.
   claim if succeeds {
