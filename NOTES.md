@@ -8,8 +8,6 @@
   1 kg at 99.5% and two 100 g at 100%, though one small bottle would make exactly 1095 g. Finding
   such a sharing means searching, and it wouldn't follow the weighing rule, so the bottle stays. If
   the shelf has just those 1095 g, a whole bottle is likewise ordered for one microgram.
-- Should a purity below 1 be refused? It's taken as a percentage like any other. So if 99.9% is
-  written as 0.999 in a recipe, a 98% salt is weighed out with no warning.
 - Is the dry box's setup charged if no recipe in the batch takes any time there? It's taken to be,
   whenever the plan has a `dry_box`, even if the batch is empty.
 
@@ -28,6 +26,7 @@
    materials, dry-box time and tests.
 7. A weigh sheet ends with a total, which is exactly the sum of its weights, stock solutions
    included.
+8. No plan with a purity of 1 or less is ever costed.
 
 ## Other rules
 - A stock solution is held to the strictest purity among its own recipe and all that draw on it.

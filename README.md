@@ -34,6 +34,9 @@ pub fn summary(plan_json: Str) -> Text {
 }
 ```
 
+A `Plan` can't hold a purity that's out of range. In code, such a literal doesn't compile, and a
+number that you work out panics as it's stored, so test it first with `Purity.of`.
+
 ## A plan
 
 Start from [examples/plan.json](examples/plan.json). A field marked ? can be left out.
@@ -55,6 +58,8 @@ Start from [examples/plan.json](examples/plan.json). A field marked ? can be lef
   density, since volumes don't add up when liquids mix.
 - The solvents make up the rest. Each has a `name` and `parts`, by `"mass"`, `"volume"` or
   `"moles"` as `blend_by` says.
+- A purity is a percentage above 1 and at most 100, so write 99.9 and not 0.999. A plan with any
+  other can't be read, even if the batch doesn't use that product or recipe.
 - Any ingredient can have its own `min_purity`, which can raise the recipe's but not lower it.
 - A **stock solution** is a recipe that another one names as an ingredient, by mass or by volume.
   It's mixed once for the batch. A premix that you buy is just a material.
@@ -75,7 +80,7 @@ These are proved of `cost_batch`, for every plan that gets a costing:
   down to a microgram.
 - **Purity.** Nothing is weighed or charged from a product that's less pure than its recipe or the
   ingredient itself requires. A stock solution passes on what each of its uses requires, to any
-  depth.
+  depth. Every purity in the plan is above 1, whether it's used or not.
 - **Weighing.** Each portion that isn't a stock solution has one weighing, from the catalog's
   products of that material. At their real purities it holds the portion's pure mass, with less than
   a microgram over.

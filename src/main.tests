@@ -67,8 +67,7 @@ test "a plan that can't be read says where it's wrong" with scenarios {
     expect run_command("x") == stopped(2, `"x": no such file or folder`)
     expect run_edited("on_hand", "onhand")
       == stopped(2, `"catalog[0]": line 10: onhand isn't allowed here. Did you mean on_hand?`)
-    expect run_edited("99.99", "100.1")
-      == stopped(2, `"catalog[1].purity": must be a percentage above 0 and at most 100`)
+    expect run_edited("99.99", "100.1") == bad_purity("catalog[1].purity")
     expect run_edited("1.32", "0") == stopped(2, `"materials[1].density": must be above 0`)
     expect run_edited("210", "-210") == stopped(2, `"catalog[1].price": can't be negative`)
     expect run_edited("1 M", "1 m") == stopped(

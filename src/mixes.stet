@@ -149,7 +149,7 @@ pub spec fn covers_transfers(
 
 // What has been asked of a recipe so far, which at first is nothing, at the lowest purity.
 spec fn asked(demands: Map<Text, Demand>, name: Str) -> Demand {
-  demands.get(name) else Demand { min_purity: 0.000001 }
+  demands.get(name) else Demand { min_purity: 1.000001 }
 }
 
 pub spec fn Cookbook.converts(self, name: Str, conversion: Conversion) -> Bool {

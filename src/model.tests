@@ -183,7 +183,7 @@ data Line { mix: Text, name: Text, grams: F64, purity: Purity }
 // Returns every ingredient of every mix. A job is a line too, with no mix.
 fn expand(plan: Plan) -> List<Line> {
   var lines = plan.batch.map(job => {
-    Line { mix: "", name: job.recipe, grams: in_grams(job.amount, job.recipe), purity: 1 }
+    Line { mix: "", name: job.recipe, grams: in_grams(job.amount, job.recipe), purity: 1.000001 }
   })
 
   for _, recipe in reverse plan.recipes {
@@ -202,7 +202,7 @@ fn expand(plan: Plan) -> List<Line> {
         mix: recipe.name,
         name: each.name,
         grams,
-        purity: max(purity, each.min_purity else 1),
+        purity: max(purity, each.min_purity else purity),
       })
     }
 
@@ -219,7 +219,7 @@ fn expand(plan: Plan) -> List<Line> {
         mix: recipe.name,
         name: each.name,
         grams: blend * weights[at] / weights.sum(),
-        purity: max(purity, each.min_purity else 1),
+        purity: max(purity, each.min_purity else purity),
       })
     }
   }

@@ -13,8 +13,9 @@ pub type Positive = Number where it > 0, "must be above 0"
 
 pub type Count = Int where it >= 0, "can't be negative"
 
-// A percentage by mass.
-pub type Purity = Number where 0 < it <= 100, "must be a percentage above 0 and at most 100"
+// A percentage by mass. One of 1 or less could be meant as a fraction, so it's ruled out.
+pub type Purity = Number
+  where 1 < it <= 100, "must be a percentage above 1 and at most 100, such as 99.9 for 99.9%"
 
 // 1 and 100%, in a Number's units.
 pub const one = 1_000_000

@@ -10,7 +10,7 @@ cp "$library/examples/plan.json" src/
 
 cat > src/main.stet <<'END'
 import json
-import lab/electrolyte { Amount, Job, Plan, cost_batch }
+import lab/electrolyte { Amount, Job, Number, Plan, cost_batch }
 
 const example: [u8] = embed "plan.json"
 
@@ -21,6 +21,7 @@ fn summary(plan: Plan) -> Text {
 
 fn main() {
   var plan = json.decode_strict<Plan>(example)
+  if Env.args() is [purity] { plan.catalog[0].purity = Number.read(purity) else panic("no number") }
   Console.print(summary(plan))
   plan.batch.push(Job { recipe: "LP57 + 2% VC", amount: Amount { value: 5, unit: :milliliter } })
   Console.print(summary(plan))
@@ -32,3 +33,12 @@ diff - out <<'END'
 350.30 consumed, 425.00 to order
 refused: LP57 + 2% VC has no density, so its volume can't be converted to mass
 END
+
+# A purity that the caller works out is tested as it's put in the plan, so there's nothing to cost.
+if stet run src/main.stet -- 0.999 > out 2> err; then
+  echo "a purity of 0.999 was costed"
+  exit 1
+fi
+
+grep -qF "doesn't meet its type's" err
+test ! -s out
