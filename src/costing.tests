@@ -27,7 +27,11 @@ test "a property that's missing inside a stock solution is refused by name" {
   expect cost_batch(plan) fails :no_molar_mass("LiPF6")
 }
 
-test "an empty batch costs only the dry box's setup" {
-  expect cost_batch(Plan { ..example(), batch: [] })
-    is Costing { consumed_cost: 20, order_cost: 0, .. }
+test "an empty batch has no minutes in the dry box, and no cost" {
+  expect cost_batch(Plan { ..example(), batch: [] }) is Costing {
+    dry_box: DryBoxCharge { minutes: 0, cost: 0 },
+    consumed_cost: 0,
+    order_cost: 0,
+    ..,
+  }
 }
