@@ -196,6 +196,13 @@ pub fn cost_batch(plan: Plan) -> Costing {
       and result.order_cost.units == result.usages.sum(usage => usage.order_cost.units)
   }
 
+  // The project only pays for more than its materials and tests if a mix is made in the dry box.
+  claim if succeeds and result.consumed_cost != result.materials_cost + result.tests_cost {
+    any recipe in plan.recipes {
+      recipe.dry_box_minutes >= 1 and any mix in result.mixes { mix.name == recipe.name }
+    }
+  }
+
   // Nothing is guessed: no job, recipe or product of a costed batch needs a missing property.
   claim if succeeds {
     every gap: Conversion {

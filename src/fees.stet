@@ -11,9 +11,11 @@ pub DryBox is Json
 
 pub data DryBoxCharge { minutes: Count, cost: Money }
 
-// The charge is for the setup and the mixing, at the hourly rate, to the nearest cent.
+// The charge is for the setup and the mixing, at the hourly rate, to the nearest cent. With no
+// mixing there's no setup either.
 internal spec fn DryBoxCharge.is_for(self, dry_box: DryBox?, mixing_minutes: Int) -> Bool {
-  rates = dry_box else return mixing_minutes == 0 and @minutes == 0 and @cost == 0
+  if mixing_minutes == 0 { return @minutes == 0 and @cost == 0 }
+  rates = dry_box else return false
   @minutes == rates.setup_minutes + mixing_minutes
     and -60 < 2 * (@cost.units * 60 - rates.hourly_rate.units * @minutes) <= 60
 }
@@ -22,6 +24,9 @@ internal spec fn DryBoxCharge.is_for(self, dry_box: DryBox?, mixing_minutes: Int
 pub fn charge_dry_box(dry_box: DryBox?, mixing_minutes: [Count]) -> DryBoxCharge {
   claim if succeeds { result.is_for(dry_box, mixing_minutes.sum()) }
   claim if fails { fails Refusal.no_dry_box_rate or fails Refusal.too_large(_) }
+
+  // A dry box that isn't used can't have the batch refused.
+  claim if mixing_minutes.all(minutes => minutes == 0) { succeeds }
 
   // Time is never given away for lack of a rate.
   claim if dry_box is none { succeeds == mixing_minutes.all(minutes => minutes == 0) }

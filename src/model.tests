@@ -305,11 +305,11 @@ fn check_costs(plan: Plan, costing: Costing) {
 fn check_fees(world: World, transfers: [Line], costing: Costing) {
   var minutes = 0, dry_box_cents = 0
   if world.dry_box is some((hourly_cents, setup)) {
-    minutes = setup
     for number, design in world.designs {
       if transfers.any(line => line.name == "R{number}") { minutes += design.minutes }
     }
 
+    if minutes >= 1 { minutes += setup }
     dry_box_cents = (Int(hourly_cents) * minutes + 30) / 60
   }
 
