@@ -8,8 +8,6 @@
   1 kg at 99.5% and two 100 g at 100%, though one small bottle would make exactly 1095 g. Finding
   such a sharing means searching, and it wouldn't follow the weighing rule, so the bottle stays. If
   the shelf has just those 1095 g, a whole bottle is likewise ordered for one microgram.
-- Is the dry box's setup charged if no recipe in the batch takes any time there? It's taken to be,
-  whenever the plan has a `dry_box`, even if the batch is empty.
 
 ## Rules that must always hold
 1. An ingredient that's less pure than my recipe requires is never weighed out or priced, even
@@ -27,6 +25,7 @@
 7. A weigh sheet ends with a total, which is exactly the sum of its weights, stock solutions
    included.
 8. No plan with a purity of 1 or less is ever costed.
+9. My project pays for the dry box only if something in the batch is mixed there.
 
 ## Other rules
 - A stock solution is held to the strictest purity among its own recipe and all that draw on it.
@@ -55,8 +54,10 @@
   material's rows are listed cheapest per pure gram first, whichever was used first.
 - Stock on hand is charged at its catalog price. All prices are in one currency.
 - Each product's charge, and the dry box's, is rounded once to the cent, with half a cent going up.
-- A recipe's dry-box minutes are charged once, whatever its amount, and the setup once for a batch.
-  Minutes without an hourly rate are refused, and so is a test without a fee.
+- A recipe's dry-box minutes are charged once if it's mixed, whatever its amount, and even as a
+  stock solution. The setup is charged once if those come to a minute or more. Otherwise the costing
+  is just as if the plan had no `dry_box`.
+- Minutes without an hourly rate are refused, and so is a test without a fee.
 - A product that's sold or stocked by volume needs its material's density if it's pure enough for the
   batch, even if another product would have been chosen.
 - A recipe that the batch doesn't use isn't converted, so it can't be refused for its ingredients.

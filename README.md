@@ -49,7 +49,7 @@ Start from [examples/plan.json](examples/plan.json). A field marked ? can be lef
 | `recipes` | Each has `name`, `min_purity`, the finished mix's `density`?, `salts`?, `solvents`, `blend_by`, `additives`? and `dry_box_minutes`? |
 | `batch` | Each has `recipe`, the `amount` to end up with, and `tests`?, the number of samples for each test |
 | `transfer_loss`? | The `percent`? and the `residue_grams`? that each transfer out of a mix loses |
-| `dry_box`? | `hourly_rate` and `setup_minutes`? |
+| `dry_box`? | `hourly_rate` and `setup_minutes`?, which are only charged if a mix takes time there |
 | `test_fees`? | Each test's fee for one sample |
 
 - An amount is a number with `mg`, `g`, `kg`, `uL`, `mL`, `L`, `mmol` or `mol`, as in `"50 mL"`.
@@ -85,8 +85,9 @@ These are proved of `cost_batch`, for every plan that gets a costing:
   products of that material. At their real purities it holds the portion's pure mass, with less than
   a microgram over.
 - **Charges.** Each product is charged once, for just the mass that's weighed of it, at its catalog
-  price, to the nearest cent. The dry box is charged for its setup and each mix, and each job's
-  tests at their fees. The totals are the sums of their lines.
+  price, to the nearest cent. If any mix takes time in the dry box, that's charged for its setup and
+  each mix, and otherwise for nothing. Each job's tests are charged at their fees. The totals are
+  the sums of their lines.
 - **The order.** Each product's order is the fewest whole bottles that cover what's weighed of it
   beyond its stock on hand.
 - **Spare bottles.** Without any one bottle, the shelf and the rest of the order have too little of

@@ -20,7 +20,7 @@ internal spec fn DryBoxCharge.is_for(self, dry_box: DryBox?, mixing_minutes: Int
     and -60 < 2 * (@cost.units * 60 - rates.hourly_rate.units * @minutes) <= 60
 }
 
-// Charges by the minute, for the setup and for each mix.
+// Charges by the minute, for the setup and for each mix, if any mix takes time in the dry box.
 pub fn charge_dry_box(dry_box: DryBox?, mixing_minutes: [Count]) -> DryBoxCharge {
   claim if succeeds { result.is_for(dry_box, mixing_minutes.sum()) }
   claim if fails { fails Refusal.no_dry_box_rate or fails Refusal.too_large(_) }
@@ -31,11 +31,9 @@ pub fn charge_dry_box(dry_box: DryBox?, mixing_minutes: [Count]) -> DryBoxCharge
   // Time is never given away for lack of a rate.
   claim if dry_box is none { succeeds == mixing_minutes.all(minutes => minutes == 0) }
 
-  rates = dry_box else {
-    if mixing_minutes.any(minutes => minutes > 0) { fail Refusal.no_dry_box_rate }
-    return DryBoxCharge { minutes: 0, cost: 0 }
-  }
+  if mixing_minutes.all(minutes => minutes == 0) { return DryBoxCharge { minutes: 0, cost: 0 } }
 
+  rates = dry_box else fail Refusal.no_dry_box_rate
   var minutes = rates.setup_minutes
   for more in mixing_minutes {
     minutes = minutes.checked_add(more) else fail Refusal.too_large("the dry box")
