@@ -151,7 +151,6 @@ test "any number of cruder bottles go in that case" {
   expect costing.ordered() == "1 drum + 1 L + 1 S = 2450.00"
 }
 
-// As floats, B's price for a pure gram is the lower one, so its rows come first.
 test "at equal prices for a pure gram, what remains is used in the catalog's order" {
   products = [
     product("A", 99.99, "10 g", 3, on_hand: "10 g"),
@@ -161,7 +160,20 @@ test "at equal prices for a pure gram, what remains is used in the catalog's ord
 
   costing = cost(products, [(14.9985, 99.9), (9.999, 99.9), (899.91, 99)])
   expect costing.ordered() == "1 L = 100.00"
-  expect costing.weighed() == ["5 B + 10 A", "5 L + 5 B", "900 L"]
+  expect costing.weighed() == ["10 A + 5 B", "5 L + 5 B", "900 L"]
+}
+
+// B's bottle holds more when pure, by one part in 10^16.
+test "a product that's cheaper by any amount is used first" {
+  a = product("A", 99.999998, "100 g", 7, on_hand: "10 g")
+  b = product("B", 99.999999, "99.999999 g", 7, on_hand: "10 g")
+  expect cost(each([a, b], [b, a]), [(5, 99)]).weighed() == ["5.000001 B"]
+}
+
+test "if whole bottles cost the same, the product that's cheaper for a pure gram is ordered" {
+  a = product("A", 100, "5 g", 1)
+  b = product("B", 100, "9 g", 1)
+  expect cost(each([a, b], [b, a]), [(1, 99)]).ordered() == "1 B = 1.00"
 }
 
 test "billions of spare bottles are taken out" {

@@ -1,5 +1,6 @@
 import json
 import ./costing { Job, Plan, cost_batch }
+import ./mass { Substance }
 import ./recipes { Recipe, Solvent }
 import ./samples { amount, ec, emc, example_plan, product }
 import ./supplies { Product }
@@ -93,6 +94,66 @@ test "a stock solution's one minute in the dry box is charged with the setup" {
     EMC (EMC-100)   37.781679  30.180000        1   75.00   75.00
     VC (VC-25)       1.235771   0.000000        1  140.00  140.00
     Total to order                                         425.00
+
+    """
+}
+
+fn neat_fec_report(products: [Product], wanted: Str) -> Text {
+  solvents = [Solvent { name: "FEC", parts: 1 }]
+  report(cost_batch(Plan {
+    project: "Ties",
+    materials: [Substance { name: "FEC" }],
+    catalog: products.map(each => Product { ..each, material: "FEC" }),
+    recipes: [Recipe { name: "neat", min_purity: 99.9, solvents, blend_by: :mass }],
+    batch: [Job { recipe: "neat", amount: amount(wanted) }],
+  }))
+}
+
+test "at equal prices, the product that's earlier in the catalog is ordered" {
+  products = [product("F-10", 99.99, "10 g", 6), product("F-25", 99.99, "25 g", 15)]
+  expect neat_fec_report(products, "45 g") == """
+    Project: Ties
+
+    Mix neat: 45.000000 g, for 45.000000 g after transfer losses
+    Ingredient  From  Purity %    Weigh g
+    FEC         F-10     99.99  45.004501
+    Total                       45.004501
+
+    Consumed by the project
+    Item               Quantity   Cost
+    FEC (F-10)      45.004501 g  27.00
+    Total consumed               27.00
+
+    New bottles to order
+    Product          Needed g  On hand g  Bottles  Each   Cost
+    FEC (F-10)      45.004501   0.000000        5  6.00  30.00
+    Total to order                                       30.00
+
+    """
+}
+
+test "at equal prices, the product that's earlier in the catalog is emptied and listed first" {
+  products = [
+    product("F-10", 99.99, "10 g", 3, on_hand: "10 g"),
+    product("F-50", 99.99, "50 g", 15, on_hand: "10 g"),
+  ]
+
+  expect neat_fec_report(products, "14.9985 g") == """
+    Project: Ties
+
+    Mix neat: 14.998500 g, for 14.998500 g after transfer losses
+    Ingredient  From  Purity %    Weigh g
+    FEC         F-10     99.99  10.000000
+    FEC         F-50     99.99   5.000000
+    Total                       15.000000
+
+    Consumed by the project
+    Item               Quantity  Cost
+    FEC (F-10)      10.000000 g  3.00
+    FEC (F-50)       5.000000 g  1.50
+    Total consumed               4.50
+
+    Nothing to order
 
     """
 }
