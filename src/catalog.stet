@@ -8,7 +8,7 @@ import ./refusal { Refusal }
 import ./spares {
   are_strictest_first, each_bottle_is_needed, pure_needed, pure_order, pure_shelf, pure_within,
 }
-import ./supplies { Product, Supply, Usage, is_charged_right, is_ordered_right }
+import ./supplies { Product, Supply, Usage, are_ranked, is_charged_right, is_ordered_right }
 import ./units { Purity }
 
 pub type Catalog {
@@ -424,6 +424,18 @@ fn Catalog.supplies(self, material: Str, min_purity: Purity) -> List<Supply> {
 
   claim if fails refusal { @is_blamed_rightly(refusal) }
   claim if succeeds { can_convert(@products, @materials, material, min_purity) }
+
+  // They're ranked by price and then by position, which follows the catalog.
+  claim if succeeds { are_ranked(result) }
+  claim if succeeds {
+    every supply in result {
+      @products
+          .filter(product => product.material == material)
+          .filter(product => product.purity >= min_purity)
+          .get(supply.position)
+        == supply.product
+    }
+  }
 
   claim if succeeds and @by_material.get(material) is some(listing) {
     every purity: Purity {

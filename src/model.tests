@@ -282,7 +282,7 @@ fn check_pure_parts(plan: Plan, costing: Costing) {
 
 fn check_costs(plan: Plan, costing: Costing) {
   draws = costing.weighings.flat_map(weighing => weighing.draws)
-  var order_cost = 0.0
+  var order_cents = 0
   for product in plan.catalog {
     used = F64(draws.filter(draw => draw.sku == product.sku).sum(draw => draw.mass.units)) / 1e6
     usages = costing.usages.filter(usage => usage.sku == product.sku)
@@ -295,10 +295,10 @@ fn check_costs(plan: Plan, costing: Costing) {
     while F64(bottles) * bottle < shortfall - 1e-9 { bottles += 1 }
     expect usage.bottles_to_order == bottles
     expect (F64(usage.consumed_cost) - F64(product.price) * used / bottle).abs() < 0.005000001
-    order_cost += F64(bottles) * F64(product.price)
+    order_cents += bottles * product.price.units
   }
 
-  expect F64(costing.order_cost) == order_cost
+  expect costing.order_cost.units == order_cents
 }
 
 // The dry box is charged once for each recipe that's drawn on, and a test for each sample.
@@ -560,6 +560,26 @@ fn brimful_plan(seed: u64) -> Plan {
   solvent_plan(products, portions)
 }
 
+// A crowded plan whose products all cost one of two prices for a pure gram, in any size and purity.
+fn tied_plan(seed: u64) -> Plan {
+  var rng = random.new(seed)
+  grades: [Purity] = [100, 99.99, 99.9, 99.5, 96]
+  var plan = crowded_plan(seed)
+  for at, edit product in plan.catalog {
+    grams = [10, 25, 30, 50, 70, 250][rng.below(6)]
+    product.bottle = amount("{grams} g")
+    if at > 0 { product.purity = grades[rng.below(grades.size)] }
+    cents = grams * product.purity.units / 10_000 * [3, 3, 3, 4][rng.below(4)]
+    product.price = SignedMoney.units(cents)
+  }
+
+  plan
+}
+
+fn plans_of_one_material(seeds: [u64]) -> List<Plan> {
+  seeds.flat_map(seed => [crowded_plan(seed), brimful_plan(seed), tied_plan(seed)])
+}
+
 // The micrograms that each portion takes of each product, both in the plan's order.
 type Masses = List<List<Int>>
 
@@ -667,7 +687,7 @@ fn weigh_without_spares(catalog: [Product], portions: [Portion]) -> Masses {
 }
 
 test "what's ordered and weighed agrees with striking one bottle at a time" (seeds: [u64; 8]) {
-  for plan in seeds.flat_map(seed => [crowded_plan(seed), brimful_plan(seed)]) {
+  for plan in plans_of_one_material(seeds) {
     weighings = cost_batch(plan).weighings
     expect weighings.map(weighing => plan.catalog.map(product => {
       weighing.draws.filter(draw => draw.sku == product.sku).sum(draw => draw.mass.units)
@@ -675,8 +695,21 @@ test "what's ordered and weighed agrees with striking one bottle at a time" (see
   }
 }
 
+test "rows are listed cheapest for a pure gram first, and then as in the catalog" (
+  seeds: [u64; 8],
+) {
+  for plan in plans_of_one_material(seeds) {
+    costing = cost_batch(plan)
+    ranked = cheapest_first(plan.catalog).map(at => plan.catalog[at].sku)
+    sheets = costing.weighings.map(weighing => weighing.draws.map(draw => draw.sku))
+    for rows in sheets + [costing.usages.map(usage => usage.sku)] {
+      expect rows == ranked.filter(sku => rows.has(sku))
+    }
+  }
+}
+
 test "no order has a spare bottle, or saves one by using what's too impure" (seeds: [u64; 8]) {
-  for plan in seeds.flat_map(seed => [crowded_plan(seed), brimful_plan(seed)]) {
+  for plan in plans_of_one_material(seeds) {
     costing = cost_batch(plan)
     check_no_bottle_is_spare(plan, costing)
     check_costs(plan, costing)

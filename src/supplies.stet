@@ -63,6 +63,23 @@ pub spec fn are_same_stock(a: [Supply], b: [Supply]) -> Bool {
   a.size == b.size and every at, supply in a { supply == Supply { ..b[at], used: supply.used } }
 }
 
+// A price for a pure gram, times the pure mass of both bottles, so that nothing is divided.
+spec fn Supply.price_against(self, other: Supply) -> Int {
+  @product.price.units * other.bottle.units * other.product.purity.units
+}
+
+// The cheapest for a pure gram come first, and at equal prices those that are earlier in the
+// catalog.
+pub spec fn are_ranked(supplies: [Supply]) -> Bool {
+  every at, later in supplies {
+    every earlier in supplies[..at] {
+      earlier.price_against(later) < later.price_against(earlier)
+        or earlier.price_against(later) == later.price_against(earlier)
+          and earlier.position < later.position
+    }
+  }
+}
+
 // Compares the prices of a pure gram exactly, so that equal ones tie.
 pub fn Supply.is_cheaper_than(self, other: Supply) -> Bool {
   own = (i128(@product.price.units) * other.bottle.units).mul_div(
