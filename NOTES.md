@@ -34,24 +34,26 @@
 - A job's amount, a bottle and the stock on hand are each rounded down to a microgram, so rule 5
   holds to the microgram.
 - Weighing from a bottle loses nothing, and test samples come out of the amount that was asked for.
+- A material's products have one ranking: the cheapest per pure gram first, and at an equal price
+  the one that's earlier in the catalog. Prices are compared exactly, by a bottle's whole micrograms.
 - A material's strictest portions are served first. Each uses what's pure enough on the shelf or
-  left in bottles that are already on the order, cheapest per pure gram first. So one portion may be
-  weighed from several products.
+  left in bottles that are already on the order, by that ranking. So one portion may be weighed from
+  several products.
 - A shortfall is ordered from the product whose whole bottles cost least for all that's still needed
-  at that purity. This isn't a search of every combination, so a cheaper order may exist.
+  at that purity, and the ranking settles a tie. This isn't a search of every combination, so a
+  cheaper order may exist.
 - Spare bottles are then taken out one at a time until none is left: the highest price first, and at
   equal prices the product that's later in the catalog. A bottle is spare if the shelf and the rest
   of the order can still supply every weighing at its required purity.
 - A material that loses a bottle is weighed and charged again, from what remains. Its strictest
   portions go first, and otherwise they follow the sheets. Each takes what's pure enough from the
-  shelf, and only then from the new bottles. Within each of those it takes the cheapest per pure
-  gram first, and at a tie the product that's earlier in the catalog.
+  shelf, and only then from the new bottles. Within each of those it follows the ranking.
 - If a portion can't be weighed by that rule even from the whole order, as rounding can cause when
   bottles are just emptied, then all that require its purity or more keep their first weighings and
   their bottles. The other portions are weighed again from the cruder products alone, so that those
   can still lose their spare bottles.
 - A portion has one row for each product, whether it comes from the shelf or a new bottle. A
-  material's rows are listed cheapest per pure gram first, whichever was used first.
+  material's rows follow the ranking, in the report and the JSON, whichever was used first.
 - Stock on hand is charged at its catalog price. All prices are in one currency.
 - Each product's charge, and the dry box's, is rounded once to the cent, with half a cent going up.
 - A recipe's dry-box minutes are charged once if it's mixed, whatever its amount, and even as a

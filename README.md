@@ -100,6 +100,9 @@ These are proved of `cost_batch`, for every plan that gets a costing:
 If a plan is refused for a density or a molar mass, it's proved that what's named does lack it, and
 that one of the plan's jobs, recipes or products would need it.
 
+It's also proved that a material's products are ranked by their exact price for a pure gram, and at
+equal prices as they are in the catalog.
+
 The proofs stop there. They'd all hold if every plan were refused for some other reason. These are
 only tested, on generated batches, with a slow model for the masses, the choices and the refusals:
 - A sound plan gets its costing. It's only refused for a purity that no product meets, or for a
@@ -107,7 +110,8 @@ only tested, on generated batches, with a slow model for the masses, the choices
 - How a mix is divided among its ingredients, by their concentrations and parts. That includes
   blends by mass, volume and moles, and stock solutions as solvents, salts and additives.
 - Which products are chosen, that the shelf is used before ordering, which spare bottles go, and how
-  the rest is then weighed.
+  the rest is then weighed. That includes that the weighings, the order and the rows follow the
+  ranking.
 - The printed report has every weight, charge and bottle of the costing, and a sheet's total is the
   exact sum of its weights.
 - No plan's numbers cause a panic.

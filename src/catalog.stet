@@ -8,7 +8,7 @@ import ./refusal { Refusal }
 import ./spares {
   are_strictest_first, each_bottle_is_needed, pure_needed, pure_order, pure_shelf, pure_within,
 }
-import ./supplies { Product, Supply, Usage, are_ranked, is_charged_right, is_ordered_right }
+import ./supplies { Product, Supply, Usage, are_ranked, is_charged_right, is_ordered_right, rank }
 import ./units { Purity }
 
 pub type Catalog {
@@ -406,8 +406,9 @@ fn hand_out(edit weighings: List<Weighing>, positions: [Int], draws: [List<Draw>
   }
 }
 
-// Returns a material's products of at least this purity, cheapest first. The others are left out
-// before they're converted, so that one that can't be used can't have the batch refused either.
+// Returns a material's products of at least this purity, in the order that weighing, ordering and
+// the rows all prefer them. The others are left out before they're converted, so that one that
+// can't be used can't have the batch refused either.
 fn Catalog.supplies(self, material: Str, min_purity: Purity) -> List<Supply> {
   claim if succeeds {
     are_unused(result) and result.all_distinct(supply => supply.product.sku)
@@ -457,7 +458,10 @@ fn Catalog.supplies(self, material: Str, min_purity: Purity) -> List<Supply> {
     }
 
     invariant every at, supply in supplies {
-      supply.product == products[at] and supply.is_of(listing.material) and supply.used == 0
+      supply.product == products[at]
+        and supply.position == at
+        and supply.is_of(listing.material)
+        and supply.used == 0
     }
 
     supplies.push(Supply(product, listing.material, position))
@@ -474,11 +478,6 @@ fn Catalog.supplies(self, material: Str, min_purity: Purity) -> List<Supply> {
     shelf_is_listed(supplies, @products, listing.material, min_purity, purity)
   }
 
-  supplies.sorted_by(price_of_pure_mass)
-}
-
-// This ranks the rows and the first choice of products. It can split a tie that's exact in
-// `Supply.is_cheaper_than`, so swapping one for the other would change some orders.
-fn price_of_pure_mass(supply: Supply) -> F64 {
-  F64(supply.product.price) / (F64(supply.bottle) * F64(supply.product.purity))
+  rank(edit supplies)
+  supplies
 }

@@ -81,8 +81,8 @@ fn mass_holding(pure: i128, purity: Purity, name: Str) -> Grams {
   grams(pure.div_round(purity.units, :ceiling) else never, name)
 }
 
-// Returns the position of the supply whose new bottles hold `pure` for the least money. The earlier
-// one wins a tie.
+// Returns the position of the supply whose new bottles hold `pure` for the least money. A tie goes
+// to the one that's earlier in `supplies`, which are ranked by their price for a pure gram.
 fn cheapest_to_order(supplies: [Supply], portion: Portion, pure: i128) -> Int {
   require pure > 0
   claim if succeeds {

@@ -45,6 +45,6 @@ test "a less pure product needs more bottles" {
   expect pick_from(products, 25) == [0, 25]
 }
 
-test "the earlier of two equal offers is ordered" {
+test "of two equal offers, the one that's ranked first is ordered" {
   expect pick_from([product("A", 100, "5 g", 1), product("B", 100, "9 g", 1)], 1) == [1, 0]
 }

@@ -251,9 +251,7 @@ fn lots_of(supplies: [Supply]) -> List<Lot> {
     if supply.bottles_to_order() > 0 { lots.push(Lot { supply: at, is_new: true }) }
   }
 
-  // The sorts are stable, so each one breaks the ties of the next.
-  lots.sort_by(lot => supplies[lot.supply].position)
-  lots.sort_with((a, b) => supplies[a.supply].is_cheaper_than(supplies[b.supply]))
+  // The sort is stable, so the shelf and the new bottles each stay in the order of `supplies`.
   lots.sort_by(lot => lot.is_new)
   for rank in 0..lots.size {
     invariant are_lots_of(supplies, lots)

@@ -80,14 +80,73 @@ pub spec fn are_ranked(supplies: [Supply]) -> Bool {
   }
 }
 
-// Compares the prices of a pure gram exactly, so that equal ones tie.
-pub fn Supply.is_cheaper_than(self, other: Supply) -> Bool {
-  own = (i128(@product.price.units) * other.bottle.units).mul_div(
-    other.product.purity.units, @product.purity.units, :floor,
-  )
+// Sorts supplies that are in the catalog's order. No other code compares prices for a pure gram.
+pub fn rank(edit supplies: List<Supply>) {
+  proved require every at, supply in supplies { supply.position == at }
+  claim is_permutation(supplies, old supplies) and are_ranked(supplies)
 
-  // A result that's too large for an i128 is larger than the other side.
-  own is some(scaled) and scaled < i128(other.product.price.units) * @bottle.units
+  prove every a in supplies {
+    every b in supplies {
+      every c in supplies {
+        not a.is_cheaper_than(c) or a.is_cheaper_than(b) or b.is_cheaper_than(c)
+      }
+    }
+  } by {
+    prices_are_in_order(a, b, c)
+  }
+
+  // The sort is stable, so equal prices stay in the catalog's order.
+  supplies.sort_with((a, b) => a.is_cheaper_than(b))
+  prove every j in 0..supplies.size {
+    every i in 0..j {
+      supplies[i].is_cheaper_than(supplies[j]) or supplies[i].position < supplies[j].position
+    }
+  } by {
+    tied_items_kept_order(supplies, old supplies, i, j, (a, b) => a.is_cheaper_than(b))
+  }
+}
+
+// Compares the prices of a pure gram exactly, so that equal ones tie.
+fn Supply.is_cheaper_than(self, other: Supply) -> Bool {
+  claim result == (@price_against(other) < other.price_against(self))
+
+  own = i128(@product.price.units) * other.bottle.units
+  others = i128(other.product.price.units) * @bottle.units
+  (purity, other_purity) = (@product.purity.units, other.product.purity.units)
+
+  // Either side could overflow if it were multiplied by its purity, so one is scaled down instead.
+  if other_purity <= purity {
+    (own.mul_div(other_purity, purity, :floor) else never) < others
+  } else {
+    own < (others.mul_div(purity, other_purity, :ceiling) else never)
+  }
+}
+
+// If a is cheaper than c, then any b is dearer than a or cheaper than c, as sorting requires.
+proof fn prices_are_in_order(a: Supply, b: Supply, c: Supply) {
+  claim if a.price_against(c) < c.price_against(a) {
+    a.price_against(b) < b.price_against(a) or b.price_against(c) < c.price_against(b)
+  }
+
+  fractions_are_in_order(
+    a.product.price.units,
+    a.bottle.units * a.product.purity.units,
+    b.product.price.units,
+    b.bottle.units * b.product.purity.units,
+    c.product.price.units,
+    c.bottle.units * c.product.purity.units,
+  )
+}
+
+proof fn fractions_are_in_order(a: Int, x: Int, b: Int, y: Int, c: Int, z: Int) {
+  require x > 0, y > 0, z > 0
+  claim if a * z < c * x { a * y < b * x or b * z < c * y }
+
+  if a * y >= b * x and b * z >= c * y {
+    prove a * y * z >= b * x * z
+    prove b * z * x >= c * y * x
+    prove (a * z - c * x) * y >= 0
+  }
 }
 
 spec fn is_covered(supply: Supply, bottles: Int) -> Bool {
