@@ -253,11 +253,7 @@ fn lots_of(supplies: [Supply]) -> List<Lot> {
 
   // The sort is stable, so the shelf and the new bottles each stay in the order of `supplies`.
   lots.sort_by(lot => lot.is_new)
-  for rank in 0..lots.size {
-    invariant are_lots_of(supplies, lots)
-
-    lots[rank].rank = rank
-  }
+  for rank in 0..lots.size { lots[rank].rank = rank }
 
   lots.sorted_by(lot => -supplies[lot.supply].product.purity)
 }

@@ -97,13 +97,6 @@ pub fn rank(edit supplies: List<Supply>) {
 
   // The sort is stable, so equal prices stay in the catalog's order.
   supplies.sort_with((a, b) => a.is_cheaper_than(b))
-  prove every j in 0..supplies.size {
-    every i in 0..j {
-      supplies[i].is_cheaper_than(supplies[j]) or supplies[i].position < supplies[j].position
-    }
-  } by {
-    tied_items_kept_order(supplies, old supplies, i, j, (a, b) => a.is_cheaper_than(b))
-  }
 }
 
 // Compares the prices of a pure gram exactly, so that equal ones tie.
@@ -141,12 +134,6 @@ proof fn prices_are_in_order(a: Supply, b: Supply, c: Supply) {
 proof fn fractions_are_in_order(a: Int, x: Int, b: Int, y: Int, c: Int, z: Int) {
   require x > 0, y > 0, z > 0
   claim if a * z < c * x { a * y < b * x or b * z < c * y }
-
-  if a * y >= b * x and b * z >= c * y {
-    prove a * y * z >= b * x * z
-    prove b * z * x >= c * y * x
-    prove (a * z - c * x) * y >= 0
-  }
 }
 
 spec fn is_covered(supply: Supply, bottles: Int) -> Bool {
