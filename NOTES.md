@@ -1,19 +1,14 @@
 # Notes
 
 ## Open questions
-- Is a bottle spare if the rest only covers the batch by rounding differently? It's taken not to be.
-  A bottle goes if the weighing rule below can do without it, and each weighing rounds up to a
-  microgram. If the rest has several purities, and less than a microgram for each weighing to spare,
-  another sharing might still just fit, which rule 2 would count. For 150 g and 945 g, the order is
-  1 kg at 99.5% and two 100 g at 100%, though one small bottle would make exactly 1095 g. Finding
-  such a sharing means searching, and it wouldn't follow the weighing rule, so the bottle stays. If
-  the shelf has just those 1095 g, a whole bottle is likewise ordered for one microgram.
+None.
 
 ## Rules that must always hold
 1. An ingredient that's less pure than my recipe requires is never weighed out or priced, even
    inside a stock solution, or to save a bottle.
 2. My order is whole bottles. It and my shelf cover the batch, and if I strike any one bottle off
-   the order they don't, however the rest is shared out.
+   the order they don't. A bottle isn't spare if the weighing rule below needs it, because each
+   weighing rounds up to a microgram, even if another sharing of the rest would just fit.
 3. If a conversion needs a density or a molar mass that I didn't give, nothing is guessed. The batch
    is refused, and I'm told which ingredient lacks it.
 4. No mass appears or vanishes: the pure parts of a mix's ingredients add up to the mass in its
@@ -44,7 +39,7 @@
   cheaper order may exist.
 - Spare bottles are then taken out one at a time until none is left: the highest price first, and at
   equal prices the product that's later in the catalog. A bottle is spare if the shelf and the rest
-  of the order can still supply every weighing at its required purity.
+  of the order can still supply every weighing at its required purity, by the next rule.
 - A material that loses a bottle is weighed and charged again, from what remains. Its strictest
   portions go first, and otherwise they follow the sheets. Each takes what's pure enough from the
   shelf, and only then from the new bottles. Within each of those it follows the ranking.

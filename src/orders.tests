@@ -123,8 +123,8 @@ test "a bottle stays if it's needed for what the weighings round up" {
   expect cost(products, [(50, 99.9), (949, 99)]).ordered() == "1 L + 1 S = 450.00"
 }
 
-// This is the open question in NOTES.md. One L and one S hold exactly 1095 g when pure, but the
-// first mix's 150.753769 g of L is rounded up.
+// Rule 2 in NOTES.md allows this. One L and one S hold exactly 1095 g when pure, but the first
+// mix's 150.753769 g of L is rounded up.
 test "a bottle stays if only the rounding of the prescribed weighings needs it" {
   products = [small(), large(99.5)]
   expect cost(products, [(150, 99), (945, 99)]).ordered() == "1 L + 2 S = 500.00"
