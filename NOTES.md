@@ -25,12 +25,14 @@ None.
 ## Other rules
 - A stock solution is held to the strictest purity among its own recipe and all that draw on it.
 - Each batch entry, and each use of a stock solution, is one transfer. The percentage comes off
-  what's drawn, and then the residue. The mix is scaled up to cover both, so its makeup is unchanged.
+  what's drawn, and then the residue. The mix is scaled up to cover both, so its makeup is
+  unchanged.
 - A job's amount, a bottle and the stock on hand are each rounded down to a microgram, so rule 5
   holds to the microgram.
 - Weighing from a bottle loses nothing, and test samples come out of the amount that was asked for.
 - A material's products have one ranking: the cheapest per pure gram first, and at an equal price
-  the one that's earlier in the catalog. Prices are compared exactly, by a bottle's whole micrograms.
+  the one that's earlier in the catalog. Prices are compared exactly, by a bottle's whole
+  micrograms.
 - A material's strictest portions are served first. Each uses what's pure enough on the shelf or
   left in bottles that are already on the order, by that ranking. So one portion may be weighed from
   several products.
@@ -55,10 +57,10 @@ None.
   stock solution. The setup is charged once if those come to a minute or more. Otherwise the costing
   is just as if the plan had no `dry_box`.
 - Minutes without an hourly rate are refused, and so is a test without a fee.
-- A product that's sold or stocked by volume needs its material's density if it's pure enough for the
-  batch, even if another product would have been chosen.
+- A product that's sold or stocked by volume needs its material's density if it's pure enough for
+  the batch, even if another product would have been chosen.
 - A recipe that the batch doesn't use isn't converted, so it can't be refused for its ingredients.
 - These are also refused: a repeated name or SKU, a name that isn't defined, a recipe that's made
-  from itself, solutes that leave no room for solvent, and a job, a portion or a bottle that comes to
-  nothing at the microgram. Names are compared exactly, and only the first problem is reported.
+  from itself, solutes that leave no room for solvent, and a job, a portion or a bottle that comes
+  to nothing at the microgram. Names are compared exactly, and only the first problem is reported.
 - An unknown field in a plan is an error.
