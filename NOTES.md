@@ -21,9 +21,28 @@ None.
    included.
 8. No plan with a purity of 1 or less is ever costed.
 9. My project pays for the dry box only if something in the batch is mixed there.
+10. If I follow the sheets, each final ingredient is in its mix at the concentration that I asked
+    for, from all sources together, apart from rounding to micrograms.
 
 ## Other rules
 - A stock solution is held to the strictest purity among its own recipe and all that draw on it.
+- A final's own purity follows its material into every stock that the mix pours, and into any premix
+  there that lists it. A stock is mixed once, so its other uses get that purity too.
+- Top-ups and makeups come from the recipes' exact figures, and not from the rounded weights. So a
+  top-up that's too small to pour still counts in the makeup's figures, though it adds no row.
+- A top-up of exactly half a microgram over goes to the even one, as any salt or additive does.
+- A top-up under a microgram is only left out if the other ingredients bring some of that material.
+  Otherwise it's rounded like any portion, and refused if it comes to nothing.
+- A `from` may be weaker than the solvent, and then it dilutes the mix. One that names the
+  ingredient itself is the same as none.
+- The batch uses whatever a `from` names, since the top-up is worked out from its figures. So that
+  can be refused for its figures even if none is poured, though not for its products or its weights.
+- A refusal for too much names a final that the other ingredients exceed before any top-up is added.
+  If there's no such final, it says that no amounts reach the finals, and lists them.
+- A premix's contents are converted whenever the batch uses it, since the makeup needs them. Ones
+  that repeat a material add up, and an empty `contains` is the same as none. A premix that lists
+  all of its mass has no rest.
+- An M that doesn't fit in 64 bits is a dash.
 - Each batch entry, and each use of a stock solution, is one transfer. The percentage comes off
   what's drawn, and then the residue. The mix is scaled up to cover both, so its makeup is
   unchanged.
@@ -59,7 +78,8 @@ None.
 - Minutes without an hourly rate are refused, and so is a test without a fee.
 - A product that's sold or stocked by volume needs its material's density if it's pure enough for
   the batch, even if another product would have been chosen.
-- A recipe that the batch doesn't use isn't converted, so it can't be refused for its ingredients.
+- A recipe or a premix that the batch doesn't use isn't converted, so it can't be refused for its
+  ingredients.
 - These are also refused: a repeated name or SKU, a name that isn't defined, a recipe that's made
   from itself, solutes that leave no room for solvent, and a job, a portion or a bottle that comes
   to nothing at the microgram. Names are compared exactly, and only the first problem is reported.
