@@ -1,0 +1,77 @@
+// Exact fractions of any size, for the figures that a stock solution passes on to its uses.
+import big { Integer }
+import ./units { Number, one }
+
+// It's in its lowest terms, with a denominator above 0, so `==` compares values.
+pub type Fraction { numerator: Integer, denominator: Integer }
+
+pub fn Fraction.new(numerator: i128, denominator: i128 = 1) -> Fraction {
+  require denominator > 0
+
+  reduced(Integer.from_i128(numerator), Integer.from_i128(denominator))
+}
+
+pub fn Fraction.from_number(number: Number) -> Fraction { Fraction(number.units, one) }
+
+fn reduced(numerator: Integer, denominator: Integer) -> Fraction {
+  common = gcd(numerator, denominator)
+  Fraction { numerator: quotient(numerator, common), denominator: quotient(denominator, common) }
+}
+
+pub fn Fraction.sign(self) -> Int { @numerator.sign() }
+
+pub fn Fraction.is_below(self, other: Fraction) -> Bool {
+  @numerator.mul(other.denominator).compare(other.numerator.mul(@denominator)) < 0
+}
+
+// `plus` and `times` cancel before they multiply. That's much faster than reducing their results if
+// one side is long and the other is short, as with a deep stock solution and its share of a mix.
+pub fn Fraction.plus(self, other: Fraction) -> Fraction {
+  shared = gcd(@denominator, other.denominator)
+  own = quotient(@denominator, shared)
+  sum = @numerator.mul(quotient(other.denominator, shared)).add(other.numerator.mul(own))
+  common = gcd(sum, shared)
+  Fraction {
+    numerator: quotient(sum, common),
+    denominator: own.mul(quotient(other.denominator, common)),
+  }
+}
+
+pub fn Fraction.minus(self, other: Fraction) -> Fraction {
+  @plus(Fraction { numerator: other.numerator.neg(), denominator: other.denominator })
+}
+
+pub fn Fraction.times(self, other: Fraction) -> Fraction {
+  first = gcd(@numerator, other.denominator)
+  second = gcd(other.numerator, @denominator)
+  Fraction {
+    numerator: quotient(@numerator, first).mul(quotient(other.numerator, second)),
+    denominator: quotient(@denominator, second).mul(quotient(other.denominator, first)),
+  }
+}
+
+pub fn Fraction.over(self, other: Fraction) -> Fraction {
+  require other.sign() != 0
+
+  @times(Fraction {
+    numerator: other.denominator.mul_int(other.sign()),
+    denominator: other.numerator.abs(),
+  })
+}
+
+// Returns a whole number, or none if it doesn't fit in an Int.
+pub fn Fraction.rounded(self, rounding: Round) -> Int? {
+  quotient(@numerator, @denominator, rounding).to_int()
+}
+
+pub fn sum(fractions: [Fraction]) -> Fraction {
+  var total = Fraction(0)
+  for fraction in fractions { total = total.plus(fraction) }
+  total
+}
+
+fn gcd(a: Integer, b: Integer) -> Integer { a.magnitude.gcd(b.magnitude).to_integer() }
+
+fn quotient(a: Integer, b: Integer, rounding: Round = :floor) -> Integer {
+  a.div_rounded(b, rounding) else panic("no divisor here is 0")
+}

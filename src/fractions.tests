@@ -1,0 +1,24 @@
+type Denominator = Int where 1 <= it <= 1_000_000_000_000
+
+test "arithmetic agrees with cross-multiplying" (a: i32, x: Denominator, b: i32, y: Denominator) {
+  (first, second) = (Fraction(a, x), Fraction(b, y))
+  expect first.plus(second) == Fraction(i128(a) * y + i128(b) * x, i128(x) * y)
+  expect first.minus(second) == Fraction(i128(a) * y - i128(b) * x, i128(x) * y)
+  expect first.times(second) == Fraction(i128(a) * b, i128(x) * y)
+  expect first.is_below(second) == (i128(a) * y < i128(b) * x)
+  expect b == 0 or first.over(second).times(second) == first
+}
+
+test "equal values are equal fractions" {
+  expect Fraction(-6, 4) == Fraction(-3, 2) and Fraction(0, 7) == Fraction(0)
+  expect Fraction(1, 3) != Fraction(1, 4)
+  expect Fraction.from_number(1.25) == Fraction(5, 4)
+  expect sum([Fraction(1, 2), Fraction(1, 3), Fraction(1, 6)]) == Fraction(1)
+}
+
+test "nothing is lost beyond 128 bits" {
+  var power = Fraction(1)
+  for _ in 0..100 { power = power.times(Fraction(97, 3)) }
+  expect power.rounded(:floor) is none
+  expect power.plus(Fraction(5, 2)).minus(power).rounded(:half_even) == 2
+}
