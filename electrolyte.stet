@@ -7,6 +7,7 @@ import ./src/costing
 import ./src/draws
 import ./src/fees
 import ./src/losses
+import ./src/makeups
 import ./src/mass
 import ./src/mixes
 import ./src/recipes
@@ -36,6 +37,7 @@ pub type Costing = costing.Costing
 pub type Mix = mixes.Mix
 pub type Demand = mixes.Demand
 pub type Portion = recipes.Portion
+pub type Constituent = makeups.Constituent
 pub type Weighing = catalog.Weighing
 pub type Draw = draws.Draw
 pub type Usage = supplies.Usage
@@ -53,6 +55,7 @@ pub type Grams = units.Grams
 pub type SignedGrams = units.SignedGrams
 pub type Money = units.Money
 pub type SignedMoney = units.SignedMoney
+pub type Figure = makeups.Figure
 pub type Number = units.Number
 pub type NonNegative = units.NonNegative
 pub type Positive = units.Positive

@@ -1,6 +1,5 @@
 // Exact fractions of any size, for the figures that a stock solution passes on to its uses.
 import big { Integer }
-import ./units { Number, one }
 
 // It's in its lowest terms, with a denominator above 0, so `==` compares values.
 pub type Fraction { numerator: Integer, denominator: Integer }
@@ -10,8 +9,6 @@ pub fn Fraction.new(numerator: i128, denominator: i128 = 1) -> Fraction {
 
   reduced(Integer.from_i128(numerator), Integer.from_i128(denominator))
 }
-
-pub fn Fraction.from_number(number: Number) -> Fraction { Fraction(number.units, one) }
 
 fn reduced(numerator: Integer, denominator: Integer) -> Fraction {
   common = gcd(numerator, denominator)

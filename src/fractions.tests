@@ -12,7 +12,6 @@ test "arithmetic agrees with cross-multiplying" (a: i32, x: Denominator, b: i32,
 test "equal values are equal fractions" {
   expect Fraction(-6, 4) == Fraction(-3, 2) and Fraction(0, 7) == Fraction(0)
   expect Fraction(1, 3) != Fraction(1, 4)
-  expect Fraction.from_number(1.25) == Fraction(5, 4)
   expect sum([Fraction(1, 2), Fraction(1, 3), Fraction(1, 6)]) == Fraction(1)
 }
 

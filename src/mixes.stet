@@ -1,5 +1,6 @@
 // Works out what to mix for a batch, including the stock solutions that its recipes are made from.
 import ./losses { TransferLoss }
+import ./makeups { Constituent, makeups }
 import ./mass { Conversion, Substance, add_grams, blamed_by, mass_of, micrograms_in }
 import ./recipes { Portion, Recipe, are_portions_of, is_lacking }
 import ./refusal { Refusal }
@@ -80,7 +81,13 @@ pub data Demand {
 }
 
 // Each recipe is mixed once, however many targets and other mixes draw on it.
-pub data Mix { name: Text, demand: Demand, portions: List<Portion>, dry_box_minutes: Count }
+pub data Mix {
+  name: Text,
+  demand: Demand,
+  portions: List<Portion>,
+  dry_box_minutes: Count,
+  makeup: List<Constituent>,
+}
 
 // The portions add up to the mix, and each is held to the mix's purity.
 pub spec fn is_divided_right(mix: Mix) -> Bool {
@@ -252,11 +259,12 @@ pub fn Cookbook.mixes(self, targets: [Target], loss: TransferLoss) -> List<Mix> 
     }
 
     @draw_on_stocks(edit demands, portions, loss)
-    mixes.push(Mix { name, demand, portions, dry_box_minutes: recipe.dry_box_minutes })
+    mixes.push(Mix { name, demand, portions, dry_box_minutes: recipe.dry_box_minutes, makeup: [] })
   }
 
-  in_order = mixes.reversed()
+  var in_order = mixes.reversed()
   prove every at, name in order { in_order[at].name == name }
+  for at, makeup in take makeups(in_order, @recipes, @substances) { in_order[at].makeup = makeup }
   in_order
 }
 

@@ -479,7 +479,7 @@ fn refusal_of(plan: Plan) -> Refusal? {
 
 type Omissions = List<Omission> where 1 <= it.size <= 3
 
-test "a missing property is refused by name if it's needed, and otherwise changes nothing" (
+test "a missing property is refused by name if it's needed, and otherwise only costs an M" (
   world: World,
   omissions: Omissions,
 ) {
@@ -508,7 +508,18 @@ test "a missing property is refused by name if it's needed, and otherwise change
 
   expect refusal_of(plan) == refusal_of(restored)
   costing = cost_batch(restored) catch :not_pure_enough(_, _) { return }
-  expect cost_batch(plan) == costing
+  expect cost_batch(plan) == with_dashes(costing, plan)
+}
+
+// Takes out each M of a makeup that this plan lacks a property for.
+fn with_dashes(take costing: Costing, plan: Plan) -> Costing {
+  for edit mix in costing.mixes {
+    for edit row in mix.makeup {
+      if not plan.gaps([(mix.name, :volume), (row.name, :moles)]).is_empty() { row.molar = none }
+    }
+  }
+
+  costing
 }
 
 // One material in bottles of many sizes, where the larger ones tend to be cheaper by the gram.

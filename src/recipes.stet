@@ -146,7 +146,7 @@ fn Recipe.solute_portions(self, total: Grams, substances: Map<Text, Substance>) 
   })
 }
 
-fn Solute.is_molal(self) -> Bool { @concentration.scale is :molal }
+internal fn Solute.is_molal(self) -> Bool { @concentration.scale is :molal }
 
 // Returns the mass of the solvents, which molal solutes are measured against.
 fn Recipe.blend_mass(self, total: Grams, substances: Map<Text, Substance>) -> Grams {
@@ -264,6 +264,6 @@ fn Recipe.portion(self, name: Str, mass: Grams, own_purity: Purity?) -> Portion 
   Portion { name, mass, min_purity: max(@min_purity, own_purity else @min_purity) }
 }
 
-fn Recipe.ingredient(self, name: Str, substances: Map<Text, Substance>) -> read Substance {
+internal fn Recipe.ingredient(self, name: Str, substances: Map<Text, Substance>) -> read Substance {
   substances.get(name) else fail Refusal.unknown_ingredient(@name, name)
 }

@@ -42,6 +42,11 @@ pub fn lp57() -> Recipe {
   }
 }
 
+// A recipe with one solvent, and nothing else.
+pub fn made_from(name: Str, solvent: Str) -> Recipe {
+  Recipe { name, min_purity: 99, solvents: [Solvent { name: solvent, parts: 1 }], blend_by: :mass }
+}
+
 // A plan with a mix of EC alone for each mass and purity.
 pub fn solvent_plan(products: [Product], portions: [(Grams, Purity)]) -> Plan {
   var plan = Plan { project: "EC", materials: [ec], catalog: products, recipes: [], batch: [] }

@@ -24,6 +24,9 @@ diff "$(dirname "$example")/report.txt" out
 
 expect_exit 0 "$PROGRAM" --json "$example"
 expect_text out '"consumed_cost": 350.30'
+expect_text out '"wt_percent": 12.406,'
+expect_text out '"molar": 1.000'
+expect_text out '"molar": null'
 
 sed 's/, "density": 1.006//' "$example" > no-density.json
 expect_exit 1 "$PROGRAM" - < no-density.json

@@ -1,0 +1,89 @@
+// What a recipe is made of, from its figures alone. Nothing here depends on how much is mixed.
+import ./fractions { Fraction, sum }
+import ./mass { Substance, grams_per }
+import ./recipes { Recipe, Solute }
+import ./units { Concentration, one }
+
+// Each material's fraction of the mass.
+pub type Composition = Map<Text, Fraction>
+
+// The compositions of stock solutions, by name. Any other ingredient is all one material.
+pub type Mixtures = Map<Text, Composition>
+
+// An ingredient, and its fraction of some mass.
+pub data Part { name: Text, fraction: Fraction }
+
+// A recipe's figures, as fractions by mass.
+pub data Formula {
+  dosed: List<Part>,   // the solutes that are a set fraction of the mix
+  filler: List<Part>,  // the solvents and the molal solutes, as fractions of the rest
+}
+
+pub fn Formula.new(recipe: Recipe, substances: Map<Text, Substance>) -> Formula {
+  var dosed = List<Part>(), molal = List<Part>()
+  for solute in recipe.salts + recipe.additives {
+    part = Part { name: solute.name, fraction: fraction_of(solute, recipe, substances) }
+    if solute.is_molal() { molal.push(part) } else { dosed.push(part) }
+  }
+
+  solvents = recipe.solvents.map(solvent => {
+    factor = grams_per(recipe.blend_by, recipe.ingredient(solvent.name, substances))
+    Part { name: solvent.name, fraction: Fraction(i128(solvent.parts.units) * factor.units) }
+  })
+
+  Formula { dosed, filler: normalized(molal + normalized(solvents)) }
+}
+
+// Returns the solute's mass over that of the mix, or if it's molal, of the solvents.
+fn fraction_of(solute: Solute, recipe: Recipe, substances: Map<Text, Substance>) -> Fraction {
+  mass_fraction(
+    solute.concentration,
+    recipe.ingredient(solute.name, substances),
+    recipe.substance(),
+  )
+}
+
+fn mass_fraction(concentration: Concentration, solute: Substance, basis: Substance) -> Fraction {
+  Concentration { value, scale } = concentration
+  Fraction(
+    i128(value.units) * grams_per(scale.solute, solute).units,
+    i128(scale.per) * one * grams_per(scale.basis, basis).units,
+  )
+}
+
+pub fn Formula.composition(self, mixtures: Mixtures) -> Composition {
+  rest = Fraction(1).minus(total(@dosed))
+  combined(@dosed + scaled(@filler, rest), mixtures)
+}
+
+// Adds up what the parts bring of each material.
+fn combined(parts: [Part], mixtures: Mixtures) -> Composition {
+  var composition = Composition()
+  for part in parts {
+    if mixtures.get(part.name) is some(contents) {
+      for material, within in contents {
+        add(edit composition, material, within.times(part.fraction))
+      }
+    } else {
+      add(edit composition, part.name, part.fraction)
+    }
+  }
+
+  composition
+}
+
+fn add(edit composition: Composition, material: Str, take more: Fraction) {
+  composition[material] = if composition.get(material) is some(so_far) {
+    so_far.plus(more)
+  } else {
+    more
+  }
+}
+
+fn total(parts: [Part]) -> Fraction { sum(parts.map(part => part.fraction)) }
+
+fn scaled(parts: [Part], factor: Fraction) -> List<Part> {
+  parts.map(part => Part { name: part.name, fraction: part.fraction.times(factor) })
+}
+
+fn normalized(parts: [Part]) -> List<Part> { scaled(parts, Fraction(1).over(total(parts))) }

@@ -1,0 +1,44 @@
+import ./losses { TransferLoss }
+import ./mixes { Cookbook, Target }
+import ./recipes { Solvent }
+import ./samples { amount, ec, emc, lipf6, lp57, made_from, solute, vc }
+
+// Returns the makeup of 10 g of the last recipe.
+fn makeup_of(recipes: [Recipe], materials: [Substance] = [lipf6, ec, emc, vc]) -> Text {
+  target = Target { recipe: recipes[recipes.size - 1].name, amount: amount("10 g") }
+  mixes = Cookbook(materials, recipes).mixes([target], TransferLoss {})
+  mixes[mixes.size - 1].makeup
+    .map(row => { "{row.name} {row.wt_percent} {row.molar?.text() else "-"}" })
+    .join(", ")
+}
+
+test "a makeup follows the materials, and has M if there's a density and a molar mass" {
+  with_vc = Recipe { ..made_from("A", "LP57"), additives: [solute("VC", "2 wt%")] }
+  expect makeup_of([lp57()]) == "LiPF6 12.659 1.000, EC 26.202 3.571, EMC 61.139 7.048"
+  expect makeup_of([lp57(), with_vc]) == "LiPF6 12.406 -, EC 25.678 -, EMC 59.916 -, VC 2.000 -"
+  expect makeup_of([lp57(), Recipe { ..with_vc, density: 1.2 }], [vc, emc, lipf6, ec])
+    == "VC 2.000 -, EMC 59.916 6.907, LiPF6 12.406 0.980, EC 25.678 3.499"
+}
+
+test "a molal salt is measured against the solvents" {
+  recipe = Recipe {
+    ..made_from("A", "EC"),
+    salts: [solute("LiPF6", "2 mol/kg")],
+    additives: [solute("VC", "50 wt%")],
+  }
+
+  expect makeup_of([recipe]) == "LiPF6 11.651 -, EC 38.349 -, VC 50.000 -"
+}
+
+test "an exact half goes up, even if it comes by way of thirds" {
+  stock = Recipe { ..made_from("A", "EC"), additives: [solute("VC", "0.0375 wt%")] }
+  solvents = [Solvent { name: "A", parts: 1 }, Solvent { name: "EC", parts: 2 }]
+  expect makeup_of([stock, Recipe { ..made_from("B", "A"), solvents }]) == "EC 99.988 -, VC 0.013 -"
+  expect makeup_of([Recipe { ..lp57(), salts: [solute("LiPF6", "1.0005 M")] }])
+    .starts_with("LiPF6 12.665 1.001,")
+}
+
+test "an M that doesn't fit is a dash, and no refusal" {
+  dense = Recipe { ..made_from("A", "EC"), density: 9_000_000_000_000 }
+  expect makeup_of([dense], [Substance { name: "EC", molar_mass: 0.000001 }]) == "EC 100.000 -"
+}
