@@ -13,6 +13,13 @@ VC          VC-25               99.5   1.235771
 LP57        stock solution            60.250000
 Total                                 61.485771
 
+Makeup of LP57 + 2% VC
+Material     wt%  M
+LiPF6     12.406  -
+EC        25.678  -
+EMC       59.916  -
+VC         2.000  -
+
 Consumed by the project
 Item                             Quantity    Cost
 LiPF6 (PF-4N)                 15.598948 g  131.03

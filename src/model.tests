@@ -772,18 +772,24 @@ fn weights_for(mix: Mix, costing: Costing) -> List<Text> {
   rows
 }
 
-test "the report prints every weight, charge and bottle of the costing" (world: World) {
+test "the report prints every weight, makeup, charge and bottle of the costing" (world: World) {
   costing = cost_batch(world.plan()) catch :not_pure_enough(_, _) { return }
   printed = report(costing)
-  sections = printed.split_text("\n\n")
-  expect sections.size == costing.mixes.size + 3
-  for at, mix in costing.mixes {
-    sheet = sections[at + 1]
+  var sections = printed.split_text("\n\n").list()
+  for mix in costing.mixes {
+    sheet = sections.remove(1)
     expect sheet.starts_with("Mix {mix.name}: {mix.demand.mass} g, for {mix.demand.wanted} g ")
     rows = rows_of(sheet)
     expect rows[..rows.size - 1] == weights_for(mix, costing)
+    if mix.portions.all(portion => Chemical.from_name(portion.name) is not none) { continue }
+
+    makeup = sections.remove(1)
+    expect makeup.starts_with("Makeup of {mix.name}\n")
+    expect rows_of(makeup)
+      == mix.makeup.map(row => "{row.name} {row.wt_percent} {row.molar?.text() else "-"}")
   }
 
+  expect sections.size == 3
   var charges =
     costing.usages.map(each => "{each.material} ({each.sku}) {each.used} g {each.consumed_cost}")
   DryBoxCharge { minutes, cost } = costing.dry_box

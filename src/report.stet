@@ -11,7 +11,9 @@ pub fn report(costing: Costing) -> Text {
   weighings = costing.weighings.group_by(weighing => weighing.mix)
   var sections: List<Text> = ["Project: {replace_control_chars(costing.project)}\n"]
   for mix in costing.mixes {
-    sections.push(weigh_sheet(mix, weighings.get(mix.name) else []))
+    own = weighings.get(mix.name) else []
+    sections.push(weigh_sheet(mix, own))
+    if own.size < mix.portions.size { sections.push(makeup(mix)) }
   }
 
   sections.push(charges(costing))
@@ -42,6 +44,15 @@ fn weigh_sheet(mix: Mix, weighings: [Weighing]) -> Text {
   name = replace_control_chars(mix.name)
   "Mix {name}: {mix.demand.mass} g, for {mix.demand.wanted} g after transfer losses\n"
     + format_table(rows, [:left, :left, :right, :right])
+}
+
+fn makeup(mix: Mix) -> Text {
+  var rows: List<List<Text>> = [["Material", "wt%", "M"]]
+  for each in mix.makeup {
+    rows.push([each.name, "{each.wt_percent}", each.molar?.text() else "-"])
+  }
+
+  "Makeup of {replace_control_chars(mix.name)}\n" + format_table(rows, [:left, :right, :right])
 }
 
 fn charges(costing: Costing) -> Text {

@@ -79,6 +79,13 @@ test "a stock solution's one minute in the dry box is charged with the setup" {
     LP57        stock solution            60.250000
     Total                                 61.485771
 
+    Makeup of LP57 + 2% VC
+    Material     wt%  M
+    LiPF6     12.406  -
+    EC        25.678  -
+    EMC       59.916  -
+    VC         2.000  -
+
     Consumed by the project
     Item               Quantity    Cost
     LiPF6 (PF-4N)    7.815623 g   65.65
