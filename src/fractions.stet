@@ -10,6 +10,11 @@ pub fn Fraction.new(numerator: i128, denominator: i128 = 1) -> Fraction {
   reduced(Integer.from_i128(numerator), Integer.from_i128(denominator))
 }
 
+// Returns `count` in the last of this many binary places.
+pub fn Fraction.binary(count: Int, bits: Size) -> Fraction {
+  reduced(Integer.from_int(count), Integer.from_int(1).shl(bits))
+}
+
 fn reduced(numerator: Integer, denominator: Integer) -> Fraction {
   common = gcd(numerator, denominator)
   Fraction { numerator: quotient(numerator, common), denominator: quotient(denominator, common) }
@@ -59,6 +64,13 @@ pub fn Fraction.over(self, other: Fraction) -> Fraction {
 // Returns a whole number, or none if it doesn't fit in an Int.
 pub fn Fraction.rounded(self, rounding: Round) -> Int? {
   quotient(@numerator, @denominator, rounding).to_int()
+}
+
+// Rounds down to this many binary places, unless it's as short already. Returns true if it did.
+pub fn Fraction.cut_to(edit self, bits: Size) -> Bool {
+  if @denominator.magnitude.bit_length() <= bits + 1 { return false }
+  self = reduced(quotient(@numerator.shl(bits), @denominator), Integer.from_int(1).shl(bits))
+  true
 }
 
 pub fn sum(fractions: [Fraction]) -> Fraction {

@@ -21,3 +21,11 @@ test "nothing is lost beyond 128 bits" {
   expect power.rounded(:floor) is none
   expect power.plus(Fraction(5, 2)).minus(power).rounded(:half_even) == 2
 }
+
+test "a cut loses less than its last place, and never adds" (a: i32, x: Denominator) {
+  exact = Fraction(a, x)
+  var short = copy exact
+  expect short.cut_to(8) == (short != exact)
+  expect not exact.is_below(short) and exact.is_below(short.plus(Fraction.binary(1, 8)))
+  expect not short.cut_to(8)
+}

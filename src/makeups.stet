@@ -20,17 +20,54 @@ pub fn makeups(
   recipes: Map<Text, Recipe>,
   substances: Map<Text, Substance>,
 ) -> List<List<Constituent>> {
-  var mixtures = Mixtures(), rows = List<List<Constituent>>()
+  // Exact fractions get longer with each stock solution that they pass through, so that a deep plan
+  // would take quadratic time. They're cut short instead, unless that could change a figure.
+  var bits: Size = 100
+  loop {
+    if makeups_within(bits, mixes, recipes, substances) is some(settled) { return settled }
+    bits *= 2
+  }
+}
+
+// Returns none if a figure takes more than this many binary places to settle.
+fn makeups_within(
+  bits: Size,
+  mixes: [Mix],
+  recipes: Map<Text, Recipe>,
+  substances: Map<Text, Substance>,
+) -> List<List<Constituent>>? {
+  var mixtures = Mixtures(), all_rows = List<List<Constituent>>()
+  var cuts = 0  // Each can leave a fraction too low by one in its last place.
   for mix in mixes {
     recipe = recipes[mix.name]
-    composition = Formula(recipe, substances).composition(mixtures)
-    materials = composition.keys()
-      .sorted_by(name => substances.position(name) else panic("it's been converted"))
-    rows.push(materials.map(name => constituent(substances[name], composition[name], recipe)))
+    var composition = Formula(recipe, substances).composition(mixtures)
+    margin = Fraction.binary(cuts, bits)
+    var rows = List<Constituent>()
+    for material in materials_in(composition, substances) {
+      low = composition[material.name]
+      row = constituent(material, low, recipe)
+      if cuts > 0 and row != constituent(material, low.plus(margin), recipe) { return none }
+      rows.push(row)
+    }
+
+    for _, edit fraction in composition {
+      if fraction.cut_to(bits) { cuts += 1 }
+    }
+
+    all_rows.push(rows)
     mixtures[mix.name] = composition
   }
 
-  rows
+  all_rows
+}
+
+// Lists them in the plan's order.
+fn materials_in(
+  composition: Composition,
+  substances: Map<Text, Substance>,
+) -> List<read Substance> {
+  positions = composition.map((name, _) => substances.position(name) else panic("it was converted"))
+  positions.sorted().map(at => substances.value_at(at))
 }
 
 fn constituent(material: Substance, fraction: Fraction, mix: Recipe) -> Constituent {

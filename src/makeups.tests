@@ -42,3 +42,23 @@ test "an M that doesn't fit is a dash, and no refusal" {
   dense = Recipe { ..made_from("A", "EC"), density: 9_000_000_000_000 }
   expect makeup_of([dense], [Substance { name: "EC", molar_mass: 0.000001 }]) == "EC 100.000 -"
 }
+
+test "an exact half goes up, even if it comes by way of very long fractions" {
+  // Each of A and B has the VC that the other lacks, and C is half of each.
+  var recipes: List<Recipe> = [
+    Recipe { ..made_from("A0", "EC"), additives: [solute("VC", "0.025 wt%")] },
+    made_from("B0", "EC"),
+  ]
+
+  for depth in 1..=60 {
+    (a, b) = ("A{depth - 1}", "B{depth - 1}")
+    for (name, most, least) in [("A{depth}", a, b), ("B{depth}", b, a)] {
+      solvents = [Solvent { name: most, parts: 100 }, Solvent { name: least, parts: 1 }]
+      recipes.push(Recipe { ..made_from(name, most), solvents })
+    }
+  }
+
+  solvents = [Solvent { name: "A60", parts: 1 }, Solvent { name: "B60", parts: 1 }]
+  recipes.push(Recipe { ..made_from("C", "A60"), solvents })
+  expect makeup_of(recipes) == "EC 99.988 -, VC 0.013 -"
+}

@@ -3,18 +3,21 @@
 set -eu
 
 # Prints a plan with this many recipes and products, and a job of 10 g for each recipe. If the third
-# argument is 1, each recipe is made from the one before it.
+# argument is 1, each recipe is made from the one before it. A fourth is a list of additives.
 plan() {
-  awk -v recipes="$1" -v products="$2" -v is_chain="$3" 'BEGIN {
-    printf "{\"project\": \"large\", \"materials\": [{\"name\": \"EC\"}], \"catalog\": ["
+  awk -v recipes="$1" -v products="$2" -v is_chain="$3" -v additives="${4:-[]}" 'BEGIN {
+    printf "{\"project\": \"large\", \"materials\": [{\"name\": \"EC\"}, {\"name\": \"VC\"}],"
+    printf "\"catalog\": [{\"sku\": \"V\", \"material\": \"VC\", \"purity\": 100,"
+    printf "\"bottle\": \"1 kg\", \"price\": 0}"
     for (i = 0; i < products; i++) {
-      printf "%s{\"sku\": \"P%d\", \"material\": \"EC\", \"purity\": 100,", i ? "," : "", i
+      printf ",{\"sku\": \"P%d\", \"material\": \"EC\", \"purity\": 100,", i
       printf "\"bottle\": \"100 g\", \"price\": %d, \"on_hand\": \"5 g\"}", 10 + i
     }
     printf "], \"recipes\": ["
     for (i = 0; i < recipes; i++) {
       base = is_chain && i ? "R" (i - 1) : "EC"
       printf "%s{\"name\": \"R%d\", \"min_purity\": 99, \"blend_by\": \"mass\",", i ? "," : "", i
+      printf "\"additives\": %s,", additives
       printf "\"solvents\": [{\"name\": \"%s\", \"parts\": 1}]}", base
     }
     printf "], \"batch\": ["
@@ -33,6 +36,15 @@ expect_order() {
 plan 100000 20 1 > deep.json
 "$PROGRAM" deep.json > out
 expect_order 99990.00
+
+expect_row() {
+  grep -A 3 "^Makeup of $1\$" out | grep -q "^$2  *$3 " || { echo "expected $3% $2 in $1"; exit 1; }
+}
+
+# Adding 0.001 wt% of VC at each depth leaves 0.99999 to the power of 100,000 of EC, or about 1/e.
+plan 100000 20 1 '[{"name": "VC", "concentration": "0.001 wt%"}]' > diluted.json
+"$PROGRAM" diluted.json > out
+expect_row R99999 EC 36.788
 
 # 20,000 recipes need 200,000 g. The shelf has 5,000 g in 1,000 products, so that's 1,950 bottles.
 plan 20000 1000 0 > wide.json
