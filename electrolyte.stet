@@ -24,6 +24,7 @@ pub type Refusal = refusal.Refusal
 pub type Plan = costing.Plan
 pub type Job = costing.Job
 pub type Substance = mass.Substance
+pub type Content = mass.Content
 pub type Product = supplies.Product
 pub type Recipe = recipes.Recipe
 pub type Solute = recipes.Solute

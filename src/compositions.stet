@@ -1,13 +1,16 @@
-// What a recipe is made of, from its figures alone. Nothing here depends on how much is mixed.
+// What a recipe or a premix is made of, from its figures alone. Nothing here depends on how much is
+// mixed.
 import ./fractions { Fraction, sum }
 import ./mass { Substance, grams_per }
 import ./recipes { Recipe, Solute }
+import ./refusal { Refusal }
 import ./units { Concentration, one }
 
-// Each material's fraction of the mass.
+// Each material's fraction of the mass. A premix's name stands for the rest that it doesn't list.
 pub type Composition = Map<Text, Fraction>
 
-// The compositions of stock solutions, by name. Any other ingredient is all one material.
+// The compositions of stock solutions and premixes, by name. Any other ingredient is all one
+// material.
 pub type Mixtures = Map<Text, Composition>
 
 // An ingredient, and its fraction of some mass.
@@ -54,6 +57,47 @@ fn mass_fraction(concentration: Concentration, solute: Substance, basis: Substan
 pub fn Formula.composition(self, mixtures: Mixtures) -> Composition {
   rest = Fraction(1).minus(total(@dosed))
   combined(@dosed + scaled(@filler, rest), mixtures)
+}
+
+// Adds the premixes that a recipe names.
+pub fn add_premixes(
+  edit mixtures: Mixtures,
+  recipe: Recipe,
+  recipes: Map<Text, Recipe>,
+  substances: Map<Text, Substance>,
+) {
+  for name in recipe.ingredient_names() {
+    ingredient = recipe.ingredient(name, substances)
+    if ingredient.is_premix() and not mixtures.has(name) {
+      mixtures[name] = premix_composition(ingredient, recipes, substances)
+    }
+  }
+}
+
+fn premix_composition(
+  premix: Substance,
+  recipes: Map<Text, Recipe>,
+  substances: Map<Text, Substance>,
+) -> Composition {
+  var composition = Composition()
+  for content in premix.contains {
+    if content.concentration.scale is :molal {
+      fail Refusal.molal_content(premix.name, content.name)
+    }
+
+    material =
+      substances.get(content.name) else fail Refusal.not_plain_content(premix.name, content.name)
+    if material.is_premix() or recipes.has(content.name) {
+      fail Refusal.not_plain_content(premix.name, content.name)
+    }
+
+    add(edit composition, content.name, mass_fraction(content.concentration, material, premix))
+  }
+
+  rest = Fraction(1).minus(sum(composition.values()))
+  if rest.sign() < 0 { fail Refusal.overfull_premix(premix.name) }
+  if rest.sign() > 0 { composition[premix.name] = rest }
+  composition
 }
 
 // Adds up what the parts bring of each material.

@@ -1,6 +1,6 @@
-// Lists what each finished mix holds, through its stock solutions.
+// Lists what each finished mix holds, through its stock solutions and premixes.
 import json { Json }
-import ./compositions { Composition, Formula, Mixtures }
+import ./compositions { Composition, Formula, Mixtures, add_premixes }
 import ./fractions { Fraction }
 import ./mass { Substance }
 import ./mixes { Mix }
@@ -40,6 +40,7 @@ fn makeups_within(
   var cuts = 0  // Each can leave a fraction too low by one in its last place.
   for mix in mixes {
     recipe = recipes[mix.name]
+    add_premixes(edit mixtures, recipe, recipes, substances)
     var composition = Formula(recipe, substances).composition(mixtures)
     margin = Fraction.binary(cuts, bits)
     var rows = List<Constituent>()
@@ -71,10 +72,11 @@ fn materials_in(
 }
 
 fn constituent(material: Substance, fraction: Fraction, mix: Recipe) -> Constituent {
-  Constituent {
-    name: material.name,
-    wt_percent: figure(fraction.times(Fraction(100))) else fail Refusal.too_large(mix.name),
-    molar: molarity(material, fraction, mix),
+  wt_percent = figure(fraction.times(Fraction(100))) else fail Refusal.too_large(mix.name)
+  if material.is_premix() {
+    Constituent { name: "rest of {material.name}", wt_percent, molar: none }
+  } else {
+    Constituent { name: material.name, wt_percent, molar: molarity(material, fraction, mix) }
   }
 }
 

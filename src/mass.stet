@@ -1,16 +1,22 @@
 // Converts volumes and moles to mass.
 import json { Json }
 import ./refusal { Refusal }
-import ./units { Amount, Grams, Measure, Positive, SignedGrams, one }
+import ./units { Amount, Concentration, Grams, Measure, Positive, SignedGrams, one }
 
 // A chemical, or a mix of them. A property is only needed if a conversion uses it.
 pub data Substance {
   name: Text,
   density: Positive? = none,     // g/mL
   molar_mass: Positive? = none,  // g/mol
+  contains: List<Content> = [],  // These make it a premix.
 }
 
+// How much of a material a premix's pure mass has.
+pub data Content { name: Text, concentration: Concentration }
+
 pub Substance is Json
+
+internal fn Substance.is_premix(self) -> Bool { not @contains.is_empty() }
 
 // An amount of something, in this measure, has to be turned into a mass.
 pub spec data Conversion { name: Text, measure: Measure }

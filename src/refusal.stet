@@ -14,6 +14,9 @@ pub type Refusal =
   | contains_itself(Text)
   | unknown_ingredient(recipe: Text, ingredient: Text)
   | no_room_for_solvent(Text)
+  | molal_content(premix: Text, content: Text)
+  | not_plain_content(premix: Text, content: Text)
+  | overfull_premix(Text)
   | too_small(Text)  // A mass comes to less than a microgram.
   | too_large(Text)  // A mass or a cost doesn't fit in 64 bits.
 
@@ -35,6 +38,11 @@ pub Refusal is Shown {
         "{recipe} calls for {ingredient}, which isn't a material or a recipe"
       :no_room_for_solvent(recipe) =>
         "the salts and additives of {recipe} leave no room for solvent"
+      :molal_content(premix, content) =>
+        "the premix {premix} gives its {content} in mol/kg, and not in M, wt% or vol%"
+      :not_plain_content(premix, content) =>
+        "the premix {premix} contains {content}, which isn't a material without contents"
+      :overfull_premix(premix) => "the contents of the premix {premix} exceed its mass"
       :too_small(name) => "an amount of {name} comes to less than a microgram"
       :too_large(name) => "the numbers for {name} are too large to work with"
     }

@@ -13,7 +13,7 @@ pub fn report(costing: Costing) -> Text {
   for mix in costing.mixes {
     own = weighings.get(mix.name) else []
     sections.push(weigh_sheet(mix, own))
-    if own.size < mix.portions.size { sections.push(makeup(mix)) }
+    if pours_a_mixture(mix, own) { sections.push(makeup(mix)) }
   }
 
   sections.push(charges(costing))
@@ -44,6 +44,13 @@ fn weigh_sheet(mix: Mix, weighings: [Weighing]) -> Text {
   name = replace_control_chars(mix.name)
   "Mix {name}: {mix.demand.mass} g, for {mix.demand.wanted} g after transfer losses\n"
     + format_table(rows, [:left, :left, :right, :right])
+}
+
+// A stock solution has no weighing, and a premix has no row under its own name in the makeup.
+fn pours_a_mixture(mix: Mix, weighings: [Weighing]) -> Bool {
+  if weighings.size < mix.portions.size { return true }
+  listed = Set.of(mix.makeup.map(row => row.name))
+  mix.portions.any(portion => not listed.has(portion.name))
 }
 
 fn makeup(mix: Mix) -> Text {

@@ -2,7 +2,7 @@ import json
 import ./costing { Job, Plan, cost_batch }
 import ./mass { Substance }
 import ./recipes { Recipe, Solvent }
-import ./samples { amount, ec, emc, example_plan, product }
+import ./samples { amount, ec, emc, example_plan, lipf6, made_from, premix, product }
 import ./supplies { Product }
 
 test "a sheet's total is exact even if it's beyond 64 bits of micrograms" {
@@ -159,6 +159,38 @@ test "at equal prices, the product that's earlier in the catalog is emptied and 
     FEC (F-10)      10.000000 g  3.00
     FEC (F-50)       5.000000 g  1.50
     Total consumed               4.50
+
+    Nothing to order
+
+    """
+}
+
+test "a premix is weighed and charged as one material, and its mix has a makeup" {
+  plan = Plan {
+    project: "Bought",
+    materials: [lipf6, premix("LP30", [("LiPF6", "1 M")])],
+    catalog: [Product { ..product("LP", 99, "100 g", 200, on_hand: "20 g"), material: "LP30" }],
+    recipes: [made_from("fill", "LP30")],
+    batch: [Job { recipe: "fill", amount: amount("9.9 g") }],
+  }
+
+  expect report(cost_batch(plan)) == """
+    Project: Bought
+
+    Mix fill: 9.900000 g, for 9.900000 g after transfer losses
+    Ingredient  From  Purity %    Weigh g
+    LP30        LP          99  10.000000
+    Total                       10.000000
+
+    Makeup of fill
+    Material         wt%  M
+    LiPF6         11.868  -
+    rest of LP30  88.132  -
+
+    Consumed by the project
+    Item               Quantity   Cost
+    LP30 (LP)       10.000000 g  20.00
+    Total consumed               20.00
 
     Nothing to order
 

@@ -1,6 +1,6 @@
 // Values and helpers that several modules' tests share.
 import ./costing { Job, Plan }
-import ./mass { Substance }
+import ./mass { Content, Substance }
 import ./recipes { Recipe, Solute, Solvent }
 import ./supplies { Product }
 import ./units { Amount, Concentration, Grams, Money, Purity }
@@ -29,6 +29,14 @@ pub const lipf6 = Substance { name: "LiPF6", molar_mass: 151.905 }
 pub const ec = Substance { name: "EC", density: 1.32, molar_mass: 88.06 }
 pub const emc = Substance { name: "EMC", density: 1.006, molar_mass: 104.1 }
 pub const vc = Substance { name: "VC", density: 1.355 }
+
+pub fn premix(name: Str, contents: [(Str, Str)]) -> Substance {
+  contains = contents.map(((material, text)) => {
+    Content { name: material, concentration: solute(material, text).concentration }
+  })
+
+  Substance { name, density: 1.28, contains }
+}
 
 // 1 M LiPF6 in EC:EMC at 3:7 by mass.
 pub fn lp57() -> Recipe {
