@@ -16,7 +16,7 @@ pub type Mixtures = Map<Text, Composition>
 // An ingredient, and its fraction of some mass.
 pub data Part { name: Text, fraction: Fraction }
 
-// A recipe's figures, as fractions by mass.
+// A recipe's figures, as fractions by mass. Its top-ups are dosed once they've been worked out.
 pub data Formula {
   dosed: List<Part>,   // the solutes that are a set fraction of the mix
   filler: List<Part>,  // the solvents and the molal solutes, as fractions of the rest
@@ -25,6 +25,7 @@ pub data Formula {
 pub fn Formula.new(recipe: Recipe, substances: Map<Text, Substance>) -> Formula {
   var dosed = List<Part>(), molal = List<Part>()
   for solute in recipe.salts + recipe.additives {
+    if solute.final { continue }
     part = Part { name: solute.name, fraction: fraction_of(solute, recipe, substances) }
     if solute.is_molal() { molal.push(part) } else { dosed.push(part) }
   }
@@ -38,7 +39,7 @@ pub fn Formula.new(recipe: Recipe, substances: Map<Text, Substance>) -> Formula 
 }
 
 // Returns the solute's mass over that of the mix, or if it's molal, of the solvents.
-fn fraction_of(solute: Solute, recipe: Recipe, substances: Map<Text, Substance>) -> Fraction {
+pub fn fraction_of(solute: Solute, recipe: Recipe, substances: Map<Text, Substance>) -> Fraction {
   mass_fraction(
     solute.concentration,
     recipe.ingredient(solute.name, substances),
@@ -101,7 +102,7 @@ fn premix_composition(
 }
 
 // Adds up what the parts bring of each material.
-fn combined(parts: [Part], mixtures: Mixtures) -> Composition {
+pub fn combined(parts: [Part], mixtures: Mixtures) -> Composition {
   var composition = Composition()
   for part in parts {
     if mixtures.get(part.name) is some(contents) {
@@ -116,6 +117,10 @@ fn combined(parts: [Part], mixtures: Mixtures) -> Composition {
   composition
 }
 
+pub fn amount_in(composition: Composition, material: Str) -> Fraction {
+  composition.get(material) else Fraction(0)
+}
+
 fn add(edit composition: Composition, material: Str, take more: Fraction) {
   composition[material] = if composition.get(material) is some(so_far) {
     so_far.plus(more)
@@ -124,7 +129,7 @@ fn add(edit composition: Composition, material: Str, take more: Fraction) {
   }
 }
 
-fn total(parts: [Part]) -> Fraction { sum(parts.map(part => part.fraction)) }
+pub fn total(parts: [Part]) -> Fraction { sum(parts.map(part => part.fraction)) }
 
 fn scaled(parts: [Part], factor: Fraction) -> List<Part> {
   parts.map(part => Part { name: part.name, fraction: part.fraction.times(factor) })

@@ -14,9 +14,11 @@ pub data Constituent { name: Text, wt_percent: Figure, molar: Figure? }
 
 pub Constituent is Json { writes_null = true }
 
-// Returns each mix's makeup. A stock solution has to come ahead of its uses.
+// Returns each mix's makeup. A stock solution has to come ahead of its uses. `topped_up` has the
+// composition of any mix with a final.
 pub fn makeups(
   mixes: [Mix],
+  topped_up: Mixtures,
   recipes: Map<Text, Recipe>,
   substances: Map<Text, Substance>,
 ) -> List<List<Constituent>> {
@@ -24,7 +26,10 @@ pub fn makeups(
   // would take quadratic time. They're cut short instead, unless that could change a figure.
   var bits: Size = 100
   loop {
-    if makeups_within(bits, mixes, recipes, substances) is some(settled) { return settled }
+    if makeups_within(bits, mixes, topped_up, recipes, substances) is some(settled) {
+      return settled
+    }
+
     bits *= 2
   }
 }
@@ -33,15 +38,17 @@ pub fn makeups(
 fn makeups_within(
   bits: Size,
   mixes: [Mix],
+  topped_up: Mixtures,
   recipes: Map<Text, Recipe>,
   substances: Map<Text, Substance>,
 ) -> List<List<Constituent>>? {
-  var mixtures = Mixtures(), all_rows = List<List<Constituent>>()
+  var mixtures = copy topped_up, all_rows = List<List<Constituent>>()
   var cuts = 0  // Each can leave a fraction too low by one in its last place.
   for mix in mixes {
     recipe = recipes[mix.name]
     add_premixes(edit mixtures, recipe, recipes, substances)
-    var composition = Formula(recipe, substances).composition(mixtures)
+    var composition =
+      mixtures.swap_remove(mix.name) else Formula(recipe, substances).composition(mixtures)
     margin = Fraction.binary(cuts, bits)
     var rows = List<Constituent>()
     for material in materials_in(composition, substances) {

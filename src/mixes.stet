@@ -1,4 +1,5 @@
 // Works out what to mix for a batch, including the stock solutions that its recipes are made from.
+import ./finals { Finals }
 import ./losses { TransferLoss }
 import ./makeups { Constituent, makeups }
 import ./mass { Conversion, Substance, add_grams, blamed_by, mass_of, micrograms_in }
@@ -208,8 +209,10 @@ pub fn Cookbook.mixes(self, targets: [Target], loss: TransferLoss) -> List<Mix> 
 
   var demands = @demands_of(targets, loss)
 
-  // Going backward, a mix is sized only after everything that draws on it.
   order = @mixing_order(targets)
+  finals = Finals(order, @recipes, @substances)
+
+  // Going backward, a mix is sized only after everything that draws on it.
   var mixes = List<Mix>()
   for at, name in reverse order {
     invariant mixes.size == order.size - at
@@ -249,7 +252,7 @@ pub fn Cookbook.mixes(self, targets: [Target], loss: TransferLoss) -> List<Mix> 
     min_purity = max(@recipes[name].min_purity, demands[name].min_purity)
     demand = Demand { ..demands[name], min_purity }
     recipe = Recipe { ..copy @recipes[name], min_purity }
-    portions = recipe.portions(demand.mass, @substances)
+    portions = finals.portions(recipe, demand.mass, @substances)
     prove every portion in portions {
       if @is_recipe(portion.name) { @draws_on(name, portion.name) }
     }
@@ -264,7 +267,10 @@ pub fn Cookbook.mixes(self, targets: [Target], loss: TransferLoss) -> List<Mix> 
 
   var in_order = mixes.reversed()
   prove every at, name in order { in_order[at].name == name }
-  for at, makeup in take makeups(in_order, @recipes, @substances) { in_order[at].makeup = makeup }
+  for at, makeup in take makeups(in_order, finals.mixtures, @recipes, @substances) {
+    in_order[at].makeup = makeup
+  }
+
   in_order
 }
 

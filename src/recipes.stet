@@ -17,7 +17,13 @@ pub data Recipe {
 }
 
 // An ingredient's own `min_purity` can raise its recipe's, but never lowers it.
-pub data Solute { name: Text, concentration: Concentration, min_purity: Purity? = none }
+pub data Solute {
+  name: Text,
+  concentration: Concentration,
+  min_purity: Purity? = none,
+  final: Bool = false,  // The concentration counts what the other ingredients bring.
+}
+
 pub data Solvent { name: Text, parts: Positive, min_purity: Purity? = none }
 pub type Blend = List<Solvent> where it.size > 0, "must have a solvent"
 
@@ -38,6 +44,10 @@ internal fn Recipe.ingredient_names(self) -> List<Text> {
   claim every at, name in result { name == @ingredients()[at].name }
 
   (@salts + @additives).map(solute => solute.name) + @solvents.map(solvent => solvent.name)
+}
+
+internal fn Recipe.finals(self) -> List<Solute> {
+  (@salts + @additives).filter(solute => solute.final)
 }
 
 // A salt, an additive or a solvent, as its recipe lists it.
@@ -89,8 +99,14 @@ spec fn Recipe.is_among(self, substances: Map<Text, Substance>) -> Bool {
     and every name, substance in substances { substance.name == name }
 }
 
-// Divides `total` among the salts, the additives and the solvents, in that order.
-internal fn Recipe.portions(self, total: Grams, substances: Map<Text, Substance>) -> List<Portion> {
+// Divides `total` among the salts, the additives and the solvents, in that order. `top_ups` has the
+// mass to pour for each final, which may be 0.
+internal fn Recipe.portions(
+  self,
+  total: Grams,
+  substances: Map<Text, Substance>,
+  top_ups: Map<Text, Grams>,
+) -> List<Portion> {
   proved require @is_among(substances)
   claim if succeeds { are_portions_of(@ingredients(), result) }
   claim if succeeds { result.sum(portion => portion.mass.units) == total.units }
@@ -109,18 +125,24 @@ internal fn Recipe.portions(self, total: Grams, substances: Map<Text, Substance>
   }
 
   if total == 0 { fail Refusal.too_small(@name) }
-  solutes = @solute_portions(total, substances)
+  solutes = @solute_portions(total, substances, top_ups)
   portions = solutes + @solvent_portions(@left_over(total, solutes), substances)
 
   // An ingredient that rounds to nothing would be silently missing from the mix.
-  if portions.first_where(portion => portion.mass == 0) is some(empty) {
-    fail Refusal.too_small(empty.name)
+  listed = @salts + @additives
+  for at, portion in portions {
+    if portion.mass == 0 and listed.get(at)?.final != true { fail Refusal.too_small(portion.name) }
   }
 
   portions
 }
 
-fn Recipe.solute_portions(self, total: Grams, substances: Map<Text, Substance>) -> List<Portion> {
+fn Recipe.solute_portions(
+  self,
+  total: Grams,
+  substances: Map<Text, Substance>,
+  top_ups: Map<Text, Grams>,
+) -> List<Portion> {
   proved require @is_among(substances)
   spec listed = @salts + @additives
   claim if succeeds {
@@ -140,16 +162,21 @@ fn Recipe.solute_portions(self, total: Grams, substances: Map<Text, Substance>) 
     is_lacking(substances, gap) and @solutes_convert(gap)
   }
 
-  blend = @blend_mass(total, substances)
+  blend = @blend_mass(total, substances, top_ups)
   (@salts + @additives).map(solute => {
-    @solute_portion(solute, if solute.is_molal() { blend } else { total }, substances)
+    @solute_portion(solute, if solute.is_molal() { blend } else { total }, substances, top_ups)
   })
 }
 
 internal fn Solute.is_molal(self) -> Bool { @concentration.scale is :molal }
 
 // Returns the mass of the solvents, which molal solutes are measured against.
-fn Recipe.blend_mass(self, total: Grams, substances: Map<Text, Substance>) -> Grams {
+fn Recipe.blend_mass(
+  self,
+  total: Grams,
+  substances: Map<Text, Substance>,
+  top_ups: Map<Text, Grams>,
+) -> Grams {
   proved require @is_among(substances)
   claim if fails refusal and blamed_by(refusal) is some(gap) {
     is_lacking(substances, gap) and @solutes_convert(gap)
@@ -157,14 +184,15 @@ fn Recipe.blend_mass(self, total: Grams, substances: Map<Text, Substance>) -> Gr
 
   solutes = @salts + @additives
   others = solutes.filter(solute => not solute.is_molal())
-  room = @left_over(total, others.map(solute => @solute_portion(solute, total, substances)))
+  room =
+    @left_over(total, others.map(solute => @solute_portion(solute, total, substances, top_ups)))
 
   // The blend and its molal solutes share that room. If the blend took it all, the two would come
   // to `overfilled`, so both shrink by that ratio.
   var overfilled = i128(room.units)
   for solute in solutes {
     if solute.is_molal() {
-      overfilled += @solute_portion(solute, room, substances).mass.units
+      overfilled += @solute_portion(solute, room, substances, top_ups).mass.units
     }
   }
 
@@ -177,6 +205,7 @@ fn Recipe.solute_portion(
   solute: Solute,
   base: Grams,
   substances: Map<Text, Substance>,
+  top_ups: Map<Text, Grams>,
 ) -> Portion {
   proved require @is_among(substances)
   claim if succeeds {
@@ -192,6 +221,10 @@ fn Recipe.solute_portion(
   Concentration { value, scale } = solute.concentration
   solute_grams = grams_per(scale.solute, @ingredient(solute.name, substances))
   basis_grams = grams_per(scale.basis, @substance())
+  if solute.final {
+    return @portion(solute.name, top_ups[solute.name], solute.min_purity)
+  }
+
   micrograms = i128(base.units).mul_div(
     i128(value.units) * solute_grams.units,
     i128(scale.per) * one * basis_grams.units,

@@ -1,7 +1,7 @@
 import ./samples { ec, emc, lipf6, lp57, solute, vc }
 
 fn Recipe.split(self, total: Grams) -> List<Portion> {
-  @portions(total, Map.of([lipf6, ec, emc, vc, @substance()], each => (each.name, each)))
+  @portions(total, Map.of([lipf6, ec, emc, vc, @substance()], each => (each.name, each)), Map())
 }
 
 fn Recipe.masses(self, total: Grams) -> Text {
@@ -41,7 +41,8 @@ test "a polymer can be blended by moles" {
   solvents: Blend = [Solvent { name: "PEO", parts: 2 }, Solvent { name: "EC", parts: 99_998 }]
   recipe = Recipe { ..lp57(), salts: [], solvents, blend_by: :moles }
   substances = Map.of([peo, ec, recipe.substance()], each => (each.name, each))
-  expect recipe.portions(18.805824, substances).map(portion => portion.mass) == [10, 8.805824]
+  expect recipe.portions(18.805824, substances, Map()).map(portion => portion.mass)
+    == [10, 8.805824]
 }
 
 test "molality is per kilogram of the blend, and needs no density" {

@@ -17,6 +17,11 @@ pub type Refusal =
   | molal_content(premix: Text, content: Text)
   | not_plain_content(premix: Text, content: Text)
   | overfull_premix(Text)
+  | molal_final(recipe: Text, ingredient: Text)
+  | final_mixture(recipe: Text, ingredient: Text)
+  | repeated_final(recipe: Text, ingredient: Text)
+  | too_much(recipe: Text, ingredient: Text)
+  | unreachable_finals(recipe: Text, finals: List<Text>)
   | too_small(Text)  // A mass comes to less than a microgram.
   | too_large(Text)  // A mass or a cost doesn't fit in 64 bits.
 
@@ -43,6 +48,15 @@ pub Refusal is Shown {
       :not_plain_content(premix, content) =>
         "the premix {premix} contains {content}, which isn't a material without contents"
       :overfull_premix(premix) => "the contents of the premix {premix} exceed its mass"
+      :molal_final(recipe, ingredient) =>
+        "{recipe} gives its final {ingredient} in mol/kg, and not in M, wt% or vol%"
+      :final_mixture(recipe, ingredient) =>
+        "{recipe} has {ingredient} as a final, which is a stock solution or a premix"
+      :repeated_final(recipe, ingredient) => "{recipe} has {ingredient} as a final more than once"
+      :too_much(recipe, ingredient) =>
+        "the other ingredients of {recipe} already bring too much {ingredient}"
+      :unreachable_finals(recipe, finals) =>
+        "no one set of amounts gives {recipe} its final {finals.join(" and ")} and leaves solvent"
       :too_small(name) => "an amount of {name} comes to less than a microgram"
       :too_large(name) => "the numbers for {name} are too large to work with"
     }

@@ -14,6 +14,10 @@ pub fn solute(name: Str, concentration: Str) -> Solute {
   }
 }
 
+pub fn final(name: Str, concentration: Str) -> Solute {
+  Solute { ..solute(name, concentration), final: true }
+}
+
 // A product of EC.
 pub fn product(
   sku: Str,

@@ -1,0 +1,157 @@
+// Works out the top-ups that bring a recipe's final ingredients to their concentrations.
+import ./compositions {
+  Composition, Formula, Mixtures, Part, add_premixes, amount_in, combined, fraction_of, total,
+}
+import ./fractions { Fraction, sum }
+import ./mass { Substance, grams }
+import ./recipes { Portion, Recipe, Solute }
+import ./refusal { Refusal }
+import ./units { Grams }
+
+// What the recipes' figures say about a batch's finals, before any mix is sized.
+pub type Finals {
+  pub readonly mixtures: Mixtures,  // exact, for each recipe with a final and all that goes into it
+  top_ups: Map<Text, List<TopUp>>,  // by recipe
+}
+
+type TopUp {
+  material: Text,
+  poured: Part,       // It's negative if some would have to be taken out.
+  is_supplied: Bool,  // The other ingredients bring some of the material.
+  is_exceeded: Bool,  // They bring too much if nothing is topped up.
+}
+
+// `order` lists the batch's recipes, each after its stock solutions.
+pub fn Finals.new(
+  order: [Text],
+  recipes: Map<Text, Recipe>,
+  substances: Map<Text, Substance>,
+) -> Finals {
+  var needed = Set<Text>()
+  for _, name in reverse order {
+    recipe = recipes[name]
+    check_finals(recipe, recipes, substances)
+    if not recipe.finals().is_empty() { needed.add(name) }
+    if needed.has(name) { needed.extend(recipe.ingredient_names()) }
+  }
+
+  var mixtures = Mixtures(), top_ups = Map<Text, List<TopUp>>()
+  for name in order {
+    if not needed.has(name) { continue }
+    recipe = recipes[name]
+    add_premixes(edit mixtures, recipe, recipes, substances)
+    (own, composition) = topped_up(recipe, mixtures, substances)
+    top_ups[name] = own
+    mixtures[name] = composition
+  }
+
+  Finals { mixtures, top_ups }
+}
+
+fn check_finals(recipe: Recipe, recipes: Map<Text, Recipe>, substances: Map<Text, Substance>) {
+  var seen = Set<Text>()
+  for solute in recipe.finals() {
+    if solute.is_molal() { fail Refusal.molal_final(recipe.name, solute.name) }
+    if recipes.has(solute.name) or recipe.ingredient(solute.name, substances).is_premix() {
+      fail Refusal.final_mixture(recipe.name, solute.name)
+    }
+
+    if seen.has(solute.name) { fail Refusal.repeated_final(recipe.name, solute.name) }
+    seen.add(solute.name)
+  }
+}
+
+// Returns a recipe's top-ups, and its composition with them in it.
+fn topped_up(
+  recipe: Recipe,
+  mixtures: Mixtures,
+  substances: Map<Text, Substance>,
+) -> (List<TopUp>, Composition) {
+  var formula = Formula(recipe, substances)
+  if recipe.finals().is_empty() { return ([], formula.composition(mixtures)) }
+
+  dosed = combined(formula.dosed, mixtures)
+  filler = combined(formula.filler, mixtures)
+  goals = recipe.finals().map(solute => Goal {
+    solute,
+    wanted: fraction_of(solute, recipe, substances),
+    dosed: amount_in(dosed, solute.name),
+    in_filler: amount_in(filler, solute.name),
+  })
+
+  room = Fraction(1).minus(total(formula.dosed))
+  filled = filler_for(goals, room) else fail unreachable(recipe)
+  top_ups = goals.map(goal => TopUp {
+    material: goal.solute.name,
+    poured: Part { name: goal.solute.name, fraction: goal.top_up(filled) },
+    is_supplied: goal.brought(filled).sign() > 0,
+    is_exceeded: goal.wanted.is_below(goal.brought(room)),
+  })
+
+  formula.dosed.append(top_ups.map(top_up => top_up.poured))
+  (top_ups, formula.composition(mixtures))
+}
+
+// A final, and the fractions by mass that decide its top-up.
+type Goal {
+  solute: Solute,
+  wanted: Fraction,
+  dosed: Fraction,      // what the solutes with a set fraction of the mix bring
+  in_filler: Fraction,  // how much of the filler it is
+}
+
+// `filled` is the filler's fraction of the mix.
+fn Goal.brought(self, filled: Fraction) -> Fraction { @dosed.plus(@in_filler.times(filled)) }
+
+fn Goal.top_up(self, filled: Fraction) -> Fraction { @wanted.minus(@brought(filled)) }
+
+// Returns the filler's fraction of the mix, such that it and the top-ups just take up `room`. It's
+// none unless there's exactly one, and it's above 0.
+fn filler_for(goals: [Goal], room: Fraction) -> Fraction? {
+  // No top-up holds another final, so they only affect each other by the filler that they displace.
+  // The room that's taken is then a straight line in the filler's fraction.
+  at_none = sum(goals.map(goal => goal.top_up(Fraction(0))))
+  slope = Fraction(1).minus(sum(goals.map(goal => goal.in_filler)))
+  if slope.sign() == 0 { return none }
+  filled = room.minus(at_none).over(slope)
+  if filled.sign() > 0 { filled } else { none }
+}
+
+fn unreachable(recipe: Recipe) -> Refusal {
+  Refusal.unreachable_finals(recipe.name, recipe.finals().map(solute => solute.name))
+}
+
+// Divides a mass of a recipe among its ingredients. A final that needs no top-up has no portion.
+pub fn Finals.portions(
+  self,
+  recipe: Recipe,
+  mass: Grams,
+  substances: Map<Text, Substance>,
+) -> List<Portion> {
+  masses = top_up_masses(@top_ups.get(recipe.name) else [], recipe, mass)
+  recipe.portions(mass, substances, masses).filter(portion => portion.mass > 0)
+}
+
+// Returns each top-up's mass, by its final's material.
+fn top_up_masses(top_ups: [TopUp], recipe: Recipe, mass: Grams) -> Map<Text, Grams> {
+  // Taking one material out makes room for more solvent, so others can then be over too.
+  over = top_ups.filter(top_up => not Fraction(-1).is_below(top_up.micrograms(mass)))
+  if over.first_where(top_up => top_up.is_exceeded) is some(cause) {
+    fail Refusal.too_much(recipe.name, cause.material)
+  }
+
+  if not over.is_empty() { fail unreachable(recipe) }
+  Map.of(top_ups, top_up => (top_up.material, top_up.mass_in(mass)))
+}
+
+fn TopUp.micrograms(self, mix: Grams) -> Fraction { @poured.fraction.times(Fraction(mix.units)) }
+
+fn TopUp.mass_in(self, mix: Grams) -> Grams {
+  exact = @micrograms(mix)
+  if @is_supplied and exact.is_below(Fraction(1)) { return 0 }
+  nearest = exact.rounded(:half_even) else fail Refusal.too_large(@material)
+
+  // Nothing else brings the material, so it would be silently missing from the mix.
+  if nearest <= 0 { fail Refusal.too_small(@material) }
+  grams(nearest, @material)
+}

@@ -1,0 +1,94 @@
+import ./losses { TransferLoss }
+import ./mixes { Cookbook, Mix, Target }
+import ./recipes { Solvent }
+import ./samples { amount, ec, emc, final, lipf6, lp57, made_from, premix, solute, vc }
+
+// 10 wt% of VC in EC.
+fn stock() -> Recipe {
+  Recipe { ..made_from("stock", "EC"), additives: [solute("VC", "10 wt%")] }
+}
+
+// Mixes a recipe named A, which has these additives in one solvent.
+fn mix(solvent: Str, additives: [Solute], size: Str = "90 g", others: [Recipe] = []) -> List<Mix> {
+  recipe = Recipe { ..made_from("A", solvent), density: 1.2, additives }
+  Cookbook(
+    [lipf6, ec, emc, vc, premix("P", [("VC", "20 wt%")])],
+    [recipe, stock(), lp57()] + others,
+  ).mixes([Target { recipe: "A", amount: amount(size) }], TransferLoss {})
+}
+
+fn poured(mixes: [Mix]) -> Text {
+  mixes[mixes.size - 1].portions.map(portion => "{portion.name} {portion.mass}").join(", ")
+}
+
+test "a top-up makes up for the solvent that it displaces" {
+  expect poured(mix("stock", [final("VC", "20 wt%")])) == "VC 10.000000, stock 80.000000"
+  expect poured(mix("P", [final("VC", "60 wt%")])) == "VC 45.000000, P 45.000000"
+}
+
+test "top-ups are worked out together" {
+  expect poured(mix("stock", [final("VC", "10 wt%"), final("EMC", "18 wt%")], "100 g"))
+    == "VC 2.000000, EMC 18.000000, stock 80.000000"
+}
+
+test "a final counts what other solutes bring, and the same material if it's poured too" {
+  expect poured(mix("EC", [solute("P", "10 wt%"), solute("VC", "1 wt%"), final("VC", "5 wt%")]))
+    == "P 9.000000, VC 0.900000, VC 1.800000, EC 78.300000"
+
+  // A kilogram of EC has 151.905 g of the molal salt.
+  expect poured(mix("EC", [solute("LiPF6", "1 mol/kg"), final("LiPF6", "50 wt%")], "2 kg"))
+    == "LiPF6 151.905000, LiPF6 848.095000, EC 1000.000000"
+}
+
+test "a final that nothing else brings is weighed like any solute" {
+  concentration = each("1.2 M", "2 wt%", "0.00025 wt%", "0.00035 wt%", "0.00007 wt%")
+  expect poured(mix("EC", [final("LiPF6", concentration)], "1 g"))
+    == poured(mix("EC", [solute("LiPF6", concentration)], "1 g"))
+  expect mix("EC", [final("VC", "0.00001 wt%")], "1 g") fails :too_small("VC")
+}
+
+test "a top-up under a microgram either way is left out" {
+  // In 90 g, each millionth of a percent takes a microgram.
+  near = each("10 wt%", "10.000001 wt%", "9.999999 wt%")
+  expect poured(mix("stock", [final("VC", near)], "89.999999 g")) == "stock 89.999999"
+  expect poured(mix("stock", [final("VC", "10.000001 wt%")])) == "VC 0.000001, stock 89.999999"
+  expect mix("stock", [final("VC", "9.999999 wt%")]) fails :too_much("A", "VC")
+}
+
+test "too much is blamed on the final that causes it" {
+  expect mix("LP57", [final("LiPF6", "0.8 M")]) fails :too_much("A", "LiPF6")
+  expect mix("EC", [solute("VC", "2 wt%"), final("VC", "1 wt%")]) fails :too_much("A", "VC")
+
+  // The EMC would be just right, if no VC had to come out.
+  both = Recipe { ..stock(), name: "both", salts: [solute("EMC", "10 wt%")] }
+  finals = [final("EMC", "10 wt%"), final("VC", "5 wt%")]
+  expect mix("both", finals, others: [both]) fails :too_much("A", "VC")
+}
+
+test "a stock that's too strong for one final can be diluted by another's top-up" {
+  expect poured(mix("stock", [final("VC", "5 wt%"), final("EMC", "50 wt%")]))
+    == "EMC 45.000000, stock 45.000000"
+}
+
+test "finals that leave no solvent, or that no one set of amounts reaches, are refused" {
+  expect mix("EC", [final("VC", each("100 wt%", "101 wt%"))]) fails :unreachable_finals("A", ["VC"])
+  expect mix("VC", [final("VC", each("50 wt%", "100 wt%"))]) fails :unreachable_finals("A", ["VC"])
+  expect mix("stock", [final("VC", "20 wt%"), final("EC", "80 wt%")]) fails :unreachable_finals(
+    "A",
+    ["VC", "EC"],
+  )
+}
+
+test "a final that makes no sense is refused with its recipe" {
+  expect mix("EC", [final("LiPF6", "1 mol/kg")]) fails :molal_final("A", "LiPF6")
+  expect mix("EC", [final("stock", "1 wt%")]) fails :final_mixture("A", "stock")
+  expect mix("EC", [final("P", "1 wt%")]) fails :final_mixture("A", "P")
+  expect mix("EC", [final("VC", "1 wt%"), final("VC", "1 vol%")]) fails :repeated_final("A", "VC")
+  expect mix("EC", [final("FEC", "1 wt%")]) fails :unknown_ingredient("A", "FEC")
+  expect mix("EC", [final("VC", "1 M")]) fails :no_molar_mass("VC")
+}
+
+test "a recipe that the batch doesn't use isn't refused for its finals" {
+  unused = Recipe { ..stock(), name: "unused", salts: [final("LP57", "1 mol/kg")] }
+  expect poured(mix("EC", [], others: [unused])) == "EC 90.000000"
+}
