@@ -1,0 +1,154 @@
+// Whole plans with final concentrations, and the reports that the lab expects of them.
+import json
+import ./costing { Job, Plan, cost_batch }
+import ./mass { Substance }
+import ./recipes { Recipe }
+import ./report { report }
+import ./samples { amount, example_plan, final, made_from, premix, product, solute }
+import ./supplies { Product }
+import ./units { Positive }
+
+// The example's lab and its LP57, with these recipes, and a job for the last of them.
+fn lab(project: Str, size: Str, recipes: [Recipe]) -> Plan {
+  example = json.decode_strict<Plan>(example_plan)
+  batch = [Job { recipe: recipes[recipes.size - 1].name, amount: amount(size) }]
+  Plan { ..example, project, recipes: example.recipes[..1] + recipes, batch }
+}
+
+// Adds FEC, and the premix LP30 in this bottle.
+fn Plan.add_lp30(edit self, density: Positive?, bottle: Product) {
+  @materials.push(Substance { name: "FEC", density: 1.454, molar_mass: 106.05 })
+  @materials.push(Substance { ..premix("LP30", [("LiPF6", "1 M")]), density })
+  @catalog.push(Product { ..product("FEC-25", 99.9, "25 g", 120), material: "FEC" })
+  @catalog.push(Product { ..bottle, material: "LP30" })
+}
+
+fn refusal_of(plan: Plan) -> Text {
+  _ = cost_batch(plan) catch refusal { return "{refusal}" }
+  "none"
+}
+
+test "a 1 M stock is topped up to 1.2 M" {
+  plan = lab("Salt series", "50 mL", [
+    Recipe {
+      ..made_from("1.2 M", "LP57"),
+      min_purity: 99.5,
+      density: 1.22,
+      salts: [final("LiPF6", "1.2 M")],
+      dry_box_minutes: 10,
+    },
+  ])
+
+  expect report(cost_batch(plan)) == """
+    Project: Salt series
+
+    Mix LP57: 62.363794 g, for 60.866518 g after transfer losses
+    Ingredient  From     Purity %    Weigh g
+    LiPF6       PF-4N       99.99   7.895267
+    EC          EC-500      99.95  16.348970
+    EMC         EMC-100      99.9  38.166689
+    Total                          62.410926
+
+    Mix 1.2 M: 62.500000 g, for 61.000000 g after transfer losses
+    Ingredient  From            Purity %    Weigh g
+    LiPF6       PF-4N              99.99   1.633646
+    LP57        stock solution            60.866518
+    Total                                 62.500164
+
+    Makeup of 1.2 M
+    Material     wt%      M
+    LiPF6     14.941  1.200
+    EC        25.518      -
+    EMC       59.541      -
+
+    Consumed by the project
+    Item               Quantity    Cost
+    LiPF6 (PF-4N)    9.528913 g   80.04
+    EC (EC-500)     16.348970 g    5.89
+    EMC (EMC-100)   38.166689 g   28.45
+    Dry box              85 min   56.67
+    Total consumed               171.05
+
+    New bottles to order
+    Product          Needed g  On hand g  Bottles    Each    Cost
+    LiPF6 (PF-4N)    9.528913   4.000000        1  210.00  210.00
+    EMC (EMC-100)   38.166689  30.180000        1   75.00   75.00
+    Total to order                                         285.00
+
+    """
+}
+
+test "a premix's salt is topped up for the FEC that dilutes it" {
+  var plan = lab("Silicon anodes", "60 mL", [
+    Recipe {
+      ..made_from("LP30 + 10% FEC", "LP30"),
+      min_purity: 99.5,
+      density: 1.3,
+      salts: [final("LiPF6", "1 M")],
+      additives: [solute("FEC", "10 wt%")],
+      dry_box_minutes: 10,
+    },
+  ])
+
+  plan.add_lp30(1.28, product("LP30-100", 99.9, "100 mL", 260, on_hand: "20 mL"))
+  expect report(cost_batch(plan)) == """
+    Project: Silicon anodes
+
+    Mix LP30 + 10% FEC: 79.846939 g, for 78.000000 g after transfer losses
+    Ingredient  From      Purity %    Weigh g
+    LiPF6       PF-4N        99.99   0.909866
+    FEC         FEC-25        99.9   7.992687
+    LP30        LP30-100      99.9  71.023494
+    Total                           79.926047
+
+    Makeup of LP30 + 10% FEC
+    Material         wt%      M
+    LiPF6         11.685  1.000
+    FEC           10.000  1.226
+    rest of LP30  78.315      -
+
+    Consumed by the project
+    Item                Quantity    Cost
+    LiPF6 (PF-4N)     0.909866 g    7.64
+    FEC (FEC-25)      7.992687 g   38.36
+    LP30 (LP30-100)  71.023494 g  144.27
+    Dry box               40 min   26.67
+    Total consumed                216.94
+
+    New bottles to order
+    Product           Needed g  On hand g  Bottles    Each    Cost
+    FEC (FEC-25)      7.992687   0.000000        1  120.00  120.00
+    LP30 (LP30-100)  71.023494  25.600000        1  260.00  260.00
+    Total to order                                          380.00
+
+    """
+}
+
+test "a stock that brings too much is refused" {
+  plan = lab("Too much salt", "25 mL", [
+    Recipe {
+      ..made_from("dilute", "LP57"),
+      min_purity: 99.5,
+      density: 1.18,
+      salts: [final("LiPF6", "0.8 M")],
+      dry_box_minutes: 10,
+    },
+  ])
+
+  expect refusal_of(plan) == "the other ingredients of dilute already bring too much LiPF6"
+}
+
+test "a premix in M with no density is refused" {
+  var plan = lab("Premix with no density", "40 g", [
+    Recipe {
+      ..made_from("with FEC", "LP30"),
+      min_purity: 99.5,
+      salts: [final("LiPF6", "15 wt%")],
+      additives: [solute("FEC", "10 wt%")],
+      dry_box_minutes: 10,
+    },
+  ])
+
+  plan.add_lp30(none, product("LP30-100", 99.9, "100 g", 220))
+  expect refusal_of(plan) == "LP30 has no density, so its volume can't be converted to mass"
+}
