@@ -29,7 +29,8 @@ None.
 - A final's own purity follows its material into every stock that the mix pours, and into any premix
   there that lists it. A stock is mixed once, so its other uses get that purity too.
 - Top-ups and makeups come from the recipes' exact figures, and not from the rounded weights. So a
-  top-up that's too small to pour still counts in the makeup's figures, though it adds no row.
+  top-up that's too small to pour still counts in the makeup's figures, but a material that only it
+  would bring has no row.
 - A top-up of exactly half a microgram over goes to the even one, as any salt or additive does.
 - A top-up under a microgram is only left out if the other ingredients bring some of that material.
   Otherwise it's rounded like any portion, and refused if it comes to nothing.

@@ -50,7 +50,12 @@ pub fn Finals.new(
 
 fn check_finals(recipe: Recipe, recipes: Map<Text, Recipe>, substances: Map<Text, Substance>) {
   var seen = Set<Text>()
-  for solute in recipe.finals() {
+  for solute in recipe.salts + recipe.additives {
+    if not solute.final {
+      if solute.from is none { continue }
+      fail Refusal.from_without_final(recipe.name, solute.name)
+    }
+
     if solute.is_molal() { fail Refusal.molal_final(recipe.name, solute.name) }
     if recipes.has(solute.name) or recipe.ingredient(solute.name, substances).is_premix() {
       fail Refusal.final_mixture(recipe.name, solute.name)
@@ -77,13 +82,14 @@ fn topped_up(
     wanted: fraction_of(solute, recipe, substances),
     dosed: amount_in(dosed, solute.name),
     in_filler: amount_in(filler, solute.name),
+    strength: strength_of(solute, recipe, mixtures),
   })
 
   room = Fraction(1).minus(total(formula.dosed))
   filled = filler_for(goals, room) else fail unreachable(recipe)
   top_ups = goals.map(goal => TopUp {
     material: goal.solute.name,
-    poured: Part { name: goal.solute.name, fraction: goal.top_up(filled) },
+    poured: Part { name: goal.solute.poured(), fraction: goal.top_up(filled) },
     is_supplied: goal.brought(filled).sign() > 0,
     is_exceeded: goal.wanted.is_below(goal.brought(room)),
   })
@@ -92,18 +98,37 @@ fn topped_up(
   (top_ups, formula.composition(mixtures))
 }
 
+// Returns how much of what a final's top-up is poured as is that material.
+fn strength_of(solute: Solute, recipe: Recipe, mixtures: Mixtures) -> Fraction {
+  source = combined([Part { name: solute.poured(), fraction: Fraction(1) }], mixtures)
+  strength = amount_in(source, solute.name)
+  if strength.sign() <= 0 { fail Refusal.from_holds_none(recipe.name, solute.name) }
+  if solute.from is none { return strength }
+
+  for other in recipe.finals() {
+    if other.name != solute.name and amount_in(source, other.name).sign() != 0 {
+      fail Refusal.from_holds_another(recipe.name, solute.name, other.name)
+    }
+  }
+
+  strength
+}
+
 // A final, and the fractions by mass that decide its top-up.
 type Goal {
   solute: Solute,
   wanted: Fraction,
   dosed: Fraction,      // what the solutes with a set fraction of the mix bring
   in_filler: Fraction,  // how much of the filler it is
+  strength: Fraction,   // how much of its top-up it is
 }
 
 // `filled` is the filler's fraction of the mix.
 fn Goal.brought(self, filled: Fraction) -> Fraction { @dosed.plus(@in_filler.times(filled)) }
 
-fn Goal.top_up(self, filled: Fraction) -> Fraction { @wanted.minus(@brought(filled)) }
+fn Goal.top_up(self, filled: Fraction) -> Fraction {
+  @wanted.minus(@brought(filled)).over(@strength)
+}
 
 // Returns the filler's fraction of the mix, such that it and the top-ups just take up `room`. It's
 // none unless there's exactly one, and it's above 0.
@@ -111,7 +136,7 @@ fn filler_for(goals: [Goal], room: Fraction) -> Fraction? {
   // No top-up holds another final, so they only affect each other by the filler that they displace.
   // The room that's taken is then a straight line in the filler's fraction.
   at_none = sum(goals.map(goal => goal.top_up(Fraction(0))))
-  slope = Fraction(1).minus(sum(goals.map(goal => goal.in_filler)))
+  slope = Fraction(1).minus(sum(goals.map(goal => goal.in_filler.over(goal.strength))))
   if slope.sign() == 0 { return none }
   filled = room.minus(at_none).over(slope)
   if filled.sign() > 0 { filled } else { none }

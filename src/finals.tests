@@ -92,3 +92,41 @@ test "a recipe that the batch doesn't use isn't refused for its finals" {
   unused = Recipe { ..stock(), name: "unused", salts: [final("LP57", "1 mol/kg")] }
   expect poured(mix("EC", [], others: [unused])) == "EC 90.000000"
 }
+
+test "a top-up is poured as what it's from" {
+  expect poured(mix("EC", [final("VC", "1 wt%", from: "stock")])) == "stock 9.000000, EC 81.000000"
+  expect poured(mix("stock", [final("VC", "12 wt%", from: "P")])) == "P 18.000000, stock 72.000000"
+  expect poured(mix("EC", [final("VC", "1 wt%", from: "VC")])) == "VC 0.900000, EC 89.100000"
+}
+
+test "a top-up that's weaker than the solvent dilutes it" {
+  expect poured(mix("P", [final("VC", "12 wt%", from: "stock")])) == "stock 72.000000, P 18.000000"
+  beyond = final("VC", each("5 wt%", "10 wt%", "25 wt%"), from: "stock")
+  expect mix("P", [beyond]) fails :unreachable_finals("A", ["VC"])
+}
+
+test "a top-up that's as strong as the solvent gives no one answer" {
+  same = final("VC", each("10 wt%", "11 wt%"), from: "stock")
+  expect mix("stock", [same]) fails :unreachable_finals("A", ["VC"])
+}
+
+test "a stock that isn't poured isn't mixed, and nor are its own, and they add no row" {
+  strong = Recipe { ..made_from("strong", "LP57"), additives: [solute("VC", "50 wt%")] }
+  near = each("10 wt%", "10.000001 wt%", "9.999999 wt%")
+  mixes = mix("stock", [final("VC", near, from: "strong")], "10 g", [strong])
+  expect mixes.map(made => made.name) == ["stock", "A"]
+  expect mixes[1].makeup.map(row => (row.name, row.wt_percent)) == [("EC", 90), ("VC", 10)]
+}
+
+test "a from that makes no sense is refused with its recipe" {
+  not_final = Solute { ..solute("VC", "1 wt%"), from: "stock" }
+  expect mix("EC", [not_final]) fails :from_without_final("A", "VC")
+  expect mix("EC", [final("EMC", "1 wt%", from: each("stock", "P", "EC"))]) fails :from_holds_none(
+    "A",
+    "EMC",
+  )
+  expect mix("EC", [final("VC", "1 wt%", from: "Q")]) fails :unknown_ingredient("A", "Q")
+  expect mix("EC", [final("VC", "1 wt%", from: "A")]) fails :contains_itself("A")
+  finals = [final("VC", "1 wt%", from: "stock"), final("EC", "50 wt%")]
+  expect mix("EMC", finals) fails :from_holds_another("A", "VC", "EC")
+}

@@ -49,6 +49,7 @@ fn makeups_within(
     add_premixes(edit mixtures, recipe, recipes, substances)
     var composition =
       mixtures.swap_remove(mix.name) else Formula(recipe, substances).composition(mixtures)
+    if topped_up.has(mix.name) { keep_poured(edit composition, mix, mixtures) }
     margin = Fraction.binary(cuts, bits)
     var rows = List<Constituent>()
     for material in materials_in(composition, substances) {
@@ -67,6 +68,13 @@ fn makeups_within(
   }
 
   all_rows
+}
+
+// Leaves out the materials that would only have come with a top-up that isn't poured.
+fn keep_poured(edit composition: Composition, mix: Mix, mixtures: Mixtures) {
+  poured =
+    Set.of(mix.portions.flat_map(portion => mixtures.get(portion.name)?.keys() else [portion.name]))
+  composition.retain((material, _) => poured.has(material))
 }
 
 // Lists them in the plan's order.

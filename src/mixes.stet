@@ -249,6 +249,9 @@ pub fn Cookbook.mixes(self, targets: [Target], loss: TransferLoss) -> List<Mix> 
 
     invariant every mix in mixes { is_divided_right(mix) and @is_followed_by(mix) }
 
+    // It was only listed for top-ups that turned out not to be needed.
+    if not demands.has(name) { continue }
+
     min_purity = max(@recipes[name].min_purity, demands[name].min_purity)
     demand = Demand { ..demands[name], min_purity }
     recipe = Recipe { ..copy @recipes[name], min_purity }

@@ -22,6 +22,7 @@ pub data Solute {
   concentration: Concentration,
   min_purity: Purity? = none,
   final: Bool = false,  // The concentration counts what the other ingredients bring.
+  from: Text? = none,   // the stock solution or premix that a final's top-up is poured as
 }
 
 pub data Solvent { name: Text, parts: Positive, min_purity: Purity? = none }
@@ -43,7 +44,14 @@ internal fn Recipe.ingredient_names(self) -> List<Text> {
   claim result.size == @ingredients().size
   claim every at, name in result { name == @ingredients()[at].name }
 
-  (@salts + @additives).map(solute => solute.name) + @solvents.map(solvent => solvent.name)
+  (@salts + @additives).map(solute => solute.poured()) + @solvents.map(solvent => solvent.name)
+}
+
+internal fn Solute.poured(self) -> Text { @from else @name }
+
+// A final's own purity is for its material, and not for the rest of what that's poured as.
+fn Solute.poured_purity(self) -> Purity? {
+  if @from is none { @min_purity } else { none }
 }
 
 internal fn Recipe.finals(self) -> List<Solute> {
@@ -54,8 +62,10 @@ internal fn Recipe.finals(self) -> List<Solute> {
 pub spec data Ingredient { name: Text, min_purity: Purity? }
 
 internal spec fn Recipe.ingredients(self) -> [Ingredient] {
-  (@salts + @additives).map(each => Ingredient { name: each.name, min_purity: each.min_purity })
-    + @solvents.map(each => Ingredient { name: each.name, min_purity: each.min_purity })
+  (@salts + @additives).map(each => Ingredient {
+    name: each.poured(),
+    min_purity: each.poured_purity(),
+  }) + @solvents.map(each => Ingredient { name: each.name, min_purity: each.min_purity })
 }
 
 spec fn is_portion_of(name: Str, own_purity: Purity?, portion: Portion) -> Bool {
@@ -147,7 +157,7 @@ fn Recipe.solute_portions(
   spec listed = @salts + @additives
   claim if succeeds {
     result.size == listed.size and every at, portion in result {
-      is_portion_of(listed[at].name, listed[at].min_purity, portion)
+      is_portion_of(listed[at].poured(), listed[at].poured_purity(), portion)
         and portion.min_purity >= @min_purity
     }
   }
@@ -222,7 +232,7 @@ fn Recipe.solute_portion(
   solute_grams = grams_per(scale.solute, @ingredient(solute.name, substances))
   basis_grams = grams_per(scale.basis, @substance())
   if solute.final {
-    return @portion(solute.name, top_ups[solute.name], solute.min_purity)
+    return @portion(solute.poured(), top_ups[solute.name], solute.poured_purity())
   }
 
   micrograms = i128(base.units).mul_div(
@@ -231,7 +241,7 @@ fn Recipe.solute_portion(
     :half_even,
   ) else fail Refusal.too_large(solute.name)
 
-  @portion(solute.name, grams(micrograms, solute.name), solute.min_purity)
+  @portion(solute.poured(), grams(micrograms, solute.name), solute.poured_purity())
 }
 
 fn Recipe.solvent_portions(self, blend: Grams, substances: Map<Text, Substance>) -> List<Portion> {

@@ -20,6 +20,9 @@ pub type Refusal =
   | molal_final(recipe: Text, ingredient: Text)
   | final_mixture(recipe: Text, ingredient: Text)
   | repeated_final(recipe: Text, ingredient: Text)
+  | from_without_final(recipe: Text, ingredient: Text)
+  | from_holds_none(recipe: Text, ingredient: Text)
+  | from_holds_another(recipe: Text, ingredient: Text, other: Text)
   | too_much(recipe: Text, ingredient: Text)
   | unreachable_finals(recipe: Text, finals: List<Text>)
   | too_small(Text)  // A mass comes to less than a microgram.
@@ -53,6 +56,12 @@ pub Refusal is Shown {
       :final_mixture(recipe, ingredient) =>
         "{recipe} has {ingredient} as a final, which is a stock solution or a premix"
       :repeated_final(recipe, ingredient) => "{recipe} has {ingredient} as a final more than once"
+      :from_without_final(recipe, ingredient) =>
+        "{recipe} says what its {ingredient} is from, but doesn't make it final"
+      :from_holds_none(recipe, ingredient) =>
+        "{recipe} takes its {ingredient} from something that holds none"
+      :from_holds_another(recipe, ingredient, other) =>
+        "{recipe} takes its {ingredient} from something that also holds its final {other}"
       :too_much(recipe, ingredient) =>
         "the other ingredients of {recipe} already bring too much {ingredient}"
       :unreachable_finals(recipe, finals) =>

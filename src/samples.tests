@@ -14,8 +14,8 @@ pub fn solute(name: Str, concentration: Str) -> Solute {
   }
 }
 
-pub fn final(name: Str, concentration: Str) -> Solute {
-  Solute { ..solute(name, concentration), final: true }
+pub fn final(name: Str, concentration: Str, take from: Text? = none) -> Solute {
+  Solute { ..solute(name, concentration), final: true, from }
 }
 
 // A product of EC.

@@ -4,7 +4,7 @@ import ./costing { Job, Plan, cost_batch }
 import ./mass { Substance }
 import ./recipes { Recipe }
 import ./report { report }
-import ./samples { amount, example_plan, final, made_from, premix, product, solute }
+import ./samples { amount, example_plan, final, lp57, made_from, premix, product, solute }
 import ./supplies { Product }
 import ./units { Positive }
 
@@ -151,4 +151,150 @@ test "a premix in M with no density is refused" {
 
   plan.add_lp30(none, product("LP30-100", 99.9, "100 g", 220))
   expect refusal_of(plan) == "LP30 has no density, so its volume can't be converted to mass"
+}
+
+test "two finals are poured as stocks" {
+  plan = lab("Dilutions", "95 mL", [
+    Recipe {
+      ..made_from("VC stock", "EMC"),
+      min_purity: 99.5,
+      additives: [solute("VC", "5 wt%")],
+      dry_box_minutes: 10,
+    },
+    Recipe {
+      ..lp57(),
+      name: "0.4 M",
+      min_purity: 99.5,
+      density: 1.14,
+      salts: [final("LiPF6", "0.4 M", from: "LP57")],
+      additives: [final("VC", "0.1 wt%", from: "VC stock")],
+      dry_box_minutes: 10,
+    },
+  ])
+
+  expect report(cost_batch(plan)) == """
+    Project: Dilutions
+
+    Mix LP57: 47.844923 g, for 46.638024 g after transfer losses
+    Ingredient  From     Purity %    Weigh g
+    LiPF6       PF-4N       99.99   6.057175
+    EC          EC-500      99.95  12.542778
+    EMC         EMC-100      99.9  29.281130
+    Total                          47.881083
+
+    Mix VC stock: 2.515619 g, for 2.215306 g after transfer losses
+    Ingredient  From     Purity %   Weigh g
+    VC          VC-25        99.5  0.126414
+    EMC         EMC-100      99.9  2.392231
+    Total                          2.518645
+
+    Mix 0.4 M: 110.765307 g, for 108.300000 g after transfer losses
+    Ingredient  From            Purity %     Weigh g
+    LP57        stock solution             46.638024
+    VC stock    stock solution              2.215306
+    EC          EC-500             99.95   18.582885
+    EMC         EMC-100             99.9   43.381766
+    Total                                 110.817981
+
+    Makeup of 0.4 M
+    Material     wt%      M
+    LiPF6      5.330  0.400
+    EC        27.801      -
+    EMC       66.769      -
+    VC         0.100      -
+
+    Consumed by the project
+    Item               Quantity    Cost
+    LiPF6 (PF-4N)    6.057175 g   50.88
+    EC (EC-500)     31.125663 g   11.21
+    EMC (EMC-100)   75.055127 g   55.96
+    VC (VC-25)       0.126414 g    0.71
+    Dry box              95 min   63.33
+    Total consumed               182.09
+
+    New bottles to order
+    Product          Needed g  On hand g  Bottles    Each    Cost
+    LiPF6 (PF-4N)    6.057175   4.000000        1  210.00  210.00
+    EMC (EMC-100)   75.055127  30.180000        1   75.00   75.00
+    VC (VC-25)       0.126414   0.000000        1  140.00  140.00
+    Total to order                                         425.00
+
+    """
+}
+
+test "a stock that no top-up needs isn't mixed or charged" {
+  plan = lab("Nothing to add", "25 mL", [
+    Recipe {
+      ..lp57(),
+      name: "3 M",
+      min_purity: 99.5,
+      density: 1.36,
+      salts: [solute("LiPF6", "3 M")],
+      dry_box_minutes: 60,
+    },
+    Recipe {
+      ..made_from("1.0 M", "LP57"),
+      min_purity: 99.5,
+      density: 1.2,
+      salts: [final("LiPF6", "1 M", from: "3 M")],
+      dry_box_minutes: 5,
+    },
+  ])
+
+  expect report(cost_batch(plan)) == """
+    Project: Nothing to add
+
+    Mix LP57: 31.752395 g, for 30.867347 g after transfer losses
+    Ingredient  From     Purity %    Weigh g
+    LiPF6       PF-4N       99.99   4.019858
+    EC          EC-500      99.95   8.324045
+    EMC         EMC-100      99.9  19.432490
+    Total                          31.776393
+
+    Mix 1.0 M: 30.867347 g, for 30.000000 g after transfer losses
+    Ingredient  From            Purity %    Weigh g
+    LP57        stock solution            30.867347
+    Total                                 30.867347
+
+    Makeup of 1.0 M
+    Material     wt%      M
+    LiPF6     12.659  1.000
+    EC        26.202      -
+    EMC       61.139      -
+
+    Consumed by the project
+    Item               Quantity    Cost
+    LiPF6 (PF-4N)    4.019858 g   33.77
+    EC (EC-500)      8.324045 g    3.00
+    EMC (EMC-100)   19.432490 g   14.49
+    Dry box              80 min   53.33
+    Total consumed               104.59
+
+    New bottles to order
+    Product         Needed g  On hand g  Bottles    Each    Cost
+    LiPF6 (PF-4N)   4.019858   4.000000        1  210.00  210.00
+    Total to order                                        210.00
+
+    """
+}
+
+test "a stock that holds two finals is refused" {
+  plan = lab("One stock for two finals", "25 mL", [
+    Recipe {
+      ..made_from("VC stock", "LP57"),
+      min_purity: 99.5,
+      additives: [solute("VC", "5 wt%")],
+      dry_box_minutes: 10,
+    },
+    Recipe {
+      ..made_from("cell fill", "LP57"),
+      min_purity: 99.5,
+      density: 1.21,
+      salts: [final("LiPF6", "1.1 M")],
+      additives: [final("VC", "1 wt%", from: "VC stock")],
+      dry_box_minutes: 10,
+    },
+  ])
+
+  expect refusal_of(plan) == "cell fill takes its VC from something that also holds its final LiPF6"
 }
