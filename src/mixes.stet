@@ -1,5 +1,6 @@
 // Works out what to mix for a batch, including the stock solutions that its recipes are made from.
 import ./finals { Finals }
+import ./floors { Floors, held_to, pass_on, with_finals }
 import ./losses { TransferLoss }
 import ./makeups { Constituent, makeups }
 import ./mass { Conversion, Substance, add_grams, blamed_by, mass_of, micrograms_in }
@@ -213,7 +214,7 @@ pub fn Cookbook.mixes(self, targets: [Target], loss: TransferLoss) -> List<Mix> 
   finals = Finals(order, @recipes, @substances)
 
   // Going backward, a mix is sized only after everything that draws on it.
-  var mixes = List<Mix>()
+  var mixes = List<Mix>(), passed = Map<Text, Floors>()
   for at, name in reverse order {
     invariant mixes.size == order.size - at
     invariant every mix in mixes {
@@ -255,7 +256,8 @@ pub fn Cookbook.mixes(self, targets: [Target], loss: TransferLoss) -> List<Mix> 
     min_purity = max(@recipes[name].min_purity, demands[name].min_purity)
     demand = Demand { ..demands[name], min_purity }
     recipe = Recipe { ..copy @recipes[name], min_purity }
-    portions = finals.portions(recipe, demand.mass, @substances)
+    floors = with_finals(passed.get(name) else Floors(), recipe)
+    portions = held_to(floors, finals.portions(recipe, demand.mass, @substances), @substances)
     prove every portion in portions {
       if @is_recipe(portion.name) { @draws_on(name, portion.name) }
     }
@@ -265,6 +267,7 @@ pub fn Cookbook.mixes(self, targets: [Target], loss: TransferLoss) -> List<Mix> 
     }
 
     @draw_on_stocks(edit demands, portions, loss)
+    pass_on(edit passed, floors, portions, @recipes)
     mixes.push(Mix { name, demand, portions, dry_box_minutes: recipe.dry_box_minutes, makeup: [] })
   }
 

@@ -2,7 +2,7 @@
 import json
 import ./costing { Job, Plan, cost_batch }
 import ./mass { Substance }
-import ./recipes { Recipe }
+import ./recipes { Recipe, Solute }
 import ./report { report }
 import ./samples { amount, example_plan, final, lp57, made_from, premix, product, solute }
 import ./supplies { Product }
@@ -297,4 +297,84 @@ test "a stock that holds two finals is refused" {
   ])
 
   expect refusal_of(plan) == "cell fill takes its VC from something that also holds its final LiPF6"
+}
+
+test "a final's purity reaches its material through stocks of stocks, and no other" {
+  plan = lab("Stocks of stocks", "45 g", [
+    Recipe {
+      ..lp57(),
+      name: "base",
+      min_purity: 98,
+      density: 1.2,
+      salts: [solute("LiPF6", "1 M")],
+      dry_box_minutes: 45,
+    },
+    Recipe {
+      ..made_from("base + 1% VC", "base"),
+      min_purity: 98,
+      additives: [solute("VC", "1 wt%")],
+      dry_box_minutes: 10,
+    },
+    Recipe {
+      ..made_from("cell fill", "base + 1% VC"),
+      min_purity: 98,
+      salts: [Solute { ..final("LiPF6", "14 wt%"), min_purity: 99.99 }],
+      additives: [final("VC", "2 wt%")],
+      dry_box_minutes: 10,
+    },
+  ])
+
+  expect report(cost_batch(plan)) == """
+    Project: Stocks of stocks
+
+    Mix base: 46.750936 g, for 45.565917 g after transfer losses
+    Ingredient  From     Purity %    Weigh g
+    LiPF6       PF-4N       99.99   5.918676
+    EC          EC-500      99.95  12.255984
+    EMC         EMC-100      99.9  28.611608
+    Total                          46.786268
+
+    Mix base + 1% VC: 46.026179 g, for 44.855655 g after transfer losses
+    Ingredient  From            Purity %    Weigh g
+    VC          VC-25               99.5   0.462575
+    base        stock solution            45.565917
+    Total                                 46.028492
+
+    Makeup of base + 1% VC
+    Material     wt%  M
+    LiPF6     12.532  -
+    EC        25.940  -
+    EMC       60.527  -
+    VC         1.000  -
+
+    Mix cell fill: 46.173470 g, for 45.000000 g after transfer losses
+    Ingredient    From            Purity %    Weigh g
+    LiPF6         PF-4N              99.99   0.842987
+    VC            VC-25               99.5   0.477300
+    base + 1% VC  stock solution            44.855655
+    Total                                   46.175942
+
+    Makeup of cell fill
+    Material     wt%  M
+    LiPF6     14.000  -
+    EC        25.200  -
+    EMC       58.800  -
+    VC         2.000  -
+
+    Consumed by the project
+    Item               Quantity    Cost
+    LiPF6 (PF-4N)    6.761663 g   56.80
+    EC (EC-500)     12.255984 g    4.41
+    EMC (EMC-100)   28.611608 g   21.33
+    VC (VC-25)       0.939875 g    5.26
+    Dry box              95 min   63.33
+    Total consumed               151.13
+
+    New bottles to order
+    Product         Needed g  On hand g  Bottles    Each    Cost
+    LiPF6 (PF-4N)   6.761663   4.000000        1  210.00  210.00
+    VC (VC-25)      0.939875   0.000000        1  140.00  140.00
+    Total to order                                        350.00
+
+    """
 }
