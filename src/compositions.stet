@@ -1,8 +1,8 @@
 // What a recipe or a premix is made of, from its figures alone. Nothing here depends on how much is
 // mixed.
 import ./fractions { Fraction, sum }
-import ./mass { Substance, grams_per }
-import ./recipes { Recipe, Solute }
+import ./mass { Conversion, Substance, blamed_by, grams_per }
+import ./recipes { Recipe, Solute, is_lacking }
 import ./refusal { Refusal }
 import ./units { Concentration, one }
 
@@ -22,7 +22,45 @@ pub data Formula {
   filler: List<Part>,  // the solvents and the molal solutes, as fractions of the rest
 }
 
+// Each recipe and each substance is under its own name, and each recipe is also a substance.
+pub spec fn are_indexed(recipes: Map<Text, Recipe>, substances: Map<Text, Substance>) -> Bool {
+  every name, recipe in recipes {
+    recipe.name == name and substances.get(name) == recipe.substance()
+  } and every name, substance in substances { substance.name == name }
+}
+
+// If the refusal is for a property, that's lacking, and some recipe or premix would need it.
+pub spec fn is_fair(
+  refusal: Refusal,
+  recipes: Map<Text, Recipe>,
+  substances: Map<Text, Substance>,
+) -> Bool {
+  if blamed_by(refusal) is some(gap) {
+    is_lacking(substances, gap)
+      and (any _, recipe in recipes { recipe.converts(gap) }
+        or any _, substance in substances { substance.converts(gap) })
+  }
+}
+
+// If this is a premix, its contents need no property that's lacking.
+pub spec fn has_known_contents(name: Str, substances: Map<Text, Substance>) -> Bool {
+  every gap: Conversion {
+    if substances.get(name) is some(premix) and is_lacking(substances, gap) {
+      not premix.converts(gap)
+    }
+  }
+}
+
+pub spec fn are_known(mixtures: Mixtures, substances: Map<Text, Substance>) -> Bool {
+  every name, _ in mixtures { has_known_contents(name, substances) }
+}
+
 pub fn Formula.new(recipe: Recipe, substances: Map<Text, Substance>) -> Formula {
+  proved require recipe.is_among(substances)
+  claim if fails refusal and blamed_by(refusal) is some(gap) {
+    is_lacking(substances, gap) and recipe.converts(gap)
+  }
+
   var dosed = List<Part>(), molal = List<Part>()
   for solute in recipe.salts + recipe.additives {
     if solute.final { continue }
@@ -40,6 +78,11 @@ pub fn Formula.new(recipe: Recipe, substances: Map<Text, Substance>) -> Formula 
 
 // Returns the solute's mass over that of the mix, or if it's molal, of the solvents.
 pub fn fraction_of(solute: Solute, recipe: Recipe, substances: Map<Text, Substance>) -> Fraction {
+  proved require recipe.is_among(substances)
+  claim if fails refusal and blamed_by(refusal) is some(gap) {
+    is_lacking(substances, gap) and solute.converts(recipe.name, gap)
+  }
+
   mass_fraction(
     solute.concentration,
     recipe.ingredient(solute.name, substances),
@@ -67,6 +110,13 @@ pub fn add_premixes(
   recipes: Map<Text, Recipe>,
   substances: Map<Text, Substance>,
 ) {
+  proved require are_indexed(recipes, substances) and are_known(mixtures, substances)
+  claim are_known(mixtures, substances)
+  claim if fails refusal { is_fair(refusal, recipes, substances) }
+  claim if succeeds {
+    every ingredient in recipe.ingredients() { has_known_contents(ingredient.name, substances) }
+  }
+
   for name in recipe.ingredient_names() {
     ingredient = recipe.ingredient(name, substances)
     if ingredient.is_premix() and not mixtures.has(name) {
@@ -80,6 +130,10 @@ fn premix_composition(
   recipes: Map<Text, Recipe>,
   substances: Map<Text, Substance>,
 ) -> Composition {
+  proved require are_indexed(recipes, substances) and substances.get(premix.name) == premix
+  claim if succeeds { has_known_contents(premix.name, substances) }
+  claim if fails refusal { is_fair(refusal, recipes, substances) }
+
   var composition = Composition()
   for content in premix.contains {
     if content.concentration.scale is :molal {

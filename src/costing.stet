@@ -6,11 +6,12 @@ import ./catalog {
 }
 import ./draws { hold }
 import ./fees { DryBox, DryBoxCharge, TestCharge, charge_dry_box, charge_test }
+import ./floors { Floors }
 import ./losses { TransferLoss }
 import ./mass { Conversion, Substance, blamed_by }
 import ./mixes {
-  Cookbook, Mix, Target, are_named_apart, covers_transfers, follows, has_stock_for,
-  is_divided_right, is_lacking_in,
+  Cookbook, Mix, Target, are_finals_pure, are_named_apart, covers_transfers, finals_are_pure,
+  follows, has_stock_for, is_divided_right, is_lacking_in,
 }
 import ./money { total }
 import ./recipes { Recipe }
@@ -69,6 +70,15 @@ spec fn Plan.needs(self, mixes: [Mix]) -> [Need] {
 
 spec fn Plan.lacks(self, conversion: Conversion) -> Bool {
   is_lacking_in(@materials, @recipes, conversion)
+}
+
+// If this is a premix, its contents need no property that the plan lacks.
+spec fn Plan.knows_contents_of(self, name: Str) -> Bool {
+  every premix in @materials {
+    every gap: Conversion {
+      if premix.name == name and @lacks(gap) { not premix.converts(gap) }
+    }
+  }
 }
 
 // This covers the products and recipes that the batch doesn't use, too.
@@ -140,6 +150,14 @@ pub fn cost_batch(plan: Plan) -> Costing {
     }
   }
 
+  // With the transfers above, this says that nothing is mixed unless something draws on it.
+  claim if succeeds {
+    every mix in result.mixes { mix.demand.mass > 0 }
+  }
+
+  // A final's own purity holds for its material through every stock and premix that brings some.
+  claim if succeeds { are_finals_pure(result.mixes, plan.recipes, plan.materials) }
+
   // Each portion that isn't a stock solution has one weighing, which holds its pure mass.
   claim if succeeds {
     result.weighings.map(each => Need { mix: each.mix, portion: each.portion })
@@ -203,7 +221,8 @@ pub fn cost_batch(plan: Plan) -> Costing {
     }
   }
 
-  // Nothing is guessed: no job, recipe or product of a costed batch needs a missing property.
+  // Nothing is guessed: no job, recipe, premix or product of a costed batch needs a missing
+  // property.
   claim if succeeds {
     every gap: Conversion {
       if plan.lacks(gap) {
@@ -212,6 +231,12 @@ pub fn cost_batch(plan: Plan) -> Costing {
             if any mix in result.mixes { mix.name == recipe.name } { not recipe.converts(gap) }
           }
       }
+    }
+  }
+
+  claim if succeeds {
+    every mix in result.mixes {
+      every portion in mix.portions { plan.knows_contents_of(portion.name) }
     }
   }
 
@@ -226,6 +251,7 @@ pub fn cost_batch(plan: Plan) -> Costing {
     plan.lacks(gap)
       and (any target in plan.targets() { target.converts(gap) }
         or any recipe in plan.recipes { recipe.converts(gap) }
+        or any material in plan.materials { material.converts(gap) }
         or any product in plan.catalog { product.converts(gap) })
   }
 
@@ -233,6 +259,14 @@ pub fn cost_batch(plan: Plan) -> Costing {
   catalog = Catalog(plan.materials, plan.catalog)
   targets = plan.batch.map(job => Target { recipe: job.recipe, amount: job.amount })
   mixes = cookbook.mixes(targets, plan.transfer_loss)
+  prove every floors: Floors {
+    if every mix in mixes { cookbook.is_held(mix, floors) } {
+      are_finals_pure(mixes, plan.recipes, plan.materials)
+    }
+  } by {
+    finals_are_pure(cookbook, mixes, floors, plan.recipes, plan.materials)
+  }
+
   needs = material_needs(mixes, cookbook)
   prove needs == plan.needs(mixes)
   sourcing = catalog.source(needs)

@@ -1,10 +1,11 @@
 // Works out the top-ups that bring a recipe's final ingredients to their concentrations.
 import ./compositions {
-  Composition, Formula, Mixtures, Part, add_premixes, amount_in, combined, fraction_of, total,
+  Composition, Formula, Mixtures, Part, add_premixes, amount_in, are_indexed, are_known, is_fair,
+  combined, fraction_of, total,
 }
 import ./fractions { Fraction, sum }
-import ./mass { Substance, grams }
-import ./recipes { Portion, Recipe, Solute }
+import ./mass { Substance, blamed_by, grams }
+import ./recipes { Recipe, Solute, is_lacking }
 import ./refusal { Refusal }
 import ./units { Grams }
 
@@ -27,6 +28,10 @@ pub fn Finals.new(
   recipes: Map<Text, Recipe>,
   substances: Map<Text, Substance>,
 ) -> Finals {
+  proved require are_indexed(recipes, substances)
+  claim if succeeds { are_known(result.mixtures, substances) }
+  claim if fails refusal { is_fair(refusal, recipes, substances) }
+
   var needed = Set<Text>()
   for _, name in reverse order {
     recipe = recipes[name]
@@ -37,9 +42,16 @@ pub fn Finals.new(
 
   var mixtures = Mixtures(), top_ups = Map<Text, List<TopUp>>()
   for name in order {
+    invariant are_known(mixtures, substances)
+
     if not needed.has(name) { continue }
     recipe = recipes[name]
     add_premixes(edit mixtures, recipe, recipes, substances)
+    if recipe.finals().is_empty() {
+      mixtures[name] = Formula(recipe, substances).composition(mixtures)
+      continue
+    }
+
     (own, composition) = topped_up(recipe, mixtures, substances)
     top_ups[name] = own
     mixtures[name] = composition
@@ -72,19 +84,15 @@ fn topped_up(
   mixtures: Mixtures,
   substances: Map<Text, Substance>,
 ) -> (List<TopUp>, Composition) {
+  proved require recipe.is_among(substances)
+  claim if fails refusal and blamed_by(refusal) is some(gap) {
+    is_lacking(substances, gap) and recipe.converts(gap)
+  }
+
+  claim if succeeds { reaches_finals(result.1, recipe, substances) }
+
   var formula = Formula(recipe, substances)
-  if recipe.finals().is_empty() { return ([], formula.composition(mixtures)) }
-
-  dosed = combined(formula.dosed, mixtures)
-  filler = combined(formula.filler, mixtures)
-  goals = recipe.finals().map(solute => Goal {
-    solute,
-    wanted: fraction_of(solute, recipe, substances),
-    dosed: amount_in(dosed, solute.name),
-    in_filler: amount_in(filler, solute.name),
-    strength: strength_of(solute, recipe, mixtures),
-  })
-
+  goals = goals_of(recipe, formula, mixtures, substances)
   room = Fraction(1).minus(total(formula.dosed))
   filled = filler_for(goals, room) else fail unreachable(recipe)
   top_ups = goals.map(goal => TopUp {
@@ -95,11 +103,58 @@ fn topped_up(
   })
 
   formula.dosed.append(top_ups.map(top_up => top_up.poured))
-  (top_ups, formula.composition(mixtures))
+  composition = formula.composition(mixtures)
+  if not reaches_finals(composition, recipe, substances) { panic("the top-ups miss a final") }
+
+  (top_ups, composition)
+}
+
+// Tests that each final is at exactly its concentration, from all sources together.
+fn reaches_finals(
+  composition: Composition,
+  recipe: Recipe,
+  substances: Map<Text, Substance>,
+) -> Bool {
+  proved require recipe.is_among(substances)
+
+  recipe.finals().all(solute => {
+    wanted = fraction_of(solute, recipe, substances) catch _ { return false }
+    composition.get(solute.name) == wanted
+  })
+}
+
+fn goals_of(
+  recipe: Recipe,
+  formula: Formula,
+  mixtures: Mixtures,
+  substances: Map<Text, Substance>,
+) -> List<Goal> {
+  proved require recipe.is_among(substances)
+  claim if fails refusal and blamed_by(refusal) is some(gap) {
+    is_lacking(substances, gap) and recipe.converts(gap)
+  }
+
+  dosed = combined(formula.dosed, mixtures)
+  filler = combined(formula.filler, mixtures)
+  var goals = List<Goal>()
+  for solute in recipe.salts + recipe.additives {
+    if not solute.final { continue }
+    goals.push(Goal {
+      solute,
+      wanted: fraction_of(solute, recipe, substances),
+      dosed: amount_in(dosed, solute.name),
+      in_filler: amount_in(filler, solute.name),
+      strength: strength_of(solute, recipe, mixtures),
+    })
+  }
+
+  goals
 }
 
 // Returns how much of what a final's top-up is poured as is that material.
 fn strength_of(solute: Solute, recipe: Recipe, mixtures: Mixtures) -> Fraction {
+  claim if fails refusal { blamed_by(refusal) is none }
+
   source = combined([Part { name: solute.poured(), fraction: Fraction(1) }], mixtures)
   strength = amount_in(source, solute.name)
   if strength.sign() <= 0 { fail Refusal.from_holds_none(recipe.name, solute.name) }
@@ -146,19 +201,12 @@ fn unreachable(recipe: Recipe) -> Refusal {
   Refusal.unreachable_finals(recipe.name, recipe.finals().map(solute => solute.name))
 }
 
-// Divides a mass of a recipe among its ingredients. A final that needs no top-up has no portion.
-pub fn Finals.portions(
-  self,
-  recipe: Recipe,
-  mass: Grams,
-  substances: Map<Text, Substance>,
-) -> List<Portion> {
-  masses = top_up_masses(@top_ups.get(recipe.name) else [], recipe, mass)
-  recipe.portions(mass, substances, masses).filter(portion => portion.mass > 0)
-}
+// Returns the top-ups to pour into this mass of a recipe, by their finals' materials.
+pub fn Finals.top_up_masses(self, recipe: Recipe, mass: Grams) -> Map<Text, Grams> {
+  claim if fails refusal { blamed_by(refusal) is none }
 
-// Returns each top-up's mass, by its final's material.
-fn top_up_masses(top_ups: [TopUp], recipe: Recipe, mass: Grams) -> Map<Text, Grams> {
+  top_ups = @top_ups.get(recipe.name) else []
+
   // Taking one material out makes room for more solvent, so others can then be over too.
   over = top_ups.filter(top_up => not Fraction(-1).is_below(top_up.micrograms(mass)))
   if over.first_where(top_up => top_up.is_exceeded) is some(cause) {

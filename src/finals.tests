@@ -130,3 +130,11 @@ test "a from that makes no sense is refused with its recipe" {
   finals = [final("VC", "1 wt%", from: "stock"), final("EC", "50 wt%")]
   expect mix("EMC", finals) fails :from_holds_another("A", "VC", "EC")
 }
+
+test "the check of a composition rejects a final that's off, or missing" {
+  recipe = Recipe { ..made_from("A", "EC"), additives: [final("VC", "2 wt%")] }
+  substances = Map.of([ec, vc, recipe.substance()], substance => (substance.name, substance))
+  expect reaches_finals(Map.of_pairs([("VC", Fraction(1, 50))]), recipe, substances)
+  expect not reaches_finals(Map.of_pairs([("VC", Fraction(1, 51))]), recipe, substances)
+  expect not reaches_finals(Map.of_pairs([("EC", Fraction(1))]), recipe, substances)
+}

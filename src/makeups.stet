@@ -1,6 +1,8 @@
 // Lists what each finished mix holds, through its stock solutions and premixes.
 import json { Json }
-import ./compositions { Composition, Formula, Mixtures, add_premixes }
+import ./compositions {
+  Composition, Formula, Mixtures, add_premixes, are_indexed, are_known, has_known_contents, is_fair,
+}
 import ./fractions { Fraction }
 import ./mass { Substance }
 import ./mixes { Mix }
@@ -14,6 +16,19 @@ pub data Constituent { name: Text, wt_percent: Figure, molar: Figure? }
 
 pub Constituent is Json { writes_null = true }
 
+// No premix that these mixes' recipes name needs a property that's lacking.
+pub spec fn have_known_premixes(
+  mixes: [Mix],
+  recipes: Map<Text, Recipe>,
+  substances: Map<Text, Substance>,
+) -> Bool {
+  every mix in mixes {
+    if recipes.get(mix.name) is some(recipe) {
+      every ingredient in recipe.ingredients() { has_known_contents(ingredient.name, substances) }
+    }
+  }
+}
+
 // Returns each mix's makeup. A stock solution has to come ahead of its uses. `topped_up` has the
 // composition of any mix with a final.
 pub fn makeups(
@@ -22,6 +37,10 @@ pub fn makeups(
   recipes: Map<Text, Recipe>,
   substances: Map<Text, Substance>,
 ) -> List<List<Constituent>> {
+  proved require are_indexed(recipes, substances) and are_known(topped_up, substances)
+  claim if succeeds { have_known_premixes(mixes, recipes, substances) }
+  claim if fails refusal { is_fair(refusal, recipes, substances) }
+
   // Exact fractions get longer with each stock solution that they pass through, so that a deep plan
   // would take quadratic time. They're cut short instead, unless that could change a figure.
   var bits: Size = 100
@@ -42,9 +61,16 @@ fn makeups_within(
   recipes: Map<Text, Recipe>,
   substances: Map<Text, Substance>,
 ) -> List<List<Constituent>>? {
+  proved require are_indexed(recipes, substances) and are_known(topped_up, substances)
+  claim if succeeds and result is not none { have_known_premixes(mixes, recipes, substances) }
+  claim if fails refusal { is_fair(refusal, recipes, substances) }
+
   var mixtures = copy topped_up, all_rows = List<List<Constituent>>()
   var cuts = 0  // Each can leave a fraction too low by one in its last place.
-  for mix in mixes {
+  for done, mix in mixes {
+    invariant are_known(mixtures, substances)
+    invariant have_known_premixes(mixes[..done], recipes, substances)
+
     recipe = recipes[mix.name]
     add_premixes(edit mixtures, recipe, recipes, substances)
     var composition =

@@ -29,6 +29,14 @@ internal spec fn Substance.lacks(self, conversion: Conversion) -> Bool {
   }
 }
 
+// A premix's concentrations convert its contents, and also the premix itself.
+internal spec fn Substance.converts(self, conversion: Conversion) -> Bool {
+  any content in @contains {
+    conversion == Conversion { name: content.name, measure: content.concentration.scale.solute }
+      or conversion == Conversion { name: @name, measure: content.concentration.scale.basis }
+  }
+}
+
 // The conversion that a refusal says there's no property for, if that's what it's about.
 pub spec fn blamed_by(refusal: Refusal) -> Conversion? {
   match refusal {

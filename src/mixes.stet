@@ -1,10 +1,13 @@
 // Works out what to mix for a batch, including the stock solutions that its recipes are made from.
+part mixes_proofs
+
+import ./compositions { are_known, has_known_contents, is_fair }
 import ./finals { Finals }
-import ./floors { Floors, held_to, pass_on, with_finals }
+import ./floors { Floors }
 import ./losses { TransferLoss }
-import ./makeups { Constituent, makeups }
+import ./makeups { Constituent, have_known_premixes, makeups }
 import ./mass { Conversion, Substance, add_grams, blamed_by, mass_of, micrograms_in }
-import ./recipes { Portion, Recipe, are_portions_of, is_lacking }
+import ./recipes { Portion, Recipe, are_portions_of, is_lacking, line_up }
 import ./refusal { Refusal }
 import ./units { Amount, Count, Grams, Purity }
 
@@ -33,6 +36,14 @@ pub spec fn Cookbook.has_just(self, recipes: [Recipe]) -> Bool {
     and every _, recipe in @recipes { recipes.has(recipe) }
 }
 
+// It has these materials, and no other premix.
+pub spec fn Cookbook.lists(self, materials: [Substance]) -> Bool {
+  every material in materials { @substances.get(material.name) == material }
+    and every _, substance in @substances {
+      materials.has(substance) or substance.contains.is_empty()
+    }
+}
+
 pub spec fn are_named_apart(materials: [Substance], recipes: [Recipe]) -> Bool {
   materials.all_distinct(material => material.name)
     and recipes.all_distinct(recipe => recipe.name)
@@ -43,7 +54,7 @@ pub spec fn are_named_apart(materials: [Substance], recipes: [Recipe]) -> Bool {
 
 pub fn Cookbook.new(materials: [Substance], recipes: [Recipe]) -> Cookbook {
   claim if succeeds {
-    result.has_just(recipes) and are_named_apart(materials, recipes)
+    result.has_just(recipes) and result.lists(materials) and are_named_apart(materials, recipes)
   }
 
   claim if succeeds {
@@ -165,6 +176,70 @@ pub spec fn Cookbook.converts(self, name: Str, conversion: Conversion) -> Bool {
   @recipes.get(name) is some(recipe) and recipe.converts(conversion)
 }
 
+// The portion is that material, or a premix that lists it.
+spec fn brings(portion: Portion, material: Str, materials: [Substance]) -> Bool {
+  portion.name == material or any premix in materials {
+    premix.name == portion.name and any content in premix.contains { content.name == material }
+  }
+}
+
+// Whatever brings the material to the mix at this position is that pure, through any of its stocks.
+pub spec fn gets_purely(
+  mixes: [Mix],
+  at: Int,
+  material: Str,
+  purity: Purity,
+  materials: [Substance],
+) -> Bool {
+  decreases max(at, 0)
+
+  if 0 <= at < mixes.size {
+    every portion in mixes[at].portions {
+      (if brings(portion, material, materials) { portion.min_purity >= purity })
+        and every stock in 0..at {
+          if mixes[stock].name == portion.name {
+            gets_purely(mixes, stock, material, purity, materials)
+          }
+        }
+    }
+  }
+}
+
+// Each of a mix's finals is held to its own purity, wherever the mix gets that material.
+pub spec fn are_finals_pure(mixes: [Mix], recipes: [Recipe], materials: [Substance]) -> Bool {
+  opaque
+
+  every at, mix in mixes {
+    every recipe in recipes {
+      every solute in recipe.salts + recipe.additives {
+        if recipe.name == mix.name and solute.final and solute.min_purity is some(own) {
+          gets_purely(mixes, at, solute.name, own, materials)
+        }
+      }
+    }
+  }
+}
+
+pub spec fn Cookbook.has_premix_that_converts(self, conversion: Conversion) -> Bool {
+  any _, substance in @substances { substance.converts(conversion) }
+}
+
+pub spec fn Cookbook.knows_contents_of(self, name: Str) -> Bool {
+  has_known_contents(name, @substances)
+}
+
+// The mix's floors cover its own finals. Its portions meet them, and its stocks' floors cover them.
+pub spec fn Cookbook.is_held(self, mix: Mix, floors: Floors) -> Bool {
+  opaque
+
+  @recipes.get(mix.name) is some(recipe)
+    and floors.cover_finals(recipe)
+    and every portion in mix.portions {
+      floors.are_met(mix.name, portion, @substances)
+        and if @is_recipe(portion.name) { floors.are_passed_on(mix.name, portion.name) }
+    }
+}
+
 // Returns the mixes in an order to make them in, with each stock solution ahead of its uses.
 pub fn Cookbook.mixes(self, targets: [Target], loss: TransferLoss) -> List<Mix> {
   claim if succeeds {
@@ -202,28 +277,51 @@ pub fn Cookbook.mixes(self, targets: [Target], loss: TransferLoss) -> List<Mix> 
     }
   }
 
+  claim if succeeds {
+    every mix in result {
+      every portion in mix.portions { @knows_contents_of(portion.name) }
+    }
+  }
+
+  claim if succeeds {
+    any floors: Floors {
+      every mix in result { @is_held(mix, floors) }
+    }
+  }
+
+  claim if succeeds {
+    every mix in result { mix.demand.mass > 0 }
+  }
+
   claim if fails refusal and blamed_by(refusal) is some(gap) {
     @lacks(gap)
       and (any target in targets { target.converts(gap) }
-        or any name: Text { @converts(name, gap) })
+        or any name: Text { @converts(name, gap) }
+        or @has_premix_that_converts(gap))
   }
 
   var demands = @demands_of(targets, loss)
-
   order = @mixing_order(targets)
   finals = Finals(order, @recipes, @substances)
 
   // Going backward, a mix is sized only after everything that draws on it.
-  var mixes = List<Mix>(), passed = Map<Text, Floors>()
+  var mixes = List<Mix>(), floors = Floors()
   for at, name in reverse order {
-    invariant mixes.size == order.size - at
+    invariant mixes.all_distinct(mix => mix.name)
+    invariant every mix in mixes { order[at..].has(mix.name) and mix.demand.mass > 0 }
+    invariant every target in targets { demands.has(target.recipe) }
+    invariant every each in order[at..] {
+      if demands.has(each) {
+        any mix in mixes { mix.name == each }
+      }
+    }
+
     invariant every mix in mixes {
       every gap: Conversion {
         if @lacks(gap) { not @converts(mix.name, gap) }
       }
     }
 
-    invariant every i, mix in mixes { mix.name == order[order.size - 1 - i] }
     invariant every each, recipe in @recipes {
       covers_transfers(asked(demands, each), recipe, targets, mixes, loss)
     }
@@ -244,20 +342,26 @@ pub fn Cookbook.mixes(self, targets: [Target], loss: TransferLoss) -> List<Mix> 
 
     invariant every i, mix in mixes {
       every portion in mix.portions {
-        if @is_recipe(portion.name) { order[..order.size - 1 - i].has(portion.name) }
+        if @is_recipe(portion.name) {
+          demands.has(portion.name)
+            and order.has(portion.name)
+            and every each in mixes[..i + 1] { each.name != portion.name }
+        }
       }
     }
 
     invariant every mix in mixes { is_divided_right(mix) and @is_followed_by(mix) }
+    invariant every mix in mixes { @is_held(mix, floors) }
 
     // It was only listed for top-ups that turned out not to be needed.
     if not demands.has(name) { continue }
 
     min_purity = max(@recipes[name].min_purity, demands[name].min_purity)
     demand = Demand { ..demands[name], min_purity }
-    recipe = Recipe { ..copy @recipes[name], min_purity }
-    floors = with_finals(passed.get(name) else Floors(), recipe)
-    portions = held_to(floors, finals.portions(recipe, demand.mass, @substances), @substances)
+    recipe = @recipes[name]
+    spec floors_before = floors
+    floors.add_finals(recipe)
+    portions = @portions(recipe, demand, finals, floors)
     prove every portion in portions {
       if @is_recipe(portion.name) { @draws_on(name, portion.name) }
     }
@@ -266,24 +370,132 @@ pub fn Cookbook.mixes(self, targets: [Target], loss: TransferLoss) -> List<Mix> 
       if @is_recipe(portion.name) { order[..at].has(portion.name) }
     }
 
+    prove every portion in portions {
+      if @is_recipe(portion.name) { not order[at..].has(portion.name) }
+    }
+
     @draw_on_stocks(edit demands, portions, loss)
-    pass_on(edit passed, floors, portions, @recipes)
-    mixes.push(Mix { name, demand, portions, dry_box_minutes: recipe.dry_box_minutes, makeup: [] })
+    made = Mix { name, demand, portions, dry_box_minutes: recipe.dry_box_minutes, makeup: [] }
+    @pass_on_floors(edit floors, made)
+    prove every each in mixes { @is_held(each, floors) } by {
+      stays_held(self, each, floors_before, floors)
+    }
+
+    mixes.push(made)
   }
 
-  var in_order = mixes.reversed()
-  prove every at, name in order { in_order[at].name == name }
-  for at, makeup in take makeups(in_order, finals.mixtures, @recipes, @substances) {
-    in_order[at].makeup = makeup
+  prove every each in order {
+    if demands.has(each) {
+      any mix in mixes { mix.name == each }
+    }
   }
 
-  in_order
+  in_order = mixes.reversed()
+  prove every target in targets {
+    any mix in in_order { mix.name == target.recipe }
+  }
+
+  prove every mix in in_order {
+    @recipes.get(mix.name) is some(recipe)
+      and covers_transfers(mix.demand, recipe, targets, in_order, loss)
+  }
+
+  proof stocks_come_first(self, mixes, demands, in_order)
+  spec sized = in_order
+  finished = @with_makeups(in_order, finals)
+  proof makeups_change_nothing(self, sized, finished, targets, loss, floors)
+  finished
+}
+
+// Divides a mix among its ingredients. A final that needs no top-up has no portion.
+fn Cookbook.portions(
+  self,
+  recipe: Recipe,
+  demand: Demand,
+  finals: Finals,
+  floors: Floors,
+) -> List<Portion> {
+  proved require @recipes.get(recipe.name) == recipe
+  claim if succeeds { are_portions_of(recipe.ingredients(), result) }
+  claim if succeeds {
+    result.sum(portion => portion.mass.units) == demand.mass.units and demand.mass > 0
+  }
+
+  claim if succeeds {
+    every portion in result {
+      portion.min_purity >= demand.min_purity
+        and floors.are_met(recipe.name, portion, @substances)
+        and any ingredient in recipe.ingredients() { ingredient.name == portion.name }
+    }
+  }
+
+  claim if succeeds {
+    every gap: Conversion {
+      if @lacks(gap) { not recipe.converts(gap) }
+    }
+  }
+
+  claim if fails refusal and blamed_by(refusal) is some(gap) {
+    @lacks(gap) and recipe.converts(gap)
+  }
+
+  top_ups = finals.top_up_masses(recipe, demand.mass)
+  raised = Recipe { ..copy recipe, min_purity: demand.min_purity }
+  listed = raised.portions(demand.mass, @substances, top_ups)
+    .map(portion => floors.applied_to(recipe.name, portion, @substances))
+  prove line_up(recipe.ingredients(), listed)
+  listed.filter(portion => portion.mass > 0)
+}
+
+// Passes a mix's floors on to the stock solutions that it pours.
+fn Cookbook.pass_on_floors(self, edit floors: Floors, mix: Mix) {
+  proved require @recipes.get(mix.name) is some(recipe) and floors.cover_finals(recipe)
+  proved require every portion in mix.portions {
+    floors.are_met(mix.name, portion, @substances) and portion.name != mix.name
+  }
+
+  claim @is_held(mix, floors) and floors.keep(old floors)
+  claim every name: Text {
+    floors.agree_on(old floors, name)
+      or @is_recipe(name) and any portion in mix.portions { portion.name == name }
+  }
+
+  for done, portion in mix.portions {
+    invariant floors.keep(old floors) and floors.agree_on(old floors, mix.name)
+    invariant every name: Text {
+      floors.agree_on(old floors, name)
+        or @is_recipe(name) and any each in mix.portions { each.name == name }
+    }
+
+    invariant every each in mix.portions[..done] {
+      if @is_recipe(each.name) { floors.are_passed_on(mix.name, each.name) }
+    }
+
+    if @is_recipe(portion.name) { floors.pass_on(mix.name, portion.name) }
+  }
+}
+
+fn Cookbook.with_makeups(self, take mixes: List<Mix>, finals: Finals) -> List<Mix> {
+  proved require are_known(finals.mixtures, @substances)
+  claim if succeeds {
+    result.size == (old mixes).size
+      and every at, mix in result { mix == Mix { ..(old mixes)[at], makeup: mix.makeup } }
+  }
+
+  claim if succeeds { have_known_premixes(old mixes, @recipes, @substances) }
+  claim if fails refusal { is_fair(refusal, @recipes, @substances) }
+
+  for at, makeup in take makeups(mixes, finals.mixtures, @recipes, @substances) {
+    mixes[at].makeup = makeup
+  }
+
+  mixes
 }
 
 // Returns what the targets themselves draw from each recipe.
 fn Cookbook.demands_of(self, targets: [Target], loss: TransferLoss) -> Map<Text, Demand> {
   claim if succeeds {
-    every target in targets { @is_recipe(target.recipe) }
+    every target in targets { @is_recipe(target.recipe) and result.has(target.recipe) }
   }
 
   claim if succeeds {
@@ -307,7 +519,7 @@ fn Cookbook.demands_of(self, targets: [Target], loss: TransferLoss) -> Map<Text,
 
   var demands = Map<Text, Demand>()
   for done, target in targets {
-    invariant every each in targets[..done] { @is_recipe(each.recipe) }
+    invariant every each in targets[..done] { @is_recipe(each.recipe) and demands.has(each.recipe) }
     invariant every name, recipe in @recipes {
       asked(demands, name).wanted.units == wanted_by_targets(targets[..done], recipe)
         and asked(demands, name).mass.units == drawn_by_targets(targets[..done], recipe, loss)
@@ -334,6 +546,7 @@ fn Cookbook.draw_on_stocks(
     asked(demands, name).min_purity >= asked(old demands, name).min_purity
   }
 
+  claim every name, _ in old demands { demands.has(name) }
   claim every name: Text {
     demands.get(name) == (old demands).get(name)
       or @is_recipe(name) and any portion in portions { portion.name == name }
@@ -342,7 +555,7 @@ fn Cookbook.draw_on_stocks(
   claim if succeeds {
     every portion in portions {
       if @is_recipe(portion.name) {
-        asked(demands, portion.name).min_purity >= portion.min_purity
+        demands.has(portion.name) and asked(demands, portion.name).min_purity >= portion.min_purity
       }
     }
   }

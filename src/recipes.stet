@@ -59,12 +59,13 @@ internal fn Recipe.finals(self) -> List<Solute> {
 }
 
 // A salt, an additive or a solvent, as its recipe lists it.
-pub spec data Ingredient { name: Text, min_purity: Purity? }
+pub spec data Ingredient { name: Text, min_purity: Purity?, is_final: Bool = false }
 
 internal spec fn Recipe.ingredients(self) -> [Ingredient] {
   (@salts + @additives).map(each => Ingredient {
     name: each.poured(),
     min_purity: each.poured_purity(),
+    is_final: each.final,
   }) + @solvents.map(each => Ingredient { name: each.name, min_purity: each.min_purity })
 }
 
@@ -72,15 +73,26 @@ spec fn is_portion_of(name: Str, own_purity: Purity?, portion: Portion) -> Bool 
   portion.name == name and if own_purity is some(own) { portion.min_purity >= own }
 }
 
-// There's a portion for each ingredient, which is held to that ingredient's own purity.
-pub spec fn are_portions_of(ingredients: [Ingredient], portions: [Portion]) -> Bool {
+// There's a portion for each ingredient, which is held to that ingredient's own purity. Only a
+// final's can be empty.
+pub spec fn line_up(ingredients: [Ingredient], portions: [Portion]) -> Bool {
   portions.size == ingredients.size and every at, portion in portions {
-    is_portion_of(ingredients[at].name, ingredients[at].min_purity, portion) and portion.mass > 0
+    is_portion_of(ingredients[at].name, ingredients[at].min_purity, portion)
+      and (portion.mass > 0 or ingredients[at].is_final)
+  }
+}
+
+// The same, with the empty ones left out.
+pub spec fn are_portions_of(ingredients: [Ingredient], portions: [Portion]) -> Bool {
+  opaque
+
+  any listed: [Portion] {
+    line_up(ingredients, listed) and portions == listed.filter(portion => portion.mass > 0)
   }
 }
 
 // A concentration converts its solute, and also the mix that it's measured against.
-spec fn Solute.converts(self, mix: Str, conversion: Conversion) -> Bool {
+internal spec fn Solute.converts(self, mix: Str, conversion: Conversion) -> Bool {
   conversion == Conversion { name: @name, measure: @concentration.scale.solute }
     or conversion == Conversion { name: mix, measure: @concentration.scale.basis }
 }
@@ -104,7 +116,7 @@ pub spec fn is_lacking(substances: Map<Text, Substance>, conversion: Conversion)
 }
 
 // Each substance is under its own name, and this recipe is one of them.
-spec fn Recipe.is_among(self, substances: Map<Text, Substance>) -> Bool {
+internal spec fn Recipe.is_among(self, substances: Map<Text, Substance>) -> Bool {
   substances.get(@name) == @substance()
     and every name, substance in substances { substance.name == name }
 }
@@ -118,8 +130,11 @@ internal fn Recipe.portions(
   top_ups: Map<Text, Grams>,
 ) -> List<Portion> {
   proved require @is_among(substances)
-  claim if succeeds { are_portions_of(@ingredients(), result) }
-  claim if succeeds { result.sum(portion => portion.mass.units) == total.units }
+  claim if succeeds { line_up(@ingredients(), result) }
+  claim if succeeds {
+    result.sum(portion => portion.mass.units) == total.units and total > 0
+  }
+
   claim if succeeds {
     every portion in result { portion.min_purity >= @min_purity }
   }

@@ -1,0 +1,155 @@
+// The steps that the claims about a batch's mixes rest on. None of this is built.
+part of mixes
+
+proof fn stays_held(cookbook: Cookbook, mix: Mix, before: Floors, after: Floors) {
+  require cookbook.is_held(mix, before), after.keep(before), after.agree_on(before, mix.name)
+  claim cookbook.is_held(mix, after)
+}
+
+// Each stock solution was sized after its uses, so it's ahead of them once the list is reversed.
+proof fn stocks_come_first(
+  cookbook: Cookbook,
+  sized: [Mix],
+  demands: Map<Text, Demand>,
+  in_order: [Mix],
+) {
+  require in_order == sized.reversed()
+  require every at, mix in sized {
+    every portion in mix.portions {
+      if cookbook.is_recipe(portion.name) {
+        asked(demands, portion.name).min_purity >= portion.min_purity
+          and any stock in sized { stock.name == portion.name }
+          and every each in sized[..at + 1] { each.name != portion.name }
+      }
+    }
+  }
+
+  require every mix in sized { mix.demand.min_purity >= asked(demands, mix.name).min_purity }
+  claim cookbook.has_stocks_for(in_order)
+
+  prove every at, mix in in_order {
+    every portion in mix.portions {
+      if cookbook.is_recipe(portion.name) { has_stock_for(in_order[..at], portion) }
+    }
+  } by {
+    prove sized[sized.size - 1 - at] == mix
+    if sized.find_where(stock => stock.name == portion.name) is some(found) {
+      prove found > sized.size - 1 - at
+      prove in_order[..at][sized.size - 1 - found] == sized[found]
+    }
+  }
+}
+
+spec fn Cookbook.has_stocks_for(self, mixes: [Mix]) -> Bool {
+  every at, mix in mixes {
+    every portion in mix.portions {
+      if @is_recipe(portion.name) { has_stock_for(mixes[..at], portion) }
+    }
+  }
+}
+
+proof fn makeups_change_nothing(
+  cookbook: Cookbook,
+  before: [Mix],
+  after: [Mix],
+  targets: [Target],
+  loss: TransferLoss,
+  floors: Floors,
+) {
+  require after.size == before.size
+  require every at, mix in after { mix == Mix { ..before[at], makeup: mix.makeup } }
+  require cookbook.has_stocks_for(before), before.all_distinct(mix => mix.name)
+  require have_known_premixes(before, cookbook.recipes, cookbook.substances)
+  require every mix in before {
+    cookbook.is_held(mix, floors) and cookbook.is_followed_by(mix)
+  }
+
+  require every mix in before {
+    cookbook.recipes.get(mix.name) is some(recipe)
+      and covers_transfers(mix.demand, recipe, targets, before, loss)
+  }
+
+  claim cookbook.has_stocks_for(after) and after.all_distinct(mix => mix.name)
+  claim every mix in before {
+    any same in after { same.name == mix.name }
+  }
+
+  claim every mix in after {
+    cookbook.is_held(mix, floors) and cookbook.is_followed_by(mix)
+  }
+
+  claim every mix in after {
+    every portion in mix.portions { cookbook.knows_contents_of(portion.name) }
+  }
+
+  claim every mix in after {
+    cookbook.recipes.get(mix.name) is some(recipe)
+      and covers_transfers(mix.demand, recipe, targets, after, loss)
+  }
+
+  prove every at, mix in before { after[at].name == mix.name }
+  prove every name: Text {
+    after.sum(mix => wanted_by(mix.portions, name))
+        == before.sum(mix => wanted_by(mix.portions, name))
+      and after.sum(mix => drawn_by(mix.portions, name, loss))
+        == before.sum(mix => drawn_by(mix.portions, name, loss))
+  }
+}
+
+proof fn floor_reaches_down(
+  cookbook: Cookbook,
+  mixes: [Mix],
+  floors: Floors,
+  at: Int,
+  material: Str,
+  purity: Purity,
+  materials: [Substance],
+) {
+  require cookbook.lists(materials), every mix in mixes { cookbook.is_held(mix, floors) }
+  require 0 <= at < mixes.size, floors.at(mixes[at].name, material) >= purity.units
+  claim gets_purely(mixes, at, material, purity, materials)
+  decreases at
+
+  prove cookbook.is_held(mixes[at], floors)
+  prove every portion in mixes[at].portions {
+    if brings(portion, material, materials) { portion.min_purity >= purity }
+  }
+
+  prove every portion in mixes[at].portions {
+    every stock in 0..at {
+      if mixes[stock].name == portion.name {
+        gets_purely(mixes, stock, material, purity, materials)
+      }
+    }
+  } by {
+    prove cookbook.is_held(mixes[stock], floors) and cookbook.is_recipe(portion.name)
+    floor_reaches_down(cookbook, mixes, floors, stock, material, purity, materials)
+  }
+}
+
+pub proof fn finals_are_pure(
+  cookbook: Cookbook,
+  mixes: [Mix],
+  floors: Floors,
+  recipes: [Recipe],
+  materials: [Substance],
+) {
+  require cookbook.lists(materials), cookbook.has_just(recipes)
+  require every mix in mixes { cookbook.is_held(mix, floors) }
+  claim are_finals_pure(mixes, recipes, materials)
+
+  prove every at, mix in mixes {
+    every recipe in recipes {
+      every solute in recipe.salts + recipe.additives {
+        if recipe.name == mix.name and solute.final and solute.min_purity is some(own) {
+          gets_purely(mixes, at, solute.name, own, materials)
+        }
+      }
+    }
+  } by {
+    prove cookbook.is_held(mix, floors) and floors.cover_finals(recipe)
+    if solute.min_purity is some(required) {
+      floor_reaches_down(cookbook, mixes, floors, at, solute.name, required, materials)
+    }
+  }
+}
