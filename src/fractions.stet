@@ -61,9 +61,11 @@ pub fn Fraction.over(self, other: Fraction) -> Fraction {
   })
 }
 
-// Returns a whole number, or none if it doesn't fit in an Int.
-pub fn Fraction.rounded(self, rounding: Round) -> Int? {
-  quotient(@numerator, @denominator, rounding).to_int()
+// Rounds it, times `scale` over `per`, to a whole number. That's none if it doesn't fit in an Int.
+pub fn Fraction.rounded(self, rounding: Round, scale: i128 = 1, per: Int = 1) -> Int? {
+  require per > 0
+
+  quotient(@numerator.mul(Integer.from_i128(scale)), @denominator.mul_int(per), rounding).to_int()
 }
 
 // Rounds down to this many binary places, unless it's as short already. Returns true if it did.

@@ -113,7 +113,7 @@ fn materials_in(
 }
 
 fn constituent(material: Substance, fraction: Fraction, mix: Recipe) -> Constituent {
-  wt_percent = figure(fraction.times(Fraction(100))) else fail Refusal.too_large(mix.name)
+  wt_percent = figure(fraction, 100, 1) else fail Refusal.too_large(mix.name)
   if material.is_premix() {
     Constituent { name: "rest of {material.name}", wt_percent, molar: none }
   } else {
@@ -124,10 +124,10 @@ fn constituent(material: Substance, fraction: Fraction, mix: Recipe) -> Constitu
 fn molarity(material: Substance, fraction: Fraction, mix: Recipe) -> Figure? {
   density = try mix.density
   molar_mass = try material.molar_mass
-  figure(fraction.times(Fraction(i128(density.units) * 1000, molar_mass.units)))
+  figure(fraction, i128(density.units) * 1000, molar_mass.units)
 }
 
-// Rounds to three decimals, with a half going up.
-fn figure(exact: Fraction) -> Figure? {
-  Figure.units(try exact.times(Fraction(1000)).rounded(:half_up))
+// Returns the fraction times `scale` over `per`, to three decimals, with a half going up.
+fn figure(fraction: Fraction, scale: i128, per: Int) -> Figure? {
+  Figure.units(try fraction.rounded(:half_up, scale * 1000, per))
 }
