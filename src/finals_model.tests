@@ -3,12 +3,12 @@
 import random
 import ./costing { Costing, Job, Plan, cost_batch }
 import ./losses { TransferLoss }
-import ./mass { Substance }
+import ./mass { Content, Substance }
 import ./recipes { Recipe, Solute, Solvent }
 import ./refusal { Refusal }
 import ./samples { amount, final, premix, product, solute }
 import ./supplies { Product }
-import ./units { Concentration, Measure, Number, Purity }
+import ./units { Amount, Concentration, Measure, Number, Positive, Purity }
 
 // The first five are plain materials, and the last two are premixes.
 const materials: List<Text> = ["a", "b", "c", "d", "e", "P", "Q"]
@@ -340,4 +340,27 @@ test "a batch with finals agrees with the model" (seeds: [u64; 4]) {
 test "the generated plans are often costed, and often refused" {
   costed = List.filled_by(200, seed => check(random_plan(u64(seed)))).count(is_costed => is_costed)
   expect 50 <= costed <= 150
+}
+
+test "no final's or premix's numbers make the library panic" (
+  seed: u64,
+  size: Amount,
+  concentrations: [Concentration; 2],
+  properties: [Positive; 3],
+) {
+  var plan = random_plan(seed)
+  match seed % 4 {
+    0 => plan.batch[0].amount = size
+    1 => plan.materials[5].contains = [Content { name: "a", concentration: concentrations[0] }]
+    2 => for edit recipe in plan.recipes {
+      for at, edit each in recipe.salts { each.concentration = concentrations[at] }
+    }
+    else => {
+      plan.materials[0].molar_mass = properties[0]
+      plan.materials[5].density = properties[1]
+      plan.recipes[3].density = properties[2]
+    }
+  }
+
+  _ = cost_batch(plan) catch _ {}
 }

@@ -62,6 +62,20 @@ test "a refusal names the ingredient, and no costs are printed" with scenarios {
   })
 }
 
+test "a final and a premix are read from the plan" with scenarios {
+  with_tool(() => {
+    vc = `"concentration": "2 wt%"`
+    expect run_edited(vc, vc + `, "final": true`) == run_command("plan.json")
+    expect run_edited(vc, vc + `, "final": true, "from": "LP57"`)
+      == stopped(1, "refused: LP57 + 2% VC takes its VC from something that holds none")
+    expect run_edited(`"parts": 1`, `"parts": 1, "final": true`).exit_code == 2
+
+    contents = `"contains": [{"name": "EC", "concentration": "101 wt%"}]`
+    expect run_edited(`{"name": "VC"}`, `{"name": "VC", ` + contents + "}")
+      == stopped(1, "refused: the contents of the premix VC exceed its mass")
+  })
+}
+
 test "a plan that can't be read says where it's wrong" with scenarios {
   with_tool(() => {
     expect run_command("x") == stopped(2, `"x": no such file or folder`)

@@ -46,6 +46,13 @@ plan 100000 20 1 '[{"name": "VC", "concentration": "0.001 wt%"}]' > diluted.json
 "$PROGRAM" diluted.json > out
 expect_row R99999 EC 36.788
 
+# Each of those stock solutions already has the final 2 wt%, so VC is only weighed for the first.
+plan 100000 20 1 '[{"name": "VC", "concentration": "2 wt%", "final": true, "min_purity": 100}]' \
+  > finals.json
+"$PROGRAM" finals.json > out
+expect_row R99999 VC 2.000
+grep -q '^VC (V)  *20000.000000 g ' out || { echo "expected 20 kg of VC: $(grep '^VC (V)' out)"; exit 1; }
+
 # 20,000 recipes need 200,000 g. The shelf has 5,000 g in 1,000 products, so that's 1,950 bottles.
 plan 20000 1000 0 > wide.json
 "$PROGRAM" wide.json > out
