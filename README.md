@@ -44,7 +44,7 @@ Start from [examples/plan.json](examples/plan.json). A field marked ? can be lef
 | Field | What it holds |
 |-|-|
 | `project` | A name |
-| `materials` | Each has `name`, `density`? in g/mL and `molar_mass`? in g/mol |
+| `materials` | Each has `name`, `density`? in g/mL, `molar_mass`? in g/mol, and what it `contains`? if it's a premix |
 | `catalog` | Each has `sku`, `material`, `purity` in % by mass, the amount in a `bottle`, its `price`, and the amount `on_hand`? |
 | `recipes` | Each has `name`, `min_purity`, the finished mix's `density`?, `salts`?, `solvents`, `blend_by`, `additives`? and `dry_box_minutes`? |
 | `batch` | Each has `recipe`, the `amount` to end up with, and `tests`?, the number of samples for each test |
@@ -62,25 +62,87 @@ Start from [examples/plan.json](examples/plan.json). A field marked ? can be lef
   other can't be read, even if the batch doesn't use that product or recipe.
 - Any ingredient can have its own `min_purity`, which can raise the recipe's but not lower it.
 - A **stock solution** is a recipe that another one names as an ingredient, by mass or by volume.
-  It's mixed once for the batch. A premix that you buy is just a material.
-  **A recipe lists what is poured in,** so what a stock solution brings isn't counted toward the
-  recipe's other concentrations. If you add 2 wt% of VC to a stock that already has some, you get
-  the full 2 wt% on top, and adding it to a 1 M stock leaves a little under 1 M of salt.
+  It's mixed once for the batch.
+- **An ingredient without `final` is what's poured in,** so what a stock solution brings isn't
+  counted toward it. If you add 2 wt% of VC to a stock that already has some, you get the full 2 wt%
+  on top, and adding it to a 1 M stock leaves a little under 1 M of salt.
 - Numbers have up to six decimal places, and prices two. Masses are kept to the microgram.
 
 NOTES.md says how products are chosen, spare bottles are taken out and costs are rounded.
+
+## Premixes
+
+A material with `contains` is a premix. Each entry has a `name` and a `concentration` in `M`, `wt%`
+or `vol%` of the premix itself, and `M` and `vol%` need its density.
+
+    {"name": "LP30", "density": 1.28, "contains": [{"name": "LiPF6", "concentration": "1 M"}]}
+
+It's bought, weighed up for purity and charged as one material. Its contents describe its pure mass.
+They have to be in `materials`, but needn't be in the catalog.
+
+## Final concentrations
+
+Give a salt or an additive `"final": true`, and its concentration is the total in the finished mix.
+That counts what the recipe's other ingredients bring, through premixes and stocks at any depth, and
+only the top-up is poured. This takes the 1 M stock LP57 up to 1.2 M, with 0.1 wt% of VC:
+
+    {"name": "1.2 M", "min_purity": 99.5, "density": 1.22,
+     "salts": [{"name": "LiPF6", "concentration": "1.2 M", "final": true}],
+     "additives": [{"name": "VC", "concentration": "0.1 wt%", "final": true, "from": "VC stock"}],
+     "solvents": [{"name": "LP57", "parts": 1}], "blend_by": "mass"}
+
+- `from` names the stock or premix that the top-up is poured as. The sheet's row then names that,
+  and a stock's use is a transfer like any other. To dilute a stock, take the final `from` it, and
+  list what you dilute it with as the solvents.
+- Top-ups displace solvent, and so what the solvent brings. They're worked out together, exactly,
+  from the recipes' figures, and each is rounded to the nearest microgram. The solvents make up the
+  rest. Those figures leave out impurities.
+- If the other ingredients supply a final, so that its top-up is under a microgram either way, it
+  has no row or transfer. A stock that nothing then needs isn't mixed or charged.
+- A final's own `min_purity` holds for that material wherever the mix gets it. Inside a stock it
+  doesn't raise the other ingredients'. A premix that brings some has to meet it as a product.
+
+A batch is refused, with the names to look at, if it uses a recipe or a premix where:
+- the other ingredients already bring too much of a final
+- no amounts reach the finals and leave some solvent, or several sets do
+- a final is in `mol/kg`, is itself a stock or a premix, or repeats another final's material
+- a `from` has no `final`, holds none of its ingredient, or holds another of that recipe's finals
+- a premix's contents are in `mol/kg`, exceed its mass, or name anything but a material without
+  contents
+- a conversion lacks a density or a molar mass
+
+## The makeup
+
+After the sheet of each mix that pours a stock or a premix, the report says what's in it:
+
+    Makeup of LP30 + 10% FEC
+    Material         wt%      M
+    LiPF6         11.685  1.000
+    FEC           10.000  1.226
+    rest of LP30  78.315      -
+
+There's a row for each material in the mix, at any depth, in the order of `materials`. Whatever a
+premix doesn't list is its rest. The numbers come from the recipes' figures, leave out impurities,
+and have three decimals, with a half going up. M is a dash for a rest, or if the mix has no density
+or the material no molar mass.
+
+In the JSON and the library every mix has a `makeup`, whose rows have `name`, `wt_percent` and
+`molar`, which is null for a dash.
 
 ## What's proved, and what's tested
 
 These are proved of `cost_batch`, for every plan that gets a costing:
 - **Mixes.** Each job's recipe is mixed, once, and each stock solution is mixed ahead of its uses. A
-  mix has a portion for each ingredient of its recipe, and those add up to its mass exactly.
+  mix has a portion for each ingredient of its recipe, though a final may have none, and those add
+  up to its mass exactly. Nothing is mixed unless a job or another mix draws on it.
 - **Losses.** A mix is just large enough for a separate transfer to each job and each recipe that
   draws on it, so that each still gets its amount after the losses. A job's amount is first rounded
   down to a microgram.
 - **Purity.** Nothing is weighed or charged from a product that's less pure than its recipe or the
   ingredient itself requires. A stock solution passes on what each of its uses requires, to any
-  depth. Every purity in the plan is above 1, whether it's used or not.
+  depth. A final's own purity holds for every portion of that material, or of a premix that lists
+  it, in its mix and in the stocks that go into that. Every purity in the plan is above 1, whether
+  it's used or not.
 - **Weighing.** Each portion that isn't a stock solution has one weighing, from the catalog's
   products of that material. At their real purities it holds the portion's pure mass, with less than
   a microgram over.
@@ -94,26 +156,34 @@ These are proved of `cost_batch`, for every plan that gets a costing:
   that material at some purity that the bottle meets, if each weighing is counted a microgram
   heavier. So a spare bottle can only stay if the rest would just barely do (see NOTES.md). One part
   is checked on every call instead: that a product which loses a bottle doesn't then run out.
-- **Missing properties.** No job, no recipe that's mixed and no product that's pure enough to use
-  needs a density or a molar mass that the plan lacks. Such a plan is refused.
+- **Missing properties.** No job, no recipe that's mixed, no premix that's poured and no product
+  that's pure enough to use needs a density or a molar mass that the plan lacks. Such a plan is
+  refused.
 
 If a plan is refused for a density or a molar mass, it's proved that what's named does lack it, and
-that one of the plan's jobs, recipes or products would need it.
+that one of the plan's jobs, recipes, premixes or products would need it.
 
 It's also proved that a material's products are ranked by their exact price for a pure gram, and at
 equal prices as they are in the catalog.
 
+One rule is checked on every call instead: that by the recipes' figures, the exact top-ups give each
+final exactly its concentration.
+
 The proofs stop there. They'd all hold if every plan were refused for some other reason. These are
 only tested, on generated batches, with a slow model for the masses, the choices and the refusals:
-- A sound plan gets its costing. It's only refused for a purity that no product meets, or for a
-  property that the batch itself needs, and no portion is held to more purity than was asked for.
+- A sound plan gets its costing. It's only refused for a purity that no product meets, for a
+  property that the batch itself needs or for finals that can't be met, and no portion is held to
+  more purity than was asked for.
 - How a mix is divided among its ingredients, by their concentrations and parts. That includes
   blends by mass, volume and moles, and stock solutions as solvents, salts and additives.
+- That following the sheets gives each final its concentration, apart from rounding. That includes
+  each top-up's mass, and which ones are left out.
+- The rows and figures of the makeups.
 - Which products are chosen, that the shelf is used before ordering, which spare bottles go, and how
   the rest is then weighed. That includes that the weighings, the order and the rows follow the
   ranking.
-- The printed report has every weight, charge and bottle of the costing, and a sheet's total is the
-  exact sum of its weights.
+- The printed report has every weight, makeup, charge and bottle of the costing, and a sheet's total
+  is the exact sum of its weights.
 - No plan's numbers cause a panic.
 
 The claims and the code read the same tables of units and concentrations (src/units.stet), so only
@@ -121,3 +191,6 @@ tests check those. Reading a plan, the JSON output and the other refusals are te
 
 Overflow is checked at run time: a mass or a cost that doesn't fit in 64 bits is refused. A
 sheet's total is printed exactly, however large it is.
+
+Top-ups use exact fractions, which get longer with each stock that they pass through. So finals on
+stocks that are thousands deep can take seconds.
