@@ -47,10 +47,17 @@ internal fn Recipe.ingredient_names(self) -> List<Text> {
   (@salts + @additives).map(solute => solute.poured()) + @solvents.map(solvent => solvent.name)
 }
 
-internal fn Solute.poured(self) -> Text { @from else @name }
+internal fn Solute.poured(self) -> Text {
+  // Other claims call this and the next, so they wouldn't notice a slip in either.
+  claim if @from is some(source) { result == source } else { result == @name }
+
+  @from else @name
+}
 
 // A final's own purity is for its material, and not for the rest of what that's poured as.
 fn Solute.poured_purity(self) -> Purity? {
+  claim @from is not none or result == @min_purity
+
   if @from is none { @min_purity } else { none }
 }
 
