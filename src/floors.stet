@@ -56,7 +56,6 @@ pub fn Floors.add_finals(edit self, recipe: Recipe) {
 
   solutes = recipe.salts + recipe.additives
   for done, solute in solutes {
-    invariant @keep(old self) and every mix: Text { mix == recipe.name or @agree_on(old self, mix) }
     invariant every each in solutes[..done] {
       if each.final and each.min_purity is some(own) { @at(recipe.name, each.name) >= own.units }
     }

@@ -460,16 +460,8 @@ fn Cookbook.pass_on_floors(self, edit floors: Floors, mix: Mix) {
       or @is_recipe(name) and any portion in mix.portions { portion.name == name }
   }
 
-  for done, portion in mix.portions {
+  for portion in mix.portions {
     invariant floors.keep(old floors) and floors.agree_on(old floors, mix.name)
-    invariant every name: Text {
-      floors.agree_on(old floors, name)
-        or @is_recipe(name) and any each in mix.portions { each.name == name }
-    }
-
-    invariant every each in mix.portions[..done] {
-      if @is_recipe(each.name) { floors.are_passed_on(mix.name, each.name) }
-    }
 
     if @is_recipe(portion.name) { floors.pass_on(mix.name, portion.name) }
   }

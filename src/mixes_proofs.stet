@@ -26,18 +26,6 @@ proof fn stocks_come_first(
 
   require every mix in sized { mix.demand.min_purity >= asked(demands, mix.name).min_purity }
   claim cookbook.has_stocks_for(in_order)
-
-  prove every at, mix in in_order {
-    every portion in mix.portions {
-      if cookbook.is_recipe(portion.name) { has_stock_for(in_order[..at], portion) }
-    }
-  } by {
-    prove sized[sized.size - 1 - at] == mix
-    if sized.find_where(stock => stock.name == portion.name) is some(found) {
-      prove found > sized.size - 1 - at
-      prove in_order[..at][sized.size - 1 - found] == sized[found]
-    }
-  }
 }
 
 spec fn Cookbook.has_stocks_for(self, mixes: [Mix]) -> Bool {
@@ -86,14 +74,6 @@ proof fn makeups_change_nothing(
     cookbook.recipes.get(mix.name) is some(recipe)
       and covers_transfers(mix.demand, recipe, targets, after, loss)
   }
-
-  prove every at, mix in before { after[at].name == mix.name }
-  prove every name: Text {
-    after.sum(mix => wanted_by(mix.portions, name))
-        == before.sum(mix => wanted_by(mix.portions, name))
-      and after.sum(mix => drawn_by(mix.portions, name, loss))
-        == before.sum(mix => drawn_by(mix.portions, name, loss))
-  }
 }
 
 proof fn floor_reaches_down(
@@ -110,11 +90,6 @@ proof fn floor_reaches_down(
   claim gets_purely(mixes, at, material, purity, materials)
   decreases at
 
-  prove cookbook.is_held(mixes[at], floors)
-  prove every portion in mixes[at].portions {
-    if brings(portion, material, materials) { portion.min_purity >= purity }
-  }
-
   prove every portion in mixes[at].portions {
     every stock in 0..at {
       if mixes[stock].name == portion.name {
@@ -122,7 +97,6 @@ proof fn floor_reaches_down(
       }
     }
   } by {
-    prove cookbook.is_held(mixes[stock], floors) and cookbook.is_recipe(portion.name)
     floor_reaches_down(cookbook, mixes, floors, stock, material, purity, materials)
   }
 }
