@@ -23,6 +23,9 @@ None.
 9. My project pays for the dry box only if something in the batch is mixed there.
 10. If I follow the sheets, each final ingredient is in its mix at the concentration that I asked
     for, from all sources together, apart from rounding to micrograms.
+11. Stock that I mark `use_first` isn't left on the shelf if the batch could have used it in place
+    of unmarked stock or a new bottle. It can't be used where it's too impure, by rule 1.
+12. A plan with no marks gets exactly the answer that it got before there were marks.
 
 ## Other rules
 - A stock solution is held to the strictest purity among its own recipe and all that draw on it.
@@ -53,9 +56,12 @@ None.
 - A material's products have one ranking: the cheapest per pure gram first, and at an equal price
   the one that's earlier in the catalog. Prices are compared exactly, by a bottle's whole
   micrograms.
-- A material's strictest portions are served first. Each uses what's pure enough on the shelf or
-  left in bottles that are already on the order, by that ranking. So one portion may be weighed from
+- A material's strictest portions are served first. Each uses the marked stock on the shelf that's
+  pure enough, by that ranking. Then it uses whatever else is pure enough on the shelf or left in
+  bottles that are already on the order, by the ranking again. So one portion may be weighed from
   several products.
+- A mark covers all of a product's stock on hand, even if that's more than a bottle, and none of its
+  new bottles. It doesn't change the ranking.
 - A shortfall is ordered from the product whose whole bottles cost least for all that's still needed
   at that purity, and the ranking settles a tie. This isn't a search of every combination, so a
   cheaper order may exist.
@@ -64,14 +70,15 @@ None.
   of the order can still supply every weighing at its required purity, by the next rule.
 - A material that loses a bottle is weighed and charged again, from what remains. Its strictest
   portions go first, and otherwise they follow the sheets. Each takes what's pure enough from the
-  shelf, and only then from the new bottles. Within each of those it follows the ranking.
+  marked stock, then from the rest of the shelf, and only then from the new bottles. Within each of
+  those it follows the ranking.
 - If a portion can't be weighed by that rule even from the whole order, as rounding can cause when
   bottles are just emptied, then all that require its purity or more keep their first weighings and
   their bottles. The other portions are weighed again from the cruder products alone, so that those
   can still lose their spare bottles.
 - A portion has one row for each product, whether it comes from the shelf or a new bottle. A
   material's rows follow the ranking, in the report and the JSON, whichever was used first.
-- Stock on hand is charged at its catalog price. All prices are in one currency.
+- Stock on hand is charged at its catalog price, marked or not. All prices are in one currency.
 - Each product's charge, and the dry box's, is rounded once to the cent, with half a cent going up.
 - A recipe's dry-box minutes are charged once if it's mixed, whatever its amount, and even as a
   stock solution. The setup is charged once if those come to a minute or more. Otherwise the costing
@@ -84,4 +91,4 @@ None.
 - These are also refused: a repeated name or SKU, a name that isn't defined, a recipe that's made
   from itself, solutes that leave no room for solvent, and a job, a portion or a bottle that comes
   to nothing at the microgram. Names are compared exactly, and only the first problem is reported.
-- An unknown field in a plan is an error.
+- An unknown field in a plan is an error, and so is a `use_first` of `null`.
