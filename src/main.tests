@@ -76,6 +76,24 @@ test "a final and a premix are read from the plan" with scenarios {
   })
 }
 
+// Runs the example with a litre of EMC on the shelf, and this mark on the 30 mL beside it.
+fn run_marked(mark: Str) -> CommandResult {
+  stocked = example().replace(`"price": 390`, `"price": 390, "on_hand": "1 L"`)
+  run_command("-", input: stocked.replace(`"30 mL"`, `"30 mL"` + mark))
+}
+
+test "a mark is true or false, and false is the same as none" with scenarios {
+  with_tool(() => {
+    expect run_marked(`, "use_first": true`).stdout.contains("EMC-100")
+    expect run_marked("") is CommandResult { exit_code: 0, stdout, .. }
+      and not stdout.contains("EMC-100")
+    expect run_marked(`, "use_first": false`) == run_marked("")
+    expect run_marked(`, "use_first": ` + each(`"yes"`, `"true"`, "1", "0", "[]"))
+      == stopped(2, `"catalog[3].use_first": must be true or false`)
+    expect run_marked(`, "use_first": null`) == stopped(2, `"catalog[3].use_first": is null`)
+  })
+}
+
 test "a plan that can't be read says where it's wrong" with scenarios {
   with_tool(() => {
     expect run_command("x") == stopped(2, `"x": no such file or folder`)

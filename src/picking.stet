@@ -19,8 +19,9 @@ pub spec fn pure_part(supplies: [Supply], masses: [Grams]) -> Int {
 
 // Returns the mass to take from each supply, so that the pure parts add up to the portion.
 //
-// What's left over is used first, in the order of `supplies`. The rest comes from the product
-// that's cheapest to order for both it and `later`, the pure mass that other portions will need.
+// Marked stock is used first, and then whatever else is left over, each in the order of `supplies`.
+// The rest comes from the product that's cheapest to order for both it and `later`, the pure mass
+// that other portions will need.
 pub fn pick(supplies: [Supply], portion: Portion, later: Grams) -> List<Grams> {
   claim if succeeds { result.size == supplies.size }
   claim if succeeds {
@@ -47,9 +48,9 @@ pub fn pick(supplies: [Supply], portion: Portion, later: Grams) -> List<Grams> {
     invariant missing == portion.mass.units * hundred_percent - pure_part(supplies, masses)
 
     purity = supply.product.purity
-    is_wanted = missing > 0 and purity >= portion.min_purity
+    is_wanted = supply.marked_left() > 0 and missing > 0 and purity >= portion.min_purity
     mass: Grams = if is_wanted {
-      min(supply.left_over(), mass_holding(missing, purity, portion.name))
+      min(supply.marked_left(), mass_holding(missing, purity, portion.name))
     } else {
       0
     }
@@ -58,20 +59,47 @@ pub fn pick(supplies: [Supply], portion: Portion, later: Grams) -> List<Grams> {
     missing -= i128(mass.units) * purity.units
   }
 
+  for at, supply in supplies {
+    invariant masses.size == supplies.size and missing > -hundred_percent
+    invariant missing == portion.mass.units * hundred_percent - pure_part(supplies, masses)
+
+    purity = supply.product.purity
+    if missing <= 0 { break }
+    if purity < portion.min_purity { continue }
+    more: Grams = min(supply.left_over() - masses[at], mass_holding(missing, purity, portion.name))
+    add_at(edit masses, at, more, supplies, portion.name)
+    missing -= i128(more.units) * purity.units
+  }
+
   if missing > 0 {
     at = cheapest_to_order(supplies, portion, missing + i128(later.units) * hundred_percent)
     rest = mass_holding(missing, supplies[at].product.purity, portion.name)
-    spec before = masses
-    masses[at] = add_grams(masses[at], rest, portion.name)
-    proof sum_differs_at(
-      range_list(0, supplies.size),
-      at,
-      i => masses[i].units * supplies[i].product.purity.units,
-      i => before[i].units * supplies[i].product.purity.units,
-    )
+    add_at(edit masses, at, rest, supplies, portion.name)
   }
 
   masses
+}
+
+// Takes more from the supply at this position.
+fn add_at(edit masses: List<Grams>, at: Int, more: Grams, supplies: [Supply], name: Str) {
+  proved require 0 <= at < masses.size and masses.size == supplies.size
+  claim if fails { fails Refusal.too_large(_) }
+  claim if succeeds {
+    masses == (old masses).with_item_at(at, (old masses)[at] + more)
+  }
+
+  claim if succeeds {
+    pure_part(supplies, masses)
+      == pure_part(supplies, old masses) + more.units * supplies[at].product.purity.units
+  }
+
+  masses[at] = add_grams(masses[at], more, name)
+  proof sum_differs_at(
+    range_list(0, supplies.size),
+    at,
+    i => masses[i].units * supplies[i].product.purity.units,
+    i => (old masses)[i].units * supplies[i].product.purity.units,
+  )
 }
 
 // Returns the least mass of this purity that holds `pure`.

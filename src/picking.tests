@@ -1,4 +1,4 @@
-import ./samples { ec, product }
+import ./samples { ec, marked, product }
 import ./supplies { Product }
 
 fn pick_from(
@@ -31,6 +31,23 @@ test "every grade on the shelf is used up before a bottle is ordered" {
   expect pick_from(products, 1) == [2, 0]
   expect pick_from(products, 5) == [4, 3]
   expect pick_from(products, 6) == [6, 3]
+}
+
+test "marked stock goes first, and the same product's new bottle goes last" {
+  products = [
+    product("A", 50, "100 g", 90, on_hand: "4 g"),
+    marked(product("B", 100, "10 g", 20, on_hand: "3 g")),
+  ]
+
+  expect pick_from(products, 3) == [0, 3]
+  expect pick_from(products, 3.000001) == [0.000002, 3]
+  expect pick_from(products, 6) == [4, 4]
+}
+
+test "marked stock isn't used if it's too impure" {
+  products = [marked(product("A", 79.999999, "1 kg", 0, "1 kg")), product("B", 80, "1 g", 900)]
+  expect pick_from(products, 8, min_purity: 80) == [0, 10]
+  expect pick_from(products, 8, min_purity: 81) fails :not_pure_enough("EC", 81)
 }
 
 test "the bottles that are ordered are the cheapest for all that's still to be weighed" {

@@ -29,6 +29,8 @@ pub fn product(
   Product { sku, material: "EC", purity, bottle: amount(bottle), price, on_hand: amount(on_hand) }
 }
 
+pub fn marked(unmarked: Product) -> Product { Product { ..unmarked, use_first: true } }
+
 pub const lipf6 = Substance { name: "LiPF6", molar_mass: 151.905 }
 pub const ec = Substance { name: "EC", density: 1.32, molar_mass: 88.06 }
 pub const emc = Substance { name: "EMC", density: 1.006, molar_mass: 104.1 }

@@ -13,6 +13,7 @@ pub data Product {
   bottle: Amount,
   price: Money,  // of one bottle
   on_hand: Amount = Amount { value: 0, unit: :gram },
+  use_first: Bool = false,  // What's on hand is weighed before any unmarked stock or new bottle.
 }
 
 pub Product is Json
@@ -160,6 +161,11 @@ pub fn Supply.bottles_to_order(self) -> Int {
   claim result == 0 or not is_covered(self, result - 1)
 
   if @used <= @on_hand { 0 } else { (@used - @on_hand).units.ceil_div(@bottle.units) }
+}
+
+// Returns what's left on the shelf if that's to be used first, and otherwise nothing.
+pub fn Supply.marked_left(self) -> Grams {
+  if @product.use_first and @used < @on_hand { @on_hand - @used } else { 0 }
 }
 
 // Returns what's left on the shelf and in the bottles that already have to be ordered.
