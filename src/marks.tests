@@ -178,6 +178,53 @@ test "what's left in a marked product's new bottle has no priority" {
     """
 }
 
+test "a mark holds when a material is weighed again after losing a spare bottle" {
+  products = [
+    marked(product("A", 100, "10 g", 40, on_hand: "20 g")),
+    product("B", 100, "50 g", 50, on_hand: "20 g"),
+    product("C", 100, "1 kg", 300),
+  ]
+
+  mixes: [(Str, Purity, Str)] = [
+    ("cell", 99.9, "15 g"),
+    ("blank", 99.5, "60 g"),
+    ("rinse", 99, "800 g"),
+  ]
+  expect emc_report("spare bottle", products, mixes) == """
+    Project: spare bottle
+
+    Mix cell: 15.000000 g, for 15.000000 g after transfer losses
+    Ingredient  From  Purity %    Weigh g
+    EMC         A          100  15.000000
+    Total                       15.000000
+
+    Mix blank: 60.000000 g, for 60.000000 g after transfer losses
+    Ingredient  From  Purity %    Weigh g
+    EMC         C          100  35.000000
+    EMC         B          100  20.000000
+    EMC         A          100   5.000000
+    Total                       60.000000
+
+    Mix rinse: 800.000000 g, for 800.000000 g after transfer losses
+    Ingredient  From  Purity %     Weigh g
+    EMC         C          100  800.000000
+    Total                       800.000000
+
+    Consumed by the project
+    Item                Quantity    Cost
+    EMC (C)         835.000000 g  250.50
+    EMC (B)          20.000000 g   20.00
+    EMC (A)          20.000000 g   80.00
+    Total consumed                350.50
+
+    New bottles to order
+    Product           Needed g  On hand g  Bottles    Each    Cost
+    EMC (C)         835.000000   0.000000        1  300.00  300.00
+    Total to order                                          300.00
+
+    """
+}
+
 test "a mark holds for a premix, and for what's weighed into a stock solution" {
   plan = Plan {
     project: "stock and premix",

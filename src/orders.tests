@@ -1,7 +1,7 @@
 // Examples of what a batch orders, and of how it's then weighed and charged.
 import ./costing { Costing, Job, Plan, cost_batch }
 import ./recipes { Recipe, Solvent }
-import ./samples { amount, ec, emc, lipf6, lp57, product, solvent_plan }
+import ./samples { amount, ec, emc, lipf6, lp57, marked, product, solvent_plan }
 import ./supplies { Product }
 import ./units { Grams, Purity }
 
@@ -149,6 +149,28 @@ test "any number of cruder bottles go in that case" {
   crude = [product("jar", 95, "1 kg", 300), product("drum", 95, "25 kg", 2000)]
   costing = cost([small(), large(99.5)] + crude, [(50, 99.5), (1045, 99), (5000, 90), (15_000, 80)])
   expect costing.ordered() == "1 drum + 1 L + 1 S = 2450.00"
+}
+
+test "a marked product's new bottle has no priority when it's weighed again" {
+  costing = cost([marked(small(on_hand: "10 g")), large()], [(200, 99.9), (850, 99)])
+  expect costing.ordered() == "1 L + 1 S = 450.00"
+  expect costing.weighed() == ["190 L + 10 S", "810 L + 40 S"]
+}
+
+test "marked stock is used up even if the stricter mixes can't be weighed again" {
+  products = [
+    small(),
+    large(99.5),
+    marked(product("opened", 100, "1 g", 50, on_hand: "1 g")),
+    product("vial", 95, "10 g", 5, on_hand: "1 g"),
+    marked(product("jar", 90, "10 g", 9, on_hand: "2 g")),
+    product("drum", 95, "1 kg", 60),
+  ]
+
+  costing = cost(products, [(51, 99.5), (1045, 99), (5, 90), (500, 80)])
+  expect costing.ordered() == "1 drum + 1 L + 1 S = 510.00"
+  expect costing.weighed()
+    == ["50 S + 1 opened", "1000 L + 50 S", "2.368422 drum + 1 vial + 2 jar", "526.31579 drum"]
 }
 
 test "at equal prices for a pure gram, what remains is used in the catalog's order" {

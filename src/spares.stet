@@ -239,6 +239,11 @@ fn strike_spares(
 // What the shelf has of a supply, or its new bottles. A lot with a lower rank is used first.
 data Lot { supply: Int, is_new: Bool, rank: Int = 0 }
 
+// Marked stock is used first, then the rest of the shelf, and then the new bottles.
+fn Lot.turn(self, supplies: [Supply]) -> Int {
+  if @is_new { 2 } else if supplies[@supply].product.use_first { 0 } else { 1 }
+}
+
 // Returns the lots that have anything in them, purest first.
 fn lots_of(supplies: [Supply]) -> List<Lot> {
   claim are_lots_of(supplies, result) and are_purest_first(supplies, result)
@@ -251,8 +256,8 @@ fn lots_of(supplies: [Supply]) -> List<Lot> {
     if supply.bottles_to_order() > 0 { lots.push(Lot { supply: at, is_new: true }) }
   }
 
-  // The sort is stable, so the shelf and the new bottles each stay in the order of `supplies`.
-  lots.sort_by(lot => lot.is_new)
+  // The sort is stable, so each kind of lot stays in the order of `supplies`.
+  lots.sort_by(lot => lot.turn(supplies))
   for rank in 0..lots.size { lots[rank].rank = rank }
 
   lots.sorted_by(lot => -supplies[lot.supply].product.purity)
