@@ -54,7 +54,15 @@ type JobSize = Quantity where it is not :ampoule
 
 type Few = Int where 1 <= it <= 9
 type Magnitude = Int where 0 <= it <= 12
-data Offer { chemical: Chemical, grade: Grade, bottle: Quantity, price: u8, on_hand: Quantity? }
+
+data Offer {
+  chemical: Chemical,
+  grade: Grade,
+  bottle: Quantity,
+  price: u8,
+  on_hand: Quantity?,
+  is_marked: Bool = false,
+}
 
 // An ingredient's grade is its own required purity.
 data Design {
@@ -133,6 +141,7 @@ fn World.plan(self) -> Plan {
       bottle: amount(offers[at].bottle.text),
       price: SignedMoney(offers[at].price),
       on_hand: amount(offers[at].on_hand?.text else "0 g"),
+      use_first: offers[at].is_marked,
     }),
     recipes: List.filled_by(4, number => @designs[number].recipe(number, @dry_box is not none)),
     batch: @jobs.map(((number, size, tests)) => Job {
@@ -390,6 +399,38 @@ fn check_no_bottle_is_spare(plan: Plan, costing: Costing) {
   }
 }
 
+// No sharing could use more marked stock than this pure mass. At any purity, the portions that
+// require it or more can't use more than the marked stock that meets it, and the others can't use
+// more than they need. The least of those limits can be reached.
+fn most_marked_usable(marked: [Product], portions: [Portion]) -> Int {
+  limits = portions.map(portion => {
+    marked
+        .filter(product => product.purity >= portion.min_purity)
+        .sum(product => stock_of(product, 0) * product.purity.units)
+      + portions
+        .filter(other => other.min_purity < portion.min_purity)
+        .sum(other => other.mass.units * hundred_percent)
+  })
+
+  all_needed = portions.sum(portion => portion.mass.units * hundred_percent)
+  min(all_needed, limits.min() else all_needed)
+}
+
+// The batch uses as much marked stock as any sharing could.
+fn check_marked_stock_is_used(plan: Plan, costing: Costing) {
+  for material in plan.materials {
+    marked = plan.catalog.filter(each => each.material == material.name and each.use_first)
+    weighings = costing.weighings.filter(each => each.portion.name == material.name)
+    draws = weighings.flat_map(weighing => weighing.draws)
+    from_shelf = marked.sum(product => {
+      used = draws.filter(draw => draw.sku == product.sku).sum(draw => draw.mass.units)
+      min(used, stock_of(product, 0)) * product.purity.units
+    })
+
+    expect from_shelf >= most_marked_usable(marked, weighings.map(each => each.portion))
+  }
+}
+
 test "a batch agrees with the model" (world: World) {
   plan = world.plan()
   ingredients = expand(plan)
@@ -409,6 +450,7 @@ test "a batch agrees with the model" (world: World) {
   check_costs(plan, costing)
   check_fees(world, transfers, costing)
   check_shelf_comes_first(plan, lines, costing)
+  check_marked_stock_is_used(plan, costing)
   check_no_bottle_is_spare(plan, costing)
 }
 
@@ -587,8 +629,23 @@ fn tied_plan(seed: u64) -> Plan {
   plan
 }
 
+// Marks about half of the products. Some get a whole bottle on the shelf, so that a plan which just
+// empties its bottles still does.
+fn with_marks(take plan: Plan, seed: u64) -> Plan {
+  var rng = random.new(~seed)
+  for edit product in plan.catalog {
+    product.use_first = rng.below(2) == 0
+    if rng.below(4) == 0 { product.on_hand = product.bottle }
+  }
+
+  plan
+}
+
 fn plans_of_one_material(seeds: [u64]) -> List<Plan> {
-  seeds.flat_map(seed => [crowded_plan(seed), brimful_plan(seed), tied_plan(seed)])
+  seeds.flat_map(seed => {
+    unmarked: List<Plan> = [crowded_plan(seed), brimful_plan(seed), tied_plan(seed)]
+    unmarked + unmarked.map(plan => with_marks(plan, seed))
+  })
 }
 
 // The micrograms that each portion takes of each product, both in the plan's order.
@@ -622,16 +679,26 @@ fn strictest_first(portions: [Portion]) -> List<Int> {
 
 type Outcome = weighed(Masses) | ran_out(Purity)
 
-// Weighs from the shelf and then from `order`, leaving out the portions and the products whose
-// purity isn't below `limit`.
+type Source = marked_shelf | shelf | shelf_and_order
+
+fn Source.stock(self, product: Product, bottles: Int) -> Int {
+  match self {
+    :marked_shelf => if product.use_first { stock_of(product, 0) } else { 0 }
+    :shelf => stock_of(product, 0)
+    :shelf_and_order => stock_of(product, bottles)
+  }
+}
+
+// Weighs from the marked stock, the rest of the shelf and then `order`, leaving out the portions
+// and the products whose purity isn't below `limit`.
 fn weigh_from(catalog: [Product], portions: [Portion], order: [Int], limit: Number) -> Outcome {
   var masses: Masses = portions.map(_ => List.filled(catalog.size, 0))
   for turn in strictest_first(portions).filter(turn => portions[turn].min_purity < limit) {
     var missing = portions[turn].mass.units * hundred_percent
-    for is_new in [false, true] {
+    for source in Source.all {
       for at in cheapest_first(catalog).filter(at => catalog[at].purity < limit) {
         purity = catalog[at].purity
-        left = stock_of(catalog[at], if is_new { order[at] } else { 0 }) - used_of(masses, at)
+        left = source.stock(catalog[at], order[at]) - used_of(masses, at)
         if purity < portions[turn].min_purity or missing <= 0 or left <= 0 { continue }
         mass = min(left, missing.ceil_div(purity.units))
         masses[turn][at] += mass
@@ -652,10 +719,15 @@ fn weigh_at_first(catalog: [Product], portions: [Portion]) -> Masses {
     required = portions[turn].min_purity
     suiting = cheapest_first(catalog).filter(at => catalog[at].purity >= required)
     var missing = portions[turn].mass.units * hundred_percent
-    for at in suiting {
-      left = stock_of(catalog[at], order_for(catalog, masses)[at]) - used_of(masses, at)
-      masses[turn][at] = min(left, max(missing, 0).ceil_div(catalog[at].purity.units))
-      missing -= masses[turn][at] * catalog[at].purity.units
+    for source in [Source.marked_shelf, Source.shelf_and_order] {
+      for at in suiting {
+        used = used_of(masses, at)
+        left = source.stock(catalog[at], bottles_for(catalog[at], used)) - used
+        if missing <= 0 or left <= 0 { continue }
+        mass = min(left, missing.ceil_div(catalog[at].purity.units))
+        masses[turn][at] += mass
+        missing -= mass * catalog[at].purity.units
+      }
     }
 
     if missing <= 0 { continue }
@@ -728,6 +800,21 @@ test "no order has a spare bottle, or saves one by using what's too impure" (see
       required = weighing.portion.min_purity
       expect weighing.draws.all(draw => plan.product(draw.sku).purity >= required)
     }
+  }
+}
+
+test "no marked stock is left that the batch could have used" (seeds: [u64; 8]) {
+  for plan in plans_of_one_material(seeds) { check_marked_stock_is_used(plan, cost_batch(plan)) }
+}
+
+test "a mark does nothing if none of the product is on hand" (seeds: [u64; 8]) {
+  for plan in plans_of_one_material(seeds) {
+    var flipped = copy plan
+    for edit product in flipped.catalog {
+      if product.on_hand.value == 0 { product.use_first = not product.use_first }
+    }
+
+    expect cost_batch(flipped) == cost_batch(plan)
   }
 }
 
