@@ -1,7 +1,9 @@
 // Shares the shelf and the catalog among all the portions of a batch.
 part catalog_proofs
 
-import ./draws { Draw, are_unused, are_weighed, hold, mass_drawn, mass_used, weigh }
+import ./draws {
+  Draw, are_unused, are_weighed, hold, mass_drawn, mass_used, use_marked_first, weigh,
+}
 import ./mass { Conversion, Substance, blamed_by, micrograms_in }
 import ./recipes { Portion }
 import ./refusal { Refusal }
@@ -170,6 +172,44 @@ pub spec fn has_no_spare_bottle(
   }
 }
 
+// The draw is of a marked product, and none of that is ordered.
+spec fn is_marked_stock(draw: Draw, usages: [Usage], products: [Product]) -> Bool {
+  any product in products { product.sku == draw.sku and product.use_first }
+    and any usage in usages { usage.sku == draw.sku and usage.bottles_to_order == 0 }
+}
+
+spec fn is_shelf_emptied(product: Product, usages: [Usage], materials: [Substance]) -> Bool {
+  any material in materials {
+    material.name == product.material and micrograms_in(product.on_hand, material) == 0
+  } or any usage in usages { usage.sku == product.sku and usage.used >= usage.on_hand }
+}
+
+// The draws are of marked stock alone, or else the batch leaves none that's pure enough for them.
+pub spec fn wastes_no_marked_stock(
+  draws: [Draw],
+  material: Str,
+  min_purity: Purity,
+  usages: [Usage],
+  products: [Product],
+  materials: [Substance],
+) -> Bool {
+  every draw in draws { is_marked_stock(draw, usages, products) } or every product in products {
+    if product.use_first and product.material == material and product.purity >= min_purity {
+      is_shelf_emptied(product, usages, materials)
+    }
+  }
+}
+
+pub spec fn uses_marked_first(
+  weighing: Weighing,
+  usages: [Usage],
+  products: [Product],
+  materials: [Substance],
+) -> Bool {
+  Portion { name, min_purity, .. } = weighing.portion
+  wastes_no_marked_stock(weighing.draws, name, min_purity, usages, products, materials)
+}
+
 // The weighings are in the order of their needs, and each product that's used has a usage.
 pub data Sourcing { weighings: List<Weighing>, usages: List<Usage> }
 
@@ -218,6 +258,12 @@ pub fn Catalog.source(self, needs: [Need]) -> Sourcing {
     has_no_spare_bottle(result.usages, needs, @products, @materials)
   }
 
+  claim if succeeds {
+    every weighing in result.weighings {
+      uses_marked_first(weighing, result.usages, @products, @materials)
+    }
+  }
+
   var weighings = needs.map(need => Weighing { mix: need.mix, portion: need.portion, draws: [] })
   var usages = List<Usage>()
   positions = positions_by_material(needs)
@@ -250,6 +296,9 @@ pub fn Catalog.source(self, needs: [Need]) -> Sourcing {
     }
 
     invariant has_no_spare_bottle(usages, needs, @products, @materials)
+    invariant every weighing in weighings {
+      uses_marked_first(weighing, usages, @products, @materials)
+    }
 
     // The strictest needs go first, so that a lax one can't take the only stock that suits them.
     in_turn = of_material.sorted_by(at => -needs[at].portion.min_purity)
@@ -265,7 +314,16 @@ pub fn Catalog.source(self, needs: [Need]) -> Sourcing {
       )
     }
 
+    spec before = weighings
     hand_out(edit weighings, in_turn, draws)
+    prove every at, weighing in weighings {
+      uses_marked_first(weighing, usages + of_this, @products, @materials)
+    } by {
+      more_usages_waste_nothing(weighing, usages, of_this, @products, @materials)
+      prove uses_marked_first(before[at], usages, @products, @materials)
+      prove if in_turn.has(at) { uses_marked_first(weighing, of_this, @products, @materials) }
+    }
+
     usages.append(of_this)
   }
 
@@ -313,6 +371,19 @@ fn Catalog.source_material(
     are_bottles_needed(result.1, material, portions, @products, @materials)
   }
 
+  claim if succeeds {
+    every at, portion in portions {
+      wastes_no_marked_stock(
+        result.0[at],
+        material,
+        portion.min_purity,
+        result.1,
+        @products,
+        @materials,
+      )
+    }
+  }
+
   var supplies = @supplies(material, portions[portions.size - 1].min_purity)
   spec unused = supplies
   draws = weigh(edit supplies, portions)
@@ -334,6 +405,13 @@ fn Catalog.source_material(
   (draws, usages)
 }
 
+spec fn is_usage_of(usage: Usage, supply: Supply) -> Bool {
+  usage.sku == supply.product.sku
+    and usage.used == supply.used
+    and usage.on_hand == supply.on_hand
+    and usage.bottles_to_order == supply.bottles_for(supply.used.units)
+}
+
 fn usages_of(supplies: [Supply]) -> List<Usage> {
   proved require supplies.all_distinct(supply => supply.product.sku)
   claim if fails refusal { blamed_by(refusal) is none }
@@ -341,6 +419,14 @@ fn usages_of(supplies: [Supply]) -> List<Usage> {
   claim if succeeds {
     every usage in result {
       any supply in supplies { supply.usage() returns own and own == usage }
+    }
+  }
+
+  claim if succeeds {
+    every supply in supplies {
+      if supply.used > 0 {
+        any usage in result { is_usage_of(usage, supply) }
+      }
     }
   }
 
@@ -425,6 +511,14 @@ fn Catalog.supplies(self, material: Str, min_purity: Purity) -> List<Supply> {
 
   claim if fails refusal { @is_blamed_rightly(refusal) }
   claim if succeeds { can_convert(@products, @materials, material, min_purity) }
+
+  claim if succeeds {
+    every product in @products {
+      if product.material == material and product.purity >= min_purity {
+        any supply in result { supply.product == product }
+      }
+    }
+  }
 
   // They're ranked by price and then by position, which follows the catalog.
   claim if succeeds { are_ranked(result) }

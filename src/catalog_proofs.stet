@@ -1,4 +1,5 @@
-// Why an order has no spare bottle if none of its materials has one. None of this is built.
+// Why an order has no spare bottle, and no marked stock is wasted, if that's so of each material.
+// None of this is built.
 part of catalog
 
 spec fn are_bottles_needed(
@@ -90,5 +91,18 @@ proof fn another_material_has_no_spare(
       } else {
         usages.filter(each => each.material == material.name)
       }
+  }
+}
+
+proof fn more_usages_waste_nothing(
+  weighing: Weighing,
+  usages: [Usage],
+  more: [Usage],
+  products: [Product],
+  materials: [Substance],
+) {
+  claim if uses_marked_first(weighing, usages, products, materials)
+      or uses_marked_first(weighing, more, products, materials) {
+    uses_marked_first(weighing, usages + more, products, materials)
   }
 }

@@ -2,7 +2,7 @@
 import json { Json }
 import ./catalog {
   Catalog, Need, Weighing, can_convert, has_no_spare_bottle, is_listed, is_pure_enough,
-  mass_charged, mass_weighed,
+  mass_charged, mass_weighed, uses_marked_first,
 }
 import ./draws { hold }
 import ./fees { DryBox, DryBoxCharge, TestCharge, charge_dry_box, charge_test }
@@ -199,6 +199,13 @@ pub fn cost_batch(plan: Plan) -> Costing {
   // No bottle could go, if each weighing is allowed a microgram for rounding. See NOTES.md.
   claim if succeeds {
     has_no_spare_bottle(result.usages, plan.needs(result.mixes), plan.catalog, plan.materials)
+  }
+
+  // If marked stock is left on the shelf, each weighing that could use it is of marked stock alone.
+  claim if succeeds {
+    every weighing in result.weighings {
+      uses_marked_first(weighing, result.usages, plan.catalog, plan.materials)
+    }
   }
 
   // The fees are at the plan's rates, and the totals are the sums of their lines.

@@ -2,14 +2,14 @@
 part draws_proofs
 
 import ./mass { add_grams, blamed_by }
-import ./picking { is_taken_purely, pick, pure_part }
+import ./picking { is_marked_taken_first, is_taken_purely, pick, pure_part }
 import ./recipes { Portion }
 import ./refusal { Refusal }
 import ./spares {
   Share, are_strictest_first, has_no_spare, make_up_all, mass_taken, masses_of,
   needed_bottles_stay_needed, order_for, order_of, share_without_spares, spares_ignore_use,
 }
-import ./supplies { Product, Supply, are_same_stock }
+import ./supplies { Product, Supply, are_same_stock, has_no_marked_left }
 import ./units { Grams, Purity, hundred_percent }
 
 // A mass to put on the balance. It's heavier than its pure part.
@@ -66,6 +66,22 @@ spec fn account_for(draws: [List<Draw>], supplies: [Supply]) -> Bool {
   }
 }
 
+// The draw is of a marked product, and no new bottle of that is opened.
+spec fn Draw.is_marked_stock(self, supplies: [Supply]) -> Bool {
+  any supply in supplies {
+    supply.product.sku == @sku and supply.product.use_first and 0 < supply.used <= supply.on_hand
+  }
+}
+
+// If marked stock is left that a portion could use, that portion is weighed from marked stock
+// alone.
+pub spec fn use_marked_first(draws: [List<Draw>], supplies: [Supply], portions: [Portion]) -> Bool {
+  draws.size == portions.size and every at, portion in portions {
+    has_no_marked_left(supplies, portion.min_purity)
+      or every each in draws[at] { each.is_marked_stock(supplies) }
+  }
+}
+
 // Takes all of a material's portions out of its supplies, and returns each one's draws.
 pub fn weigh(edit supplies: List<Supply>, portions: [Portion]) -> List<List<Draw>> {
   proved require are_strictest_first(portions)
@@ -78,6 +94,7 @@ pub fn weigh(edit supplies: List<Supply>, portions: [Portion]) -> List<List<Draw
   claim if succeeds { are_same_stock(supplies, old supplies) }
 
   claim if succeeds { has_no_spare(supplies, order_of(supplies), portions) }
+  claim if succeeds { use_marked_first(result, supplies, portions) }
 
   first_draws = weigh_ordering_as_needed(edit supplies, portions)
 
@@ -101,7 +118,26 @@ pub fn weigh(edit supplies: List<Supply>, portions: [Portion]) -> List<List<Draw
     spares_ignore_use(supplies, ordered, order_of(supplies), portions)
   }
 
-  kept + again
+  draws = kept + again
+  check_marked_came_first(draws, supplies, portions)
+  draws
+}
+
+// Weighing again takes the same marked stock as at first, so this never panics.
+fn check_marked_came_first(draws: [List<Draw>], supplies: [Supply], portions: [Portion]) {
+  proved require draws.size == portions.size
+  claim use_marked_first(draws, supplies, portions)
+
+  left = supplies.filter(supply => supply.marked_left() > 0)
+  purest = left.map(supply => supply.product.purity).max() else return
+  on_shelf =
+    supplies.filter(supply => supply.product.use_first and 0 < supply.used <= supply.on_hand)
+  for at, portion in portions {
+    if portion.min_purity > purest { continue }
+    if not draws[at].all(each => on_shelf.any(supply => supply.product.sku == each.sku)) {
+      panic("marked stock is only left if no portion can use more of it")
+    }
+  }
 }
 
 // Counts these draws as all that's used of the supplies.
@@ -158,23 +194,30 @@ fn draw_shares(
 }
 
 fn weigh_ordering_as_needed(edit supplies: List<Supply>, portions: [Portion]) -> List<List<Draw>> {
-  proved require are_unused(supplies)
+  proved require are_strictest_first(portions) and are_unused(supplies)
   claim if fails refusal { blamed_by(refusal) is none }
   claim if succeeds {
     are_weighed(portions, result) and account_for(result, supplies)
   }
 
   claim if succeeds { are_same_stock(supplies, old supplies) }
+  claim if succeeds { use_marked_first(result, supplies, portions) }
 
   var draws = List<List<Draw>>()
   var later: Grams = 0  // what's still to be weighed at this portion's purity
   for turn, portion in portions {
+    invariant use_marked_first(draws, supplies, portions[..turn])
+
     if turn == 0 or portions[turn - 1].min_purity != portion.min_purity {
       later = mass_of_first_purity(portions[turn..])
     }
 
     later -= portion.mass
-    draws.push(draw(edit supplies, portion, pick(supplies, portion, later)))
+    masses = pick(supplies, portion, later)
+    spec before = supplies
+    drawn = draw(edit supplies, portion, masses)
+    proof marked_stays_first(before, supplies, portions[..=turn], draws, masses, drawn)
+    draws.push(drawn)
   }
 
   draws
@@ -189,6 +232,14 @@ fn mass_of_first_purity(portions: [Portion]) -> Grams {
   }
 
   total
+}
+
+spec fn are_draws_of(draws: [Draw], supplies: [Supply], masses: [Grams]) -> Bool {
+  every each in draws {
+    any at, supply in supplies {
+      supply.product.sku == each.sku and (masses.get(at) else 0) > 0
+    }
+  }
 }
 
 // Takes a portion out of the supplies, with a mass from each.
@@ -215,6 +266,7 @@ fn draw(edit supplies: List<Supply>, portion: Portion, masses: [Grams]) -> List<
   }
 
   claim if succeeds { pure_mass(result) == pure_part(old supplies, masses) }
+  claim if succeeds { are_draws_of(result, old supplies, masses) }
 
   // A product that's less pure than the portion requires isn't charged for it.
   claim supplies.size == (old supplies).size
@@ -229,6 +281,7 @@ fn draw(edit supplies: List<Supply>, portion: Portion, masses: [Grams]) -> List<
     invariant pure_mass(draws) == pure_part(old supplies, masses[..at])
     invariant are_same_stock(supplies, old supplies)
     invariant every each in draws { each.is_from(old supplies) }
+    invariant are_draws_of(draws, old supplies, masses)
     invariant every sku: Text {
       mass_used(supplies, sku) == mass_used(old supplies, sku) + mass_drawn(draws, sku)
     }

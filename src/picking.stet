@@ -17,6 +17,15 @@ pub spec fn pure_part(supplies: [Supply], masses: [Grams]) -> Int {
     .sum(at => masses[at].units * supplies[at].product.purity.units)
 }
 
+// The masses are marked stock alone, or else they take all of it that's pure enough.
+pub spec fn is_marked_taken_first(supplies: [Supply], portion: Portion, masses: [Grams]) -> Bool {
+  masses.size == supplies.size
+    and (every at, supply in supplies { masses[at] <= supply.marked_left() }
+      or every at, supply in supplies {
+        if supply.product.purity >= portion.min_purity { masses[at] >= supply.marked_left() }
+      })
+}
+
 // Returns the mass to take from each supply, so that the pure parts add up to the portion.
 //
 // Marked stock is used first, and then whatever else is left over, each in the order of `supplies`.
@@ -29,6 +38,8 @@ pub fn pick(supplies: [Supply], portion: Portion, later: Grams) -> List<Grams> {
       if result[at] > 0 { supplies[at].product.purity >= portion.min_purity }
     }
   }
+
+  claim if succeeds { is_marked_taken_first(supplies, portion, result) }
 
   // A batch is only refused for its purity if nothing is pure enough.
   claim if fails Refusal.not_pure_enough(_, _) {
@@ -46,6 +57,12 @@ pub fn pick(supplies: [Supply], portion: Portion, later: Grams) -> List<Grams> {
   for at, supply in supplies {
     invariant masses.size == at and missing > -hundred_percent
     invariant missing == portion.mass.units * hundred_percent - pure_part(supplies, masses)
+    invariant every done in 0..at { masses[done] <= supplies[done].marked_left() }
+    invariant every done in 0..at {
+      if missing > 0 and supplies[done].product.purity >= portion.min_purity {
+        masses[done] >= supplies[done].marked_left()
+      }
+    }
 
     purity = supply.product.purity
     is_wanted = supply.marked_left() > 0 and missing > 0 and purity >= portion.min_purity
@@ -62,6 +79,13 @@ pub fn pick(supplies: [Supply], portion: Portion, later: Grams) -> List<Grams> {
   for at, supply in supplies {
     invariant masses.size == supplies.size and missing > -hundred_percent
     invariant missing == portion.mass.units * hundred_percent - pure_part(supplies, masses)
+    invariant (missing <= 0
+        and every each in 0..supplies.size { masses[each] <= supplies[each].marked_left() })
+      or every each in 0..supplies.size {
+        if supplies[each].product.purity >= portion.min_purity {
+          masses[each] >= supplies[each].marked_left()
+        }
+      }
 
     purity = supply.product.purity
     if missing <= 0 { break }

@@ -168,6 +168,15 @@ pub fn Supply.marked_left(self) -> Grams {
   if @product.use_first and @used < @on_hand { @on_hand - @used } else { 0 }
 }
 
+// No marked stock of this purity or more is left on the shelf.
+pub spec fn has_no_marked_left(supplies: [Supply], min_purity: Purity) -> Bool {
+  every supply in supplies {
+    if supply.product.use_first and supply.product.purity >= min_purity {
+      supply.used >= supply.on_hand
+    }
+  }
+}
+
 // Returns what's left on the shelf and in the bottles that already have to be ordered.
 pub fn Supply.left_over(self) -> Grams {
   in_bottles = i128(@bottles_to_order()) * @bottle.units
