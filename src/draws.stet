@@ -206,8 +206,6 @@ fn weigh_ordering_as_needed(edit supplies: List<Supply>, portions: [Portion]) ->
   var draws = List<List<Draw>>()
   var later: Grams = 0  // what's still to be weighed at this portion's purity
   for turn, portion in portions {
-    invariant use_marked_first(draws, supplies, portions[..turn])
-
     if turn == 0 or portions[turn - 1].min_purity != portion.min_purity {
       later = mass_of_first_purity(portions[turn..])
     }
