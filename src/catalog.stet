@@ -2,7 +2,7 @@
 part catalog_proofs
 
 import ./draws {
-  Draw, are_unused, are_weighed, hold, mass_drawn, mass_used, use_marked_first, weigh,
+  Draw, are_unused, are_weighed, hold, mass_drawn, mass_used, put_marked_first, weigh,
 }
 import ./mass { Conversion, Substance, blamed_by, micrograms_in }
 import ./recipes { Portion }
@@ -185,7 +185,7 @@ spec fn is_shelf_emptied(product: Product, usages: [Usage], materials: [Substanc
 }
 
 // The draws are of marked stock alone, or else the batch leaves none that's pure enough for them.
-pub spec fn wastes_no_marked_stock(
+spec fn wastes_no_marked_stock(
   draws: [Draw],
   material: Str,
   min_purity: Purity,

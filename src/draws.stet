@@ -75,7 +75,7 @@ spec fn Draw.is_marked_stock(self, supplies: [Supply]) -> Bool {
 
 // If marked stock is left that a portion could use, that portion is weighed from marked stock
 // alone.
-pub spec fn use_marked_first(draws: [List<Draw>], supplies: [Supply], portions: [Portion]) -> Bool {
+pub spec fn put_marked_first(draws: [List<Draw>], supplies: [Supply], portions: [Portion]) -> Bool {
   draws.size == portions.size and every at, portion in portions {
     has_no_marked_left(supplies, portion.min_purity)
       or every each in draws[at] { each.is_marked_stock(supplies) }
@@ -94,7 +94,7 @@ pub fn weigh(edit supplies: List<Supply>, portions: [Portion]) -> List<List<Draw
   claim if succeeds { are_same_stock(supplies, old supplies) }
 
   claim if succeeds { has_no_spare(supplies, order_of(supplies), portions) }
-  claim if succeeds { use_marked_first(result, supplies, portions) }
+  claim if succeeds { put_marked_first(result, supplies, portions) }
 
   first_draws = weigh_ordering_as_needed(edit supplies, portions)
 
@@ -126,7 +126,7 @@ pub fn weigh(edit supplies: List<Supply>, portions: [Portion]) -> List<List<Draw
 // Weighing again takes the same marked stock as at first, so this never panics.
 fn check_marked_came_first(draws: [List<Draw>], supplies: [Supply], portions: [Portion]) {
   proved require draws.size == portions.size
-  claim use_marked_first(draws, supplies, portions)
+  claim put_marked_first(draws, supplies, portions)
 
   left = supplies.filter(supply => supply.marked_left() > 0)
   purest = left.map(supply => supply.product.purity).max() else return
@@ -201,7 +201,7 @@ fn weigh_ordering_as_needed(edit supplies: List<Supply>, portions: [Portion]) ->
   }
 
   claim if succeeds { are_same_stock(supplies, old supplies) }
-  claim if succeeds { use_marked_first(result, supplies, portions) }
+  claim if succeeds { put_marked_first(result, supplies, portions) }
 
   var draws = List<List<Draw>>()
   var later: Grams = 0  // what's still to be weighed at this portion's purity

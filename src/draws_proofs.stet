@@ -33,7 +33,7 @@ proof fn marked_stays_first(
   drawn: [Draw],
 ) {
   require portions.size == draws.size + 1, are_strictest_first(portions)
-  require use_marked_first(draws, before, portions[..draws.size])
+  require put_marked_first(draws, before, portions[..draws.size])
   require is_marked_taken_first(before, portions[draws.size], masses)
   require are_same_stock(after, before), are_draws_of(drawn, before, masses)
   require every at, supply in after {

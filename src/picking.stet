@@ -76,6 +76,7 @@ pub fn pick(supplies: [Supply], portion: Portion, later: Grams) -> List<Grams> {
     missing -= i128(mass.units) * purity.units
   }
 
+  // What's left over of a supply includes the marked stock that was just taken.
   for at, supply in supplies {
     invariant masses.size == supplies.size and missing > -hundred_percent
     invariant missing == portion.mass.units * hundred_percent - pure_part(supplies, masses)
