@@ -79,3 +79,11 @@ awk 'BEGIN {
 }' > spares.json
 "$PROGRAM" spares.json > out
 expect_order 500000.00
+
+# A gram of each of those products is now on the shelf, and marked. It's all used, and only the drum
+# is ordered.
+sed 's/"bottle": "1 g"/&, "on_hand": "1 g", "use_first": true/g' spares.json > marked.json
+"$PROGRAM" marked.json > out
+expect_order 500000.00
+emptied=$(grep -c '^EC (P[0-9]*)  *1.000000 g ' out)
+[ "$emptied" = 1000 ] || { echo "expected 1000 marked products to be emptied: $emptied"; exit 1; }

@@ -23,6 +23,10 @@ fn main() {
   var plan = json.decode_strict<Plan>(example)
   if Env.args() is [purity] { plan.catalog[0].purity = Number.read(purity) else panic("no number") }
   Console.print(summary(plan))
+  plan.catalog[4].on_hand = plan.catalog[4].bottle
+  Console.print(summary(plan))
+  plan.catalog[3].use_first = true
+  Console.print(summary(plan))
   plan.batch.push(Job { recipe: "LP57 + 2% VC", amount: Amount { value: 5, unit: :milliliter } })
   Console.print(summary(plan))
 }
@@ -31,6 +35,8 @@ END
 stet run src/main.stet > out
 diff - out <<'END'
 350.30 consumed, 425.00 to order
+323.31 consumed, 350.00 to order
+334.11 consumed, 350.00 to order
 refused: LP57 + 2% VC has no density, so its volume can't be converted to mass
 END
 
