@@ -45,7 +45,7 @@ Start from [examples/plan.json](examples/plan.json). A field marked ? can be lef
 |-|-|
 | `project` | A name |
 | `materials` | Each has `name`, `density`? in g/mL, `molar_mass`? in g/mol, and what it `contains`? if it's a premix |
-| `catalog` | Each has `sku`, `material`, `purity` in % by mass, the amount in a `bottle`, its `price`, and the amount `on_hand`? |
+| `catalog` | Each has `sku`, `material`, `purity` in % by mass, the amount in a `bottle`, its `price`, the amount `on_hand`? and `use_first`? |
 | `recipes` | Each has `name`, `min_purity`, the finished mix's `density`?, `salts`?, `solvents`, `blend_by`, `additives`? and `dry_box_minutes`? |
 | `batch` | Each has `recipe`, the `amount` to end up with, and `tests`?, the number of samples for each test |
 | `transfer_loss`? | The `percent`? and the `residue_grams`? that each transfer out of a mix loses |
@@ -69,6 +69,24 @@ Start from [examples/plan.json](examples/plan.json). A field marked ? can be lef
 - Numbers have up to six decimal places, and prices two. Masses are kept to the microgram.
 
 NOTES.md says how products are chosen, spare bottles are taken out and costs are rounded.
+
+## Opened bottles
+
+Give a product `"use_first": true`, and its stock on hand is weighed before any other stock or new
+bottle of that material, whatever the prices. In the library, that's `use_first` in a `Product`.
+
+    {"sku": "EMC-100", "material": "EMC", "purity": 99.9, "bottle": "100 mL", "price": 75,
+     "on_hand": "30 mL", "use_first": true}
+
+- It holds for premixes and inside stock solutions too, but never where the product is too impure.
+- If several products of a material are marked, the cheapest for a pure gram goes first. When they
+  run out, the rest is found as usual.
+- The mark is only about what's on hand. It doesn't make that product the one to order, and what's
+  left in its new bottles has no priority.
+- Marked stock is charged at its catalog price, so the project's charge may rise.
+- A material's rows are still listed cheapest first, whichever was used first.
+- `false` is the same as leaving it out. With anything but `true` or `false`, the plan can't be
+  read.
 
 ## Premixes
 
@@ -156,6 +174,9 @@ These are proved of `cost_batch`, for every plan that gets a costing:
   that material at some purity that the bottle meets, if each weighing is counted a microgram
   heavier. So a spare bottle can only stay if the rest would just barely do (see NOTES.md). One part
   is checked on every call instead: that a product which loses a bottle doesn't then run out.
+- **Marked stock.** If any is left on the shelf, then each weighing that it's pure enough for comes
+  wholly from marked products of which nothing is ordered. For a material that loses a spare bottle
+  and is weighed again, that's checked on every call instead.
 - **Missing properties.** No job, no recipe that's mixed, no premix that's poured and no product
   that's pure enough to use needs a density or a molar mass that the plan lacks. Such a plan is
   refused.
@@ -182,6 +203,8 @@ only tested, on generated batches, with a slow model for the masses, the choices
 - Which products are chosen, that the shelf is used before ordering, which spare bottles go, and how
   the rest is then weighed. That includes that the weighings, the order and the rows follow the
   ranking.
+- That the batch uses as much marked stock as any sharing could, and which marked product goes
+  first. A mark with nothing on hand does nothing, and plans with no marks keep their answers.
 - The printed report has every weight, makeup, charge and bottle of the costing, and a sheet's total
   is the exact sum of its weights.
 - No plan's numbers cause a panic.
