@@ -149,34 +149,35 @@ In the JSON and the library every mix has a `makeup`, whose rows have `name`, `w
 
 ## What's proved, and what's tested
 
+A *portion* is the pure mass of one ingredient in one mix, and a *weighing* is what goes on the
+balance for it.
+
 These are proved of `cost_batch`, for every plan that gets a costing:
 - **Mixes.** Each job's recipe is mixed, once, and each stock solution is mixed ahead of its uses. A
   mix has a portion for each ingredient of its recipe, though a final may have none, and those add
   up to its mass exactly. Nothing is mixed unless a job or another mix draws on it.
-- **Losses.** A mix is just large enough for a separate transfer to each job and each recipe that
-  draws on it, so that each still gets its amount after the losses. A job's amount is first rounded
+- **Losses.** A mix is just large enough for a separate transfer to each job and to each use in
+  another mix, so that each still gets its amount after the losses. A job's amount is first rounded
   down to a microgram.
 - **Purity.** Nothing is weighed or charged from a product that's less pure than its recipe or the
-  ingredient itself requires. A stock solution passes on what each of its uses requires, to any
-  depth. A final's own purity holds for every portion of that material, or of a premix that lists
-  it, in its mix and in the stocks that go into that. Every purity in the plan is above 1, whether
-  it's used or not.
+  ingredient itself requires. A stock solution is as pure as each of its uses requires, to any
+  depth. A final's own purity holds wherever its mix gets that material, even from a stock or a
+  premix. Every purity in the plan is above 1, whether it's used or not.
 - **Weighing.** Each portion that isn't a stock solution has one weighing, from the catalog's
-  products of that material. At their real purities it holds the portion's pure mass, with less than
-  a microgram over.
+  products of that material. At their listed purities it holds the portion's pure mass, with less
+  than a microgram over. A stock solution isn't weighed up for the impurities in it.
 - **Charges.** Each product is charged once, for just the mass that's weighed of it, at its catalog
   price, to the nearest cent. If any mix takes time in the dry box, that's charged for its setup and
   each mix, and otherwise for nothing. Each job's tests are charged at their fees. The totals are
   the sums of their lines.
 - **The order.** Each product's order is the fewest whole bottles that cover what's weighed of it
-  beyond its stock on hand.
-- **Spare bottles.** Without any one bottle, the shelf and the rest of the order have too little of
-  that material at some purity that the bottle meets, if each weighing is counted a microgram
-  heavier. So a spare bottle can only stay if the rest would just barely do (see NOTES.md). One part
-  is checked on every call instead: that a product which loses a bottle doesn't then run out.
-- **Marked stock.** If any is left on the shelf, then each weighing that it's pure enough for comes
-  wholly from marked products of which nothing is ordered. For a material that loses a spare bottle
-  and is weighed again, that's checked on every call instead.
+  beyond its stock on hand. Other products or bottle sizes may make a cheaper order.
+- **Spare bottles.** Strike any one bottle off the order, and there's too little of that material
+  that's pure enough. This allows each weighing an extra microgram for rounding, so a bottle may
+  stay if the rest would only just do (see NOTES.md).
+- **Marked stock.** If any is left on the shelf, then every weighing that it's pure enough for comes
+  wholly from marked stock on hand. That's proved unless the material is weighed again after losing
+  a spare bottle, and then it's checked on every call.
 - **Missing properties.** No job, no recipe that's mixed, no premix that's poured and no product
   that's pure enough to use needs a density or a molar mass that the plan lacks. Such a plan is
   refused.
@@ -187,18 +188,24 @@ that one of the plan's jobs, recipes, premixes or products would need it.
 It's also proved that a material's products are ranked by their exact price for a pure gram, and at
 equal prices as they are in the catalog.
 
-One rule is checked on every call instead: that by the recipes' figures, the exact top-ups give each
-final exactly its concentration.
+These are checked on every call instead. If one failed, the program would panic and give no costing:
+- Marked stock still goes first when a material is weighed again.
+- A product that loses a spare bottle doesn't then run out. The proof about spare bottles relies on
+  this check.
+- By the recipes' figures, and before rounding, the top-ups give each final exactly its
+  concentration.
 
 The proofs stop there. They'd all hold if every plan were refused for some other reason. These are
 only tested, on generated batches, with a slow model for the masses, the choices and the refusals:
 - A sound plan gets its costing. It's only refused for a purity that no product meets, for a
-  property that the batch itself needs or for finals that can't be met, and no portion is held to
-  more purity than was asked for.
+  property that the batch itself needs or for finals that can't be met.
+- No portion is held to more purity than was asked for. "Pure enough", in the rules above, means for
+  the purity that the portion is held to.
 - How a mix is divided among its ingredients, by their concentrations and parts. That includes
   blends by mass, volume and moles, and stock solutions as solvents, salts and additives.
-- That following the sheets gives each final its concentration, apart from rounding. That includes
-  each top-up's mass, and which ones are left out.
+- That following the sheets gives each final its concentration, apart from rounding and impurities.
+  That includes each top-up's mass, and which ones are left out. A stock's impurities dilute it, so
+  it brings a little less than its figures say.
 - The rows and figures of the makeups.
 - Which products are chosen, that the shelf is used before ordering, which spare bottles go, and how
   the rest is then weighed. That includes that the weighings, the order and the rows follow the
@@ -216,4 +223,5 @@ Overflow is checked at run time: a mass or a cost that doesn't fit in 64 bits is
 sheet's total is printed exactly, however large it is.
 
 Top-ups use exact fractions, which get longer with each stock that they pass through. So finals on
-stocks that are thousands deep can take seconds.
+a chain of stocks that's thousands deep can take seconds. If each stock blends two earlier ones and
+has a final, 28 of them can take minutes. That's an open bug, in REVIEWS.md.
