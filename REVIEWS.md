@@ -83,3 +83,56 @@ README.md or NOTES.md allows each of these, so they aren't counted as bugs.
    only a thousandth of the salt.
 3. **Should a microgram order a bottle?** Two mixes of 50 g and 49.9 g of EC need exactly one 100 g
    bottle of 99.9%. Each weighing rounds up, to 100.000001 g in all, so two bottles are ordered.
+
+## 2027-01-07, a second look
+
+No new bug was found. The code is as it was for the review above, so its two bugs are still open.
+
+### What was tried
+- 5,000 random plans of a lab's size, each costed again with one thing changed. Other units for the
+  same amounts, and the recipes or materials listed in another order, changed no weight or charge.
+  Once the order was put on the shelf, nothing more was ordered. Shuffled jobs, more stock and a
+  laxer purity led to questions 4 and 5 below.
+- Rule 12: those plans without their marks, against a build from before `use_first` (a264a23). The
+  reports and the JSON were the same.
+- 40,000 plans with up to 20 extreme numbers each. None panicked or took a second, and every makeup
+  added up to 100%, apart from its rounding.
+- Amounts as people type or paste them, such as `1,000 mL`, `2 x 25 mL`, `1 mM` or a no-break space.
+  Each was read rightly or refused. Also a byte-order mark, UTF-16, Chinese and empty names, and a
+  material named `Total`.
+- A plan through a link, a slow pipe and a file name that isn't UTF-8, and closed input and output.
+- The library from another project: a premix and a final built in code, a `Refusal` matched by its
+  kind, and a `Plan` and a `Costing` written as JSON and read back.
+- Other large shapes. A screen of 20,000 recipes with six finals each took 1.4 s, and one recipe
+  with 1,000 finals took 0.1 s. The slowest was a chain of 1,000 stocks that each add a new material
+  as a final, at 11 s and 2.7 GB, which is far beyond a lab's plan.
+
+### More on bug 2
+Additives that come to just over 100% get through too. In its plan, take three additives of
+33.333334 wt% and no loss. That's costed for 1 g or 10 g, with a bottle ordered for the solvent, and
+refused for 100 g.
+
+### For the owner to decide
+README.md or NOTES.md allows each of these. The numbers go on from the review above. In 4 and 5 the
+recipes are plain EMC of density 1.006, which is sold at 99.9% for 75 (100 mL) or 390 (1 L).
+
+4. **Should a shortfall be ordered for all purities together?** Two recipes of 490 g at 99.9% order
+   one litre, for 390. Relax one of them to 99.5%, and the order is ten small bottles for 750, and
+   the project's charge goes from 380.30 to 731.35. More stock can do the same: 550 g at 99.9% and
+   440 g at 99.5% order the litre, but with 50 g of the small product on hand they order ten small
+   bottles. Unlike question 1, this needs no mix of sizes, since the one litre covers each batch.
+5. **Should the order of the jobs change the price?** Jobs for two recipes at 99.9%, of 50 g and
+   then 1,050 g, order 465 of bottles and charge 460.90. Listed the other way round, they order 780
+   and charge 426.87.
+6. **Should `mol/kg` count a stock's salt as solvent?** Add 1 mol/kg of Zn(TFSI)2 (625.68 g/mol) to
+   a stock of 21 mol/kg LiTFSI (287.09 g/mol) in water. It's measured against the whole stock, so
+   10 g of the mix gets 3.85 g of it, which is 7 mol for a kg of water. With both salts in one
+   recipe it gets 0.82 g. A `final` can't be in `mol/kg`, and the makeup shows no molality.
+7. **Should a density or a molar mass in the wrong unit be refused,** as a purity of 0.999 is? In
+   examples/plan.json, give EMC 1006 (kg/m³). Its 30 mL on the shelf then count as 30 kg, so none is
+   ordered, and it's charged 0.06 and not 56.22. With 0.151905 (kg/mol) for LiPF6, the sheet has
+   0.015599 g of salt and not 15.598948 g. Neither gives a warning.
+8. **Should one small, strict use raise the purity of a whole stock without a word?** In
+   examples/plan.json, take off the salt's own purity, set both recipes to 98%, and ask for 500 mL
+   of LP57 and 1 g with VC, with no tests. Raising just that gram to 99.5% takes the charge from
+   473.60 to 1,051.24, and the order from 440 to 1,070. The report doesn't say why.
