@@ -158,6 +158,21 @@ test "a purity just above 1 is read, and so is a small concentration or loss" wi
   })
 }
 
+fn bad_density(field: Str) -> CommandResult {
+  stopped(2, "\"{field}\": must be in g/mL and at most 25, such as 1.2 for 1200 kg/m3")
+}
+
+fn bad_molar_mass(field: Str) -> CommandResult {
+  stopped(2, "\"{field}\": must be in g/mol and at least 1, such as 152 for 0.152 kg/mol")
+}
+
+test "a density in kg/m3 or a molar mass in kg/mol isn't read" with scenarios {
+  with_tool(() => {
+    expect run_edited("1.006", "1006") == bad_density("materials[2].density")
+    expect run_edited("151.905", "0.151905") == bad_molar_mass("materials[0].molar_mass")
+  })
+}
+
 test "a reader that goes away ends the tool with 141" with scenarios {
   with_tool(() => {
     process = start_command("plan.json")
