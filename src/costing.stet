@@ -90,6 +90,17 @@ spec fn Plan.has_purities_above_one(self) -> Bool {
   }
 }
 
+// This covers the materials and recipes that the batch doesn't use, too.
+spec fn Plan.has_possible_properties(self) -> Bool {
+  every material in @materials {
+    (if material.density is some(density) { density <= 25 })
+      and if material.molar_mass is some(molar_mass) { molar_mass >= 1 }
+  }
+    and every recipe in @recipes {
+      if recipe.density is some(density) { density <= 25 }
+    }
+}
+
 spec fn Job.tests_asked(self) -> [(Text, Text, Count)] {
   @tests.entry_list().map(entry => (@recipe, entry.key, entry.value))
 }
@@ -111,6 +122,9 @@ pub fn cost_batch(plan: Plan) -> Costing {
 
   // A purity that's written as a fraction is never taken for a percentage.
   claim if succeeds { plan.has_purities_above_one() }
+
+  // Nor is a density in kg/m3 taken for g/mL, or a molar mass in kg/mol for g/mol.
+  claim if succeeds { plan.has_possible_properties() }
 
   // Each mix has its recipe's ingredients, at their required purities, and they add up to it.
   claim if succeeds {
