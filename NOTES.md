@@ -19,7 +19,8 @@ None.
    materials, dry-box time and tests.
 7. A weigh sheet ends with a total, which is exactly the sum of its weights, stock solutions
    included.
-8. No plan with a purity of 1 or less is ever costed.
+8. No plan with a purity of 1 or less, a density above 25 or a molar mass below 1 is ever costed,
+   even by the library.
 9. My project pays for the dry box only if something in the batch is mixed there.
 10. If I follow the sheets, each final ingredient is in its mix at the concentration that I asked
     for, from all sources together, apart from rounding to micrograms.
@@ -46,7 +47,6 @@ None.
 - A premix's contents are converted whenever the batch uses it, since the makeup needs them. Ones
   that repeat a material add up, and an empty `contains` is the same as none. A premix that lists
   all of its mass has no rest.
-- An M that doesn't fit in 64 bits is a dash.
 - Each batch entry, and each use of a stock solution, is one transfer. The percentage comes off
   what's drawn, and then the residue. The mix is scaled up to cover both, so its makeup is
   unchanged.

@@ -34,8 +34,9 @@ pub fn summary(plan_json: Str) -> Text {
 }
 ```
 
-A `Plan` can't hold a purity that's out of range. In code, such a literal doesn't compile, and a
-number that you work out panics as it's stored, so test it first with `Purity.of`.
+A `Plan` can't hold a purity, a density or a molar mass that's out of range. In code, such a literal
+doesn't compile, and a number that you work out panics as it's stored, so test it first with
+`Purity.of`, `Density.of` or `MolarMass.of`.
 
 ## A plan
 
@@ -60,6 +61,8 @@ Start from [examples/plan.json](examples/plan.json). A field marked ? can be lef
   `"moles"` as `blend_by` says.
 - A purity is a percentage above 1 and at most 100, so write 99.9 and not 0.999. A plan with any
   other can't be read, even if the batch doesn't use that product or recipe.
+- A density, a material's or a recipe's, is in g/mL, above 0 and at most 25. A molar mass is in
+  g/mol, and at least 1. A plan with any other can't be read, even if the batch doesn't use it.
 - Any ingredient can have its own `min_purity`, which can raise the recipe's but not lower it.
 - A **stock solution** is a recipe that another one names as an ingredient, by mass or by volume.
   It's mixed once for the batch.
@@ -178,6 +181,7 @@ These are proved of `cost_batch`, for every plan that gets a costing:
 - **Marked stock.** If any is left on the shelf, then every weighing that it's pure enough for comes
   wholly from marked stock on hand. That's proved unless the material is weighed again after losing
   a spare bottle, and then it's checked on every call.
+- **Units.** No density in the plan is above 25, and no molar mass is below 1, used or not.
 - **Missing properties.** No job, no recipe that's mixed, no premix that's poured and no product
   that's pure enough to use needs a density or a molar mass that the plan lacks. Such a plan is
   refused.

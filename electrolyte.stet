@@ -61,4 +61,6 @@ pub type Number = units.Number
 pub type NonNegative = units.NonNegative
 pub type Positive = units.Positive
 pub type Purity = units.Purity
+pub type Density = units.Density
+pub type MolarMass = units.MolarMass
 pub type LossPercent = losses.LossPercent

@@ -8,7 +8,7 @@ import ./recipes { Recipe, Solute, Solvent }
 import ./refusal { Refusal }
 import ./samples { amount, final, premix, product, solute }
 import ./supplies { Product }
-import ./units { Amount, Concentration, Measure, Number, Positive, Purity }
+import ./units { Amount, Concentration, Density, Measure, MolarMass, Number, Purity }
 
 // The first five are plain materials, and the last two are premixes.
 const materials: List<Text> = ["a", "b", "c", "d", "e", "P", "Q"]
@@ -346,7 +346,8 @@ test "no final's or premix's numbers make the library panic" (
   seed: u64,
   size: Amount,
   concentrations: [Concentration; 2],
-  properties: [Positive; 3],
+  molar_mass: MolarMass,
+  densities: [Density; 2],
 ) {
   var plan = random_plan(seed)
   match seed % 4 {
@@ -356,9 +357,9 @@ test "no final's or premix's numbers make the library panic" (
       for at, edit each in recipe.salts { each.concentration = concentrations[at] }
     }
     else => {
-      plan.materials[0].molar_mass = properties[0]
-      plan.materials[5].density = properties[1]
-      plan.recipes[3].density = properties[2]
+      plan.materials[0].molar_mass = molar_mass
+      plan.materials[5].density = densities[0]
+      plan.recipes[3].density = densities[1]
     }
   }
 

@@ -173,6 +173,28 @@ test "a density in kg/m3 or a molar mass in kg/mol isn't read" with scenarios {
   })
 }
 
+// Runs the example with a material and a recipe that the batch doesn't use.
+fn run_with_unused(density: Str, molar_mass: Str, mix_density: Str) -> CommandResult {
+  material = `{"name": "X", "density": ` + density + `, "molar_mass": ` + molar_mass + "}"
+  recipe = `{"name": "Y", "min_purity": 99, "blend_by": "mass", "density": `
+    + mix_density
+    + `, "solvents": [{"name": "X", "parts": 1}]}`
+  plan = example()
+    .replace(`"materials": [`, "\"materials\": [{material},")
+    .replace(`"recipes": [`, "\"recipes\": [{recipe},")
+  run_command("-", input: plan)
+}
+
+test "a density can be 25 and a molar mass 1, but no further, even if it's unused" with scenarios {
+  with_tool(() => {
+    expect run_with_unused("25", "1", "25") == run_command("plan.json")
+    expect run_with_unused("25.000001", "1", "25") == bad_density("materials[0].density")
+    expect run_with_unused("25", "1", "25.000001") == bad_density("recipes[0].density")
+    expect run_with_unused("25", each("0.999999", "0", "-1"), "25")
+      == bad_molar_mass("materials[0].molar_mass")
+  })
+}
+
 test "a reader that goes away ends the tool with 141" with scenarios {
   with_tool(() => {
     process = start_command("plan.json")

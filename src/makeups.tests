@@ -38,9 +38,9 @@ test "an exact half goes up, even if it comes by way of thirds" {
     .starts_with("LiPF6 12.665 1.001,")
 }
 
-test "an M that doesn't fit is a dash, and no refusal" {
-  dense = Recipe { ..made_from("A", "EC"), density: 9_000_000_000_000 }
-  expect makeup_of([dense], [Substance { name: "EC", molar_mass: 0.000001 }]) == "EC 100.000 -"
+test "the largest M that a plan allows is given" {
+  dense = Recipe { ..made_from("A", "EC"), density: 25 }
+  expect makeup_of([dense], [Substance { name: "EC", molar_mass: 1 }]) == "EC 100.000 25000.000"
 }
 
 test "an exact half goes up, even if it comes by way of very long fractions" {

@@ -1,14 +1,16 @@
 // Converts volumes and moles to mass.
 import json { Json }
 import ./refusal { Refusal }
-import ./units { Amount, Concentration, Grams, Measure, Positive, SignedGrams, one }
+import ./units {
+  Amount, Concentration, Density, Grams, Measure, MolarMass, Positive, SignedGrams, one,
+}
 
 // A chemical, or a mix of them. A property is only needed if a conversion uses it.
 pub data Substance {
   name: Text,
-  density: Positive? = none,     // g/mL
-  molar_mass: Positive? = none,  // g/mol
-  contains: List<Content> = [],  // These make it a premix.
+  density: Density? = none,       // g/mL
+  molar_mass: MolarMass? = none,  // g/mol
+  contains: List<Content> = [],   // These make it a premix.
 }
 
 // How much of a material a premix's pure mass has.

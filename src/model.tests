@@ -11,8 +11,8 @@ import ./report { report }
 import ./samples { amount, solute, solvent_plan }
 import ./supplies { Product }
 import ./units {
-  Amount, Count, Grams, Measure, Money, Number, Positive, Purity, SignedGrams, SignedMoney,
-  hundred_percent,
+  Amount, Count, Density, Grams, Measure, MolarMass, Money, Number, Purity, SignedGrams,
+  SignedMoney, hundred_percent,
 }
 
 // A small world, so that recipes often share materials, stock solutions and bottles.
@@ -907,12 +907,14 @@ test "no plan's numbers make the library panic" (
   size: Amount,
   product: Product,
   added: Solute,
-  density: Positive,
+  density: Density,
+  molar_mass: MolarMass,
 ) {
   var plan = Plan { ..world.plan(), transfer_loss: loss }
   plan.batch[0].amount = size
   plan.catalog.push(Product { ..product, material: "salt" })
   plan.recipes[0].additives.push(Solute { ..added, name: "salt" })
   plan.materials[0].density = density
+  plan.materials[0].molar_mass = molar_mass
   _ = cost_batch(plan) catch _ {}
 }

@@ -2,13 +2,13 @@
 import json { Json }
 import ./mass { Conversion, Substance, blamed_by, grams, grams_per }
 import ./refusal { Refusal }
-import ./units { Concentration, Count, Grams, Measure, Positive, Purity, one }
+import ./units { Concentration, Count, Density, Grams, Measure, Positive, Purity, one }
 
 // An electrolyte or a stock solution. Each ingredient names a material or another recipe.
 pub data Recipe {
   name: Text,
   min_purity: Purity,
-  density: Positive? = none,  // of the finished mix, in g/mL
+  density: Density? = none,  // of the finished mix, in g/mL
   salts: List<Solute> = [],
   solvents: Blend,
   blend_by: Measure,  // what the solvents' parts count

@@ -6,7 +6,7 @@ import ./recipes { Recipe, Solute }
 import ./report { report }
 import ./samples { amount, example_plan, final, lp57, made_from, premix, product, solute }
 import ./supplies { Product }
-import ./units { Positive }
+import ./units { Density }
 
 // The example's lab and its LP57, with these recipes, and a job for the last of them.
 fn lab(project: Str, size: Str, recipes: [Recipe]) -> Plan {
@@ -16,7 +16,7 @@ fn lab(project: Str, size: Str, recipes: [Recipe]) -> Plan {
 }
 
 // Adds FEC, and the premix LP30 in this bottle.
-fn Plan.add_lp30(edit self, density: Positive?, bottle: Product) {
+fn Plan.add_lp30(edit self, density: Density?, bottle: Product) {
   @materials.push(Substance { name: "FEC", density: 1.454, molar_mass: 106.05 })
   @materials.push(Substance { ..premix("LP30", [("LiPF6", "1 M")]), density })
   @catalog.push(Product { ..product("FEC-25", 99.9, "25 g", 120), material: "FEC" })

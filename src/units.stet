@@ -17,6 +17,13 @@ pub type Count = Int where it >= 0, "can't be negative"
 pub type Purity = Number
   where 1 < it <= 100, "must be a percentage above 1 and at most 100, such as 99.9 for 99.9%"
 
+// Nothing is denser than this in g/mL, or lighter in g/mol, so such a figure is in some other unit.
+pub type Density = Positive
+  where it <= 25, "must be in g/mL and at most 25, such as 1.2 for 1200 kg/m3"
+
+pub type MolarMass = Number
+  where it >= 1, "must be in g/mol and at least 1, such as 152 for 0.152 kg/mol"
+
 // 1 and 100%, in a Number's units.
 pub const one = 1_000_000
 pub const hundred_percent = 100_000_000

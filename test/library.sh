@@ -21,7 +21,16 @@ fn summary(plan: Plan) -> Text {
 
 fn main() {
   var plan = json.decode_strict<Plan>(example)
-  if Env.args() is [purity] { plan.catalog[0].purity = Number.read(purity) else panic("no number") }
+  if Env.args() is [field, text] {
+    number = Number.read(text) else panic("no number")
+    match "{field}" {
+      "purity" => plan.catalog[0].purity = number
+      "density" => plan.materials[2].density = number
+      "mix_density" => plan.recipes[0].density = number
+      else => plan.materials[0].molar_mass = number
+    }
+  }
+
   Console.print(summary(plan))
   plan.catalog[4].on_hand = plan.catalog[4].bottle
   Console.print(summary(plan))
@@ -40,11 +49,14 @@ diff - out <<'END'
 refused: LP57 + 2% VC has no density, so its volume can't be converted to mass
 END
 
-# A purity that the caller works out is tested as it's put in the plan, so there's nothing to cost.
-if stet run src/main.stet -- 0.999 > out 2> err; then
-  echo "a purity of 0.999 was costed"
-  exit 1
-fi
+# A figure that the caller works out is tested as it's put in the plan, so there's nothing to cost.
+stet build src/main.stet --dev -o caller > /dev/null
+for figure in "purity 0.999" "density 1006" "mix_density 1200" "molar_mass 0.151905"; do
+  if ./caller $figure > out 2> err; then
+    echo "a $figure was costed"
+    exit 1
+  fi
 
-grep -qF "doesn't meet its type's" err
-test ! -s out
+  grep -qF "doesn't meet its type's" err
+  test ! -s out
+done
