@@ -1,4 +1,6 @@
-import ./samples { example_plan }
+import ./mass { Substance }
+import ./recipes { Solute }
+import ./samples { amount, example_plan, made_from, product, solute }
 
 fn example() -> Plan { json.decode_strict<Plan>(example_plan) }
 
@@ -34,4 +36,29 @@ test "an empty batch has no minutes in the dry box, and no cost" {
     order_cost: 0,
     ..,
   }
+}
+
+// Costs a recipe named r, with these additives in EC. Each of the materials has a density of 1.5
+// and a molar mass of 100.
+fn cost_additives(additives: [Solute], size: Str, loss: TransferLoss = TransferLoss {}) -> Costing {
+  names: List<Text> = ["EC", "FEC", "TTE", "VC"]
+  cost_batch(Plan {
+    project: "p",
+    materials: names.map(name => Substance { name, density: 1.5, molar_mass: 100 }),
+    catalog: names.map(material => Product { ..product(material, 100, "1 kg", 10), material }),
+    recipes: [Recipe { ..made_from("r", "EC"), density: 1.25, additives }],
+    batch: [Job { recipe: "r", amount: amount(size) }],
+    transfer_loss: loss,
+  })
+}
+
+test "additives that fill the mix are refused, even if rounding would leave a microgram" {
+  halves = ["FEC", "TTE"].map(name => solute(name, "50 wt%"))
+  loss = TransferLoss { percent: 2 }
+  expect cost_additives(halves, each("20 g", "30 g", "50 g"), loss) fails :no_room_for_solvent("r")
+}
+
+test "additives that just overfill the mix are refused" {
+  thirds = ["FEC", "TTE", "VC"].map(name => solute(name, "33.333334 wt%"))
+  expect cost_additives(thirds, each("1 g", "10 g", "100 g")) fails :no_room_for_solvent("r")
 }
