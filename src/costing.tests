@@ -1,6 +1,7 @@
 import ./mass { Substance }
 import ./recipes { Solute }
 import ./samples { amount, example_plan, made_from, product, solute }
+import ./units { Number }
 
 fn example() -> Plan { json.decode_strict<Plan>(example_plan) }
 
@@ -61,4 +62,38 @@ test "additives that fill the mix are refused, even if rounding would leave a mi
 test "additives that just overfill the mix are refused" {
   thirds = ["FEC", "TTE", "VC"].map(name => solute(name, "33.333334 wt%"))
   expect cost_additives(thirds, each("1 g", "10 g", "100 g")) fails :no_room_for_solvent("r")
+}
+
+// With the figures above, one of each unit is this many tenths of a percent by mass.
+table Dose  | symbol: Str | tenths: Int {
+  by_mass   | "wt%"       | 10
+  by_volume | "vol%"      | 12
+  molar     | "M"         | 80
+}
+
+type Doses = List<(Dose, u8)> where 1 <= it.size <= 3
+type Excess = Int where -2 <= it <= 2
+
+test "a recipe has room for solvent just if its figures leave some, whatever the amount" (
+  doses: Doses,
+  excess: Excess,
+  has_molal: Bool,
+  micrograms: u32,
+) {
+  var additives = List<Solute>()
+  var rest = 100_000_000  // in millionths of a percent
+  for (dose, size) in doses {
+    value = (Int(size) + 1) * 14_990
+    additives.push(solute("FEC", "{Number.units(value)} {dose.symbol}"))
+    rest -= value * dose.tenths / 10
+  }
+
+  additives.push(solute("TTE", "{Number.units(rest + excess)} wt%"))
+  if has_molal { additives.push(solute("VC", "1 mol/kg")) }
+  if excess >= 0 {
+    size = "{Number.units(Int(micrograms) + 1)} g"
+    expect cost_additives(additives, size) fails :no_room_for_solvent("r")
+  } else {
+    expect cost_additives(additives, "10 kg").mixes[0].portions.last()?.name == "EC"
+  }
 }
