@@ -44,6 +44,8 @@ None.
   can be refused for its figures even if none is poured, though not for its products or its weights.
 - A refusal for too much names a final that the other ingredients exceed before any top-up is added.
   If there's no such final, it says that no amounts reach the finals, and lists them.
+- The room for solvent goes by mass, so `vol%` and `M` count for the mass that they convert to. A
+  recipe with a sliver of room is still refused at an amount whose rounded portions leave none.
 - A premix's contents are converted whenever the batch uses it, since the makeup needs them. Ones
   that repeat a material add up, and an empty `contains` is the same as none. A premix that lists
   all of its mass has no rest.

@@ -58,7 +58,8 @@ Start from [examples/plan.json](examples/plan.json). A field marked ? can be lef
   mix, or in `mol/kg` of the solvent blend. `M`, `vol%` and a batch by volume need the recipe's own
   density, since volumes don't add up when liquids mix.
 - The solvents make up the rest. Each has a `name` and `parts`, by `"mass"`, `"volume"` or
-  `"moles"` as `blend_by` says.
+  `"moles"` as `blend_by` says. Salts and additives that come to 100% of the mix's mass or more are
+  refused at every amount.
 - A purity is a percentage above 1 and at most 100, so write 99.9 and not 0.999. A plan with any
   other can't be read, even if the batch doesn't use that product or recipe.
 - A density, a material's or a recipe's, is in g/mL, above 0 and at most 25. A molar mass is in
@@ -203,6 +204,7 @@ The proofs stop there. They'd all hold if every plan were refused for some other
 only tested, on generated batches, with a slow model for the masses, the choices and the refusals:
 - A sound plan gets its costing. It's only refused for a purity that no product meets, for a
   property that the batch itself needs or for finals that can't be met.
+- A recipe whose salts and additives come to 100% or more is refused, whatever its amount.
 - No portion is held to more purity than was asked for. "Pure enough", in the rules above, means for
   the purity that the portion is held to.
 - How a mix is divided among its ingredients, by their concentrations and parts. That includes

@@ -76,6 +76,24 @@ pub fn Formula.new(recipe: Recipe, substances: Map<Text, Substance>) -> Formula 
   Formula { dosed, filler: normalized(molal + normalized(solvents)) }
 }
 
+// Refuses a recipe whose salts and additives come to its whole mass or more. This goes by the
+// figures, since the rounded portions can leave a microgram. Molal ones always leave some solvent,
+// and so do finals that can be reached.
+pub fn check_room(recipe: Recipe, substances: Map<Text, Substance>) {
+  proved require recipe.is_among(substances)
+  claim if fails refusal and blamed_by(refusal) is some(gap) {
+    is_lacking(substances, gap) and recipe.converts(gap)
+  }
+
+  var taken = Fraction(0)
+  for solute in recipe.salts + recipe.additives {
+    if solute.final or solute.is_molal() { continue }
+    taken = taken.plus(fraction_of(solute, recipe, substances))
+  }
+
+  if not taken.is_below(Fraction(1)) { fail Refusal.no_room_for_solvent(recipe.name) }
+}
+
 // Returns the solute's mass over that of the mix, or if it's molal, of the solvents.
 pub fn fraction_of(solute: Solute, recipe: Recipe, substances: Map<Text, Substance>) -> Fraction {
   proved require recipe.is_among(substances)

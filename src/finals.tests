@@ -118,6 +118,17 @@ test "a stock that isn't poured isn't mixed, and nor are its own, and they add n
   expect mixes[1].makeup.map(row => (row.name, row.wt_percent)) == [("EC", 90), ("VC", 10)]
 }
 
+test "a stock with no room for solvent is refused even if it isn't poured" {
+  full = Recipe { ..made_from("full", "EC"), additives: [solute("VC", "100 wt%")] }
+  supplied = final("VC", "10 wt%", from: "full")
+  expect mix("stock", [supplied], others: [full]) fails :no_room_for_solvent("full")
+}
+
+test "a top-up that's just below nothing makes no room for solvent" {
+  additives = [solute("EMC", "50 wt%"), solute("VC", "50 wt%"), final("VC", "49.999999 wt%")]
+  expect mix("EC", additives, "30.000001 g") fails :no_room_for_solvent("A")
+}
+
 test "a from that makes no sense is refused with its recipe" {
   not_final = Solute { ..solute("VC", "1 wt%"), from: "stock" }
   expect mix("EC", [not_final]) fails :from_without_final("A", "VC")

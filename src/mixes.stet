@@ -1,7 +1,7 @@
 // Works out what to mix for a batch, including the stock solutions that its recipes are made from.
 part mixes_proofs
 
-import ./compositions { are_known, has_known_contents, is_fair }
+import ./compositions { are_known, check_room, has_known_contents, is_fair }
 import ./finals { Finals }
 import ./floors { Floors }
 import ./losses { TransferLoss }
@@ -352,6 +352,8 @@ pub fn Cookbook.mixes(self, targets: [Target], loss: TransferLoss) -> List<Mix> 
 
     invariant every mix in mixes { is_divided_right(mix) and @is_followed_by(mix) }
     invariant every mix in mixes { @is_held(mix, floors) }
+
+    check_room(@recipes[name], @substances)
 
     // It was only listed for top-ups that turned out not to be needed.
     if not demands.has(name) { continue }
