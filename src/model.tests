@@ -859,6 +859,54 @@ fn weights_for(mix: Mix, costing: Costing) -> List<Text> {
   rows
 }
 
+// What's in a vessel once its printed sheet has been followed.
+data Vessel { micrograms: Int = 0, pure_grams: F64 = 0.0 }
+
+// Takes out enough for this much to arrive after the losses.
+fn Vessel.transfer(edit self, wanted: Int, loss: TransferLoss) -> F64 {
+  pure_share = @pure_grams / F64(@micrograms)
+  drawn =
+    (wanted + loss.residue_grams.units) * hundred_percent / (hundred_percent - loss.percent.units)
+  expect drawn <= @micrograms
+  @micrograms -= drawn
+  @pure_grams -= F64(drawn) * pure_share
+  F64(wanted) * pure_share
+}
+
+test "following the sheets gives each mix its pure mass of a stock, and none runs short" (
+  world: World,
+) {
+  plan = world.plan()
+  costing = cost_batch(plan) catch :not_pure_enough(_, _) { return }
+  printed = report(costing)
+  sheets = printed.split_text("\n\n").filter(section => section.starts_with("Mix "))
+  var vessels = Map<Text, Vessel>()
+  for at, mix in costing.mixes {
+    var vessel = Vessel {}
+    var stocks = mix.portions.filter(portion => vessels.has(portion.name))
+    for row in rows_of(sheets[at]).filter(row => not row.starts_with("Total")) {
+      words = row.words().list()
+      weight = weight_in(row)
+      vessel.micrograms += weight.units
+      if edit vessels.get(words[0]) is some(stock) {
+        pure = stock.transfer(weight.units, plan.transfer_loss)
+        expect (pure - F64(stocks.remove(0).mass)).abs() < 0.000005
+        vessel.pure_grams += pure
+      } else {
+        vessel.pure_grams += F64(weight) * F64(plan.product(words[1]).purity) / 100.0
+      }
+    }
+
+    expect stocks.is_empty()
+    vessels[mix.name] = vessel
+  }
+
+  for job in plan.batch {
+    wanted = (in_grams(job.amount, job.recipe) * 1e6).round().to_int() else panic("a job is small")
+    _ = vessels[job.recipe].transfer(wanted, plan.transfer_loss)
+  }
+}
+
 test "the report prints every weight, makeup, charge and bottle of the costing" (world: World) {
   costing = cost_batch(world.plan()) catch :not_pure_enough(_, _) { return }
   printed = report(costing)
