@@ -13,8 +13,10 @@ None.
    is refused, and I'm told which ingredient lacks it.
 4. No mass appears or vanishes: the pure parts of a mix's ingredients add up to the mass in its
    sheet's heading. Each ingredient is weighed up for its purity, to the next microgram, and takes
-   the place of no solvent. A stock solution counts for all that's poured of it.
-5. After the transfer losses, I still have as much as I asked for.
+   the place of no solvent. A stock solution is weighed up too, so what I pour of it holds its
+   portion's pure mass, apart from rounding.
+5. After the transfer losses, I still have as much as I asked for, and enough of each stock for
+   every use.
 6. My project pays for what it uses and not for whole bottles, and its charge is the sum of its
    materials, dry-box time and tests.
 7. A weigh sheet ends with a total, which is exactly the sum of its weights, stock solutions
@@ -54,6 +56,8 @@ None.
   unchanged.
 - A job's amount, a bottle and the stock on hand are each rounded down to a microgram, so rule 5
   holds to the microgram.
+- The impurities in a stock are spread evenly, and a mix's are extra to the amount that I ask for.
+  So a job on a stock isn't weighed up, and nor is a transfer's residue.
 - Weighing from a bottle loses nothing, and test samples come out of the amount that was asked for.
 - A material's products have one ranking: the cheapest per pure gram first, and at an equal price
   the one that's earlier in the catalog. Prices are compared exactly, by a bottle's whole

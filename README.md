@@ -66,7 +66,10 @@ Start from [examples/plan.json](examples/plan.json). A field marked ? can be lef
   g/mol, and at least 1. A plan with any other can't be read, even if the batch doesn't use it.
 - Any ingredient can have its own `min_purity`, which can raise the recipe's but not lower it.
 - A **stock solution** is a recipe that another one names as an ingredient, by mass or by volume.
-  It's mixed once for the batch.
+  It's mixed once for the batch. Each use is weighed up for the stock's impurities, at any depth:
+  its row is its portion, times the stock's Total, over the mass in the stock's heading. That's
+  rounded down to a microgram, so that the stock never runs short. In the JSON and the library it's
+  the `mass` of an entry in `pours`, which also has the `mix` and the `portion`.
 - **An ingredient without `final` is what's poured in,** so what a stock solution brings isn't
   counted toward it. If you add 2 wt% of VC to a stock that already has some, you get the full 2 wt%
   on top, and adding it to a 1 M stock leaves a little under 1 M of salt.
@@ -169,7 +172,7 @@ These are proved of `cost_batch`, for every plan that gets a costing:
   premix. Every purity in the plan is above 1, whether it's used or not.
 - **Weighing.** Each portion that isn't a stock solution has one weighing, from the catalog's
   products of that material. At their listed purities it holds the portion's pure mass, with less
-  than a microgram over. A stock solution isn't weighed up for the impurities in it.
+  than a microgram over.
 - **Charges.** Each product is charged once, for just the mass that's weighed of it, at its catalog
   price, to the nearest cent. If any mix takes time in the dry box, that's charged for its setup and
   each mix, and otherwise for nothing. Each job's tests are charged at their fees. The totals are
@@ -209,9 +212,10 @@ only tested, on generated batches, with a slow model for the masses, the choices
   the purity that the portion is held to.
 - How a mix is divided among its ingredients, by their concentrations and parts. That includes
   blends by mass, volume and moles, and stock solutions as solvents, salts and additives.
-- That following the sheets gives each final its concentration, apart from rounding and impurities.
-  That includes each top-up's mass, and which ones are left out. A stock's impurities dilute it, so
-  it brings a little less than its figures say.
+- That what's poured of a stock holds its portion's pure mass, apart from rounding, and that the
+  stock's vessel has enough for every use after the losses.
+- That following the sheets gives each final its concentration in the mix's pure mass, apart from
+  rounding. That includes each top-up's mass, and which ones are left out.
 - The rows and figures of the makeups.
 - Which products are chosen, that the shelf is used before ordering, which spare bottles go, and how
   the rest is then weighed. That includes that the weighings, the order and the rows follow the

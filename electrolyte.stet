@@ -10,6 +10,7 @@ import ./src/losses
 import ./src/makeups
 import ./src/mass
 import ./src/mixes
+import ./src/pours
 import ./src/recipes
 import ./src/refusal
 import ./src/supplies
@@ -41,6 +42,7 @@ pub type Portion = recipes.Portion
 pub type Constituent = makeups.Constituent
 pub type Weighing = catalog.Weighing
 pub type Draw = draws.Draw
+pub type Pour = pours.Pour
 pub type Usage = supplies.Usage
 pub type DryBoxCharge = fees.DryBoxCharge
 pub type TestCharge = fees.TestCharge

@@ -10,8 +10,8 @@ Total                          123.307405
 Mix LP57 + 2% VC: 61.479592 g, for 60.000000 g after transfer losses
 Ingredient  From            Purity %    Weigh g
 VC          VC-25               99.5   1.235771
-LP57        stock solution            60.250000
-Total                                 61.485771
+LP57        stock solution            60.295533
+Total                                 61.531304
 
 Makeup of LP57 + 2% VC
 Material     wt%  M

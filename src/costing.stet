@@ -14,6 +14,7 @@ import ./mixes {
   follows, has_stock_for, is_divided_right, is_lacking_in,
 }
 import ./money { total }
+import ./pours { Pour, pours_for }
 import ./recipes { Recipe }
 import ./supplies { Product, Usage, is_charged_right, is_ordered_right }
 import ./units { Amount, Count, Money }
@@ -39,6 +40,7 @@ pub data Costing {
   project: Text,
   mixes: List<Mix>,           // in an order to make them in
   weighings: List<Weighing>,  // one for each portion of a mix that isn't a stock solution
+  pours: List<Pour> = [],     // one for each portion that is
   usages: List<Usage>,
   dry_box: DryBoxCharge,
   tests: List<TestCharge>,
@@ -292,6 +294,7 @@ pub fn cost_batch(plan: Plan) -> Costing {
   prove needs == plan.needs(mixes)
   sourcing = catalog.source(needs)
   prove sourcing.weighings.map(each => Need { mix: each.mix, portion: each.portion }) == needs
+  pours = pours_for(mixes, sourcing.weighings, cookbook)
   dry_box = charge_dry_box(plan.dry_box, mixes.map(mix => mix.dry_box_minutes))
   tests = test_charges(plan)
 
@@ -301,6 +304,7 @@ pub fn cost_batch(plan: Plan) -> Costing {
     project: plan.project,
     mixes,
     weighings: sourcing.weighings,
+    pours,
     usages: sourcing.usages,
     dry_box,
     tests,

@@ -259,21 +259,24 @@ fn check_portions(plan: Plan, model: Model, costing: Costing) {
   }
 }
 
-// Follows the sheets, with the pure part of each weighing, and returns what's in a gram of each
-// mix.
+// Follows the sheets, and returns what's in a pure gram of each mix. A stock's impurities are
+// poured along with the rest of it.
 fn follow_sheets(plan: Plan, costing: Costing) -> Map<Text, Holds> {
-  var known = plan.bought()
+  var known = plan.bought(), pure_shares = Map<Text, F64>()
   for mix in costing.mixes {
-    stocks = mix.portions
-      .filter(portion => plan.material(portion.name) is none)
-      .map(portion => (portion.name, F64(portion.mass)))
-    weighed = costing.weighings.filter(weighing => weighing.mix == mix.name).map(weighing => {
+    pours = costing.pours.filter(pour => pour.mix == mix.name)
+    weighings = costing.weighings.filter(weighing => weighing.mix == mix.name)
+    stocks = pours.map(pour => (pour.portion.name, F64(pour.mass) * pure_shares[pour.portion.name]))
+    weighed = weighings.map(weighing => {
       (weighing.portion.name, weighing.draws.sum(draw => F64(draw.mass) * F64(draw.purity) / 100.0))
     })
 
     all = stocks + weighed
     mass = all.sum(each => each.1)
     known[mix.name] = poured_together(all.map(((name, grams)) => (name, grams / mass)), known)
+    total = pours.sum(pour => F64(pour.mass))
+      + weighings.sum(each => each.draws.sum(draw => F64(draw.mass)))
+    pure_shares[mix.name] = mass / total
   }
 
   known

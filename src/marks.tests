@@ -261,10 +261,10 @@ test "a mark holds for a premix, and for what's weighed into a stock solution" {
 
     Mix cell fill: 25.000000 g, for 25.000000 g after transfer losses
     Ingredient  From            Purity %    Weigh g
-    VC stock    stock solution             5.000000
+    VC stock    stock solution             5.005006
     LP30        LP30-500            99.9  12.524526
     LP30        LP30-100            99.9   7.495495
-    Total                                 25.020021
+    Total                                 25.025027
 
     Makeup of cell fill
     Material         wt%  M

@@ -844,9 +844,10 @@ fn rows_of(section: Str) -> List<Text> {
 fn weights_for(mix: Mix, costing: Costing) -> List<Text> {
   var rows = List<Text>()
   var weighings = costing.weighings.filter(weighing => weighing.mix == mix.name)
+  var pours = costing.pours.filter(pour => pour.mix == mix.name)
   for portion in mix.portions {
     if Chemical.from_name(portion.name) is none {
-      rows.push("{portion.name} stock solution {portion.mass}")
+      rows.push("{portion.name} stock solution {pours.remove(0).mass}")
       continue
     }
 
@@ -860,7 +861,11 @@ fn weights_for(mix: Mix, costing: Costing) -> List<Text> {
 }
 
 // What's in a vessel once its printed sheet has been followed.
-data Vessel { micrograms: Int = 0, pure_grams: F64 = 0.0 }
+data Vessel {
+  micrograms: Int = 0,
+  pure_grams: F64 = 0.0,
+  rounding: F64 = 0.0,  // the most that rounding can have moved a pure gram of it
+}
 
 // Takes out enough for this much to arrive after the losses.
 fn Vessel.transfer(edit self, wanted: Int, loss: TransferLoss) -> F64 {
@@ -888,9 +893,12 @@ test "following the sheets gives each mix its pure mass of a stock, and none run
       words = row.words().list()
       weight = weight_in(row)
       vessel.micrograms += weight.units
+      vessel.rounding += 0.000001 / F64(mix.demand.mass)
       if edit vessels.get(words[0]) is some(stock) {
         pure = stock.transfer(weight.units, plan.transfer_loss)
-        expect (pure - F64(stocks.remove(0).mass)).abs() < 0.000005
+        portion = F64(stocks.remove(0).mass)
+        expect (pure - portion).abs() < 0.000001 + portion * stock.rounding
+        vessel.rounding += portion * stock.rounding / F64(mix.demand.mass)
         vessel.pure_grams += pure
       } else {
         vessel.pure_grams += F64(weight) * F64(plan.product(words[1]).purity) / 100.0

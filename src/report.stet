@@ -5,14 +5,16 @@ import unicode { format_table }
 import ./catalog { Weighing }
 import ./costing { Costing }
 import ./mixes { Mix }
+import ./pours { Pour }
 import ./units { brief, one }
 
 pub fn report(costing: Costing) -> Text {
   weighings = costing.weighings.group_by(weighing => weighing.mix)
+  pours = costing.pours.group_by(pour => pour.mix)
   var sections: List<Text> = ["Project: {replace_control_chars(costing.project)}\n"]
   for mix in costing.mixes {
     own = weighings.get(mix.name) else []
-    sections.push(weigh_sheet(mix, own))
+    sections.push(weigh_sheet(mix, own, pours.get(mix.name) else []))
     if pours_a_mixture(mix, own) { sections.push(makeup(mix)) }
   }
 
@@ -21,12 +23,12 @@ pub fn report(costing: Costing) -> Text {
   sections.join("\n")
 }
 
-// `weighings` are those of this mix. They follow its portions, apart from the stock solutions.
-fn weigh_sheet(mix: Mix, weighings: [Weighing]) -> Text {
+// `weighings` and `pours` are those of this mix. Between them, they follow its portions.
+fn weigh_sheet(mix: Mix, weighings: [Weighing], pours: [Pour]) -> Text {
   var rows: List<List<Text>> = [["Ingredient", "From", "Purity %", "Weigh g"]]
   var next = 0
   var total: i128 = 0  // in micrograms, since weights that each fit in Grams may not together
-  for portion in mix.portions {
+  for at, portion in mix.portions {
     if weighings.get(next) is some(weighing) and weighing.portion == portion {
       next += 1
       for draw in weighing.draws {
@@ -34,8 +36,9 @@ fn weigh_sheet(mix: Mix, weighings: [Weighing]) -> Text {
         total += draw.mass.units
       }
     } else {
-      rows.push([portion.name, "stock solution", "", "{portion.mass}"])
-      total += portion.mass.units
+      mass = pours[at - next].mass
+      rows.push([portion.name, "stock solution", "", "{mass}"])
+      total += mass.units
     }
   }
 

@@ -20,6 +20,23 @@ test "a sheet's total is exact even if it's beyond 64 bits of micrograms" {
   expect total.words().list() == ["Total", "18000000000000.000004"]
 }
 
+test "a stock's weight is refused if it's beyond 64 bits of micrograms" {
+  solvents = [Solvent { name: "EC", parts: 1 }, Solvent { name: "EMC", parts: 1 }]
+  half_pure = product("A", 50, "1 kg", 0)
+  plan = Plan {
+    project: "huge",
+    materials: [ec, emc],
+    catalog: [half_pure, Product { ..half_pure, sku: "B", material: "EMC" }],
+    recipes: [
+      Recipe { name: "blend", min_purity: 50, solvents, blend_by: :mass },
+      Recipe { ..made_from("use", "blend"), min_purity: 50 },
+    ],
+    batch: [Job { recipe: "use", amount: amount("9000000000000 g") }],
+  }
+
+  expect cost_batch(plan) fails :too_large("blend")
+}
+
 const open_bench_plan: [u8] = embed "../examples/open-bench.json"
 
 // The plan has a dry box, and a recipe that takes time there, which the batch doesn't mix.
@@ -76,8 +93,8 @@ test "a stock solution's one minute in the dry box is charged with the setup" {
     Mix LP57 + 2% VC: 61.479592 g, for 60.000000 g after transfer losses
     Ingredient  From            Purity %    Weigh g
     VC          VC-25               99.5   1.235771
-    LP57        stock solution            60.250000
-    Total                                 61.485771
+    LP57        stock solution            60.295534
+    Total                                 61.531305
 
     Makeup of LP57 + 2% VC
     Material     wt%  M

@@ -52,8 +52,8 @@ test "a 1 M stock is topped up to 1.2 M" {
     Mix 1.2 M: 62.500000 g, for 61.000000 g after transfer losses
     Ingredient  From            Purity %    Weigh g
     LiPF6       PF-4N              99.99   1.633646
-    LP57        stock solution            60.866518
-    Total                                 62.500164
+    LP57        stock solution            60.912518
+    Total                                 62.546164
 
     Makeup of 1.2 M
     Material     wt%      M
@@ -190,11 +190,11 @@ test "two finals are poured as stocks" {
 
     Mix 0.4 M: 110.765307 g, for 108.300000 g after transfer losses
     Ingredient  From            Purity %     Weigh g
-    LP57        stock solution             46.638024
-    VC stock    stock solution              2.215306
+    LP57        stock solution             46.673271
+    VC stock    stock solution              2.217970
     EC          EC-500             99.95   18.582885
     EMC         EMC-100             99.9   43.381766
-    Total                                 110.817981
+    Total                                 110.855892
 
     Makeup of 0.4 M
     Material     wt%      M
@@ -253,8 +253,8 @@ test "a stock that no top-up needs isn't mixed or charged" {
 
     Mix 1.0 M: 30.867347 g, for 30.000000 g after transfer losses
     Ingredient  From            Purity %    Weigh g
-    LP57        stock solution            30.867347
-    Total                                 30.867347
+    LP57        stock solution            30.890676
+    Total                                 30.890676
 
     Makeup of 1.0 M
     Material     wt%      M
@@ -337,8 +337,8 @@ test "a final's purity reaches its material through stocks of stocks, and no oth
     Mix base + 1% VC: 46.026179 g, for 44.855655 g after transfer losses
     Ingredient  From            Purity %    Weigh g
     VC          VC-25               99.5   0.462575
-    base        stock solution            45.565917
-    Total                                 46.028492
+    base        stock solution            45.600353
+    Total                                 46.062928
 
     Makeup of base + 1% VC
     Material     wt%  M
@@ -351,8 +351,8 @@ test "a final's purity reaches its material through stocks of stocks, and no oth
     Ingredient    From            Purity %    Weigh g
     LiPF6         PF-4N              99.99   0.842987
     VC            VC-25               99.5   0.477300
-    base + 1% VC  stock solution            44.855655
-    Total                                   46.175942
+    base + 1% VC  stock solution            44.891469
+    Total                                   46.211756
 
     Makeup of cell fill
     Material     wt%  M

@@ -16,7 +16,7 @@ const example: [u8] = embed "plan.json"
 
 fn summary(plan: Plan) -> Text {
   costing = cost_batch(plan) catch refusal { return "refused: {refusal}" }
-  "{costing.consumed_cost} consumed, {costing.order_cost} to order"
+  "{costing.consumed_cost} consumed, {costing.order_cost} to order, {costing.pours[0].mass} g poured"
 }
 
 fn main() {
@@ -43,9 +43,9 @@ END
 
 stet run src/main.stet > out
 diff - out <<'END'
-350.30 consumed, 425.00 to order
-323.31 consumed, 350.00 to order
-334.11 consumed, 350.00 to order
+350.30 consumed, 425.00 to order, 60.295533 g poured
+323.31 consumed, 350.00 to order, 60.295533 g poured
+334.11 consumed, 350.00 to order, 60.295533 g poured
 refused: LP57 + 2% VC has no density, so its volume can't be converted to mass
 END
 

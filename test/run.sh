@@ -24,6 +24,7 @@ diff "$(dirname "$example")/report.txt" out
 
 expect_exit 0 "$PROGRAM" --json "$example"
 expect_text out '"consumed_cost": 350.30'
+expect_text out '"mass": 60.295533'
 expect_text out '"wt_percent": 12.406,'
 expect_text out '"molar": 1.000'
 expect_text out '"molar": null'
