@@ -173,6 +173,8 @@ These are proved of `cost_batch`, for every plan that gets a costing:
 - **Weighing.** Each portion that isn't a stock solution has one weighing, from the catalog's
   products of that material. At their listed purities it holds the portion's pure mass, with less
   than a microgram over.
+- **Stocks.** Each portion that is a stock solution has one pour. That's the portion, times all
+  that's weighed and poured into the stock, over the stock's mass, rounded down to a microgram.
 - **Charges.** Each product is charged once, for just the mass that's weighed of it, at its catalog
   price, to the nearest cent. If any mix takes time in the dry box, that's charged for its setup and
   each mix, and otherwise for nothing. Each job's tests are charged at their fees. The totals are

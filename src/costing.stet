@@ -14,7 +14,7 @@ import ./mixes {
   follows, has_stock_for, is_divided_right, is_lacking_in,
 }
 import ./money { total }
-import ./pours { Pour, pours_for }
+import ./pours { Pour, pours_for, stock_needs }
 import ./recipes { Recipe }
 import ./supplies { Product, Usage, is_charged_right, is_ordered_right }
 import ./units { Amount, Count, Money }
@@ -192,6 +192,19 @@ pub fn cost_batch(plan: Plan) -> Costing {
     }
   }
 
+  // Each portion that's a stock has one pour, which takes its share of the stock's impurities
+  // along.
+  claim if succeeds {
+    result.pours.map(each => Need { mix: each.mix, portion: each.portion })
+      == stock_needs(result.mixes, plan.recipes)
+  }
+
+  claim if succeeds {
+    every pour in result.pours {
+      any stock in result.mixes { pour.is_share_of(stock, result.weighings, result.pours) }
+    }
+  }
+
   // What's weighed of a product is what's charged and ordered for, once, at the catalog's figures.
   claim if succeeds {
     every sku: Text {
@@ -294,7 +307,7 @@ pub fn cost_batch(plan: Plan) -> Costing {
   prove needs == plan.needs(mixes)
   sourcing = catalog.source(needs)
   prove sourcing.weighings.map(each => Need { mix: each.mix, portion: each.portion }) == needs
-  pours = pours_for(mixes, sourcing.weighings, cookbook)
+  pours = pours_for(mixes, sourcing.weighings, cookbook, proof_only(plan.recipes))
   dry_box = charge_dry_box(plan.dry_box, mixes.map(mix => mix.dry_box_minutes))
   tests = test_charges(plan)
 

@@ -53,6 +53,7 @@ pub spec fn are_named_apart(materials: [Substance], recipes: [Recipe]) -> Bool {
 }
 
 pub fn Cookbook.new(materials: [Substance], recipes: [Recipe]) -> Cookbook {
+  claim if fails refusal { blamed_by(refusal) is none }
   claim if succeeds {
     result.has_just(recipes) and result.lists(materials) and are_named_apart(materials, recipes)
   }
