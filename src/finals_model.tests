@@ -345,6 +345,50 @@ test "the generated plans are often costed, and often refused" {
   expect 50 <= costed <= 150
 }
 
+// A hundred recipes, which each blend two of the four before them and have a final. That's poured
+// neat or from the last recipe that has more of it. The plain solvent keeps each within reach.
+fn deep_plan(seed: u64) -> Plan {
+  var rng = random.new(seed)
+  var strong = Map<Text, Text>()
+  recipes = List.filled_by(100, number => {
+    name = any_of(edit rng, ["a", "b"])
+    from = if rng.below(3) == 0 { copy strong.get(name) } else { none }
+    if from is none { strong[name] = "R{number}" }
+    plain = Solvent { name: any_of(edit rng, materials[2..5]), parts: Number(5 + rng.below(5)) }
+    stocks = List.filled_by(min(number, 2), _ => Solvent {
+      name: "R{number - 1 - rng.below(min(number, 4))}",
+      parts: Number(1 + rng.below(7)),
+    })
+
+    Recipe {
+      name: "R{number}",
+      min_purity: 99,
+      density: 1.25,
+      salts: [final(name, if from is none { "1 M" } else { "0.9 M" }, from)],
+      solvents: [plain] + stocks,
+      blend_by: :volume,
+    }
+  })
+
+  batch = recipes.map(recipe => Job { recipe: recipe.name, amount: amount("500 g") })
+  Plan { ..random_plan(seed), recipes, batch }
+}
+
+// The test's limit on steps is what catches figures that grow with each stock.
+test "a hundred blended stocks with finals are costed, with each top-up to the nearest microgram" {
+  plan = deep_plan(u64(each(0..4)))
+  model = Model(plan)
+  costing = cost_batch(plan)
+  for mix in costing.mixes {
+    for at, (_, share) in model.amounts[mix.name] {
+      error = (F64(mix.portions[at].mass) - share * F64(mix.demand.mass)).abs()
+      expect error < if at == 0 { 0.000000501 } else { 0.0000015 }
+    }
+  }
+
+  check_makeups(plan, model, costing)
+}
+
 test "no final's or premix's numbers make the library panic" (
   seed: u64,
   size: Amount,
