@@ -34,7 +34,7 @@ None.
 - A stock solution is held to the strictest purity among its own recipe and all that draw on it.
 - A final's own purity follows its material into every stock that the mix pours, and into any premix
   there that lists it. A stock is mixed once, so its other uses get that purity too.
-- Top-ups and makeups come from the recipes' exact figures, and not from the rounded weights. So a
+- Top-ups and makeups come from the recipes' figures, and not from the rounded weights. So a
   top-up that's too small to pour still counts in the makeup's figures, but a material that only it
   would bring has no row.
 - A top-up of exactly half a microgram over goes to the even one, as any salt or additive does.

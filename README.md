@@ -119,9 +119,10 @@ only the top-up is poured. This takes the 1 M stock LP57 up to 1.2 M, with 0.1 w
 - `from` names the stock or premix that the top-up is poured as. The sheet's row then names that,
   and a stock's use is a transfer like any other. To dilute a stock, take the final `from` it, and
   list what you dilute it with as the solvents.
-- Top-ups displace solvent, and so what the solvent brings. They're worked out together, exactly,
-  from the recipes' figures, and each is rounded to the nearest microgram. The solvents make up the
-  rest. Those figures leave out impurities.
+- Top-ups displace solvent, and so what the solvent brings. They're worked out together from the
+  recipes' figures, and each is rounded to the nearest microgram. The solvents make up the rest.
+  Those figures leave out impurities. They're exact unless they pass through many stocks, and even
+  then each weight is right to a microgram (see the end of this page).
 - If the other ingredients supply a final, so that its top-up is under a microgram either way, it
   has no row or transfer. A stock that nothing then needs isn't mixed or charged.
 - A final's own `min_purity` holds for that material wherever the mix gets it. Inside a stock it
@@ -202,8 +203,8 @@ These are checked on every call instead. If one failed, the program would panic 
 - Marked stock still goes first when a material is weighed again.
 - A product that loses a spare bottle doesn't then run out. The proof about spare bottles relies on
   this check.
-- By the recipes' figures, and before rounding, the top-ups give each final exactly its
-  concentration.
+- By the figures that are carried for its ingredients, and before rounding to micrograms, a recipe's
+  top-ups give each final exactly its concentration.
 
 The proofs stop there. They'd all hold if every plan were refused for some other reason. These are
 only tested, on generated batches, with a slow model for the masses, the choices and the refusals:
@@ -234,6 +235,9 @@ tests check those. Reading a plan, the JSON output and the other refusals are te
 Overflow is checked at run time: a mass or a cost that doesn't fit in 64 bits is refused. A
 sheet's total is printed exactly, however large it is.
 
-Top-ups use exact fractions, which get longer with each stock that they pass through. So finals on
-a chain of stocks that's thousands deep can take seconds. If each stock blends two earlier ones and
-has a final, 28 of them can take minutes. That's an open bug, in REVIEWS.md.
+Figures that pass through many stocks on their way to a final aren't exact. They're rounded to 256
+binary places, or to as many more as it takes for each weight to be right to a microgram. That bound
+is only tested. A top-up or a makeup's figure that's exactly on a half may then round either way.
+If it would take over a thousand decimal places to tell whether one set of amounts reaches the
+finals, they're refused. A hundred recipes that each blend earlier ones and have a final take well
+under a second. A thousand that each also take their final `from` an earlier one can take ten.

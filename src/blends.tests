@@ -1,9 +1,9 @@
 // Finals whose figures pass through many stocks.
 import ./costing { Job, Plan, cost_batch }
 import ./mass { Substance }
-import ./recipes { Blend, Recipe, Solvent }
+import ./recipes { Blend, Recipe, Solute, Solvent }
 import ./report { report }
-import ./samples { amount, final, lipf6, made_from, product }
+import ./samples { amount, final, lipf6, made_from, product, solute }
 import ./supplies { Product }
 
 // A plan with a job for each recipe.
@@ -66,4 +66,71 @@ test "thirty recipes that each blend the two before them are costed" {
     Total to order                                          400.00
 
     """
+}
+
+// Stocks A and B that swap a third of their contents at each depth, so that their VC gets ever
+// closer to 1 wt% from either side.
+fn converging(depth: Int) -> List<Recipe> {
+  var recipes: List<Recipe> = [
+    Recipe { ..made_from("A0", "EC"), additives: [solute("VC", "2 wt%")] },
+    made_from("B0", "EC"),
+  ]
+
+  for at in 1..=depth {
+    (a, b) = ("A{at - 1}", "B{at - 1}")
+    for (name, most, least) in [("A{at}", a, b), ("B{at}", b, a)] {
+      solvents = [Solvent { name: most, parts: 2 }, Solvent { name: least, parts: 1 }]
+      recipes.push(Recipe { ..made_from(name, most), solvents })
+    }
+  }
+
+  recipes
+}
+
+// Returns the portions of a tonne of the recipe Z, which is made from the stocks.
+fn poured(stocks: [Recipe], solvents: [Text], additives: [Solute]) -> Text {
+  blend: Blend = solvents.map(name => Solvent { name, parts: 1 })
+  last = Recipe { ..made_from("Z", "EC"), solvents: blend, additives }
+  mixes = cost_batch(plan_of(stocks + [last], "1000 kg")).mixes
+  mixes[mixes.size - 1].portions.map(portion => "{portion.name} {portion.mass}").join(", ")
+}
+
+test "a top-up is right even if it hangs on a difference that the first cut loses" {
+  depth = each(100, 161, 200, 400)
+  expect poured(converging(depth), ["B{depth}"], [final("VC", "1 wt%", from: "A{depth}")])
+    == "A{depth} 500000.000000, B{depth} 500000.000000"
+}
+
+test "a top-up that's as strong as the solvent gives no one answer, even by way of cut figures" {
+  even = Recipe { ..made_from("even", "EC"), additives: [solute("VC", "1 wt%")] }
+  same = final("VC", each("1 wt%", "2 wt%"), from: "even")
+  expect poured(converging(200) + [even], ["A200", "B200"], [same]) fails :unreachable_finals("Z", [
+    "VC",
+  ])
+  expect poured(blends(30), ["R28"], [final("VC", "1 wt%", from: "R28")]) fails :unreachable_finals(
+    "Z",
+    ["VC"],
+  )
+}
+
+test "cut figures make no room for solvent" {
+  solvents = ["A200", "B200"].map(name => Solvent { name, parts: 1 })
+  even = Recipe { ..made_from("even", "EC"), solvents }
+  expect poured(
+    converging(200) + [even],
+    ["EC"],
+    [final("VC", "1 wt%", from: "even")],
+  ) fails :unreachable_finals("Z", ["VC"])
+}
+
+test "a trace of another final isn't lost by a cut" {
+  var stocks: List<Recipe> = [
+    Recipe { ..made_from("D0", "EC"), additives: [solute("VC", "1 wt%")] },
+  ]
+  for at in 1..=50 {
+    stocks.push(Recipe { ..made_from("D{at}", "EC"), additives: [solute("D{at - 1}", "1 wt%")] })
+  }
+
+  finals = [final("EC", "10 wt%", from: "D50"), final("VC", "1 wt%")]
+  expect poured(stocks, ["EMC"], finals) fails :from_holds_another("Z", "EC", "VC")
 }

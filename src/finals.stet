@@ -11,7 +11,7 @@ import ./units { Grams }
 
 // What the recipes' figures say about a batch's finals, before any mix is sized.
 pub type Finals {
-  pub readonly mixtures: Mixtures,  // exact, for each recipe with a final and all that goes into it
+  pub readonly mixtures: Mixtures,  // for each recipe with a final and all that goes into it
   top_ups: Map<Text, List<TopUp>>,  // by recipe
 }
 
@@ -40,24 +40,82 @@ pub fn Finals.new(
     if needed.has(name) { needed.extend(recipe.ingredient_names()) }
   }
 
+  // Exact fractions can get as long as those of all a recipe's stocks together, which soon takes
+  // minutes. They're cut short instead, and to more places if that could move a top-up.
+  var bits: Size = 256
+  needed_in_order = order.filter(name => needed.has(name))
+  loop {
+    if finals_within(bits, needed_in_order, recipes, substances) is some(settled) { return settled }
+    bits *= 2
+  }
+}
+
+// The binary places of a top-up's fraction that have to be right. A mass has up to 63 bits, and the
+// rest allow for the small errors of many cuts to add up.
+const places_needed = 160
+
+// Finals that figures of this many places don't settle are taken to have no one answer. If that's
+// so, no number of places would settle them, short of the exact fractions.
+const places_of_a_tie = 3500
+
+// Returns none if a top-up takes more than this many binary places to settle.
+fn finals_within(
+  bits: Size,
+  order: [Text],
+  recipes: Map<Text, Recipe>,
+  substances: Map<Text, Substance>,
+) -> Finals? {
+  proved require are_indexed(recipes, substances)
+  claim if succeeds and result is some(finals) { are_known(finals.mixtures, substances) }
+  claim if fails refusal { is_fair(refusal, recipes, substances) }
+
   var mixtures = Mixtures(), top_ups = Map<Text, List<TopUp>>()
+  var right_places = Map<Text, Int>()  // for each composition that isn't exact
   for name in order {
     invariant are_known(mixtures, substances)
 
-    if not needed.has(name) { continue }
     recipe = recipes[name]
     add_premixes(edit mixtures, recipe, recipes, substances)
-    if recipe.finals().is_empty() {
-      mixtures[name] = Formula(recipe, substances).composition(mixtures)
-      continue
+    var places = recipe.ingredient_names().filter_map(each => right_places.get(each)).min()
+    formula = Formula(recipe, substances)
+    var composition = if recipe.finals().is_empty() {
+      formula.composition(mixtures)
+    } else {
+      goals = goals_of(recipe, formula, mixtures, substances)
+      if places is some(given) { places = try places_after(goals, given, recipe) }
+      (own, with_top_ups) = topped_up(recipe, formula, goals, mixtures, substances)
+      top_ups[name] = own
+      with_top_ups
     }
 
-    (own, composition) = topped_up(recipe, mixtures, substances)
-    top_ups[name] = own
+    // Rounding away from 0 keeps even a trace of a material, which a `from` is refused for.
+    for _, edit fraction in composition {
+      if fraction.cut_to(bits, :up) { places = places else bits }
+    }
+
+    if places is some(right) { right_places[name] = right }
     mixtures[name] = composition
   }
 
   Finals { mixtures, top_ups }
+}
+
+// Returns how many places of a mix's composition are right, if `given` of its ingredients' are.
+// It's none if those are too few to settle its top-ups.
+fn places_after(goals: [Goal], given: Int, recipe: Recipe) -> Int? {
+  claim if fails refusal { blamed_by(refusal) is none }
+
+  // Solving divides an error by a strength and by the slope, and adds up under eight such terms.
+  slope = slope_of(goals)
+  weakest = goals.map(goal => goal.strength.leading_places()).max() else 0
+  left = if slope.sign() == 0 { 0 } else { given - weakest - slope.leading_places() - 3 }
+  if left < places_needed {
+    if given >= places_of_a_tie { fail unreachable(recipe) }
+    return none
+  }
+
+  // A neat top-up takes away its material's error, and the others only grow by as much in all.
+  if goals.all(goal => goal.strength == Fraction(1)) { given } else { left }
 }
 
 fn check_finals(recipe: Recipe, recipes: Map<Text, Recipe>, substances: Map<Text, Substance>) {
@@ -81,6 +139,8 @@ fn check_finals(recipe: Recipe, recipes: Map<Text, Recipe>, substances: Map<Text
 // Returns a recipe's top-ups, and its composition with them in it.
 fn topped_up(
   recipe: Recipe,
+  take formula: Formula,
+  goals: [Goal],
   mixtures: Mixtures,
   substances: Map<Text, Substance>,
 ) -> (List<TopUp>, Composition) {
@@ -91,8 +151,6 @@ fn topped_up(
 
   claim if succeeds { reaches_finals(result.1, recipe, substances) }
 
-  var formula = Formula(recipe, substances)
-  goals = goals_of(recipe, formula, mixtures, substances)
   room = Fraction(1).minus(total(formula.dosed))
   filled = filler_for(goals, room) else fail unreachable(recipe)
   top_ups = goals.map(goal => TopUp {
@@ -191,10 +249,18 @@ fn filler_for(goals: [Goal], room: Fraction) -> Fraction? {
   // No top-up holds another final, so they only affect each other by the filler that they displace.
   // The room that's taken is then a straight line in the filler's fraction.
   at_none = sum(goals.map(goal => goal.top_up(Fraction(0))))
-  slope = Fraction(1).minus(sum(goals.map(goal => goal.in_filler.over(goal.strength))))
+  slope = slope_of(goals)
   if slope.sign() == 0 { return none }
   filled = room.minus(at_none).over(slope)
-  if filled.sign() > 0 { filled } else { none }
+  if no_filler.is_below(filled) { filled } else { none }
+}
+
+// This is far below a microgram of any mix, and far above what a cut can turn 0 into.
+const no_filler = Fraction.binary(1, 100)
+
+// Returns the room that more filler takes up, less that of the top-ups which it saves.
+fn slope_of(goals: [Goal]) -> Fraction {
+  Fraction(1).minus(sum(goals.map(goal => goal.in_filler.over(goal.strength))))
 }
 
 fn unreachable(recipe: Recipe) -> Refusal {

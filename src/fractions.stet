@@ -68,11 +68,19 @@ pub fn Fraction.rounded(self, rounding: Round, scale: i128 = 1, per: Int = 1) ->
   quotient(@numerator.mul(Integer.from_i128(scale)), @denominator.mul_int(per), rounding).to_int()
 }
 
-// Rounds down to this many binary places, unless it's as short already. Returns true if it did.
-pub fn Fraction.cut_to(edit self, bits: Size) -> Bool {
+// Rounds to this many binary places, unless it's as short already. Returns true if it did.
+pub fn Fraction.cut_to(edit self, bits: Size, rounding: Round = :floor) -> Bool {
   if @denominator.magnitude.bit_length() <= bits + 1 { return false }
-  self = reduced(quotient(@numerator.shl(bits), @denominator), Integer.from_int(1).shl(bits))
+  self =
+    reduced(quotient(@numerator.shl(bits), @denominator, rounding), Integer.from_int(1).shl(bits))
   true
+}
+
+// Returns enough binary places to reach its first digit. Dividing by it loses no more than those.
+pub fn Fraction.leading_places(self) -> Int {
+  require @sign() != 0
+
+  max(@denominator.magnitude.bit_length() - @numerator.magnitude.bit_length() + 1, 0)
 }
 
 pub fn sum(fractions: [Fraction]) -> Fraction {

@@ -29,3 +29,15 @@ test "a cut loses less than its last place, and never adds" (a: i32, x: Denomina
   expect not exact.is_below(short) and exact.is_below(short.plus(Fraction.binary(1, 8)))
   expect not short.cut_to(8)
 }
+
+test "a cut away from 0 keeps the sign" (a: i32, x: Denominator) {
+  var short = Fraction(a, x)
+  _ = short.cut_to(8, :up)
+  expect short.sign() == Int(a).sign()
+}
+
+test "a fraction's leading places reach its first digit" (a: Denominator, x: Denominator) {
+  places = Fraction(each(a, -a), x).leading_places()
+  expect not Fraction(a, x).is_below(Fraction.binary(1, places))
+  expect places <= 1 or Fraction(a, x).is_below(Fraction.binary(4, places))
+}

@@ -87,3 +87,27 @@ sed 's/"bottle": "1 g"/&, "on_hand": "1 g", "use_first": true/g' spares.json > m
 expect_order 500000.00
 emptied=$(grep -c '^EC (P[0-9]*)  *1.000000 g ' out)
 [ "$emptied" = 1000 ] || { echo "expected 1000 marked products to be emptied: $emptied"; exit 1; }
+
+# 2,000 recipes each blend the two before them with EC, and top up one of two additives, by turns.
+awk 'BEGIN {
+  printf "{\"project\": \"blends\", \"materials\": [{\"name\": \"EC\"}, {\"name\": \"A0\"},"
+  printf "{\"name\": \"A1\"}], \"catalog\": ["
+  split("EC A0 A1", names)
+  for (i = 1; i <= 3; i++) {
+    printf "%s{\"sku\": \"%s\", \"material\": \"%s\",", (i > 1 ? "," : ""), names[i], names[i]
+    printf "\"purity\": 99.9, \"bottle\": \"1 kg\", \"price\": 1}"
+  }
+  printf "], \"recipes\": ["
+  for (i = 0; i < 2000; i++) {
+    printf "%s{\"name\": \"R%d\", \"min_purity\": 99, \"blend_by\": \"mass\",", i ? "," : "", i
+    printf "\"additives\": [{\"name\": \"A%d\", \"concentration\": \"2 wt%%\", \"final\": true}],", i % 2
+    printf "\"solvents\": [{\"name\": \"EC\", \"parts\": 1}"
+    if (i > 1) printf ",{\"name\": \"R%d\", \"parts\": 1},{\"name\": \"R%d\", \"parts\": 1}", i - 1, i - 2
+    printf "]}"
+  }
+  printf "], \"batch\": ["
+  for (i = 0; i < 2000; i++) printf "%s{\"recipe\": \"R%d\", \"amount\": \"10 g\"}", i ? "," : "", i
+  print "]}"
+}' > blends.json
+timeout 10 "$PROGRAM" blends.json > out
+expect_row R1998 A0 2.000
