@@ -1,7 +1,8 @@
 // Examples of what a batch orders, and of how it's then weighed and charged.
 import ./costing { Costing, Job, Plan, cost_batch }
+import ./mass { Substance }
 import ./recipes { Recipe, Solvent }
-import ./samples { amount, ec, emc, lipf6, lp57, marked, product, solvent_plan }
+import ./samples { amount, ec, emc, lipf6, lp57, made_from, marked, product, solute, solvent_plan }
 import ./supplies { Product }
 import ./units { Grams, Purity }
 
@@ -202,4 +203,53 @@ test "billions of spare bottles are taken out" {
   products = [product("S", 100, "0.001 mg", 0.01), product("L", 100, "100000 kg", 100_000_000)]
   costing = cost(products, [(5000, 99.9), (99_995_001, 99)])
   expect costing.ordered() == "1 L + 1000000 S = 100010000.00"
+}
+
+fn emc_cost(mixes: [(Grams, Purity)]) -> Costing {
+  products = [product("EMC-100", 99.9, "100 mL", 75), product("EMC-1L", 99.9, "1 L", 390)]
+  cost_batch(Plan { ..solvent_plan(products, mixes), materials: [Substance { ..emc, name: "EC" }] })
+}
+
+test "one bottle is ordered for mixes of different purities" {
+  costing = emc_cost([(490, 99.9), (490, 99.5)])
+  expect costing.ordered() == "1 EMC-1L = 390.00"
+  expect costing.charged() == "380.30 EMC-1L = 380.30"
+  expect costing.weighed() == ["490.490491 EMC-1L", "490.490491 EMC-1L"]
+}
+
+test "an order mixes bottle sizes, whichever job is listed first" {
+  costing = emc_cost([(1050, 99.9), (50, 99.9)])
+  expect costing.ordered() == "1 EMC-1L + 1 EMC-100 = 465.00"
+  expect costing.charged() == "390.00 EMC-1L + 70.90 EMC-100 = 460.90"
+  expect costing.weighed() == ["1006 EMC-1L + 45.051052 EMC-100", "50.050051 EMC-100"]
+  expect emc_cost([(50, 99.9), (1050, 99.9)]).ordered() == costing.ordered()
+}
+
+test "of the cheapest orders, the one with the fewest bottles and then the first product is taken" {
+  salts = [
+    product("PF-98", 98, "500 g", 100),
+    marked(product("PF-25", 99.99, "25 g", 210, on_hand: "4 g")),
+    product("PF-100", 99.99, "100 g", 560),
+  ]
+
+  costing = cost_batch(Plan {
+    project: "p",
+    materials: [lipf6, ec],
+    catalog: salts.map(each => Product { ..each, material: "LiPF6" }) + [
+      product("EC-50", 100, "50 g", 25),
+      product("EC-250", 100, "250 g", 105),
+      product("EC-100", 100, "100 g", 50),
+      product("EC-400", 100, "400 g", 150),
+      product("EC-150", 100, "150 g", 70),
+      product("EC-350", 100, "350 g", 130),
+    ],
+    recipes: [
+      Recipe { ..made_from("E", "EC"), min_purity: 99.9, salts: [solute("LiPF6", "20 wt%")] },
+    ],
+    batch: [Job { recipe: "E", amount: amount("625 g") }],
+  })
+
+  expect costing.ordered() == "1 PF-100 + 1 PF-25 + 1 EC-400 + 1 EC-100 = 970.00"
+  expect costing.charged() == "560.00 PF-100 + 210.11 PF-25 + 150.00 EC-400 + 50.00 EC-100 = 970.11"
+  expect costing.weighed() == ["100 PF-100 + 25.012502 PF-25", "400 EC-400 + 100 EC-100"]
 }
