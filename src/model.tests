@@ -778,6 +778,112 @@ test "what's ordered and weighed agrees with striking one bottle at a time" (see
   }
 }
 
+fn price_of(catalog: [Product], order: [Int]) -> Int {
+  List.filled_by(order.size, at => order[at] * catalog[at].price.units).sum()
+}
+
+// Lists every order under this price that starts with `start` and might supply the portions. It
+// leaves out those that go on adding bottles once each portion has a microgram to spare.
+fn orders_under(
+  cents: Int,
+  catalog: [Product],
+  portions: [Portion],
+  start: [Int] = [],
+) -> List<List<Int>> {
+  var order = start + List.filled(catalog.size - start.size, 0)
+  if start.size == catalog.size {
+    return if holds_all(catalog, order, portions, 0) { [order] } else { [] }
+  }
+
+  var orders = List<List<Int>>()
+  suited = portions.filter(portion => portion.min_purity <= catalog[start.size].purity)
+  while price_of(catalog, order) < cents {
+    orders.append(orders_under(cents, catalog, portions, order[..=start.size]))
+    if suited.all(portion => holds(catalog, order, portions, portion.min_purity, 1)) { break }
+    order[start.size] += 1
+  }
+
+  orders
+}
+
+// The products of this purity or more hold the portions that require it, with `slack` micrograms
+// over for each.
+fn holds(
+  catalog: [Product],
+  order: [Int],
+  portions: [Portion],
+  purity: Purity,
+  slack: Int,
+) -> Bool {
+  var over = 0
+  for at, product in catalog {
+    if product.purity >= purity { over += stock_of(product, order[at]) * product.purity.units }
+  }
+
+  for portion in portions {
+    if portion.min_purity >= purity { over -= (portion.mass.units + slack) * hundred_percent }
+  }
+
+  over >= 0
+}
+
+fn holds_all(catalog: [Product], order: [Int], portions: [Portion], slack: Int) -> Bool {
+  portions.all(portion => holds(catalog, order, portions, portion.min_purity, slack))
+}
+
+// A plan that takes so few bottles that every order can be tried. Its masses are in grams or in
+// micrograms, where rounding decides much. Some bottles are free, and prices often tie.
+fn small_plan(seed: u64) -> Plan {
+  var rng = random.new(seed)
+  unit = [1, 1_000_000][rng.below(2)]
+  grades: [Purity] = if rng.below(3) == 0 { [100] } else { [100, 99.5, 99.5, 80] }
+  required: [Purity] = [99.9, 99, 50]
+  products = List.filled_by(2 + rng.below(5), at => {
+    size = 10 * (2 + rng.below(7))
+    samples.product(
+      "P{at}",
+      if at == 0 { 100 } else { grades[rng.below(grades.size)] },
+      "{SignedGrams.units(size * unit)} g",
+      SignedMoney(if rng.below(30) == 0 { 0 } else { size + 10 * rng.below(3) }),
+      on_hand: "{SignedGrams.units([0, 0, 0, 5][rng.below(4)] * unit)} g",
+    )
+  })
+
+  var masses = List.filled_by(1 + rng.below(4), _ => 5 * (1 + rng.below(9)) * unit)
+
+  // Often the batch needs all that's in a few bottles, or a microgram less.
+  few = List.filled_by(3, _ => pure_bottle(products[rng.below(products.size)]))
+  rest = few.sum() / hundred_percent - masses.sum() - rng.below(2)
+  if rest > 0 and rng.below(2) == 0 { masses.push(rest) }
+  solvent_plan(products, masses.map(mass => (SignedGrams.units(mass), required[rng.below(3)])))
+}
+
+// Tries every order that's cheaper than the one that's found bottle by bottle.
+fn weigh_cheapest(catalog: [Product], portions: [Portion]) -> Masses {
+  first = weigh_without_spares(catalog, portions)
+  orders = orders_under(price_of(catalog, order_for(catalog, first)), catalog, portions)
+    .sorted_by(order => (price_of(catalog, order), order.sum(), order.map(bottles => -bottles)))
+  for order in orders {
+    if weigh_from(catalog, portions, order, 101) is :weighed(masses) { return masses }
+  }
+
+  first
+}
+
+fn masses_in(costing: Costing, catalog: [Product]) -> Masses {
+  costing.weighings.map(weighing => catalog.map(product => {
+    weighing.draws.filter(draw => draw.sku == product.sku).sum(draw => draw.mass.units)
+  }))
+}
+
+test "what's ordered and weighed agrees with trying every cheaper order" (seed: u64) {
+  for plan in [small_plan(seed), with_marks(small_plan(~seed), seed)] {
+    costing = cost_batch(plan)
+    portions = costing.weighings.map(weighing => weighing.portion)
+    expect masses_in(costing, plan.catalog) == weigh_cheapest(plan.catalog, portions)
+  }
+}
+
 test "rows are listed cheapest for a pure gram first, and then as in the catalog" (
   seeds: [u64; 8],
 ) {
