@@ -28,7 +28,8 @@ None.
     for, from all sources together, apart from rounding to micrograms.
 11. Stock that I mark `use_first` isn't left on the shelf if the batch could have used it in place
     of unmarked stock or a new bottle. It can't be used where it's too impure, by rule 1.
-12. A plan with no marks gets exactly the answer that it got before there were marks.
+12. Within the limit in README.md, no cheaper order of whole bottles supplies my batch. Beyond it,
+    my order is never dearer than the first order below, and it's the same on every run.
 
 ## Other rules
 - A stock solution is held to the strictest purity among its own recipe and all that draw on it.
@@ -68,9 +69,8 @@ None.
   several products.
 - A mark covers all of a product's stock on hand, even if that's more than a bottle, and none of its
   new bottles. It doesn't change the ranking.
-- A shortfall is ordered from the product whose whole bottles cost least for all that's still needed
-  at that purity, and the ranking settles a tie. This isn't a search of every combination, so a
-  cheaper order may exist.
+- For a material's first order, a shortfall is ordered from the product whose whole bottles cost
+  least for all that's still needed at that purity, and the ranking settles a tie.
 - Spare bottles are then taken out one at a time until none is left: the highest price first, and at
   equal prices the product that's later in the catalog. A bottle is spare if the shelf and the rest
   of the order can still supply every weighing at its required purity, by the next rule.
@@ -82,6 +82,13 @@ None.
   bottles are just emptied, then all that require its purity or more keep their first weighings and
   their bottles. The other portions are weighed again from the cruder products alone, so that those
   can still lose their spare bottles.
+- That first order stays, with its weighings, unless another is cheaper. So at an equal price it may
+  have more bottles than another, or depend on how the jobs are listed.
+- Otherwise the cheapest order is taken, and the material is weighed from it as if it had lost a
+  bottle. An order only counts if that supplies every weighing, and if each product's shelf and
+  bottles together fit in 64 bits of micrograms. At equal prices it's the one with the fewest
+  bottles, and then with more of the first product in the catalog where they differ.
+- It's the order's price that's made least. The project's charge follows, and may rise.
 - A portion has one row for each product, whether it comes from the shelf or a new bottle. A
   material's rows follow the ranking, in the report and the JSON, whichever was used first.
 - Stock on hand is charged at its catalog price, marked or not. All prices are in one currency.

@@ -73,9 +73,29 @@ Start from [examples/plan.json](examples/plan.json). A field marked ? can be lef
 - **An ingredient without `final` is what's poured in,** so what a stock solution brings isn't
   counted toward it. If you add 2 wt% of VC to a stock that already has some, you get the full 2 wt%
   on top, and adding it to a 1 M stock leaves a little under 1 M of salt.
+- `mol/kg` counts all of a stock as solvent, including any salt that it already has.
+- A strict use of a stock raises the purity of that whole stock, however small the use is. That can
+  raise the charge and the order.
 - Numbers have up to six decimal places, and prices two. Masses are kept to the microgram.
 
 NOTES.md says how products are chosen, spare bottles are taken out and costs are rounded.
+
+## The order
+
+Each material gets its cheapest order, from any mix of its products. A first order is made one
+shortfall at a time, and it stays unless another is cheaper. Among the cheapest of those, you get
+the fewest bottles, and then more of the first product in the catalog where they differ.
+
+An order has to supply every weighing, and each of those rounds up to a microgram. So a microgram
+may need a bottle: 50 g and 49.9 g of a 99.9% product take 100.000001 g, or two bottles of 100 g.
+
+**The limit.** The order is sure to be the cheapest if a material has **at most six products** that
+are pure enough to use, and its cheapest order has **at most 100 bottles**. Beyond that the search
+stops after a fixed 100,000 steps, which often still finds it. If not, a dearer order stands. That's
+never dearer than the first order, and it's the same on every run.
+
+A material usually takes under a millisecond. Six products at almost the same price for a pure gram,
+and near 100 bottles, can take a second or so.
 
 ## Opened bottles
 
@@ -181,13 +201,13 @@ These are proved of `cost_batch`, for every plan that gets a costing:
   each mix, and otherwise for nothing. Each job's tests are charged at their fees. The totals are
   the sums of their lines.
 - **The order.** Each product's order is the fewest whole bottles that cover what's weighed of it
-  beyond its stock on hand. Other products or bottle sizes may make a cheaper order.
+  beyond its stock on hand.
 - **Spare bottles.** Strike any one bottle off the order, and there's too little of that material
   that's pure enough. This allows each weighing an extra microgram for rounding, so a bottle may
   stay if the rest would only just do (see NOTES.md).
 - **Marked stock.** If any is left on the shelf, then every weighing that it's pure enough for comes
-  wholly from marked stock on hand. That's proved unless the material is weighed again after losing
-  a spare bottle, and then it's checked on every call.
+  wholly from marked stock on hand. That's proved unless the material is weighed again, after losing
+  a spare bottle or for a cheaper order, and then it's checked on every call.
 - **Units.** No density in the plan is above 25, and no molar mass is below 1, used or not.
 - **Missing properties.** No job, no recipe that's mixed, no premix that's poured and no product
   that's pure enough to use needs a density or a molar mass that the plan lacks. Such a plan is
@@ -203,6 +223,7 @@ These are checked on every call instead. If one failed, the program would panic 
 - Marked stock still goes first when a material is weighed again.
 - A product that loses a spare bottle doesn't then run out. The proof about spare bottles relies on
   this check.
+- A cheaper order that the search finds does supply every weighing. That proof relies on this too.
 - By the figures that are carried for its ingredients, and before rounding to micrograms, a recipe's
   top-ups give each final exactly its concentration.
 
@@ -220,11 +241,14 @@ only tested, on generated batches, with a slow model for the masses, the choices
 - That following the sheets gives each final its concentration in the mix's pure mass, apart from
   rounding. That includes each top-up's mass, and which ones are left out.
 - The rows and figures of the makeups.
+- That the order is the cheapest within the limit, how ties are settled, and that it's never dearer
+  than the first order. Small plans are compared with trying every order, and ones of up to 100
+  bottles with a table of the best order for each mass.
 - Which products are chosen, that the shelf is used before ordering, which spare bottles go, and how
   the rest is then weighed. That includes that the weighings, the order and the rows follow the
   ranking.
 - That the batch uses as much marked stock as any sharing could, and which marked product goes
-  first. A mark with nothing on hand does nothing, and plans with no marks keep their answers.
+  first. A mark with nothing on hand does nothing.
 - The printed report has every weight, makeup, charge and bottle of the costing, and a sheet's total
   is the exact sum of its weights.
 - No plan's numbers cause a panic.

@@ -1,13 +1,15 @@
 // Weighs all of one material's portions from its supplies, and keeps count of what's used of each.
 part draws_proofs
 
+import ./cheapest { cheaper_order }
 import ./mass { add_grams, blamed_by }
 import ./picking { is_marked_taken_first, is_taken_purely, pick, pure_part }
 import ./recipes { Portion }
 import ./refusal { Refusal }
 import ./spares {
-  Share, are_strictest_first, has_no_spare, make_up_all, mass_taken, masses_of,
-  needed_bottles_stay_needed, order_for, order_of, share_without_spares, spares_ignore_use,
+  Share, Sharing, are_strictest_first, has_no_spare, make_up_all, mass_taken, masses_of,
+  needed_bottles_stay_needed, order_for, order_of, share_order, share_without_spares,
+  spares_ignore_use,
 }
 import ./supplies { Product, Supply, are_same_stock, has_no_marked_left }
 import ./units { Grams, Purity, hundred_percent }
@@ -96,10 +98,43 @@ pub fn weigh(edit supplies: List<Supply>, portions: [Portion]) -> List<List<Draw
   claim if succeeds { has_no_spare(supplies, order_of(supplies), portions) }
   claim if succeeds { put_marked_first(result, supplies, portions) }
 
-  first_draws = weigh_ordering_as_needed(edit supplies, portions)
+  var draws = weigh_ordering_as_needed(edit supplies, portions)
 
   // A bottle that a later portion ordered can leave an earlier one spare.
-  sharing = share_without_spares(supplies, portions) else return first_draws
+  if share_without_spares(supplies, portions) is some(sharing) {
+    draws = weigh_again(edit supplies, portions, draws, sharing)
+  }
+
+  // That order is made one shortfall at a time, so another may be cheaper.
+  if cheaper_order(supplies, portions) is some(order) {
+    sharing = share_order(supplies, order, portions)
+    draws = weigh_again(edit supplies, portions, draws, sharing)
+  }
+
+  draws
+}
+
+// Replaces the draws of the portions that have shares.
+fn weigh_again(
+  edit supplies: List<Supply>,
+  portions: [Portion],
+  first_draws: [List<Draw>],
+  sharing: Sharing,
+) -> List<List<Draw>> {
+  proved require are_strictest_first(portions)
+    and supplies.all_distinct(supply => supply.product.sku)
+  proved require are_weighed(portions, first_draws) and account_for(first_draws, supplies)
+  proved require sharing.is_of(supplies, portions)
+  proved require has_no_spare(supplies, order_for(supplies, portions, sharing), portions)
+  claim if fails refusal { blamed_by(refusal) is none }
+  claim if succeeds {
+    are_weighed(portions, result) and account_for(result, supplies)
+  }
+
+  claim if succeeds { are_same_stock(supplies, old supplies) }
+  claim if succeeds { has_no_spare(supplies, order_of(supplies), portions) }
+  claim if succeeds { put_marked_first(result, supplies, portions) }
+
   spec ordered = supplies
   kept = first_draws[..sharing.start]
   recount_use(edit supplies, kept)

@@ -769,12 +769,20 @@ fn weigh_without_spares(catalog: [Product], portions: [Portion]) -> Masses {
   }
 }
 
-test "what's ordered and weighed agrees with striking one bottle at a time" (seeds: [u64; 8]) {
+test "what's ordered and weighed agrees with striking one bottle at a time, or is cheaper" (
+  seeds: [u64; 8],
+) {
   for plan in plans_of_one_material(seeds) {
-    weighings = cost_batch(plan).weighings
-    expect weighings.map(weighing => plan.catalog.map(product => {
-      weighing.draws.filter(draw => draw.sku == product.sku).sum(draw => draw.mass.units)
-    })) == weigh_without_spares(plan.catalog, weighings.map(weighing => weighing.portion))
+    costing = cost_batch(plan)
+    portions = costing.weighings.map(weighing => weighing.portion)
+    masses = masses_in(costing, plan.catalog)
+    first = weigh_without_spares(plan.catalog, portions)
+    if costing.order_cost.units < price_of(plan.catalog, order_for(plan.catalog, first)) {
+      expect weigh_from(plan.catalog, portions, order_for(plan.catalog, masses), 101)
+        == :weighed(masses)
+    } else {
+      expect masses == first
+    }
   }
 }
 

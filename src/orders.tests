@@ -253,3 +253,20 @@ test "of the cheapest orders, the one with the fewest bottles and then the first
   expect costing.charged() == "560.00 PF-100 + 210.11 PF-25 + 150.00 EC-400 + 50.00 EC-100 = 970.11"
   expect costing.weighed() == ["100 PF-100 + 25.012502 PF-25", "400 EC-400 + 100 EC-100"]
 }
+
+test "an order that nothing is cheaper than stays, even if another has fewer bottles" {
+  products = [product("S", 100, "10 g", 5), product("L", 100, "50 g", 25)]
+  expect cost(products, [(50, 99)]).ordered() == "5 S = 25.00"
+}
+
+test "a cheaper order only counts if the rule for weighing again supplies every weighing" {
+  products = [small(), large(99.5)]
+  expect cost(products, [(1094.999999, 99)]).ordered() == "1 L + 1 S = 450.00"
+  expect cost(products, [(1000, 99), (95, 99)]).ordered() == "1 L + 1 S = 450.00"
+  expect cost(products, [(950, 99), (145, 99)]).ordered() == "1 L + 2 S = 500.00"
+}
+
+test "a cheaper order has no more free bottles than it needs" {
+  products = [small(), large(), product("gift", 95, "10 g", 0)]
+  expect cost(products, [(1050, 99), (97.5, 90)]).ordered() == "5 gift + 1 L + 1 S = 450.00"
+}

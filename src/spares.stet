@@ -145,6 +145,10 @@ pub spec fn has_no_spare(supplies: [Supply], order: [Int], portions: [Portion]) 
   every at in 0..order.size { is_needed(supplies, order, portions, at) }
 }
 
+spec fn is_order_of(supplies: [Supply], order: [Int]) -> Bool {
+  order.size == supplies.size and every bottles in order { bottles >= 0 }
+}
+
 spec fn is_within(order: [Int], larger: [Int]) -> Bool {
   order.size == larger.size and every at, bottles in order { 0 <= bottles <= larger[at] }
 }
@@ -162,19 +166,7 @@ pub fn share_without_spares(supplies: [Supply], portions: [Portion]) -> Sharing?
 
   first_order = supplies.map(supply => supply.bottles_to_order())
   lots = lots_of(supplies)
-  dearest_first =
-    supplies.sorted_indexes((a, b) => (a.product.price, a.position) > (b.product.price, b.position))
-
-  // Fewer bottles never leave more of anything, so one that's needed now can't become spare later.
-  var order = copy first_order
-  for done, at in dearest_first {
-    invariant every each in dearest_first[..done] { is_needed(supplies, order, portions, each) }
-
-    spec before = order
-    strike_spares(edit order, at, supplies, lots, portions)
-    proof needed_bottles_stay_needed(supplies, order, before, portions)
-  }
-
+  order = without_spares(supplies, lots, first_order, portions)
   prove first_order == order_of(supplies) and has_no_spare(supplies, order, portions)
   if order == first_order { return none }
   sharing = share_out(supplies, lots, order, portions)
@@ -193,6 +185,59 @@ pub fn share_without_spares(supplies: [Supply], portions: [Portion]) -> Sharing?
   sharing
 }
 
+// Returns the portions' shares of the shelf and an order that supplies them, less any spare
+// bottles.
+pub fn share_order(supplies: [Supply], order: [Int], portions: [Portion]) -> Sharing {
+  proved require are_strictest_first(portions)
+  require order.size == supplies.size and order.all(bottles => bottles >= 0)
+  claim result.is_of(supplies, portions)
+  claim has_no_spare(supplies, order_for(supplies, portions, result), portions)
+
+  lots = lots_of(supplies)
+  needed = without_spares(supplies, lots, order, portions)
+  sharing = share_out(supplies, lots, needed, portions)
+  if sharing.start > 0 {
+    panic("an order still supplies the portions without its spare bottles")
+  }
+
+  proof needed_bottles_stay_needed(
+    supplies,
+    order_for(supplies, portions, sharing),
+    needed,
+    portions,
+  )
+  sharing
+}
+
+// Tests that the shelf and this order supply every portion, when they're shared out.
+pub fn supplies_all(supplies: [Supply], order: [Int], portions: [Portion]) -> Bool {
+  proved require are_strictest_first(portions)
+  require order.size == supplies.size and order.all(bottles => bottles >= 0)
+
+  share_out(supplies, lots_of(supplies), order, portions).start == 0
+}
+
+fn without_spares(supplies: [Supply], lots: [Lot], whole: [Int], portions: [Portion]) -> List<Int> {
+  proved require are_strictest_first(portions) and is_order_of(supplies, whole)
+  proved require are_lots_of(supplies, lots) and are_purest_first(supplies, lots)
+  claim is_within(result, whole) and has_no_spare(supplies, result, portions)
+
+  dearest_first =
+    supplies.sorted_indexes((a, b) => (a.product.price, a.position) > (b.product.price, b.position))
+
+  // Fewer bottles never leave more of anything, so one that's needed now can't become spare later.
+  var order = copy whole
+  for done, at in dearest_first {
+    invariant every each in dearest_first[..done] { is_needed(supplies, order, portions, each) }
+
+    spec before = order
+    strike_spares(edit order, at, supplies, lots, portions)
+    proof needed_bottles_stay_needed(supplies, order, before, portions)
+  }
+
+  order
+}
+
 // Takes out the bottles of one product that the order is enough without. Usually that's none or all
 // of them, so those are tried first. Otherwise it bisects, since there may be billions.
 fn strike_spares(
@@ -204,7 +249,7 @@ fn strike_spares(
 ) {
   proved require are_strictest_first(portions) and 0 <= at < order.size
   proved require are_lots_of(supplies, lots) and are_purest_first(supplies, lots)
-  proved require is_within(order, order_of(supplies))
+  proved require is_order_of(supplies, order)
   claim is_within(order, old order) and is_needed(supplies, order, portions, at)
 
   var least = 0, enough = order[at], tries = 0
@@ -244,7 +289,7 @@ fn Lot.turn(self, supplies: [Supply]) -> Int {
   if @is_new { 2 } else if supplies[@supply].product.use_first { 0 } else { 1 }
 }
 
-// Returns the lots that have anything in them, purest first.
+// Returns the lots for any order, purest first.
 fn lots_of(supplies: [Supply]) -> List<Lot> {
   claim are_lots_of(supplies, result) and are_purest_first(supplies, result)
 
@@ -253,7 +298,7 @@ fn lots_of(supplies: [Supply]) -> List<Lot> {
     invariant are_lots_of(supplies[..at], lots)
 
     if supply.on_hand > 0 { lots.push(Lot { supply: at, is_new: false }) }
-    if supply.bottles_to_order() > 0 { lots.push(Lot { supply: at, is_new: true }) }
+    lots.push(Lot { supply: at, is_new: true })
   }
 
   // The sort is stable, so each kind of lot stays in the order of `supplies`.
@@ -274,7 +319,7 @@ fn is_used_before(a: Stock, b: Stock) -> Bool { a.rank < b.rank }
 fn share_out(supplies: [Supply], lots: [Lot], order: [Int], portions: [Portion]) -> Sharing {
   proved require are_strictest_first(portions)
   proved require are_lots_of(supplies, lots) and are_purest_first(supplies, lots)
-  proved require is_within(order, order_of(supplies))
+  proved require is_order_of(supplies, order)
   claim result.is_of(supplies, portions)
   claim every at, supply in supplies {
     mass_taken(result.shares, at) <= supply.stock_with(order[at])

@@ -9,12 +9,11 @@ spec fn lot_count(lots: [Lot], at: Int, is_new: Bool) -> Int {
   lots.count(lot => lot.supply == at and lot.is_new == is_new)
 }
 
-// Each supply has one lot for its shelf and one for its new bottles, unless that would be empty.
+// Each supply has one lot for its new bottles, and one for its shelf unless that would be empty.
 spec fn are_lots_of(supplies: [Supply], lots: [Lot]) -> Bool {
   every lot in lots { 0 <= lot.supply < supplies.size } and every at, supply in supplies {
     lot_count(lots, at, false) == (if supply.on_hand > 0 { 1 } else { 0 })
-      and lot_count(lots, at, true)
-        == (if supply.bottles_for(supply.used.units) > 0 { 1 } else { 0 })
+      and lot_count(lots, at, true) == 1
   }
 }
 
@@ -97,7 +96,7 @@ proof fn mass_by_counts(supplies: [Supply], order: [Int], lots: [Lot], at: Int) 
 }
 
 proof fn lots_hold_the_stock(supplies: [Supply], order: [Int], lots: [Lot], at: Int) {
-  require are_lots_of(supplies, lots), is_within(order, order_of(supplies)), 0 <= at < supplies.size
+  require are_lots_of(supplies, lots), is_order_of(supplies, order), 0 <= at < supplies.size
   claim mass_in_lots(supplies, order, lots, at) == supplies[at].stock_with(order[at])
 
   mass_by_counts(supplies, order, lots, at)
@@ -111,7 +110,7 @@ proof fn lots_hold_no_more(
   to: Int,
   at: Int,
 ) {
-  require are_lots_of(supplies, lots), is_within(order, order_of(supplies))
+  require are_lots_of(supplies, lots), is_order_of(supplies, order)
   require 0 <= at < supplies.size, 0 <= from <= to <= lots.size
   claim mass_in_lots(supplies, order, lots[from..to], at) <= supplies[at].stock_with(order[at])
 
@@ -162,7 +161,7 @@ proof fn lots_hold_the_pure_stock(
   lots: [Lot],
   min_purity: Purity,
 ) {
-  require are_lots_of(supplies, lots), is_within(order, order_of(supplies))
+  require are_lots_of(supplies, lots), is_order_of(supplies, order)
   claim pure_enough_in_lots(supplies, order, lots, min_purity)
     == pure_stock(supplies, order, min_purity)
 
@@ -191,7 +190,7 @@ proof fn running_out_is_short(
 ) {
   require are_lots_of(supplies, lots),
     are_purest_first(supplies, lots),
-    is_within(order, order_of(supplies))
+    is_order_of(supplies, order)
   require are_strictest_first(portions), 0 <= turn < portions.size, 0 <= count <= lots.size
   require count == lots.size
     or purity_of(supplies, lots[count].supply) < portions[turn].min_purity.units

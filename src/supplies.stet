@@ -101,7 +101,7 @@ pub fn rank(edit supplies: List<Supply>) {
 }
 
 // Compares the prices of a pure gram exactly, so that equal ones tie.
-fn Supply.is_cheaper_than(self, other: Supply) -> Bool {
+pub fn Supply.is_cheaper_than(self, other: Supply) -> Bool {
   claim result == (@price_against(other) < other.price_against(self))
 
   own = i128(@product.price.units) * other.bottle.units

@@ -111,3 +111,26 @@ awk 'BEGIN {
 }' > blends.json
 timeout 10 "$PROGRAM" blends.json > out
 expect_row R1998 A0 2.000
+
+# 3,000 materials each come in six sizes at one price for a gram. The cheapest order has 36 bottles.
+awk 'BEGIN {
+  printf "{\"project\": \"sizes\", \"materials\": ["
+  for (i = 0; i < 3000; i++) printf "%s{\"name\": \"M%d\"}", i ? "," : "", i
+  printf "], \"catalog\": ["
+  split("10 25 50 100 250 500", sizes)
+  for (i = 0; i < 18000; i++) {
+    size = sizes[i % 6 + 1]
+    printf "%s{\"sku\": \"P%d\", \"material\": \"M%d\",", i ? "," : "", i, i / 6
+    printf "\"purity\": 100, \"bottle\": \"%d g\", \"price\": %d}", size, size
+  }
+  printf "], \"recipes\": ["
+  for (i = 0; i < 3000; i++) {
+    printf "%s{\"name\": \"R%d\", \"min_purity\": 99, \"blend_by\": \"mass\",", i ? "," : "", i
+    printf "\"solvents\": [{\"name\": \"M%d\", \"parts\": 1}]}", i
+  }
+  printf "], \"batch\": ["
+  for (i = 0; i < 3000; i++) printf "%s{\"recipe\": \"R%d\", \"amount\": \"15003 g\"}", i ? "," : "", i
+  print "]}"
+}' > sizes.json
+timeout 10 "$PROGRAM" sizes.json > out
+expect_order 45015000.00
