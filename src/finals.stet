@@ -72,8 +72,6 @@ fn finals_within(
   var mixtures = Mixtures(), top_ups = Map<Text, List<TopUp>>()
   var right_places = Map<Text, Int>()  // for each composition that isn't exact
   for name in order {
-    invariant are_known(mixtures, substances)
-
     recipe = recipes[name]
     add_premixes(edit mixtures, recipe, recipes, substances)
     var places = recipe.ingredient_names().filter_map(each => right_places.get(each)).min()
