@@ -39,6 +39,8 @@ None.
   top-up that's too small to pour still counts in the makeup's figures, but a material that only it
   would bring has no row.
 - A top-up of exactly half a microgram over goes to the even one, as any salt or additive does.
+  Figures that have passed through many stocks aren't exact, so then it may go either way.
+- Finals that leave no more than 1 part in 2^100 for solvent are refused as leaving none.
 - A top-up under a microgram is only left out if the other ingredients bring some of that material.
   Otherwise it's rounded like any portion, and refused if it comes to nothing.
 - A `from` may be weaker than the solvent, and then it dilutes the mix. One that names the

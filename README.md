@@ -186,7 +186,8 @@ These are proved of `cost_batch`, for every plan that gets a costing:
   up to its mass exactly. Nothing is mixed unless a job or another mix draws on it.
 - **Losses.** A mix is just large enough for a separate transfer to each job and to each use in
   another mix, so that each still gets its amount after the losses. A job's amount is first rounded
-  down to a microgram.
+  down to a microgram. This is about pure masses, and what's really in a stock's vessel is only
+  tested.
 - **Purity.** Nothing is weighed or charged from a product that's less pure than its recipe or the
   ingredient itself requires. A stock solution is as pure as each of its uses requires, to any
   depth. A final's own purity holds wherever its mix gets that material, even from a stock or a
@@ -223,7 +224,8 @@ These are checked on every call instead. If one failed, the program would panic 
 - Marked stock still goes first when a material is weighed again.
 - A product that loses a spare bottle doesn't then run out. The proof about spare bottles relies on
   this check.
-- A cheaper order that the search finds does supply every weighing. That proof relies on this too.
+- A cheaper order that the search finds does supply every weighing. The proof about spare bottles
+  relies on this too.
 - By the figures that are carried for its ingredients, and before rounding to micrograms, a recipe's
   top-ups give each final exactly its concentration.
 
@@ -264,4 +266,5 @@ binary places, or to as many more as it takes for each weight to be right to a m
 is only tested. A top-up or a makeup's figure that's exactly on a half may then round either way.
 If it would take over a thousand decimal places to tell whether one set of amounts reaches the
 finals, they're refused. A hundred recipes that each blend earlier ones and have a final take well
-under a second. A thousand that each also take their final `from` an earlier one can take ten.
+under a second. A thousand that each also take their final `from` an earlier one can take ten
+seconds.

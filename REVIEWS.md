@@ -1,5 +1,8 @@
 # Reviews
 
+These describe the program as it was then. Both bugs have since been fixed, and the owner has
+settled questions 1 to 8. README.md and NOTES.md say what holds today.
+
 ## 2027-01-07, after `use_first`
 
 Two bugs were found: a slowdown, and a small one in a refusal. No wrong weight or charge, and no
