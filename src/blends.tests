@@ -4,7 +4,6 @@ import ./mass { Substance }
 import ./recipes { Blend, Recipe, Solute, Solvent }
 import ./report { report }
 import ./samples { amount, final, lipf6, made_from, product, solute }
-import ./supplies { Product }
 
 // A plan with a job for each recipe.
 fn plan_of(recipes: [Recipe], size: Str = "10 g") -> Plan {
@@ -12,10 +11,7 @@ fn plan_of(recipes: [Recipe], size: Str = "10 g") -> Plan {
   Plan {
     project: "p",
     materials,
-    catalog: materials.map(each => Product {
-      ..product(each.name, 99.9, "500 g", 100),
-      material: each.name,
-    }),
+    catalog: materials.map(each => product(each.name, 99.9, "500 g", 100, material: each.name)),
     recipes,
     batch: recipes.map(recipe => Job { recipe: recipe.name, amount: amount(size) }),
   }

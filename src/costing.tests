@@ -46,7 +46,7 @@ fn cost_additives(additives: [Solute], size: Str, loss: TransferLoss = TransferL
   cost_batch(Plan {
     project: "p",
     materials: names.map(name => Substance { name, density: 1.5, molar_mass: 100 }),
-    catalog: names.map(material => Product { ..product(material, 100, "1 kg", 10), material }),
+    catalog: names.map(material => product(material, 100, "1 kg", 10, material: material)),
     recipes: [Recipe { ..made_from("r", "EC"), density: 1.25, additives }],
     batch: [Job { recipe: "r", amount: amount(size) }],
     transfer_loss: loss,

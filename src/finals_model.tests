@@ -7,7 +7,6 @@ import ./mass { Content, Substance }
 import ./recipes { Recipe, Solute, Solvent }
 import ./refusal { Refusal }
 import ./samples { amount, final, premix, product, solute }
-import ./supplies { Product }
 import ./units { Amount, Concentration, Density, Measure, MolarMass, Number, Purity }
 
 // The first five are plain materials, and the last two are premixes.
@@ -57,7 +56,7 @@ fn random_plan(seed: u64) -> Plan {
       molar_mass: Number(150 - 11 * at),
     }),
     catalog: materials.flat_map(material => purities.map(purity => {
-      Product { ..product("{material} {purity}", purity, "100 g", 10), material }
+      product("{material} {purity}", purity, "100 g", 10, material: material)
     })),
     recipes: List.filled_by(4, number => random_recipe(edit rng, number)),
     batch: [3, rng.below(4)].map(number => Job { recipe: "R{number}", amount: amount("500 g") }),

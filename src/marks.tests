@@ -8,21 +8,17 @@ import ./samples {
 import ./supplies { Product }
 import ./units { Purity }
 
-fn of(material: Str, products: [Product]) -> List<Product> {
-  products.map(each => Product { ..each, material })
-}
-
 // A batch of LP57, with 30 mL of EMC open and a sealed litre beside it.
 fn lp57_report(project: Str, size: Str) -> Text {
   report(cost_batch(Plan {
     project,
     materials: [lipf6, ec, emc],
-    catalog: of("LiPF6", [product("PF-25", 99.99, "25 g", 210, on_hand: "25 g")])
-      + of("EC", [product("EC-500", 99.95, "500 g", 180, on_hand: "320 g")])
-      + of("EMC", [
-        marked(product("EMC-100", 99.9, "100 mL", 75, on_hand: "30 mL")),
-        product("EMC-1L", 99.9, "1 L", 390, on_hand: "1 L"),
-      ]),
+    catalog: [
+      product("PF-25", 99.99, "25 g", 210, on_hand: "25 g", material: "LiPF6"),
+      product("EC-500", 99.95, "500 g", 180, on_hand: "320 g"),
+      marked(product("EMC-100", 99.9, "100 mL", 75, on_hand: "30 mL", material: "EMC")),
+      product("EMC-1L", 99.9, "1 L", 390, on_hand: "1 L", material: "EMC"),
+    ],
     recipes: [Recipe { ..lp57(), min_purity: 99.5 }],
     batch: [Job { recipe: "LP57", amount: amount(size) }],
   }))
@@ -33,7 +29,7 @@ fn emc_report(project: Str, products: [Product], mixes: [(Str, Purity, Str)]) ->
   report(cost_batch(Plan {
     project,
     materials: [emc],
-    catalog: of("EMC", products),
+    catalog: products,
     recipes: mixes.map(((name, min_purity, _)) => Recipe { ..made_from(name, "EMC"), min_purity }),
     batch: mixes.map(((recipe, _, size)) => Job { recipe, amount: amount(size) }),
   }))
@@ -89,9 +85,9 @@ test "when marked stock runs out the rest is found as usual, and the rows follow
 
 test "several marked products follow the ranking among themselves" {
   products = [
-    marked(product("A", 100, "100 g", 90, on_hand: "40 g")),
-    product("B", 100, "1 kg", 300, on_hand: "1 kg"),
-    marked(product("C", 100, "250 g", 150, on_hand: "25 g")),
+    marked(product("A", 100, "100 g", 90, on_hand: "40 g", material: "EMC")),
+    product("B", 100, "1 kg", 300, on_hand: "1 kg", material: "EMC"),
+    marked(product("C", 100, "250 g", 150, on_hand: "25 g", material: "EMC")),
   ]
 
   expect emc_report("two opened", products, [("rinse", 99, "50 g")]) == """
@@ -116,9 +112,9 @@ test "several marked products follow the ranking among themselves" {
 
 test "a mark doesn't make a product the one to order" {
   products = [
-    marked(product("A", 100, "100 g", 90, on_hand: "40 g")),
-    product("B", 100, "500 g", 200),
-    marked(product("C", 100, "250 g", 150)),
+    marked(product("A", 100, "100 g", 90, on_hand: "40 g", material: "EMC")),
+    product("B", 100, "500 g", 200, material: "EMC"),
+    marked(product("C", 100, "250 g", 150, material: "EMC")),
   ]
 
   expect emc_report("order as usual", products, [("rinse", 99, "400 g")]) == """
@@ -146,8 +142,8 @@ test "a mark doesn't make a product the one to order" {
 
 test "what's left in a marked product's new bottle has no priority" {
   products = [
-    marked(product("A", 100, "100 g", 90, on_hand: "10 g")),
-    product("B", 99.5, "1 kg", 300, on_hand: "200 g"),
+    marked(product("A", 100, "100 g", 90, on_hand: "10 g", material: "EMC")),
+    product("B", 99.5, "1 kg", 300, on_hand: "200 g", material: "EMC"),
   ]
 
   mixes: [(Str, Purity, Str)] = [("cell", 99.9, "30 g"), ("rinse", 99, "19.9 g")]
@@ -180,9 +176,9 @@ test "what's left in a marked product's new bottle has no priority" {
 
 test "a mark holds when a material is weighed again after losing a spare bottle" {
   products = [
-    marked(product("A", 100, "10 g", 40, on_hand: "20 g")),
-    product("B", 100, "50 g", 50, on_hand: "20 g"),
-    product("C", 100, "1 kg", 300),
+    marked(product("A", 100, "10 g", 40, on_hand: "20 g", material: "EMC")),
+    product("B", 100, "50 g", 50, on_hand: "20 g", material: "EMC"),
+    product("C", 100, "1 kg", 300, material: "EMC"),
   ]
 
   mixes: [(Str, Purity, Str)] = [
@@ -229,14 +225,12 @@ test "a mark holds for a premix, and for what's weighed into a stock solution" {
   plan = Plan {
     project: "stock and premix",
     materials: [lipf6, vc, premix("LP30", [("LiPF6", "1 M")])],
-    catalog: of("VC", [
-      product("VC-25", 99.5, "25 g", 140, on_hand: "25 g"),
-      marked(product("VC-5", 99.9, "5 g", 60, on_hand: "2 g")),
-    ])
-      + of("LP30", [
-        product("LP30-500", 99.9, "500 mL", 900, on_hand: "500 mL"),
-        marked(product("LP30-100", 99.9, "100 mL", 260, on_hand: "12 g")),
-      ]),
+    catalog: [
+      product("VC-25", 99.5, "25 g", 140, on_hand: "25 g", material: "VC"),
+      marked(product("VC-5", 99.9, "5 g", 60, on_hand: "2 g", material: "VC")),
+      product("LP30-500", 99.9, "500 mL", 900, on_hand: "500 mL", material: "LP30"),
+      marked(product("LP30-100", 99.9, "100 mL", 260, on_hand: "12 g", material: "LP30")),
+    ],
     recipes: [
       Recipe { ..made_from("VC stock", "LP30"), additives: [solute("VC", "10 wt%")] },
       Recipe { ..made_from("cell fill", "LP30"), additives: [final("VC", "2 wt%", "VC stock")] },

@@ -1,6 +1,5 @@
 // Examples of what a batch orders, and of how it's then weighed and charged.
 import ./costing { Costing, Job, Plan, cost_batch }
-import ./mass { Substance }
 import ./recipes { Recipe, Solvent }
 import ./samples { amount, ec, emc, lipf6, lp57, made_from, marked, product, solute, solvent_plan }
 import ./supplies { Product }
@@ -33,11 +32,11 @@ test "a small strict mix is weighed from the bottles that a large lax one needs"
     project: "Reference and pouch cells",
     materials: [lipf6, ec, emc],
     catalog: [
-      Product { ..product("PF-25", 99.99, "25 g", 210), material: "LiPF6" },
-      Product { ..product("PF-250", 99.99, "250 g", 1100), material: "LiPF6" },
+      product("PF-25", 99.99, "25 g", 210, material: "LiPF6"),
+      product("PF-250", 99.99, "250 g", 1100, material: "LiPF6"),
       product("EC-500", 99.95, "500 g", 180),
-      Product { ..product("EMC-100", 99.9, "100 mL", 75), material: "EMC" },
-      Product { ..product("EMC-1L", 99.9, "1 L", 390), material: "EMC" },
+      product("EMC-100", 99.9, "100 mL", 75, material: "EMC"),
+      product("EMC-1L", 99.9, "1 L", 390, material: "EMC"),
     ],
     recipes: [
       Recipe { ..lp57(), name: "reference", min_purity: 99.9 },
@@ -206,8 +205,11 @@ test "billions of spare bottles are taken out" {
 }
 
 fn emc_cost(mixes: [(Grams, Purity)]) -> Costing {
-  products = [product("EMC-100", 99.9, "100 mL", 75), product("EMC-1L", 99.9, "1 L", 390)]
-  cost_batch(Plan { ..solvent_plan(products, mixes), materials: [Substance { ..emc, name: "EC" }] })
+  products = [
+    product("EMC-100", 99.9, "100 mL", 75, material: "EMC"),
+    product("EMC-1L", 99.9, "1 L", 390, material: "EMC"),
+  ]
+  cost_batch(solvent_plan(products, mixes, emc))
 }
 
 test "one bottle is ordered for mixes of different purities" {
@@ -226,16 +228,13 @@ test "an order mixes bottle sizes, whichever job is listed first" {
 }
 
 test "of the cheapest orders, the one with the fewest bottles and then the first product is taken" {
-  salts = [
-    product("PF-98", 98, "500 g", 100),
-    marked(product("PF-25", 99.99, "25 g", 210, on_hand: "4 g")),
-    product("PF-100", 99.99, "100 g", 560),
-  ]
-
   costing = cost_batch(Plan {
     project: "p",
     materials: [lipf6, ec],
-    catalog: salts.map(each => Product { ..each, material: "LiPF6" }) + [
+    catalog: [
+      product("PF-98", 98, "500 g", 100, material: "LiPF6"),
+      marked(product("PF-25", 99.99, "25 g", 210, on_hand: "4 g", material: "LiPF6")),
+      product("PF-100", 99.99, "100 g", 560, material: "LiPF6"),
       product("EC-50", 100, "50 g", 25),
       product("EC-250", 100, "250 g", 105),
       product("EC-100", 100, "100 g", 50),

@@ -6,12 +6,11 @@ import ./samples { amount, ec, emc, example_plan, lipf6, made_from, premix, prod
 import ./supplies { Product }
 
 test "a sheet's total is exact even if it's beyond 64 bits of micrograms" {
-  half_pure = product("A", 50, "1 kg", 0)
   solvents = [Solvent { name: "EC", parts: 1 }, Solvent { name: "EMC", parts: 1 }]
   plan = Plan {
     project: "huge",
     materials: [ec, emc],
-    catalog: [half_pure, Product { ..half_pure, sku: "B", material: "EMC" }],
+    catalog: [product("A", 50, "1 kg", 0), product("B", 50, "1 kg", 0, material: "EMC")],
     recipes: [Recipe { name: "blend", min_purity: 50, solvents, blend_by: :mass }],
     batch: [Job { recipe: "blend", amount: amount("9000000000000.000002 g") }],
   }
@@ -22,11 +21,10 @@ test "a sheet's total is exact even if it's beyond 64 bits of micrograms" {
 
 test "a stock's weight is refused if it's beyond 64 bits of micrograms" {
   solvents = [Solvent { name: "EC", parts: 1 }, Solvent { name: "EMC", parts: 1 }]
-  half_pure = product("A", 50, "1 kg", 0)
   plan = Plan {
     project: "huge",
     materials: [ec, emc],
-    catalog: [half_pure, Product { ..half_pure, sku: "B", material: "EMC" }],
+    catalog: [product("A", 50, "1 kg", 0), product("B", 50, "1 kg", 0, material: "EMC")],
     recipes: [
       Recipe { name: "blend", min_purity: 50, solvents, blend_by: :mass },
       Recipe { ..made_from("use", "blend"), min_purity: 50 },
@@ -127,14 +125,17 @@ fn neat_fec_report(products: [Product], wanted: Str) -> Text {
   report(cost_batch(Plan {
     project: "Ties",
     materials: [Substance { name: "FEC" }],
-    catalog: products.map(each => Product { ..each, material: "FEC" }),
+    catalog: products,
     recipes: [Recipe { name: "neat", min_purity: 99.9, solvents, blend_by: :mass }],
     batch: [Job { recipe: "neat", amount: amount(wanted) }],
   }))
 }
 
 test "at equal prices, the product that's earlier in the catalog is ordered" {
-  products = [product("F-10", 99.99, "10 g", 6), product("F-25", 99.99, "25 g", 15)]
+  products = [
+    product("F-10", 99.99, "10 g", 6, material: "FEC"),
+    product("F-25", 99.99, "25 g", 15, material: "FEC"),
+  ]
   expect neat_fec_report(products, "45 g") == """
     Project: Ties
 
@@ -158,8 +159,8 @@ test "at equal prices, the product that's earlier in the catalog is ordered" {
 
 test "at equal prices, the product that's earlier in the catalog is emptied and listed first" {
   products = [
-    product("F-10", 99.99, "10 g", 3, on_hand: "10 g"),
-    product("F-50", 99.99, "50 g", 15, on_hand: "10 g"),
+    product("F-10", 99.99, "10 g", 3, on_hand: "10 g", material: "FEC"),
+    product("F-50", 99.99, "50 g", 15, on_hand: "10 g", material: "FEC"),
   ]
 
   expect neat_fec_report(products, "14.9985 g") == """
@@ -186,7 +187,7 @@ test "a premix is weighed and charged as one material, and its mix has a makeup"
   plan = Plan {
     project: "Bought",
     materials: [lipf6, premix("LP30", [("LiPF6", "1 M")])],
-    catalog: [Product { ..product("LP", 99, "100 g", 200, on_hand: "20 g"), material: "LP30" }],
+    catalog: [product("LP", 99, "100 g", 200, on_hand: "20 g", material: "LP30")],
     recipes: [made_from("fill", "LP30")],
     batch: [Job { recipe: "fill", amount: amount("9.9 g") }],
   }

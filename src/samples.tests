@@ -18,15 +18,15 @@ pub fn final(name: Str, concentration: Str, take from: Text? = none) -> Solute {
   Solute { ..solute(name, concentration), final: true, from }
 }
 
-// A product of EC.
 pub fn product(
   sku: Str,
   purity: Purity,
   bottle: Str,
   price: Money,
   on_hand: Str = "0 g",
+  material: Str = "EC",
 ) -> Product {
-  Product { sku, material: "EC", purity, bottle: amount(bottle), price, on_hand: amount(on_hand) }
+  Product { sku, material, purity, bottle: amount(bottle), price, on_hand: amount(on_hand) }
 }
 
 pub fn marked(unmarked: Product) -> Product { Product { ..unmarked, use_first: true } }
@@ -61,12 +61,22 @@ pub fn made_from(name: Str, solvent: Str) -> Recipe {
   Recipe { name, min_purity: 99, solvents: [Solvent { name: solvent, parts: 1 }], blend_by: :mass }
 }
 
-// A plan with a mix of EC alone for each mass and purity.
-pub fn solvent_plan(products: [Product], portions: [(Grams, Purity)]) -> Plan {
-  var plan = Plan { project: "EC", materials: [ec], catalog: products, recipes: [], batch: [] }
+// A plan with a mix of that material alone for each mass and purity.
+pub fn solvent_plan(
+  products: [Product],
+  portions: [(Grams, Purity)],
+  material: Substance = ec,
+) -> Plan {
+  var plan = Plan {
+    project: material.name,
+    materials: [material],
+    catalog: products,
+    recipes: [],
+    batch: [],
+  }
+
   for at, (mass, min_purity) in portions {
-    solvents = [Solvent { name: "EC", parts: 1 }]
-    plan.recipes.push(Recipe { name: "R{at}", min_purity, solvents, blend_by: :mass })
+    plan.recipes.push(Recipe { ..made_from("R{at}", material.name), min_purity })
     plan.batch.push(Job { recipe: "R{at}", amount: amount("{mass} g") })
   }
 

@@ -19,8 +19,8 @@ fn lab(project: Str, size: Str, recipes: [Recipe]) -> Plan {
 fn Plan.add_lp30(edit self, density: Density?, bottle: Product) {
   @materials.push(Substance { name: "FEC", density: 1.454, molar_mass: 106.05 })
   @materials.push(Substance { ..premix("LP30", [("LiPF6", "1 M")]), density })
-  @catalog.push(Product { ..product("FEC-25", 99.9, "25 g", 120), material: "FEC" })
-  @catalog.push(Product { ..bottle, material: "LP30" })
+  @catalog.push(product("FEC-25", 99.9, "25 g", 120, material: "FEC"))
+  @catalog.push(bottle)
 }
 
 fn refusal_of(plan: Plan) -> Text {
@@ -90,7 +90,7 @@ test "a premix's salt is topped up for the FEC that dilutes it" {
     },
   ])
 
-  plan.add_lp30(1.28, product("LP30-100", 99.9, "100 mL", 260, on_hand: "20 mL"))
+  plan.add_lp30(1.28, product("LP30-100", 99.9, "100 mL", 260, on_hand: "20 mL", material: "LP30"))
   expect report(cost_batch(plan)) == """
     Project: Silicon anodes
 
@@ -149,7 +149,7 @@ test "a premix in M with no density is refused" {
     },
   ])
 
-  plan.add_lp30(none, product("LP30-100", 99.9, "100 g", 220))
+  plan.add_lp30(none, product("LP30-100", 99.9, "100 g", 220, material: "LP30"))
   expect refusal_of(plan) == "LP30 has no density, so its volume can't be converted to mass"
 }
 
@@ -384,8 +384,8 @@ test "a stock is weighed up for its impurities, so that the mix gets all of its 
     project: "p",
     materials: [Substance { name: "LiFSI" }, Substance { name: "EMC" }],
     catalog: [
-      Product { ..product("FSI-95", 95, "100 g", 50), material: "LiFSI" },
-      Product { ..product("EMC-500", 99.9, "500 g", 50), material: "EMC" },
+      product("FSI-95", 95, "100 g", 50, material: "LiFSI"),
+      product("EMC-500", 99.9, "500 g", 50, material: "EMC"),
     ],
     recipes: [
       Recipe { ..made_from("stock", "EMC"), min_purity: 95, salts: [solute("LiFSI", "50 wt%")] },
