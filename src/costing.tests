@@ -1,6 +1,9 @@
 import ./mass { Substance }
 import ./recipes { Solute }
-import ./samples { amount, example_plan, made_from, product, solute }
+import ./report { report }
+import ./samples {
+  amount, ec, emc, example_plan, lipf6, lp57, made_from, product, refusal_text, solute,
+}
 import ./units { Number }
 
 fn example() -> Plan { json.decode_strict<Plan>(example_plan) }
@@ -39,6 +42,88 @@ test "an empty batch has no minutes in the dry box, and no cost" {
   }
 }
 
+// LP57's solvents, blended by volume and by moles, with amounts in many units.
+fn plan_in_many_units() -> Plan {
+  Plan {
+    project: "Blends and units",
+    materials: [
+      Substance { ..lipf6, density: 1.5 },
+      ec,
+      emc,
+      Substance { name: "FEC", density: 1.454, molar_mass: 106.05 },
+    ],
+    catalog: [
+      product("PF", 99.99, "100 mmol", 140, on_hand: "2500 mg", material: "LiPF6"),
+      product("EC-500", 99.95, "0.5 kg", 180, on_hand: "1 mol"),
+      product("EMC-1L", 99.9, "1 L", 390, on_hand: "200 mL", material: "EMC"),
+      product("FEC-25", 99.9, "25 g", 120, on_hand: "500 uL", material: "FEC"),
+    ],
+    recipes: [
+      Recipe {
+        ..lp57(),
+        name: "by volume",
+        min_purity: 99.5,
+        density: 1.22,
+        blend_by: :volume,
+        additives: [solute("FEC", "5 vol%")],
+      },
+      Recipe {
+        ..lp57(),
+        name: "by moles",
+        min_purity: 99.5,
+        density: 1.1,
+        blend_by: :moles,
+        salts: [],
+      },
+    ],
+    batch: [
+      Job { recipe: "by volume", amount: amount("20 mL") },
+      Job { recipe: "by moles", amount: amount("800 uL") },
+    ],
+  }
+}
+
+test "blends by volume and by moles, and amounts in any unit, are converted to mass" {
+  expect report(cost_batch(plan_in_many_units())) == """
+    Project: Blends and units
+
+    Mix by volume: 24.400000 g, for 24.400000 g after transfer losses
+    Ingredient  From    Purity %    Weigh g
+    LiPF6       PF         99.99   3.038404
+    FEC         FEC-25      99.9   1.455456
+    EC          EC-500     99.95   7.169126
+    EMC         EMC-1L      99.9  12.755115
+    Total                         24.418101
+
+    Mix by moles: 0.880000 g, for 0.880000 g after transfer losses
+    Ingredient  From    Purity %   Weigh g
+    EC          EC-500     99.95  0.234264
+    EMC         EMC-1L      99.9  0.646501
+    Total                         0.880765
+
+    Consumed by the project
+    Item               Quantity   Cost
+    LiPF6 (PF)       3.038404 g  28.00
+    FEC (FEC-25)     1.455456 g   6.99
+    EC (EC-500)      7.403390 g   2.67
+    EMC (EMC-1L)    13.401616 g   5.20
+    Total consumed               42.86
+
+    New bottles to order
+    Product         Needed g  On hand g  Bottles    Each    Cost
+    LiPF6 (PF)      3.038404   2.500000        1  140.00  140.00
+    FEC (FEC-25)    1.455456   0.727000        1  120.00  120.00
+    Total to order                                        260.00
+
+    """
+}
+
+test "a blend by moles is refused for a solvent that has no molar mass" {
+  var plan = plan_in_many_units()
+  plan.materials[2].molar_mass = none
+  expect refusal_text(plan) == "EMC has no molar mass, so its moles can't be converted to mass"
+}
+
 // Costs a recipe named r, with these additives in EC. Each of the materials has a density of 1.5
 // and a molar mass of 100.
 fn cost_additives(additives: [Solute], size: Str, loss: TransferLoss = TransferLoss {}) -> Costing {
@@ -62,6 +147,13 @@ test "additives that fill the mix are refused, even if rounding would leave a mi
 test "additives that just overfill the mix are refused" {
   thirds = ["FEC", "TTE", "VC"].map(name => solute(name, "33.333334 wt%"))
   expect cost_additives(thirds, each("1 g", "10 g", "100 g")) fails :no_room_for_solvent("r")
+}
+
+test "a sliver of room for solvent is refused at an amount whose rounded portions leave none" {
+  sliver = [solute("VC", "99.999999 wt%")]
+  expect cost_additives(sliver, "1 g") fails :no_room_for_solvent("r")
+  expect cost_additives(sliver, "100 g").mixes[0].portions.map(each => each.mass)
+    == [99.999999, 0.000001]
 }
 
 // With the figures above, one of each unit is this many tenths of a percent by mass.

@@ -4,6 +4,8 @@ import ./costing { Costing }
 import ./samples { example_plan }
 
 const example_report: [u8] = embed "../examples/report.txt"
+const stock_plan: [u8] = embed "../test/fixtures/stock.json"
+const stock_costing: [u8] = embed "../test/fixtures/stock-costing.json"
 
 fn example() -> Str { example_plan.utf8() else panic("the example is text") }
 
@@ -35,6 +37,13 @@ test "the example's report" with scenarios {
   })
 }
 
+test "the JSON has every field of a costing, in order" with scenarios {
+  with_tool(() => {
+    expect run_command("--json -", input: stock_plan.utf8_lossy())
+      == CommandResult { stdout: stock_costing.utf8_lossy() }
+  })
+}
+
 test "a full shelf leaves nothing to order" with scenarios {
   with_tool(() => {
     var plan = json.decode<Plan>(example_plan)
@@ -59,6 +68,14 @@ test "a refusal names the ingredient, and no costs are printed" with scenarios {
       == stopped(1, "refused: LiPF6 has no molar mass, so its moles can't be converted to mass")
     expect run_edited("99.99", "99.8")
       == stopped(1, "refused: the catalog has no LiPF6 that is at least 99.9% pure")
+  })
+}
+
+test "a refusal gives the purity that a stock's use requires, and not its own" with scenarios {
+  with_tool(() => {
+    strict = stock_plan.utf8_lossy().replace(`"fill", "min_purity": 80`, `"fill", "min_purity": 99`)
+    expect run_command("-", input: strict)
+      == stopped(1, "refused: the catalog has no LiFSI that is at least 99% pure")
   })
 }
 

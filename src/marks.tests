@@ -110,6 +110,37 @@ test "several marked products follow the ranking among themselves" {
     """
 }
 
+test "marked stock that's too impure for one mix still goes first for another" {
+  products = [
+    marked(product("OLD", 99, "100 g", 90, on_hand: "60 g", material: "EMC")),
+    product("NEW", 99.9, "500 g", 200, on_hand: "500 g", material: "EMC"),
+  ]
+
+  mixes: [(Str, Purity, Str)] = [("cell", 99.9, "29.97 g"), ("rinse", 99, "19.8 g")]
+  expect emc_report("An opened bottle that's too impure", products, mixes) == """
+    Project: An opened bottle that's too impure
+
+    Mix cell: 29.970000 g, for 29.970000 g after transfer losses
+    Ingredient  From  Purity %    Weigh g
+    EMC         NEW       99.9  30.000000
+    Total                       30.000000
+
+    Mix rinse: 19.800000 g, for 19.800000 g after transfer losses
+    Ingredient  From  Purity %    Weigh g
+    EMC         OLD         99  20.000000
+    Total                       20.000000
+
+    Consumed by the project
+    Item               Quantity   Cost
+    EMC (NEW)       30.000000 g  12.00
+    EMC (OLD)       20.000000 g  18.00
+    Total consumed               30.00
+
+    Nothing to order
+
+    """
+}
+
 test "a mark doesn't make a product the one to order" {
   products = [
     marked(product("A", 100, "100 g", 90, on_hand: "40 g", material: "EMC")),

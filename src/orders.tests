@@ -1,6 +1,7 @@
 // Examples of what a batch orders, and of how it's then weighed and charged.
 import ./costing { Costing, Job, Plan, cost_batch }
 import ./recipes { Recipe, Solvent }
+import ./report { report }
 import ./samples { amount, ec, emc, lipf6, lp57, made_from, marked, product, solute, solvent_plan }
 import ./supplies { Product }
 import ./units { Grams, Purity }
@@ -121,6 +122,44 @@ test "a bottle stays if it's needed for what the weighings round up" {
   products = [product("S", 99.9, "100 g", 50), large(99.9)]
   expect cost(products, [(49.95, 99.9), (949.05, 99)]).ordered() == "1 L = 400.00"
   expect cost(products, [(50, 99.9), (949, 99)]).ordered() == "1 L + 1 S = 450.00"
+}
+
+test "a microgram that two weighings round up by needs a second bottle" {
+  plan = Plan {
+    project: "A microgram over",
+    materials: [ec],
+    catalog: [product("EC-100", 99.9, "100 g", 50)],
+    recipes: [made_from("A", "EC"), made_from("B", "EC")],
+    batch: [
+      Job { recipe: "A", amount: amount("50 g") },
+      Job { recipe: "B", amount: amount("49.9 g") },
+    ],
+  }
+
+  expect report(cost_batch(plan)) == """
+    Project: A microgram over
+
+    Mix A: 50.000000 g, for 50.000000 g after transfer losses
+    Ingredient  From    Purity %    Weigh g
+    EC          EC-100      99.9  50.050051
+    Total                         50.050051
+
+    Mix B: 49.900000 g, for 49.900000 g after transfer losses
+    Ingredient  From    Purity %    Weigh g
+    EC          EC-100      99.9  49.949950
+    Total                         49.949950
+
+    Consumed by the project
+    Item                Quantity   Cost
+    EC (EC-100)     100.000001 g  50.00
+    Total consumed                50.00
+
+    New bottles to order
+    Product           Needed g  On hand g  Bottles   Each    Cost
+    EC (EC-100)     100.000001   0.000000        2  50.00  100.00
+    Total to order                                         100.00
+
+    """
 }
 
 // Rule 2 in NOTES.md allows this. One L and one S hold exactly 1095 g when pure, but the first

@@ -1,5 +1,5 @@
 // Values and helpers that several modules' tests share.
-import ./costing { Job, Plan }
+import ./costing { Job, Plan, cost_batch }
 import ./mass { Content, Substance }
 import ./recipes { Recipe, Solute, Solvent }
 import ./supplies { Product }
@@ -81,6 +81,12 @@ pub fn solvent_plan(
   }
 
   plan
+}
+
+// Returns the message that a plan is refused with.
+pub fn refusal_text(plan: Plan) -> Text {
+  _ = cost_batch(plan) catch refusal { return "{refusal}" }
+  "none"
 }
 
 pub const example_plan: [u8] = embed "../examples/plan.json"

@@ -4,7 +4,9 @@ import ./costing { Job, Plan, cost_batch }
 import ./mass { Substance }
 import ./recipes { Recipe, Solute }
 import ./report { report }
-import ./samples { amount, example_plan, final, lp57, made_from, premix, product, solute }
+import ./samples {
+  amount, example_plan, final, lp57, made_from, premix, product, refusal_text, solute,
+}
 import ./supplies { Product }
 import ./units { Density }
 
@@ -21,11 +23,6 @@ fn Plan.add_lp30(edit self, density: Density?, bottle: Product) {
   @materials.push(Substance { ..premix("LP30", [("LiPF6", "1 M")]), density })
   @catalog.push(product("FEC-25", 99.9, "25 g", 120, material: "FEC"))
   @catalog.push(bottle)
-}
-
-fn refusal_of(plan: Plan) -> Text {
-  _ = cost_batch(plan) catch refusal { return "{refusal}" }
-  "none"
 }
 
 test "a 1 M stock is topped up to 1.2 M" {
@@ -135,7 +132,7 @@ test "a stock that brings too much is refused" {
     },
   ])
 
-  expect refusal_of(plan) == "the other ingredients of dilute already bring too much LiPF6"
+  expect refusal_text(plan) == "the other ingredients of dilute already bring too much LiPF6"
 }
 
 test "a premix in M with no density is refused" {
@@ -150,7 +147,7 @@ test "a premix in M with no density is refused" {
   ])
 
   plan.add_lp30(none, product("LP30-100", 99.9, "100 g", 220, material: "LP30"))
-  expect refusal_of(plan) == "LP30 has no density, so its volume can't be converted to mass"
+  expect refusal_text(plan) == "LP30 has no density, so its volume can't be converted to mass"
 }
 
 test "two finals are poured as stocks" {
@@ -278,6 +275,22 @@ test "a stock that no top-up needs isn't mixed or charged" {
     """
 }
 
+test "a stock with no room for solvent is refused even if no top-up needs it" {
+  plan = Plan {
+    project: "p",
+    materials: [Substance { name: "VC" }, Substance { name: "EC" }],
+    catalog: [product("VC", 100, "1 kg", 10, material: "VC"), product("EC", 100, "1 kg", 10)],
+    recipes: [
+      Recipe { ..made_from("fill", "stock"), additives: [final("VC", "10 wt%", from: "full")] },
+      Recipe { ..made_from("stock", "EC"), additives: [solute("VC", "10 wt%")] },
+      Recipe { ..made_from("full", "EC"), additives: [solute("VC", "100 wt%")] },
+    ],
+    batch: [Job { recipe: "fill", amount: amount("90 g") }],
+  }
+
+  expect refusal_text(plan) == "the salts and additives of full leave no room for solvent"
+}
+
 test "a stock that holds two finals is refused" {
   plan = lab("One stock for two finals", "25 mL", [
     Recipe {
@@ -296,7 +309,8 @@ test "a stock that holds two finals is refused" {
     },
   ])
 
-  expect refusal_of(plan) == "cell fill takes its VC from something that also holds its final LiPF6"
+  expect refusal_text(plan)
+    == "cell fill takes its VC from something that also holds its final LiPF6"
 }
 
 test "a final's purity reaches its material through stocks of stocks, and no other" {
