@@ -4,7 +4,8 @@ import ./report { report }
 import ./samples {
   amount, ec, emc, example_plan, lipf6, lp57, made_from, product, refusal_text, solute,
 }
-import ./units { Number }
+import ./units { Density, MolarMass, Number }
+import ./worlds { World }
 
 fn example() -> Plan { json.decode_strict<Plan>(example_plan) }
 
@@ -188,4 +189,22 @@ test "a recipe has room for solvent just if its figures leave some, whatever the
   } else {
     expect cost_additives(additives, "10 kg").mixes[0].portions.last()?.name == "EC"
   }
+}
+
+test "no plan's numbers make the library panic" (
+  world: World,
+  loss: TransferLoss,
+  size: Amount,
+  offered: Product,
+  added: Solute,
+  density: Density,
+  molar_mass: MolarMass,
+) {
+  var plan = Plan { ..world.plan(), transfer_loss: loss }
+  plan.batch[0].amount = size
+  plan.catalog.push(Product { ..offered, material: "salt" })
+  plan.recipes[0].additives.push(Solute { ..added, name: "salt" })
+  plan.materials[0].density = density
+  plan.materials[0].molar_mass = molar_mass
+  _ = cost_batch(plan) catch _ {}
 }

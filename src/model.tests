@@ -1,180 +1,16 @@
 // Compares whole batches with a slow model in floats, which calls none of the library's code.
 import random
-import ./costing { Costing, Job, Plan, cost_batch }
-import ./fees { DryBox, DryBoxCharge }
+import ./costing { Costing, Plan, cost_batch }
+import ./fees { DryBoxCharge }
 import ./losses { TransferLoss }
-import ./mass { Substance }
 import ./mixes { Mix }
-import ./recipes { Blend, Portion, Recipe, Solute, Solvent }
+import ./recipes { Portion, Solute }
 import ./refusal { Refusal }
 import ./report { report }
 import ./samples { amount, solute, solvent_plan }
 import ./supplies { Product }
-import ./units {
-  Amount, Count, Density, Grams, Measure, MolarMass, Money, Number, Purity, SignedGrams,
-  SignedMoney, hundred_percent,
-}
-
-// A small world, so that recipes often share materials, stock solutions and bottles.
-table Chemical | density: Number | molar_mass: Number {
-  salt         | 1.5             | 151.905
-  heavy        | 1.32            | 88.06
-  light        | 0.867           | 90.12
-}
-
-table Grade | purity: Purity {
-  crude     | 90
-  good      | 99
-  battery   | 99.99
-}
-
-table Dose  | text: Str {
-  molar     | "1.2 M"
-  molal     | "0.8 mol/kg"
-  by_mass   | "2 wt%"
-  by_volume | "5 vol%"
-}
-
-table Quantity | text: Str {
-  vial         | "5 g"
-  flask        | "40 mL"
-  jar          | "0.25 kg"
-  ampoule      | "0.1 mol"
-}
-
-table Assay | fee: Money {
-  water     | 18
-  impedance | 12.55
-  color     | 0
-}
-
-// A mix has no molar mass, so it's never measured in moles here.
-type StockDose = Dose where it is :by_mass | :by_volume
-type JobSize = Quantity where it is not :ampoule
-
-type Few = Int where 1 <= it <= 9
-type Magnitude = Int where 0 <= it <= 12
-
-data Offer {
-  chemical: Chemical,
-  grade: Grade,
-  bottle: Quantity,
-  price: u8,
-  on_hand: Quantity?,
-  is_marked: Bool = false,
-}
-
-// An ingredient's grade is its own required purity.
-data Design {
-  grade: Grade,
-  salt: (Chemical, Dose, Grade?),
-  additive: (Chemical, Dose, Grade?)?,
-  solvents: [(Chemical, Few, Grade?); 2],
-  blend_by: Measure,
-  magnitude: Magnitude,                  // Parts are counted in this power of ten.
-  stocks: [(Few, Grade?)?; 2],           // parts of the two recipes before this one
-  stock_salt: (u8, StockDose, Grade?)?,  // The number picks an earlier recipe.
-  stock_additive: (u8, StockDose, Grade?)?,
-  minutes: u8,
-}
-
-data World {
-  designs: [Design; 4],
-  offers: List<Offer>,
-  fallback: Grade,  // Every chemical is sold at this grade, so that most batches can be costed.
-  jobs: [(u8, JobSize, Map<Assay, u8>); 3],
-  loss_percent: Few?,
-  has_residue: Bool,
-  dry_box: (u16, u8)?,  // cents for an hour, and minutes of setup
-}
-
-fn Design.recipe(self, number: Int, has_dry_box: Bool) -> Recipe {
-  unit = Int(10).pow(@magnitude)
-  var solvents: Blend = @solvents.map(((chemical, parts, grade)) => {
-    Solvent { name: chemical.name, parts: Number(parts * unit), min_purity: grade?.purity }
-  })
-
-  for back, stock in @stocks {
-    if stock is some((parts, grade)) and back < number and @blend_by is not :moles {
-      name = "R{number - 1 - back}"
-      solvents.push(Solvent { name, parts: Number(parts * unit), min_purity: grade?.purity })
-    }
-  }
-
-  Recipe {
-    name: "R{number}",
-    min_purity: @grade.purity,
-    density: 1.25,
-    salts: dosed(@salt) + dosed_stock(@stock_salt, number),
-    additives: dosed(@additive) + dosed_stock(@stock_additive, number),
-    solvents,
-    blend_by: @blend_by,
-    dry_box_minutes: if has_dry_box { @minutes } else { 0 },
-  }
-}
-
-fn dosed(choice: (Chemical, Dose, Grade?)?) -> List<Solute> {
-  (chemical, dose, grade) = choice else return []
-  [Solute { ..solute(chemical.name, dose.text), min_purity: grade?.purity }]
-}
-
-fn dosed_stock(choice: (u8, StockDose, Grade?)?, earlier_recipes: Int) -> List<Solute> {
-  (number, dose, grade) = choice else return []
-  if earlier_recipes == 0 { return [] }
-  [Solute { ..solute("R{Int(number) % earlier_recipes}", dose.text), min_purity: grade?.purity }]
-}
-
-fn World.plan(self) -> Plan {
-  offers = @offers + Chemical.all.map(chemical => {
-    Offer { chemical, grade: @fallback, bottle: :vial, price: 50, on_hand: none }
-  })
-
-  Plan {
-    project: "model",
-    materials: Chemical.all.map(each => {
-      Substance { name: each.name, density: each.density, molar_mass: each.molar_mass }
-    }),
-    catalog: List.filled_by(offers.size, at => Product {
-      sku: "P{at}",
-      material: offers[at].chemical.name,
-      purity: offers[at].grade.purity,
-      bottle: amount(offers[at].bottle.text),
-      price: SignedMoney(offers[at].price),
-      on_hand: amount(offers[at].on_hand?.text else "0 g"),
-      use_first: offers[at].is_marked,
-    }),
-    recipes: List.filled_by(4, number => @designs[number].recipe(number, @dry_box is not none)),
-    batch: @jobs.map(((number, size, tests)) => Job {
-      recipe: "R{number % 4}",
-      amount: amount(size.text),
-      tests: Map.of_pairs(tests.map((assay, samples) => (assay.name, Count(samples)))),
-    }),
-    transfer_loss: TransferLoss {
-      percent: Number(@loss_percent else 0),
-      residue_grams: if @has_residue { 0.3 } else { 0 },
-    },
-    dry_box: @dry_box.map(((cents, setup_minutes)) => {
-      DryBox { hourly_rate: SignedMoney.units(cents), setup_minutes }
-    }),
-    test_fees: Map.of(Assay.all, assay => (assay.name, assay.fee)),
-  }
-}
-
-fn density(name: Str) -> F64 { F64(Chemical.from_name(name)?.density else 1.25) }
-
-fn molar_mass(name: Str) -> F64 {
-  F64(Chemical.from_name(name)?.molar_mass else panic("only a chemical is measured in moles"))
-}
-
-fn in_grams(size: Amount, name: Str) -> F64 {
-  F64(size.value) * match size.unit {
-    :gram => 1.0
-    :kilogram => 1000.0
-    :milliliter => density(name)
-    :mole => molar_mass(name)
-    else => panic("no Quantity has that unit")
-  }
-}
+import ./units { Grams, Measure, Number, Purity, SignedGrams, SignedMoney, hundred_percent }
+import ./worlds { Chemical, World, density, in_grams, molar_mass, product_in }
 
 // Returns the grams of a solute in a gram of mix, or for molality, in a gram of solvent.
 fn fraction(each: Solute) -> F64 {
@@ -241,10 +77,6 @@ fn Line.is_weighed(self) -> Bool { Chemical.from_name(@name) is not none }
 // The library rounds to a microgram at each step, and a stock solution passes that on.
 fn is_close(a: F64, b: F64) -> Bool { (a - b).abs() < 0.00002 }
 
-fn Plan.product(self, sku: Str) -> Product {
-  @catalog.first_where(product => product.sku == sku) else panic("not in the catalog")
-}
-
 fn Plan.suiting(self, line: Line) -> List<Product> {
   @catalog.filter(product => product.material == line.name and product.purity >= line.purity)
 }
@@ -271,8 +103,8 @@ fn check_weighings(plan: Plan, lines: [Line], costing: Costing) {
     draws = weighings[at].draws
     expect weighings[at].mix == line.mix
     expect weighings[at].portion.min_purity == line.purity
-    expect draws.all(draw => plan.suiting(line).has(plan.product(draw.sku)))
-    pure = draws.sum(draw => F64(draw.mass) * F64(plan.product(draw.sku).purity) / 100.0)
+    expect draws.all(draw => plan.suiting(line).has(product_in(plan, draw.sku)))
+    pure = draws.sum(draw => F64(draw.mass) * F64(product_in(plan, draw.sku).purity) / 100.0)
     expect is_close(pure, line.grams)
   }
 }
@@ -283,7 +115,7 @@ fn check_pure_parts(plan: Plan, costing: Costing) {
     weighings = costing.weighings.filter(weighing => weighing.mix == mix.name)
     draws = weighings.flat_map(weighing => weighing.draws)
     stocks = mix.portions.filter(portion => Chemical.from_name(portion.name) is none)
-    pure = draws.sum(draw => draw.mass.units * plan.product(draw.sku).purity.units)
+    pure = draws.sum(draw => draw.mass.units * product_in(plan, draw.sku).purity.units)
     poured = pure / hundred_percent + stocks.sum(portion => portion.mass.units)
     expect 0 <= poured - mix.demand.mass.units < weighings.size
   }
@@ -912,7 +744,7 @@ test "no order has a spare bottle, or saves one by using what's too impure" (see
     check_costs(plan, costing)
     for weighing in costing.weighings {
       required = weighing.portion.min_purity
-      expect weighing.draws.all(draw => plan.product(draw.sku).purity >= required)
+      expect weighing.draws.all(draw => product_in(plan, draw.sku).purity >= required)
     }
   }
 }
@@ -1015,7 +847,7 @@ test "following the sheets gives each mix its pure mass of a stock, and none run
         vessel.rounding += portion * stock.rounding / F64(mix.demand.mass)
         vessel.pure_grams += pure
       } else {
-        vessel.pure_grams += F64(weight) * F64(plan.product(words[1]).purity) / 100.0
+        vessel.pure_grams += F64(weight) * F64(product_in(plan, words[1]).purity) / 100.0
       }
     }
 
@@ -1069,22 +901,4 @@ test "the report prints every weight, makeup, charge and bottle of the costing" 
   } else {
     expect rows_of(order) == bottles + ["Total to order {costing.order_cost}"]
   }
-}
-
-test "no plan's numbers make the library panic" (
-  world: World,
-  loss: TransferLoss,
-  size: Amount,
-  product: Product,
-  added: Solute,
-  density: Density,
-  molar_mass: MolarMass,
-) {
-  var plan = Plan { ..world.plan(), transfer_loss: loss }
-  plan.batch[0].amount = size
-  plan.catalog.push(Product { ..product, material: "salt" })
-  plan.recipes[0].additives.push(Solute { ..added, name: "salt" })
-  plan.materials[0].density = density
-  plan.materials[0].molar_mass = molar_mass
-  _ = cost_batch(plan) catch _ {}
 }
