@@ -5,11 +5,10 @@ import ./fees { DryBoxCharge }
 import ./losses { TransferLoss }
 import ./mixes { Mix }
 import ./recipes { Portion, Solute }
-import ./refusal { Refusal }
 import ./report { report }
-import ./samples { amount, solute, solvent_plan }
+import ./samples { amount, solvent_plan }
 import ./supplies { Product }
-import ./units { Grams, Measure, Number, Purity, SignedGrams, SignedMoney, hundred_percent }
+import ./units { Grams, Number, Purity, SignedGrams, SignedMoney, hundred_percent }
 import ./worlds { Chemical, World, density, in_grams, molar_mass, product_in }
 
 // Returns the grams of a solute in a gram of mix, or for molality, in a gram of solvent.
@@ -23,10 +22,10 @@ fn fraction(each: Solute) -> F64 {
   }
 }
 
-data Line { mix: Text, name: Text, grams: F64, purity: Purity }
+pub data Line { mix: Text, name: Text, grams: F64, purity: Purity }
 
 // Returns every ingredient of every mix. A job is a line too, with no mix.
-fn expand(plan: Plan) -> List<Line> {
+pub fn expand(plan: Plan) -> List<Line> {
   var lines = plan.batch.map(job => {
     Line { mix: "", name: job.recipe, grams: in_grams(job.amount, job.recipe), purity: 1.000001 }
   })
@@ -77,8 +76,8 @@ fn Line.is_weighed(self) -> Bool { Chemical.from_name(@name) is not none }
 // The library rounds to a microgram at each step, and a stock solution passes that on.
 fn is_close(a: F64, b: F64) -> Bool { (a - b).abs() < 0.00002 }
 
-fn Plan.suiting(self, line: Line) -> List<Product> {
-  @catalog.filter(product => product.material == line.name and product.purity >= line.purity)
+pub fn suiting(plan: Plan, line: Line) -> List<Product> {
+  plan.catalog.filter(product => product.material == line.name and product.purity >= line.purity)
 }
 
 // Each recipe that's drawn on is mixed once, after its stock solutions, and covers every transfer.
@@ -103,7 +102,7 @@ fn check_weighings(plan: Plan, lines: [Line], costing: Costing) {
     draws = weighings[at].draws
     expect weighings[at].mix == line.mix
     expect weighings[at].portion.min_purity == line.purity
-    expect draws.all(draw => plan.suiting(line).has(product_in(plan, draw.sku)))
+    expect draws.all(draw => suiting(plan, line).has(product_in(plan, draw.sku)))
     pure = draws.sum(draw => F64(draw.mass) * F64(product_in(plan, draw.sku).purity) / 100.0)
     expect is_close(pure, line.grams)
   }
@@ -175,7 +174,7 @@ fn check_shelf_comes_first(plan: Plan, lines: [Line], costing: Costing) {
     own = lines.filter(line => line.name == usage.material)
     expect own.any(line => {
       needed = own.filter(other => other.purity >= line.purity).sum(other => other.grams)
-      on_hand = plan.suiting(line).sum(product => {
+      on_hand = suiting(plan, line).sum(product => {
         in_grams(product.on_hand, line.name) * F64(product.purity) / 100.0
       })
 
@@ -270,7 +269,7 @@ test "a batch agrees with the model" (world: World) {
   costing = cost_batch(plan) catch refusal {
     :not_pure_enough(name, purity) = refusal else panic("refused: {refusal}")
     expect lines.any(
-      line => line.name == name and line.purity == purity and plan.suiting(line).is_empty()
+      line => line.name == name and line.purity == purity and suiting(plan, line).is_empty()
     )
     return
   }
@@ -284,116 +283,6 @@ test "a batch agrees with the model" (world: World) {
   check_shelf_comes_first(plan, lines, costing)
   check_marked_stock_is_used(plan, costing)
   check_no_bottle_is_spare(plan, costing)
-}
-
-type RecipeNumber = Int where 0 <= it < 4
-
-// A way for a plan to lack a property. A mix never has a molar mass.
-type Omission =
-  | density(Chemical)
-  | molar_mass(Chemical)
-  | mix_density(RecipeNumber)
-  | blend_by_moles(RecipeNumber)
-  | solutes_by_moles(RecipeNumber)
-  | job_by_moles
-
-fn Plan.omit(edit self, omission: Omission) {
-  match omission {
-    :density(chemical) => @materials[Int(chemical)].density = none
-    :molar_mass(chemical) => @materials[Int(chemical)].molar_mass = none
-    :mix_density(number) => @recipes[number].density = none
-    :blend_by_moles(number) => @recipes[number].blend_by = :moles
-    :solutes_by_moles(number) => for edit each in @recipes[number].additives {
-      each.concentration = solute(each.name, "0.1 mol/kg").concentration
-    }
-    :job_by_moles => @batch[1].amount = amount("0.1 mol")
-  }
-}
-
-// Returns the refusal for each of these conversions that the plan lacks a property for.
-fn Plan.gaps(self, conversions: [(Text, Measure)]) -> List<Refusal> {
-  conversions.filter_map(((name, measure)) => {
-    material = @materials.first_where(each => each.name == name)
-    recipe = @recipes.first_where(each => each.name == name)
-    match measure {
-      :volume if (material?.density else recipe?.density) is none => Refusal.no_density(name)
-      :moles if material?.molar_mass is none => Refusal.no_molar_mass(name)
-      else => none
-    }
-  })
-}
-
-fn conversions_for_mixing(plan: Plan, lines: [Line]) -> List<(Text, Measure)> {
-  var conversions = plan.batch.map(job => (job.recipe, job.amount.unit.measure))
-  for recipe in plan.recipes.filter(recipe => lines.any(line => line.name == recipe.name)) {
-    for each in recipe.solvents { conversions.push((each.name, recipe.blend_by)) }
-    for each in recipe.salts + recipe.additives {
-      conversions.append(match each.concentration.scale {
-        :molar => [(each.name, :moles), (recipe.name, :volume)]
-        :molal => [(each.name, :moles)]
-        :mass_percent => []
-        :volume_percent => [(each.name, :volume), (recipe.name, :volume)]
-      })
-    }
-  }
-
-  conversions
-}
-
-fn conversions_for_buying(plan: Plan, lines: [Line]) -> List<(Text, Measure)> {
-  lines.flat_map(line => plan.suiting(line)).flat_map(product => {
-    [product.bottle, product.on_hand].map(size => (product.material, size.unit.measure))
-  })
-}
-
-fn refusal_of(plan: Plan) -> Refusal? {
-  _ = cost_batch(plan) catch refusal { return refusal }
-  none
-}
-
-type Omissions = List<Omission> where 1 <= it.size <= 3
-
-test "a missing property is refused by name if it's needed, and otherwise only costs an M" (
-  world: World,
-  omissions: Omissions,
-) {
-  complete = world.plan()
-  lines = expand(complete)
-  var plan = copy complete
-  for omission in omissions { plan.omit(omission) }
-
-  mixing_gaps = plan.gaps(conversions_for_mixing(plan, lines))
-  if not mixing_gaps.is_empty() {
-    expect refusal_of(plan) is some(refusal) and mixing_gaps.has(refusal)
-    return
-  }
-
-  // This has the plan's measures, and every property.
-  var restored = Plan { ..plan, materials: complete.materials }
-  for number, edit recipe in restored.recipes { recipe.density = complete.recipes[number].density }
-
-  // Materials are bought one at a time, so another may be refused for its purity first.
-  buying_gaps = plan.gaps(conversions_for_buying(plan, lines))
-  if not buying_gaps.is_empty() {
-    expect refusal_of(plan) is some(refusal)
-      and (buying_gaps.has(refusal) or refusal == refusal_of(restored))
-    return
-  }
-
-  expect refusal_of(plan) == refusal_of(restored)
-  costing = cost_batch(restored) catch :not_pure_enough(_, _) { return }
-  expect cost_batch(plan) == with_dashes(costing, plan)
-}
-
-// Takes out each M of a makeup that this plan lacks a property for.
-fn with_dashes(take costing: Costing, plan: Plan) -> Costing {
-  for edit mix in costing.mixes {
-    for edit row in mix.makeup {
-      if not plan.gaps([(mix.name, :volume), (row.name, :moles)]).is_empty() { row.molar = none }
-    }
-  }
-
-  costing
 }
 
 // One material in bottles of many sizes, where the larger ones tend to be cheaper by the gram.
@@ -549,10 +438,10 @@ fn weigh_at_first(catalog: [Product], portions: [Portion]) -> Masses {
   var masses: Masses = portions.map(_ => List.filled(catalog.size, 0))
   for turn in strictest_first(portions) {
     required = portions[turn].min_purity
-    suiting = cheapest_first(catalog).filter(at => catalog[at].purity >= required)
+    usable = cheapest_first(catalog).filter(at => catalog[at].purity >= required)
     var missing = portions[turn].mass.units * hundred_percent
     for source in [Source.marked_shelf, Source.shelf_and_order] {
-      for at in suiting {
+      for at in usable {
         used = used_of(masses, at)
         left = source.stock(catalog[at], bottles_for(catalog[at], used)) - used
         if missing <= 0 or left <= 0 { continue }
@@ -565,7 +454,7 @@ fn weigh_at_first(catalog: [Product], portions: [Portion]) -> Masses {
     if missing <= 0 { continue }
     later = portions[turn + 1..].filter(other => other.min_purity == required)
     wanted = missing + later.sum(other => other.mass.units) * hundred_percent
-    best = suiting.min_by(at => wanted.ceil_div(pure_bottle(catalog[at])) * catalog[at].price.units)
+    best = usable.min_by(at => wanted.ceil_div(pure_bottle(catalog[at])) * catalog[at].price.units)
       else panic("the first product is pure")
     masses[turn][best] += missing.ceil_div(catalog[best].purity.units)
   }
