@@ -1,6 +1,9 @@
 // Compares whole batches with a slow model in floats, which calls none of the library's code.
 import random
 import ./costing { Costing, Plan, cost_batch }
+import ./order_checks {
+  check_costs, check_marked_stock_is_used, check_no_bottle_is_spare, holds, holds_all, stock_of,
+}
 import ./recipes { Portion, Solute }
 import ./samples { amount, solvent_plan }
 import ./supplies { Product }
@@ -116,27 +119,6 @@ fn check_pure_parts(plan: Plan, costing: Costing) {
   }
 }
 
-fn check_costs(plan: Plan, costing: Costing) {
-  draws = costing.weighings.flat_map(weighing => weighing.draws)
-  var order_cents = 0
-  for product in plan.catalog {
-    used = F64(draws.filter(draw => draw.sku == product.sku).sum(draw => draw.mass.units)) / 1e6
-    usages = costing.usages.filter(usage => usage.sku == product.sku)
-    expect usages.size == if used > 0.0 { 1 } else { 0 }
-    usage = usages.first() else continue
-
-    bottle = in_grams(product.bottle, product.material)
-    shortfall = used - in_grams(product.on_hand, product.material)
-    var bottles = 0
-    while F64(bottles) * bottle < shortfall - 1e-9 { bottles += 1 }
-    expect usage.bottles_to_order == bottles
-    expect (F64(usage.consumed_cost) - F64(product.price) * used / bottle).abs() < 0.005000001
-    order_cents += bottles * product.price.units
-  }
-
-  expect costing.order_cost.units == order_cents
-}
-
 // The dry box is charged once for each recipe that's drawn on, and a test for each sample.
 fn check_fees(world: World, transfers: [Line], costing: Costing) {
   var minutes = 0, dry_box_cents = 0
@@ -176,85 +158,6 @@ fn check_shelf_comes_first(plan: Plan, lines: [Line], costing: Costing) {
 
       needed > on_hand or is_close(needed, on_hand)
     })
-  }
-}
-
-// A product's stock, with this many new bottles, in micrograms.
-fn stock_of(product: Product, bottles: Int) -> Int {
-  grams = in_grams(product.on_hand, product.material)
-    + F64(bottles) * in_grams(product.bottle, product.material)
-  (grams * 1e6).round().to_int() else panic("a stock is small")
-}
-
-// Returns the purities at which the shelf and this order can't supply every weighing, with `slack`
-// micrograms over for each. Those are the ones at which the products that meet it hold too little
-// for all the portions that require as much or more.
-fn shortages(
-  plan: Plan,
-  costing: Costing,
-  order: Map<Text, Int>,
-  material: Str,
-  slack: Int,
-) -> List<Purity> {
-  portions = costing.weighings.map(each => each.portion).filter(each => each.name == material)
-  portions.filter_map(portion => {
-    needed = portions
-      .filter(other => other.min_purity >= portion.min_purity)
-      .sum(other => (other.mass.units + slack) * hundred_percent)
-    held = plan.catalog
-      .filter(product => product.material == material and product.purity >= portion.min_purity)
-      .sum(product => stock_of(product, order.get(product.sku) else 0) * product.purity.units)
-    if held < needed { portion.min_purity } else { none }
-  })
-}
-
-// The order covers the batch, and without any one bottle it doesn't, however the rest is shared.
-// What runs short has to be something that the bottle could have gone to.
-fn check_no_bottle_is_spare(plan: Plan, costing: Costing) {
-  // Weighing up for purity rounds to the next microgram, which a bottle may be needed for.
-  rounding = if plan.catalog.all(product => product.purity == 100) { 0 } else { 1 }
-  order = Map.of(costing.usages, usage => (usage.sku, usage.bottles_to_order))
-  for material in plan.materials {
-    expect shortages(plan, costing, order, material.name, 0).is_empty()
-  }
-
-  for usage in costing.usages.filter(usage => usage.bottles_to_order > 0) {
-    var struck = copy order
-    struck[usage.sku] = usage.bottles_to_order - 1
-    expect shortages(plan, costing, struck, usage.material, rounding)
-      .any(purity => purity <= usage.purity)
-  }
-}
-
-// No sharing could use more marked stock than this pure mass. At any purity, the portions that
-// require it or more can't use more than the marked stock that meets it, and the others can't use
-// more than they need. The least of those limits can be reached.
-fn most_marked_usable(marked: [Product], portions: [Portion]) -> Int {
-  limits = portions.map(portion => {
-    marked
-        .filter(product => product.purity >= portion.min_purity)
-        .sum(product => stock_of(product, 0) * product.purity.units)
-      + portions
-        .filter(other => other.min_purity < portion.min_purity)
-        .sum(other => other.mass.units * hundred_percent)
-  })
-
-  all_needed = portions.sum(portion => portion.mass.units * hundred_percent)
-  min(all_needed, limits.min() else all_needed)
-}
-
-// The batch uses as much marked stock as any sharing could.
-fn check_marked_stock_is_used(plan: Plan, costing: Costing) {
-  for material in plan.materials {
-    marked = plan.catalog.filter(each => each.material == material.name and each.use_first)
-    weighings = costing.weighings.filter(each => each.portion.name == material.name)
-    draws = weighings.flat_map(weighing => weighing.draws)
-    from_shelf = marked.sum(product => {
-      used = draws.filter(draw => draw.sku == product.sku).sum(draw => draw.mass.units)
-      min(used, stock_of(product, 0)) * product.purity.units
-    })
-
-    expect from_shelf >= most_marked_usable(marked, weighings.map(each => each.portion))
   }
 }
 
@@ -517,7 +420,7 @@ fn orders_under(
 ) -> List<List<Int>> {
   var order = start + List.filled(catalog.size - start.size, 0)
   if start.size == catalog.size {
-    return if holds_all(catalog, order, portions, 0) { [order] } else { [] }
+    return if holds_all(catalog, order, portions) { [order] } else { [] }
   }
 
   var orders = List<List<Int>>()
@@ -529,31 +432,6 @@ fn orders_under(
   }
 
   orders
-}
-
-// The products of this purity or more hold the portions that require it, with `slack` micrograms
-// over for each.
-fn holds(
-  catalog: [Product],
-  order: [Int],
-  portions: [Portion],
-  purity: Purity,
-  slack: Int,
-) -> Bool {
-  var over = 0
-  for at, product in catalog {
-    if product.purity >= purity { over += stock_of(product, order[at]) * product.purity.units }
-  }
-
-  for portion in portions {
-    if portion.min_purity >= purity { over -= (portion.mass.units + slack) * hundred_percent }
-  }
-
-  over >= 0
-}
-
-fn holds_all(catalog: [Product], order: [Int], portions: [Portion], slack: Int) -> Bool {
-  portions.all(portion => holds(catalog, order, portions, portion.min_purity, slack))
 }
 
 // A plan that takes so few bottles that every order can be tried. Its masses are in grams or in
