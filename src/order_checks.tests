@@ -34,6 +34,10 @@ pub fn stock_of(product: Product, bottles: Int) -> Int {
   (grams * 1e6).round().to_int() else panic("a stock is small")
 }
 
+pub fn pure_bottle(product: Product) -> Int {
+  (stock_of(product, 1) - stock_of(product, 0)) * product.purity.units
+}
+
 // The products of this purity or more hold the portions that require it, with `slack` micrograms
 // over for each. The products and the portions are those of one material.
 pub fn holds(
