@@ -7,9 +7,8 @@ import ./draws {
 import ./mass { Conversion, Substance, blamed_by, micrograms_in }
 import ./recipes { Portion }
 import ./refusal { Refusal }
-import ./spares {
-  are_strictest_first, each_bottle_is_needed, pure_needed, pure_order, pure_shelf, pure_within,
-}
+import ./sharing { are_strictest_first, pure_needed, pure_within }
+import ./spares { each_bottle_is_needed, pure_order, pure_shelf }
 import ./supplies { Product, Supply, Usage, are_ranked, is_charged_right, is_ordered_right, rank }
 import ./units { Purity }
 

@@ -4,7 +4,7 @@
 // with those that suit the strictest portions first. As elsewhere, a pure mass is counted in
 // micrograms times a Purity's units.
 import ./recipes { Portion }
-import ./spares { are_strictest_first, supplies_all }
+import ./sharing { are_strictest_first, supplies_all }
 import ./supplies { Supply }
 import ./units { hundred_percent }
 

@@ -6,9 +6,9 @@ import ./mass { add_grams, blamed_by }
 import ./picking { is_marked_taken_first, is_taken_purely, pick, pure_part }
 import ./recipes { Portion }
 import ./refusal { Refusal }
+import ./sharing { Share, Sharing, are_strictest_first, make_up_all, mass_taken, masses_of }
 import ./spares {
-  Share, Sharing, are_strictest_first, has_no_spare, make_up_all, mass_taken, masses_of,
-  needed_bottles_stay_needed, order_for, order_of, share_order, share_without_spares,
+  has_no_spare, needed_bottles_stay_needed, order_for, order_of, share_order, share_without_spares,
   spares_ignore_use,
 }
 import ./supplies { Product, Supply, are_same_stock, has_no_marked_left }
