@@ -137,9 +137,9 @@ pub fn lots_of(supplies: [Supply]) -> List<Lot> {
 }
 
 // What's left of a lot.
-data Stock { rank: Int, supply: Int, micrograms: i128 }
+data Remainder { rank: Int, supply: Int, micrograms: i128 }
 
-fn is_used_before(a: Stock, b: Stock) -> Bool { a.rank < b.rank }
+fn is_used_before(a: Remainder, b: Remainder) -> Bool { a.rank < b.rank }
 
 // Shares out the shelf and `order`. Whatever suits a portion suits all the later ones, so it
 // doesn't matter to them which lots it takes. If they run out, it starts afresh with the cruder
@@ -157,7 +157,7 @@ pub fn share_out(supplies: [Supply], lots: [Lot], order: [Int], portions: [Porti
     falls_short(supplies, order, portions, portions[result.start - 1].min_purity)
   }
 
-  var usable = Heap<Stock>(), next = 0
+  var usable = Heap<Remainder>(), next = 0
   var start = 0, shares = List<List<Share>>()
   spec var first_lot = 0
   for turn, portion in portions {
@@ -168,10 +168,10 @@ pub fn share_out(supplies: [Supply], lots: [Lot], order: [Int], portions: [Porti
         and are_cruder(supplies, lots[first_lot..], portions[start - 1].min_purity)
     }
 
-    invariant every stock in usable.items() {
-      stock.micrograms >= 0
+    invariant every remainder in usable.items() {
+      remainder.micrograms >= 0
         and turn > 0
-        and meets(supplies, stock.supply, portions[turn - 1].min_purity)
+        and meets(supplies, remainder.supply, portions[turn - 1].min_purity)
     }
 
     invariant pure_in_lots(supplies, order, lots[..next])
@@ -201,7 +201,7 @@ pub fn share_out(supplies: [Supply], lots: [Lot], order: [Int], portions: [Porti
       }
 
       prove micrograms == lot_mass(supplies, order, lot) and micrograms >= 0
-      usable.push(Stock { rank: lot.rank, supply: lot.supply, micrograms }, is_used_before)
+      usable.push(Remainder { rank: lot.rank, supply: lot.supply, micrograms }, is_used_before)
       next += 1
     }
 
@@ -223,11 +223,18 @@ pub fn share_out(supplies: [Supply], lots: [Lot], order: [Int], portions: [Porti
   Sharing { start, shares }
 }
 
-fn take_portion(edit usable: Heap<Stock>, supplies: [Supply], portion: Portion) -> List<Share>? {
-  proved require every stock in usable.items() { meets(supplies, stock.supply, portion.min_purity) }
-  claim every stock in usable.items() { meets(supplies, stock.supply, portion.min_purity) }
-  proved require every stock in usable.items() { stock.micrograms >= 0 }
-  claim every stock in usable.items() { stock.micrograms >= 0 }
+fn take_portion(
+  edit usable: Heap<Remainder>,
+  supplies: [Supply],
+  portion: Portion,
+) -> List<Share>? {
+  proved require every remainder in usable.items() {
+    meets(supplies, remainder.supply, portion.min_purity)
+  }
+
+  claim every remainder in usable.items() { meets(supplies, remainder.supply, portion.min_purity) }
+  proved require every remainder in usable.items() { remainder.micrograms >= 0 }
+  claim every remainder in usable.items() { remainder.micrograms >= 0 }
   claim if result is some(shares) { make_up(supplies, portion, shares) }
   claim if result is some(shares) {
     are_taken_from(supplies, (old usable).items(), shares, usable.items())
@@ -242,32 +249,38 @@ fn take_portion(edit usable: Heap<Stock>, supplies: [Supply], portion: Portion) 
   var missing = i128(portion.mass.units) * hundred_percent
   var shares = List<Share>()
   while missing > 0 {
-    invariant every stock in usable.items() { meets(supplies, stock.supply, portion.min_purity) }
+    invariant every remainder in usable.items() {
+      meets(supplies, remainder.supply, portion.min_purity)
+    }
+
     invariant are_pure_enough(supplies, portion, shares) and missing > -hundred_percent
     invariant missing == portion.mass.units * hundred_percent - pure_sum(supplies, shares)
 
-    invariant every stock in usable.items() { stock.micrograms >= 0 }
+    invariant every remainder in usable.items() { remainder.micrograms >= 0 }
     invariant are_taken_from(supplies, (old usable).items(), shares, usable.items())
 
     spec before = usable.items()
-    stock = try usable.pop(is_used_before)
+    remainder = try usable.pop(is_used_before)
     prove every at in 0..supplies.size {
-      mass_left(before, at) == mass_left(usable.items(), at) + mass_left([stock], at)
+      mass_left(before, at) == mass_left(usable.items(), at) + mass_left([remainder], at)
     }
 
     spec popped = usable.items()
-    purity = supplies[stock.supply].product.purity.units
-    micrograms = min(stock.micrograms, missing.div_round(purity, :ceiling) else never)
-    shares.push(Share { supply: stock.supply, micrograms })
+    purity = supplies[remainder.supply].product.purity.units
+    micrograms = min(remainder.micrograms, missing.div_round(purity, :ceiling) else never)
+    shares.push(Share { supply: remainder.supply, micrograms })
     missing -= micrograms * purity
-    if micrograms < stock.micrograms {
-      usable.push(Stock { ..stock, micrograms: stock.micrograms - micrograms }, is_used_before)
+    if micrograms < remainder.micrograms {
+      usable.push(
+        Remainder { ..remainder, micrograms: remainder.micrograms - micrograms },
+        is_used_before,
+      )
     }
 
     prove every at in 0..supplies.size {
       mass_left(usable.items(), at)
         == mass_left(popped, at)
-          + if at == stock.supply { stock.micrograms - micrograms } else { 0 }
+          + if at == remainder.supply { remainder.micrograms - micrograms } else { 0 }
     }
   }
 

@@ -63,20 +63,20 @@ spec fn pure_enough_in_lots(
   })
 }
 
-spec fn mass_left(stocks: [Stock], at: Int) -> Int {
-  stocks.sum(stock => if stock.supply == at { stock.micrograms } else { 0 })
+spec fn mass_left(remainders: [Remainder], at: Int) -> Int {
+  remainders.sum(remainder => if remainder.supply == at { remainder.micrograms } else { 0 })
 }
 
-spec fn pure_left(supplies: [Supply], stocks: [Stock]) -> Int {
-  stocks.sum(stock => stock.micrograms * purity_of(supplies, stock.supply))
+spec fn pure_left(supplies: [Supply], remainders: [Remainder]) -> Int {
+  remainders.sum(remainder => remainder.micrograms * purity_of(supplies, remainder.supply))
 }
 
-// The shares are all that has gone from the stocks.
+// The shares are all that has gone from the remainders.
 spec fn are_taken_from(
   supplies: [Supply],
-  before: [Stock],
+  before: [Remainder],
   shares: [Share],
-  after: [Stock],
+  after: [Remainder],
 ) -> Bool {
   pure_left(supplies, before) == pure_sum(supplies, shares) + pure_left(supplies, after)
     and every at in 0..supplies.size {
