@@ -8,7 +8,7 @@ import ./recipes { Portion }
 import ./refusal { Refusal }
 import ./sharing { Share, Sharing, are_strictest_first, make_up_all, mass_taken, masses_of }
 import ./spares {
-  has_no_spare, needed_bottles_stay_needed, order_for, order_of, share_order, share_without_spares,
+  has_no_spare, needed_bottles_stay_needed, order_for, order_of, order_so_far, share_without_spares,
   spares_ignore_use,
 }
 import ./supplies { Product, Supply, are_same_stock, has_no_marked_left }
@@ -100,14 +100,22 @@ pub fn weigh(edit supplies: List<Supply>, portions: [Portion]) -> List<List<Draw
 
   var draws = weigh_ordering_as_needed(edit supplies, portions)
 
-  // A bottle that a later portion ordered can leave an earlier one spare.
-  if share_without_spares(supplies, portions) is some(sharing) {
+  // A bottle that a later portion ordered can leave an earlier one spare. This order wasn't made by
+  // the rule for sharing, so if the strictest portions all but empty their bottles, rounding can
+  // make it run out by that rule. Those portions then keep their weighings.
+  if share_without_spares(supplies, order_so_far(supplies), portions) is some(sharing) {
     draws = weigh_again(edit supplies, portions, draws, sharing)
   }
 
-  // That order is made one shortfall at a time, so another may be cheaper.
+  // That order is made one shortfall at a time, so another may be cheaper. The search only takes an
+  // order that supplies every portion by the rule for sharing, so this one can't run out.
   if cheaper_order(supplies, portions) is some(order) {
-    sharing = share_order(supplies, order, portions)
+    sharing = share_without_spares(supplies, order, portions)
+      else panic("a cheaper order differs from the first")
+    if sharing.start > 0 {
+      panic("an order still supplies the portions without its spare bottles")
+    }
+
     draws = weigh_again(edit supplies, portions, draws, sharing)
   }
 

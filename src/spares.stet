@@ -59,25 +59,27 @@ spec fn is_within(order: [Int], larger: [Int]) -> Bool {
   order.size == larger.size and every at, bottles in order { 0 <= bottles <= larger[at] }
 }
 
-// Returns how to weigh the portions again, or none if no bottle is spare in the order that
-// `supplies` need so far. If the strictest portions all but empty their bottles, rounding can make
-// even that order run out. Those portions then get no shares, and are to keep their weighings.
-pub fn share_without_spares(supplies: [Supply], portions: [Portion]) -> Sharing? {
+// Takes the spare bottles out of `whole`, and returns how to weigh the portions from the rest. It's
+// none if that's just the order which `supplies` need so far, whose weighings then stand.
+pub fn share_without_spares(supplies: [Supply], whole: [Int], portions: [Portion]) -> Sharing? {
   proved require are_strictest_first(portions)
+  require whole.size == supplies.size and whole.all(bottles => bottles >= 0)
   claim if result is some(sharing) { sharing.is_of(supplies, portions) }
   claim match result {
     none => has_no_spare(supplies, order_of(supplies), portions)
     some(sharing) => has_no_spare(supplies, order_for(supplies, portions, sharing), portions)
   }
 
-  first_order = supplies.map(supply => supply.bottles_to_order())
+  so_far = order_so_far(supplies)
   lots = lots_of(supplies)
-  order = without_spares(supplies, lots, first_order, portions)
-  prove first_order == order_of(supplies) and has_no_spare(supplies, order, portions)
-  if order == first_order { return none }
+  order = without_spares(supplies, lots, whole, portions)
+  prove so_far == order_of(supplies) and has_no_spare(supplies, order, portions)
+  if order == so_far { return none }
+
+  // Portions that get no shares are to keep their weighings, so their bottles have to stay.
   sharing = share_out(supplies, lots, order, portions)
   for at, supply in supplies {
-    if sharing.ran_out_of(supply.product.purity, portions) and order[at] < first_order[at] {
+    if sharing.ran_out_of(supply.product.purity, portions) and order[at] < so_far[at] {
       panic("a product only loses a bottle if it doesn't then run out")
     }
   }
@@ -91,28 +93,8 @@ pub fn share_without_spares(supplies: [Supply], portions: [Portion]) -> Sharing?
   sharing
 }
 
-// Returns the portions' shares of the shelf and an order that supplies them, less any spare
-// bottles.
-pub fn share_order(supplies: [Supply], order: [Int], portions: [Portion]) -> Sharing {
-  proved require are_strictest_first(portions)
-  require order.size == supplies.size and order.all(bottles => bottles >= 0)
-  claim result.is_of(supplies, portions)
-  claim has_no_spare(supplies, order_for(supplies, portions, result), portions)
-
-  lots = lots_of(supplies)
-  needed = without_spares(supplies, lots, order, portions)
-  sharing = share_out(supplies, lots, needed, portions)
-  if sharing.start > 0 {
-    panic("an order still supplies the portions without its spare bottles")
-  }
-
-  proof needed_bottles_stay_needed(
-    supplies,
-    order_for(supplies, portions, sharing),
-    needed,
-    portions,
-  )
-  sharing
+pub fn order_so_far(supplies: [Supply]) -> List<Int> {
+  supplies.map(supply => supply.bottles_to_order())
 }
 
 fn without_spares(supplies: [Supply], lots: [Lot], whole: [Int], portions: [Portion]) -> List<Int> {
