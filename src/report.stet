@@ -13,9 +13,9 @@ pub fn report(costing: Costing) -> Text {
   pours = costing.pours.group_by(pour => pour.mix)
   var sections: List<Text> = ["Project: {replace_control_chars(costing.project)}\n"]
   for mix in costing.mixes {
-    own = weighings.get(mix.name) else []
-    sections.push(weigh_sheet(mix, own, pours.get(mix.name) else []))
-    if pours_a_mixture(mix, own) { sections.push(makeup(mix)) }
+    lines = lines_of(mix, weighings.get(mix.name) else [], pours.get(mix.name) else [])
+    sections.push(weigh_sheet(mix, lines))
+    if pours_a_mixture(mix, lines) { sections.push(makeup(mix)) }
   }
 
   sections.push(charges(costing))
@@ -23,22 +23,38 @@ pub fn report(costing: Costing) -> Text {
   sections.join("\n")
 }
 
-// `weighings` and `pours` are those of this mix. Between them, they follow its portions.
-fn weigh_sheet(mix: Mix, weighings: [Weighing], pours: [Pour]) -> Text {
+// How one portion gets into its mix: from bottles, or from a stock solution.
+type Line = weighed(read Weighing) | poured(read Pour)
+
+// Merges a mix's weighings and its pours, each of which is in the order of its portions.
+fn lines_of(mix: Mix, weighings: [Weighing], pours: [Pour]) -> List<Line> {
+  var lines = List<Line>(), next_weighing = 0, next_pour = 0
+  for portion in mix.portions {
+    if pours.get(next_pour) is some(pour) and pour.portion == portion {
+      lines.push(:poured(pour))
+      next_pour += 1
+    } else {
+      lines.push(:weighed(weighings[next_weighing]))
+      next_weighing += 1
+    }
+  }
+
+  lines
+}
+
+fn weigh_sheet(mix: Mix, lines: [Line]) -> Text {
   var rows: List<List<Text>> = [["Ingredient", "From", "Purity %", "Weigh g"]]
-  var next = 0
   var total: i128 = 0  // in micrograms, since weights that each fit in Grams may not together
-  for at, portion in mix.portions {
-    if weighings.get(next) is some(weighing) and weighing.portion == portion {
-      next += 1
-      for draw in weighing.draws {
-        rows.push([portion.name, draw.sku, brief(draw.purity), "{draw.mass}"])
+  for line in lines {
+    match line {
+      :weighed(weighing) => for draw in weighing.draws {
+        rows.push([weighing.portion.name, draw.sku, brief(draw.purity), "{draw.mass}"])
         total += draw.mass.units
       }
-    } else {
-      mass = pours[at - next].mass
-      rows.push([portion.name, "stock solution", "", "{mass}"])
-      total += mass.units
+      :poured(pour) => {
+        rows.push([pour.portion.name, "stock solution", "", "{pour.mass}"])
+        total += pour.mass.units
+      }
     }
   }
 
@@ -49,9 +65,9 @@ fn weigh_sheet(mix: Mix, weighings: [Weighing], pours: [Pour]) -> Text {
     + format_table(rows, [:left, :left, :right, :right])
 }
 
-// A stock solution has no weighing, and a premix has no row under its own name in the makeup.
-fn pours_a_mixture(mix: Mix, weighings: [Weighing]) -> Bool {
-  if weighings.size < mix.portions.size { return true }
+// Tests for a stock solution, or for a premix, which has no row under its own name in the makeup.
+fn pours_a_mixture(mix: Mix, lines: [Line]) -> Bool {
+  if lines.any(line => line is :poured(_)) { return true }
   listed = Set.of(mix.makeup.map(row => row.name))
   mix.portions.any(portion => not listed.has(portion.name))
 }
