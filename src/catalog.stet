@@ -63,10 +63,11 @@ pub fn Catalog.new(materials: [Substance], products: [Product]) -> Catalog {
   Catalog { by_material, materials: proof_only(materials), products: proof_only(products) }
 }
 
-// A portion of a material, and the mix that it's for.
+// A portion, and the mix that it's for. It's met by a Weighing if it's of a material, and by a Pour
+// if it's of a stock solution.
 pub data Need { mix: Text, portion: Portion }
 
-// How a need is met. It has several draws if one product runs out.
+// How a need for a material is met. It has several draws if one product runs out.
 pub data Weighing { mix: Text, portion: Portion, draws: List<Draw> }
 
 pub spec fn is_pure_enough(weighing: Weighing) -> Bool {
@@ -212,6 +213,7 @@ pub spec fn uses_marked_first(
 // The weighings are in the order of their needs, and each product that's used has a usage.
 pub data Sourcing { weighings: List<Weighing>, usages: List<Usage> }
 
+// Meets needs that are all for materials.
 pub fn Catalog.source(self, needs: [Need]) -> Sourcing {
   claim if succeeds {
     result.weighings.size == needs.size and every at, weighing in result.weighings {

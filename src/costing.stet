@@ -14,8 +14,8 @@ import ./mixes {
   follows, has_stock_for, is_divided_right, is_lacking_in,
 }
 import ./money { total }
-import ./pours { Pour, pours_for, stock_needs }
-import ./recipes { Recipe }
+import ./pours { Pour, pours_for, needs_to_pour }
+import ./recipes { Recipe, is_stock }
 import ./supplies { Product, Usage, is_charged_right, is_ordered_right }
 import ./units { Amount, Count, Money }
 
@@ -52,20 +52,16 @@ pub data Costing {
 
 pub Costing is Json
 
-spec fn Plan.is_recipe(self, name: Str) -> Bool {
-  any recipe in @recipes { recipe.name == name }
-}
-
 spec fn Plan.targets(self) -> [Target] {
   @batch.map(job => Target { recipe: job.recipe, amount: job.amount })
 }
 
-spec fn Plan.needs(self, mixes: [Mix]) -> [Need] {
+spec fn Plan.needs_to_weigh(self, mixes: [Mix]) -> [Need] {
   opaque
 
   mixes.flat_map(mix => {
     mix.portions
-      .filter(portion => not @is_recipe(portion.name))
+      .filter(portion => not is_stock(portion.name, @recipes))
       .map(portion => Need { mix: mix.name, portion })
   })
 }
@@ -161,7 +157,7 @@ pub fn cost_batch(plan: Plan) -> Costing {
   claim if succeeds {
     every at, mix in result.mixes {
       every portion in mix.portions {
-        if plan.is_recipe(portion.name) { has_stock_for(result.mixes[..at], portion) }
+        if is_stock(portion.name, plan.recipes) { has_stock_for(result.mixes[..at], portion) }
       }
     }
   }
@@ -177,7 +173,7 @@ pub fn cost_batch(plan: Plan) -> Costing {
   // Each portion that isn't a stock solution has one weighing, which holds its pure mass.
   claim if succeeds {
     result.weighings.map(each => Need { mix: each.mix, portion: each.portion })
-      == plan.needs(result.mixes)
+      == plan.needs_to_weigh(result.mixes)
   }
 
   claim if succeeds {
@@ -196,7 +192,7 @@ pub fn cost_batch(plan: Plan) -> Costing {
   // along.
   claim if succeeds {
     result.pours.map(each => Need { mix: each.mix, portion: each.portion })
-      == stock_needs(result.mixes, plan.recipes)
+      == needs_to_pour(result.mixes, plan.recipes)
   }
 
   claim if succeeds {
@@ -227,7 +223,12 @@ pub fn cost_batch(plan: Plan) -> Costing {
 
   // No bottle could go, if each weighing is allowed a microgram for rounding. See NOTES.md.
   claim if succeeds {
-    has_no_spare_bottle(result.usages, plan.needs(result.mixes), plan.catalog, plan.materials)
+    has_no_spare_bottle(
+      result.usages,
+      plan.needs_to_weigh(result.mixes),
+      plan.catalog,
+      plan.materials,
+    )
   }
 
   // If marked stock is left on the shelf, each weighing that could use it is of marked stock alone.
@@ -304,7 +305,7 @@ pub fn cost_batch(plan: Plan) -> Costing {
   }
 
   needs = material_needs(mixes, cookbook)
-  prove needs == plan.needs(mixes)
+  prove needs == plan.needs_to_weigh(mixes)
   sourcing = catalog.source(needs)
   prove sourcing.weighings.map(each => Need { mix: each.mix, portion: each.portion }) == needs
   pours = pours_for(mixes, sourcing.weighings, cookbook, proof_only(plan.recipes))
@@ -328,10 +329,10 @@ pub fn cost_batch(plan: Plan) -> Costing {
   }
 }
 
-// A portion of a stock solution isn't a need, since that solution's own portions are.
+// Returns the needs that the catalog has to meet. Those for a stock solution are met by its mix.
 fn material_needs(mixes: [Mix], cookbook: Cookbook) -> List<Need> {
   claim every plan: Plan {
-    if cookbook.has_just(plan.recipes) { result == plan.needs(mixes) }
+    if cookbook.has_just(plan.recipes) { result == plan.needs_to_weigh(mixes) }
   }
 
   var needs = List<Need>()

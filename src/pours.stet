@@ -2,7 +2,7 @@
 import ./catalog { Need, Weighing }
 import ./mass { grams }
 import ./mixes { Cookbook, Mix, has_stock_for }
-import ./recipes { Portion, Recipe }
+import ./recipes { Portion, Recipe, is_stock }
 import ./refusal { Refusal }
 import ./units { Grams }
 
@@ -26,14 +26,10 @@ pub spec fn Pour.is_share_of(self, stock: Mix, weighings: [Weighing], pours: [Po
     and @mass.units * pure <= @portion.mass.units * total < (@mass.units + 1) * pure
 }
 
-spec fn is_stock(portion: Portion, recipes: [Recipe]) -> Bool {
-  any recipe in recipes { recipe.name == portion.name }
-}
-
-pub spec fn stock_needs(mixes: [Mix], recipes: [Recipe]) -> [Need] {
+pub spec fn needs_to_pour(mixes: [Mix], recipes: [Recipe]) -> [Need] {
   mixes.flat_map(mix => {
     mix.portions
-      .filter(portion => is_stock(portion, recipes))
+      .filter(portion => is_stock(portion.name, recipes))
       .map(portion => Need { mix: mix.name, portion })
   })
 }
@@ -55,7 +51,8 @@ pub fn pours_for(
 
   claim if fails { fails Refusal.too_large(_) }
   claim if succeeds {
-    result.map(pour => Need { mix: pour.mix, portion: pour.portion }) == stock_needs(mixes, recipes)
+    result.map(pour => Need { mix: pour.mix, portion: pour.portion })
+      == needs_to_pour(mixes, recipes)
   }
 
   claim if succeeds {
@@ -68,7 +65,7 @@ pub fn pours_for(
   var pours = List<Pour>(), vessels = Map<Text, Vessel>()
   for done, mix in mixes {
     invariant pours.map(pour => Need { mix: pour.mix, portion: pour.portion })
-      == stock_needs(mixes[..done], recipes)
+      == needs_to_pour(mixes[..done], recipes)
     invariant every pour in pours {
       any made in mixes[..done] { made.name == pour.mix }
     }
@@ -91,10 +88,10 @@ pub fn pours_for(
     vessels[mix.name] = Vessel { pure: mix.demand.mass, total }
     proof {
       prove every portion in mix.portions {
-        cookbook.is_recipe(portion.name) == is_stock(portion, recipes)
+        cookbook.is_recipe(portion.name) == is_stock(portion.name, recipes)
       }
 
-      prove stocks == mix.portions.filter(portion => is_stock(portion, recipes))
+      prove stocks == mix.portions.filter(portion => is_stock(portion.name, recipes))
       prove mixes[..done + 1] == mixes[..done] + [mix]
       prove every stock in mixes[..done] {
         stock.name != mix.name and poured_into(stock.name, own) == 0

@@ -30,6 +30,11 @@ pub type Blend = List<Solvent> where it.size > 0, "must have a solvent"
 
 pub Recipe is Json
 
+// An ingredient with this name is a stock solution, since one of the recipes has it too.
+pub spec fn is_stock(name: Str, recipes: [Recipe]) -> Bool {
+  any recipe in recipes { recipe.name == name }
+}
+
 // How much of one ingredient a mix has, before any allowance for purity.
 pub data Portion { name: Text, mass: Grams, min_purity: Purity }
 
