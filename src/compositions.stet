@@ -1,10 +1,9 @@
 // What a recipe or a premix is made of, from its figures alone. Nothing here depends on how much is
 // mixed.
 import ./fractions { Fraction, sum }
-import ./mass { Conversion, Substance, blamed_by, grams_per }
+import ./mass { Conversion, MassRatio, Substance, blamed_by, mass_ratio }
 import ./recipes { Recipe, Solute, is_lacking }
 import ./refusal { Refusal }
-import ./units { Concentration, one }
 
 // Each material's fraction of the mass. A premix's name stands for the rest that it doesn't list.
 pub type Composition = Map<Text, Fraction>
@@ -69,8 +68,7 @@ pub fn Formula.new(recipe: Recipe, substances: Map<Text, Substance>) -> Formula 
   }
 
   solvents = recipe.solvents.map(solvent => {
-    factor = grams_per(recipe.blend_by, recipe.ingredient(solvent.name, substances))
-    Part { name: solvent.name, fraction: Fraction(i128(solvent.parts.units) * factor.units) }
+    Part { name: solvent.name, fraction: Fraction(recipe.solvent_weight(solvent, substances)) }
   })
 
   Formula { dosed, filler: normalized(molal + normalized(solvents)) }
@@ -94,27 +92,16 @@ pub fn check_room(recipe: Recipe, substances: Map<Text, Substance>) {
   if not taken.is_below(Fraction(1)) { fail Refusal.no_room_for_solvent(recipe.name) }
 }
 
-// Returns the solute's mass over that of the mix, or if it's molal, of the solvents.
 pub fn fraction_of(solute: Solute, recipe: Recipe, substances: Map<Text, Substance>) -> Fraction {
   proved require recipe.is_among(substances)
   claim if fails refusal and blamed_by(refusal) is some(gap) {
     is_lacking(substances, gap) and solute.converts(recipe.name, gap)
   }
 
-  mass_fraction(
-    solute.concentration,
-    recipe.ingredient(solute.name, substances),
-    recipe.substance(),
-  )
+  as_fraction(recipe.solute_ratio(solute, substances))
 }
 
-fn mass_fraction(concentration: Concentration, solute: Substance, basis: Substance) -> Fraction {
-  Concentration { value, scale } = concentration
-  Fraction(
-    i128(value.units) * grams_per(scale.solute, solute).units,
-    i128(scale.per) * one * grams_per(scale.basis, basis).units,
-  )
-}
+fn as_fraction(ratio: MassRatio) -> Fraction { Fraction(ratio.numerator, ratio.denominator) }
 
 pub fn Formula.composition(self, mixtures: Mixtures) -> Composition {
   rest = Fraction(1).minus(total(@dosed))
@@ -164,7 +151,8 @@ fn premix_composition(
       fail Refusal.not_plain_content(premix.name, content.name)
     }
 
-    add(edit composition, content.name, mass_fraction(content.concentration, material, premix))
+    ratio = mass_ratio(content.concentration, material, premix)
+    add(edit composition, content.name, as_fraction(ratio))
   }
 
   rest = Fraction(1).minus(sum(composition.values()))

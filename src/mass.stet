@@ -71,6 +71,18 @@ pub fn grams_per(measure: Measure, substance: Substance) -> Positive {
   }
 }
 
+// One mass over another, exactly.
+pub data MassRatio { numerator: i128, denominator: i128 }
+
+// Returns a solute's mass over that of the mix or the solvents that its concentration is in.
+pub fn mass_ratio(concentration: Concentration, solute: Substance, basis: Substance) -> MassRatio {
+  Concentration { value, scale } = concentration
+  MassRatio {
+    numerator: i128(value.units) * grams_per(scale.solute, solute).units,
+    denominator: i128(scale.per) * one * grams_per(scale.basis, basis).units,
+  }
+}
+
 // This is 0 if the substance lacks the property that it takes.
 pub spec fn micrograms_in(amount: Amount, substance: Substance) -> Int {
   opaque

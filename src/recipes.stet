@@ -1,8 +1,8 @@
 // Recipes, and the mass of each ingredient in a given mass of one.
 import json { Json }
-import ./mass { Conversion, Substance, blamed_by, grams, grams_per }
+import ./mass { Conversion, MassRatio, Substance, blamed_by, grams, grams_per, mass_ratio }
 import ./refusal { Refusal }
-import ./units { Concentration, Count, Density, Grams, Measure, Positive, Purity, one }
+import ./units { Concentration, Count, Density, Grams, Measure, Positive, Purity }
 
 // An electrolyte or a stock solution. Each ingredient names a material or another recipe.
 pub data Recipe {
@@ -236,6 +236,25 @@ fn Recipe.blend_mass(
   grams(i128(room.units) * room.units / overfilled, @name)
 }
 
+// Returns the solute's mass over that of the mix, or if it's molal, of the solvents. The portions
+// and a recipe's exact Formula are both worked out from this and the next.
+internal fn Recipe.solute_ratio(
+  self,
+  solute: Solute,
+  substances: Map<Text, Substance>,
+) -> MassRatio {
+  mass_ratio(solute.concentration, @ingredient(solute.name, substances), @substance())
+}
+
+// Returns a number that's in proportion to the solvent's mass in the blend.
+internal fn Recipe.solvent_weight(
+  self,
+  solvent: Solvent,
+  substances: Map<Text, Substance>,
+) -> i128 {
+  i128(solvent.parts.units) * grams_per(@blend_by, @ingredient(solvent.name, substances)).units
+}
+
 // `base` is the mass that the solute's concentration is measured against.
 fn Recipe.solute_portion(
   self,
@@ -255,19 +274,13 @@ fn Recipe.solute_portion(
     is_lacking(substances, gap) and solute.converts(@name, gap)
   }
 
-  Concentration { value, scale } = solute.concentration
-  solute_grams = grams_per(scale.solute, @ingredient(solute.name, substances))
-  basis_grams = grams_per(scale.basis, @substance())
+  ratio = @solute_ratio(solute, substances)
   if solute.final {
     return @portion(solute.poured(), top_ups[solute.name], solute.poured_purity())
   }
 
-  micrograms = i128(base.units).mul_div(
-    i128(value.units) * solute_grams.units,
-    i128(scale.per) * one * basis_grams.units,
-    :half_even,
-  ) else fail Refusal.too_large(solute.name)
-
+  micrograms = i128(base.units).mul_div(ratio.numerator, ratio.denominator, :half_even)
+    else fail Refusal.too_large(solute.name)
   @portion(solute.poured(), grams(micrograms, solute.name), solute.poured_purity())
 }
 
@@ -296,11 +309,7 @@ fn Recipe.solvent_portions(self, blend: Grams, substances: Map<Text, Substance>)
     blamed_by(refusal) is not none or refusal is :unknown_ingredient(_, _)
   }
 
-  weights = @solvents.map(solvent => {
-    factor = grams_per(@blend_by, @ingredient(solvent.name, substances))
-    i128(solvent.parts.units) * factor.units
-  })
-
+  weights = @solvents.map(solvent => @solvent_weight(solvent, substances))
   shares = blend.split_by_weights(scaled_to_fit(weights))
     else panic("a blend has a solvent with a positive weight")
   var portions = List<Portion>()
