@@ -1,7 +1,7 @@
 // Works out what to mix for a batch, including the stock solutions that its recipes are made from.
 part mixes_proofs
 
-import ./compositions { are_known, check_room, has_known_contents, is_fair }
+import ./compositions { are_indexed, are_known, check_room, has_known_contents, is_fair }
 import ./finals { Finals }
 import ./floors { Floors }
 import ./losses { TransferLoss }
@@ -13,10 +13,7 @@ import ./units { Amount, Count, Grams, Purity }
 
 // A lab's materials and recipes, by name. Each recipe is also a substance.
 pub type Cookbook { recipes: Map<Text, Recipe>, substances: Map<Text, Substance> }
-  claim every name, recipe in @recipes {
-    recipe.name == name and @substances.get(name) == recipe.substance()
-  }
-  claim every name, substance in @substances { substance.name == name }
+  claim are_indexed(@recipes, @substances)
 
 pub spec fn Cookbook.lacks(self, conversion: Conversion) -> Bool {
   is_lacking(@substances, conversion)
@@ -354,6 +351,8 @@ pub fn Cookbook.mixes(self, targets: [Target], loss: TransferLoss) -> List<Mix> 
     invariant every mix in mixes { is_divided_right(mix) and @is_followed_by(mix) }
     invariant every mix in mixes { @is_held(mix, floors) }
 
+    // This comes before the skip below. A top-up is worked out from the figures of the stock that
+    // it's from, so those have to make sense even if none of that stock is then poured.
     check_room(@recipes[name], @substances)
 
     // It was only listed for top-ups that turned out not to be needed.

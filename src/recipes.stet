@@ -328,7 +328,9 @@ fn scaled_to_fit(weights: [i128]) -> List<Int> {
   weights.map(weight => Int(weight.div_round(divisor, :ceiling) else never))
 }
 
-// Returns what's left of `total` after these solutes, which has to be something.
+// Returns what's left of `total` after these solutes, which has to be something. `check_room`
+// doesn't make sure of that, since it goes by the exact figures. They can leave a sliver that the
+// rounded portions take, as 99.999999 wt% of 1 g does.
 fn Recipe.left_over(self, total: Grams, solutes: [Portion]) -> Grams {
   var left = total
   for solute in solutes {
