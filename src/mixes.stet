@@ -298,115 +298,95 @@ pub fn Cookbook.mixes(self, targets: [Target], loss: TransferLoss) -> List<Mix> 
         or @has_premix_that_converts(gap))
   }
 
-  var demands = @demands_of(targets, loss)
+  demands = @demands_of(targets, loss)
   order = @mixing_order(targets)
   finals = Finals(order, @recipes, @substances)
+  sizing = @size_mixes(order, demands, finals, loss, proof_only(targets))
+  in_order = sizing.mixes.reversed()
+  proof sizing_is_complete(self, sizing, order, targets, loss, in_order)
+  spec sized = in_order
+  finished = @with_makeups(in_order, finals)
+  proof makeups_change_nothing(self, sized, finished, targets, loss, sizing.floors)
+  finished
+}
 
-  // Going backward, a mix is sized only after everything that draws on it.
-  var mixes = List<Mix>(), floors = Floors()
+// The mixes that have been sized so far, and all that they and the targets ask of each recipe.
+type Sizing { mixes: List<Mix>, demands: Map<Text, Demand>, floors: Floors }
+
+// Goes backward through `order`, so that a mix is sized only after everything that draws on it.
+// `demands` are the targets' own.
+fn Cookbook.size_mixes(
+  self,
+  order: [Text],
+  take demands: Map<Text, Demand>,
+  finals: Finals,
+  loss: TransferLoss,
+  targets: ProofOnly<List<Target>>,
+) -> Sizing {
+  proved require order.all_distinct(name => name) and @has_stocks_first(order)
+  proved require @cover_transfers(demands, targets, [], loss)
+  claim if succeeds {
+    result.is_sound(self, targets, loss) and result.has_reached(self, order, 0)
+  }
+
+  claim if fails refusal and blamed_by(refusal) is some(gap) {
+    @lacks(gap) and any name: Text { @converts(name, gap) }
+  }
+
+  var sizing = Sizing { mixes: [], demands, floors: Floors() }
   for at, name in reverse order {
-    invariant mixes.all_distinct(mix => mix.name)
-    invariant every mix in mixes { order[at..].has(mix.name) and mix.demand.mass > 0 }
-    invariant every target in targets { demands.has(target.recipe) }
-    invariant every each in order[at..] {
-      if demands.has(each) {
-        any mix in mixes { mix.name == each }
-      }
-    }
-
-    invariant every mix in mixes {
-      every gap: Conversion {
-        if @lacks(gap) { not @converts(mix.name, gap) }
-      }
-    }
-
-    invariant every each, recipe in @recipes {
-      covers_transfers(asked(demands, each), recipe, targets, mixes, loss)
-    }
-
-    invariant every mix in mixes {
-      mix.demand.min_purity >= asked(demands, mix.name).min_purity
-        and mix.demand.mass == asked(demands, mix.name).mass
-        and mix.demand.wanted == asked(demands, mix.name).wanted
-    }
-
-    invariant every mix in mixes {
-      every portion in mix.portions {
-        if @is_recipe(portion.name) {
-          asked(demands, portion.name).min_purity >= portion.min_purity
-        }
-      }
-    }
-
-    invariant every i, mix in mixes {
-      every portion in mix.portions {
-        if @is_recipe(portion.name) {
-          demands.has(portion.name)
-            and order.has(portion.name)
-            and every each in mixes[..i + 1] { each.name != portion.name }
-        }
-      }
-    }
-
-    invariant every mix in mixes { is_divided_right(mix) and @is_followed_by(mix) }
-    invariant every mix in mixes { @is_held(mix, floors) }
+    invariant sizing.is_sound(self, targets, loss) and sizing.has_reached(self, order, at)
 
     // This comes before the skip below. A top-up is worked out from the figures of the stock that
     // it's from, so those have to make sense even if none of that stock is then poured.
     check_room(@recipes[name], @substances)
 
     // It was only listed for top-ups that turned out not to be needed.
-    if not demands.has(name) { continue }
+    if not sizing.demands.has(name) { continue }
 
-    min_purity = max(@recipes[name].min_purity, demands[name].min_purity)
-    demand = Demand { ..demands[name], min_purity }
-    recipe = @recipes[name]
-    spec floors_before = floors
-    floors.add_finals(recipe)
-    portions = @portions(recipe, demand, finals, floors)
-    prove every portion in portions {
+    spec before = sizing
+    mix = @size_mix(@recipes[name], edit sizing.demands, edit sizing.floors, finals, loss)
+    prove every portion in mix.portions {
       if @is_recipe(portion.name) { @draws_on(name, portion.name) }
     }
 
-    prove every portion in portions {
+    prove every portion in mix.portions {
       if @is_recipe(portion.name) { order[..at].has(portion.name) }
     }
 
-    prove every portion in portions {
+    prove every portion in mix.portions {
       if @is_recipe(portion.name) { not order[at..].has(portion.name) }
     }
 
-    @draw_on_stocks(edit demands, portions, loss)
-    made = Mix { name, demand, portions, dry_box_minutes: recipe.dry_box_minutes, makeup: [] }
-    @pass_on_floors(edit floors, made)
-    prove every each in mixes { @is_held(each, floors) } by {
-      stays_held(self, each, floors_before, floors)
+    prove every each in sizing.mixes { @is_held(each, sizing.floors) } by {
+      stays_held(self, each, before.floors, sizing.floors)
     }
 
-    mixes.push(made)
+    sizing.mixes.push(mix)
   }
 
-  prove every each in order {
-    if demands.has(each) {
-      any mix in mixes { mix.name == each }
-    }
-  }
+  sizing
+}
 
-  in_order = mixes.reversed()
-  prove every target in targets {
-    any mix in in_order { mix.name == target.recipe }
-  }
+// Makes a mix for all that's asked of a recipe, and asks its stock solutions for what it pours.
+fn Cookbook.size_mix(
+  self,
+  recipe: Recipe,
+  edit demands: Map<Text, Demand>,
+  edit floors: Floors,
+  finals: Finals,
+  loss: TransferLoss,
+) -> Mix {
+  proved require @recipes.get(recipe.name) == recipe and not @draws_on(recipe.name, recipe.name)
 
-  prove every mix in in_order {
-    @recipes.get(mix.name) is some(recipe)
-      and covers_transfers(mix.demand, recipe, targets, in_order, loss)
-  }
-
-  proof stocks_come_first(self, mixes, demands, in_order)
-  spec sized = in_order
-  finished = @with_makeups(in_order, finals)
-  proof makeups_change_nothing(self, sized, finished, targets, loss, floors)
-  finished
+  name = recipe.name
+  demand = Demand { ..demands[name], min_purity: max(recipe.min_purity, demands[name].min_purity) }
+  floors.add_finals(recipe)
+  portions = @portions(recipe, demand, finals, floors)
+  @draw_on_stocks(edit demands, portions, loss)
+  mix = Mix { name, demand, portions, dry_box_minutes: recipe.dry_box_minutes, makeup: [] }
+  @pass_on_floors(edit floors, mix)
+  mix
 }
 
 // Divides a mix among its ingredients. A final that needs no top-up has no portion.

@@ -1,6 +1,98 @@
 // The steps that the claims about a batch's mixes rest on. None of this is built.
 part of mixes
 
+// Each target's recipe is in demand, and each demand is just enough for the targets and these
+// mixes.
+spec fn Cookbook.cover_transfers(
+  self,
+  demands: Map<Text, Demand>,
+  targets: [Target],
+  mixes: [Mix],
+  loss: TransferLoss,
+) -> Bool {
+  every target in targets { demands.has(target.recipe) } and every name, recipe in @recipes {
+    covers_transfers(asked(demands, name), recipe, targets, mixes, loss)
+  }
+}
+
+// The mix is of the size and the purity that are asked of it, and so is each stock that it pours.
+spec fn Cookbook.meets_demands(self, mix: Mix, demands: Map<Text, Demand>) -> Bool {
+  mix.demand.mass > 0
+    and mix.demand.min_purity >= asked(demands, mix.name).min_purity
+    and mix.demand.mass == asked(demands, mix.name).mass
+    and mix.demand.wanted == asked(demands, mix.name).wanted
+    and every portion in mix.portions {
+      if @is_recipe(portion.name) {
+        asked(demands, portion.name).min_purity >= portion.min_purity
+      }
+    }
+}
+
+// Each mix so far follows its recipe, meets the demands and the floors, and needs nothing guessed.
+spec fn Sizing.is_sound(self, cookbook: Cookbook, targets: [Target], loss: TransferLoss) -> Bool {
+  cookbook.cover_transfers(@demands, targets, @mixes, loss)
+    and every mix in @mixes { is_divided_right(mix) and cookbook.is_followed_by(mix) }
+    and every mix in @mixes { cookbook.meets_demands(mix, @demands) }
+    and every mix in @mixes { cookbook.is_held(mix, @floors) }
+    and every mix in @mixes {
+      every gap: Conversion {
+        if cookbook.lacks(gap) { not cookbook.converts(mix.name, gap) }
+      }
+    }
+}
+
+// From this position in the order on, each recipe that's in demand has one mix. No stock was sized
+// before a mix that pours it.
+spec fn Sizing.has_reached(self, cookbook: Cookbook, order: [Text], at: Int) -> Bool {
+  0 <= at <= order.size
+    and @mixes.all_distinct(mix => mix.name)
+    and every mix in @mixes { order[at..].has(mix.name) }
+    and every name in order[at..] {
+      if @demands.has(name) {
+        any mix in @mixes { mix.name == name }
+      }
+    }
+    and every turn, mix in @mixes {
+      every portion in mix.portions {
+        if cookbook.is_recipe(portion.name) {
+          @demands.has(portion.name)
+            and order.has(portion.name)
+            and every each in @mixes[..turn + 1] { each.name != portion.name }
+        }
+      }
+    }
+}
+
+// Once the whole order is sized, the mixes in reverse serve every target and every use of a stock.
+proof fn sizing_is_complete(
+  cookbook: Cookbook,
+  sizing: Sizing,
+  order: [Text],
+  targets: [Target],
+  loss: TransferLoss,
+  in_order: [Mix],
+) {
+  require sizing.is_sound(cookbook, targets, loss), sizing.has_reached(cookbook, order, 0)
+  require in_order == sizing.mixes.reversed(), every target in targets { order.has(target.recipe) }
+  claim cookbook.has_stocks_for(in_order)
+  claim every target in targets {
+    any mix in in_order { mix.name == target.recipe }
+  }
+
+  claim every mix in in_order {
+    cookbook.recipes.get(mix.name) is some(recipe)
+      and covers_transfers(mix.demand, recipe, targets, in_order, loss)
+  }
+
+  prove every name in order {
+    if sizing.demands.has(name) {
+      any mix in sizing.mixes { mix.name == name }
+    }
+  }
+
+  stocks_come_first(cookbook, sizing.mixes, sizing.demands, in_order)
+}
+
 proof fn stays_held(cookbook: Cookbook, mix: Mix, before: Floors, after: Floors) {
   require cookbook.is_held(mix, before), after.keep(before), after.agree_on(before, mix.name)
   claim cookbook.is_held(mix, after)
