@@ -1,4 +1,6 @@
 // Works out the top-ups that bring a recipe's final ingredients to their concentrations.
+part finals_precision
+
 import ./compositions {
   Composition, Formula, Mixtures, Part, add_premixes, amount_in, are_indexed, are_known, is_fair,
   combined, fraction_of, total,
@@ -40,25 +42,16 @@ pub fn Finals.new(
     if needed.has(name) { needed.extend(recipe.ingredient_names()) }
   }
 
-  // Exact fractions can get as long as those of all a recipe's stocks together, which soon takes
-  // minutes. They're cut short instead, and to more places if that could move a top-up.
-  var bits: Size = 256
   needed_in_order = order.filter(name => needed.has(name))
+  var bits: Size = first_cut
   loop {
     if finals_within(bits, needed_in_order, recipes, substances) is some(settled) { return settled }
     bits *= 2
   }
 }
 
-// The binary places of a top-up's fraction that have to be right. A mass has up to 63 bits, and the
-// rest allow for the small errors of many cuts to add up.
-const places_needed = 160
-
-// Finals that figures of this many places don't settle are taken to have no one answer. If that's
-// so, no number of places would settle them, short of the exact fractions.
-const places_of_a_tie = 3500
-
-// Returns none if a top-up takes more than this many binary places to settle.
+// Works out each recipe's top-ups and composition, with long fractions cut to this many binary
+// places. Returns none if a top-up takes more than that to settle.
 fn finals_within(
   bits: Size,
   order: [Text],
@@ -70,50 +63,27 @@ fn finals_within(
   claim if fails refusal { is_fair(refusal, recipes, substances) }
 
   var mixtures = Mixtures(), top_ups = Map<Text, List<TopUp>>()
-  var right_places = Map<Text, Int>()  // for each composition that isn't exact
+  var precision = Precision { bits }
   for name in order {
     recipe = recipes[name]
     add_premixes(edit mixtures, recipe, recipes, substances)
-    var places = recipe.ingredient_names().filter_map(each => right_places.get(each)).min()
+    precision.inherit(recipe)
     formula = Formula(recipe, substances)
     var composition = if recipe.finals().is_empty() {
       formula.composition(mixtures)
     } else {
       goals = goals_of(recipe, formula, mixtures, substances)
-      if places is some(given) { places = try places_after(goals, given, recipe) }
+      if not precision.spend_on(goals, recipe) { return none }
       (own, with_top_ups) = topped_up(recipe, formula, goals, mixtures, substances)
       top_ups[name] = own
       with_top_ups
     }
 
-    // Rounding away from 0 keeps even a trace of a material, which a `from` is refused for.
-    for _, edit fraction in composition {
-      if fraction.cut_to(bits, :up) { places = places else bits }
-    }
-
-    if places is some(right) { right_places[name] = right }
+    precision.cut(name, edit composition)
     mixtures[name] = composition
   }
 
   Finals { mixtures, top_ups }
-}
-
-// Returns how many places of a mix's composition are right, if `given` of its ingredients' are.
-// It's none if those are too few to settle its top-ups.
-fn places_after(goals: [Goal], given: Int, recipe: Recipe) -> Int? {
-  claim if fails refusal { blamed_by(refusal) is none }
-
-  // Solving divides an error by a strength and by the slope, and adds up under eight such terms.
-  slope = slope_of(goals)
-  weakest = goals.map(goal => goal.strength.leading_places()).max() else 0
-  left = if slope.sign() == 0 { 0 } else { given - weakest - slope.leading_places() - 3 }
-  if left < places_needed {
-    if given >= places_of_a_tie { fail unreachable(recipe) }
-    return none
-  }
-
-  // A neat top-up takes away its material's error, and the others only grow by as much in all.
-  if goals.all(goal => goal.strength == Fraction(1)) { given } else { left }
 }
 
 fn check_finals(recipe: Recipe, recipes: Map<Text, Recipe>, substances: Map<Text, Substance>) {
