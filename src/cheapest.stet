@@ -60,6 +60,14 @@ data Choice {
 }
 
 fn choices_for(supplies: [Supply], portions: [Portion]) -> List<Choice> {
+  var choices = choices_in_turn(supplies, portions)
+  add_shortfalls(edit choices, supplies, portions)
+  look_ahead(edit choices)
+  choices
+}
+
+// Returns a choice for each supply, in the order that they're decided in.
+fn choices_in_turn(supplies: [Supply], portions: [Portion]) -> List<Choice> {
   // How many of the portions each supply is too impure for.
   too_strict = supplies.map(
     supply => portions.partition_point(portion => portion.min_purity > supply.product.purity)
@@ -70,37 +78,48 @@ fn choices_for(supplies: [Supply], portions: [Portion]) -> List<Choice> {
     .filled_by(supplies.size, at => at)
     .sorted_by(at => (too_strict[at], -supplies[at].bottle.units))
 
-  var choices = List<Choice>()
+  List.filled_by(in_turn.size, turn => {
+    at = in_turn[turn]
+    Supply { product, bottle, .. } = supplies[at]
+    Choice {
+      supply: at,
+      price: product.price.units,
+      pure: i128(bottle.units) * product.purity.units,
+      most: most_bottles(supplies, at),
+      served: if in_turn.get(turn + 1) is some(next) { too_strict[next] } else { portions.size },
+    }
+  })
+}
+
+// Sets `least` and `enough` in each choice that's the last for some portions. The first choice has
+// to suit every portion, as it does once they've all been weighed.
+fn add_shortfalls(edit choices: List<Choice>, supplies: [Supply], portions: [Portion]) {
   var least: i128 = 0, enough: i128 = 0
-  var purest = 0, purity_step = 0
-  for turn, at in in_turn {
-    Supply { product, bottle, on_hand, .. } = supplies[at]
+  var purest = 0, purity_step = 0, served = 0
+  for edit choice in choices {
+    Supply { product, on_hand, .. } = supplies[choice.supply]
     purity = product.purity.units
     purest = max(purest, purity)
     purity_step = purity_step.gcd(purity)
     least -= i128(on_hand.units) * purity
     enough -= i128(on_hand.units) * purity
+    if choice.served == served { continue }
 
     // A weighing takes whole micrograms, and stops at the first that completes its portion.
-    served = if in_turn.get(turn + 1) is some(next) { too_strict[next] } else { portions.size }
-    for portion in portions[too_strict[at]..served] {
+    for portion in portions[served..choice.served] {
       wanted = i128(portion.mass.units) * hundred_percent
       least += round_up(wanted, purity_step)
       enough += (wanted + purest - 1) / purity_step * purity_step
     }
 
-    most = if has_twin(supplies, at) { 0 } else { (Int.max_value() - on_hand.units) / bottle.units }
-    choice = Choice {
-      supply: at,
-      price: product.price.units,
-      pure: i128(bottle.units) * purity,
-      most,
-      served,
-    }
-
-    choices.push(if served > too_strict[at] { Choice { ..choice, least, enough } } else { choice })
+    choice.least = least
+    choice.enough = enough
+    served = choice.served
   }
+}
 
+// Sets each choice's `plenty` and `price_step`, which depend on the later ones.
+fn look_ahead(edit choices: List<Choice>) {
   var plenty: i128 = 0, price_step = 0
   for at in reverse 0..choices.size {
     plenty = max(plenty, choices[at].enough)
@@ -108,8 +127,11 @@ fn choices_for(supplies: [Supply], portions: [Portion]) -> List<Choice> {
     choices[at].plenty = plenty
     choices[at].price_step = price_step
   }
+}
 
-  choices
+fn most_bottles(supplies: [Supply], at: Int) -> Int {
+  Supply { bottle, on_hand, .. } = supplies[at]
+  if has_twin(supplies, at) { 0 } else { (Int.max_value() - on_hand.units) / bottle.units }
 }
 
 // Tests that the supply which is ranked just before this one has the same bottle and purity. A
@@ -147,13 +169,19 @@ fn Tally.is_worse_than(self, other: Tally) -> Bool {
   (@cents, @bottles) > (other.cents, other.bottles)
 }
 
+// The ordered bottles of products that come one after another in the ranking, and have one purity.
+data Run { purity: Int, micrograms: i128 }
+
+// All that decides whether an order supplies the first `served` portions.
+data Trial { served: Int, runs: List<Run> }
+
 type Search {
   choices: List<Choice>,
   in_catalog: List<Int>,  // the supplies' positions, in the catalog's order
   order: List<Int>,       // the bottles of each supply that are being tried
   to_beat: Tally,         // At first this has no bottles, so that only a cheaper order beats it.
   best: List<Int>? = none,
-  weighed: Map<(Int, List<(Int, i128)>), Bool> = Map(),  // what `fits_rounding` has found
+  weighed: Map<Trial, Bool> = Map(),  // what `fits_rounding` has found
   effort_left: Int,
 }
 
@@ -236,24 +264,29 @@ fn Search.try_count(
 fn Search.fits_rounding(edit self, supplies: [Supply], portions: [Portion]) -> Bool {
   proved require are_strictest_first(portions)
 
-  var runs = List<(Int, i128)>()
+  @effort_left -= supplies.size
+  trial = Trial { served: portions.size, runs: runs_in(@order, supplies) }
+  if @weighed.get(trial) is some(known) { return known }
+  @effort_left -= portions.size
+  fits = supplies_all(supplies, @order, portions)
+  @weighed[trial] = fits
+  fits
+}
+
+fn runs_in(order: [Int], supplies: [Supply]) -> List<Run> {
+  var runs = List<Run>()
   for at, supply in supplies {
-    if @order[at] == 0 { continue }
-    (purity, mass) = (supply.product.purity.units, i128(@order[at]) * supply.bottle.units)
-    if edit runs.last() is some(last) and last.0 == purity {
-      last.1 += mass
+    if order[at] == 0 { continue }
+    purity = supply.product.purity.units
+    micrograms = i128(order[at]) * supply.bottle.units
+    if edit runs.last() is some(last) and last.purity == purity {
+      last.micrograms += micrograms
     } else {
-      runs.push((purity, mass))
+      runs.push(Run { purity, micrograms })
     }
   }
 
-  @effort_left -= supplies.size
-  key = (portions.size, runs)
-  if @weighed.get(key) is some(known) { return known }
-  @effort_left -= portions.size
-  fits = supplies_all(supplies, @order, portions)
-  @weighed[key] = fits
-  fits
+  runs
 }
 
 // Tests that the order has more than the best one of the first product where they differ.

@@ -81,7 +81,7 @@ pub spec fn are_ranked(supplies: [Supply]) -> Bool {
   }
 }
 
-// Sorts supplies that are in the catalog's order. No other code compares prices for a pure gram.
+// Sorts supplies that are in the catalog's order.
 pub fn rank(edit supplies: List<Supply>) {
   proved require every at, supply in supplies { supply.position == at }
   claim is_permutation(supplies, old supplies) and are_ranked(supplies)
@@ -100,7 +100,8 @@ pub fn rank(edit supplies: List<Supply>) {
   supplies.sort_with((a, b) => a.is_cheaper_than(b))
 }
 
-// Compares the prices of a pure gram exactly, so that equal ones tie.
+// Compares the prices of a pure gram exactly, so that equal ones tie. The ranking and the search
+// for the cheapest order both ask here, so they can't disagree.
 pub fn Supply.is_cheaper_than(self, other: Supply) -> Bool {
   claim result == (@price_against(other) < other.price_against(self))
 
