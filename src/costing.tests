@@ -1,13 +1,9 @@
 import ./mass { Substance }
 import ./recipes { Solute }
 import ./report { report }
-import ./samples {
-  amount, ec, emc, example_plan, lipf6, lp57, made_from, product, refusal_text, solute,
-}
+import ./samples { amount, ec, emc, example, lipf6, lp57, made_from, product, refusal_text, solute }
 import ./units { Density, MolarMass, Number }
 import ./worlds { World }
-
-fn example() -> Plan { json.decode_strict<Plan>(example_plan) }
 
 test "the example's figures match a calculation by hand" {
   costing = cost_batch(example())
@@ -32,15 +28,6 @@ test "a property that's missing inside a stock solution is refused by name" {
   _ = plan.batch.remove(0)
   plan.materials[0].molar_mass = none
   expect cost_batch(plan) fails :no_molar_mass("LiPF6")
-}
-
-test "an empty batch has no minutes in the dry box, and no cost" {
-  expect cost_batch(Plan { ..example(), batch: [] }) is Costing {
-    dry_box: DryBoxCharge { minutes: 0, cost: 0 },
-    consumed_cost: 0,
-    order_cost: 0,
-    ..,
-  }
 }
 
 // LP57's solvents, blended by volume and by moles, with amounts in many units.

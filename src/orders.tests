@@ -1,5 +1,6 @@
 // Examples of what a batch orders, and of how it's then weighed and charged.
 import ./costing { Costing, Job, Plan, cost_batch }
+import ./mass { Substance }
 import ./recipes { Recipe, Solvent }
 import ./report { report }
 import ./samples { amount, ec, emc, lipf6, lp57, made_from, marked, product, solute, solvent_plan }
@@ -210,6 +211,69 @@ test "marked stock is used up even if the stricter mixes can't be weighed again"
   expect costing.ordered() == "1 drum + 1 L + 1 S = 510.00"
   expect costing.weighed()
     == ["50 S + 1 opened", "1000 L + 50 S", "2.368422 drum + 1 vial + 2 jar", "526.31579 drum"]
+}
+
+fn neat_fec_report(products: [Product], wanted: Str) -> Text {
+  solvents = [Solvent { name: "FEC", parts: 1 }]
+  report(cost_batch(Plan {
+    project: "Ties",
+    materials: [Substance { name: "FEC" }],
+    catalog: products,
+    recipes: [Recipe { name: "neat", min_purity: 99.9, solvents, blend_by: :mass }],
+    batch: [Job { recipe: "neat", amount: amount(wanted) }],
+  }))
+}
+
+test "at equal prices, the product that's earlier in the catalog is ordered" {
+  products = [
+    product("F-10", 99.99, "10 g", 6, material: "FEC"),
+    product("F-25", 99.99, "25 g", 15, material: "FEC"),
+  ]
+  expect neat_fec_report(products, "45 g") == """
+    Project: Ties
+
+    Mix neat: 45.000000 g, for 45.000000 g after transfer losses
+    Ingredient  From  Purity %    Weigh g
+    FEC         F-10     99.99  45.004501
+    Total                       45.004501
+
+    Consumed by the project
+    Item               Quantity   Cost
+    FEC (F-10)      45.004501 g  27.00
+    Total consumed               27.00
+
+    New bottles to order
+    Product          Needed g  On hand g  Bottles  Each   Cost
+    FEC (F-10)      45.004501   0.000000        5  6.00  30.00
+    Total to order                                       30.00
+
+    """
+}
+
+test "at equal prices, the product that's earlier in the catalog is emptied and listed first" {
+  products = [
+    product("F-10", 99.99, "10 g", 3, on_hand: "10 g", material: "FEC"),
+    product("F-50", 99.99, "50 g", 15, on_hand: "10 g", material: "FEC"),
+  ]
+
+  expect neat_fec_report(products, "14.9985 g") == """
+    Project: Ties
+
+    Mix neat: 14.998500 g, for 14.998500 g after transfer losses
+    Ingredient  From  Purity %    Weigh g
+    FEC         F-10     99.99  10.000000
+    FEC         F-50     99.99   5.000000
+    Total                       15.000000
+
+    Consumed by the project
+    Item               Quantity  Cost
+    FEC (F-10)      10.000000 g  3.00
+    FEC (F-50)       5.000000 g  1.50
+    Total consumed               4.50
+
+    Nothing to order
+
+    """
 }
 
 test "at equal prices for a pure gram, what remains is used in the catalog's order" {

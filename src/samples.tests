@@ -1,4 +1,5 @@
 // Values and helpers that several modules' tests share.
+import json
 import ./costing { Job, Plan, cost_batch }
 import ./mass { Content, Substance }
 import ./recipes { Recipe, Solute, Solvent }
@@ -90,3 +91,5 @@ pub fn refusal_text(plan: Plan) -> Text {
 }
 
 pub const example_plan: [u8] = embed "../examples/plan.json"
+
+pub fn example() -> Plan { json.decode_strict<Plan>(example_plan) }

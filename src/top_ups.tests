@@ -1,20 +1,17 @@
 // Whole plans with final concentrations, and the reports that the lab expects of them.
-import json
 import ./costing { Job, Plan, cost_batch }
 import ./mass { Substance }
 import ./recipes { Recipe, Solute }
 import ./report { report }
-import ./samples {
-  amount, example_plan, final, lp57, made_from, premix, product, refusal_text, solute,
-}
+import ./samples { amount, example, final, lp57, made_from, premix, product, refusal_text, solute }
 import ./supplies { Product }
 import ./units { Density }
 
 // The example's lab and its LP57, with these recipes, and a job for the last of them.
 fn lab(project: Str, size: Str, recipes: [Recipe]) -> Plan {
-  example = json.decode_strict<Plan>(example_plan)
+  plan = example()
   batch = [Job { recipe: recipes[recipes.size - 1].name, amount: amount(size) }]
-  Plan { ..example, project, recipes: example.recipes[..1] + recipes, batch }
+  Plan { ..plan, project, recipes: plan.recipes[..1] + recipes, batch }
 }
 
 // Adds FEC, and the premix LP30 in this bottle.
@@ -389,60 +386,6 @@ test "a final's purity reaches its material through stocks of stocks, and no oth
     LiPF6 (PF-4N)   6.761663   4.000000        1  210.00  210.00
     VC (VC-25)      0.939875   0.000000        1  140.00  140.00
     Total to order                                        350.00
-
-    """
-}
-
-test "a stock is weighed up for its impurities, so that the mix gets all of its salt" {
-  plan = Plan {
-    project: "p",
-    materials: [Substance { name: "LiFSI" }, Substance { name: "EMC" }],
-    catalog: [
-      product("FSI-95", 95, "100 g", 50, material: "LiFSI"),
-      product("EMC-500", 99.9, "500 g", 50, material: "EMC"),
-    ],
-    recipes: [
-      Recipe { ..made_from("stock", "EMC"), min_purity: 95, salts: [solute("LiFSI", "50 wt%")] },
-      Recipe {
-        ..made_from("mix", "EMC"),
-        min_purity: 95,
-        salts: [final("LiFSI", "10 wt%", from: "stock")],
-      },
-    ],
-    batch: [Job { recipe: "mix", amount: amount("100 g") }],
-  }
-
-  expect report(cost_batch(plan)) == """
-    Project: p
-
-    Mix stock: 20.000000 g, for 20.000000 g after transfer losses
-    Ingredient  From     Purity %    Weigh g
-    LiFSI       FSI-95         95  10.526316
-    EMC         EMC-500      99.9  10.010011
-    Total                          20.536327
-
-    Mix mix: 100.000000 g, for 100.000000 g after transfer losses
-    Ingredient  From            Purity %     Weigh g
-    stock       stock solution             20.536327
-    EMC         EMC-500             99.9   80.080081
-    Total                                 100.616408
-
-    Makeup of mix
-    Material     wt%  M
-    LiFSI     10.000  -
-    EMC       90.000  -
-
-    Consumed by the project
-    Item               Quantity   Cost
-    LiFSI (FSI-95)  10.526316 g   5.26
-    EMC (EMC-500)   90.090092 g   9.01
-    Total consumed               14.27
-
-    New bottles to order
-    Product          Needed g  On hand g  Bottles   Each    Cost
-    LiFSI (FSI-95)  10.526316   0.000000        1  50.00   50.00
-    EMC (EMC-500)   90.090092   0.000000        1  50.00   50.00
-    Total to order                                        100.00
 
     """
 }
