@@ -3,7 +3,7 @@ import ./costing { Job, Plan, cost_batch }
 import ./mass { Substance }
 import ./recipes { Blend, Recipe, Solute, Solvent }
 import ./report { report }
-import ./samples { amount, final, lipf6, made_from, product, solute }
+import ./samples { amount, converging, final, lipf6, made_from, product, solute }
 
 // A plan with a job for each recipe.
 fn plan_of(recipes: [Recipe], size: Str = "10 g") -> Plan {
@@ -64,25 +64,6 @@ test "thirty recipes that each blend the two before them are costed" {
     """
 }
 
-// Stocks A and B that swap a third of their contents at each depth, so that their VC gets ever
-// closer to 1 wt% from either side.
-fn converging(depth: Int) -> List<Recipe> {
-  var recipes: List<Recipe> = [
-    Recipe { ..made_from("A0", "EC"), additives: [solute("VC", "2 wt%")] },
-    made_from("B0", "EC"),
-  ]
-
-  for at in 1..=depth {
-    (a, b) = ("A{at - 1}", "B{at - 1}")
-    for (name, most, least) in [("A{at}", a, b), ("B{at}", b, a)] {
-      solvents = [Solvent { name: most, parts: 2 }, Solvent { name: least, parts: 1 }]
-      recipes.push(Recipe { ..made_from(name, most), solvents })
-    }
-  }
-
-  recipes
-}
-
 // Returns the portions of a tonne of the recipe Z, which is made from the stocks.
 fn poured(stocks: [Recipe], solvents: [Text], additives: [Solute]) -> Text {
   blend: Blend = solvents.map(name => Solvent { name, parts: 1 })
@@ -91,6 +72,7 @@ fn poured(stocks: [Recipe], solvents: [Text], additives: [Solute]) -> Text {
   mixes[mixes.size - 1].portions.map(portion => "{portion.name} {portion.mass}").join(", ")
 }
 
+// By default, the converging stocks close in on 1 wt% of VC.
 test "a top-up is right even if it hangs on a difference that the first cut loses" {
   depth = each(100, 161, 200, 400)
   expect poured(converging(depth), ["B{depth}"], [final("VC", "1 wt%", from: "A{depth}")])

@@ -1,7 +1,7 @@
 import ./losses { TransferLoss }
 import ./mixes { Cookbook, Target }
 import ./recipes { Solvent }
-import ./samples { amount, ec, emc, lipf6, lp57, made_from, premix, solute, vc }
+import ./samples { amount, converging, ec, emc, lipf6, lp57, made_from, premix, solute, vc }
 
 // Returns the makeup of 10 g of the last recipe.
 fn makeup_of(recipes: [Recipe], materials: [Substance] = [lipf6, ec, emc, vc]) -> Text {
@@ -45,19 +45,7 @@ test "the largest M that a plan allows is given" {
 
 test "an exact half goes up, even if it comes by way of very long fractions" {
   // Each of A and B has the VC that the other lacks, and C is half of each.
-  var recipes: List<Recipe> = [
-    Recipe { ..made_from("A0", "EC"), additives: [solute("VC", "0.025 wt%")] },
-    made_from("B0", "EC"),
-  ]
-
-  for depth in 1..=60 {
-    (a, b) = ("A{depth - 1}", "B{depth - 1}")
-    for (name, most, least) in [("A{depth}", a, b), ("B{depth}", b, a)] {
-      solvents = [Solvent { name: most, parts: 100 }, Solvent { name: least, parts: 1 }]
-      recipes.push(Recipe { ..made_from(name, most), solvents })
-    }
-  }
-
+  var recipes = converging(60, vc_at_first: "0.025 wt%", own_parts: 100)
   solvents = [Solvent { name: "A60", parts: 1 }, Solvent { name: "B60", parts: 1 }]
   recipes.push(Recipe { ..made_from("C", "A60"), solvents })
   expect makeup_of(recipes) == "EC 99.988 -, VC 0.013 -"

@@ -4,7 +4,7 @@ import ./costing { Job, Plan, cost_batch }
 import ./mass { Content, Substance }
 import ./recipes { Recipe, Solute, Solvent }
 import ./supplies { Product }
-import ./units { Amount, Concentration, Grams, Money, Purity }
+import ./units { Amount, Concentration, Grams, Money, Positive, Purity }
 
 pub fn amount(text: Str) -> Amount { Amount.read(text) else panic("not an amount") }
 
@@ -60,6 +60,26 @@ pub fn lp57() -> Recipe {
 // A recipe with one solvent, and nothing else.
 pub fn made_from(name: Str, solvent: Str) -> Recipe {
   Recipe { name, min_purity: 99, solvents: [Solvent { name: solvent, parts: 1 }], blend_by: :mass }
+}
+
+// Stocks A0 and B0 are EC, and A0 has this much VC. At each depth, A and B each take `own_parts` of
+// themselves to one of the other, so that their VC gets ever closer to half of that from either
+// side.
+pub fn converging(depth: Int, vc_at_first: Str = "2 wt%", own_parts: Positive = 2) -> List<Recipe> {
+  var recipes: List<Recipe> = [
+    Recipe { ..made_from("A0", "EC"), additives: [solute("VC", vc_at_first)] },
+    made_from("B0", "EC"),
+  ]
+
+  for at in 1..=depth {
+    (a, b) = ("A{at - 1}", "B{at - 1}")
+    for (name, most, least) in [("A{at}", a, b), ("B{at}", b, a)] {
+      solvents = [Solvent { name: most, parts: own_parts }, Solvent { name: least, parts: 1 }]
+      recipes.push(Recipe { ..made_from(name, most), solvents })
+    }
+  }
+
+  recipes
 }
 
 // A plan with a mix of that material alone for each mass and purity.
