@@ -22,6 +22,14 @@ example="$(dirname "$0")/../examples/plan.json"
 expect_exit 0 "$PROGRAM" "$example"
 diff "$(dirname "$example")/report.txt" out
 
+# README.md shows that plan and its report, each in a block of this language.
+shown_in_readme() {
+  sed -n "/^\`\`\`$1\$/,/^\`\`\`\$/p" "$(dirname "$0")/../README.md" | sed '1d;$d'
+}
+
+shown_in_readme json | diff - "$example"
+shown_in_readme text | diff - out
+
 expect_exit 0 "$PROGRAM" --json "$example"
 expect_text out '"consumed_cost": 350.30'
 expect_text out '"mass": 60.295533'
