@@ -23,7 +23,9 @@ None.
    included.
 8. No plan with a purity of 1 or less, a density above 25 or a molar mass below 1 is ever costed,
    even by the library.
-9. My project pays for the dry box only if something in the batch is mixed there.
+9. My project pays for the dry box only if something in the batch is mixed there. It then pays once
+   for the setup, and once for the minutes of each recipe that's mixed, whatever its amount, and
+   even as a stock solution. If there are such minutes and no hourly rate, the batch is refused.
 10. If I follow the sheets, each final ingredient is in its mix at the concentration that I asked
     for, from all sources together, apart from rounding to micrograms.
 11. Stock that I mark `use_first` isn't left on the shelf if the batch could have used it in place
@@ -32,14 +34,26 @@ None.
     my order is never dearer than the first order below, and it's the same on every run.
 
 ## Other rules
-- A stock solution is held to the strictest purity among its own recipe and all that draw on it.
-- A final's own purity follows its material into every stock that the mix pours, and into any premix
-  there that lists it. A stock is mixed once, so its other uses get that purity too.
-- Top-ups and makeups come from the recipes' figures, and not from the rounded weights. So a
-  top-up that's too small to pour still counts in the makeup's figures, but a material that only it
-  would bring has no row.
-- A top-up of exactly half a microgram over goes to the even one, as any salt or additive does.
-  Figures that have passed through many stocks aren't exact, so then it may go either way.
+These are the ones that neither SPEC.md nor README.md gives.
+
+### Mixing
+- Each batch entry, and each use of a stock solution, is one transfer. The percentage comes off
+  what's drawn, and then the residue. The mix is scaled up to cover both, in the same proportions.
+- A job's amount, a bottle and the stock on hand are each rounded down to a microgram, so rule 5
+  holds to the microgram.
+- The impurities in a stock are spread evenly, and a mix's are extra to the amount that I ask for.
+  So a job on a stock isn't weighed up, and nor is a transfer's residue.
+- Weighing from a bottle loses nothing, and test samples come out of the amount that was asked for.
+- The room for solvent goes by mass, so `vol%` and `M` count for the mass that they convert to. A
+  recipe with a sliver of room is still refused at an amount whose rounded portions leave none.
+- A premix's contents are converted whenever the batch uses it, since the makeup needs them. Ones
+  that repeat a material add up, and an empty `contains` is the same as none. A premix that lists
+  all of its mass has no rest.
+
+### Finals
+- A top-up that's too small to pour still counts in the makeup's figures, but a material that only
+  it would bring has no row.
+- A salt, an additive or an exact top-up of just half a microgram over goes to the even one.
 - Finals that leave no more than 1 part in 2^100 for solvent are refused as leaving none.
 - A top-up under a microgram is only left out if the other ingredients bring some of that material.
   Otherwise it's rounded like any portion, and refused if it comes to nothing.
@@ -49,19 +63,8 @@ None.
   can be refused for its figures even if none is poured, though not for its products or its weights.
 - A refusal for too much names a final that the other ingredients exceed before any top-up is added.
   If there's no such final, it says that no amounts reach the finals, and lists them.
-- The room for solvent goes by mass, so `vol%` and `M` count for the mass that they convert to. A
-  recipe with a sliver of room is still refused at an amount whose rounded portions leave none.
-- A premix's contents are converted whenever the batch uses it, since the makeup needs them. Ones
-  that repeat a material add up, and an empty `contains` is the same as none. A premix that lists
-  all of its mass has no rest.
-- Each batch entry, and each use of a stock solution, is one transfer. The percentage comes off
-  what's drawn, and then the residue. The mix is scaled up to cover both, so its makeup is
-  unchanged.
-- A job's amount, a bottle and the stock on hand are each rounded down to a microgram, so rule 5
-  holds to the microgram.
-- The impurities in a stock are spread evenly, and a mix's are extra to the amount that I ask for.
-  So a job on a stock isn't weighed up, and nor is a transfer's residue.
-- Weighing from a bottle loses nothing, and test samples come out of the amount that was asked for.
+
+### Products and orders
 - A material's products have one ranking: the cheapest per pure gram first, and at an equal price
   the one that's earlier in the catalog. Prices are compared exactly, by a bottle's whole
   micrograms.
@@ -69,8 +72,6 @@ None.
   pure enough, by that ranking. Then it uses whatever else is pure enough on the shelf or left in
   bottles that are already on the order, by the ranking again. So one portion may be weighed from
   several products.
-- A mark covers all of a product's stock on hand, even if that's more than a bottle, and none of its
-  new bottles. It doesn't change the ranking.
 - For a material's first order, a shortfall is ordered from the product whose whole bottles cost
   least for all that's still needed at that purity, and the ranking settles a tie.
 - Spare bottles are then taken out one at a time until none is left: the highest price first, and at
@@ -84,26 +85,16 @@ None.
   bottles are just emptied, then all that require its purity or more keep their first weighings and
   their bottles. The other portions are weighed again from the cruder products alone, so that those
   can still lose their spare bottles.
-- That first order stays, with its weighings, unless another is cheaper. So at an equal price it may
-  have more bottles than another, or depend on how the jobs are listed.
-- Otherwise the cheapest order is taken, and the material is weighed from it as if it had lost a
-  bottle. An order only counts if that supplies every weighing, and if each product's shelf and
-  bottles together fit in 64 bits of micrograms. At equal prices it's the one with the fewest
-  bottles, and then with more of the first product in the catalog where they differ.
-- It's the order's price that's made least. The project's charge follows, and may rise.
-- A portion has one row for each product, whether it comes from the shelf or a new bottle. A
-  material's rows follow the ranking, in the report and the JSON, whichever was used first.
-- Stock on hand is charged at its catalog price, marked or not. All prices are in one currency.
+- A material that gets a cheaper order than the first is weighed from it as if it had lost a bottle.
+  An order only counts if that supplies every weighing, and if each product's shelf and bottles
+  together fit in 64 bits of micrograms. If none is cheaper, the first order's weighings stand.
 - Each product's charge, and the dry box's, is rounded once to the cent, with half a cent going up.
-- A recipe's dry-box minutes are charged once if it's mixed, whatever its amount, and even as a
-  stock solution. The setup is charged once if those come to a minute or more. Otherwise the costing
-  is just as if the plan had no `dry_box`.
-- Minutes without an hourly rate are refused, and so is a test without a fee.
+
+### Refusals
 - A product that's sold or stocked by volume needs its material's density if it's pure enough for
   the batch, even if another product would have been chosen.
 - A recipe or a premix that the batch doesn't use isn't converted, so it can't be refused for its
   ingredients.
-- These are also refused: a repeated name or SKU, a name that isn't defined, a recipe that's made
-  from itself, solutes that leave no room for solvent, and a job, a portion or a bottle that comes
-  to nothing at the microgram. Names are compared exactly, and only the first problem is reported.
-- An unknown field in a plan is an error, and so is a `use_first` of `null`.
+- These are also refused: a repeated name or SKU, a name that isn't defined, a test without a fee, a
+  recipe that's made from itself, and a job, a portion or a bottle that comes to nothing at the
+  microgram. Names are compared exactly, and only the first problem is reported.
