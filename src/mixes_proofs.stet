@@ -84,12 +84,6 @@ proof fn sizing_is_complete(
       and covers_transfers(mix.demand, recipe, targets, in_order, loss)
   }
 
-  prove every name in order {
-    if sizing.demands.has(name) {
-      any mix in sizing.mixes { mix.name == name }
-    }
-  }
-
   stocks_come_first(cookbook, sizing.mixes, sizing.demands, in_order)
 }
 

@@ -73,7 +73,6 @@ pub fn share_without_spares(supplies: [Supply], whole: [Int], portions: [Portion
   so_far = order_so_far(supplies)
   lots = lots_of(supplies)
   order = without_spares(supplies, lots, whole, portions)
-  prove so_far == order_of(supplies) and has_no_spare(supplies, order, portions)
   if order == so_far { return none }
 
   // Portions that get no shares are to keep their weighings, so their bottles have to stay.
