@@ -53,7 +53,8 @@ These are the ones that neither SPEC.md nor README.md gives.
 ### Finals
 - A top-up that's too small to pour still counts in the makeup's figures, but a material that only
   it would bring has no row.
-- A salt, an additive or an exact top-up of just half a microgram over goes to the even one.
+- A top-up that's exactly halfway between two micrograms goes to the even one, as any salt or
+  additive does, unless its figures have been rounded as README.md describes.
 - Finals that leave no more than 1 part in 2^100 for solvent are refused as leaving none.
 - A top-up under a microgram is only left out if the other ingredients bring some of that material.
   Otherwise it's rounded like any portion, and refused if it comes to nothing.
